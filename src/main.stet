@@ -1,0 +1,59 @@
+// out-of-stock FOLDER
+//
+// Shows the store's shelf, which is read from FOLDER.
+import cli
+import io
+import screen_io { ScreenIo }
+import system
+import terminal
+import extra/term_ui as ui
+import ./sheets
+import ./view
+
+// Finds substitutes for the missing items in today's grocery orders.
+data Options {
+  folder: cli.File,  // has shelf.csv
+}
+
+Options is cli.Cli { folder as "FOLDER" }
+
+// How long the program has to finish after a signal such as SIGTERM.
+const time_to_stop = 5s
+
+type Failure { message: Text }
+
+fn run(folder: Path) -> ui.Ending {
+  products = sheets.read_products(io.read_text("{folder}/shelf.csv")) catch e {
+    fail Failure {
+      message: match e {
+        io.Error(error) => error.unquoted()
+        sheets.Mistake(mistake) => mistake.describe()
+      },
+    }
+  }
+
+  var selected: Size = 0
+  (ending, received) = terminal.full_screen(time_to_stop, screen => with ScreenIo = screen.io() {
+    ui.run(edit selected, (edit draft, edit provider) => with ui.View = edit provider {
+      view.show(products, edit draft)
+    })
+  }) catch e {
+    fail Failure { message: "can't use the terminal: {e}" }
+  }
+
+  // If a signal stopped the program, it exits by that signal once main has returned.
+  if received is some(signal) { Signals.exit_with_signal(signal) }
+  ending
+}
+
+fn main() -> u8 {
+  options = cli.read<Options>("out-of-stock") catch e { return cli.report(e) }
+  ending = run(options.folder.path()) catch failure {
+    return io.report(1, "out-of-stock: {system.unquoted_line(failure.message)}")
+  }
+
+  match ending {
+    :quit => 0
+    :interrupted => 130  // as a shell reports Ctrl-C
+  }
+}
