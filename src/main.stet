@@ -12,7 +12,7 @@ import ./view
 
 // Finds substitutes for the missing items in today's grocery orders.
 data Options {
-  folder: cli.File,  // has shelf.csv
+  folder: cli.File,  // has shelf.csv, orders.csv and items.csv
 }
 
 Options is cli.Cli { folder as "FOLDER" }
@@ -23,7 +23,11 @@ const time_to_stop = 5s
 type Failure { message: Text }
 
 fn run(folder: Path) -> ui.Ending {
-  products = sheets.read_products(io.read_text("{folder}/shelf.csv")) catch e {
+  store = sheets.read_shop(
+    io.read_text("{folder}/shelf.csv"),
+    io.read_text("{folder}/orders.csv"),
+    io.read_text("{folder}/items.csv"),
+  ) catch e {
     fail Failure {
       message: match e {
         io.Error(error) => error.unquoted()
@@ -35,7 +39,7 @@ fn run(folder: Path) -> ui.Ending {
   var selected: Size = 0
   (ending, received) = terminal.full_screen(time_to_stop, screen => with ScreenIo = screen.io() {
     ui.run(edit selected, (edit draft, edit provider) => with ui.View = edit provider {
-      view.show(products, edit draft)
+      view.show(store.products, edit draft)
     })
   }) catch e {
     fail Failure { message: "can't use the terminal: {e}" }

@@ -3,7 +3,14 @@ import extra/tui
 import server/scenarios { CommandResult, HostProcess, becomes_true, run_command, start_command }
 
 const shelf_csv: [u8] = embed "../sample/shelf.csv"
-const sample: [(Str, [u8])] = [("day/shelf.csv", shelf_csv)]
+const orders_csv: [u8] = embed "../sample/orders.csv"
+const items_csv: [u8] = embed "../sample/items.csv"
+
+const sample: [(Str, [u8])] = [
+  ("day/shelf.csv", shelf_csv),
+  ("day/orders.csv", orders_csv),
+  ("day/items.csv", items_csv),
+]
 
 fn screen(program: HostProcess) -> Text {
   var pane = tui.Pane.new(80, 24, 0)

@@ -2,7 +2,7 @@
 import csv
 import unicode
 import ./measures { Count, PackSize, Price }
-import ./shop { Product }
+import ./shop { Departure, Item, Order, Product, Shop }
 
 pub data Mistake { file: Text, line: Int, problem: Text }
 
@@ -63,6 +63,11 @@ fn Row.size(self, column: Str) -> PackSize {
     else fail @mistake("{column} must be like 500 g, 1.5 kg, 330 ml, 1 l or 6, up to 1000 kg")
 }
 
+fn Row.departure(self, column: Str) -> Departure {
+  Departure.parse(@cells[column])
+    else fail @mistake("{column} must be like 17:30 or 2027-01-07 17:30")
+}
+
 // Reads a list such as "Vegan; nut-free".
 fn Row.diets(self, column: Str) -> List<Text> {
   var diets = List<Text>()
@@ -74,7 +79,7 @@ fn Row.diets(self, column: Str) -> List<Text> {
   diets
 }
 
-pub fn read_products(text: Str) -> List<Product> {
+fn read_products(text: Str) -> List<Product> {
   columns = ["sku", "name", "kind", "size", "price", "on_shelf", "suits", "aisle"]
   var products = List<Product>(), skus = Set<Text>()
   for row in rows("shelf.csv", text, columns) {
@@ -93,4 +98,48 @@ pub fn read_products(text: Str) -> List<Product> {
   }
 
   products
+}
+
+// Returns the orders by departure, and those that leave together as the file lists them.
+fn read_orders(text: Str) -> List<Order> {
+  var orders = List<Order>(), ids = Set<Text>()
+  for row in rows("orders.csv", text, ["order", "customer", "departs", "diet"]) {
+    id = row.text("order")
+    if not ids.add(id) { fail row.mistake("order {id} is listed twice") }
+    departs = row.departure("departs")
+    if orders.first() is some(first) and (first.departs.date is none) != (departs.date is none) {
+      fail row.mistake("either every departure has a date, or none does")
+    }
+
+    orders.push(Order { id, customer: row.text("customer"), departs, diet: row.diets("diet") })
+  }
+
+  orders.sort_by(order => order.departs.sort_key())
+  orders
+}
+
+fn read_items(text: Str, products: [Product], orders: [Order]) -> List<Item> {
+  var product_by_sku = Map<Text, Size>(), order_by_id = Map<Text, Size>(), items = List<Item>()
+  for at, product in products { product_by_sku[product.sku] = at }
+  for at, order in orders { order_by_id[order.id] = at }
+
+  for row in rows("items.csv", text, ["order", "sku", "quantity", "price"]) {
+    (id, sku) = (row.text("order"), row.text("sku"))
+    items.push(Item {
+      order: order_by_id.get(id) else fail row.mistake("order {id} isn't in orders.csv"),
+      product: product_by_sku.get(sku) else fail row.mistake("{sku} isn't in shelf.csv"),
+      quantity: row.count("quantity"),
+      price: row.price("price"),
+    })
+  }
+
+  items.sort_by(item => item.order)
+  items
+}
+
+pub fn read_shop(shelf_csv: Str, orders_csv: Str, items_csv: Str) -> Shop {
+  products = read_products(shelf_csv)
+  orders = read_orders(orders_csv)
+  items = read_items(items_csv, products, orders)
+  Shop { products, orders, items }
 }

@@ -27,3 +27,39 @@ test "a mistake on the shelf is reported with its line" {
   expect shelf_mistake(good + "R2,Brown").starts_with("shelf.csv, line 3: ")
   expect shelf_mistake("").starts_with("shelf.csv, line 1: ")
 }
+
+fn shop_with(orders: Str, items: Str) -> Shop {
+  read_shop(
+    shelf_heading + "R1,Basmati,rice,1 kg,3.20,4,,4A",
+    "order,customer,departs,diet\n{orders}",
+    "order,sku,quantity,price\n{items}",
+  )
+}
+
+fn order_mistake(orders: Str, items: Str = "") -> Text {
+  _ = shop_with(orders, items) catch e { return e.describe() }
+  "none"
+}
+
+test "orders and their items are put in order of departure" {
+  store = shop_with("A,Ann,17:30,Vegan\nB,Bo,9:05,\nC,Cy,17:30,", "C,R1,3,1\nA,R1,1,1\nB,R1,2,1")
+  expect store.items.map(item => store.orders[item.order].customer) == ["Bo", "Ann", "Cy"]
+  expect store.order_of(0).departs.clock() == "09:05" and store.order_of(1).diet == ["vegan"]
+}
+
+test "with dates, ten past midnight comes after ten to" {
+  store = shop_with("A,Ann,2027-01-08 00:10,\nB,Bo,2027-01-07 23:50,", "")
+  expect store.orders.map(order => order.id) == ["B", "A"]
+}
+
+test "a mistake in an order is reported with its line" {
+  expect order_mistake("A,Ann,9:00,\nA,Bo,9:00,") == "orders.csv, line 3: order A is listed twice"
+  expect order_mistake("A,Ann,9:00,\nB,Bo,2027-01-08 9:00,")
+    == "orders.csv, line 3: either every departure has a date, or none does"
+  expect order_mistake("A,Ann,9:00,", "B,R1,1,1")
+    == "items.csv, line 2: order B isn't in orders.csv"
+  expect order_mistake("A,Ann,9:00,", "A,R2,1,1") == "items.csv, line 2: R2 isn't in shelf.csv"
+
+  departs = each("", "24:00", "9:60", "9:5", "5 pm", "2027-02-30 9:00")
+  expect order_mistake("A,Ann,{departs},").starts_with("orders.csv, line 2: departs must")
+}

@@ -1,4 +1,5 @@
-// What the store has on its shelves.
+// What the store has on its shelves, and what its customers have ordered.
+import time
 import ./measures { Count, PackSize, Price }
 
 pub data Product {
@@ -15,3 +16,43 @@ pub data Product {
 }
 
 pub fn Product.label(self) -> Text { "{@name} {@size.describe()}" }
+
+// The date is needed only by a shift that runs past midnight.
+pub data Departure { date: time.Date?, hour: time.Hour, minute: time.MinuteOrSecond }
+
+// Reads "17:30" or "2027-01-07 17:30".
+pub fn Departure.parse(text: Str) -> Departure? {
+  var date: time.Date? = none, clock = text
+  if text.cut(' ') is (day, some(rest)) {
+    date = try time.Date.parse(day)
+    clock = rest
+  }
+
+  (hour, some(minute)) = clock.cut(':') else return none
+  if minute.size != 2 { return none }
+  Departure {
+    date,
+    hour: try time.Hour.of(try hour.parse_digits(10)),
+    minute: try time.MinuteOrSecond.of(try minute.parse_digits(10)),
+  }
+}
+
+pub fn Departure.clock(self) -> Text { "{@hour.zero_pad(2)}:{@minute.zero_pad(2)}" }
+
+pub fn Departure.sort_key(self) -> (Int, Int, Int) {
+  (if @date is some(date) { date.day_number() } else { 0 }, @hour, @minute)
+}
+
+pub data Order { id: Text, customer: Text, departs: Departure, diet: List<Text> }
+
+// One line of an order. `order` and `product` are positions in the Shop's lists. `price` is what
+// the customer agreed to pay for each pack, which may differ from the price on the shelf.
+pub data Item { order: Size, product: Size, quantity: Count, price: Price }
+
+// The orders and their items are listed in order of departure.
+pub data Shop { products: List<Product>, orders: List<Order>, items: List<Item> }
+  where every item in items { item.order < orders.size and item.product < products.size }
+
+pub fn Shop.order_of(self, item: Size) -> read Order { @orders[@items[item].order] }
+
+pub fn Shop.product_of(self, item: Size) -> read Product { @products[@items[item].product] }
