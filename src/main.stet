@@ -1,12 +1,14 @@
 // out-of-stock FOLDER
 //
-// Shows the store's shelf, which is read from FOLDER.
+// Shows the missing items of the orders in FOLDER, until the picker quits.
 import cli
 import io
 import screen_io { ScreenIo }
 import system
 import terminal
 import extra/term_ui as ui
+import ./app { App }
+import ./opening
 import ./sheets
 import ./view
 
@@ -36,10 +38,10 @@ fn run(folder: Path) -> ui.Ending {
     }
   }
 
-  var selected: Size = 0
+  var state = App.new(opening.open_ledger(store))
   (ending, received) = terminal.full_screen(time_to_stop, screen => with ScreenIo = screen.io() {
-    ui.run(edit selected, (edit draft, edit provider) => with ui.View = edit provider {
-      view.show(store.products, edit draft)
+    ui.run(edit state, (edit draft, edit provider) => with ui.View = edit provider {
+      view.show(edit draft)
     })
   }) catch e {
     fail Failure { message: "can't use the terminal: {e}" }

@@ -1,10 +1,7 @@
 // These tests run the real main on a simulated machine, with a terminal and a disk.
 import extra/tui
 import server/scenarios { CommandResult, HostProcess, becomes_true, run_command, start_command }
-
-const shelf_csv: [u8] = embed "../sample/shelf.csv"
-const orders_csv: [u8] = embed "../sample/orders.csv"
-const items_csv: [u8] = embed "../sample/items.csv"
+import ./fixtures { items_csv, orders_csv, shelf_csv }
 
 const sample: [(Str, [u8])] = [
   ("day/shelf.csv", shelf_csv),
@@ -33,7 +30,7 @@ fn launch(expected: Str) -> HostProcess {
 test "q quits, and Ctrl-C isn't a success" with scenarios {
   scenarios.run(main, autostart: false, files: sample, () => {
     (key, exit_code) = each(("q", 0), ("\x03", 130))
-    program = launch("Golden Field Basmati 1 kg")
+    program = launch("Tom Becker")
     program.type_text(key)
     expect program.wait_for_exit(5s) == exit_code
   })

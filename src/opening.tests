@@ -1,0 +1,13 @@
+import ./fixtures { rice_shop }
+
+test "the last packs go to the earliest departures" {
+  books = rice_shop(["Basmati,1 kg,3,3,"], ["Ann,,2", "Bo,,2", "Cy,,1"])
+  expect books.lines.map(line => line.missing()) == [0, 1, 1]
+  expect books.queue() == [1, 2] and books.free == [0]
+}
+
+test "packs that other orders asked for aren't free" {
+  books = fixtures.sample()
+  tomatoes = books.store.products.find_where(product => product.sku == "T400") else panic("no T400")
+  expect books.free[tomatoes] == 40 - 4 - 2 - 3
+}
