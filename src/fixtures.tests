@@ -1,7 +1,9 @@
 // Shops for the other tests.
 import ./ledger { Ledger }
+import ./measures { Count }
 import ./opening
 import ./sheets
+import ./shop { Packs }
 
 pub const shelf_csv: Str = embed "../sample/shelf.csv"
 pub const orders_csv: Str = embed "../sample/orders.csv"
@@ -26,3 +28,6 @@ pub fn rice_shop(products: [Str], orders: [Str]) -> Ledger {
 
   opening.open_ledger(sheets.read_shop(shelf, order_rows, item_rows))
 }
+
+// Takes pairs of a product's position and a count.
+pub fn packs(counts: [(Size, Count)]) -> Packs { Map.of_pairs(copy counts) }

@@ -1,29 +1,60 @@
 // Who has been promised which packs. Every promise goes through this module, whose claims hold
 // whatever the rest of the program suggests.
 import ./measures { Count }
-import ./shop { Item, Shop }
+import ./shop { Item, Packs, Shop }
+import ./stock { Stock }
 
-// An item, and how many of the packs that it asks for are set aside for it.
-pub type Line { pub readonly item: Item, pub readonly reserved: Count = 0 }
+// What the customer gets in place of the missing packs, and pays for that. A refund has no packs.
+pub data Choice { packs: Packs, charge: Int }
+
+// An item, how many of the packs that it asks for are set aside, and what became of the rest.
+pub type Line {
+  pub readonly item: Item,
+  pub readonly reserved: Count = 0,
+  pub readonly choice: Choice? = none,
+}
   claim @reserved <= @item.quantity
+  // **A substitute never raises the bill.**
+  claim if @choice is some(made) {
+    0 <= made.charge <= (@item.quantity - @reserved) * @item.price
+  }
 
 pub fn Line.missing(self) -> Count { @item.quantity - @reserved }
 
-spec fn Line.promised(self, product: Int) -> Int {
-  if @item.product == product { @reserved } else { 0 }
+pub fn Line.is_waiting(self) -> Bool { @missing() > 0 and @choice is none }
+
+// What the customer agreed to pay for the packs that are missing.
+pub fn Line.missing_value(self) -> Int { @missing() * @item.price }
+
+spec fn Line.substituted(self, product: Size) -> Int {
+  if @choice is some(made) { made.packs.get(product) else 0 } else { 0 }
+}
+
+spec fn Line.promised(self, product: Size) -> Int {
+  @substituted(product) + if @item.product == product { @reserved } else { 0 }
 }
 
 // There's a line for each of the shop's items, and `free` counts each product's unpromised packs.
 pub type Ledger {
   pub readonly store: Frozen<Shop>,
   pub readonly lines: List<Line>,
-  pub readonly free: List<Count>,
+  pub readonly free: Stock,
 }
   claim @lines.size == @store.items.size and @free.size == @store.products.size
   claim every at in 0..@lines.size { @lines[at].item == @store.items[at] }
   // **No more packs are promised than are on the shelf,** since `free` is never negative.
   claim every product in 0..@free.size {
     @lines.sum(line => line.promised(product)) + @free[product] == @store.products[product].on_shelf
+  }
+  // **A substitute never breaks a stated dietary restriction.**
+  claim every line in @lines {
+    if line.choice is some(made) {
+      every product, _ in made.packs {
+        product < @free.size and every need in @store.orders[line.item.order].diet {
+          @store.products[product].suits.has(need)
+        }
+      }
+    }
   }
 
 // Nothing is promised yet.
@@ -35,12 +66,12 @@ pub fn Ledger.new(take store: Shop) -> Ledger {
 
 // Sets aside as many of the packs that the line asks for as are free.
 pub fn Ledger.reserve(edit self, at: Size) {
-  require at < @lines.size
+  require at < @lines.size, @lines[at].choice is none
 
-  line = @lines[at]
+  edit line = @lines[at]
   taken = min(line.missing(), @free[line.item.product])
   @free[line.item.product] -= taken
-  @lines[at] = Line { ..line, reserved: line.reserved + taken }
+  line.reserved += taken
 }
 
 // Returns the positions of the lines that are short, in order of departure.
@@ -51,4 +82,101 @@ pub fn Ledger.queue(self) -> List<Size> {
   }
 
   short
+}
+
+// The amount that the line is short of, in its product's unit.
+pub fn Ledger.wanted(self, at: Size) -> Int {
+  @lines[at].missing() * @store.product_of(at).size.amount
+}
+
+// A substitute holds from half of the missing amount to double.
+pub fn is_fair_amount(amount: Int, wanted: Int) -> Bool {
+  wanted <= 2 * amount and amount <= 2 * wanted
+}
+
+// The customer pays the shelf price, but never more than the missing packs would have cost. If the
+// substitute is smaller, that limit shrinks with it.
+pub fn Ledger.charge_for(self, at: Size, packs: Packs) -> Int {
+  require at < @lines.size, @lines[at].missing() > 0
+
+  wanted = @wanted(at)
+  covered = min(@store.amount_of(packs), wanted)
+  limit = @lines[at].missing_value().mul_div(covered, wanted, :floor)
+    else panic("a share is no more than the whole")
+  min(@store.price_of(packs), limit)
+}
+
+pub table Refusal | reason: Str {
+  not_waiting     | "it isn't waiting for a choice"
+  not_on_shelf    | "those packs aren't free"
+  unsuitable      | "a product is of another kind, or doesn't suit the diet"
+  unfair_amount   | "the amount is too far from what's missing"
+}
+
+pub fn Ledger.refusal(self, at: Size, packs: Packs) -> Refusal? {
+  if not @lines[at].is_waiting() { return :not_waiting }
+  if not packs.all((product, count) => product < @free.size and 1 <= count <= @free[product]) {
+    return :not_on_shelf
+  }
+
+  if not packs.all((product, _) => @store.can_stand_in(product, @lines[at].item)) {
+    return :unsuitable
+  }
+
+  if not packs.is_empty() and not is_fair_amount(@store.amount_of(packs), @wanted(at)) {
+    return :unfair_amount
+  }
+
+  none
+}
+
+// Promises these packs in place of what the line is missing, or refunds it if there are none.
+pub fn Ledger.choose(edit self, at: Size, packs: Packs) {
+  require at < @lines.size
+
+  claim succeeds == ((old self).refusal(at, packs) is none)
+  claim if fails { identical(self, old self) }
+  claim identical(@store, old @store)
+  claim every other in 0..@lines.size {
+    other == at or identical(@lines[other], (old @lines)[other])
+  }
+
+  claim @lines[at].reserved == (old @lines)[at].reserved
+  claim if succeeds { @lines[at].choice is some(made) and made.packs == packs }
+
+  // A waiting line can always be refunded, and a refund costs the customer nothing.
+  claim if packs.is_empty() and (old @lines)[at].is_waiting() {
+    succeeds and @lines[at].choice?.charge == 0
+  }
+
+  // Nobody pays more for each gram than they agreed to.
+  claim if succeeds and @lines[at].choice is some(made) {
+    made.charge * @store.product_of(at).size.amount
+      <= @store.items[at].price * @store.amount_of(packs)
+  }
+
+  if @refusal(at, packs) is some(reason) { fail reason }
+  charge = @charge_for(at, packs)
+  stock.take_out(edit @free, packs)
+  @lines[at].choice = Choice { packs, charge }
+}
+
+// Puts the line back among those that are waiting.
+pub fn Ledger.undo(edit self, at: Size) {
+  require at < @lines.size
+
+  // **Undoing a choice returns exactly its packs,** and changes no other line.
+  claim every product in 0..@free.size {
+    @free[product] == (old @free)[product] + (old @lines)[at].substituted(product)
+  }
+
+  claim @lines[at].choice is none and @lines[at].reserved == (old @lines)[at].reserved
+  claim every other in 0..@lines.size {
+    other == at or identical(@lines[other], (old @lines)[other])
+  }
+
+  claim identical(@store, old @store)
+
+  made = @lines[at].choice.take() else return
+  stock.put_back(edit @free, made.packs)
 }

@@ -17,6 +17,12 @@ pub data Product {
 
 pub fn Product.label(self) -> Text { "{@name} {@size.describe()}" }
 
+pub fn Product.is_like(self, other: Product) -> Bool {
+  @kind == other.kind and @size.unit == other.size.unit
+}
+
+pub fn Product.suits_all(self, diet: [Text]) -> Bool { diet.all(need => @suits.has(need)) }
+
 // The date is needed only by a shift that runs past midnight.
 pub data Departure { date: time.Date?, hour: time.Hour, minute: time.MinuteOrSecond }
 
@@ -56,3 +62,20 @@ pub data Shop { products: List<Product>, orders: List<Order>, items: List<Item> 
 pub fn Shop.order_of(self, item: Size) -> read Order { @orders[@items[item].order] }
 
 pub fn Shop.product_of(self, item: Size) -> read Product { @products[@items[item].product] }
+
+// How many packs to take, by the product's position in the Shop.
+pub type Packs = Map<Size, Count>
+
+// Whether the product could go into a substitute for the item, leaving aside its size and stock.
+pub fn Shop.can_stand_in(self, product: Size, item: Item) -> Bool {
+  @products[product].is_like(@products[item.product])
+    and @products[product].suits_all(@orders[item.order].diet)
+}
+
+pub fn Shop.amount_of(self, packs: Packs) -> Int {
+  packs.entry_list().sum(pack => pack.value * @products[pack.key].size.amount)
+}
+
+pub fn Shop.price_of(self, packs: Packs) -> Int {
+  packs.entry_list().sum(pack => pack.value * @products[pack.key].price)
+}
