@@ -31,3 +31,46 @@ pub fn rice_shop(products: [Str], orders: [Str]) -> Ledger {
 
 // Takes pairs of a product's position and a count.
 pub fn packs(counts: [(Size, Count)]) -> Packs { Map.of_pairs(copy counts) }
+
+// Small ranges make generated orders compete for the same packs.
+pub type Few = Int where 0 <= it <= 3
+pub type Grams = Int where 1 <= it <= 25  // in hundreds
+pub data SmallProduct { size: Grams, price: Few, on_shelf: Few, is_vegan: Bool, is_halal: Bool }
+pub data SmallOrder { is_double: Bool, is_vegan: Bool, is_halal: Bool }
+pub type SmallShelf = List<SmallProduct> where it.size <= 4
+pub type SmallOrders = List<SmallOrder> where 1 <= it.size <= 6
+
+fn labels(is_vegan: Bool, is_halal: Bool) -> Text {
+  (if is_vegan { "vegan;" } else { "" }) + (if is_halal { "halal" } else { "" })
+}
+
+// Everybody ordered one or two packs of a 1 kg rice, which is sold out.
+pub fn small_shop(shelf: SmallShelf, orders: SmallOrders) -> Ledger {
+  var products: List<Text> = ["Gone,1 kg,3,0,"]
+  for at, each in shelf {
+    products.push(
+      "P{at},{each.size}00 g,{each.price},{each.on_shelf},{labels(each.is_vegan, each.is_halal)}"
+    )
+  }
+
+  rows = orders.map(
+    each => "C,{labels(each.is_vegan, each.is_halal)},{if each.is_double { 2 } else { 1 }}"
+  )
+  rice_shop(products.map(row => row[..]), rows.map(row => row[..]))
+}
+
+// Every substitute that the ledger would accept for the line, found by trying them all.
+pub fn every_substitute(books: Ledger, line: Size) -> List<Packs> {
+  var all: List<Packs> = [Map()]
+  for product, free in books.free {
+    for earlier in 0..all.size {
+      for count in 1..=free {
+        var more = all[earlier]
+        more[product] = count
+        all.push(more)
+      }
+    }
+  }
+
+  all.filter(each => not each.is_empty() and books.refusal(line, each) is none)
+}
