@@ -25,8 +25,22 @@ pub fn Shortage.new(books: Ledger, line: Size, products: [Size]) -> Shortage {
   Shortage { line, wanted, candidates }
 }
 
+// How many products could go into a replacement.
+pub fn Shortage.alternatives(self, free: Stock) -> Size {
+  @candidates.count(each => free[each.product] > 0)
+}
+
+pub fn Shortage.can_use(self, product: Size) -> Bool {
+  @candidates.any(each => each.product == product)
+}
+
+// Whether there's a free pack that this item could use, and `other` couldn't.
+pub fn Shortage.has_more_choice_than(self, other: Shortage, free: Stock) -> Bool {
+  @candidates.any(each => free[each.product] > 0 and not other.can_use(each.product))
+}
+
 // The amount in all the packs that could go into a replacement.
-pub fn Shortage.supply(self, free: Stock) -> Int {
+fn Shortage.supply(self, free: Stock) -> Int {
   @candidates.sum(each => free[each.product] * each.size)
 }
 

@@ -1,0 +1,106 @@
+// Shares the free packs among the waiting items, so that scarce stock is held for the orders with
+// the fewest alternatives. A plan only suggests, and promises nothing.
+import ./ledger { Ledger }
+import ./replacements { Basket, Shortage }
+import ./stock { Stock }
+
+// The positions of the products that have a pack in `free`, by kind.
+pub fn stocked_by_kind(books: Ledger, free: Stock) -> Map<Text, List<Size>> {
+  var kinds = Map<Text, List<Size>>()
+  for at, product in books.store.products {
+    if free[at] > 0 { kinds.get_or_insert(product.kind, []).push(at) }
+  }
+
+  kinds
+}
+
+// Only items of one kind compete for packs. Each list is in order of departure.
+pub fn waiting_by_kind(books: Ledger) -> Map<Text, List<Shortage>> {
+  stocked = stocked_by_kind(books, books.free)
+  var waiting = Map<Text, List<Shortage>>()
+  for at, line in books.lines {
+    if not line.is_waiting() { continue }
+    kind = books.store.product_of(at).kind
+    waiting.get_or_insert(kind, []).push(Shortage.new(books, at, stocked.get(kind) else []))
+  }
+
+  waiting
+}
+
+// `held` has a basket for each waiting line, which is empty if the suggestion is a refund. `left`
+// is the stock that's held for nobody.
+pub type Plan { pub readonly held: Map<Size, Basket>, pub readonly left: Stock }
+
+pub fn Plan.new(take free: Stock) -> Plan { Plan { held: Map(), left: free } }
+
+// Adds all the waiting items of one kind, which are listed in order of departure.
+pub fn Plan.share_out(edit self, books: Ledger, rivals: [Shortage]) {
+  turns = rivals.sorted_by(shortage => shortage.alternatives(@left))
+  for shortage in turns { @hold_best(books, shortage) }
+
+  for needy in turns {
+    for _, holder in reverse turns {
+      if @covered(needy) == needy.wanted { break }
+      if @could_make_way(holder, needy) { @try_to_make_way(books, holder, needy) }
+    }
+  }
+
+  // An order that made way may have left packs behind.
+  for shortage in turns {
+    if @covered(shortage) == 0 { @hold_best(books, shortage) }
+  }
+}
+
+// How much of the missing amount is held for the item.
+pub fn Plan.covered(self, shortage: Shortage) -> Int {
+  min(@held[shortage.line].amount, shortage.wanted)
+}
+
+// The item mustn't hold any packs yet.
+fn Plan.hold(edit self, line: Size, take basket: Basket) {
+  stock.take_out(edit @left, basket.packs)
+  @held[line] = basket
+}
+
+fn Plan.hold_best(edit self, books: Ledger, shortage: Shortage, at_least: Int = 0) {
+  best = shortage.baskets(@left)
+      .filter(basket => basket.amount >= at_least)
+      .min_by(basket => shortage.rank(books, basket))
+    else Basket {}
+  @hold(shortage.line, best)
+}
+
+fn Plan.release(edit self, line: Size) -> Basket {
+  basket = replace(edit @held[line], Basket {})
+  stock.put_back(edit @left, basket.packs)
+  basket
+}
+
+// Whether `holder` has a pack that `needy` could use, and could itself use one that `needy` can't.
+fn Plan.could_make_way(self, holder: Shortage, needy: Shortage) -> Bool {
+  @held[holder.line].packs.any((product, _) => needy.can_use(product))
+    and holder.has_more_choice_than(needy, @left)
+}
+
+// Lets `needy` choose before `holder`. That stands only if it gets more, and `holder` no less.
+fn Plan.try_to_make_way(edit self, books: Ledger, holder: Shortage, needy: Shortage) {
+  (holder_had, needy_had) = (@covered(holder), @covered(needy))
+  (holder_basket, needy_basket) = (@release(holder.line), @release(needy.line))
+  @hold_best(books, needy)
+  @hold_best(books, holder, at_least: holder_had)
+  if @covered(needy) > needy_had and @covered(holder) >= holder_had { return }
+
+  _ = (@release(holder.line), @release(needy.line))
+  @hold(holder.line, holder_basket)
+  @hold(needy.line, needy_basket)
+}
+
+// Everything that the picker is shown about the waiting items follows from this.
+pub data Outlook { waiting: Map<Text, List<Shortage>>, plan: Plan }
+
+pub fn Outlook.new(books: Ledger) -> Outlook {
+  waiting = waiting_by_kind(books)
+  var plan = Plan.new(books.free)
+  for _, rivals in waiting { plan.share_out(books, rivals) }
+  Outlook { waiting, plan }
+}
