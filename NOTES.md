@@ -2,7 +2,7 @@
 
 ## Open questions about the spec
 - **What if the only substitutes cost more?** Smaller packs nearly always do. They're still offered, the customer pays no more than before, and the store covers the difference. The picker sees how much, and there's no ceiling on it.
-- **Who gets the last packs of a product that several customers ordered?** First those who have no substitute for it, and then the earliest departure.
+- **Who gets the last packs of a product that several customers ordered?** First those with the fewest alternatives, and then the earliest departure. An alternative is a product that the order could have in its place.
 - **How far from the ordered amount may a substitute be?** From half of what's missing to double.
 
 ## Rules that must always hold

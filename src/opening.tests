@@ -11,3 +11,8 @@ test "packs that other orders asked for aren't free" {
   tomatoes = books.store.products.find_where(product => product.sku == "T400") else panic("no T400")
   expect books.free[tomatoes] == 40 - 4 - 2 - 3
 }
+
+test "but first to an order that has fewer alternatives" {
+  books = rice_shop(["Basmati,1 kg,3,1,vegan", "Pilau,1 kg,3,1,"], ["Ann,,1", "Bo,vegan,1"])
+  expect books.queue() == [0] and books.free == [0, 1]
+}

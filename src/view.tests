@@ -29,6 +29,9 @@ test "the queue lists the missing items by departure, and no others" {
   expect screen[first..].contains("17:20 1043 Lena Fischer")
   expect not screen.contains("Tomatoes")
 
+  // The last oat drinks go to Noah, who can't have the almond one.
+  _ = picker.press(down)
+  expect ui.highlighted_text(picker.render()).contains("Meadow Oat Drink")
   _ = picker.press(down)
   expect ui.highlighted_text(picker.render()).contains("Priya Nair")
 }
