@@ -2,10 +2,10 @@ sku,name,kind,size,price,on_shelf,suits,aisle
 R100,Golden Field Basmati,rice,1 kg,3.20,0,vegan; vegetarian; gluten-free; nut-free; halal,4A
 R101,Golden Field Basmati,rice,500 g,1.75,5,vegan; vegetarian; gluten-free; nut-free; halal,4A
 R102,Little Paddy Basmati,rice,250 g,0.95,6,vegan; vegetarian; gluten-free; nut-free; halal,4A
-R110,Monsoon Basmati,rice,1 kg,3.00,1,vegan; vegetarian; gluten-free; halal,4A
+R110,Monsoon Basmati,rice,1 kg,3.00,1,vegan; vegetarian; gluten-free; halal; kosher,4A
 R120,Everyday Long Grain,rice,1 kg,1.90,3,vegan; vegetarian; halal,4B
 R121,Everyday Long Grain,rice,2 kg,3.50,1,vegan; vegetarian; halal,4B
-R130,Old Mill Brown Rice,rice,750 g,2.60,2,vegan; vegetarian; nut-free; kosher,4B
+R130,Old Mill Brown Rice,rice,750 g,2.60,1,vegan; vegetarian; nut-free,4B
 R140,Chef's Chicken Pilau,rice,500 g,1.50,4,nut-free,4C
 M200,Meadow Oat Drink,plant milk,1 l,1.60,2,vegan; vegetarian; nut-free; halal,7A
 M201,Meadow Oat Drink,plant milk,500 ml,0.95,2,vegan; vegetarian; nut-free; halal,7A

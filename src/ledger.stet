@@ -89,6 +89,10 @@ pub fn Ledger.wanted(self, at: Size) -> Int {
   @lines[at].missing() * @store.product_of(at).size.amount
 }
 
+pub fn Ledger.describe_missing(self, at: Size) -> Text {
+  @store.product_of(at).describe(@lines[at].missing())
+}
+
 // A substitute holds from half of the missing amount to double.
 pub fn is_fair_amount(amount: Int, wanted: Int) -> Bool {
   wanted <= 2 * amount and amount <= 2 * wanted

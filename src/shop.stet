@@ -17,6 +17,9 @@ pub data Product {
 
 pub fn Product.label(self) -> Text { "{@name} {@size.describe()}" }
 
+// The size comes first, so that it's still there if a narrow column cuts off the name.
+pub fn Product.describe(self, count: Count) -> Text { "{count} × {@size.describe()} {@name}" }
+
 pub fn Product.is_like(self, other: Product) -> Bool {
   @kind == other.kind and @size.unit == other.size.unit
 }
@@ -78,4 +81,10 @@ pub fn Shop.amount_of(self, packs: Packs) -> Int {
 
 pub fn Shop.price_of(self, packs: Packs) -> Int {
   packs.entry_list().sum(pack => pack.value * @products[pack.key].price)
+}
+
+// Lists the largest packs first, as in "1 × 500 g Basmati + 2 × 250 g Jasmine".
+pub fn Shop.describe_packs(self, packs: Packs) -> Text {
+  products = packs.keys().sorted_by(product => (-@products[product].size.amount, product))
+  products.map(product => @products[product].describe(packs[product])).join(" + ")
 }

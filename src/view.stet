@@ -1,15 +1,12 @@
 // What the screen shows, and what each key does.
 import extra/term_ui as ui
+import extra/tui { Run, Style }
 import ./app { App }
+import ./detail { caution, danger, good }
 import ./measures { money }
 
-const queue_columns = [
-  ui.TableColumn { title: "Time", width: :fixed(5) },
-  ui.TableColumn { title: "Order", width: :weighted(2) },
-  ui.TableColumn { title: "Missing", width: :weighted(3) },
-]
-
 pub fn show(edit state: App) {
+  heading(state)
   match state.page {
     :queue => queue_page(edit state)
     :shelf => shelf_page(edit state)
@@ -17,27 +14,84 @@ pub fn show(edit state: App) {
 
   if ui.is_pressed(:char('q'), help: "quit") { ui.quit() }
   ui.key_help()
+  if state.unconfirmed is some(offer) { detail.confirmation(edit state, copy offer) }
 }
 
+fn heading(state: App) {
+  waiting = state.waiting_count()
+  runs: List<Run> = [
+    Run { text: " Out of Stock Again  ", style: Style { bold: true } },
+    if waiting == 0 {
+      Run { text: "All done", style: good }
+    } else {
+      Run { text: "{waiting} of {state.queue.size} waiting", style: caution }
+    },
+    Run { text: "  {state.notice}" },
+  ]
+  ui.styled_text(runs, wraps: false)
+}
+
+const queue_columns = [
+  ui.TableColumn { title: "Time", width: :fixed(5) },
+  ui.TableColumn { title: "Customer", width: :weighted(1) },
+  ui.TableColumn { title: "Missing", width: :weighted(2) },
+  ui.TableColumn { title: "Suggestion", width: :weighted(2) },
+]
+
 fn queue_page(edit state: App) {
-  ui.panel("Missing items, by departure", () => {
-    count = state.queue.size
-    state.selected = ui.table_list("queue", queue_columns, count, state.selected, (row, column) => {
-      queue_cell(state, state.queue[row], column)
-    })
+  ui.panel("Missing items, by departure", height: :fill, () => {
+    if state.queue.is_empty() { return ui.text("Nothing is missing.") }
+    state.select(
+      ui.table_list("queue", queue_columns, state.queue.size, state.selected, (row, column) => {
+        queue_cell(state, state.queue[row], column)
+      })
+    )
   })
 
+  if state.selected_line() is some(line) { detail.show(state, line) }
+
+  if state.is_on_waiting_line() and ui.is_pressed(:enter, help: "accept ▶") {
+    state.take_suggestion()
+  }
+
+  for position, digit in "123456789".char_list() {
+    if position < state.offers.size and ui.is_pressed(:char(digit)) { state.substitute(position) }
+  }
+
+  if state.is_on_waiting_line() and ui.is_pressed(:char('r'), help: "refund") { state.refund() }
   if ui.is_pressed(:char('s'), help: "shelf") { state.page = :shelf }
 }
 
-fn queue_cell(state: App, at: Size, column: Size) {
-  order = state.books.store.order_of(at)
+fn queue_cell(state: App, line: Size, column: Size) {
+  order = state.books.store.order_of(line)
+  style = Style { dim: not state.books.lines[line].is_waiting() }
   match column {
-    0 => ui.label(order.departs.clock())
-    1 => ui.label("{order.id} {order.customer}")
-    else =>
-      ui.label("{state.books.lines[at].missing()} × {state.books.store.product_of(at).label()}")
+    0 => ui.label(order.departs.clock(), style: style)
+    1 => ui.label(order.customer, style: style)
+    2 => ui.label(state.books.describe_missing(line), style: style)
+    else => outcome(state, line)
   }
+}
+
+// What was chosen for the line, or else what's suggested.
+fn outcome(state: App, line: Size) {
+  if state.books.lines[line].choice is some(made) {
+    chosen = if made.packs.is_empty() {
+      "refunded"
+    } else {
+      state.books.store.describe_packs(made.packs)
+    }
+
+    return ui.label("✓ {chosen}", style: good)
+  }
+
+  held = state.outlook.plan.held[line]
+  if held.packs.is_empty() { return ui.label("refund", style: danger) }
+  is_short = held.amount < state.books.wanted(line)
+  ui.label(
+    state.books.store.describe_packs(held.packs),
+    style: if is_short { caution } else { Style {} },
+  )
 }
 
 const shelf_columns = [

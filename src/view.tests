@@ -1,6 +1,6 @@
 // A Session runs the view with no terminal.
 import extra/tui { Frame }
-import ./fixtures
+import ./fixtures { rice_shop }
 import ./ledger { Ledger }
 
 const down = "\x1b[B"
@@ -25,8 +25,8 @@ fn Picker.press(edit self, keys: Str) -> Text {
 test "the queue lists the missing items by departure, and no others" {
   var picker = Picker.new(fixtures.sample())
   screen = picker.press("")
-  first = screen.find_bytes("17:10 1041 Tom Becker") else panic("{screen}")
-  expect screen[first..].contains("17:20 1043 Lena Fischer")
+  first = screen.find_bytes("17:10 Tom Becker") else panic("{screen}")
+  expect screen[first..].contains("17:20 Lena Fischer")
   expect not screen.contains("Tomatoes")
 
   // The last oat drinks go to Noah, who can't have the almond one.
@@ -40,4 +40,64 @@ test "s shows what's promised and free on the shelf" {
   var picker = Picker.new(fixtures.sample())
   expect picker.press("s").contains("Sunny Chopped Tomatoes 400 g 0.65 40 9 31")
   expect picker.press(escape).contains("Tom Becker")
+}
+
+// Ann would like the 1 kg pack, but it's all that Bo can have.
+fn contested() -> Picker {
+  shelf: [Str] = ["Basmati,1 kg,3,0,", "Jasmine,1 kg,2,1,vegan", "Pilau,500 g,2,2,"]
+  Picker.new(rice_shop(shelf, ["Ann,,1", "Bo,vegan,1"]))
+}
+
+test "the offers show their amounts, prices and warnings" {
+  var picker = contested()
+  screen = picker.press("")
+  expect screen.contains("▶ 1 2 × 500 g Pilau")
+    and screen.contains("same amount · pays 3.00 · store 1.00")
+  expect screen.contains("2 1 × 1 kg Jasmine")
+    and screen.contains("pays 2.00 ! takes Bo's only option")
+  expect picker.press(down).contains("Must be vegan.")
+}
+
+test "Enter takes the suggestion, and moves to the next waiting item" {
+  var picker = contested()
+  screen = picker.press("\r")
+  expect screen.contains("✓ 2 × 500 g Pilau")
+    and screen.contains("1 of 2 waiting Substituted Ann's Basmati.")
+  expect picker.press("\r").contains("All done") and picker.state.books.free == [0, 0, 0]
+
+  // With nothing waiting, these keys do nothing.
+  expect picker.press("\rr1").contains("The customer pays 2.00, and gets 1.00 back.")
+}
+
+test "an item that was skipped comes round again" {
+  var picker = contested()
+  expect picker.press("{down}r").contains("✓ refunded") and picker.state.selected == 0
+}
+
+test "another order's only option is taken only after y" {
+  var picker = contested()
+  expect picker.press("2").contains("! takes Bo's only option (order 2, 17:01)")
+  _ = picker.press("\r2r{down}")
+  _ = picker.press(each("n", escape))
+  expect picker.press("y").contains("2 of 2 waiting") and picker.state.selected == 0
+
+  expect picker.press("2y").contains("▶ r Refund 3.00, as nothing suitable is on the shelf")
+  expect picker.press("\r").contains("✓ Refunded 3.00.")
+}
+
+test "a refund is suggested if the packs are held for another order" {
+  var picker =
+    Picker.new(rice_shop(["Basmati,1 kg,3,0,", "Jasmine,1 kg,2,1,"], ["Ann,,1", "Bo,,1"]))
+  expect picker.press(down).contains("▶ r Refund 3.00, as what's suitable is held for other orders")
+}
+
+test "a day with nothing missing says so" {
+  var picker = Picker.new(rice_shop(["Basmati,1 kg,3,1,"], ["Ann,,1"]))
+  expect picker.press("\rr1{down}").contains("Nothing is missing.")
+}
+
+test "a screen of any size can be drawn" (columns: u8, rows: u8) {
+  var picker = contested()
+  picker.session.resize((Int(columns), Int(rows)))
+  for keys in ["", "2", "y", "s"] { _ = picker.press(keys) }
 }
