@@ -50,32 +50,39 @@ fn warnings_for(books: Ledger, present: Plan, others: [Shortage], basket: Basket
   warnings
 }
 
+fn offer_of(books: Ledger, present: Plan, line: Size, others: [Shortage], basket: Basket) -> Offer {
+  charge = books.charge_for(line, basket.packs)
+  Offer {
+    basket,
+    charge,
+    store_pays: books.store.price_of(basket.packs) - charge,
+    is_suggested: basket == present.held[line],
+    warnings: warnings_for(books, present, others, basket),
+  }
+}
+
 // Returns the suggested substitute, if there is one, and then the next best. The line has to be
 // waiting.
 pub fn offers_for(books: Ledger, outlook: Outlook, line: Size) -> List<Offer> {
   rivals = outlook.waiting[books.store.product_of(line).kind]
   shortage = rivals.first_where(each => each.line == line) else panic("the line is waiting")
   others = rivals.filter(each => each.line != line)
-  suggested = outlook.plan.held[line]
 
   var baskets = List<Basket>()
-  if not suggested.packs.is_empty() { baskets.push(suggested) }
+  if outlook.plan.covered(shortage) > 0 { baskets.push(outlook.plan.held[line]) }
+  for basket in shortage.best(books, books.free, max_offers) { baskets.push_unique(basket) }
+  var offers = baskets.first_items(max_offers)
+    .map(basket => offer_of(books, outlook.plan, line, others, basket))
 
-  // What the others don't need is a way around a warning, even if it isn't among the best.
-  unneeded = plan_for(books, others, books.free).left
-  for basket in shortage.best(books, unneeded, 1) + shortage.best(books, books.free, max_offers) {
-    if baskets.size < max_offers { baskets.push_unique(basket) }
+  // If each of those hurts somebody, the last offer is made from packs that nobody else needs.
+  if not offers.is_empty() and offers.all(offer => not offer.warnings.is_empty()) {
+    unneeded = plan_for(books, others, books.free).left
+    if shortage.best(books, unneeded, 1) is [basket]
+        and not offers.any(offer => offer.basket == basket) {
+      offers.truncate(max_offers - 1)
+      offers.push(offer_of(books, outlook.plan, line, others, basket))
+    }
   }
 
-  baskets.sort_by(basket => (basket != suggested, shortage.rank(books, basket)))
-  baskets.map(basket => {
-    charge = books.charge_for(line, basket.packs)
-    Offer {
-      basket,
-      charge,
-      store_pays: books.store.price_of(basket.packs) - charge,
-      is_suggested: basket == suggested,
-      warnings: warnings_for(books, outlook.plan, others, basket),
-    }
-  })
+  offers
 }

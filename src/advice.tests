@@ -37,6 +37,10 @@ test "a smaller substitute is offered if it leaves enough for the others" {
   expect half.basket.amount == 1000 and half.warnings.is_empty()
 }
 
+test "leftovers don't push out a better offer if the suggestion hurts nobody" {
+  expect offers(fixtures.sample(), 0).all(offer => offer.basket.amount == 1000)
+}
+
 test "the warnings say just what taking an offer does to the others" (
   shelf: SmallShelf,
   orders: SmallOrders,
