@@ -12,6 +12,8 @@ pub type App {
   pub readonly outlook: Frozen<Outlook>,
   // The lines that are short, in order of departure.
   pub readonly queue: Frozen<List<Size>>,
+  // The lines that have a choice, in the order that those were made.
+  pub readonly history: List<Size> = [],
   // A position in `queue`.
   pub readonly selected: Size = 0,
   // The substitutes for the selected line, if it's waiting.
@@ -71,6 +73,7 @@ fn App.decide(edit self, packs: Packs) {
     panic("an offer was refused, since {refusal.reason}")
   }
 
+  @history.push(line)
   @outlook = Frozen.of(Outlook.new(@books.value))
   @notice = "{if packs.is_empty() { "Refunded" } else { "Substituted" }} {@describe(line)}."
   @show_row(@next_waiting_row())
@@ -105,3 +108,15 @@ pub fn App.confirm(edit self) {
 }
 
 pub fn App.cancel(edit self) { @unconfirmed = none }
+
+// Undoes the selected line's choice. If that line is still waiting, it undoes the latest choice,
+// since making one moves the selection on.
+pub fn App.undo(edit self) {
+  require not @history.is_empty()
+
+  line = @history.remove(@history.find(@queue[@selected]) else @history.size - 1)
+  @books.edit_value(books => books.undo(line))
+  @outlook = Frozen.of(Outlook.new(@books.value))
+  @notice = "Undid {@describe(line)}."
+  @show_row(@queue.find(line) else panic("a line that had a choice is short"))
+}

@@ -59,6 +59,8 @@ fn queue_page(edit state: App) {
   }
 
   if state.is_on_waiting_line() and ui.is_pressed(:char('r'), help: "refund") { state.refund() }
+  undo_help = if state.is_on_waiting_line() { "undo last" } else { "undo this" }
+  if not state.history.is_empty() and ui.is_pressed(:char('u'), help: undo_help) { state.undo() }
   if ui.is_pressed(:char('s'), help: "shelf") { state.page = :shelf }
 }
 

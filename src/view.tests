@@ -1,8 +1,11 @@
 // A Session runs the view with no terminal.
 import extra/tui { Frame }
-import ./fixtures { rice_shop }
+import ./advice
+import ./fixtures { SmallOrders, SmallShelf, rice_shop, small_shop }
 import ./ledger { Ledger }
+import ./plan { Outlook }
 
+const up = "\x1b[A"
 const down = "\x1b[B"
 const escape = "\x1b"
 
@@ -100,4 +103,49 @@ test "a screen of any size can be drawn" (columns: u8, rows: u8) {
   var picker = contested()
   picker.session.resize((Int(columns), Int(rows)))
   for keys in ["", "2", "y", "s"] { _ = picker.press(keys) }
+}
+
+test "u returns the packs, and the waiting suggestions are refreshed" {
+  var picker = contested()
+  first_screen = picker.press("")
+  expect picker.press("2y").contains("Bo 1 × 1 kg Basmati refund")
+  expect picker.press("u") == first_screen.replace("waiting", "waiting Undid Ann's Basmati.")
+  expect picker.state.books.free == [0, 1, 2]
+  expect picker.press("u").contains("2 of 2 waiting")
+}
+
+test "u on an item that has a choice undoes that one, and leaves later ones" {
+  var picker = contested()
+  expect picker.press("\r\r{up}u").contains("✓ 1 × 1 kg Jasmine")
+  expect picker.state.books.free == [0, 0, 2] and picker.state.history == [1]
+}
+
+type Keys = List<u8> where it.size <= 40
+
+test "whatever is pressed, the screen follows the ledger, and undoing it all restores the shelf" (
+  shelf: SmallShelf,
+  orders: SmallOrders,
+  choices: Keys,
+) {
+  opening = small_shop(shelf, orders)
+  var picker = Picker.new(opening)
+  _ = picker.render()
+  for choice in choices {
+    events = picker.session.active_events().filter(event => event is not :key(:char('q'), _))
+    picker.session.send_event(events[choice % events.size])
+    _ = picker.render()
+
+    books = picker.state.books.value
+    line = picker.state.queue[picker.state.selected]
+    expect picker.state.outlook.value == Outlook.new(books)
+    expect picker.state.offers
+      == if books.lines[line].is_waiting() {
+        advice.offers_for(books, Outlook.new(books), line)
+      } else {
+        []
+      }
+  }
+
+  while not picker.state.history.is_empty() { picker.state.undo() }
+  expect picker.state.books.value == opening
 }
