@@ -26,6 +26,22 @@ pub fn Line.is_waiting(self) -> Bool { @missing() > 0 and @choice is none }
 // What the customer agreed to pay for the packs that are missing.
 pub fn Line.missing_value(self) -> Int { @missing() * @item.price }
 
+pub fn Line.describe_missing(self, store: Shop) -> Text {
+  store.products[@item.product].describe(@missing())
+}
+
+// Until there's a choice, the missing packs are still on the bill.
+fn Line.cost(self) -> Int {
+  @reserved * @item.price + (@choice?.charge else @missing_value())
+}
+
+pub fn bill(lines: [Line]) -> Int {
+  // **The bill is never more than the order came to.**
+  claim 0 <= result <= lines.sum(line => line.item.quantity * line.item.price)
+
+  lines.sum(line => line.cost())
+}
+
 spec fn Line.substituted(self, product: Size) -> Int {
   if @choice is some(made) { made.packs.get(product) else 0 } else { 0 }
 }
@@ -89,9 +105,7 @@ pub fn Ledger.wanted(self, at: Size) -> Int {
   @lines[at].missing() * @store.product_of(at).size.amount
 }
 
-pub fn Ledger.describe_missing(self, at: Size) -> Text {
-  @store.product_of(at).describe(@lines[at].missing())
-}
+pub fn Ledger.describe_missing(self, at: Size) -> Text { @lines[at].describe_missing(@store.value) }
 
 // A substitute holds from half of the missing amount to double.
 pub fn is_fair_amount(amount: Int, wanted: Int) -> Bool {

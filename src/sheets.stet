@@ -123,14 +123,20 @@ fn read_items(text: Str, products: [Product], orders: [Order]) -> List<Item> {
   for at, product in products { product_by_sku[product.sku] = at }
   for at, order in orders { order_by_id[order.id] = at }
 
+  var takings = 0
   for row in rows("items.csv", text, ["order", "sku", "quantity", "price"]) {
     (id, sku) = (row.text("order"), row.text("sku"))
-    items.push(Item {
+    item = Item {
       order: order_by_id.get(id) else fail row.mistake("order {id} isn't in orders.csv"),
       product: product_by_sku.get(sku) else fail row.mistake("{sku} isn't in shelf.csv"),
       quantity: row.count("quantity"),
       price: row.price("price"),
-    })
+    }
+
+    // If they all add up without overflowing, so does each bill.
+    takings = takings.checked_add(item.quantity * item.price)
+      else fail row.mistake("the total is too large")
+    items.push(item)
   }
 
   items.sort_by(item => item.order)

@@ -63,3 +63,8 @@ test "a mistake in an order is reported with its line" {
   departs = each("", "24:00", "9:60", "9:5", "5 pm", "2027-02-30 9:00")
   expect order_mistake("A,Ann,{departs},").starts_with("orders.csv, line 2: departs must")
 }
+
+test "orders whose total would overflow are refused" {
+  expect order_mistake("A,Ann,9:00,", "A,R1,100000,10000000\n".repeat(92_234))
+    == "items.csv, line 92235: the total is too large"
+}

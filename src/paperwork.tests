@@ -1,0 +1,60 @@
+import ./fixtures { packs }
+import ./opening
+import ./sheets
+
+fn morning() -> Ledger {
+  shelf = """
+    sku,name,kind,size,price,on_shelf,suits,aisle
+    R1,Basmati,rice,1 kg,3.00,1,vegan,10A
+    R2,Jasmine,rice,250 g,0.60,2,vegan,10A
+    R3,Brown,rice,500 g,1.50,3,vegan,2B
+    M1,Oat Drink,milk,1 l,1.60,0,vegan,7A
+    T1,Tomatoes,tins,400 g,0.50,9,vegan,3A
+    """
+  orders = "order,customer,departs,diet\n7,Bo,9:30,\n8,Ann,9:00,vegan"
+  items = "order,sku,quantity,price\n8,R1,2,3.00\n7,T1,2,0.50\n8,M1,1,1.60"
+  opening.open_ledger(sheets.read_shop(shelf, orders, items))
+}
+
+test "the slips and messages follow the choices" {
+  var books = morning()
+  books.choose(0, packs([(1, 2), (2, 1)]))
+  books.choose(1, packs([]))
+  expect all_slips(books) == """
+    ORDER 8, Ann, leaves at 09:00
+    Diet: vegan
+    [ ]  2B   R3  1 × 500 g Brown    for 1 × 1 kg Basmati
+    [ ]  10A  R1  1 × 1 kg Basmati
+    [ ]  10A  R2  2 × 250 g Jasmine  for 1 × 1 kg Basmati
+    Refunded, don't pick: 1 × 1 l Oat Drink
+    Bill: 5.70 (was 7.60)
+
+    ORDER 7, Bo, leaves at 09:30
+    [ ]  3A  T1  2 × 400 g Tomatoes
+    Bill: 1.00
+
+
+    """
+  expect all_messages(books) == """
+    Hello Ann, we're sorry that part of order 8 is out of stock.
+    - In place of 1 × 1 kg Basmati (3.00), we're sending 1 × 500 g Brown + 2 × 250 g Jasmine (2.70).
+    - We couldn't send 1 × 1 l Oat Drink, and have taken 1.60 off your bill.
+    Every substitute is listed as vegan.
+    Your bill is now 5.70, down from 7.60.
+
+
+    """
+}
+
+test "an order with an item waiting isn't ready, and has no message yet" {
+  var books = morning()
+  books.choose(1, packs([]))
+  expect all_slips(books).contains("NOT READY, no choice yet: 1 × 1 kg Basmati\n")
+  expect all_messages(books).is_empty()
+}
+
+test "a dearer substitute leaves the bill as it was" {
+  var books = fixtures.rice_shop(["Basmati,1 kg,3,0,", "Wild,1 kg,9,1,"], ["Ann,,1"])
+  books.choose(0, packs([(1, 1)]))
+  expect all_messages(books).ends_with("Wild (3.00).\nYour bill is still 3.00.\n\n")
+}
