@@ -4,7 +4,7 @@ import ./ledger { Ledger }
 import ./plan { Outlook }
 import ./shop { Packs }
 
-pub type Page = queue | shelf
+pub type Page = queue | shelf | papers
 
 // The interface copies its state at every key, so the large parts are Frozen.
 pub type App {

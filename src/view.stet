@@ -4,12 +4,14 @@ import extra/tui { Run, Style }
 import ./app { App }
 import ./detail { caution, danger, good }
 import ./measures { money }
+import ./paperwork
 
 pub fn show(edit state: App) {
   heading(state)
   match state.page {
     :queue => queue_page(edit state)
     :shelf => shelf_page(edit state)
+    :papers => papers_page(edit state)
   }
 
   if ui.is_pressed(:char('q'), help: "quit") { ui.quit() }
@@ -61,6 +63,10 @@ fn queue_page(edit state: App) {
   if state.is_on_waiting_line() and ui.is_pressed(:char('r'), help: "refund") { state.refund() }
   undo_help = if state.is_on_waiting_line() { "undo last" } else { "undo this" }
   if not state.history.is_empty() and ui.is_pressed(:char('u'), help: undo_help) { state.undo() }
+  if not state.queue.is_empty() and ui.is_pressed(:char('v'), help: "view slip") {
+    state.page = :papers
+  }
+
   if ui.is_pressed(:char('s'), help: "shelf") { state.page = :shelf }
 }
 
@@ -130,4 +136,20 @@ fn shelf_page(edit state: App) {
   })
 
   if ui.is_pressed(:escape, help: "back") or ui.is_pressed(:char('s')) { state.page = :queue }
+}
+
+// The slip and the message for the selected item's order.
+fn papers_page(edit state: App) {
+  order = state.books.lines[state.queue[state.selected]].item.order
+  lines = state.books.lines.filter(line => line.item.order == order)
+  ui.panel("Picking slip and message", padding: (1, 0), () => ui.scroll("papers", () => {
+    ui.text(paperwork.slip(state.books.store.value, lines))
+    ui.separator()
+    ui.text(
+      paperwork.message(state.books.store.value, lines)
+        else "The message is written once every missing item has a choice."
+    )
+  }))
+
+  if ui.is_pressed(:escape, help: "back") or ui.is_pressed(:char('v')) { state.page = :queue }
 }

@@ -102,7 +102,7 @@ test "a day with nothing missing says so" {
 test "a screen of any size can be drawn" (columns: u8, rows: u8) {
   var picker = contested()
   picker.session.resize((Int(columns), Int(rows)))
-  for keys in ["", "2", "y", "s"] { _ = picker.press(keys) }
+  for keys in ["", "2", "y", "s", "s", "v"] { _ = picker.press(keys) }
 }
 
 test "u returns the packs, and the waiting suggestions are refreshed" {
@@ -118,6 +118,14 @@ test "u on an item that has a choice undoes that one, and leaves later ones" {
   var picker = contested()
   expect picker.press("\r\r{up}u").contains("✓ 1 × 1 kg Jasmine")
   expect picker.state.books.free == [0, 0, 2] and picker.state.history == [1]
+}
+
+test "v shows the selected order's slip, and its message once it has one" {
+  var picker = contested()
+  expect picker.press("v").contains("NOT READY, no choice yet: 1 × 1 kg Basmati")
+  screen = picker.press("v\r{up}v")
+  expect screen.contains("[ ] 4A R2 2 × 500 g Pilau") and screen.contains("Hello Ann")
+  expect not screen.contains("Bo")
 }
 
 type Keys = List<u8> where it.size <= 40
