@@ -2,6 +2,7 @@
 import ./advice { Offer }
 import ./ledger { Ledger }
 import ./plan { Outlook }
+import ./saved { Restored }
 import ./shop { Packs }
 
 pub type Page = queue | shelf | papers
@@ -22,13 +23,25 @@ pub type App {
   pub readonly unconfirmed: Offer? = none,
   // What the last key did, or why it did nothing.
   pub readonly notice: Text = "",
+  // This goes up at each choice or undo.
+  pub readonly revision: Int = 0,
+  pub save_error: Text? = none,
+  // The saved choices that no longer fit, until the picker has read about them.
+  pub dropped: List<Text> = [],
   pub page: Page = :queue,
   pub shelf_row: Size = 0,
 }
 
-pub fn App.new(take books: Ledger) -> App {
+pub fn App.new(take books: Ledger, take restored: Restored = Restored {}) -> App {
   (outlook, queue) = (Outlook.new(books), books.queue())
-  var state = App { books: Frozen.of(books), outlook: Frozen.of(outlook), queue: Frozen.of(queue) }
+  var state = App {
+    books: Frozen.of(books),
+    outlook: Frozen.of(outlook),
+    queue: Frozen.of(queue),
+    history: restored.history,
+    dropped: restored.dropped,
+  }
+
   state.show_row(state.next_waiting_row())
   state
 }
@@ -67,6 +80,11 @@ pub fn App.select(edit self, row: Size) {
   @show_row(row)
 }
 
+fn App.after_change(edit self) {
+  @outlook = Frozen.of(Outlook.new(@books.value))
+  @revision += 1
+}
+
 fn App.decide(edit self, packs: Packs) {
   line = @queue[@selected]
   @books.edit_value(books => books.choose(line, packs)) catch refusal {
@@ -74,7 +92,7 @@ fn App.decide(edit self, packs: Packs) {
   }
 
   @history.push(line)
-  @outlook = Frozen.of(Outlook.new(@books.value))
+  @after_change()
   @notice = "{if packs.is_empty() { "Refunded" } else { "Substituted" }} {@describe(line)}."
   @show_row(@next_waiting_row())
 }
@@ -116,7 +134,7 @@ pub fn App.undo(edit self) {
 
   line = @history.remove(@history.find(@queue[@selected]) else @history.size - 1)
   @books.edit_value(books => books.undo(line))
-  @outlook = Frozen.of(Outlook.new(@books.value))
+  @after_change()
   @notice = "Undid {@describe(line)}."
   @show_row(@queue.find(line) else panic("a line that had a choice is short"))
 }

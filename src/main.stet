@@ -1,6 +1,7 @@
 // out-of-stock FOLDER
 //
-// Shows the missing items of the orders in FOLDER, until the picker quits.
+// Shows the missing items of the orders in FOLDER until the picker quits, and saves each choice
+// there as it's made.
 import cli
 import io
 import screen_io { ScreenIo }
@@ -8,8 +9,7 @@ import system
 import terminal
 import extra/term_ui as ui
 import ./app { App }
-import ./opening
-import ./sheets
+import ./folder
 import ./view
 
 // Finds substitutes for the missing items in today's grocery orders.
@@ -22,26 +22,36 @@ Options is cli.Cli { folder as "FOLDER" }
 // How long the program has to finish after a signal such as SIGTERM.
 const time_to_stop = 5s
 
+const retry_interval = 1s
+
 type Failure { message: Text }
 
-fn run(folder: Path) -> ui.Ending {
-  store = sheets.read_shop(
-    io.read_text("{folder}/shelf.csv"),
-    io.read_text("{folder}/orders.csv"),
-    io.read_text("{folder}/items.csv"),
-  ) catch e {
-    fail Failure {
-      message: match e {
-        io.Error(error) => error.unquoted()
-        sheets.Mistake(mistake) => mistake.describe()
-      },
-    }
-  }
+// `tried_revision` is the app's revision at the last attempt to save.
+type State { app: App, tried_revision: Int = 0 }
 
-  var state = App.new(opening.open_ledger(store))
+fn save_changes(path: Path, edit state: State) {
+  if state.tried_revision == state.app.revision and state.app.save_error is none { return }
+  state.tried_revision = state.app.revision
+  state.app.save_error = none
+  folder.save(path, state.app.books.value, state.app.history) catch e {
+    state.app.save_error = e.unquoted()
+  }
+}
+
+// The riders won't wait for a full disk, so the picker can go on while a save is tried again.
+fn autosave(path: Path, edit state: State) {
+  is_retry_due = state.app.save_error is not none and ui.every("retry", retry_interval)
+  if is_retry_due or state.tried_revision != state.app.revision { save_changes(path, edit state) }
+}
+
+fn run(path: Path) -> ui.Ending {
+  _lock = folder.lock(path) catch e { fail Failure { message: e.message } }
+  (books, restored) = folder.open(path) catch e { fail Failure { message: e.message } }
+  var state = State { app: App.new(books, restored) }
   (ending, received) = terminal.full_screen(time_to_stop, screen => with ScreenIo = screen.io() {
     ui.run(edit state, (edit draft, edit provider) => with ui.View = edit provider {
-      view.show(edit draft)
+      view.show(edit draft.app)
+      autosave(path, edit draft)
     })
   }) catch e {
     fail Failure { message: "can't use the terminal: {e}" }
@@ -49,6 +59,12 @@ fn run(folder: Path) -> ui.Ending {
 
   // If a signal stopped the program, it exits by that signal once main has returned.
   if received is some(signal) { Signals.exit_with_signal(signal) }
+
+  save_changes(path, edit state)
+  if state.app.save_error is some(error) {
+    fail Failure { message: "the latest choices, slips or messages weren't saved: {error}" }
+  }
+
   ending
 }
 

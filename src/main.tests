@@ -53,3 +53,106 @@ test "it says why it can't start" with scenarios {
     }
   })
 }
+
+fn day_file(name: Str) -> Text { scenarios.read_file("day/{name}") else "" }
+
+fn quit(program: HostProcess) {
+  program.type_text("q")
+  expect program.wait_for_exit(5s) == 0
+}
+
+const first_message = "we're sending 1 × 1 kg Everyday Long Grain (1.90)"
+
+test "a choice that has been shown survives a kill, and can still be undone" with scenarios {
+  scenarios.run(main, autostart: false, files: sample, () => {
+    first = launch("15 of 15 waiting")
+    opening_slips = day_file("slips.txt")
+    press(first, "\rr", "13 of 15 waiting")
+    expect day_file("messages.txt").contains(first_message)
+    expect day_file("slips.txt").contains("Refunded, don't pick: 2 × 1 l Meadow Oat Drink")
+    first.signal(each(:kill, :term))
+    _ = first.wait_for_exit(10s)
+
+    second = launch("13 of 15 waiting")
+    press(second, "u", "Undid Tom Becker's Meadow Oat Drink.")
+    press(second, "u", "15 of 15 waiting")
+    quit(second)
+    expect day_file("slips.txt") == opening_slips and day_file("messages.txt").is_empty()
+  })
+}
+
+test "a second picker is kept out until the first has quit" with scenarios {
+  scenarios.run(main, autostart: false, files: sample, () => {
+    first = launch("15 of 15 waiting")
+    expect run_command("day") == CommandResult {
+      exit_code: 1,
+      stderr: "out-of-stock: another picker has this folder open\n",
+    }
+
+    press(first, "\r", "14 of 15 waiting")
+    quit(first)
+    quit(launch("14 of 15 waiting"))
+  })
+}
+
+test "a save that fails is shown, and tried again" with scenarios {
+  scenarios.run(main, autostart: false, files: sample, () => {
+    program = launch("15 of 15 waiting")
+    scenarios.set_disk_fault(:full)
+    press(program, "\rr", "NOT SAVED")
+    scenarios.set_disk_fault(:ok)
+    expect becomes_true(5s, () => not screen(program).contains("NOT SAVED"))
+    expect day_file("messages.txt").contains(first_message)
+
+    scenarios.set_disk_fault(:full)
+    press(program, "u", "NOT SAVED")
+    program.type_text("q")
+    expect program.wait_for_exit(5s) == 1
+  })
+}
+
+test "the picker is told of a choice that an edit has spoiled" with scenarios {
+  scenarios.run(main, autostart: false, files: sample, () => {
+    first = launch("15 of 15 waiting")
+    press(first, "\rr", "13 of 15 waiting")
+    quit(first)
+
+    scenarios.write_file("day/shelf.csv", shelf_csv.replace("1.90,3,", "1.90,0,"))
+    quit(launch("Order 1041, R100: those packs aren't free"))
+    expect day_file("messages.txt").is_empty()
+
+    scenarios.write_file("day/shelf.csv", shelf_csv)
+    quit(launch("13 of 15 waiting"))
+    expect day_file("messages.txt").contains(first_message)
+  })
+}
+
+test "a damaged choices.json is left alone" with scenarios {
+  scenarios.run(main, autostart: false, files: sample, () => {
+    scenarios.write_file("day/choices.json", "\{")
+    result = run_command("day")
+    expect result.exit_code == 1 and result.stderr.contains("choices.json is damaged")
+    expect day_file("choices.json") == "\{"
+  })
+}
+
+test "whatever fails, a choice that a slip or a clean exit told of is kept" with scenarios {
+  scenarios.run(main, autostart: false, files: sample, () => {
+    var exit_code: Int? = none
+    simulate(() => {
+      program = start_command("day", has_terminal: true)
+      if becomes_true(5s, () => screen(program).contains("15 of 15 waiting")) {
+        program.type_text("\rq")
+      }
+
+      exit_code = program.wait_for_exit(1m)
+    })
+
+    was_told = exit_code == 0 or day_file("slips.txt").contains("R120")
+    program = launch(" of 15 waiting")
+    is_kept = screen(program).contains("14 of 15 waiting")
+    expect is_kept or not was_told
+    expect day_file("slips.txt").contains("R120") == is_kept
+    quit(program)
+  })
+}

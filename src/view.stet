@@ -15,7 +15,9 @@ pub fn show(edit state: App) {
   }
 
   if ui.is_pressed(:char('q'), help: "quit") { ui.quit() }
+  if state.save_error is some(error) { ui.text("NOT SAVED, still trying: {error}", style: danger) }
   ui.key_help()
+  if not state.dropped.is_empty() { dropped_dialog(edit state) }
   if state.unconfirmed is some(offer) { detail.confirmation(edit state, copy offer) }
 }
 
@@ -31,6 +33,16 @@ fn heading(state: App) {
     Run { text: "  {state.notice}" },
   ]
   ui.styled_text(runs, wraps: false)
+}
+
+fn dropped_dialog(edit state: App) {
+  ui.dialog("dropped", "Some earlier choices no longer fit the files", width: :at_most(76), () => {
+    if ui.is_pressed(:enter, help: "go on without them") { state.dropped.clear() }
+    if ui.is_pressed(:char('q'), help: "quit, to mend the files") { ui.quit() }
+    ui.key_help()
+    ui.label("")
+    for line in state.dropped { ui.text(line, style: caution) }
+  })
 }
 
 const queue_columns = [
