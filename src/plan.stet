@@ -14,9 +14,18 @@ pub fn stocked_by_kind(books: Ledger, free: Stock) -> Map<Text, List<Size>> {
   kinds
 }
 
+fn stock_before_choices(books: Ledger) -> Stock {
+  var spare = books.free
+  for line in books.lines {
+    if line.choice is some(made) { stock.put_back(edit spare, made.packs) }
+  }
+
+  spare
+}
+
 // Only items of one kind compete for packs. Each list is in order of departure.
 pub fn waiting_by_kind(books: Ledger) -> Map<Text, List<Shortage>> {
-  stocked = stocked_by_kind(books, books.free)
+  stocked = stocked_by_kind(books, stock_before_choices(books))
   var waiting = Map<Text, List<Shortage>>()
   for at, line in books.lines {
     if not line.is_waiting() { continue }
@@ -35,7 +44,9 @@ pub fn Plan.new(take free: Stock) -> Plan { Plan { held: Map(), left: free } }
 
 // Adds all the waiting items of one kind, which are listed in order of departure.
 pub fn Plan.share_out(edit self, books: Ledger, rivals: [Shortage]) {
-  turns = rivals.sorted_by(shortage => shortage.alternatives(@left))
+  // Without the second key, a restricted order would lose its hold as soon as the other orders had
+  // used up their wider choice.
+  turns = rivals.sorted_by(shortage => (shortage.alternatives(@left), shortage.candidate_count()))
   for shortage in turns { @hold_best(books, shortage) }
 
   for needy in turns {

@@ -18,6 +18,14 @@ test "between orders with as many alternatives, the earlier departure wins" {
   expect suggestions(books) == [packs([(1, 1)]), packs([])]
 }
 
+test "a pack stays held once the other orders have no wider choice left" {
+  var books =
+    rice_shop([gone, "A,1 kg,2,1,vegan", "B,1 kg,1,1,"], ["Ann,,1", "Bo,,1", "Cy,vegan,1"])
+  books.choose(0, packs([(2, 1)]))
+  held = Outlook.new(books).plan.held
+  expect held[1].packs.is_empty() and held[2].packs == packs([(1, 1)])
+}
+
 test "an order takes its second choice if that lets another be served" {
   books = rice_shop(
     [gone, "A,1 kg,1,1,vegan;halal", "B,1 kg,2,1,vegan", "C,1 kg,2,1,halal"],

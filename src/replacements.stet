@@ -10,7 +10,7 @@ type Candidate { product: Size, size: measures.Amount }
 // A line that's waiting. Its candidates are listed largest first, and then cheapest first.
 pub type Shortage { pub readonly line: Size, pub readonly wanted: Int, candidates: List<Candidate> }
 
-// `products` has to include all those of the missing product's kind that are free.
+// `products` are those of the missing product's kind that had packs to spare before any choice.
 pub fn Shortage.new(books: Ledger, line: Size, products: [Size]) -> Shortage {
   wanted = books.wanted(line)
   var candidates = List<Candidate>()
@@ -29,6 +29,9 @@ pub fn Shortage.new(books: Ledger, line: Size, products: [Size]) -> Shortage {
 pub fn Shortage.alternatives(self, free: Stock) -> Size {
   @candidates.count(each => free[each.product] > 0)
 }
+
+// The same, but including those that have all been promised since.
+pub fn Shortage.candidate_count(self) -> Size { @candidates.size }
 
 pub fn Shortage.can_use(self, product: Size) -> Bool {
   @candidates.any(each => each.product == product)
