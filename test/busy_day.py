@@ -1,0 +1,123 @@
+#!/usr/bin/env python3
+"""Works through a large day in the built program, $PROGRAM, on a pseudo-terminal. Then it audits
+the slips and messages against the input files, with none of the program's own code."""
+import collections
+import fcntl
+import os
+import pty
+import random
+import re
+import select
+import struct
+import subprocess
+import termios
+
+ORDERS, RICES, OTHERS = 300, 40, 5000
+DIETS = ["vegan", "gluten-free", "halal", "nut-free"]
+rng = random.Random(1)
+
+Product = collections.namedtuple("Product", "kind grams cents on_shelf suits")
+Order = collections.namedtuple("Order", "diet items")
+
+
+def some_diets(chance):
+    return [diet for diet in DIETS if rng.random() < chance]
+
+
+def make_day():
+    """Every order wants the rice R, which has nearly run out, and ten other things."""
+    shelf = {"R": Product("rice", 1000, 320, 12, DIETS)}
+    for n in range(RICES):
+        grams = rng.choice([125, 250, 454, 500, 750, 1000, 2000])
+        shelf[f"R{n}"] = Product("rice", grams, rng.randint(50, 500), rng.randint(1, 20), some_diets(0.6))
+    for n in range(OTHERS):
+        shelf[f"X{n}"] = Product(f"kind {n // 10}", 500, 100, 0 if n % 50 == 0 else 9, some_diets(0.6))
+
+    orders = {}
+    for n in range(ORDERS):
+        skus = ["R"] + [f"X{at}" for at in rng.sample(range(OTHERS), 10)]
+        orders[str(n)] = Order(some_diets(0.2), {sku: rng.randint(1, 3) for sku in skus})
+    return shelf, orders
+
+
+def write_day(shelf, orders):
+    with open("shelf.csv", "w") as file:
+        print("sku,name,kind,size,price,on_shelf,suits,aisle", file=file)
+        for sku, each in shelf.items():
+            print(sku, f"Brand {sku}", each.kind, f"{each.grams} g", each.cents / 100, each.on_shelf,
+                  ";".join(each.suits), "4A", sep=",", file=file)
+    with open("orders.csv", "w") as file, open("items.csv", "w") as items:
+        print("order,customer,departs,diet", file=file)
+        print("order,sku,quantity,price", file=items)
+        for name, order in orders.items():
+            departs = f"{rng.randint(8, 20)}:{rng.randint(0, 59):02}"
+            print(name, f"Customer {name}", departs, ";".join(order.diet), sep=",", file=file)
+            for sku, quantity in order.items.items():
+                print(name, sku, quantity, shelf[sku].cents / 100, sep=",", file=items)
+
+
+def pick(keys):
+    """Starts the program, types the keys, and quits."""
+    keyboard, terminal = pty.openpty()
+    fcntl.ioctl(terminal, termios.TIOCSWINSZ, struct.pack("4H", 24, 80, 0, 0))
+    program = subprocess.Popen([os.environ["PROGRAM"], "."], stdin=terminal, stdout=terminal)
+    os.close(terminal)
+    try:
+        screen = b""
+        while b"Missing items" not in screen:
+            assert select.select([keyboard], [], [], 60)[0], "it didn't start"
+            screen += os.read(keyboard, 65536)
+
+        os.write(keyboard, keys.encode() + b"q")
+        try:
+            while select.select([keyboard], [], [], 60)[0] and (output := os.read(keyboard, 65536)):
+                screen += output
+        except OSError:
+            pass  # On Linux, this is how a read says that the program has closed the terminal.
+        assert program.wait(10) == 0 and b"panic" not in screen
+    finally:
+        program.kill()
+
+
+def read(name):
+    with open(name, encoding="utf-8") as file:
+        return file.read()
+
+
+def audit(shelf, orders):
+    picked, substitutes, messages = collections.Counter(), 0, read("messages.txt")
+    slips = read("slips.txt").strip().split("\n\n")
+    assert len(slips) == ORDERS and not any("NOT READY" in slip for slip in slips)
+    for slip in slips:
+        name = re.match(r"ORDER (\d+)", slip)[1]
+        order = orders[name]
+        for sku, count, rest in re.findall(r"\[ \] +4A +(\S+) +(\d+) ×(.*)", slip):
+            picked[sku] += int(count)
+            if " for " in rest:
+                substitutes += 1
+                assert set(order.diet) <= set(shelf[sku].suits), slip
+            else:
+                assert int(count) <= order.items[sku], slip
+
+        bill = re.search(r"Bill: ([\d.]+)", slip)[1]
+        assert int(bill.replace(".", "")) <= sum(shelf[sku].cents * n for sku, n in order.items.items()), slip
+        told = re.search(rf"order {name} is out of stock.*?Your bill is \w+ (\d+\.\d\d)", messages, re.S)
+        assert (told and told[1]) == (bill if " for " in slip or "Refunded" in slip else None), slip
+
+    assert all(count <= shelf[sku].on_shelf for sku, count in picked.items())
+    assert substitutes > 100, substitutes
+
+
+shelf, orders = make_day()
+write_day(shelf, orders)
+pick("")
+untouched = read("slips.txt")
+
+# Choose at random, and then undo it all in a second run. The y answers any warning.
+pick("".join(rng.choice(["\ry", "2y", "3y", "4y", "r", "\x1b[B"]) for _ in range(60)))
+assert read("slips.txt") != untouched
+pick("u" * 60)
+assert read("slips.txt") == untouched and read("messages.txt") == ""
+
+pick("".join(rng.choice(["\ry", "2y\ry"]) for _ in range(untouched.count("NOT READY"))))
+audit(shelf, orders)
