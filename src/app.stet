@@ -21,7 +21,7 @@ pub type App {
   pub readonly offers: List<Offer> = [],
   // An offer that has warnings, which the picker has to confirm.
   pub readonly unconfirmed: Offer? = none,
-  // What the last key did, or why it did nothing.
+  // What the last choice or undo did, until the selection is moved.
   pub readonly notice: Text = "",
   // This goes up at each choice or undo.
   pub readonly revision: Int = 0,

@@ -46,10 +46,11 @@ fn summary(books: Ledger, line: Size) {
 }
 
 fn decision(books: Ledger, line: Size, made: Choice) {
-  saving = money(books.lines[line].missing_value() - made.charge)
-  if made.packs.is_empty() { return ui.text("✓ Refunded {saving}.", style: good) }
+  saving = books.lines[line].missing_value() - made.charge
+  if made.packs.is_empty() { return ui.text("✓ Refunded {money(saving)}.", style: good) }
   ui.text("✓ Substituted {books.store.describe_packs(made.packs)}.", style: good)
-  ui.text("  The customer pays {money(made.charge)}, and gets {saving} back.")
+  change = if saving == 0 { "as before" } else { "and gets {money(saving)} back" }
+  ui.text("  The customer pays {money(made.charge)}, {change}.")
 }
 
 fn choices(state: App, line: Size) {

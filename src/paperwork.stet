@@ -26,7 +26,7 @@ fn picks(store: Shop, lines: [Line]) -> List<Pick> {
 
     made = line.choice else continue
     for product, count in made.packs {
-      found.push(Pick { product, count, note: "for {line.describe_missing(store)}" })
+      found.push(Pick { product, count, note: "in place of {line.describe_missing(store)}" })
     }
   }
 
@@ -38,12 +38,12 @@ pub fn slip(store: Shop, lines: [Line]) -> Text {
   var text = "ORDER {order.id}, {order.customer}, leaves at {order.departs.clock()}\n"
   if not order.diet.is_empty() { text.add("Diet: {order.diet.join(", ")}\n") }
 
-  rows = picks(store, lines).map(pick => {
+  var rows = List<List<Text>>()
+  for pick in picks(store, lines) {
     product = store.products[pick.product]
-    var cells: List<Text> = ["[ ]", product.aisle, product.sku, product.describe(pick.count)]
-    if not pick.note.is_empty() { cells.push(pick.note) }
-    cells
-  })
+    rows.push(["[ ]", product.aisle, product.sku, product.describe(pick.count)])
+    if not pick.note.is_empty() { rows.push(["", "", "", pick.note]) }
+  }
 
   text.add(unicode.format_table(rows, []))
 

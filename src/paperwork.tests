@@ -23,9 +23,11 @@ test "the slips and messages follow the choices" {
   expect all_slips(books) == """
     ORDER 8, Ann, leaves at 09:00
     Diet: vegan
-    [ ]  2B   R3  1 × 500 g Brown    for 1 × 1 kg Basmati
+    [ ]  2B   R3  1 × 500 g Brown
+                  in place of 1 × 1 kg Basmati
     [ ]  10A  R1  1 × 1 kg Basmati
-    [ ]  10A  R2  2 × 250 g Jasmine  for 1 × 1 kg Basmati
+    [ ]  10A  R2  2 × 250 g Jasmine
+                  in place of 1 × 1 kg Basmati
     Refunded, don't pick: 1 × 1 l Oat Drink
     Bill: 5.70 (was 7.60)
 

@@ -70,6 +70,7 @@ test "Enter takes the suggestion, and moves to the next waiting item" {
 
   // With nothing waiting, these keys do nothing.
   expect picker.press("\rr1").contains("The customer pays 2.00, and gets 1.00 back.")
+  expect picker.press(up).contains("The customer pays 3.00, as before.")
 }
 
 test "an item that was skipped comes round again" {

@@ -91,9 +91,9 @@ def audit(shelf, orders):
     for slip in slips:
         name = re.match(r"ORDER (\d+)", slip)[1]
         order = orders[name]
-        for sku, count, rest in re.findall(r"\[ \] +4A +(\S+) +(\d+) ×(.*)", slip):
+        for sku, count, note in re.findall(r"\[ \] +4A +(\S+) +(\d+) ×.*\n( +in place of)?", slip):
             picked[sku] += int(count)
-            if " for " in rest:
+            if note:
                 substitutes += 1
                 assert set(order.diet) <= set(shelf[sku].suits), slip
             else:
@@ -102,7 +102,7 @@ def audit(shelf, orders):
         bill = re.search(r"Bill: ([\d.]+)", slip)[1]
         assert int(bill.replace(".", "")) <= sum(shelf[sku].cents * n for sku, n in order.items.items()), slip
         told = re.search(rf"order {name} is out of stock.*?Your bill is \w+ (\d+\.\d\d)", messages, re.S)
-        assert (told and told[1]) == (bill if " for " in slip or "Refunded" in slip else None), slip
+        assert (told and told[1]) == (bill if "in place of" in slip or "Refunded" in slip else None), slip
 
     assert all(count <= shelf[sku].on_shelf for sku, count in picked.items())
     assert substitutes > 100, substitutes
