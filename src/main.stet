@@ -6,6 +6,7 @@ import cli
 import io
 import screen_io { ScreenIo }
 import system
+import tasks
 import terminal
 import extra/term_ui as ui
 import ./app { App }
@@ -33,8 +34,13 @@ fn save_changes(path: Path, edit state: State) {
   if state.tried_revision == state.app.revision and state.app.save_error is none { return }
   state.tried_revision = state.app.revision
   state.app.save_error = none
-  folder.save(path, state.app.books.value, state.app.history) catch e {
-    state.app.save_error = e.unquoted()
+
+  // A panic that reached the view would take the choice back on the screen, but not in the files.
+  tasks.isolated(() => folder.save(path, state.app.books.value, state.app.history)) catch e {
+    state.app.save_error = match e {
+      io.Error(error) => error.unquoted()
+      tasks.StopReport(stop) => "{stop}"
+    }
   }
 }
 

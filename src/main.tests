@@ -156,3 +156,15 @@ test "whatever fails, a choice that a slip or a clean exit told of is kept" with
     quit(program)
   })
 }
+
+test "a panic in the middle of a save doesn't take the choice back" with scenarios {
+  scenarios.run(main, autostart: false, files: sample, () => {
+    simulate(replay: "task_panic(Disk.publish, 3)", () => {
+      program = launch("15 of 15 waiting")
+      press(program, "\r", "NOT SAVED")
+      quit(program)
+    })
+
+    quit(launch("14 of 15 waiting"))
+  })
+}
