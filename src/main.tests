@@ -141,11 +141,15 @@ test "whatever fails, a choice that a slip or a clean exit told of is kept" with
     var exit_code: Int? = none
     simulate(() => {
       program = start_command("day", has_terminal: true)
-      if becomes_true(5s, () => screen(program).contains("15 of 15 waiting")) {
-        program.type_text("\rq")
-      }
 
-      exit_code = program.wait_for_exit(1m)
+      // A slow disk can hold up the start for many seconds.
+      expect becomes_true(
+        10m,
+        () => program.exit_code() is not none or screen(program).contains("15 of 15 waiting"),
+      )
+      if program.exit_code() is none { program.type_text("\rq") }
+      exit_code = program.wait_for_exit(10m)
+      expect exit_code is not none
     })
 
     was_told = exit_code == 0 or day_file("slips.txt").contains("R120")
