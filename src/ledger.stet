@@ -1,6 +1,7 @@
 // Who has been promised which packs. Every promise goes through this module, whose claims hold
 // whatever the rest of the program suggests.
 import ./measures { Count }
+import ./rules
 import ./shop { Item, Packs, Shop }
 import ./stock { Stock }
 
@@ -38,6 +39,7 @@ fn Line.cost(self) -> Int {
 pub fn bill(lines: [Line]) -> Int {
   // **The bill is never more than the order came to.**
   claim 0 <= result <= lines.sum(line => line.item.quantity * line.item.price)
+  claim result == rules.amount_due(lines)
 
   lines.sum(line => line.cost())
 }
@@ -72,9 +74,19 @@ pub type Ledger {
       }
     }
   }
+  // A choice is a refund, or a like product in a fair amount, and its charge is exactly the rule's.
+  claim every line in @lines {
+    if line.choice is some(made) {
+      (made.packs.is_empty() or rules.is_substitute(@store.value, line, made.packs))
+        and made.charge == rules.fair_charge(@store.value, line, made.packs)
+    }
+  }
 
 // Nothing is promised yet.
 pub fn Ledger.new(take store: Shop) -> Ledger {
+  claim identical(result.store.value, store)
+  claim every line in result.lines { line.reserved == 0 and line.choice is none }
+
   lines = store.items.map(item => Line { item })
   free = store.products.map(product => product.on_shelf)
   Ledger { store: Frozen.of(store), lines, free }
@@ -83,6 +95,13 @@ pub fn Ledger.new(take store: Shop) -> Ledger {
 // Sets aside as many of the packs that the line asks for as are free.
 pub fn Ledger.reserve(edit self, at: Size) {
   require at < @lines.size, @lines[at].choice is none
+
+  spec was = (old @lines)[at]
+  claim @lines[at].reserved == min(was.item.quantity, was.reserved + (old @free)[was.item.product])
+  claim @lines[at].choice is none and identical(@store, old @store)
+  claim every other in 0..@lines.size {
+    other == at or identical(@lines[other], (old @lines)[other])
+  }
 
   edit line = @lines[at]
   taken = min(line.missing(), @free[line.item.product])
@@ -102,6 +121,8 @@ pub fn Ledger.queue(self) -> List<Size> {
 
 // The amount that the line is short of, in its product's unit.
 pub fn Ledger.wanted(self, at: Size) -> Int {
+  claim at < @lines.size and result == rules.missing_amount(@store.value, @lines[at])
+
   @lines[at].missing() * @store.product_of(at).size.amount
 }
 
@@ -117,6 +138,8 @@ pub fn is_fair_amount(amount: Int, wanted: Int) -> Bool {
 pub fn Ledger.charge_for(self, at: Size, packs: Packs) -> Int {
   require at < @lines.size, @lines[at].missing() > 0
 
+  claim result == rules.fair_charge(@store.value, @lines[at], packs)
+
   wanted = @wanted(at)
   covered = min(@store.amount_of(packs), wanted)
   limit = @lines[at].missing_value().mul_div(covered, wanted, :floor)
@@ -131,7 +154,17 @@ pub table Refusal | reason: Str {
   unfair_amount   | "the amount is too far from what's missing"
 }
 
+// A waiting line can have a refund, or any substitute whose packs are free.
+pub spec fn Ledger.allows(self, at: Int, packs: Packs) -> Bool {
+  @lines.get(at) is some(line)
+    and rules.is_waiting(line)
+    and (packs.is_empty() or rules.is_substitute(@store.value, line, packs))
+    and rules.is_within(packs, @free)
+}
+
 pub fn Ledger.refusal(self, at: Size, packs: Packs) -> Refusal? {
+  claim (result is none) == @allows(at, packs)
+
   if not @lines[at].is_waiting() { return :not_waiting }
   if not packs.all((product, count) => product < @free.size and 1 <= count <= @free[product]) {
     return :not_on_shelf
@@ -152,6 +185,7 @@ pub fn Ledger.refusal(self, at: Size, packs: Packs) -> Refusal? {
 pub fn Ledger.choose(edit self, at: Size, packs: Packs) {
   require at < @lines.size
 
+  claim succeeds == (old self).allows(at, packs)
   claim succeeds == ((old self).refusal(at, packs) is none)
   claim if fails { identical(self, old self) }
   claim identical(@store, old @store)
@@ -161,6 +195,11 @@ pub fn Ledger.choose(edit self, at: Size, packs: Packs) {
 
   claim @lines[at].reserved == (old @lines)[at].reserved
   claim if succeeds { @lines[at].choice is some(made) and made.packs == packs }
+  claim if succeeds {
+    every product in 0..@free.size {
+      @free[product] == (old @free)[product] - (packs.get(product) else 0)
+    }
+  }
 
   // A waiting line can always be refunded, and a refund costs the customer nothing.
   claim if packs.is_empty() and (old @lines)[at].is_waiting() {

@@ -1,6 +1,7 @@
 // What the store has on its shelves, and what its customers have ordered.
 import time
 import ./measures { Count, PackSize, Price }
+import ./rules
 
 pub data Product {
   sku: Text,
@@ -76,10 +77,14 @@ pub fn Shop.can_stand_in(self, product: Size, item: Item) -> Bool {
 }
 
 pub fn Shop.amount_of(self, packs: Packs) -> Int {
+  claim result == rules.amount_in(self, packs)
+
   packs.entry_list().sum(pack => pack.value * @products[pack.key].size.amount)
 }
 
 pub fn Shop.price_of(self, packs: Packs) -> Int {
+  claim result == rules.shelf_price(self, packs)
+
   packs.entry_list().sum(pack => pack.value * @products[pack.key].price)
 }
 

@@ -1,0 +1,65 @@
+// The terms that the claims are written in. None of this runs, and it calls none of the code that
+// it judges, so that one slip can't change both.
+import ./ledger { Line }
+import ./measures { Count }
+import ./shop { Packs, Shop }
+
+pub spec fn pack_size(store: Shop, product: Int) -> Int {
+  claim result >= 1
+
+  store.products.get(product)?.size.amount else 1
+}
+
+pub spec fn amount_in(store: Shop, packs: Packs) -> Int {
+  packs.entry_list().sum(pack => pack.value * pack_size(store, pack.key))
+}
+
+pub spec fn shelf_price(store: Shop, packs: Packs) -> Int {
+  packs.entry_list().sum(pack => pack.value * (store.products.get(pack.key)?.price else 0))
+}
+
+pub spec fn missing_packs(line: Line) -> Int { line.item.quantity - line.reserved }
+
+pub spec fn missing_amount(store: Shop, line: Line) -> Int {
+  missing_packs(line) * pack_size(store, line.item.product)
+}
+
+pub spec fn is_waiting(line: Line) -> Bool { missing_packs(line) > 0 and line.choice is none }
+
+// The product is of the kind and unit that was ordered, and is listed as suiting the whole diet.
+pub spec fn suits(store: Shop, line: Line, product: Int) -> Bool {
+  store.products.get(product) is some(offered)
+    and store.products.get(line.item.product) is some(ordered)
+    and store.orders.get(line.item.order) is some(order)
+    and offered.kind == ordered.kind
+    and offered.size.unit == ordered.size.unit
+    and every need in order.diet { offered.suits.has(need) }
+}
+
+// The packs all suit the line, and hold from half of what's missing to double.
+pub spec fn is_substitute(store: Shop, line: Line, packs: Packs) -> Bool {
+  (every product, count in packs { count >= 1 and suits(store, line, product) })
+    and missing_amount(store, line) <= 2 * amount_in(store, packs)
+    and amount_in(store, packs) <= 2 * missing_amount(store, line)
+}
+
+pub spec fn is_within(packs: Packs, free: [Count]) -> Bool {
+  every product, count in packs { product < free.size and count <= free[product] }
+}
+
+// The shelf price, up to what the missing packs cost. If the substitute holds less than they did,
+// that limit shrinks in proportion, rounded down.
+pub spec fn fair_charge(store: Shop, line: Line, packs: Packs) -> Int {
+  wanted = missing_amount(store, line)
+  if wanted <= 0 { return 0 }
+  limit = missing_packs(line) * line.item.price * min(amount_in(store, packs), wanted) / wanted
+  min(shelf_price(store, packs), limit)
+}
+
+// The packs that are set aside cost what was agreed, and so do the rest until there's a choice.
+pub spec fn amount_due(lines: [Line]) -> Int {
+  lines.sum(line => match line.choice {
+    some(made) => line.reserved * line.item.price + made.charge
+    none => line.item.quantity * line.item.price
+  })
+}
