@@ -1,13 +1,31 @@
 // Shares the free packs among the waiting items, so that scarce stock is held for the orders with
 // the fewest alternatives. A plan only suggests, and promises nothing.
 import ./ledger { Ledger }
+import ./measures { Count }
 import ./replacements { Basket, Shortage }
+import ./shop { Product }
 import ./stock { Stock }
+
+spec fn lists_stock(listed: [Size], products: [Product], free: [Count], kind: Text) -> Bool {
+  listed.all_distinct(product => product)
+    and (every product in listed { product < products.size })
+    and every at, product in products {
+      if product.kind == kind and (free.get(at) else 0) > 0 { listed.has(at) }
+    }
+}
 
 // The positions of the products that have a pack in `free`, by kind.
 pub fn stocked_by_kind(books: Ledger, free: Stock) -> Map<Text, List<Size>> {
+  claim every kind: Text {
+    lists_stock(result.get(kind) else [], books.store.products, free, kind)
+  }
+
   var kinds = Map<Text, List<Size>>()
   for at, product in books.store.products {
+    invariant every kind: Text {
+      lists_stock(kinds.get(kind) else [], books.store.products[..at], free, kind)
+    }
+
     if free[at] > 0 { kinds.get_or_insert(product.kind, []).push(at) }
   }
 

@@ -1,6 +1,8 @@
 // Builds replacements for one missing item out of the pack sizes in stock, and weighs them.
 import ./ledger { Ledger, is_fair_amount }
+import ./lemmas
 import ./measures { Count }
+import ./rules
 import ./shop { Packs }
 import ./stock { Stock }
 
@@ -9,12 +11,57 @@ type Candidate { product: Size, size: measures.Amount }
 
 // A line that's waiting. Its candidates are listed largest first, and then cheapest first.
 pub type Shortage { pub readonly line: Size, pub readonly wanted: Int, candidates: List<Candidate> }
+  claim @candidates.all_distinct(each => each.product)
+  claim every each in @candidates { each.size <= 2 * @wanted }
+
+// It describes its line of the ledger, and leaves out no product that has a pack in `free`.
+pub spec fn Shortage.describes(self, books: Ledger, free: [Count]) -> Bool {
+  books.lines.get(@line) is some(line)
+    and @wanted == rules.missing_amount(books.store.value, line)
+    and (every each in @candidates {
+      rules.suits(books.store.value, line, each.product)
+        and each.size == rules.pack_size(books.store.value, each.product)
+    })
+    and free.size == books.free.size
+    and every product in 0..free.size {
+      if free[product] > 0 and rules.could_use(books.store.value, line, product) {
+        @candidates.any(each => each.product == product)
+      }
+    }
+}
 
 // `products` are those of the missing product's kind that had packs to spare before any choice.
 pub fn Shortage.new(books: Ledger, line: Size, products: [Size]) -> Shortage {
+  proved require products.all_distinct(product => product)
+
+  claim result.line == line
+  claim every free: Stock {
+    if free.size == books.free.size
+        and (every product in 0..free.size {
+          if free[product] > 0 and rules.suits(books.store.value, books.lines[line], product) {
+            products.has(product)
+          }
+        }) {
+      result.describes(books, free)
+    }
+  }
+
   wanted = books.wanted(line)
   var candidates = List<Candidate>()
-  for product in products {
+  for at, product in products {
+    invariant candidates.all_distinct(each => each.product)
+    invariant every each in candidates {
+      products[..at].has(each.product)
+        and rules.could_use(books.store.value, books.lines[line], each.product)
+        and each.size == rules.pack_size(books.store.value, each.product)
+    }
+
+    invariant every earlier in products[..at] {
+      if rules.could_use(books.store.value, books.lines[line], earlier) {
+        candidates.any(each => each.product == earlier)
+      }
+    }
+
     size = books.store.products[product].size.amount
     if size <= 2 * wanted and books.store.can_stand_in(product, books.lines[line].item) {
       candidates.push(Candidate { product, size })
@@ -49,15 +96,84 @@ fn Shortage.supply(self, free: Stock) -> Int {
 
 // This is exact, with no search. A pack of half the amount or more is a replacement by itself, and
 // smaller ones can be added one at a time without jumping from under half to over double.
-pub fn Shortage.has_option(self, free: Stock) -> Bool { 2 * @supply(free) >= @wanted }
+pub fn Shortage.has_option(self, free: Stock) -> Bool {
+  claim result == (2 * @amount_free(free) >= @wanted)
+
+  2 * @supply(free) >= @wanted
+}
+
+pub spec fn Shortage.amount_free(self, free: [Count]) -> Int {
+  @candidates.sum(each => (free.get(each.product) else 0) * each.size)
+}
+
+pub proof fn supply_is_exact(shortage: Shortage, books: Ledger, free: [Count]) {
+  require shortage.describes(books, free)
+
+  claim shortage.amount_free(free)
+    == rules.supply(books.store.value, books.lines[shortage.line], free)
+
+  (store, line) = (books.store.value, books.lines[shortage.line])
+  sum_same(
+    shortage.candidates,
+    each => (free.get(each.product) else 0) * each.size,
+    each => rules.usable_amount(store, line, free, each.product),
+  )
+  lemmas.sum_over_keys(
+    shortage.candidates,
+    each => each.product,
+    store.products.size,
+    product => rules.usable_amount(store, line, free, product),
+  )
+}
 
 // Some packs, and the amount that they hold.
 pub data Basket { packs: Packs = Map(), amount: Int = 0 }
+
+spec fn Shortage.size_of(self, product: Size) -> Int {
+  claim every each in @candidates { each.product != product or result == each.size }
+
+  @candidates.first_where(each => each.product == product)?.size else 0
+}
+
+// The basket is made of the candidates, and its amount is right.
+pub spec fn Shortage.is_source_of(self, basket: Basket) -> Bool {
+  (every product, count in basket.packs {
+    count >= 1 and @candidates.any(each => each.product == product)
+  }) and basket.amount == basket.packs.entry_list().sum(pack => pack.value * @size_of(pack.key))
+}
+
+spec fn Shortage.is_draft(self, basket: Basket, free: [Count]) -> Bool {
+  @is_source_of(basket) and rules.is_within(basket.packs, free)
+}
+
+pub spec fn Shortage.is_replaced_by(self, basket: Basket) -> Bool {
+  @is_source_of(basket) and @wanted <= 2 * basket.amount and basket.amount <= 2 * @wanted
+}
+
+pub proof fn replacement_is_substitute(shortage: Shortage, books: Ledger, basket: Basket) {
+  require shortage.describes(books, books.free), shortage.is_replaced_by(basket)
+
+  claim rules.is_substitute(books.store.value, books.lines[shortage.line], basket.packs)
+  claim basket.amount == rules.amount_in(books.store.value, basket.packs)
+}
 
 fn Basket.count(self, candidate: Candidate) -> Count { @packs.get(candidate.product) else 0 }
 
 // A negative `change` takes packs out.
 fn Basket.add(edit self, candidate: Candidate, change: Int) {
+  claim @amount == old @amount + change * candidate.size
+  claim (@packs.get(candidate.product) else 0)
+    == ((old @packs).get(candidate.product) else 0) + change
+  claim every other: Size {
+    other == candidate.product or @packs.get(other) == (old @packs).get(other)
+  }
+
+  claim every shortage: Shortage {
+    if shortage.candidates.has(candidate) and shortage.is_source_of(old self) {
+      shortage.is_source_of(self)
+    }
+  }
+
   if change == 0 { return }
   count = @count(candidate) + change
   if count == 0 {
@@ -67,11 +183,60 @@ fn Basket.add(edit self, candidate: Candidate, change: Int) {
   }
 
   @amount += change * candidate.size
+  prove every shortage: Shortage {
+    @packs.entry_list().sum(pack => pack.value * shortage.size_of(pack.key))
+      == (old @packs).entry_list().sum(pack => pack.value * shortage.size_of(pack.key))
+        + change * shortage.size_of(candidate.product)
+  } by {
+    map_sum_with(
+      (old @packs).entry_list(),
+      candidate.product,
+      Count(count),
+      pack => pack.value * shortage.size_of(pack.key),
+    )
+    map_sum_without(
+      (old @packs).entry_list(),
+      candidate.product,
+      pack => pack.value * shortage.size_of(pack.key),
+    )
+  }
+}
+
+spec fn Shortage.has_pack_over(self, amount: Int, free: [Count]) -> Bool {
+  any each in @candidates { (free.get(each.product) else 0) > 0 and each.size > amount }
+}
+
+spec fn amount_besides(candidates: [Candidate], packs: Packs, free: [Count]) -> Int {
+  candidates.sum(each => if packs.has(each.product) {
+    0
+  } else {
+    (free.get(each.product) else 0) * each.size
+  })
 }
 
 // Adds as much as fits in the missing amount, from the products that aren't in the basket yet.
 fn Shortage.fill(self, edit basket: Basket, free: Stock) {
-  for candidate in @candidates {
+  proved require @is_draft(basket, free)
+
+  claim @is_draft(basket, free)
+  claim old basket.amount <= basket.amount <= max(@wanted, old basket.amount)
+
+  // It takes all of every other product, unless one has a pack that no longer fits.
+  claim @has_pack_over(@wanted - basket.amount, free)
+    or basket.amount == old basket.amount + amount_besides(@candidates, (old basket).packs, free)
+
+  for at, candidate in @candidates {
+    invariant @is_draft(basket, free)
+    invariant old basket.amount <= basket.amount <= max(@wanted, old basket.amount)
+    invariant every later in at..@candidates.size {
+      basket.packs.get(@candidates[later].product)
+        == (old basket).packs.get(@candidates[later].product)
+    }
+
+    invariant @has_pack_over(@wanted - basket.amount, free)
+      or basket.amount
+        == old basket.amount + amount_besides(@candidates[..at], (old basket).packs, free)
+
     room = @wanted - basket.amount
     if candidate.size <= room and basket.count(candidate) == 0 {
       basket.add(candidate, min(room / candidate.size, free[candidate.product]))
@@ -82,6 +247,10 @@ fn Shortage.fill(self, edit basket: Basket, free: Stock) {
 // Adds the smallest pack that completes the missing amount, and takes out any that it makes
 // needless. Returns false if there's no such pack.
 fn Shortage.top_up(self, edit basket: Basket, free: Stock) -> Bool {
+  proved require @is_draft(basket, free)
+
+  claim @is_draft(basket, free)
+
   room = @wanted - basket.amount
   extra = @candidates
       .filter(each => each.size >= room and basket.count(each) < free[each.product])
@@ -89,6 +258,8 @@ fn Shortage.top_up(self, edit basket: Basket, free: Stock) -> Bool {
     else return false
   basket.add(extra, 1)
   for candidate in @candidates {
+    invariant @is_draft(basket, free)
+
     surplus = basket.amount - @wanted
     if candidate.size <= surplus {
       basket.add(candidate, -min(surplus / candidate.size, basket.count(candidate)))
@@ -101,19 +272,62 @@ fn Shortage.top_up(self, edit basket: Basket, free: Stock) -> Bool {
 // Using a pack or two fewer of one product can leave room for an exact fit, as in 400 + 2 × 300.
 const counts_tried = 3
 
+spec fn Shortage.has_fair(self, baskets: [Basket]) -> Bool {
+  any basket in baskets {
+    @wanted <= 2 * basket.amount and basket.amount <= 2 * @wanted
+  }
+}
+
+// A pack of over half the amount is a replacement by itself. If there's none, and there's enough in
+// all, any product leads to one, since small packs can't jump from under half to over the whole.
+spec fn Shortage.is_good_lead(self, lead: Candidate, free: [Count]) -> Bool {
+  (free.get(lead.product) else 0) > 0
+    and (2 * lead.size > @wanted
+      or (2 * @amount_free(free) >= @wanted and not @has_pack_over(@wanted / 2, free)))
+}
+
 // Starts from each product in turn, and makes up the rest from the others. That isn't every
 // combination, but it has a full one if any exists, and otherwise the largest. It may have repeats.
 pub fn Shortage.baskets(self, free: Stock) -> List<Basket> {
+  claim every basket in result {
+    @is_replaced_by(basket) and rules.is_within(basket.packs, free)
+  }
+
+  claim if @wanted > 0 and 2 * @amount_free(free) >= @wanted { not result.is_empty() }
+
   var found = List<Basket>()
-  for lead in @candidates {
+  for at, lead in @candidates {
+    invariant every each in found { @is_draft(each, free) }
+    invariant @has_fair(found)
+      or every earlier in @candidates[..at] { not @is_good_lead(earlier, free) }
+
     most = min(@wanted.ceil_div(lead.size), free[lead.product])
     for count in reverse max(most - counts_tried + 1, 1)..=most {
+      invariant every each in found { @is_draft(each, free) }
+      invariant @has_fair(found)
+        or every earlier in @candidates[..at] { not @is_good_lead(earlier, free) }
+      invariant @has_fair(found) or count >= most or not @is_good_lead(lead, free)
+
       var basket = Basket {}
       basket.add(lead, count)
 
       // A basket that's short is worth offering only if another pack would overfill it.
       if count == most or (count + 1) * lead.size > @wanted { found.push(basket) }
       if basket.amount >= @wanted { continue }
+
+      prove amount_besides(@candidates, basket.packs, free)
+          == @amount_free(free) - free[lead.product] * lead.size by {
+        sum_differs_at(
+          @candidates,
+          at,
+          each => (free.get(each.product) else 0) * each.size,
+          each => if basket.packs.has(each.product) {
+            0
+          } else {
+            (free.get(each.product) else 0) * each.size
+          },
+        )
+      }
 
       @fill(edit basket, free)
       var topped_up = basket
@@ -152,6 +366,12 @@ pub fn Shortage.rank(self, books: Ledger, basket: Basket) -> (F64, Int) {
 
 // Returns up to `limit` different replacements, best first.
 pub fn Shortage.best(self, books: Ledger, free: Stock, limit: Size) -> List<Basket> {
+  claim every basket in result {
+    @is_replaced_by(basket) and rules.is_within(basket.packs, free)
+  }
+
+  claim if limit > 0 and @wanted > 0 and 2 * @amount_free(free) >= @wanted { not result.is_empty() }
+
   var ranked = @baskets(free).map(basket => (@rank(books, basket), basket)), best = List<Basket>()
   ranked.sort_by(((rank, _)) => rank)
   for (_, basket) in take ranked {

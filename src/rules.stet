@@ -1,6 +1,7 @@
 // The terms that the claims are written in. None of this runs, and it calls none of the code that
 // it judges, so that one slip can't change both.
 import ./ledger { Line }
+import ./lemmas
 import ./measures { Count }
 import ./shop { Packs, Shop }
 
@@ -62,4 +63,52 @@ pub spec fn amount_due(lines: [Line]) -> Int {
     some(made) => line.reserved * line.item.price + made.charge
     none => line.item.quantity * line.item.price
   })
+}
+
+// The product suits the line, and one pack of it isn't too much.
+pub spec fn could_use(store: Shop, line: Line, product: Int) -> Bool {
+  suits(store, line, product) and pack_size(store, product) <= 2 * missing_amount(store, line)
+}
+
+pub spec fn usable_amount(store: Shop, line: Line, free: [Count], product: Int) -> Int {
+  if could_use(store, line, product) {
+    (free.get(product) else 0) * pack_size(store, product)
+  } else {
+    0
+  }
+}
+
+// The amount in all the free packs that the line could use.
+pub spec fn supply(store: Shop, line: Line, free: [Count]) -> Int {
+  range_list(0, store.products.size).sum(product => usable_amount(store, line, free, product))
+}
+
+// Some substitute can be made from the free packs. That this is so exactly when the supply comes to
+// half of what's missing is proved by `no_substitute_without_option`, and by `Shortage.baskets`.
+pub spec fn has_option(store: Shop, line: Line, free: [Count]) -> Bool {
+  2 * supply(store, line, free) >= missing_amount(store, line)
+}
+
+pub proof fn no_substitute_without_option(store: Shop, line: Line, free: [Count], packs: Packs) {
+  require is_substitute(store, line, packs), is_within(packs, free)
+
+  claim has_option(store, line, free)
+
+  entries = packs.entry_list()
+  prove every pack in entries {
+    pack.value * pack_size(store, pack.key) <= amount_in(store, packs)
+  }
+
+  prove every pack in entries { could_use(store, line, pack.key) }
+  sum_le(
+    entries,
+    pack => pack.value * pack_size(store, pack.key),
+    pack => usable_amount(store, line, free, pack.key),
+  )
+  lemmas.sum_over_keys(
+    entries,
+    pack => pack.key,
+    store.products.size,
+    product => usable_amount(store, line, free, product),
+  )
 }
