@@ -2,6 +2,7 @@
 import ./ledger { Ledger }
 import ./plan { Outlook, Plan }
 import ./replacements { Basket, Shortage }
+import ./rules
 import ./stock
 
 pub const max_offers = 4
@@ -25,6 +26,11 @@ pub data Offer {
 }
 
 fn plan_for(books: Ledger, rivals: [Shortage], take free: stock.Stock) -> Plan {
+  proved require every each in rivals { each.describes(books, books.free) }
+
+  claim result.left.size == free.size
+    and every product, count in free { result.left[product] <= count }
+
   var shared_out = Plan.new(free)
   shared_out.share_out(books, rivals)
   shared_out
@@ -32,6 +38,8 @@ fn plan_for(books: Ledger, rivals: [Shortage], take free: stock.Stock) -> Plan {
 
 // Compares the present plan with the one that would follow if the basket were taken.
 fn warnings_for(books: Ledger, present: Plan, others: [Shortage], basket: Basket) -> List<Warning> {
+  proved require every each in others { each.describes(books, books.free) }
+
   var free_after = books.free
   stock.take_out(edit free_after, basket.packs)
   next = plan_for(books, others, free_after)
@@ -51,6 +59,11 @@ fn warnings_for(books: Ledger, present: Plan, others: [Shortage], basket: Basket
 }
 
 fn offer_of(books: Ledger, present: Plan, line: Size, others: [Shortage], basket: Basket) -> Offer {
+  proved require every each in others { each.describes(books, books.free) }
+
+  claim identical(result.basket, basket)
+  claim result.charge == rules.fair_charge(books.store.value, books.lines[line], basket.packs)
+
   charge = books.charge_for(line, basket.packs)
   Offer {
     basket,
@@ -61,16 +74,49 @@ fn offer_of(books: Ledger, present: Plan, line: Size, others: [Shortage], basket
   }
 }
 
-// Returns the suggested substitute, if there is one, and then the next best. The line has to be
-// waiting.
+// The ledger would accept it as a substitute, and charge what it says.
+pub spec fn Offer.is_good_for(self, books: Ledger, line: Size) -> Bool {
+  books.allows(line, @basket.packs)
+    and not @basket.packs.is_empty()
+    and @charge == rules.fair_charge(books.store.value, books.lines[line], @basket.packs)
+}
+
+// Returns the suggested substitute, if there is one, and then the next best.
 pub fn offers_for(books: Ledger, outlook: Outlook, line: Size) -> List<Offer> {
+  proved require outlook.describes(books),
+    line < books.lines.size and rules.is_waiting(books.lines[line])
+
+  claim every offer in result { offer.is_good_for(books, line) }
+
+  // A substitute is offered whenever there is one.
+  claim if rules.has_option(books.store.value, books.lines[line], books.free) {
+    not result.is_empty()
+  }
+
   rivals = outlook.waiting[books.store.product_of(line).kind]
   shortage = rivals.first_where(each => each.line == line) else panic("the line is waiting")
   others = rivals.filter(each => each.line != line)
 
+  prove shortage.describes(books, books.free)
+  proof replacements.supply_is_exact(shortage, books, books.free)
+  prove every basket: Basket {
+    if shortage.is_replaced_by(basket) {
+      rules.is_substitute(books.store.value, books.lines[line], basket.packs)
+        and not basket.packs.is_empty()
+    }
+  } by {
+    replacements.replacement_is_substitute(shortage, books, basket)
+  }
+
   var baskets = List<Basket>()
   if outlook.plan.covered(shortage) > 0 { baskets.push(outlook.plan.held[line]) }
-  for basket in shortage.best(books, books.free, max_offers) { baskets.push_unique(basket) }
+  for at, basket in shortage.best(books, books.free, max_offers) {
+    invariant every each in baskets { books.allows(line, each.packs) and not each.packs.is_empty() }
+    invariant at == 0 or not baskets.is_empty()
+
+    baskets.push_unique(basket)
+  }
+
   var offers = baskets.first_items(max_offers)
     .map(basket => offer_of(books, outlook.plan, line, others, basket))
 

@@ -2,6 +2,7 @@
 import ./advice { Offer }
 import ./ledger { Ledger }
 import ./plan { Outlook }
+import ./rules
 import ./saved { Restored }
 import ./shop { Packs }
 
@@ -31,19 +32,48 @@ pub type App {
   pub page: Page = :queue,
   pub shelf_row: Size = 0,
 }
+  claim @books.has_queue(@queue.value)
+  claim @outlook.describes(@books.value)
+  // **The suggestions and offers are always those of the ledger as it now stands.**
+  claim identical(@outlook.value, Outlook.new(@books.value))
+  claim identical(@offers, offers_at(@books.value, @outlook.value, @queue.get(@selected)))
+  // **The ledger accepts every offer,** including one that's waiting to be confirmed.
+  claim every offer in @offers {
+    @queue.get(@selected) is some(line) and offer.is_good_for(@books.value, line)
+  }
+  claim if @unconfirmed is some(offer) { @offers.any(each => identical(each, offer)) }
+
+// There are none unless the line is waiting.
+fn offers_at(books: Ledger, outlook: Outlook, selected: Size?) -> List<Offer> {
+  proved require outlook.describes(books)
+
+  line = selected else return []
+  if books.lines[line].is_waiting() { advice.offers_for(books, outlook, line) } else { [] }
+}
+
+// Looks down from the row, and then from the top. It stays put if nothing is waiting.
+fn next_waiting_row(books: Ledger, queue: [Size], from: Size) -> Size {
+  for step in 0..queue.size {
+    row = (from + step) % queue.size
+    if books.lines[queue[row]].is_waiting() { return row }
+  }
+
+  from
+}
 
 pub fn App.new(take books: Ledger, take restored: Restored = Restored {}) -> App {
   (outlook, queue) = (Outlook.new(books), books.queue())
-  var state = App {
+  selected = next_waiting_row(books, queue, 0)
+  offers = offers_at(books, outlook, queue.get(selected))
+  App {
     books: Frozen.of(books),
     outlook: Frozen.of(outlook),
     queue: Frozen.of(queue),
     history: restored.history,
+    selected,
+    offers,
     dropped: restored.dropped,
   }
-
-  state.show_row(state.next_waiting_row())
-  state
 }
 
 // This is none only if nothing is missing.
@@ -55,46 +85,31 @@ pub fn App.is_on_waiting_line(self) -> Bool {
 
 pub fn App.waiting_count(self) -> Size { @outlook.plan.held.size }
 
-// Looks down from the selection, and then from the top. It stays put if nothing is waiting.
-fn App.next_waiting_row(self) -> Size {
-  for step in 0..@queue.size {
-    row = (@selected + step) % @queue.size
-    if @books.lines[@queue[row]].is_waiting() { return row }
-  }
-
-  @selected
-}
-
-fn App.show_row(edit self, row: Size) {
-  @selected = row
-  @offers = if @is_on_waiting_line() {
-    advice.offers_for(@books.value, @outlook.value, @queue[row])
-  } else {
-    []
-  }
-}
-
 pub fn App.select(edit self, row: Size) {
   if row == @selected { return }
   @notice.clear()
-  @show_row(row)
-}
-
-fn App.after_change(edit self) {
-  @outlook = Frozen.of(Outlook.new(@books.value))
-  @revision += 1
+  @unconfirmed = none
+  @selected = row
+  @offers = offers_at(@books.value, @outlook.value, @queue.get(@selected))
 }
 
 fn App.decide(edit self, packs: Packs) {
+  proved require @queue.get(@selected) is some(selected) and @books.allows(selected, packs)
+
+  claim Ledger.choose never failed
+
   line = @queue[@selected]
+  @notice = "{if packs.is_empty() { "Refunded" } else { "Substituted" }} {@describe(line)}."
   @books.edit_value(books => books.choose(line, packs)) catch refusal {
     panic("an offer was refused, since {refusal.reason}")
   }
 
   @history.push(line)
-  @after_change()
-  @notice = "{if packs.is_empty() { "Refunded" } else { "Substituted" }} {@describe(line)}."
-  @show_row(@next_waiting_row())
+  @revision += 1
+  @unconfirmed = none
+  @outlook = Frozen.of(Outlook.new(@books.value))
+  @selected = next_waiting_row(@books.value, @queue.value, @selected)
+  @offers = offers_at(@books.value, @outlook.value, @queue.get(@selected))
 }
 
 fn App.describe(self, line: Size) -> Text {
@@ -132,9 +147,14 @@ pub fn App.cancel(edit self) { @unconfirmed = none }
 pub fn App.undo(edit self) {
   require not @history.is_empty()
 
-  line = @history.remove(@history.find(@queue[@selected]) else @history.size - 1)
-  @books.edit_value(books => books.undo(line))
-  @after_change()
+  position = @history.find(@queue[@selected]) else @history.size - 1
+  line = @history[position]
   @notice = "Undid {@describe(line)}."
-  @show_row(@queue.find(line) else panic("a line that had a choice is short"))
+  @books.edit_value(books => books.undo(line))
+  @history.remove(position)
+  @revision += 1
+  @unconfirmed = none
+  @outlook = Frozen.of(Outlook.new(@books.value))
+  @selected = @queue.find(line) else panic("a line that had a choice is short")
+  @offers = offers_at(@books.value, @outlook.value, @queue.get(@selected))
 }

@@ -109,14 +109,39 @@ pub fn Ledger.reserve(edit self, at: Size) {
   line.reserved += taken
 }
 
-// Returns the positions of the lines that are short, in order of departure.
+// It has the positions of just the lines that are short, in order of departure.
+pub spec fn Ledger.has_queue(self, queue: [Size]) -> Bool {
+  (every at in queue { at < @lines.size })
+    and (every at, line in @lines { queue.has(at) == (rules.missing_packs(line) > 0) })
+    and every j in 0..queue.size {
+      every i in 0..j { queue[i] < queue[j] }
+    }
+}
+
 pub fn Ledger.queue(self) -> List<Size> {
+  claim @has_queue(result)
+
   var short = List<Size>()
   for at, line in @lines {
+    invariant every earlier in short { earlier < at }
+    invariant every earlier in 0..at {
+      short.has(earlier) == (rules.missing_packs(@lines[earlier]) > 0)
+    }
+
+    invariant every j in 0..short.size {
+      every i in 0..j { short[i] < short[j] }
+    }
+
     if line.missing() > 0 { short.push(at) }
   }
 
   short
+}
+
+pub spec fn Ledger.waits_for(self, at: Int, kind: Text) -> Bool {
+  @lines.get(at) is some(line)
+    and rules.is_waiting(line)
+    and @store.products.get(line.item.product)?.kind == kind
 }
 
 // The amount that the line is short of, in its product's unit.
