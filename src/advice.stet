@@ -3,6 +3,7 @@ import ./ledger { Ledger }
 import ./plan { Outlook, Plan }
 import ./replacements { Basket, Shortage }
 import ./rules
+import ./shop { Packs }
 import ./stock
 
 pub const max_offers = 4
@@ -25,6 +26,39 @@ pub data Offer {
   warnings: List<Warning>,
 }
 
+pub spec fn names_as_only_option(warnings: [Warning], line: Size) -> Bool {
+  any warning in warnings { warning.line == line and warning.loss is :only_option }
+}
+
+pub spec fn strands(books: Ledger, packs: Packs, other: Size) -> Bool {
+  books.lines.get(other) is some(line)
+    and rules.takes_only_option(books.store.value, line, books.free, packs)
+}
+
+// It warns of just those other lines whose only option it would take.
+pub spec fn Offer.warns_exactly(self, books: Ledger, line: Size) -> Bool {
+  every other: Size {
+    names_as_only_option(@warnings, other)
+      == (other != line and strands(books, @basket.packs, other))
+  }
+}
+
+// A substitute can only take options from the items of its own kind.
+proof fn only_rivals_lose(books: Ledger, line: Size, packs: Packs, other: Size, kind: Text) {
+  require books.waits_for(line, kind), books.allows(line, packs), strands(books, packs, other)
+
+  claim books.waits_for(other, kind)
+
+  if not books.waits_for(other, kind) {
+    rules.supply_grows(
+      books.store.value,
+      books.lines[other],
+      books.free,
+      rules.left_after(books.free, packs),
+    )
+  }
+}
+
 fn plan_for(books: Ledger, rivals: [Shortage], take free: stock.Stock) -> Plan {
   proved require every each in rivals { each.describes(books, books.free) }
 
@@ -38,14 +72,29 @@ fn plan_for(books: Ledger, rivals: [Shortage], take free: stock.Stock) -> Plan {
 
 // Compares the present plan with the one that would follow if the basket were taken.
 fn warnings_for(books: Ledger, present: Plan, others: [Shortage], basket: Basket) -> List<Warning> {
-  proved require every each in others { each.describes(books, books.free) }
+  proved require every each in others {
+    each.describes(books, books.free) and rules.is_waiting(books.lines[each.line])
+  }
+
+  claim every line: Size {
+    names_as_only_option(result, line)
+      == (others.any(each => each.line == line) and strands(books, basket.packs, line))
+  }
 
   var free_after = books.free
   stock.take_out(edit free_after, basket.packs)
+  prove free_after == rules.left_after(books.free, basket.packs)
   next = plan_for(books, others, free_after)
 
   var warnings = List<Warning>()
-  for other in others {
+  for at, other in others {
+    invariant every line: Size {
+      names_as_only_option(warnings, line)
+        == (others[..at].any(each => each.line == line) and strands(books, basket.packs, line))
+    }
+
+    proof replacements.supply_is_exact(other, books, books.free)
+    proof replacements.supply_is_exact(other, books, free_after)
     if other.has_option(books.free) and not other.has_option(free_after) {
       warnings.push(Warning { line: other.line, loss: :only_option })
     } else if next.covered(other) < present.covered(other) {
@@ -59,10 +108,17 @@ fn warnings_for(books: Ledger, present: Plan, others: [Shortage], basket: Basket
 }
 
 fn offer_of(books: Ledger, present: Plan, line: Size, others: [Shortage], basket: Basket) -> Offer {
-  proved require every each in others { each.describes(books, books.free) }
+  proved require every each in others {
+    each.describes(books, books.free) and rules.is_waiting(books.lines[each.line])
+  }
 
   claim identical(result.basket, basket)
   claim result.charge == rules.fair_charge(books.store.value, books.lines[line], basket.packs)
+
+  claim every other: Size {
+    names_as_only_option(result.warnings, other)
+      == (others.any(each => each.line == other) and strands(books, basket.packs, other))
+  }
 
   charge = books.charge_for(line, basket.packs)
   Offer {
@@ -87,6 +143,7 @@ pub fn offers_for(books: Ledger, outlook: Outlook, line: Size) -> List<Offer> {
     line < books.lines.size and rules.is_waiting(books.lines[line])
 
   claim every offer in result { offer.is_good_for(books, line) }
+  claim every offer in result { offer.warns_exactly(books, line) }
 
   // A substitute is offered whenever there is one.
   claim if rules.has_option(books.store.value, books.lines[line], books.free) {
@@ -106,6 +163,19 @@ pub fn offers_for(books: Ledger, outlook: Outlook, line: Size) -> List<Offer> {
     }
   } by {
     replacements.replacement_is_substitute(shortage, books, basket)
+  }
+
+  spec kind = books.store.products[books.lines[line].item.product].kind
+  prove every packs: Packs {
+    every other: Size {
+      if books.allows(line, packs) and strands(books, packs, other) { books.waits_for(other, kind) }
+    }
+  } by {
+    only_rivals_lose(books, line, packs, other, kind)
+  }
+
+  prove every other: Size {
+    others.any(each => each.line == other) == (other != line and books.waits_for(other, kind))
   }
 
   var baskets = List<Basket>()

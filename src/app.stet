@@ -42,6 +42,22 @@ pub type App {
     @queue.get(@selected) is some(line) and offer.is_good_for(@books.value, line)
   }
   claim if @unconfirmed is some(offer) { @offers.any(each => identical(each, offer)) }
+  // **An offer that would take another order's only option says so,** and no other does.
+  claim every offer in @offers {
+    @queue.get(@selected) is some(line) and offer.warns_exactly(@books.value, line)
+  }
+  // **Nobody loses their only option until the picker confirms it.**
+  claim every method except [confirm, decide] { keeps_options(old @books.value, @books.value) }
+
+// Each line that had a substitute still has one, unless it's no longer waiting.
+spec fn keeps_options(before: Ledger, after: Ledger) -> Bool {
+  every at, line in before.lines {
+    if rules.is_waiting(line) and rules.has_option(before.store.value, line, before.free) {
+      after.lines.get(at) is some(now)
+        and (not rules.is_waiting(now) or rules.has_option(after.store.value, now, after.free))
+    }
+  }
+}
 
 // There are none unless the line is waiting.
 fn offers_at(books: Ledger, outlook: Outlook, selected: Size?) -> List<Offer> {
@@ -93,10 +109,29 @@ pub fn App.select(edit self, row: Size) {
   @offers = offers_at(@books.value, @outlook.value, @queue.get(@selected))
 }
 
+// The line that was selected now has these packs, and no other line has changed.
+spec fn App.has_chosen(self, before: App, packs: Packs) -> Bool {
+  before.queue.get(before.selected) is some(chosen)
+    and @books.lines.size == before.books.lines.size
+    and every at, line in @books.lines {
+      if at == chosen {
+        line.choice is some(made) and identical(made.packs, packs)
+      } else {
+        identical(line, before.books.lines[at])
+      }
+    }
+}
+
 fn App.decide(edit self, packs: Packs) {
   proved require @queue.get(@selected) is some(selected) and @books.allows(selected, packs)
 
   claim Ledger.choose never failed
+  claim @has_chosen(old self, packs)
+  claim if every other: Size {
+    other == (old @queue)[old @selected] or not advice.strands(old @books.value, packs, other)
+  } {
+    keeps_options(old @books.value, @books.value)
+  }
 
   line = @queue[@selected]
   @notice = "{if packs.is_empty() { "Refunded" } else { "Substituted" }} {@describe(line)}."
@@ -104,6 +139,7 @@ fn App.decide(edit self, packs: Packs) {
     panic("an offer was refused, since {refusal.reason}")
   }
 
+  prove @books.free == rules.left_after((old @books).free, packs)
   @history.push(line)
   @revision += 1
   @unconfirmed = none
@@ -118,12 +154,21 @@ fn App.describe(self, line: Size) -> Text {
 
 // Takes the offer at this position, or asks first if another order would lose by it.
 pub fn App.substitute(edit self, position: Size) {
+  claim (old @offers).get(position) is some(picked)
+    and if picked.warnings.is_empty() {
+      @has_chosen(old self, picked.basket.packs)
+    } else {
+      identical(@books, old @books) and @unconfirmed is some(asked) and identical(asked, picked)
+    }
+
   offer = @offers[position]
   if offer.warnings.is_empty() { @decide(offer.basket.packs) } else { @unconfirmed = offer }
 }
 
 pub fn App.refund(edit self) {
   require @is_on_waiting_line()
+
+  claim @has_chosen(old self, Map())
 
   @decide(Map())
 }
@@ -137,6 +182,11 @@ pub fn App.take_suggestion(edit self) {
 }
 
 pub fn App.confirm(edit self) {
+  claim match old @unconfirmed {
+    some(asked) => @has_chosen(old self, asked.basket.packs)
+    none => identical(@books, old @books)
+  }
+
   if @unconfirmed.take() is some(offer) { @decide(offer.basket.packs) }
 }
 
@@ -151,6 +201,13 @@ pub fn App.undo(edit self) {
   line = @history[position]
   @notice = "Undid {@describe(line)}."
   @books.edit_value(books => books.undo(line))
+  prove every each in (old @books).lines {
+    rules.supply(@books.store.value, each, (old @books).free)
+      <= rules.supply(@books.store.value, each, @books.free)
+  } by {
+    rules.supply_grows(@books.store.value, each, (old @books).free, @books.free)
+  }
+
   @history.remove(position)
   @revision += 1
   @unconfirmed = none

@@ -219,7 +219,10 @@ pub fn Ledger.choose(edit self, at: Size, packs: Packs) {
   }
 
   claim @lines[at].reserved == (old @lines)[at].reserved
-  claim if succeeds { @lines[at].choice is some(made) and made.packs == packs }
+  claim if succeeds {
+    @lines[at].choice is some(made) and identical(made.packs, packs)
+  }
+
   claim if succeeds {
     every product in 0..@free.size {
       @free[product] == (old @free)[product] - (packs.get(product) else 0)

@@ -112,3 +112,35 @@ pub proof fn no_substitute_without_option(store: Shop, line: Line, free: [Count]
     product => usable_amount(store, line, free, product),
   )
 }
+
+pub spec fn left_after(free: [Count], packs: Packs) -> [Count] {
+  claim result.size == free.size
+  claim every product, count in free {
+    result[product] == max(count - (packs.get(product) else 0), 0)
+  }
+
+  range_list(0, free.size)
+    .map(product => Count.of((free.get(product) else 0) - (packs.get(product) else 0)) else 0)
+}
+
+// The line has a substitute now, and would have none if these packs went to another.
+pub spec fn takes_only_option(store: Shop, line: Line, free: [Count], packs: Packs) -> Bool {
+  is_waiting(line)
+    and has_option(store, line, free)
+    and not has_option(store, line, left_after(free, packs))
+}
+
+// Having no fewer of the packs that a line could use leaves it no less supply.
+pub proof fn supply_grows(store: Shop, line: Line, fewer: [Count], more: [Count]) {
+  require every product in 0..store.products.size {
+    if could_use(store, line, product) { (fewer.get(product) else 0) <= (more.get(product) else 0) }
+  }
+
+  claim supply(store, line, fewer) <= supply(store, line, more)
+
+  sum_le(
+    range_list(0, store.products.size),
+    product => usable_amount(store, line, fewer, product),
+    product => usable_amount(store, line, more, product),
+  )
+}
