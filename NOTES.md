@@ -2,7 +2,7 @@
 
 ## Open questions about the spec
 - **What if the only substitutes cost more?** Smaller packs nearly always do. They're still offered, the customer pays no more than before, and the store covers the difference. The picker sees how much, and there's no ceiling on it.
-- **Who gets the last packs of a product that several customers ordered?** First those with the fewest alternatives, and then the earliest departure. An alternative is a product that the order could have in its place.
+- **Who gets the last packs of a product that several customers ordered?** First those with the fewest alternatives, and then the earliest departure. An alternative is a product with packs to spare that suits the order, and isn't over double what was ordered. If those come to under half of it together, the order has none.
 - **How far from the ordered amount may a substitute be?** From half of what's missing to double.
 
 ## Rules that must always hold
@@ -12,6 +12,7 @@
 4. Undoing a choice puts exactly its packs back, and the waiting suggestions are refreshed.
 5. I'm warned before a choice takes another order's only option.
 6. The slips and messages say what I chose, and a restart loses none of my choices.
+7. The last packs of a product that I ordered go to the orders with the fewest alternatives, and then to the earliest departures. I'm never short of a pack that nobody else ordered.
 
 ## Other rules
 - Diets are compared word for word, apart from case, and nothing is inferred: vegan doesn't imply vegetarian. So a misspelled diet, or one such as "no substitutes", leaves only a refund. What the customer ordered herself isn't checked against her diet.

@@ -22,6 +22,8 @@ pub type Line {
 
 pub fn Line.missing(self) -> Count { @item.quantity - @reserved }
 
+pub spec fn Line.as_ordered(self) -> Line { Line { item: @item } }
+
 pub fn Line.is_waiting(self) -> Bool { @missing() > 0 and @choice is none }
 
 // What the customer agreed to pay for the packs that are missing.
@@ -98,6 +100,12 @@ pub fn Ledger.reserve(edit self, at: Size) {
 
   spec was = (old @lines)[at]
   claim @lines[at].reserved == min(was.item.quantity, was.reserved + (old @free)[was.item.product])
+  claim every product in 0..@free.size {
+    @free[product]
+      == (old @free)[product]
+        - if product == was.item.product { @lines[at].reserved - was.reserved } else { 0 }
+  }
+
   claim @lines[at].choice is none and identical(@store, old @store)
   claim every other in 0..@lines.size {
     other == at or identical(@lines[other], (old @lines)[other])
@@ -107,6 +115,50 @@ pub fn Ledger.reserve(edit self, at: Size) {
   taken = min(line.missing(), @free[line.item.product])
   @free[line.item.product] -= taken
   line.reserved += taken
+}
+
+// No line is short of a product that still has a free pack, and none has a choice yet.
+pub spec fn Ledger.is_shared_out(self) -> Bool {
+  every line in @lines {
+    line.choice is none and (rules.missing_packs(line) == 0 or @free.get(line.item.product) == 0)
+  }
+}
+
+// What's left for substitutes doesn't depend on who is served first.
+pub proof fn same_packs_are_spare(a: Ledger, b: Ledger) {
+  require identical(a.store, b.store), a.is_shared_out(), b.is_shared_out()
+
+  claim a.free == b.free
+
+  prove every product in 0..a.free.size { a.free[product] == b.free[product] } by {
+    spare_is_what_nobody_ordered(a, Size(product))
+    spare_is_what_nobody_ordered(b, Size(product))
+  }
+}
+
+proof fn spare_is_what_nobody_ordered(books: Ledger, product: Size) {
+  require books.is_shared_out(), product < books.free.size
+
+  claim books.free[product] == max(
+    books.store.products[product].on_shelf
+      - books.store.items.sum(item => if item.product == product { item.quantity } else { 0 }),
+    0,
+  )
+
+  prove books.lines.map(line => line.item) == books.store.items
+
+  sum_le(
+    books.lines,
+    line => line.promised(product),
+    line => if line.item.product == product { line.item.quantity } else { 0 },
+  )
+  if books.free[product] > 0 {
+    sum_same(
+      books.lines,
+      line => line.promised(product),
+      line => if line.item.product == product { line.item.quantity } else { 0 },
+    )
+  }
 }
 
 // It has the positions of just the lines that are short, in order of departure.

@@ -2,25 +2,125 @@
 import ./ledger { Ledger }
 import ./plan
 import ./replacements { Shortage }
+import ./rules
 import ./shop { Shop }
+import ./stock { Stock }
 
-// When a product is running out, its last packs go to the orders with the fewest alternatives, and
-// then to the earliest departures.
-pub fn open_ledger(take store: Shop) -> Ledger {
-  var books = Ledger.new(store)
+// The first line has fewer alternatives among the spare packs, or as many and leaves earlier.
+spec fn comes_before(books: Ledger, spare: Stock, first: Size, second: Size) -> Bool {
+  books.lines.get(first) is some(a)
+    and books.lines.get(second) is some(b)
+    and (rules.alternatives(books.store.value, a.as_ordered(), spare), first)
+      < (rules.alternatives(books.store.value, b.as_ordered(), spare), second)
+}
 
-  // What's left for substitutes doesn't depend on who is served first.
-  var trial = copy books
-  for at in 0..trial.lines.size { trial.reserve(at) }
-  stocked = plan.stocked_by_kind(trial, trial.free)
+// Returns the ledger as it would be if the lines were served in order of departure.
+fn served_by_departure(take books: Ledger) -> Ledger {
+  proved require every line in books.lines { line.choice is none }
 
+  claim result.is_shared_out() and identical(result.store, (old books).store)
+
+  for at in 0..books.lines.size {
+    invariant identical(books.store, (old books).store)
+    invariant every i, line in books.lines {
+      line.choice is none
+        and (i >= at or rules.missing_packs(line) == 0 or books.free.get(line.item.product) == 0)
+    }
+
+    books.reserve(at)
+  }
+
+  books
+}
+
+// Returns every line's position, in the order that they're served.
+fn turns_for(books: Ledger, spare: Stock) -> List<Size> {
+  proved require spare.size == books.free.size,
+    every line in books.lines { line.reserved == 0 and line.choice is none }
+
+  claim every at in result { at < books.lines.size }
+  claim every at, _ in books.lines { result.has(at) }
+  claim every j in 0..result.size {
+    every i in 0..j { not comes_before(books, spare, result[j], result[i]) }
+  }
+
+  stocked = plan.stocked_by_kind(books, spare)
   var turns = List<(Size, Size)>()
   for at in 0..books.lines.size {
-    products = stocked.get(books.store.product_of(at).kind) else []
-    turns.push((Shortage.new(books, at, products).alternatives(trial.free), at))
+    invariant turns.size == at and every i, turn in turns {
+      turn.1 == i
+        and turn.0 == rules.alternatives(books.store.value, books.lines[i].as_ordered(), spare)
+    }
+
+    shortage = Shortage.new(books, at, stocked.get(books.store.product_of(at).kind) else [])
+    proof replacements.alternatives_are_exact(shortage, books, spare)
+    prove identical(books.lines[at].as_ordered(), books.lines[at])
+    turns.push((shortage.alternatives(spare), at))
   }
 
   turns.sort()
-  for (_, at) in turns { books.reserve(at) }
+  turns.map(turn => turn.1)
+}
+
+pub fn open_ledger(take store: Shop) -> Ledger {
+  claim identical(result.store.value, store)
+
+  // **Nobody is short of an ordered pack that's on the shelf for the taking.**
+  claim result.is_shared_out()
+
+  // **A product's last packs go to the orders with the fewest alternatives,** and then to the
+  // earliest departures. If one line is short, no line that comes after it has a pack.
+  claim every first, short in result.lines {
+    every second, served in result.lines {
+      if short.item.product == served.item.product
+          and rules.missing_packs(short) > 0
+          and comes_before(result, result.free, first, second) {
+        served.reserved == 0
+      }
+    }
+  }
+
+  // A customer who could have nothing else never goes short while one who could has the pack.
+  claim every short in result.lines {
+    every served in result.lines {
+      if short.item.product == served.item.product
+          and rules.missing_packs(short) > 0
+          and served.reserved > 0
+          and rules.has_option(store, served.as_ordered(), result.free) {
+        rules.has_option(store, short.as_ordered(), result.free)
+      }
+    }
+  }
+
+  var books = Ledger.new(store)
+  spec start = books
+  trial = served_by_departure(books)
+  turns = turns_for(books, trial.free)
+  for turn, at in turns {
+    invariant identical(books.store, start.store)
+    invariant every i, line in books.lines {
+      line.choice is none
+        and if turns[..turn].has(i) {
+          rules.missing_packs(line) == 0 or books.free.get(line.item.product) == 0
+        } else {
+          line.reserved == 0
+        }
+    }
+
+    invariant every first, short in books.lines {
+      every second, served in books.lines {
+        if short.item.product == served.item.product
+            and rules.missing_packs(short) > 0
+            and comes_before(start, trial.free, first, second) {
+          served.reserved == 0
+        }
+      }
+    }
+
+    books.reserve(at)
+  }
+
+  proof ledger.same_packs_are_spare(books, trial)
+  prove every i, line in books.lines { identical(line.as_ordered(), start.lines[i].as_ordered()) }
   books
 }

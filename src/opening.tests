@@ -16,3 +16,11 @@ test "but first to an order that has fewer alternatives" {
   books = rice_shop(["Basmati,1 kg,3,1,vegan", "Pilau,1 kg,3,1,"], ["Ann,,1", "Bo,vegan,1"])
   expect books.queue() == [0] and books.free == [0, 1]
 }
+
+test "packs that are too small to make a substitute aren't alternatives" {
+  books = rice_shop(
+    ["Basmati,1 kg,3,1,", "A,100 g,1,1,vegan", "B,100 g,1,1,vegan", "C,1 kg,3,1,halal"],
+    ["Ann,halal,1", "Bo,vegan,1"],
+  )
+  expect books.queue() == [0]
+}

@@ -72,12 +72,40 @@ pub fn Shortage.new(books: Ledger, line: Size, products: [Size]) -> Shortage {
   Shortage { line, wanted, candidates }
 }
 
-// How many products could go into a replacement.
+// How many products could go into a replacement. That's none if they come to too little together.
 pub fn Shortage.alternatives(self, free: Stock) -> Size {
-  @candidates.count(each => free[each.product] > 0)
+  claim result == @products_free(free)
+
+  if @has_option(free) { @candidates.count(each => free[each.product] > 0) } else { 0 }
 }
 
-// The same, but including those that have all been promised since.
+pub spec fn Shortage.products_free(self, free: [Count]) -> Int {
+  if 2 * @amount_free(free) < @wanted { return 0 }
+  @candidates.sum(each => if (free.get(each.product) else 0) > 0 { 1 } else { 0 })
+}
+
+pub proof fn alternatives_are_exact(shortage: Shortage, books: Ledger, free: [Count]) {
+  require shortage.describes(books, free)
+
+  claim shortage.products_free(free)
+    == rules.alternatives(books.store.value, books.lines[shortage.line], free)
+
+  (store, line) = (books.store.value, books.lines[shortage.line])
+  supply_is_exact(shortage, books, free)
+  sum_same(
+    shortage.candidates,
+    each => if (free.get(each.product) else 0) > 0 { 1 } else { 0 },
+    each => rules.one_if_usable(store, line, free, each.product),
+  )
+  lemmas.sum_over_keys(
+    shortage.candidates,
+    each => each.product,
+    store.products.size,
+    product => rules.one_if_usable(store, line, free, product),
+  )
+}
+
+// How many products could be used, including those that have all been promised since.
 pub fn Shortage.candidate_count(self) -> Size { @candidates.size }
 
 pub fn Shortage.can_use(self, product: Size) -> Bool {

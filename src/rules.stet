@@ -89,6 +89,19 @@ pub spec fn has_option(store: Shop, line: Line, free: [Count]) -> Bool {
   2 * supply(store, line, free) >= missing_amount(store, line)
 }
 
+// How many products the line could have in its place. If no substitute can be made, it has none.
+pub spec fn alternatives(store: Shop, line: Line, free: [Count]) -> Int {
+  claim result >= 0
+  claim if missing_packs(line) > 0 { (result > 0) == has_option(store, line, free) }
+
+  if not has_option(store, line, free) { return 0 }
+  range_list(0, store.products.size).sum(product => one_if_usable(store, line, free, product))
+}
+
+pub spec fn one_if_usable(store: Shop, line: Line, free: [Count], product: Int) -> Int {
+  if could_use(store, line, product) and (free.get(product) else 0) > 0 { 1 } else { 0 }
+}
+
 pub proof fn no_substitute_without_option(store: Shop, line: Line, free: [Count], packs: Packs) {
   require is_substitute(store, line, packs), is_within(packs, free)
 
