@@ -59,22 +59,28 @@ proof fn only_rivals_lose(books: Ledger, line: Size, packs: Packs, other: Size, 
   }
 }
 
-fn plan_for(books: Ledger, rivals: [Shortage], take free: stock.Stock) -> Plan {
-  proved require every each in rivals { each.describes(books, books.free) }
+spec fn are_waiting_items(books: Ledger, rivals: [Shortage]) -> Bool {
+  (every each in rivals { plan.is_waiting_item(books, each) }) and every j in 0..rivals.size {
+    every i in 0..j { rivals[i].line < rivals[j].line }
+  }
+}
+
+fn plan_for(books: Ledger, rivals: [Shortage], free: stock.Stock) -> Plan {
+  proved require are_waiting_items(books, rivals)
+  proved require free.size == books.free.size
+    and every product, count in free { count <= books.free[product] }
 
   claim result.left.size == free.size
     and every product, count in free { result.left[product] <= count }
 
   var shared_out = Plan.new(free)
-  shared_out.share_out(books, rivals)
+  shared_out.share_out(books, rivals, free)
   shared_out
 }
 
 // Compares the present plan with the one that would follow if the basket were taken.
 fn warnings_for(books: Ledger, present: Plan, others: [Shortage], basket: Basket) -> List<Warning> {
-  proved require every each in others {
-    each.describes(books, books.free) and rules.is_waiting(books.lines[each.line])
-  }
+  proved require are_waiting_items(books, others)
 
   claim every line: Size {
     names_as_only_option(result, line)
@@ -108,9 +114,7 @@ fn warnings_for(books: Ledger, present: Plan, others: [Shortage], basket: Basket
 }
 
 fn offer_of(books: Ledger, present: Plan, line: Size, others: [Shortage], basket: Basket) -> Offer {
-  proved require every each in others {
-    each.describes(books, books.free) and rules.is_waiting(books.lines[each.line])
-  }
+  proved require are_waiting_items(books, others)
 
   claim identical(result.basket, basket)
   claim result.charge == rules.fair_charge(books.store.value, books.lines[line], basket.packs)

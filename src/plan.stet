@@ -1,6 +1,6 @@
 // Shares the free packs among the waiting items, so that scarce stock is held for the orders with
 // the fewest alternatives. A plan only suggests, and promises nothing.
-import ./ledger { Ledger }
+import ./ledger { Ledger, Line }
 import ./measures { Count }
 import ./replacements { Basket, Shortage }
 import ./rules
@@ -99,25 +99,124 @@ pub spec fn is_suggestion(books: Ledger, line: Size, basket: Basket) -> Bool {
       or rules.is_substitute(books.store.value, books.lines[line], basket.packs))
 }
 
+// Each hold is a suggestion for its line, and together they take no more packs than are free.
 pub spec fn Plan.suits(self, books: Ledger) -> Bool {
-  every line, basket in @held { is_suggestion(books, line, basket) }
+  (every line, basket in @held { is_suggestion(books, line, basket) })
+    and @left.size == books.free.size
+    and every product, free in books.free { @total(product) <= free }
+}
+
+// The two plans agree about every other line, and every product that suits none of these.
+spec fn Plan.differs_only_in(self, before: Plan, books: Ledger, rivals: [Shortage]) -> Bool {
+  (every line: Size {
+    rivals.any(each => each.line == line) or identical(@held.get(line), before.held.get(line))
+  })
+    and every product in 0..books.free.size {
+      @left.get(product) == before.left.get(product) or any each in rivals {
+        books.lines.get(each.line) is some(line) and rules.suits(books.store.value, line, product)
+      }
+    }
+}
+
+pub spec fn is_waiting_item(books: Ledger, shortage: Shortage) -> Bool {
+  shortage.describes(books, books.free) and rules.is_waiting(books.lines[shortage.line])
+}
+
+// An item's place in the order of turns: by its alternatives now, by those that it began with, and
+// then by departure.
+spec fn turn_of(books: Ledger, shortage: Shortage, free: [Count]) -> (Int, Int, Int) {
+  now = if books.lines.get(shortage.line) is some(line) {
+    rules.alternatives(books.store.value, line, free)
+  } else {
+    0
+  }
+
+  (now, shortage.first_alternatives(), shortage.line)
+}
+
+spec fn are_in_turn(books: Ledger, turns: [Shortage], free: [Count]) -> Bool {
+  turns.all_distinct(each => each.line) and every j in 0..turns.size {
+    every i in 0..j {
+      turn_of(books, turns[i], free) < turn_of(books, turns[j], free)
+    }
+  }
+}
+
+// How much of what's held for `holder` the line could use.
+spec fn Plan.usable_from(self, books: Ledger, line: Line, holder: Shortage) -> Int {
+  if @held.get(holder.line) is some(basket) {
+    rules.usable_in(books.store.value, line, basket.packs)
+  } else {
+    0
+  }
+}
+
+// The item has a substitute held for it, unless none could be made from the packs that are held for
+// nobody, together with all that are held for the items whose turn comes after its own.
+spec fn Plan.has_had_its_turn(
+  self,
+  books: Ledger,
+  needy: Shortage,
+  rivals: [Shortage],
+  free: [Count],
+) -> Bool {
+  @held.get(needy.line) is some(basket)
+    and books.lines.get(needy.line) is some(line)
+    and (not basket.packs.is_empty()
+      or 2 * (
+        rules.supply(books.store.value, line, @left)
+          + rivals.sum(each => if turn_of(books, needy, free) < turn_of(books, each, free) {
+            @usable_from(books, line, each)
+          } else {
+            0
+          })
+      ) < rules.missing_amount(books.store.value, line))
 }
 
 pub fn Plan.new(take free: Stock) -> Plan { Plan { held: Map(), left: free } }
 
-// Adds all the waiting items of one kind, which are listed in order of departure.
-pub fn Plan.share_out(edit self, books: Ledger, rivals: [Shortage]) {
-  proved require @suits(books), every each in rivals { each.describes(books, books.free) }
+// `rivals` are listed in order of departure.
+fn in_turn(books: ProofOnly<Ledger>, rivals: [Shortage], free: Stock) -> List<Shortage> {
+  proved require every each in rivals { each.describes(books, free) }
+  proved require every j in 0..rivals.size {
+    every i in 0..j { rivals[i].line < rivals[j].line }
+  }
 
-  claim @suits(books)
+  claim is_permutation(result, rivals) and are_in_turn(books, result, free)
+
+  prove every each in rivals { turn_of(books, each, free).0 == each.products_free(free) } by {
+    replacements.alternatives_are_exact(each, books, free)
+  }
 
   // Without the second key, a restricted order would lose its hold as soon as the other orders had
   // used up their wider choice.
-  turns = rivals.sorted_by(shortage => (shortage.alternatives(@left), shortage.candidate_count()))
-  for shortage in turns { @hold_best(books, shortage) }
+  rivals.sorted_by(shortage => (shortage.alternatives(free), shortage.candidate_count()))
+}
+
+// Adds all the waiting items of one kind. Their turns go by their alternatives among `free`.
+pub fn Plan.share_out(edit self, books: Ledger, rivals: [Shortage], free: Stock) {
+  proved require @suits(books),
+    every each in rivals { is_waiting_item(books, each) and each.describes(books, free) }
+  proved require every j in 0..rivals.size {
+    every i in 0..j { rivals[i].line < rivals[j].line }
+  }
+
+  claim @suits(books) and @differs_only_in(old self, books, rivals)
+  claim every needy in rivals { @has_had_its_turn(books, needy, rivals, free) }
+
+  turns = in_turn(proof_only(books), rivals, free)
+  for shortage in turns {
+    invariant @suits(books) and @differs_only_in(old self, books, rivals)
+
+    @hold_best(books, shortage)
+  }
 
   for needy in turns {
+    invariant @suits(books) and @differs_only_in(old self, books, rivals)
+
     for _, holder in reverse turns {
+      invariant @suits(books) and @differs_only_in(old self, books, rivals)
+
       if @covered(needy) == needy.wanted { break }
       if @could_make_way(holder, needy) { @try_to_make_way(books, holder, needy) }
     }
@@ -125,7 +224,119 @@ pub fn Plan.share_out(edit self, books: Ledger, rivals: [Shortage]) {
 
   // An order that made way may have left packs behind.
   for shortage in turns {
+    invariant @suits(books) and @differs_only_in(old self, books, rivals)
+
     if @covered(shortage) == 0 { @hold_best(books, shortage) }
+  }
+
+  @hold_again_in_turn(books, turns, proof_only(free))
+}
+
+// Making way can leave an item with nothing, while a later one holds packs that would now do for
+// it. So each item takes its turn once more, and keeps its basket if that's still there to be had.
+fn Plan.hold_again_in_turn(edit self, books: Ledger, turns: [Shortage], free: ProofOnly<Stock>) {
+  proved require @suits(books),
+    are_in_turn(books, turns, free),
+    every each in turns { is_waiting_item(books, each) }
+
+  claim @suits(books) and @differs_only_in(old self, books, turns)
+  claim every needy in turns { @has_had_its_turn(books, needy, turns, free) }
+
+  var baskets = List<Basket>()
+  for at, shortage in turns {
+    invariant @suits(books) and @differs_only_in(old self, books, turns)
+    invariant baskets.size == at and every i in 0..at {
+      is_suggestion(books, turns[i].line, baskets[i]) and @holds_nothing_for(turns[i].line)
+    }
+
+    baskets.push(@release(shortage.line))
+  }
+
+  for at, shortage in turns {
+    invariant @suits(books) and @differs_only_in(old self, books, turns)
+    invariant every later in at..turns.size { @holds_nothing_for(turns[later].line) }
+    invariant every earlier in 0..at { @has_had_its_turn(books, turns[earlier], turns, free) }
+
+    spec before = self
+    basket = baskets[at]
+    if not basket.packs.is_empty()
+        and basket.packs.all((product, count) => count <= @left[product]) {
+      @hold(shortage.line, basket)
+    } else {
+      @hold_best(books, shortage)
+    }
+
+    prove every earlier in 0..at + 1 { @has_had_its_turn(books, turns[earlier], turns, free) } by {
+      turn_is_kept(books, before, self, turns, free, earlier, at)
+    }
+  }
+}
+
+spec fn Plan.holds_nothing_for(self, line: Size) -> Bool {
+  @held.get(line) is some(basket) and basket.packs.is_empty()
+}
+
+// The line's basket is the only one that has changed, and it came out of what was left.
+spec fn Plan.has_served(self, before: Plan, line: Size) -> Bool {
+  (every other: Size {
+    other == line or identical(@held.get(other), before.held.get(other))
+  })
+    and @held.get(line) is some(basket)
+    and @left.size == before.left.size
+    and every product, count in @left {
+      count + (basket.packs.get(product) else 0)
+        == before.left[product] + (before.held.get(line)?.packs.get(product) else 0)
+    }
+}
+
+// Serving the item at `at` only moves packs from what's left to a turn that's after the earlier
+// ones.
+proof fn turn_is_kept(
+  books: Ledger,
+  before: Plan,
+  after: Plan,
+  turns: [Shortage],
+  free: [Count],
+  earlier: Int,
+  at: Int,
+) {
+  require 0 <= earlier <= at < turns.size, are_in_turn(books, turns, free)
+  require every each in turns { each.line < books.lines.size }, before.left.size == books.free.size
+  require after.has_served(before, turns[at].line)
+  require every later in at..turns.size { before.holds_nothing_for(turns[later].line) }
+  require earlier == at or before.has_had_its_turn(books, turns[earlier], turns, free)
+  require not after.holds_nothing_for(turns[at].line)
+    or not rules.has_option(books.store.value, books.lines[turns[at].line], before.left)
+
+  claim after.has_had_its_turn(books, turns[earlier], turns, free)
+
+  (store, needy, line) = (books.store.value, turns[earlier], books.lines[turns[earlier].line])
+  rules.supply_splits(store, line, before.left, after.left, after.held[turns[at].line].packs)
+  sum_differs_at(
+    turns,
+    at,
+    each => if turn_of(books, needy, free) < turn_of(books, each, free) {
+      before.usable_from(books, line, each)
+    } else {
+      0
+    },
+    each => if turn_of(books, needy, free) < turn_of(books, each, free) {
+      after.usable_from(books, line, each)
+    } else {
+      0
+    },
+  )
+  if earlier == at {
+    sum_bounds(
+      turns,
+      each => if turn_of(books, needy, free) < turn_of(books, each, free) {
+        before.usable_from(books, line, each)
+      } else {
+        0
+      },
+      0,
+      0,
+    )
   }
 }
 
@@ -136,15 +347,24 @@ pub fn Plan.covered(self, shortage: Shortage) -> Int {
 
 // The basket takes the place of any that the line had.
 fn Plan.hold(edit self, line: Size, take basket: Basket) {
+  claim @has_served(old self, line) and identical(@held[line], basket)
+
   stock.take_out(edit @left, basket.packs)
   if @held.put(line, basket) is some(earlier) { stock.put_back(edit @left, earlier.packs) }
 }
 
 fn Plan.hold_best(edit self, books: Ledger, shortage: Shortage, at_least: Int = 0) {
-  proved require @suits(books), shortage.describes(books, books.free)
+  proved require @suits(books), is_waiting_item(books, shortage)
 
-  claim @suits(books)
+  claim @suits(books) and @differs_only_in(old self, books, [shortage])
+  claim @has_served(old self, shortage.line)
+  claim if at_least == 0
+      and rules.has_option(books.store.value, books.lines[shortage.line], old @left) {
+    not @holds_nothing_for(shortage.line)
+  }
 
+  prove every product, free in books.free { @left[product] <= free }
+  proof replacements.supply_is_exact(shortage, books, @left)
   best = shortage.baskets(@left)
       .filter(basket => basket.amount >= at_least)
       .min_by(basket => shortage.rank(books, basket))
@@ -159,6 +379,9 @@ fn Plan.hold_best(edit self, books: Ledger, shortage: Shortage, at_least: Int = 
 }
 
 fn Plan.release(edit self, line: Size) -> Basket {
+  claim @has_served(old self, line) and identical(@held[line], Basket {})
+  claim (old @held).get(line) is some(had) and identical(result, had)
+
   basket = replace(edit @held[line], Basket {})
   stock.put_back(edit @left, basket.packs)
   basket
@@ -172,11 +395,9 @@ fn Plan.could_make_way(self, holder: Shortage, needy: Shortage) -> Bool {
 
 // Lets `needy` choose before `holder`. That stands only if it gets more, and `holder` no less.
 fn Plan.try_to_make_way(edit self, books: Ledger, holder: Shortage, needy: Shortage) {
-  proved require @suits(books),
-    holder.describes(books, books.free),
-    needy.describes(books, books.free)
+  proved require @suits(books), is_waiting_item(books, holder), is_waiting_item(books, needy)
 
-  claim @suits(books)
+  claim @suits(books) and @differs_only_in(old self, books, [holder, needy])
 
   (holder_had, needy_had) = (@covered(holder), @covered(needy))
   (holder_basket, needy_basket) = (@release(holder.line), @release(needy.line))
@@ -205,8 +426,78 @@ pub spec fn Outlook.describes(self, books: Ledger) -> Bool {
 pub fn Outlook.new(books: Ledger) -> Outlook {
   claim result.describes(books)
 
+  // **Spare packs are held for the orders with the fewest alternatives.** An item is left with
+  // nothing only if those whose turn comes first hold the packs that would have done.
+  claim every _, rivals in result.waiting {
+    every needy in rivals {
+      result.plan.has_had_its_turn(books, needy, rivals, books.free)
+    }
+  }
+
   waiting = waiting_by_kind(books)
   var plan = Plan.new(books.free)
-  for _, rivals in waiting { plan.share_out(books, rivals) }
+  for kind, rivals in waiting {
+    invariant plan.suits(books)
+      and every product, free in books.free { plan.total(product) == free }
+    invariant every done, served in waiting {
+      _rest.has(done)
+        or every needy in served { plan.has_had_its_turn(books, needy, served, books.free) }
+    }
+
+    spec before = plan
+    prove are_rivals(books, rivals, kind, books.lines.size)
+    plan.share_out(books, rivals, books.free)
+    prove every done, served in waiting {
+      done == kind or every needy in served {
+        if before.has_had_its_turn(books, needy, served, books.free) {
+          plan.has_had_its_turn(books, needy, served, books.free)
+        }
+      }
+    } by {
+      if done != kind {
+        other_kinds_keep_turns(books, before, plan, kind, rivals, done, served)
+      }
+    }
+  }
+
   Outlook { waiting, plan }
+}
+
+proof fn other_kinds_keep_turns(
+  books: Ledger,
+  before: Plan,
+  after: Plan,
+  kind: Text,
+  rivals: [Shortage],
+  other_kind: Text,
+  others: [Shortage],
+) {
+  require kind != other_kind, after.differs_only_in(before, books, rivals)
+  require every each in rivals { books.waits_for(each.line, kind) }
+  require every each in others { books.waits_for(each.line, other_kind) }
+
+  claim every needy in others {
+    if before.has_had_its_turn(books, needy, others, books.free) {
+      after.has_had_its_turn(books, needy, others, books.free)
+    }
+  } by {
+    prove every each in others {
+      identical(after.held.get(each.line), before.held.get(each.line))
+    }
+
+    rules.supply_grows(books.store.value, books.lines[needy.line], after.left, before.left)
+    sum_same(
+      others,
+      each => if turn_of(books, needy, books.free) < turn_of(books, each, books.free) {
+        before.usable_from(books, books.lines[needy.line], each)
+      } else {
+        0
+      },
+      each => if turn_of(books, needy, books.free) < turn_of(books, each, books.free) {
+        after.usable_from(books, books.lines[needy.line], each)
+      } else {
+        0
+      },
+    )
+  }
 }

@@ -42,6 +42,20 @@ test "an order doesn't make way if it would get less" {
   expect suggestions(books) == [packs([(1, 1)]), packs([(3, 1)]), packs([])]
 }
 
+test "making way for one order doesn't let a later one keep what would do for an earlier" {
+  books = rice_shop(
+    [
+      gone,
+      "A,200 g,0,1,vegan;halal",
+      "B,1300 g,2,1,halal",
+      "C,1500 g,3,3,vegan;halal",
+      "D,200 g,3,3,vegan",
+    ],
+    ["Ann,vegan,2", "Bo,vegan,2", "Cy,vegan;halal,2", "Di,halal,2"],
+  )
+  expect suggestions(books).all(each => not each.is_empty())
+}
+
 test "the suggestions can all be taken, and what's left is of no use to those refunded" (
   shelf: SmallShelf,
   orders: SmallOrders,
@@ -54,4 +68,51 @@ test "the suggestions can all be taken, and what's left is of no use to those re
 
   expect books.free == plan.left
   expect books.queue().all(line => every_substitute(books, line).is_empty())
+}
+
+// The products in `free` that suit the line and aren't over double, counted without a Shortage.
+fn usable_products(books: Ledger, line: Size, free: Stock) -> Int {
+  var count = 0
+  for at, product in books.store.products {
+    is_suitable = books.store.order_of(line).diet.all(need => product.suits.has(need))
+    if free[at] > 0 and is_suitable and product.size.amount <= 2 * books.wanted(line) { count += 1 }
+  }
+
+  count
+}
+
+test "taken in turn, each item has a suggestion if any substitute is left for it" (
+  shelf: SmallShelf,
+  orders: SmallOrders,
+  pick: u8,
+) {
+  start = small_shop(shelf, orders)
+  var books = copy start
+
+  // A choice first, so that the alternatives now differ from those at the start.
+  if every_substitute(books, 0).get(pick % 4) is some(chosen) { books.choose(0, chosen) }
+  turns = books.queue()
+    .filter(line => books.lines[line].is_waiting() and not every_substitute(books, line).is_empty())
+    .sorted_by(
+      line => (
+        usable_products(books, line, books.free),
+        usable_products(books, line, start.free),
+        line,
+      )
+    )
+
+  outlook = Outlook.new(books)
+  if turns.first() is some(first) {
+    // The first gets as much as if nobody else were waiting.
+    shortage =
+      outlook.waiting["rice"].first_where(each => each.line == first) else panic("it waits")
+    alone = shortage.best(books, books.free, 1)[0]
+    expect outlook.plan.covered(shortage) >= min(alone.amount, shortage.wanted)
+  }
+
+  for line in turns {
+    held = outlook.plan.held[line].packs
+    expect held.is_empty() == every_substitute(books, line).is_empty()
+    books.choose(line, held)
+  }
 }

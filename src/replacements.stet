@@ -108,6 +108,8 @@ pub proof fn alternatives_are_exact(shortage: Shortage, books: Ledger, free: [Co
 // How many products could be used, including those that have all been promised since.
 pub fn Shortage.candidate_count(self) -> Size { @candidates.size }
 
+pub spec fn Shortage.first_alternatives(self) -> Int { @candidates.size }
+
 pub fn Shortage.can_use(self, product: Size) -> Bool {
   @candidates.any(each => each.product == product)
 }

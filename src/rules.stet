@@ -157,3 +157,21 @@ pub proof fn supply_grows(store: Shop, line: Line, fewer: [Count], more: [Count]
     product => usable_amount(store, line, more, product),
   )
 }
+
+// How much of these packs the line could use.
+pub spec fn usable_in(store: Shop, line: Line, packs: Packs) -> Int {
+  claim if packs.is_empty() { result == 0 }
+
+  range_list(0, store.products.size).sum(product => if could_use(store, line, product) {
+    (packs.get(product) else 0) * pack_size(store, product)
+  } else {
+    0
+  })
+}
+
+pub proof fn supply_splits(store: Shop, line: Line, whole: [Count], rest: [Count], packs: Packs) {
+  require whole.size == store.products.size and rest.size == whole.size
+  require every product, count in whole { count == rest[product] + (packs.get(product) else 0) }
+
+  claim supply(store, line, whole) == supply(store, line, rest) + usable_in(store, line, packs)
+}
