@@ -44,9 +44,9 @@ fn labels(is_vegan: Bool, is_halal: Bool) -> Text {
   (if is_vegan { "vegan;" } else { "" }) + (if is_halal { "halal" } else { "" })
 }
 
-// Everybody ordered one or two packs of a 1 kg rice, which is sold out.
-pub fn small_shop(shelf: SmallShelf, orders: SmallOrders) -> Ledger {
-  var products: List<Text> = ["Gone,1 kg,3,0,"]
+// Everybody ordered one or two packs of a 1 kg rice, of which only `last_packs` are left.
+pub fn small_shop(shelf: SmallShelf, orders: SmallOrders, last_packs: Few = 0) -> Ledger {
+  var products: List<Text> = ["Gone,1 kg,3,{last_packs},"]
   for at, each in shelf {
     products.push(
       "P{at},{each.size}00 g,{each.price},{each.on_shelf},{labels(each.is_vegan, each.is_halal)}"

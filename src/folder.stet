@@ -6,6 +6,7 @@ import ./opening
 import ./paperwork
 import ./saved { Restored }
 import ./sheets
+import ./shop { Shop }
 
 pub data CantOpen { message: Text }
 
@@ -18,27 +19,31 @@ pub fn lock(folder: Path) -> io.Lock {
   }
 }
 
-fn read_choices(folder: Path, edit books: Ledger) -> Restored {
+fn resume(folder: Path, take store: Shop) -> (Ledger, Restored) {
   file = io.read("{folder}/choices.json") catch io.Error { reason: :missing, .. } {
-    return Restored {}
+    return (opening.open_ledger(store), Restored {})
   }
 
-  saved.restore(edit books, file)
+  saved.reopen(store, file)
 }
 
 // The slips and messages are written afresh, as a crash or an edit may have left them out of date.
-// choices.json isn't, so that a choice that was dropped comes back if the edit is taken back.
+// So is choices.json, which records the packs on those slips. But if a choice was dropped, it's
+// left alone, so that the choice comes back if the edit is taken back.
 pub fn open(folder: Path) -> (Ledger, Restored) {
   {
-    var books = opening.open_ledger(
-      sheets.read_shop(
-        io.read_text("{folder}/shelf.csv"),
-        io.read_text("{folder}/orders.csv"),
-        io.read_text("{folder}/items.csv"),
-      )
+    store = sheets.read_shop(
+      io.read_text("{folder}/shelf.csv"),
+      io.read_text("{folder}/orders.csv"),
+      io.read_text("{folder}/items.csv"),
     )
-    restored = read_choices(folder, edit books)
-    save_papers(folder, books)
+    (books, restored) = resume(folder, store)
+    if restored.dropped.is_empty() {
+      save(folder, books, restored.history)
+    } else {
+      save_papers(folder, books)
+    }
+
     return (books, restored)
   } catch e {
     fail CantOpen {

@@ -94,12 +94,13 @@ pub fn Ledger.new(take store: Shop) -> Ledger {
   Ledger { store: Frozen.of(store), lines, free }
 }
 
-// Sets aside as many of the packs that the line asks for as are free.
-pub fn Ledger.reserve(edit self, at: Size) {
+// Sets aside up to `most` more of the packs that the line asks for, as far as they're free.
+pub fn Ledger.reserve(edit self, at: Size, most: Count) {
   require at < @lines.size, @lines[at].choice is none
 
   spec was = (old @lines)[at]
-  claim @lines[at].reserved == min(was.item.quantity, was.reserved + (old @free)[was.item.product])
+  claim @lines[at].reserved
+    == min(was.item.quantity, was.reserved + min(most, (old @free)[was.item.product]))
   claim every product in 0..@free.size {
     @free[product]
       == (old @free)[product]
@@ -112,7 +113,7 @@ pub fn Ledger.reserve(edit self, at: Size) {
   }
 
   edit line = @lines[at]
-  taken = min(line.missing(), @free[line.item.product])
+  taken = min(min(line.missing(), most), @free[line.item.product])
   @free[line.item.product] -= taken
   line.reserved += taken
 }

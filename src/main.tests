@@ -127,6 +127,22 @@ test "the picker is told of a choice that an edit has spoiled" with scenarios {
   })
 }
 
+test "the last packs stay on the slip that they're on, whatever else is edited" with scenarios {
+  scenarios.run(main, autostart: false, files: sample, () => {
+    quit(launch("15 of 15 waiting"))
+    slips = day_file("slips.txt")
+
+    // With the almond drink nut-free, Tom has no more alternatives than Noah, and leaves first.
+    scenarios.write_file("day/shelf.csv", shelf_csv.replace("1.80,6,", "1.80,9,nut-free; "))
+    quit(launch("15 of 15 waiting"))
+    expect day_file("slips.txt") == slips
+
+    scenarios.remove_file("day/choices.json")
+    quit(launch("15 of 15 waiting"))
+    expect day_file("slips.txt") != slips
+  })
+}
+
 test "a damaged choices.json is left alone" with scenarios {
   scenarios.run(main, autostart: false, files: sample, () => {
     scenarios.write_file("day/choices.json", "\{")
@@ -163,7 +179,7 @@ test "whatever fails, a choice that a slip or a clean exit told of is kept" with
 
 test "a panic in the middle of a save doesn't take the choice back" with scenarios {
   scenarios.run(main, autostart: false, files: sample, () => {
-    simulate(replay: "task_panic(Disk.publish, 3)", () => {
+    simulate(replay: "task_panic(Disk.publish, 4)", () => {
       program = launch("15 of 15 waiting")
       press(program, "\r", "NOT SAVED")
       quit(program)

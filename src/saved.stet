@@ -1,16 +1,21 @@
-// The picker's choices as they're kept between runs. They name orders and products by their ids,
-// and are made again through the ledger, since the other files may have been edited meanwhile.
+// The picker's choices, and the ordered packs that are set aside, as they're kept between runs.
+// They name orders and products by their ids, and are made again through the ledger, since the
+// other files may have been edited meanwhile.
 import json { Json }
 import ./ledger { Ledger }
 import ./measures { Count, Price }
-import ./shop { Packs }
+import ./opening { SetAside }
+import ./shop { Packs, Shop }
 
 // Tells one missing item from another. Two that agree in all of this are interchangeable.
 data ItemKey { order: Text, sku: Text, missing: Count, cents_each: Price }
 
 data SavedChoice { item: ItemKey, packs: Map<Text, Count>, charge_cents: Int }
 
-data SavedChoices { choices: List<SavedChoice> }
+// There's one for every item, even with no packs, since an order can list a product twice.
+data SavedItem { order: Text, sku: Text, packs: Count }
+
+data SavedChoices { choices: List<SavedChoice>, set_aside: List<SavedItem> = [] }
 SavedChoices is Json { is_saved = true }
 
 fn key_of(books: Ledger, at: Size) -> ItemKey {
@@ -36,7 +41,13 @@ pub fn encode(books: Ledger, history: [Size]) -> Text {
     }
   })
 
-  json.encode(SavedChoices { choices })
+  set_aside = books.lines.map(line => SavedItem {
+    order: books.store.orders[line.item.order].id,
+    sku: books.store.products[line.item.product].sku,
+    packs: line.reserved,
+  })
+
+  json.encode(SavedChoices { choices, set_aside })
 }
 
 // `dropped` says which choices no longer fit, and why.
@@ -60,9 +71,7 @@ fn make_again(edit books: Ledger, at: Size, choice: SavedChoice, product_by_sku:
   }
 }
 
-pub fn restore(edit books: Ledger, file: [u8]) -> Restored {
-  choices = json.decode_saved<SavedChoices>(file).choices
-
+fn restore(edit books: Ledger, choices: [SavedChoice]) -> Restored {
   var product_by_sku = Map<Text, Size>(), waiting = Map<ItemKey, List<Size>>()
   for at, product in books.store.products { product_by_sku[product.sku] = at }
   for _, at in reverse books.queue() { waiting.get_or_insert(key_of(books, at), []).push(at) }
@@ -80,4 +89,27 @@ pub fn restore(edit books: Ledger, file: [u8]) -> Restored {
   }
 
   restored
+}
+
+// If an order lists a product more than once, those lines are matched in the order that they come.
+fn match_items(store: Shop, items: [SavedItem]) -> SetAside {
+  var counts = Map<(Text, Text), List<Count>>(), earlier: SetAside = Map()
+  for _, item in reverse items {
+    counts.get_or_insert((item.order, item.sku), []).push(item.packs)
+  }
+
+  for at in 0..store.items.size {
+    edit listed = counts.get((store.order_of(at).id, store.product_of(at).sku)) else continue
+    earlier[at] = listed.pop() else continue
+  }
+
+  earlier
+}
+
+pub fn reopen(take store: Shop, file: [u8]) -> (Ledger, Restored) {
+  contents = json.decode_saved<SavedChoices>(file)
+  earlier = match_items(store, contents.set_aside)
+  var books = opening.open_ledger(store, earlier)
+  restored = restore(edit books, contents.choices)
+  (books, restored)
 }
