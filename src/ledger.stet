@@ -50,7 +50,7 @@ spec fn Line.substituted(self, product: Size) -> Int {
   if @choice is some(made) { made.packs.get(product) else 0 } else { 0 }
 }
 
-spec fn Line.promised(self, product: Size) -> Int {
+pub spec fn Line.promised(self, product: Size) -> Int {
   @substituted(product) + if @item.product == product { @reserved } else { 0 }
 }
 

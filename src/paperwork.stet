@@ -1,7 +1,8 @@
 // The corrected picking slips, and the messages to customers.
 import unicode
-import ./ledger { Ledger, Line }
+import ./ledger { Choice, Ledger, Line }
 import ./measures { Count, money }
+import ./rules
 import ./shop { Shop }
 
 // `lines` are all the lines of one order, here and below.
@@ -17,15 +18,33 @@ fn walking_order(aisle: Str) -> (Int, Text) {
   (aisle[..digits].to_int() else Int.max_value(), aisle)
 }
 
+spec fn picked(list: [Pick], product: Size) -> Int {
+  list.sum(pick => if pick.product == product { pick.count } else { 0 })
+}
+
 fn picks(store: Shop, lines: [Line]) -> List<Pick> {
+  claim every product: Size {
+    picked(result, product) == lines.sum(line => line.promised(product))
+  }
+
   var found = List<Pick>()
-  for line in lines {
+  for at, line in lines {
+    invariant every each: Size {
+      picked(found, each) == lines[..at].sum(done => done.promised(each))
+    }
+
     if line.reserved > 0 {
       found.push(Pick { product: line.item.product, count: line.reserved })
     }
 
     made = line.choice else continue
+    spec before = found
     for product, count in made.packs {
+      invariant every each: Size {
+        picked(found, each)
+          == picked(before, each) + if _rest.has(each) { 0 } else { made.packs.get(each) else 0 }
+      }
+
       found.push(Pick { product, count, note: "in place of {line.describe_missing(store)}" })
     }
   }
@@ -33,21 +52,59 @@ fn picks(store: Shop, lines: [Line]) -> List<Pick> {
   found.sorted_by(pick => (walking_order(store.products[pick.product].aisle), pick.product))
 }
 
-pub fn slip(store: Shop, lines: [Line]) -> Text {
-  order = store.orders[lines[0].item.order]
-  var text = "ORDER {order.id}, {order.customer}, leaves at {order.departs.clock()}\n"
-  if not order.diet.is_empty() { text.add("Diet: {order.diet.join(", ")}\n") }
+spec fn is_box(row: [Text]) -> Bool { row.first() == "[ ]" }
+
+// A row with a box to tick for each pick, and below it any note.
+fn pick_rows(store: Shop, list: [Pick]) -> List<List<Text>> {
+  spec boxes = result.filter(row => is_box(row))
+  claim boxes.size == list.size and every at, pick in list {
+    store.products.get(pick.product) is some(product)
+      and boxes[at] is [_, aisle, sku, packs]
+      and aisle == product.aisle
+      and sku == product.sku
+      and packs.starts_with("{pick.count} × ")
+  }
 
   var rows = List<List<Text>>()
-  for pick in picks(store, lines) {
+  for done, pick in list {
+    spec so_far = rows.filter(row => is_box(row))
+
+    invariant so_far.size == done and every at, each in list[..done] {
+      store.products.get(each.product) is some(product)
+        and so_far[at] is [_, aisle, sku, packs]
+        and aisle == product.aisle
+        and sku == product.sku
+        and packs.starts_with("{each.count} × ")
+    }
+
     product = store.products[pick.product]
     rows.push(["[ ]", product.aisle, product.sku, product.describe(pick.count)])
     if not pick.note.is_empty() { rows.push(["", "", "", pick.note]) }
   }
 
-  text.add(unicode.format_table(rows, []))
+  rows
+}
 
-  for line in lines {
+fn pick_table(store: Shop, lines: [Line]) -> Text {
+  unicode.format_table(pick_rows(store, picks(store, lines)), [])
+}
+
+pub fn slip(store: Shop, lines: [Line]) -> Text {
+  // **The slip lists the packs that are promised, and the ledger's bill.**
+  claim result.contains(pick_table(store, lines))
+  claim result.contains("Bill: {money(ledger.bill(lines))}")
+  claim if lines.any(line => rules.is_waiting(line)) { result.contains("NOT READY") }
+
+  order = store.orders[lines[0].item.order]
+  var text = "ORDER {order.id}, {order.customer}, leaves at {order.departs.clock()}\n"
+  if not order.diet.is_empty() { text.add("Diet: {order.diet.join(", ")}\n") }
+
+  text.add(pick_table(store, lines))
+
+  for at, line in lines {
+    invariant text.contains(pick_table(store, lines))
+    invariant if lines[..at].any(each => rules.is_waiting(each)) { text.contains("NOT READY") }
+
     if line.is_waiting() {
       text.add("NOT READY, no choice yet: {line.describe_missing(store)}\n")
     }
@@ -61,20 +118,51 @@ pub fn slip(store: Shop, lines: [Line]) -> Text {
   text + "Bill: {money(bill)}" + if bill == ordered { "\n" } else { " (was {money(ordered)})\n" }
 }
 
+fn sending(store: Shop, made: Choice) -> Text {
+  "we're sending {store.describe_packs(made.packs)} ({money(made.charge)})"
+}
+
 // There's no message if nothing was missing, or until every missing item has a choice.
 pub fn message(store: Shop, lines: [Line]) -> Text? {
+  claim (result is not none)
+    == (lines.any(line => line.choice is not none)
+      and not lines.any(line => rules.is_waiting(line)))
+
+  // **The message ends with the ledger's bill.**
+  claim if result is some(sent) {
+    sent.ends_with("Your bill is still {money(ledger.bill(lines))}.\n")
+      or sent.ends_with(
+        "Your bill is now {money(ledger.bill(lines))}, down from {money(ordered_total(lines))}.\n"
+      )
+  }
+
+  // It names each substitute's packs and charge.
+  claim if result is some(sent) {
+    every line in lines {
+      if line.choice is some(made) and not made.packs.is_empty() {
+        sent.contains(sending(store, made))
+      }
+    }
+  }
+
   if lines.any(line => line.is_waiting()) or lines.all(line => line.choice is none) { return none }
 
   order = store.orders[lines[0].item.order]
   var text = "Hello {order.customer}, we're sorry that part of order {order.id} is out of stock.\n"
-  for line in lines {
+  for at, line in lines {
+    invariant every done in lines[..at] {
+      if done.choice is some(told) and not told.packs.is_empty() {
+        text.contains(sending(store, told))
+      }
+    }
+
     made = line.choice else continue
     (missing, value) = (line.describe_missing(store), money(line.missing_value()))
     text.add(
       if made.packs.is_empty() {
         "- We couldn't send {missing}, and have taken {value} off your bill.\n"
       } else {
-        "- In place of {missing} ({value}), we're sending {store.describe_packs(made.packs)} ({money(made.charge)}).\n"
+        "- In place of {missing} ({value}), {sending(store, made)}.\n"
       }
     )
   }
@@ -93,10 +181,70 @@ pub fn message(store: Shop, lines: [Line]) -> Text? {
     }
 }
 
+// Each run has all of one order's lines, and the runs are in order of departure.
+spec fn are_whole_orders(runs: [List<Line>], lines: [Line]) -> Bool {
+  (every run in runs {
+    run.first() is some(first)
+      and identical(run, lines.filter(line => line.item.order == first.item.order))
+  })
+    and (every j in 0..runs.size {
+      every i in 0..j { runs[i][0].item.order < runs[j][0].item.order }
+    })
+    and every line in lines {
+      any run in runs { run[0].item.order == line.item.order }
+    }
+}
+
+proof fn runs_are_whole_orders(lines: [Line]) {
+  require every j in 0..lines.size {
+    every i in 0..j { lines[i].item.order <= lines[j].item.order }
+  }
+
+  decreases lines.size
+
+  claim are_whole_orders(lines.chunks_by(line => line.item.order), lines)
+
+  runs = lines.chunks_by(line => line.item.order)
+  if lines.size > 0 {
+    (end, order) = (runs[0].size, lines[0].item.order)
+    rest = lines[end..]
+    prove identical(runs, [lines[..end]] + rest.chunks_by(line => line.item.order))
+    prove every line in lines[..end] { line.item.order == order }
+    prove every line in rest { line.item.order > order }
+    runs_are_whole_orders(rest)
+    prove identical(lines, lines[..end] + rest)
+    prove identical(lines.filter(line => line.item.order == order), lines[..end])
+    prove every later: Size {
+      later == order
+        or identical(
+          lines.filter(line => line.item.order == later),
+          rest.filter(line => line.item.order == later),
+        )
+    }
+  }
+}
+
+fn lines_by_order(books: Ledger) -> List<[Line]> {
+  // **Each order gets one slip and at most one message,** which cover all of its items.
+  claim are_whole_orders(result, books.lines)
+
+  prove every j in 0..books.lines.size {
+    every i in 0..j { books.lines[i].item.order <= books.lines[j].item.order }
+  }
+
+  proof runs_are_whole_orders(books.lines)
+  books.lines.chunks_by(line => line.item.order)
+}
+
 // Every order's slip, in order of departure, with a blank line after each.
 pub fn all_slips(books: Ledger) -> Text {
+  claim every lines in lines_by_order(books) { result.contains(slip(books.store.value, lines)) }
+
   var text = ""
-  for lines in books.lines.chunks_by(line => line.item.order) {
+  orders = lines_by_order(books)
+  for at, lines in orders {
+    invariant every done in orders[..at] { text.contains(slip(books.store.value, done)) }
+
     text.add("{slip(books.store.value, lines)}\n")
   }
 
@@ -104,8 +252,17 @@ pub fn all_slips(books: Ledger) -> Text {
 }
 
 pub fn all_messages(books: Ledger) -> Text {
+  claim every lines in lines_by_order(books) {
+    if message(books.store.value, lines) is some(sent) { result.contains(sent) }
+  }
+
   var text = ""
-  for lines in books.lines.chunks_by(line => line.item.order) {
+  orders = lines_by_order(books)
+  for at, lines in orders {
+    invariant every done in orders[..at] {
+      if message(books.store.value, done) is some(sent) { text.contains(sent) }
+    }
+
     if message(books.store.value, lines) is some(one) { text.add("{one}\n") }
   }
 

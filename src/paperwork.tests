@@ -1,4 +1,4 @@
-import ./fixtures { packs }
+import ./fixtures { Few, every_substitute, packs }
 import ./opening
 import ./sheets
 
@@ -59,4 +59,74 @@ test "a dearer substitute leaves the bill as it was" {
   var books = fixtures.rice_shop(["Basmati,1 kg,3,0,", "Wild,1 kg,9,1,"], ["Ann,,1"])
   books.choose(0, packs([(1, 1)]))
   expect all_messages(books).ends_with("Wild (3.00).\nYour bill is still 3.00.\n\n")
+}
+
+data SmallItem { order: Few, product: Few, quantity: Few }
+type SmallItems = List<SmallItem> where it.size <= 8
+
+// The items come in any order, and an order may list a product twice.
+fn mixed_day(on_shelf: [Few; 4], items: SmallItems) -> Ledger {
+  var shelf = "sku,name,kind,size,price,on_shelf,suits,aisle\n", rows = "order,sku,quantity,price\n"
+  for at, count in on_shelf {
+    shelf.add("{at},Rice,rice,{at + 2}00 g,1.{at}5,{count},,{9 - at}\n")
+  }
+
+  for item in items {
+    rows.add("{item.order},{item.product},{item.quantity},1.20\n")
+  }
+
+  orders = "order,customer,departs,diet\n0,A,9:30,\n1,B,9:00,\n2,C,9:30,\n3,D,8:00,"
+  opening.open_ledger(sheets.read_shop(shelf, orders, rows))
+}
+
+// Adds up the rows that have a box to tick, by product.
+fn packs_on(printed: Str) -> List<Int> {
+  var counts = List.filled(4, 0)
+  for row in printed.lines() {
+    ["[", "]", _, sku, count, ..] = row.words().list() else continue
+    counts[sku.to_int() else panic("{row}")] += count.to_int() else panic("{row}")
+  }
+
+  counts
+}
+
+test "read back, each order has one slip, with just the packs and the bill that were chosen" (
+  on_shelf: [Few; 4],
+  items: SmallItems,
+  choices: [u8; 8],
+) {
+  var books = mixed_day(on_shelf, items)
+  for line in books.queue() {
+    possible = every_substitute(books, line) + [packs([])]
+    books.choose(line, possible.get(choices[line] % (possible.size + 1)) else continue)
+  }
+
+  (slips, messages) = (all_slips(books), all_messages(books))
+  var printed = slips.split_text("\n\n").filter(each => not each.is_empty())
+  for at, order in books.store.orders {
+    lines = books.lines.filter(line => line.item.order == at)
+    if lines.is_empty() { continue }
+
+    var counts = List.filled(4, 0), cents = 0
+    for line in lines {
+      counts[line.item.product] += line.reserved
+      cents += 120 * line.reserved + (line.choice?.charge else (120 * line.missing()))
+      made = line.choice else continue
+      for product, count in made.packs { counts[product] += count }
+    }
+
+    one = printed.remove(0)
+    is_ready = not lines.any(line => line.is_waiting())
+    expect one.starts_with("ORDER {order.id},") and packs_on(one) == counts
+    expect one.contains("\nBill: {money(cents)}") and one.contains("NOT READY") != is_ready
+    expect one.count("Refunded") == lines.count(line => line.choice?.packs.is_empty() == true)
+
+    sent = messages.split_text("\n\n").filter(each => each.starts_with("Hello {order.customer},"))
+    expect sent.size == if is_ready and lines.any(line => line.missing() > 0) { 1 } else { 0 }
+    expect sent.all(
+      each => each.contains("still {money(cents)}.") or each.contains("now {money(cents)},")
+    )
+  }
+
+  expect printed.is_empty()
 }

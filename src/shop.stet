@@ -62,6 +62,7 @@ pub data Item { order: Size, product: Size, quantity: Count, price: Price }
 // The orders and their items are listed in order of departure.
 pub data Shop { products: List<Product>, orders: List<Order>, items: List<Item> }
   where every item in items { item.order < orders.size and item.product < products.size }
+    and every at in 1..items.size { items[at - 1].order <= items[at].order }
 
 pub fn Shop.order_of(self, item: Size) -> read Order { @orders[@items[item].order] }
 
