@@ -33,6 +33,8 @@ pub type App {
   pub shelf_row: Size = 0,
 }
   claim @books.has_queue(@queue.value)
+  // Only the choices in the history are saved, and only they can be undone.
+  claim @books.has_history(@history)
   claim @outlook.describes(@books.value)
   // **The suggestions and offers are always those of the ledger as it now stands.**
   claim identical(@outlook.value, Outlook.new(@books.value))
@@ -78,6 +80,8 @@ fn next_waiting_row(books: Ledger, queue: [Size], from: Size) -> Size {
 }
 
 pub fn App.new(take books: Ledger, take restored: Restored = Restored {}) -> App {
+  proved require books.has_history(restored.history)
+
   (outlook, queue) = (Outlook.new(books), books.queue())
   selected = next_waiting_row(books, queue, 0)
   offers = offers_at(books, outlook, queue.get(selected))
@@ -196,6 +200,18 @@ pub fn App.cancel(edit self) { @unconfirmed = none }
 // since making one moves the selection on.
 pub fn App.undo(edit self) {
   require not @history.is_empty()
+
+  // **Exactly that choice's packs go back,** and every other line stays as it was.
+  spec before = old @books.value
+  spec on = (old @queue).get(old @selected) else 0
+  spec undone = if (old @history).has(on) { on } else { (old @history).last() else 0 }
+  claim every at, each in @books.lines {
+    if at == undone { each.choice is none } else { identical(each, before.lines[at]) }
+  }
+
+  claim every product, free in @books.free {
+    free == before.free[product] + before.lines[undone].substituted(product)
+  }
 
   position = @history.find(@queue[@selected]) else @history.size - 1
   line = @history[position]

@@ -31,6 +31,8 @@ fn resume(folder: Path, take store: Shop) -> (Ledger, Restored) {
 // So is choices.json, which records the packs on those slips. But if a choice was dropped, it's
 // left alone, so that the choice comes back if the edit is taken back.
 pub fn open(folder: Path) -> (Ledger, Restored) {
+  claim if succeeds { result.0.has_history(result.1.history) }
+
   {
     store = sheets.read_shop(
       io.read_text("{folder}/shelf.csv"),
@@ -63,6 +65,8 @@ fn save_papers(folder: Path, books: Ledger) {
 
 // The choices go first, so that no slip or message tells of one that a crash could lose.
 pub fn save(folder: Path, books: Ledger, history: [Size]) {
+  proved require books.has_history(history)
+
   io.save("{folder}/choices.json", saved.encode(books, history))
   save_papers(folder, books)
 }

@@ -46,7 +46,7 @@ pub fn bill(lines: [Line]) -> Int {
   lines.sum(line => line.cost())
 }
 
-spec fn Line.substituted(self, product: Size) -> Int {
+pub spec fn Line.substituted(self, product: Size) -> Int {
   if @choice is some(made) { made.packs.get(product) else 0 } else { 0 }
 }
 
@@ -189,6 +189,13 @@ pub fn Ledger.queue(self) -> List<Size> {
   }
 
   short
+}
+
+// It has the positions of just the lines that have a choice, once each.
+pub spec fn Ledger.has_history(self, history: [Size]) -> Bool {
+  history.all_distinct(at => at)
+    and (every at in history { at < @lines.size })
+    and every at, line in @lines { history.has(at) == (line.choice is not none) }
 }
 
 pub spec fn Ledger.waits_for(self, at: Int, kind: Text) -> Bool {

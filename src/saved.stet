@@ -56,6 +56,17 @@ pub data Restored { history: List<Size> = [], dropped: List<Text> = [] }
 type Stale { reason: Text }
 
 fn make_again(edit books: Ledger, at: Size, choice: SavedChoice, product_by_sku: Map<Text, Size>) {
+  claim books.lines.size == (old books).lines.size
+  claim every other, line in books.lines {
+    if succeeds and other == at {
+      (old books).lines[at].choice is none and line.choice?.charge == choice.charge_cents
+    } else {
+      (line.choice is none) == ((old books).lines[other].choice is none)
+    }
+  }
+
+  claim if succeeds { at < books.lines.size }
+
   var packs: Packs = Map()
   for sku, count in choice.packs {
     packs[product_by_sku.get(sku) else fail Stale { reason: "a product is no longer listed" }] =
@@ -72,12 +83,22 @@ fn make_again(edit books: Ledger, at: Size, choice: SavedChoice, product_by_sku:
 }
 
 fn restore(edit books: Ledger, choices: [SavedChoice]) -> Restored {
+  proved require every line in books.lines { line.choice is none }
+
+  claim books.has_history(result.history)
+
+  // Each saved choice is made again, or else the picker is told of it.
+  claim result.history.size + result.dropped.size == choices.size
+
   var product_by_sku = Map<Text, Size>(), waiting = Map<ItemKey, List<Size>>()
   for at, product in books.store.products { product_by_sku[product.sku] = at }
   for _, at in reverse books.queue() { waiting.get_or_insert(key_of(books, at), []).push(at) }
 
   var restored = Restored {}
-  for choice in choices {
+  for done, choice in choices {
+    invariant books.has_history(restored.history)
+    invariant restored.history.size + restored.dropped.size == done
+
     {
       at = waiting.get_or_insert(choice.item, []).pop()
         else fail Stale { reason: "what's missing has changed" }
@@ -107,6 +128,8 @@ fn match_items(store: Shop, items: [SavedItem]) -> SetAside {
 }
 
 pub fn reopen(take store: Shop, file: [u8]) -> (Ledger, Restored) {
+  claim if succeeds { result.0.has_history(result.1.history) }
+
   contents = json.decode_saved<SavedChoices>(file)
   earlier = match_items(store, contents.set_aside)
   var books = opening.open_ledger(store, earlier)
