@@ -40,12 +40,15 @@ def make_day():
     return shelf, orders
 
 
-def write_day(shelf, orders):
+def write_shelf(shelf):
     with open("shelf.csv", "w") as file:
         print("sku,name,kind,size,price,on_shelf,suits,aisle", file=file)
         for sku, each in shelf.items():
             print(sku, f"Brand {sku}", each.kind, f"{each.grams} g", each.cents / 100, each.on_shelf,
                   ";".join(each.suits), "4A", sep=",", file=file)
+
+
+def write_orders(shelf, orders):
     with open("orders.csv", "w") as file, open("items.csv", "w") as items:
         print("order,customer,departs,diet", file=file)
         print("order,sku,quantity,price", file=items)
@@ -86,6 +89,7 @@ def read(name):
 
 def audit(shelf, orders):
     picked, substitutes, messages = collections.Counter(), 0, read("messages.txt")
+    as_ordered = collections.Counter()
     slips = read("slips.txt").strip().split("\n\n")
     assert len(slips) == ORDERS and not any("NOT READY" in slip for slip in slips)
     for slip in slips:
@@ -98,26 +102,45 @@ def audit(shelf, orders):
                 assert set(order.diet) <= set(shelf[sku].suits), slip
             else:
                 assert int(count) <= order.items[sku], slip
+                as_ordered[sku] += int(count)
 
         bill = re.search(r"Bill: ([\d.]+)", slip)[1]
         assert int(bill.replace(".", "")) <= sum(shelf[sku].cents * n for sku, n in order.items.items()), slip
         told = re.search(rf"order {name} is out of stock.*?Your bill is \w+ (\d+\.\d\d)", messages, re.S)
         assert (told and told[1]) == (bill if "in place of" in slip or "Refunded" in slip else None), slip
 
+    # Every pack that was ordered is on a slip as itself, unless the shelf has run out.
+    asked = sum((collections.Counter(order.items) for order in orders.values()), collections.Counter())
+    assert all(as_ordered[sku] == min(count, shelf[sku].on_shelf) for sku, count in asked.items())
     assert all(count <= shelf[sku].on_shelf for sku, count in picked.items())
     assert substitutes > 100, substitutes
 
 
 shelf, orders = make_day()
-write_day(shelf, orders)
+write_shelf(shelf)
+write_orders(shelf, orders)
 pick("")
 untouched = read("slips.txt")
 
 # Choose at random, and then undo it all in a second run. The y answers any warning.
 pick("".join(rng.choice(["\ry", "2y", "3y", "4y", "r", "\x1b[B"]) for _ in range(60)))
-assert read("slips.txt") != untouched
+chosen = read("slips.txt")
+assert chosen != untouched
+
+# A delivery of other rices changes who has the fewest alternatives, and must change no slip.
+for n in range(RICES):
+    shelf[f"N{n}"] = Product("rice", 1000, 300, 1, ["vegan", "halal", "nut-free"])
+write_shelf(shelf)
+pick("")
+assert read("slips.txt") == chosen
 pick("u" * 60)
 assert read("slips.txt") == untouched and read("messages.txt") == ""
 
-pick("".join(rng.choice(["\ry", "2y\ry"]) for _ in range(untouched.count("NOT READY"))))
+# Starting afresh shows that the delivery did change who comes first.
+os.remove("choices.json")
+pick("")
+afresh = read("slips.txt")
+assert afresh != untouched
+
+pick("".join(rng.choice(["\ry", "2y\ry"]) for _ in range(afresh.count("NOT READY"))))
 audit(shelf, orders)
