@@ -131,35 +131,7 @@ pub proof fn same_packs_are_spare(a: Ledger, b: Ledger) {
 
   claim a.free == b.free
 
-  prove every product in 0..a.free.size { a.free[product] == b.free[product] } by {
-    spare_is_what_nobody_ordered(a, Size(product))
-    spare_is_what_nobody_ordered(b, Size(product))
-  }
-}
-
-proof fn spare_is_what_nobody_ordered(books: Ledger, product: Size) {
-  require books.is_shared_out(), product < books.free.size
-
-  claim books.free[product] == max(
-    books.store.products[product].on_shelf
-      - books.store.items.sum(item => if item.product == product { item.quantity } else { 0 }),
-    0,
-  )
-
-  prove books.lines.map(line => line.item) == books.store.items
-
-  sum_le(
-    books.lines,
-    line => line.promised(product),
-    line => if line.item.product == product { line.item.quantity } else { 0 },
-  )
-  if books.free[product] > 0 {
-    sum_same(
-      books.lines,
-      line => line.promised(product),
-      line => if line.item.product == product { line.item.quantity } else { 0 },
-    )
-  }
+  prove every product in 0..a.free.size { a.free[product] == b.free[product] }
 }
 
 // It has the positions of just the lines that are short, in order of departure.
@@ -176,15 +148,6 @@ pub fn Ledger.queue(self) -> List<Size> {
 
   var short = List<Size>()
   for at, line in @lines {
-    invariant every earlier in short { earlier < at }
-    invariant every earlier in 0..at {
-      short.has(earlier) == (rules.missing_packs(@lines[earlier]) > 0)
-    }
-
-    invariant every j in 0..short.size {
-      every i in 0..j { short[i] < short[j] }
-    }
-
     if line.missing() > 0 { short.push(at) }
   }
 

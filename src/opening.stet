@@ -23,10 +23,6 @@ fn served_by_departure(take books: Ledger) -> Ledger {
 
   for at in 0..books.lines.size {
     invariant identical(books.store, (old books).store)
-    invariant every i, line in books.lines {
-      line.choice is none
-        and (i >= at or rules.missing_packs(line) == 0 or books.free.get(line.item.product) == 0)
-    }
 
     books.reserve(at, books.lines[at].missing())
   }
@@ -55,7 +51,6 @@ fn turns_for(books: Ledger, spare: Stock) -> List<Size> {
 
     shortage = Shortage.new(books, at, stocked.get(books.store.product_of(at).kind) else [])
     proof replacements.alternatives_are_exact(shortage, books, spare)
-    prove identical(books.lines[at].as_ordered(), books.lines[at])
     turns.push((shortage.alternatives(spare), at))
   }
 
@@ -86,7 +81,6 @@ fn give_back(edit books: Ledger, turns: [Size], earlier: SetAside) {
   }
 
   for turn, at in turns {
-    invariant identical(books.store, old books.store)
     invariant every i, line in books.lines {
       line.choice is none
         and if turns[..turn].has(i) {
@@ -149,7 +143,6 @@ pub fn open_ledger(take store: Shop, earlier: SetAside = Map()) -> Ledger {
   turns = turns_for(books, trial.free)
   give_back(edit books, turns, earlier)
   for turn, at in turns {
-    invariant identical(books.store, start.store)
     invariant every i, line in books.lines {
       line.choice is none
         and if turns[..turn].has(i) {

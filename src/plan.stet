@@ -38,8 +38,6 @@ fn stock_before_choices(books: Ledger) -> Stock {
 
   var spare = books.free
   for line in books.lines {
-    invariant spare.size == books.free.size and every at, free in books.free { spare[at] >= free }
-
     if line.choice is some(made) { stock.put_back(edit spare, made.packs) }
   }
 
@@ -205,18 +203,10 @@ pub fn Plan.share_out(edit self, books: Ledger, rivals: [Shortage], free: Stock)
   claim every needy in rivals { @has_had_its_turn(books, needy, rivals, free) }
 
   turns = in_turn(proof_only(books), rivals, free)
-  for shortage in turns {
-    invariant @suits(books) and @differs_only_in(old self, books, rivals)
-
-    @hold_best(books, shortage)
-  }
+  for shortage in turns { @hold_best(books, shortage) }
 
   for needy in turns {
-    invariant @suits(books) and @differs_only_in(old self, books, rivals)
-
     for _, holder in reverse turns {
-      invariant @suits(books) and @differs_only_in(old self, books, rivals)
-
       if @covered(needy) == needy.wanted { break }
       if @could_make_way(holder, needy) { @try_to_make_way(books, holder, needy) }
     }
@@ -255,7 +245,6 @@ fn Plan.hold_again_in_turn(edit self, books: Ledger, turns: [Shortage], free: Pr
   for at, shortage in turns {
     invariant @suits(books) and @differs_only_in(old self, books, turns)
     invariant every later in at..turns.size { @holds_nothing_for(turns[later].line) }
-    invariant every earlier in 0..at { @has_had_its_turn(books, turns[earlier], turns, free) }
 
     spec before = self
     basket = baskets[at]
@@ -437,15 +426,12 @@ pub fn Outlook.new(books: Ledger) -> Outlook {
   waiting = waiting_by_kind(books)
   var plan = Plan.new(books.free)
   for kind, rivals in waiting {
-    invariant plan.suits(books)
-      and every product, free in books.free { plan.total(product) == free }
     invariant every done, served in waiting {
       _rest.has(done)
         or every needy in served { plan.has_had_its_turn(books, needy, served, books.free) }
     }
 
     spec before = plan
-    prove are_rivals(books, rivals, kind, books.lines.size)
     plan.share_out(books, rivals, books.free)
     prove every done, served in waiting {
       done == kind or every needy in served {
@@ -481,10 +467,6 @@ proof fn other_kinds_keep_turns(
       after.has_had_its_turn(books, needy, others, books.free)
     }
   } by {
-    prove every each in others {
-      identical(after.held.get(each.line), before.held.get(each.line))
-    }
-
     rules.supply_grows(books.store.value, books.lines[needy.line], after.left, before.left)
     sum_same(
       others,

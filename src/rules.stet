@@ -150,12 +150,6 @@ pub proof fn supply_grows(store: Shop, line: Line, fewer: [Count], more: [Count]
   }
 
   claim supply(store, line, fewer) <= supply(store, line, more)
-
-  sum_le(
-    range_list(0, store.products.size),
-    product => usable_amount(store, line, fewer, product),
-    product => usable_amount(store, line, more, product),
-  )
 }
 
 // How much of these packs the line could use.

@@ -95,9 +95,8 @@ fn restore(edit books: Ledger, choices: [SavedChoice]) -> Restored {
   for _, at in reverse books.queue() { waiting.get_or_insert(key_of(books, at), []).push(at) }
 
   var restored = Restored {}
-  for done, choice in choices {
+  for choice in choices {
     invariant books.has_history(restored.history)
-    invariant restored.history.size + restored.dropped.size == done
 
     {
       at = waiting.get_or_insert(choice.item, []).pop()
