@@ -1,4 +1,6 @@
 // The substitutes that the picker is offered for one item, and what each would do to other orders.
+part proofs/advice
+
 import ./ledger { Ledger }
 import ./plan { Outlook, Plan }
 import ./replacements { Basket, Shortage }
@@ -40,28 +42,6 @@ pub spec fn Offer.warns_exactly(self, books: Ledger, line: Size) -> Bool {
   every other: Size {
     names_as_only_option(@warnings, other)
       == (other != line and strands(books, @basket.packs, other))
-  }
-}
-
-// A substitute can only take options from the items of its own kind.
-proof fn only_rivals_lose(books: Ledger, line: Size, packs: Packs, other: Size, kind: Text) {
-  require books.waits_for(line, kind), books.allows(line, packs), strands(books, packs, other)
-
-  claim books.waits_for(other, kind)
-
-  if not books.waits_for(other, kind) {
-    rules.supply_grows(
-      books.store.value,
-      books.lines[other],
-      books.free,
-      rules.left_after(books.free, packs),
-    )
-  }
-}
-
-spec fn are_waiting_items(books: Ledger, rivals: [Shortage]) -> Bool {
-  (every each in rivals { plan.is_waiting_item(books, each) }) and every j in 0..rivals.size {
-    every i in 0..j { rivals[i].line < rivals[j].line }
   }
 }
 

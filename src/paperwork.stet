@@ -1,4 +1,6 @@
 // The corrected picking slips, and the messages to customers.
+part proofs/paperwork
+
 import unicode
 import ./ledger { Choice, Ledger, Line }
 import ./measures { Count, money }
@@ -193,35 +195,6 @@ spec fn are_whole_orders(runs: [List<Line>], lines: [Line]) -> Bool {
     and every line in lines {
       any run in runs { run[0].item.order == line.item.order }
     }
-}
-
-proof fn runs_are_whole_orders(lines: [Line]) {
-  require every j in 0..lines.size {
-    every i in 0..j { lines[i].item.order <= lines[j].item.order }
-  }
-
-  decreases lines.size
-
-  claim are_whole_orders(lines.chunks_by(line => line.item.order), lines)
-
-  runs = lines.chunks_by(line => line.item.order)
-  if lines.size > 0 {
-    (end, order) = (runs[0].size, lines[0].item.order)
-    rest = lines[end..]
-    prove identical(runs, [lines[..end]] + rest.chunks_by(line => line.item.order))
-    prove every line in lines[..end] { line.item.order == order }
-    prove every line in rest { line.item.order > order }
-    runs_are_whole_orders(rest)
-    prove identical(lines, lines[..end] + rest)
-    prove identical(lines.filter(line => line.item.order == order), lines[..end])
-    prove every later: Size {
-      later == order
-        or identical(
-          lines.filter(line => line.item.order == later),
-          rest.filter(line => line.item.order == later),
-        )
-    }
-  }
 }
 
 fn lines_by_order(books: Ledger) -> List<[Line]> {

@@ -1,19 +1,13 @@
 // Shares the free packs among the waiting items, so that scarce stock is held for the orders with
 // the fewest alternatives. A plan only suggests, and promises nothing.
+part proofs/plan
+
 import ./ledger { Ledger, Line }
 import ./measures { Count }
 import ./replacements { Basket, Shortage }
 import ./rules
 import ./shop { Product }
 import ./stock { Stock }
-
-spec fn lists_stock(listed: [Size], products: [Product], free: [Count], kind: Text) -> Bool {
-  listed.all_distinct(product => product)
-    and (every product in listed { product < products.size })
-    and every at, product in products {
-      if product.kind == kind and (free.get(at) else 0) > 0 { listed.has(at) }
-    }
-}
 
 // The positions of the products that have a pack in `free`, by kind.
 pub fn stocked_by_kind(books: Ledger, free: Stock) -> Map<Text, List<Size>> {
@@ -44,14 +38,18 @@ fn stock_before_choices(books: Ledger) -> Stock {
   spare
 }
 
+pub spec fn are_by_departure(rivals: [Shortage]) -> Bool {
+  every j in 0..rivals.size {
+    every i in 0..j { rivals[i].line < rivals[j].line }
+  }
+}
+
 // These are the waiting items of one kind among the first `end` lines, in order of departure.
 pub spec fn are_rivals(books: Ledger, rivals: [Shortage], kind: Text, end: Int) -> Bool {
   (every each in rivals {
     each.describes(books, books.free) and each.line < end and books.waits_for(each.line, kind)
   })
-    and (every j in 0..rivals.size {
-      every i in 0..j { rivals[i].line < rivals[j].line }
-    })
+    and are_by_departure(rivals)
     and every line in 0..end {
       if books.waits_for(line, kind) { rivals.any(each => each.line == line) }
     }
@@ -104,22 +102,6 @@ pub spec fn Plan.suits(self, books: Ledger) -> Bool {
     and every product, free in books.free { @total(product) <= free }
 }
 
-// The two plans agree about every other line, and every product that suits none of these.
-spec fn Plan.differs_only_in(self, before: Plan, books: Ledger, rivals: [Shortage]) -> Bool {
-  (every line: Size {
-    rivals.any(each => each.line == line) or identical(@held.get(line), before.held.get(line))
-  })
-    and every product in 0..books.free.size {
-      @left.get(product) == before.left.get(product) or any each in rivals {
-        books.lines.get(each.line) is some(line) and rules.suits(books.store.value, line, product)
-      }
-    }
-}
-
-pub spec fn is_waiting_item(books: Ledger, shortage: Shortage) -> Bool {
-  shortage.describes(books, books.free) and rules.is_waiting(books.lines[shortage.line])
-}
-
 // An item's place in the order of turns: by its alternatives now, by those that it began with, and
 // then by departure.
 spec fn turn_of(books: Ledger, shortage: Shortage, free: [Count]) -> (Int, Int, Int) {
@@ -132,17 +114,11 @@ spec fn turn_of(books: Ledger, shortage: Shortage, free: [Count]) -> (Int, Int, 
   (now, shortage.first_alternatives(), shortage.line)
 }
 
-spec fn are_in_turn(books: Ledger, turns: [Shortage], free: [Count]) -> Bool {
-  turns.all_distinct(each => each.line) and every j in 0..turns.size {
-    every i in 0..j {
-      turn_of(books, turns[i], free) < turn_of(books, turns[j], free)
-    }
-  }
-}
-
-// How much of what's held for `holder` the line could use.
-spec fn Plan.usable_from(self, books: Ledger, line: Line, holder: Shortage) -> Int {
-  if @held.get(holder.line) is some(basket) {
+// How much `needy` could use of what's held for `holder`, if that one's turn comes after its own.
+spec fn Plan.owed(self, books: Ledger, needy: Shortage, holder: Shortage, free: [Count]) -> Int {
+  if turn_of(books, needy, free) < turn_of(books, holder, free)
+      and books.lines.get(needy.line) is some(line)
+      and @held.get(holder.line) is some(basket) {
     rules.usable_in(books.store.value, line, basket.packs)
   } else {
     0
@@ -163,22 +139,15 @@ spec fn Plan.has_had_its_turn(
     and (not basket.packs.is_empty()
       or 2 * (
         rules.supply(books.store.value, line, @left)
-          + rivals.sum(each => if turn_of(books, needy, free) < turn_of(books, each, free) {
-            @usable_from(books, line, each)
-          } else {
-            0
-          })
+          + rivals.sum(each => @owed(books, needy, each, free))
       ) < rules.missing_amount(books.store.value, line))
 }
 
 pub fn Plan.new(take free: Stock) -> Plan { Plan { held: Map(), left: free } }
 
-// `rivals` are listed in order of departure.
 fn in_turn(books: ProofOnly<Ledger>, rivals: [Shortage], free: Stock) -> List<Shortage> {
   proved require every each in rivals { each.describes(books, free) }
-  proved require every j in 0..rivals.size {
-    every i in 0..j { rivals[i].line < rivals[j].line }
-  }
+  proved require are_by_departure(rivals)
 
   claim is_permutation(result, rivals) and are_in_turn(books, result, free)
 
@@ -195,9 +164,7 @@ fn in_turn(books: ProofOnly<Ledger>, rivals: [Shortage], free: Stock) -> List<Sh
 pub fn Plan.share_out(edit self, books: Ledger, rivals: [Shortage], free: Stock) {
   proved require @suits(books),
     every each in rivals { is_waiting_item(books, each) and each.describes(books, free) }
-  proved require every j in 0..rivals.size {
-    every i in 0..j { rivals[i].line < rivals[j].line }
-  }
+  proved require are_by_departure(rivals)
 
   claim @suits(books) and @differs_only_in(old self, books, rivals)
   claim every needy in rivals { @has_had_its_turn(books, needy, rivals, free) }
@@ -258,74 +225,6 @@ fn Plan.hold_again_in_turn(edit self, books: Ledger, turns: [Shortage], free: Pr
     prove every earlier in 0..at + 1 { @has_had_its_turn(books, turns[earlier], turns, free) } by {
       turn_is_kept(books, before, self, turns, free, earlier, at)
     }
-  }
-}
-
-spec fn Plan.holds_nothing_for(self, line: Size) -> Bool {
-  @held.get(line) is some(basket) and basket.packs.is_empty()
-}
-
-// The line's basket is the only one that has changed, and it came out of what was left.
-spec fn Plan.has_served(self, before: Plan, line: Size) -> Bool {
-  (every other: Size {
-    other == line or identical(@held.get(other), before.held.get(other))
-  })
-    and @held.get(line) is some(basket)
-    and @left.size == before.left.size
-    and every product, count in @left {
-      count + (basket.packs.get(product) else 0)
-        == before.left[product] + (before.held.get(line)?.packs.get(product) else 0)
-    }
-}
-
-// Serving the item at `at` only moves packs from what's left to a turn that's after the earlier
-// ones.
-proof fn turn_is_kept(
-  books: Ledger,
-  before: Plan,
-  after: Plan,
-  turns: [Shortage],
-  free: [Count],
-  earlier: Int,
-  at: Int,
-) {
-  require 0 <= earlier <= at < turns.size, are_in_turn(books, turns, free)
-  require every each in turns { each.line < books.lines.size }, before.left.size == books.free.size
-  require after.has_served(before, turns[at].line)
-  require every later in at..turns.size { before.holds_nothing_for(turns[later].line) }
-  require earlier == at or before.has_had_its_turn(books, turns[earlier], turns, free)
-  require not after.holds_nothing_for(turns[at].line)
-    or not rules.has_option(books.store.value, books.lines[turns[at].line], before.left)
-
-  claim after.has_had_its_turn(books, turns[earlier], turns, free)
-
-  (store, needy, line) = (books.store.value, turns[earlier], books.lines[turns[earlier].line])
-  rules.supply_splits(store, line, before.left, after.left, after.held[turns[at].line].packs)
-  sum_differs_at(
-    turns,
-    at,
-    each => if turn_of(books, needy, free) < turn_of(books, each, free) {
-      before.usable_from(books, line, each)
-    } else {
-      0
-    },
-    each => if turn_of(books, needy, free) < turn_of(books, each, free) {
-      after.usable_from(books, line, each)
-    } else {
-      0
-    },
-  )
-  if earlier == at {
-    sum_bounds(
-      turns,
-      each => if turn_of(books, needy, free) < turn_of(books, each, free) {
-        before.usable_from(books, line, each)
-      } else {
-        0
-      },
-      0,
-      0,
-    )
   }
 }
 
@@ -447,39 +346,4 @@ pub fn Outlook.new(books: Ledger) -> Outlook {
   }
 
   Outlook { waiting, plan }
-}
-
-proof fn other_kinds_keep_turns(
-  books: Ledger,
-  before: Plan,
-  after: Plan,
-  kind: Text,
-  rivals: [Shortage],
-  other_kind: Text,
-  others: [Shortage],
-) {
-  require kind != other_kind, after.differs_only_in(before, books, rivals)
-  require every each in rivals { books.waits_for(each.line, kind) }
-  require every each in others { books.waits_for(each.line, other_kind) }
-
-  claim every needy in others {
-    if before.has_had_its_turn(books, needy, others, books.free) {
-      after.has_had_its_turn(books, needy, others, books.free)
-    }
-  } by {
-    rules.supply_grows(books.store.value, books.lines[needy.line], after.left, before.left)
-    sum_same(
-      others,
-      each => if turn_of(books, needy, books.free) < turn_of(books, each, books.free) {
-        before.usable_from(books, books.lines[needy.line], each)
-      } else {
-        0
-      },
-      each => if turn_of(books, needy, books.free) < turn_of(books, each, books.free) {
-        after.usable_from(books, books.lines[needy.line], each)
-      } else {
-        0
-      },
-    )
-  }
 }

@@ -1,4 +1,6 @@
 // Builds replacements for one missing item out of the pack sizes in stock, and weighs them.
+part proofs/replacements
+
 import ./ledger { Ledger, is_fair_amount }
 import ./lemmas
 import ./measures { Count }
@@ -84,27 +86,6 @@ pub spec fn Shortage.products_free(self, free: [Count]) -> Int {
   @candidates.sum(each => if (free.get(each.product) else 0) > 0 { 1 } else { 0 })
 }
 
-pub proof fn alternatives_are_exact(shortage: Shortage, books: Ledger, free: [Count]) {
-  require shortage.describes(books, free)
-
-  claim shortage.products_free(free)
-    == rules.alternatives(books.store.value, books.lines[shortage.line], free)
-
-  (store, line) = (books.store.value, books.lines[shortage.line])
-  supply_is_exact(shortage, books, free)
-  sum_same(
-    shortage.candidates,
-    each => if (free.get(each.product) else 0) > 0 { 1 } else { 0 },
-    each => rules.one_if_usable(store, line, free, each.product),
-  )
-  lemmas.sum_over_keys(
-    shortage.candidates,
-    each => each.product,
-    store.products.size,
-    product => rules.one_if_usable(store, line, free, product),
-  )
-}
-
 // How many products could be used, including those that have all been promised since.
 pub fn Shortage.candidate_count(self) -> Size { @candidates.size }
 
@@ -136,34 +117,8 @@ pub spec fn Shortage.amount_free(self, free: [Count]) -> Int {
   @candidates.sum(each => (free.get(each.product) else 0) * each.size)
 }
 
-pub proof fn supply_is_exact(shortage: Shortage, books: Ledger, free: [Count]) {
-  require shortage.describes(books, free)
-
-  claim shortage.amount_free(free)
-    == rules.supply(books.store.value, books.lines[shortage.line], free)
-
-  (store, line) = (books.store.value, books.lines[shortage.line])
-  sum_same(
-    shortage.candidates,
-    each => (free.get(each.product) else 0) * each.size,
-    each => rules.usable_amount(store, line, free, each.product),
-  )
-  lemmas.sum_over_keys(
-    shortage.candidates,
-    each => each.product,
-    store.products.size,
-    product => rules.usable_amount(store, line, free, product),
-  )
-}
-
 // Some packs, and the amount that they hold.
 pub data Basket { packs: Packs = Map(), amount: Int = 0 }
-
-spec fn Shortage.size_of(self, product: Size) -> Int {
-  claim every each in @candidates { each.product != product or result == each.size }
-
-  @candidates.first_where(each => each.product == product)?.size else 0
-}
 
 // The basket is made of the candidates, and its amount is right.
 pub spec fn Shortage.is_source_of(self, basket: Basket) -> Bool {
@@ -172,19 +127,8 @@ pub spec fn Shortage.is_source_of(self, basket: Basket) -> Bool {
   }) and basket.amount == basket.packs.entry_list().sum(pack => pack.value * @size_of(pack.key))
 }
 
-spec fn Shortage.is_draft(self, basket: Basket, free: [Count]) -> Bool {
-  @is_source_of(basket) and rules.is_within(basket.packs, free)
-}
-
 pub spec fn Shortage.is_replaced_by(self, basket: Basket) -> Bool {
   @is_source_of(basket) and @wanted <= 2 * basket.amount and basket.amount <= 2 * @wanted
-}
-
-pub proof fn replacement_is_substitute(shortage: Shortage, books: Ledger, basket: Basket) {
-  require shortage.describes(books, books.free), shortage.is_replaced_by(basket)
-
-  claim rules.is_substitute(books.store.value, books.lines[shortage.line], basket.packs)
-  claim basket.amount == rules.amount_in(books.store.value, basket.packs)
 }
 
 fn Basket.count(self, candidate: Candidate) -> Count { @packs.get(candidate.product) else 0 }
@@ -230,18 +174,6 @@ fn Basket.add(edit self, candidate: Candidate, change: Int) {
       pack => pack.value * shortage.size_of(pack.key),
     )
   }
-}
-
-spec fn Shortage.has_pack_over(self, amount: Int, free: [Count]) -> Bool {
-  any each in @candidates { (free.get(each.product) else 0) > 0 and each.size > amount }
-}
-
-spec fn amount_besides(candidates: [Candidate], packs: Packs, free: [Count]) -> Int {
-  candidates.sum(each => if packs.has(each.product) {
-    0
-  } else {
-    (free.get(each.product) else 0) * each.size
-  })
 }
 
 // Adds as much as fits in the missing amount, from the products that aren't in the basket yet.
@@ -301,20 +233,6 @@ fn Shortage.top_up(self, edit basket: Basket, free: Stock) -> Bool {
 
 // Using a pack or two fewer of one product can leave room for an exact fit, as in 400 + 2 × 300.
 const counts_tried = 3
-
-spec fn Shortage.has_fair(self, baskets: [Basket]) -> Bool {
-  any basket in baskets {
-    @wanted <= 2 * basket.amount and basket.amount <= 2 * @wanted
-  }
-}
-
-// A pack of over half the amount is a replacement by itself. If there's none, and there's enough in
-// all, any product leads to one, since small packs can't jump from under half to over the whole.
-spec fn Shortage.is_good_lead(self, lead: Candidate, free: [Count]) -> Bool {
-  (free.get(lead.product) else 0) > 0
-    and (2 * lead.size > @wanted
-      or (2 * @amount_free(free) >= @wanted and not @has_pack_over(@wanted / 2, free)))
-}
 
 // Starts from each product in turn, and makes up the rest from the others. That isn't every
 // combination, but it has a full one if any exists, and otherwise the largest. It may have repeats.
