@@ -97,6 +97,7 @@ fn offer_of(books: Ledger, present: Plan, line: Size, others: [Shortage], basket
   proved require are_waiting_items(books, others)
 
   claim identical(result.basket, basket)
+  claim present.held.get(line) is some(held) and result.is_suggested == (basket == held)
   claim result.charge == rules.fair_charge(books.store.value, books.lines[line], basket.packs)
 
   claim every other: Size {
@@ -121,6 +122,15 @@ pub spec fn Offer.is_good_for(self, books: Ledger, line: Size) -> Bool {
     and @charge == rules.fair_charge(books.store.value, books.lines[line], @basket.packs)
 }
 
+// If packs are held for the line, they're the first offer, which is marked. Otherwise that isn't.
+pub spec fn starts_with_suggestion(offers: [Offer], present: Plan, line: Size) -> Bool {
+  present.held.get(line) is some(held) and match offers.first() {
+    some(first) => first.is_suggested != held.packs.is_empty()
+      and (held.packs.is_empty() or identical(first.basket, held))
+    none => held.packs.is_empty()
+  }
+}
+
 // Returns the suggested substitute, if there is one, and then the next best.
 pub fn offers_for(books: Ledger, outlook: Outlook, line: Size) -> List<Offer> {
   proved require outlook.describes(books),
@@ -128,6 +138,8 @@ pub fn offers_for(books: Ledger, outlook: Outlook, line: Size) -> List<Offer> {
 
   claim every offer in result { offer.is_good_for(books, line) }
   claim every offer in result { offer.warns_exactly(books, line) }
+
+  claim starts_with_suggestion(result, outlook.plan, line)
 
   // A substitute is offered whenever there is one.
   claim if rules.has_option(books.store.value, books.lines[line], books.free) {
@@ -137,6 +149,9 @@ pub fn offers_for(books: Ledger, outlook: Outlook, line: Size) -> List<Offer> {
   rivals = outlook.waiting[books.store.product_of(line).kind]
   shortage = rivals.first_where(each => each.line == line) else panic("the line is waiting")
   others = rivals.filter(each => each.line != line)
+
+  // The others are still in order.
+  prove are_waiting_items(books, others)
 
   prove shortage.describes(books, books.free)
   proof replacements.supply_is_exact(shortage, books, books.free)
@@ -167,6 +182,8 @@ pub fn offers_for(books: Ledger, outlook: Outlook, line: Size) -> List<Offer> {
   for at, basket in shortage.best(books, books.free, max_offers) {
     invariant every each in baskets { books.allows(line, each.packs) and not each.packs.is_empty() }
     invariant at == 0 or not baskets.is_empty()
+    invariant outlook.plan.held[line].packs.is_empty()
+      or (baskets.first() is some(first) and identical(first, outlook.plan.held[line]))
 
     baskets.push_unique(basket)
   }

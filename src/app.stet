@@ -48,6 +48,9 @@ pub type App {
   claim every offer in @offers {
     @queue.get(@selected) is some(line) and offer.warns_exactly(@books.value, line)
   }
+  claim if @queue.get(@selected) is some(line) and rules.is_waiting(@books.lines[line]) {
+    advice.starts_with_suggestion(@offers, @outlook.plan, line)
+  }
   // **Nobody loses their only option until the picker confirms it.**
   claim every method except [confirm, decide] { keeps_options(old @books.value, @books.value) }
 
@@ -182,6 +185,12 @@ pub fn App.has_suggested_substitute(self) -> Bool {
 }
 
 pub fn App.take_suggestion(edit self) {
+  // It takes just the packs that are held for the line, or asks about those.
+  claim (old @queue).get(old @selected) is some(line)
+    and (old @outlook).plan.held.get(line) is some(held)
+    and (@has_chosen(old self, if held.packs.is_empty() { Map() } else { held.packs })
+      or (@unconfirmed is some(asked) and identical(asked.basket, held)))
+
   if @has_suggested_substitute() { @substitute(0) } else { @refund() }
 }
 
