@@ -24,7 +24,7 @@
 - Spare packs are held first for the items with the fewest alternatives now, then for those that began with the fewest, and then by departure. An order moves to its second choice if that gets another order more and itself no less. If that leaves an item with nothing while a later one holds packs that would do for it, the earlier one gets them.
 - There are three warnings, and each needs a y, even on the suggestion: the choice takes another item's only option, leaves it with nothing because the rest is held for others, or leaves it with less.
 - An order's slip says NOT READY, and it has no message, until all of its missing items have a choice. Undoing a choice withdraws the message from messages.txt, whether or not it has been sent.
-- The CSV files are read only at the start. A saved choice that no longer fits them, or whose charge would change, is dropped, and the picker is told. Then choices.json is left as it was until the next choice or undo, so taking the edit back brings back the choice, and the packs that were set aside with it.
+- The CSV files are read only at the start. A saved choice that no longer fits them, or whose charge would change, is dropped, and the picker is told. It stays in choices.json until the next choice or undo.
 - If an edit leaves fewer packs than were set aside, the orders with the most alternatives lose theirs first, and then the latest departures.
 - If a save fails, the screen says so, the picker can go on, and it's tried again each second. Quitting with it unsaved exits with 1.
 - After a crash, slips.txt and messages.txt may lag behind choices.json until the next start.

@@ -2,11 +2,9 @@
 import io
 import json
 import ./ledger { Ledger }
-import ./opening
 import ./paperwork
 import ./saved { Restored }
 import ./sheets
-import ./shop { Shop }
 
 pub data CantOpen { message: Text }
 
@@ -19,17 +17,9 @@ pub fn lock(folder: Path) -> io.Lock {
   }
 }
 
-fn resume(folder: Path, take store: Shop) -> (Ledger, Restored) {
-  file = io.read("{folder}/choices.json") catch io.Error { reason: :missing, .. } {
-    return (opening.open_ledger(store), Restored {})
-  }
-
-  saved.reopen(store, file)
-}
-
 // The slips and messages are written afresh, as a crash or an edit may have left them out of date.
-// So is choices.json, which records the packs on those slips. But if a choice was dropped, it's
-// left alone, so that the choice comes back if the edit is taken back.
+// The packs on them are recorded first. A choice that was dropped stays in choices.json, so that it
+// comes back if the edit is taken back.
 pub fn open(folder: Path) -> (Ledger, Restored) {
   claim if succeeds { result.0.has_history(result.1.history) }
 
@@ -39,13 +29,13 @@ pub fn open(folder: Path) -> (Ledger, Restored) {
       io.read_text("{folder}/orders.csv"),
       io.read_text("{folder}/items.csv"),
     )
-    (books, restored) = resume(folder, store)
-    if restored.dropped.is_empty() {
-      save(folder, books, restored.history)
-    } else {
-      save_papers(folder, books)
+    file = io.read("{folder}/choices.json") catch io.Error { reason: :missing, .. } {
+      copy saved.blank_file
     }
 
+    (books, restored) = saved.reopen(store, file)
+    io.save("{folder}/choices.json", saved.with_set_aside(file, books))
+    save_papers(folder, books)
     return (books, restored)
   } catch e {
     fail CantOpen {

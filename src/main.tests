@@ -143,6 +143,26 @@ test "the last packs stay on the slip that they're on, whatever else is edited" 
   })
 }
 
+test "packs that arrive stay where they're put, even if they made a choice needless"
+    with scenarios {
+  scenarios.run(main, autostart: false, files: sample, () => {
+    first = launch("15 of 15 waiting")
+    press(first, "\x1b[Br", "14 of 15 waiting")
+    quit(first)
+
+    // Tom gets the oat drinks that he was refunded, and three packs of rice are shared out.
+    delivered = shelf_csv.replace("1.60,2,", "1.60,4,").replace("3.20,0,", "3.20,3,")
+    scenarios.write_file("day/shelf.csv", delivered)
+    quit(launch("Order 1041, M200: what's missing has changed"))
+    slips = day_file("slips.txt")
+
+    kosher = [1, 2, 3, 4].map(n => "K{n},Kosher,rice,1 kg,3,1,kosher,4A\n").join("")
+    scenarios.write_file("day/shelf.csv", delivered + kosher)
+    quit(launch("Order 1041, M200: what's missing has changed"))
+    expect day_file("slips.txt") == slips
+  })
+}
+
 test "a damaged choices.json is left alone" with scenarios {
   scenarios.run(main, autostart: false, files: sample, () => {
     scenarios.write_file("day/choices.json", "\{")

@@ -41,14 +41,23 @@ pub fn encode(books: Ledger, history: [Size]) -> Text {
     }
   })
 
-  set_aside = books.lines.map(line => SavedItem {
+  json.encode(SavedChoices { choices, set_aside: items_of(books) })
+}
+
+fn items_of(books: Ledger) -> List<SavedItem> {
+  books.lines.map(line => SavedItem {
     order: books.store.orders[line.item.order].id,
     sku: books.store.products[line.item.product].sku,
     packs: line.reserved,
   })
-
-  json.encode(SavedChoices { choices, set_aside })
 }
+
+// Records what's set aside now, and keeps all of the file's choices, even those that were dropped.
+pub fn with_set_aside(file: [u8], books: Ledger) -> Text {
+  json.encode(SavedChoices { ..json.decode_saved<SavedChoices>(file), set_aside: items_of(books) })
+}
+
+pub const blank_file: [u8] = `{"choices":[]}`
 
 // `dropped` says which choices no longer fit, and why.
 pub data Restored { history: List<Size> = [], dropped: List<Text> = [] }
