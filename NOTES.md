@@ -13,7 +13,7 @@
 4. Undoing a choice puts exactly its packs back, and the waiting suggestions are refreshed.
 5. I'm warned before a choice takes another order's only option.
 6. The slips and messages say what I chose, and a restart loses none of my choices.
-7. The last packs of a product that I ordered go to the orders with the fewest alternatives, and then to the earliest departures. I'm never short of a pack that nobody else ordered.
+7. The last packs of a product that I ordered, unless they're set aside already, go to the orders with the fewest alternatives, and then to the earliest departures. I'm never short of a pack that nobody else ordered.
 8. Spare packs are held for the orders with the fewest alternatives. A refund is suggested for my item only if no substitute can be made once those whose turn comes before mine have theirs.
 9. A restart never moves a pack that's set aside for my order to somebody else's.
 
