@@ -142,9 +142,7 @@ pub fn offers_for(books: Ledger, outlook: Outlook, line: Size) -> List<Offer> {
   claim starts_with_suggestion(result, outlook.plan, line)
 
   // A substitute is offered whenever there is one.
-  claim if rules.has_option(books.store.value, books.lines[line], books.free) {
-    not result.is_empty()
-  }
+  claim result.is_empty() != rules.has_option(books.store.value, books.lines[line], books.free)
 
   rivals = outlook.waiting[books.store.product_of(line).kind]
   shortage = rivals.first_where(each => each.line == line) else panic("the line is waiting")
@@ -198,6 +196,17 @@ pub fn offers_for(books: Ledger, outlook: Outlook, line: Size) -> List<Offer> {
         and not offers.any(offer => offer.basket == basket) {
       offers.truncate(max_offers - 1)
       offers.push(offer_of(books, outlook.plan, line, others, basket))
+    }
+  }
+
+  prove offers.is_empty() or rules.has_option(books.store.value, books.lines[line], books.free) by {
+    if offers.first() is some(first) {
+      rules.no_substitute_without_option(
+        books.store.value,
+        books.lines[line],
+        books.free,
+        first.basket.packs,
+      )
     }
   }
 

@@ -48,8 +48,11 @@ pub type App {
   claim every offer in @offers {
     @queue.get(@selected) is some(line) and offer.warns_exactly(@books.value, line)
   }
+  // A waiting item has an offer just when there's a substitute, and the suggestion comes first.
   claim if @queue.get(@selected) is some(line) and rules.is_waiting(@books.lines[line]) {
     advice.starts_with_suggestion(@offers, @outlook.plan, line)
+      and @offers.is_empty()
+        != rules.has_option(@books.store.value, @books.lines[line], @books.free)
   }
   // **Nobody loses their only option until the picker confirms it.**
   claim every method except [confirm, decide] { keeps_options(old @books.value, @books.value) }
