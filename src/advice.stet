@@ -158,8 +158,6 @@ pub fn offers_for(books: Ledger, outlook: Outlook, line: Size) -> List<Offer> {
       rules.is_substitute(books.store.value, books.lines[line], basket.packs)
         and not basket.packs.is_empty()
     }
-  } by {
-    replacements.replacement_is_substitute(shortage, books, basket)
   }
 
   spec kind = books.store.products[books.lines[line].item.product].kind
