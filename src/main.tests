@@ -208,3 +208,172 @@ test "a panic in the middle of a save doesn't take the choice back" with scenari
     quit(launch("14 of 15 waiting"))
   })
 }
+
+// Starts the program, and checks that it reports no choice as dropped.
+fn carry_on(expected: Str) -> HostProcess {
+  program = launch(expected)
+  expect not screen(program).contains("no longer fit")
+  program
+}
+
+fn edit_file(name: Str, from: Str, to: Str) {
+  expect day_file(name).contains(from)
+  scenarios.write_file("day/{name}", day_file(name).replace(from, to))
+}
+
+fn add_order(order: Str, item: Str) {
+  scenarios.write_file("day/orders.csv", "{day_file("orders.csv")}{order}\n")
+  scenarios.write_file("day/items.csv", "{day_file("items.csv")}{item}\n")
+}
+
+fn slip_of(order: Int) -> Text {
+  day_file("slips.txt").split_text("\n\n").first_where(slip => slip.starts_with("ORDER {order},"))
+    else panic("every order has a slip")
+}
+
+test "a late order doesn't take a substitute off a finished slip" with scenarios {
+  scenarios.run(main, autostart: false, files: sample, () => {
+    first = launch("15 of 15 waiting")
+    press(first, "\ry".repeat(15), "All done")
+    quit(first)
+    (slips, messages) = (day_file("slips.txt"), day_file("messages.txt"))
+    expect slip_of(1048).contains("R110") and slip_of(1048).contains("Bill: 4.95")
+
+    add_order("1054,Late,19:00,", "1054,R110,1,3.00")
+    quit(carry_on("1 of 16 waiting"))
+    expect day_file("slips.txt").starts_with(slips) and day_file("messages.txt") == messages
+    expect slip_of(1054).contains("NOT READY") and not slip_of(1054).contains("R110")
+  })
+}
+
+const rice_shelf = """
+  sku,name,kind,size,price,on_shelf,suits,aisle
+  B,Basmati,rice,1 kg,3.00,0,,4A
+  P,Plain,rice,1 kg,2.00,1,vegan,4A
+  U,Pilau,rice,1 kg,2.50,5,,4A
+  """
+
+const anns_day: [(Str, [u8])] = [
+  ("day/shelf.csv", rice_shelf),
+  ("day/orders.csv", "order,customer,departs,diet\n1,Ann,17:00,vegan\n"),
+  ("day/items.csv", "order,sku,quantity,price\n1,B,1,3.00\n"),
+]
+
+// Returns her slip and her message.
+fn give_ann_the_plain() -> (Text, Text) {
+  program = launch("1 of 1 waiting")
+  press(program, "\r", "All done")
+  quit(program)
+  expect slip_of(1).contains("1 × 1 kg Plain") and slip_of(1).contains("Bill: 2.00")
+  (slip_of(1), day_file("messages.txt"))
+}
+
+fn set_plain(count: Int) { edit_file("shelf.csv", "2.00,1,", "2.00,{count},") }
+
+test "what a late order can't have is missing, like any other item" with scenarios {
+  scenarios.run(main, autostart: false, files: anns_day, () => {
+    papers = give_ann_the_plain()
+    add_order("2,Bo,19:00,", "2,P,1,2.00")
+    program = carry_on("1 of 2 waiting")
+    expect screen(program).contains("▶ 1  1 × 1 kg Pilau")
+    expect screen(program).contains("pays 2.00 · store 0.50")
+    expect (slip_of(1), day_file("messages.txt")) == papers
+    quit(program)
+  })
+}
+
+test "a late order takes no substitute, even if it leaves first and has no alternative"
+    with scenarios {
+  scenarios.run(main, autostart: false, files: anns_day, () => {
+    papers = give_ann_the_plain()
+    add_order("2,Bo,16:00,vegan", "2,P,1,2.00")
+    program = carry_on("1 of 2 waiting")
+    expect screen(program).contains("▶ r  Refund 2.00") and not screen(program).contains("pays")
+    expect (slip_of(1), day_file("messages.txt")) == papers
+    quit(program)
+  })
+}
+
+test "a late order gets the packs that nobody was promised" with scenarios {
+  scenarios.run(main, autostart: false, files: anns_day, () => {
+    papers = give_ann_the_plain()
+    add_order("2,Bo,19:00,", "2,P,2,2.00")
+    set_plain(2)
+    quit(carry_on("1 of 2 waiting"))
+    expect (slip_of(1), day_file("messages.txt")) == papers
+    expect slip_of(2).contains("P  1 × 1 kg Plain")
+    expect slip_of(2).contains("no choice yet: 1 × 1 kg Plain")
+  })
+}
+
+test "a raised quantity takes no substitute" with scenarios {
+  scenarios.run(main, autostart: false, files: anns_day, () => {
+    set_plain(2)
+    add_order("2,Bo,19:00,", "2,P,1,2.00")
+    papers = give_ann_the_plain()
+    edit_file("items.csv", "2,P,1,", "2,P,2,")
+    program = carry_on("1 of 2 waiting")
+    expect (slip_of(1), day_file("messages.txt")) == papers
+    expect slip_of(2).contains("no choice yet: 1 × 1 kg Plain")
+
+    press(program, "\r", "All done")
+    quit(program)
+    expect slip_of(2).contains("P  1 × 1 kg Plain") and slip_of(2).contains("U  1 × 1 kg Pilau")
+    expect slip_of(2).contains("Bill: 4.00")
+  })
+}
+
+test "a pack that an undo frees doesn't displace a choice, however many starts follow"
+    with scenarios {
+  scenarios.run(main, autostart: false, files: anns_day, () => {
+    _ = give_ann_the_plain()
+    add_order("2,Bo,19:00,", "2,P,1,2.00")
+    second = carry_on("1 of 2 waiting")
+    press(second, "\r", "All done")
+    press(second, "\x1b[Au", "Undid Ann's Basmati.")
+    quit(second)
+
+    for _ in 0..2 {
+      program = carry_on("1 of 2 waiting")
+      expect screen(program).contains("Order 1, Ann")
+      expect screen(program).contains("▶ 1  1 × 1 kg Plain")
+      expect slip_of(2).contains("1 × 1 kg Pilau") and slip_of(2).contains("Bill: 2.00")
+      quit(program)
+    }
+  })
+}
+
+test "a pack that an undo frees goes to a waiting item that ordered it, at the next start"
+    with scenarios {
+  scenarios.run(main, autostart: false, files: anns_day, () => {
+    _ = give_ann_the_plain()
+    add_order("2,Bo,19:00,", "2,P,1,2.00")
+    second = carry_on("1 of 2 waiting")
+    press(second, "u", "2 of 2 waiting")
+    quit(second)
+
+    quit(carry_on("1 of 1 waiting"))
+    expect slip_of(1).contains("NOT READY") and slip_of(2).contains("P  1 × 1 kg Plain")
+  })
+}
+
+test "a lower count still drops a choice" with scenarios {
+  scenarios.run(main, autostart: false, files: anns_day, () => {
+    _ = give_ann_the_plain()
+    set_plain(0)
+    program = launch("Order 1, B: those packs aren't free")
+    press(program, "\r", "▶ r  Refund 3.00")
+    expect not screen(program).contains("pays")
+    quit(program)
+  })
+}
+
+test "a delivery of what was ordered still drops a choice" with scenarios {
+  scenarios.run(main, autostart: false, files: anns_day, () => {
+    _ = give_ann_the_plain()
+    edit_file("shelf.csv", "3.00,0,", "3.00,1,")
+    quit(launch("Order 1, B: what's missing has changed"))
+    expect slip_of(1).contains("B  1 × 1 kg Basmati") and slip_of(1).contains("Bill: 3.00")
+    expect not slip_of(1).contains("Plain")
+  })
+}
