@@ -1,0 +1,156 @@
+// Days on which the picker chooses and undoes, and the files are edited between her starts.
+import ./fixtures { Few, every_substitute, packs }
+import ./ledger { Choice, Ledger }
+import ./measures { Count }
+import ./saved
+import ./sheets
+import ./shop { Item, Order, Shop }
+
+// `file` is what choices.json holds, and `dropped` what the picker was told at the last start.
+type Day { books: Ledger, history: List<Size>, dropped: List<Text>, file: Text }
+
+fn Day.start(take store: Shop, file: [u8]) -> Day {
+  (books, restored) = saved.reopen(store, file)
+  Day {
+    file: saved.with_set_aside(file, books),
+    books,
+    history: restored.history,
+    dropped: restored.dropped,
+  }
+}
+
+fn Day.choose(edit self, line: Size, counts: shop.Packs) {
+  @books.choose(line, counts)
+  @history.push(line)
+  @file = saved.encode(@books, @history)
+}
+
+fn Day.undo(edit self, line: Size) {
+  @books.undo(line)
+  @history.retain(each => each != line)
+  @file = saved.encode(@books, @history)
+}
+
+// Ann, who is vegan, and Bo each ordered a pack of A.
+fn three_rices(on_shelf: [Few; 3]) -> Shop {
+  sheets.read_shop(
+    """
+      sku,name,kind,size,price,on_shelf,suits,aisle
+      A,A,rice,1 kg,3,{on_shelf[0] / 3},,
+      B,B,rice,1 kg,2,{on_shelf[1]},vegan,
+      C,C,rice,1 kg,2,{on_shelf[2]},,
+      """,
+    "order,customer,departs,diet\n1,Ann,9:00,vegan\n2,Bo,9:00,",
+    "order,sku,quantity,price\n1,A,1,3\n2,A,1,3",
+  )
+}
+
+type Rice = Int where 0 <= it <= 2
+type Quantity = Int where 1 <= it <= 2
+
+// Each u8 selects one of the lines, orders or substitutes that there are by then.
+type Edit =
+  | new_order(rice: Rice, quantity: Quantity, is_vegan: Bool, leaves_first: Bool)
+  | new_item(order: u8, rice: Rice, quantity: Quantity)
+  | raise_quantity(line: u8)
+
+// The picker decides some of the waiting lines, may undo a choice, and quits. Then comes the edit.
+data Round { picks: [u8?; 3], undone: u8?, change: Edit }
+
+fn Day.work(edit self, round: Round) {
+  for pick in round.picks {
+    number = pick else continue
+    waiting = @books.queue().filter(line => @books.lines[line].is_waiting())
+    if waiting.is_empty() { break }
+    line = waiting[number % waiting.size]
+    possible = every_substitute(@books, line) + [packs([])]
+    @choose(line, possible[number / waiting.size % possible.size])
+  }
+
+  if round.undone is some(number) and not @history.is_empty() {
+    @undo(@history[number % @history.size])
+  }
+}
+
+fn edited(store: Shop, change: Edit) -> Shop {
+  Shop { products, .. } = store
+  var orders = store.orders, items = store.items
+  match change {
+    :new_order(product, quantity, is_vegan, leaves_first) => {
+      order = if leaves_first { 0 } else { orders.size }
+      diet: List<Text> = if is_vegan { ["vegan"] } else { [] }
+      orders.insert(order, Order { ..orders[0], id: "{orders.size + 1}", diet })
+      for edit item in items {
+        if item.order >= order { item.order += 1 }
+      }
+
+      items.push(Item { order, product, quantity, price: 300 })
+    }
+    :new_item(order, product, quantity) =>
+      items.push(Item { order: order % orders.size, product, quantity, price: 300 })
+    :raise_quantity(line) => items[line % items.size].quantity += 1
+  }
+
+  Shop { products, orders, items: items.sorted_by(item => item.order) }
+}
+
+// What a customer was told that she'd get for some missing packs.
+data Promise { order: Text, product: Size, missing: Count, choice: Choice? }
+
+fn Day.promise(self, line: Size) -> Promise {
+  Promise {
+    order: @books.store.order_of(line).id,
+    product: @books.lines[line].item.product,
+    missing: @books.lines[line].missing(),
+    choice: @books.lines[line].choice,
+  }
+}
+
+fn Day.promises(self) -> List<Promise> { @history.map(line => @promise(line)) }
+
+fn Day.set_aside(self, order: Str, product: Size) -> Int {
+  @books.lines
+    .filter(line => @books.store.orders[line.item.order].id == order)
+    .sum(line => if line.item.product == product { line.reserved } else { 0 })
+}
+
+fn expect_promises_kept(before: Day, after: Day, except_line: Size? = none) {
+  var kept = after.promises()
+  for line in before.history {
+    if line == except_line { continue }
+    expect kept.has(before.promise(line))
+    kept.remove(kept.find(before.promise(line)) else panic("it's there"))
+  }
+
+  for order in before.books.store.orders {
+    for product in 0..3 {
+      expect after.set_aside(order.id, product) >= before.set_aside(order.id, product)
+    }
+  }
+}
+
+test "whatever is ordered later, and however often she starts again, every promise is kept" (
+  on_shelf: [Few; 3],
+  rounds: [Round; 5],
+) {
+  var day = Day.start(three_rices(on_shelf), saved.blank_file)
+  for round in rounds {
+    day.work(round)
+    store = day.books.store.value
+    expect_promises_kept(day, Day.start(store, day.file))
+
+    next = Day.start(edited(store, round.change), day.file)
+    match round.change {
+      :new_order(..) | :new_item(..) => expect_promises_kept(day, next)
+      :raise_quantity(line) => expect_promises_kept(day, next, line % store.items.size)
+    }
+
+    // Keeping the promises is no excuse for leaving an ordered pack on the shelf.
+    expect next.books.lines.all(
+      line => not line.is_waiting() or next.books.free[line.item.product] == 0
+    )
+
+    expect_promises_kept(next, Day.start(next.books.store.value, next.file))
+    day = next
+  }
+}
