@@ -53,6 +53,9 @@ type Edit =
   | new_order(rice: Rice, quantity: Quantity, is_vegan: Bool, leaves_first: Bool)
   | new_item(order: u8, rice: Rice, quantity: Quantity)
   | raise_quantity(line: u8)
+  | raise_count(Rice)
+  | lower_count(Rice)
+  | change_price(Rice)
 
 // The picker decides some of the waiting lines, may undo a choice, and quits. Then comes the edit.
 data Round { picks: [u8?; 3], undone: u8?, change: Edit }
@@ -73,8 +76,7 @@ fn Day.work(edit self, round: Round) {
 }
 
 fn edited(store: Shop, change: Edit) -> Shop {
-  Shop { products, .. } = store
-  var orders = store.orders, items = store.items
+  var products = store.products, orders = store.orders, items = store.items
   match change {
     :new_order(product, quantity, is_vegan, leaves_first) => {
       order = if leaves_first { 0 } else { orders.size }
@@ -89,6 +91,10 @@ fn edited(store: Shop, change: Edit) -> Shop {
     :new_item(order, product, quantity) =>
       items.push(Item { order: order % orders.size, product, quantity, price: 300 })
     :raise_quantity(line) => items[line % items.size].quantity += 1
+    :raise_count(rice) => products[rice].on_shelf += 1
+    :lower_count(rice) => if products[rice].on_shelf > 0 { products[rice].on_shelf -= 1 }
+    // A second change takes the first one back.
+    :change_price(rice) => products[rice].price = 500 - products[rice].price
   }
 
   Shop { products, orders, items: items.sorted_by(item => item.order) }
@@ -114,43 +120,75 @@ fn Day.set_aside(self, order: Str, product: Size) -> Int {
     .sum(line => if line.item.product == product { line.reserved } else { 0 })
 }
 
-fn expect_promises_kept(before: Day, after: Day, except_line: Size? = none) {
-  var kept = after.promises()
-  for line in before.history {
-    if line == except_line { continue }
-    expect kept.has(before.promise(line))
-    kept.remove(kept.find(before.promise(line)) else panic("it's there"))
-  }
-
-  for order in before.books.store.orders {
-    for product in 0..3 {
-      expect after.set_aside(order.id, product) >= before.set_aside(order.id, product)
-    }
+// Only a lower count, a changed price, or a change in what the line itself is missing can drop its
+// choice.
+fn can_drop(change: Edit, books: Ledger, at: Size) -> Bool {
+  line = books.lines[at]
+  given = line.choice?.packs else packs([])
+  match change {
+    :new_order(..) | :new_item(..) => false
+    :raise_quantity(raised) => at == raised % books.lines.size
+    :raise_count(rice) => line.item.product == rice
+    :lower_count(rice) => line.item.product == rice or given.has(rice)
+    :change_price(rice) => given.has(rice)
   }
 }
 
-test "whatever is ordered later, and however often she starts again, every promise is kept" (
+// Starts again after the edit, if there is one, and checks that the promises are kept.
+fn Day.restart(self, change: Edit? = none) -> Day {
+  store = @books.store.value
+  next = Day.start(change.map(each => edited(store, each)) else store, @file)
+
+  var kept = next.promises()
+  for line in @history {
+    if change is some(each) and can_drop(each, @books, line) { continue }
+    expect kept.has(@promise(line))
+    kept.remove(kept.find(@promise(line)) else panic("it's there"))
+  }
+
+  for order in store.orders {
+    for rice in 0..3 {
+      if change is some(:lower_count(lowered)) and lowered == rice { continue }
+      expect next.set_aside(order.id, rice) >= @set_aside(order.id, rice)
+    }
+  }
+
+  // Keeping the promises is no excuse for leaving an ordered pack on the shelf.
+  for line in next.books.lines {
+    expect not line.is_waiting() or next.books.free[line.item.product] == 0
+  }
+
+  next
+}
+
+test "whatever is edited, and however often she starts again, every other promise is kept" (
   on_shelf: [Few; 3],
-  rounds: [Round; 5],
+  rounds: [Round; 8],
 ) {
   var day = Day.start(three_rices(on_shelf), saved.blank_file)
   for round in rounds {
     day.work(round)
-    store = day.books.store.value
-    expect_promises_kept(day, Day.start(store, day.file))
-
-    next = Day.start(edited(store, round.change), day.file)
-    match round.change {
-      :new_order(..) | :new_item(..) => expect_promises_kept(day, next)
-      :raise_quantity(line) => expect_promises_kept(day, next, line % store.items.size)
-    }
-
-    // Keeping the promises is no excuse for leaving an ordered pack on the shelf.
-    expect next.books.lines.all(
-      line => not line.is_waiting() or next.books.free[line.item.product] == 0
-    )
-
-    expect_promises_kept(next, Day.start(next.books.store.value, next.file))
-    day = next
+    _ = day.restart()
+    day = day.restart(round.change)
+    _ = day.restart()
   }
+}
+
+test "a dropped choice comes back only when it displaces no other" {
+  var day = Day.start(three_rices([0, 3, 0]), saved.blank_file)
+  day.choose(0, packs([(1, 2)]))
+  day.choose(1, packs([(1, 1)]))
+  day = Day.start(three_rices([0, 1, 0]), day.file)
+  expect day.history == [1]
+
+  day = Day.start(three_rices([0, 2, 0]), day.file)
+  expect day.history == [1] and day.dropped == ["Order 1, A: those packs aren't free"]
+  expect Day.start(three_rices([0, 3, 0]), day.file).history == [0, 1]
+}
+
+test "raising one of two like items drops its own choice, and not the other's" {
+  var day = Day.start(edited(three_rices([0, 1, 0]), :new_item(0, 0, 1)), saved.blank_file)
+  day.choose(0, packs([]))
+  day.choose(1, packs([(1, 1)]))
+  expect day.restart(:raise_quantity(0)).books.lines[1] == day.books.lines[1]
 }
