@@ -1,10 +1,7 @@
 # Notes
 
 ## Open questions about the spec
-- **What if the only substitutes cost more?** Smaller packs nearly always do. They're still offered, the customer pays no more than before, and the store covers the difference. The picker sees how much, and there's no ceiling on it.
-- **Who gets the last packs of a product that several customers ordered?** First those with the fewest alternatives, and then the earliest departure. An alternative is a product with packs to spare that suits the order, and isn't over double what was ordered. If those come to under half of it together, the order has none.
-- **Should the last packs be shared out again when the files are edited?** They aren't, since a pack that's on a slip may already be in its bag. So an order that's added later gets only packs that nobody has yet, however few its alternatives. Removing choices.json shares everything out afresh, and forgets the choices.
-- **How far from the ordered amount may a substitute be?** From half of what's missing to double.
+- **When the last packs are shared out at a later start, is a pack that's somebody's substitute still an alternative for others?** It's counted as one: alternatives are counted among the packs that nobody ordered, as at the first start. So an order whose alternatives have all been promised meanwhile doesn't move up.
 
 ## Rules that must always hold
 1. I never get a substitute that breaks a dietary restriction that I stated.
@@ -13,19 +10,27 @@
 4. Undoing a choice puts exactly its packs back, and the waiting suggestions are refreshed.
 5. I'm warned before a choice takes another order's only option.
 6. The slips and messages say what I chose, and a restart loses none of my choices.
-7. The last packs of a product that I ordered, unless they're set aside already, go to the orders with the fewest alternatives, and then to the earliest departures. I'm never short of a pack that nobody else ordered.
+7. The last packs of a product that I ordered, unless they're promised already, go to the orders with the fewest alternatives, and then to the earliest departures. After a start, I'm never waiting for a pack that's free.
 8. Spare packs are held for the orders with the fewest alternatives. A refund is suggested for my item only if no substitute can be made once those whose turn comes before mine have theirs.
 9. A restart never moves a pack that's set aside for my order to somebody else's.
+10. A pack that's promised to me, as ordered or as a substitute, never goes to somebody else because they ordered later or ordered more.
+11. Starting again with no file edited keeps every choice.
 
 ## Other rules
 - Diets are compared word for word, apart from case, and nothing is inferred: vegan doesn't imply vegetarian. So a misspelled diet, or one such as "no substitutes", leaves only a refund. What the customer ordered herself isn't checked against her diet.
+- A substitute holds from half of what's missing to double.
+- A substitute that costs more is still offered. The store covers the difference, with no ceiling, and the picker sees how much.
+- For rule 7, an alternative is a product with packs to spare that suits the order, and isn't over double what was ordered. If those come to under half of it together, the order has none.
+- Promised packs aren't shared out again after an edit, since they may be in a bag. A new order, a new item or a raised quantity gets only packs that nobody has been promised, whatever its departure or alternatives, and the rest is a missing item like any other. Removing choices.json shares everything out afresh, and forgets the choices.
+- Packs that an undo frees are offered like any spare ones, even as the substitute for an item that ordered that very product. At the next start they go first to the waiting items that ordered it, and never displace a choice. Nor do the packs of a dropped choice.
+- Packs that an edit brings, by a higher count or because fewer are ordered, go by rule 7 to any item that's short of them, even one that has a choice.
 - The charge for a substitute is its shelf price, up to what the missing packs cost. If it holds less, that limit shrinks in proportion, rounded down.
 - Substitutes are ranked by shortfall, which counts three times as much as surplus or the store's cost, and then by having few packs and few products. The cheaper one wins a tie.
 - Spare packs are held first for the items with the fewest alternatives now, then for those that began with the fewest, and then by departure. An order moves to its second choice if that gets another order more and itself no less. If that leaves an item with nothing while a later one holds packs that would do for it, the earlier one gets them.
 - There are three warnings, and each needs a y, even on the suggestion: the choice takes another item's only option, leaves it with nothing because the rest is held for others, or leaves it with less.
 - An order's slip says NOT READY, and it has no message, until all of its missing items have a choice. Undoing a choice withdraws the message from messages.txt, whether or not it has been sent.
-- The CSV files are read only at the start. A saved choice that no longer fits them, or whose charge would change, is dropped, and the picker is told. It stays in choices.json until the next choice or undo.
-- If an edit leaves fewer packs than were set aside, the orders with the most alternatives lose theirs first, and then the latest departures.
+- The CSV files are read only at the start. A lower count, a changed price or diet, or a change in what the item itself is missing can drop a saved choice, and the picker is told. It stays in choices.json until the next choice or undo. Until then it comes back at a start if it fits again, ahead of any waiting item that ordered its packs, but it displaces no other choice.
+- If an edit leaves fewer packs than were promised, the substitutes give way first, and the oldest choices that still fit stay. Of the packs that were set aside as ordered, the orders with the most alternatives lose theirs first, and then the latest departures.
 - If a save fails, the screen says so, the picker can go on, and it's tried again each second. Quitting with it unsaved exits with 1.
 - After a crash, slips.txt and messages.txt may lag behind choices.json until the next start.
 - Only one copy of the program can have a folder open.

@@ -33,8 +33,8 @@ pub fn open(folder: Path) -> (Ledger, Restored) {
       copy saved.blank_file
     }
 
-    (books, restored) = saved.reopen(store, file)
-    io.save("{folder}/choices.json", saved.with_set_aside(file, books))
+    (books, restored, new_file) = saved.reopen(store, file)
+    io.save("{folder}/choices.json", new_file)
     save_papers(folder, books)
     return (books, restored)
   } catch e {

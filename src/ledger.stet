@@ -22,7 +22,7 @@ pub type Line {
 
 pub fn Line.missing(self) -> Count { @item.quantity - @reserved }
 
-pub spec fn Line.as_ordered(self) -> Line { Line { item: @item } }
+pub spec fn as_ordered(item: Item) -> Line { Line { item } }
 
 pub fn Line.is_waiting(self) -> Bool { @missing() > 0 and @choice is none }
 
@@ -125,13 +125,20 @@ pub spec fn Ledger.is_shared_out(self) -> Bool {
   }
 }
 
+// No waiting line is short of a product that still has a free pack.
+pub spec fn Ledger.serves_the_waiting(self) -> Bool {
+  every line in @lines {
+    not rules.is_waiting(line) or @free.get(line.item.product) == 0
+  }
+}
+
 // What's left for substitutes doesn't depend on who is served first.
-pub proof fn same_packs_are_spare(a: Ledger, b: Ledger) {
-  require identical(a.store, b.store), a.is_shared_out(), b.is_shared_out()
+pub proof fn unordered_packs_are_spare(books: Ledger) {
+  require books.is_shared_out()
 
-  claim a.free == b.free
+  claim books.free == rules.unordered(books.store.value)
 
-  prove every product in 0..a.free.size { a.free[product] == b.free[product] }
+  prove every product, free in books.free { free == rules.unordered(books.store.value)[product] }
 }
 
 // It has the positions of just the lines that are short, in order of departure.

@@ -1,4 +1,4 @@
-// Shares out the packs that were ordered, before any substitute is chosen.
+// Shares out the packs that were ordered, at each start.
 import ./ledger { Ledger, Line }
 import ./measures { Count }
 import ./plan
@@ -7,12 +7,23 @@ import ./rules
 import ./shop { Shop }
 import ./stock { Stock }
 
-// The first line has fewer alternatives among the spare packs, or as many and leaves earlier.
-spec fn comes_before(books: Ledger, spare: Stock, first: Size, second: Size) -> Bool {
-  books.lines.get(first) is some(a)
-    and books.lines.get(second) is some(b)
-    and (rules.alternatives(books.store.value, a.as_ordered(), spare), first)
-      < (rules.alternatives(books.store.value, b.as_ordered(), spare), second)
+// The first item has fewer alternatives among the packs that nobody ordered, or as many and leaves
+// earlier.
+spec fn comes_before(store: Shop, first: Size, second: Size) -> Bool {
+  store.items.get(first) is some(a)
+    and store.items.get(second) is some(b)
+    and (rules.alternatives(store, ledger.as_ordered(a), rules.unordered(store)), first)
+      < (rules.alternatives(store, ledger.as_ordered(b), rules.unordered(store)), second)
+}
+
+// These are the positions of all the items, in the order that they're served.
+spec fn are_turns(store: Shop, turns: [Size]) -> Bool {
+  turns.all_distinct(at => at)
+    and (every at in turns { at < store.items.size })
+    and (every at, _ in store.items { turns.has(at) })
+    and every j in 0..turns.size {
+      every i in 0..j { not comes_before(store, turns[j], turns[i]) }
+    }
 }
 
 // Returns the ledger as it would be if the lines were served in order of departure.
@@ -30,23 +41,20 @@ fn served_by_departure(take books: Ledger) -> Ledger {
   books
 }
 
-// Returns every line's position, in the order that they're served.
-fn turns_for(books: Ledger, spare: Stock) -> List<Size> {
-  proved require spare.size == books.free.size,
-    every line in books.lines { line.reserved == 0 and line.choice is none }
+fn turns_for(store: Shop) -> List<Size> {
+  claim are_turns(store, result)
 
-  claim result.all_distinct(at => at) and every at in result { at < books.lines.size }
-  claim every at, _ in books.lines { result.has(at) }
-  claim every j in 0..result.size {
-    every i in 0..j { not comes_before(books, spare, result[j], result[i]) }
-  }
-
+  books = Ledger.new(store)
+  trial = served_by_departure(books)
+  proof ledger.unordered_packs_are_spare(trial)
+  spare = trial.free
   stocked = plan.stocked_by_kind(books, spare)
   var turns = List<(Size, Size)>()
   for at in 0..books.lines.size {
     invariant turns.size == at and every i, turn in turns {
       turn.1 == i
-        and turn.0 == rules.alternatives(books.store.value, books.lines[i].as_ordered(), spare)
+        and turn.0
+          == rules.alternatives(store, ledger.as_ordered(store.items[i]), rules.unordered(store))
     }
 
     shortage = Shortage.new(books, at, stocked.get(books.store.product_of(at).kind) else [])
@@ -58,58 +66,189 @@ fn turns_for(books: Ledger, spare: Stock) -> List<Size> {
   turns.map(turn => turn.1)
 }
 
-// How many packs each line had set aside before a restart, by the line's position.
-pub type SetAside = Map<Size, Count>
-
-spec fn had(earlier: SetAside, at: Size) -> Int { earlier.get(at) else 0 }
-
-// The line has lost a pack that it had, and still asks for.
-spec fn has_lost(earlier: SetAside, at: Size, line: Line) -> Bool {
-  line.reserved < min(had(earlier, at), line.item.quantity)
+// The line has no choice, and fewer packs than its target.
+spec fn is_below(line: Line, target: Int) -> Bool {
+  line.choice is none and line.reserved < min(target, line.item.quantity)
 }
 
-// Gives each line the packs that it had. If the shelf no longer has them all, the last turns lose.
-fn give_back(edit books: Ledger, turns: [Size], earlier: SetAside) {
-  proved require turns.all_distinct(at => at), every at, _ in books.lines { turns.has(at) }
-  proved require every line in books.lines { line.reserved == 0 and line.choice is none }
+// Brings each line in turn up to its target, but leaves the packs in `kept_back` free.
+fn serve(edit books: Ledger, turns: [Size], targets: [Int], kept_back: [Int]) {
+  proved require are_turns(books.store.value, turns)
+  proved require targets.size == books.lines.size, kept_back.size == books.free.size
+  proved require every count in kept_back { count >= 0 }
 
-  claim identical(books.store, old books.store)
+  spec was = old books
+  claim identical(books.store, was.store)
+  claim every product, free in books.free {
+    min(was.free[product], kept_back[product]) <= free <= was.free[product]
+  }
+
   claim every at, line in books.lines {
-    line.choice is none
-      and line.reserved <= had(earlier, at)
-      and (not has_lost(earlier, at, line) or books.free.get(line.item.product) == 0)
+    has_had_turn(line, was.lines[at], targets[at], was.free, books.free, kept_back)
+  }
+
+  claim every first, short in books.lines {
+    every second, served in books.lines {
+      if short.item.product == served.item.product
+          and is_below(short, targets[first])
+          and comes_before(was.store.value, first, second) {
+        served.reserved == was.lines[second].reserved
+      }
+    }
   }
 
   for turn, at in turns {
-    invariant every i, line in books.lines {
-      line.choice is none
-        and if turns[..turn].has(i) {
-          line.reserved <= had(earlier, i)
-            and (not has_lost(earlier, i, line) or books.free.get(line.item.product) == 0)
-        } else {
-          line.reserved == 0
-        }
+    invariant identical(books.store, was.store)
+    invariant every product, free in books.free {
+      min(was.free[product], kept_back[product]) <= free <= was.free[product]
     }
 
-    books.reserve(at, earlier.get(at) else 0)
+    invariant every i, line in books.lines {
+      if turns[..turn].has(i) {
+        has_had_turn(line, was.lines[i], targets[i], was.free, books.free, kept_back)
+      } else {
+        identical(line, was.lines[i])
+      }
+    }
+
+    invariant every first, short in books.lines {
+      every second, served in books.lines {
+        if short.item.product == served.item.product
+            and is_below(short, targets[first])
+            and comes_before(was.store.value, first, second) {
+          served.reserved == was.lines[second].reserved
+        }
+      }
+    }
+
+    line = books.lines[at]
+    available = books.free[line.item.product] - kept_back[line.item.product]
+    count = min(targets[at] - line.reserved, available)
+    if line.choice is none and count > 0 { books.reserve(at, count) }
   }
 }
 
-// A pack that was set aside may already be in its order's bag, so it stays there, even if an edit
-// has changed who has the fewest alternatives.
-pub fn open_ledger(take store: Shop, earlier: SetAside = Map()) -> Ledger {
-  claim identical(result.store.value, store)
+// The line gained packs only up to its target and without touching those that are kept back, and
+// it's below its target only if no others are left.
+spec fn has_had_turn(
+  line: Line,
+  was: Line,
+  target: Int,
+  was_free: [Count],
+  free: [Count],
+  kept_back: [Int],
+) -> Bool {
+  kept = kept_back.get(line.item.product) else 0
+  (identical(line, was)
+      or (line.choice is none
+        and was.choice is none
+        and was.reserved < line.reserved <= target
+        and (was_free.get(line.item.product) else 0) > kept))
+    and (not is_below(line, target) or (free.get(line.item.product) else 0) <= kept)
+}
 
-  // **Nobody is short of an ordered pack that's on the shelf for the taking.**
-  claim result.is_shared_out()
+// What a line had before a restart: the packs that were set aside for it, and how many missing ones
+// a choice had replaced.
+pub data Had { packs: Count = 0, replaced: Count = 0 }
+
+// How things stood before a restart, by the positions of the lines and of the products.
+pub data Earlier {
+  lines: Map<Size, Had> = Map(),
+  // The packs that the choices give as substitutes.
+  substitutes: Map<Size, Size> = Map(),
+  // The packs that were free though a line with a choice was short of them, as after an undo.
+  spare: Map<Size, Count> = Map(),
+}
+
+fn Earlier.had(self, at: Size) -> Had { @lines.get(at) else Had {} }
+
+fn Earlier.substituted(self, product: Size) -> Size { @substitutes.get(product) else 0 }
+
+// Any more free packs than these were brought by an edit.
+fn Earlier.not_new(self, product: Size) -> Int {
+  @substituted(product) + (@spare.get(product) else 0)
+}
+
+// The line has lost a pack that it had, and still asks for.
+spec fn has_lost(earlier: Earlier, at: Size, line: Line) -> Bool {
+  line.reserved < min(earlier.had(at).packs, line.item.quantity)
+}
+
+spec fn has_gained(earlier: Earlier, at: Size, line: Line) -> Bool {
+  line.reserved > earlier.had(at).packs
+}
+
+// The line is short, and isn't to be passed over for spare packs because of its choice.
+spec fn is_in_the_running(earlier: Earlier, at: Size, line: Line) -> Bool {
+  rules.missing_packs(line)
+    > if (earlier.spare.get(line.item.product) else 0) == 0 { 0 } else { earlier.had(at).replaced }
+}
+
+// How many packs of the product the item had, and still asks for.
+spec fn retained(store: Shop, earlier: Earlier, product: Size, at: Int) -> Int {
+  if store.items.get(at) is some(item) and item.product == product {
+    min(earlier.had(at).packs, item.quantity)
+  } else {
+    0
+  }
+}
+
+// How many packs are on the shelf besides those that the items retain.
+spec fn unretained(store: Shop, earlier: Earlier, product: Size) -> Int {
+  (store.products.get(product)?.on_shelf else 0)
+    - range_list(0, store.items.size).sum(at => retained(store, earlier, product, at))
+}
+
+proof fn free_is_unretained(books: Ledger, earlier: Earlier, product: Size) {
+  require product < books.free.size,
+    every at, line in books.lines {
+      line.promised(product) == retained(books.store.value, earlier, product, at)
+    }
+
+  claim books.free[product] == unretained(books.store.value, earlier, product)
+
+  prove books.lines.map(line => line.promised(product))
+    == range_list(0, books.store.items.size)
+      .map(at => retained(books.store.value, earlier, product, at))
+}
+
+// Sets aside the ordered packs, and leaves the substitutes free for the choices to be made again.
+pub fn open_ledger(take store: Shop, earlier: Earlier = Earlier {}) -> Ledger {
+  claim identical(result.store.value, store)
+  claim every line in result.lines { line.choice is none }
+
+  // **Nobody is short of an ordered pack that's on the shelf for the taking.** That's any but the
+  // substitutes, and for packs that a choice has replaced, those that were spare already.
+  claim every at, line in result.lines {
+    spec product = line.item.product
+    rules.missing_packs(line) == 0
+      or result.free[product] <= earlier.substituted(product)
+      or (rules.missing_packs(line) <= earlier.had(at).replaced
+        and result.free[product] <= earlier.not_new(product))
+  }
 
   // **A restart never moves a pack from one order to another.** If a line has lost one, no line has
   // gained one, so it's no longer on the shelf.
   claim every first, short in result.lines {
     every second, served in result.lines {
       if short.item.product == served.item.product and has_lost(earlier, first, short) {
-        served.reserved <= had(earlier, second)
+        not has_gained(earlier, second, served)
       }
+    }
+  }
+
+  // **No line gains a pack that's somebody's substitute,** whatever its turn.
+  claim every at, line in result.lines {
+    if has_gained(earlier, at, line) {
+      result.free[line.item.product] >= earlier.substituted(line.item.product)
+    }
+  }
+
+  // **A pack that an undo freed never displaces a choice.** A line gains packs that its choice had
+  // replaced only if the shelf has more than were promised or spare.
+  claim every at, line in result.lines {
+    if has_gained(earlier, at, line) and rules.missing_packs(line) < earlier.had(at).replaced {
+      unretained(store, earlier, line.item.product) > earlier.not_new(line.item.product)
     }
   }
 
@@ -118,59 +257,76 @@ pub fn open_ledger(take store: Shop, earlier: SetAside = Map()) -> Ledger {
   claim every first, short in result.lines {
     every second, served in result.lines {
       if short.item.product == served.item.product
-          and rules.missing_packs(short) > 0
-          and comes_before(result, result.free, first, second) {
-        served.reserved <= had(earlier, second)
+          and is_in_the_running(earlier, first, short)
+          and comes_before(store, first, second) {
+        not has_gained(earlier, second, served)
       }
     }
   }
 
   // A customer who could have nothing else never goes short while one who could is given the pack.
-  claim every short in result.lines {
-    every at, served in result.lines {
+  claim every first, short in result.lines {
+    every second, served in result.lines {
       if short.item.product == served.item.product
-          and rules.missing_packs(short) > 0
-          and served.reserved > had(earlier, at)
-          and rules.has_option(store, served.as_ordered(), result.free) {
-        rules.has_option(store, short.as_ordered(), result.free)
+          and is_in_the_running(earlier, first, short)
+          and has_gained(earlier, second, served)
+          and rules.has_option(store, ledger.as_ordered(served.item), rules.unordered(store)) {
+        rules.has_option(store, ledger.as_ordered(short.item), rules.unordered(store))
       }
     }
   }
 
+  turns = turns_for(store)
   var books = Ledger.new(store)
-  spec start = books
-  trial = served_by_departure(books)
-  turns = turns_for(books, trial.free)
-  give_back(edit books, turns, earlier)
-  for turn, at in turns {
-    invariant every i, line in books.lines {
-      line.choice is none
-        and if turns[..turn].has(i) {
-          rules.missing_packs(line) == 0 or books.free.get(line.item.product) == 0
-        } else {
-          line.reserved <= had(earlier, i)
-        }
-    }
+  (line_count, product_count) = (books.lines.size, books.free.size)
 
-    invariant every i, line in books.lines {
-      not has_lost(earlier, i, line) or books.free.get(line.item.product) == 0
-    }
-
-    invariant every first, short in books.lines {
-      every second, served in books.lines {
-        if short.item.product == served.item.product
-            and rules.missing_packs(short) > 0
-            and (has_lost(earlier, first, short)
-              or comes_before(start, trial.free, first, second)) {
-          served.reserved <= had(earlier, second)
-        }
-      }
-    }
-
-    books.reserve(at, books.lines[at].missing())
+  // A pack that was set aside may already be in its order's bag, so it stays there, even if an edit
+  // has changed who has the fewest alternatives. If the shelf has fewer now, the last turns lose.
+  had: List<Int> = List.filled_by(line_count, at => earlier.had(at).packs)
+  serve(edit books, turns, had, List.filled(product_count, 0))
+  prove every product, free in books.free {
+    free == 0 or free == unretained(books.store.value, earlier, product)
+  } by {
+    if free > 0 { free_is_unretained(books, earlier, product) }
   }
 
-  proof ledger.same_packs_are_spare(books, trial)
-  prove every i, line in books.lines { identical(line.as_ordered(), start.lines[i].as_ordered()) }
+  // Packs that an edit has brought go to any line that's short, even in place of its choice.
+  not_new: List<Int> = List.filled_by(product_count, at => earlier.not_new(at))
+  ordered: List<Int> = books.lines.map(line => line.item.quantity)
+  serve(edit books, turns, ordered, not_new)
+
+  // Those that were spare already only go where no choice has replaced them.
+  unreplaced: List<Int> = List.filled_by(line_count, at => ordered[at] - earlier.had(at).replaced)
+  substitutes: List<Int> = List.filled_by(product_count, at => earlier.substituted(at))
+  serve(edit books, turns, unreplaced, substitutes)
   books
+}
+
+// A saved choice that's dropped leaves its packs free. They go to the waiting lines that ordered
+// them.
+pub fn serve_waiting(edit books: Ledger) {
+  spec was = old books
+  claim identical(books.store, was.store) and books.serves_the_waiting()
+
+  // It changes no line that has a choice, and takes no pack from any other.
+  claim every at, line in books.lines {
+    identical(line, was.lines[at])
+      or (line.choice is none
+        and was.lines[at].choice is none
+        and line.reserved > was.lines[at].reserved)
+  }
+
+  claim every first, short in books.lines {
+    every second, served in books.lines {
+      if short.item.product == served.item.product
+          and rules.is_waiting(short)
+          and comes_before(books.store.value, first, second) {
+        served.reserved == was.lines[second].reserved
+      }
+    }
+  }
+
+  if books.lines.all(line => not line.is_waiting() or books.free[line.item.product] == 0) { return }
+  ordered: List<Int> = books.lines.map(line => line.item.quantity)
+  serve(edit books, turns_for(books.store.value), ordered, List.filled(books.free.size, 0))
 }

@@ -10,13 +10,8 @@ import ./shop { Item, Order, Shop }
 type Day { books: Ledger, history: List<Size>, dropped: List<Text>, file: Text }
 
 fn Day.start(take store: Shop, file: [u8]) -> Day {
-  (books, restored) = saved.reopen(store, file)
-  Day {
-    file: saved.with_set_aside(file, books),
-    books,
-    history: restored.history,
-    dropped: restored.dropped,
-  }
+  (books, restored, new_file) = saved.reopen(store, file)
+  Day { books, history: restored.history, dropped: restored.dropped, file: new_file }
 }
 
 fn Day.choose(edit self, line: Size, counts: shop.Packs) {

@@ -4,7 +4,7 @@
 import json { Json }
 import ./ledger { Ledger }
 import ./measures { Count, Price }
-import ./opening { SetAside }
+import ./opening { Earlier, Had }
 import ./shop { Packs, Shop }
 
 // Tells one missing item from another. Two that agree in all of this are interchangeable.
@@ -13,9 +13,17 @@ data ItemKey { order: Text, sku: Text, missing: Count, cents_each: Price }
 data SavedChoice { item: ItemKey, packs: Map<Text, Count>, charge_cents: Int }
 
 // There's one for every item, even with no packs, since an order can list a product twice.
-data SavedItem { order: Text, sku: Text, packs: Count }
+// `choice` is the position of its choice among the saved ones. A dropped choice has no item.
+data SavedItem { order: Text, sku: Text, packs: Count, choice: Size? = none }
 
-data SavedChoices { choices: List<SavedChoice>, set_aside: List<SavedItem> = [] }
+data SavedChoices {
+  choices: List<SavedChoice>,
+  set_aside: List<SavedItem> = [],
+  // The free packs of each product that a line with a choice is short of, by sku. Without this, the
+  // next start would take a pack that an undo had freed for a delivery.
+  spare: Map<Text, Count> = Map(),
+}
+
 SavedChoices is Json { is_saved = true }
 
 fn key_of(books: Ledger, at: Size) -> ItemKey {
@@ -41,20 +49,35 @@ pub fn encode(books: Ledger, history: [Size]) -> Text {
     }
   })
 
-  json.encode(SavedChoices { choices, set_aside: items_of(books) })
+  var positions: Positions = Map()
+  for position, at in history { positions[at] = position }
+  file_text(books, choices, positions)
 }
 
-fn items_of(books: Ledger) -> List<SavedItem> {
-  books.lines.map(line => SavedItem {
-    order: books.store.orders[line.item.order].id,
-    sku: books.store.products[line.item.product].sku,
-    packs: line.reserved,
+// Where each line's choice is among the saved ones.
+type Positions = Map<Size, Size>
+
+fn file_text(books: Ledger, choices: [SavedChoice], positions: Positions) -> Text {
+  set_aside = List.filled_by(books.lines.size, at => SavedItem {
+    order: books.store.order_of(at).id,
+    sku: books.store.product_of(at).sku,
+    packs: books.lines[at].reserved,
+    choice: positions.get(at),
   })
+
+  json.encode(SavedChoices { choices, set_aside, spare: spare_of(books) })
 }
 
-// Records what's set aside now, and keeps all of the file's choices, even those that were dropped.
-pub fn with_set_aside(file: [u8], books: Ledger) -> Text {
-  json.encode(SavedChoices { ..json.decode_saved<SavedChoices>(file), set_aside: items_of(books) })
+fn spare_of(books: Ledger) -> Map<Text, Count> {
+  var spare = Map<Text, Count>()
+  for line in books.lines {
+    free = books.free[line.item.product]
+    if line.choice is not none and free > 0 {
+      spare[books.store.products[line.item.product].sku] = free
+    }
+  }
+
+  spare
 }
 
 pub const blank_file: [u8] = `{"choices":[]}`
@@ -91,56 +114,125 @@ fn make_again(edit books: Ledger, at: Size, choice: SavedChoice, product_by_sku:
   }
 }
 
-fn restore(edit books: Ledger, choices: [SavedChoice]) -> Restored {
-  proved require every line in books.lines { line.choice is none }
+// A saved choice's position, and the line that's missing what it was made for, if there is one.
+type Attempt { position: Size, line: Size? }
 
-  claim books.has_history(result.history)
+// The choices that still have their own line come first. Any other, such as one that was dropped
+// earlier, can only have a line and packs that those leave.
+fn match_choices(
+  books: Ledger,
+  choices: [SavedChoice],
+  items: Map<Size, SavedItem>,
+) -> List<Attempt> {
+  claim result.size == choices.size
+  claim every position, _ in choices { result.any(attempt => attempt.position == position) }
+
+  var owners = Map<Size, Size>(), waiting = Map<ItemKey, List<Size>>()
+  for _, at in reverse books.queue() {
+    key = key_of(books, at)
+    if items.get(at)?.choice is some(position) and choices.get(position)?.item == key {
+      owners[position] = at
+    } else {
+      waiting.get_or_insert(key, []).push(at)
+    }
+  }
+
+  var attempts = List<Attempt>()
+  for position, choice in choices {
+    line = owners.get(position) else waiting.get_or_insert(choice.item, []).pop()
+    attempts.push(Attempt { position, line })
+  }
+
+  attempts.sorted_by(attempt => not owners.has(attempt.position))
+}
+
+fn restore(
+  edit books: Ledger,
+  choices: [SavedChoice],
+  attempts: [Attempt],
+) -> (Restored, Positions) {
+  proved require every line in books.lines { line.choice is none }
+  proved require attempts.size == choices.size
+
+  claim books.has_history(result.0.history)
 
   // Each saved choice is made again, or else the picker is told of it.
-  claim result.history.size + result.dropped.size == choices.size
+  claim result.0.history.size + result.0.dropped.size == choices.size
 
-  var product_by_sku = Map<Text, Size>(), waiting = Map<ItemKey, List<Size>>()
+  var product_by_sku = Map<Text, Size>()
   for at, product in books.store.products { product_by_sku[product.sku] = at }
-  for _, at in reverse books.queue() { waiting.get_or_insert(key_of(books, at), []).push(at) }
 
-  var restored = Restored {}
-  for choice in choices {
+  var restored = Restored {}, positions: Positions = Map()
+  for attempt in attempts {
     invariant books.has_history(restored.history)
 
+    choice = choices[attempt.position]
     {
-      at = waiting.get_or_insert(choice.item, []).pop()
-        else fail Stale { reason: "what's missing has changed" }
+      at = attempt.line else fail Stale { reason: "what's missing has changed" }
       make_again(edit books, at, choice, product_by_sku)
       restored.history.push(at)
+      positions[at] = attempt.position
     } catch stale {
       restored.dropped.push("Order {choice.item.order}, {choice.item.sku}: {stale.reason}")
     }
   }
 
-  restored
+  restored.history.sort_by(at => positions[at])
+  (restored, positions)
 }
 
 // If an order lists a product more than once, those lines are matched in the order that they come.
-fn match_items(store: Shop, items: [SavedItem]) -> SetAside {
-  var counts = Map<(Text, Text), List<Count>>(), earlier: SetAside = Map()
-  for _, item in reverse items {
-    counts.get_or_insert((item.order, item.sku), []).push(item.packs)
-  }
+fn match_items(store: Shop, items: [SavedItem]) -> Map<Size, SavedItem> {
+  var by_id = Map<(Text, Text), List<SavedItem>>(), matched = Map<Size, SavedItem>()
+  for _, item in reverse items { by_id.get_or_insert((item.order, item.sku), []).push(item) }
 
   for at in 0..store.items.size {
-    edit listed = counts.get((store.order_of(at).id, store.product_of(at).sku)) else continue
-    earlier[at] = listed.pop() else continue
+    edit listed = by_id.get((store.order_of(at).id, store.product_of(at).sku)) else continue
+    matched[at] = listed.pop() else continue
+  }
+
+  matched
+}
+
+fn earlier_state(store: Shop, contents: SavedChoices, items: Map<Size, SavedItem>) -> Earlier {
+  var earlier = Earlier {}, chosen = Map<Text, Size>()
+  for at, item in items {
+    var had = Had { packs: item.packs }
+    if item.choice is some(position) and contents.choices.get(position) is some(choice) {
+      had.replaced = choice.item.missing
+    }
+
+    earlier.lines[at] = had
+  }
+
+  // A dropped choice counts too, or a late order could stop it from coming back.
+  for choice in contents.choices {
+    for sku, count in choice.packs { chosen.get_or_insert(sku, 0) += count }
+  }
+
+  for at, product in store.products {
+    if chosen.get(product.sku) is some(count) { earlier.substitutes[at] = count }
+    if contents.spare.get(product.sku) is some(count) { earlier.spare[at] = count }
   }
 
   earlier
 }
 
-pub fn reopen(take store: Shop, file: [u8]) -> (Ledger, Restored) {
+// Also returns the file's new text. That records what's set aside now, and keeps all of the
+// choices, even those that were dropped.
+pub fn reopen(take store: Shop, file: [u8]) -> (Ledger, Restored, Text) {
   claim if succeeds { result.0.has_history(result.1.history) }
 
+  // **No waiting item is short of a pack that's free.**
+  claim if succeeds { result.0.serves_the_waiting() }
+
   contents = json.decode_saved<SavedChoices>(file)
-  earlier = match_items(store, contents.set_aside)
+  items = match_items(store, contents.set_aside)
+  earlier = earlier_state(store, contents, items)
   var books = opening.open_ledger(store, earlier)
-  restored = restore(edit books, contents.choices)
-  (books, restored)
+  attempts = match_choices(books, contents.choices, items)
+  (restored, positions) = restore(edit books, contents.choices, attempts)
+  opening.serve_waiting(edit books)
+  text = file_text(books, contents.choices, positions)
+  (books, restored, text)
 }
