@@ -187,3 +187,25 @@ test "raising one of two like items drops its own choice, and not the other's" {
   day.choose(1, packs([(1, 1)]))
   expect day.restart(:raise_quantity(0)).books.lines[1] == day.books.lines[1]
 }
+
+// Ann, who has no diet, ordered the rows of A. Bo is vegan, so he's first for any pack that's free.
+fn anns_rows(rows: Str) -> Shop {
+  sheets.read_shop(
+    "sku,name,kind,size,price,on_shelf,suits,aisle\nA,A,rice,1 kg,3,2,,\nB,B,rice,1 kg,2,1,,",
+    "order,customer,departs,diet\n1,Ann,9:00,\n2,Bo,9:00,vegan",
+    "order,sku,quantity,price\n{rows}",
+  )
+}
+
+test "a new item above one for the same product doesn't take its packs or its choice" {
+  var day = Day.start(anns_rows("1,A,3,3"), saved.blank_file)
+  day.choose(0, packs([(1, 1)]))
+  next = Day.start(anns_rows("{each("1,A,1,3", "1,A,3,2")}\n1,A,3,3\n2,A,1,3"), day.file)
+  expect next.books.lines[1] == day.books.lines[0] and next.dropped.is_empty()
+}
+
+test "an order keeps its packs of a product, however its rows for that are rewritten" {
+  day = Day.start(anns_rows("1,A,2,3"), saved.blank_file)
+  next = Day.start(anns_rows("{each("1,A,1,3\n1,A,3,3", "1,A,1,3\n1,A,1,3")}\n2,A,1,3"), day.file)
+  expect next.set_aside("1", 0) == 2 and next.set_aside("2", 0) == 0
+}
