@@ -46,7 +46,7 @@ type Quantity = Int where 1 <= it <= 2
 // Each u8 selects one of the lines, orders or substitutes that there are by then.
 type Edit =
   | new_order(rice: Rice, quantity: Quantity, is_vegan: Bool, leaves_first: Bool)
-  | new_item(order: u8, rice: Rice, quantity: Quantity)
+  | new_item(beside: u8, rice: Rice, quantity: Quantity, is_above: Bool)
   | raise_quantity(line: u8)
   | raise_count(Rice)
   | lower_count(Rice)
@@ -83,8 +83,11 @@ fn edited(store: Shop, change: Edit) -> Shop {
 
       items.push(Item { order, product, quantity, price: 300 })
     }
-    :new_item(order, product, quantity) =>
-      items.push(Item { order: order % orders.size, product, quantity, price: 300 })
+    :new_item(beside, product, quantity, is_above) => {
+      at = beside % items.size
+      item = Item { ..items[at], product, quantity }
+      items.insert(if is_above { at } else { at + 1 }, item)
+    }
     :raise_quantity(line) => items[line % items.size].quantity += 1
     :raise_count(rice) => products[rice].on_shelf += 1
     :lower_count(rice) => if products[rice].on_shelf > 0 { products[rice].on_shelf -= 1 }
@@ -182,7 +185,7 @@ test "a dropped choice comes back only when it displaces no other" {
 }
 
 test "raising one of two like items drops its own choice, and not the other's" {
-  var day = Day.start(edited(three_rices([0, 1, 0]), :new_item(0, 0, 1)), saved.blank_file)
+  var day = Day.start(edited(three_rices([0, 1, 0]), :new_item(0, 0, 1, false)), saved.blank_file)
   day.choose(0, packs([]))
   day.choose(1, packs([(1, 1)]))
   expect day.restart(:raise_quantity(0)).books.lines[1] == day.books.lines[1]
