@@ -5,7 +5,7 @@ import json { Json }
 import ./ledger { Ledger }
 import ./measures { Count, Price }
 import ./opening { Earlier, Had }
-import ./shop { Packs, Shop }
+import ./shop { Item, Packs, Shop }
 
 // Tells one missing item from another. Two that agree in all of this are interchangeable.
 data ItemKey { order: Text, sku: Text, missing: Count, cents_each: Price }
@@ -13,8 +13,16 @@ data ItemKey { order: Text, sku: Text, missing: Count, cents_each: Price }
 data SavedChoice { item: ItemKey, packs: Map<Text, Count>, charge_cents: Int }
 
 // There's one for every item, even with no packs, since an order can list a product twice.
-// `choice` is the position of its choice among the saved ones. A dropped choice has no item.
-data SavedItem { order: Text, sku: Text, packs: Count, choice: Size? = none }
+data SavedItem {
+  order: Text,
+  sku: Text,
+  packs: Count,
+  // The position of its choice among the saved ones. A dropped choice has no item.
+  choice: Size? = none,
+  // These tell it from a new row for the same product. Older files don't have them.
+  quantity: Count? = none,
+  cents_each: Price? = none,
+}
 
 data SavedChoices {
   choices: List<SavedChoice>,
@@ -63,6 +71,8 @@ fn file_text(books: Ledger, choices: [SavedChoice], positions: Positions) -> Tex
     sku: books.store.product_of(at).sku,
     packs: books.lines[at].reserved,
     choice: positions.get(at),
+    quantity: books.lines[at].item.quantity,
+    cents_each: books.lines[at].item.price,
   })
 
   json.encode(SavedChoices { choices, set_aside, spare: spare_of(books) })
@@ -181,17 +191,52 @@ fn restore(
   (restored, positions)
 }
 
-// If an order lists a product more than once, those lines are matched in the order that they come.
+// Returns what was saved for each line.
 fn match_items(store: Shop, items: [SavedItem]) -> Map<Size, SavedItem> {
-  var by_id = Map<(Text, Text), List<SavedItem>>(), matched = Map<Size, SavedItem>()
-  for _, item in reverse items { by_id.get_or_insert((item.order, item.sku), []).push(item) }
-
+  var lines_by_id = Map<(Text, Text), List<Size>>(), matched = Map<Size, SavedItem>()
   for at in 0..store.items.size {
-    edit listed = by_id.get((store.order_of(at).id, store.product_of(at).sku)) else continue
-    matched[at] = listed.pop() else continue
+    lines_by_id.get_or_insert((store.order_of(at).id, store.product_of(at).sku), []).push(at)
+  }
+
+  for id, listed in items.group_by(item => (item.order, item.sku)) {
+    lines = lines_by_id.get(id) else continue
+    match_rows(edit matched, store, lines, listed)
+    pass_on_surplus(edit matched, store, lines, listed.sum(item => item.packs))
   }
 
   matched
+}
+
+// `lines` and `listed` are one order's rows for one product, now and before. They're matched in the
+// order that they come, but if rows were added or removed, the unchanged ones are matched first.
+fn match_rows(edit matched: Map<Size, SavedItem>, store: Shop, lines: [Size], listed: [SavedItem]) {
+  var left = listed.reversed()
+  if lines.size != listed.size {
+    for at in lines {
+      Item { quantity, price, .. } = store.items[at]
+      same = left.find_last_where(item => item.quantity == quantity and item.cents_each == price)
+      matched[at] = left.remove(same else continue)
+    }
+  }
+
+  for at in lines {
+    if not matched.has(at) {
+      matched[at] = left.pop() else SavedItem { ..listed[0], packs: 0, choice: none }
+    }
+  }
+}
+
+// The order had `total` packs of the product. Any that its rows no longer ask for go to its other
+// rows for that product, first to those with no choice.
+fn pass_on_surplus(edit matched: Map<Size, SavedItem>, store: Shop, lines: [Size], total: Int) {
+  var surplus = total - lines.sum(at => min(matched[at].packs, store.items[at].quantity))
+  for at in lines.sorted_by(line => matched[line].choice is not none) {
+    more = min(surplus, store.items[at].quantity - matched[at].packs)
+    if more > 0 {
+      matched[at].packs += more
+      surplus -= more
+    }
+  }
 }
 
 fn earlier_state(store: Shop, contents: SavedChoices, items: Map<Size, SavedItem>) -> Earlier {
