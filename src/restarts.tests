@@ -212,3 +212,73 @@ test "an order keeps its packs of a product, however its rows for that are rewri
   next = Day.start(anns_rows("{each("1,A,1,3\n1,A,3,3", "1,A,1,3\n1,A,1,3")}\n2,A,1,3"), day.file)
   expect next.set_aside("1", 0) == 2 and next.set_aside("2", 0) == 0
 }
+
+const late_order_for_b = Edit.new_order(1, 1, false, false)
+
+test "a file from before the choices were tied to their items still carries on" {
+  item = `{"order":"1","sku":"A","missing":1,"cents_each":300}`
+  choice = `{"item":` + item + `,"packs":{"B":1},"charge_cents":200}`
+  set_aside = `[{"order":"1","sku":"A","packs":0},{"order":"2","sku":"A","packs":0}]`
+  file = `{"choices":[` + choice + `],"set_aside":` + set_aside + `}`
+  store = three_rices([0, 1, 1])
+  expect Day.start(store, file).history == [0]
+
+  late = Day.start(edited(store, late_order_for_b), file)
+  expect late.history == [0] and late.books.lines[2].is_waiting()
+
+  delivered = Day.start(edited(store, :raise_count(0)), file)
+  expect delivered.set_aside("1", 0) == 1 and delivered.dropped.size == 1
+}
+
+// Ann was given the only B, and then order 3 came for one.
+fn day_with_late_order() -> Day {
+  var day = Day.start(three_rices([0, 1, 3]), saved.blank_file)
+  day.choose(0, packs([(1, 1)]))
+  day.restart(late_order_for_b)
+}
+
+// Order 3 was given a C, and then Ann's choice was undone.
+fn day_with_freed_pack() -> Day {
+  var day = day_with_late_order()
+  day.choose(2, packs([(2, 1)]))
+  day.undo(0)
+  day
+}
+
+test "a count that's lowered by mistake doesn't hand a substitute to a late order" {
+  day = day_with_late_order()
+  lowered = day.restart(:lower_count(1))
+  expect lowered.history.is_empty() and lowered.restart(:raise_count(1)).books == day.books
+}
+
+test "a dropped choice's pack goes to a waiting item that ordered it, and displaces no choice" {
+  var day = day_with_late_order()
+  expect day.restart(:change_price(1)).set_aside("3", 1) == 1
+
+  day.choose(2, packs([(2, 1)]))
+  expect day.restart(:change_price(1)).restart().history == [2]
+}
+
+test "a freed pack can be the substitute of an item that ordered it" {
+  var day = day_with_late_order()
+  day.undo(0)
+  day.choose(2, packs([(1, 1)]))
+  expect day.restart().books == day.books
+}
+
+test "a freed pack goes to the waiting item with the fewest alternatives" {
+  var day = day_with_late_order().restart(:new_order(1, 1, true, false))
+  day.undo(0)
+  next = day.restart()
+  expect next.set_aside("3", 1) == 0 and next.set_aside("4", 1) == 1
+}
+
+test "a freed pack covers a raised quantity, and the choice stays" {
+  next = day_with_freed_pack().restart(:raise_quantity(2))
+  expect next.set_aside("3", 1) == 1 and next.history == [2] and next.dropped.is_empty()
+}
+
+test "a delivery takes the place of a choice, though a freed pack didn't" {
+  next = day_with_freed_pack().restart().restart(:raise_count(1))
+  expect next.set_aside("3", 1) == 1 and next.dropped == ["Order 3, B: what's missing has changed"]
+}

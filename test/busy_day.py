@@ -144,3 +144,15 @@ assert afresh != untouched
 
 pick("".join(rng.choice(["\ry", "2y\ry"]) for _ in range(afresh.count("NOT READY"))))
 audit(shelf, orders)
+
+# A late order for every product that's on a slip, which leaves before all the others, must change
+# none of their slips or messages. Nor must starting again.
+slips, messages = read("slips.txt"), read("messages.txt")
+with open("orders.csv", "a") as file, open("items.csv", "a") as items:
+    print("late,Late,0:00,", file=file)
+    for sku in sorted(set(re.findall(r"\[ \] +4A +(\S+)", slips))):
+        print("late", sku, 2, 1, sep=",", file=items)
+for _ in range(2):
+    pick("")
+    late, others = read("slips.txt").split("\n\n", 1)
+    assert "NOT READY" in late and others == slips and read("messages.txt") == messages
