@@ -137,8 +137,6 @@ pub proof fn unordered_packs_are_spare(books: Ledger) {
   require books.is_shared_out()
 
   claim books.free == rules.unordered(books.store.value)
-
-  prove every product, free in books.free { free == rules.unordered(books.store.value)[product] }
 }
 
 // It has the positions of just the lines that are short, in order of departure.

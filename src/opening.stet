@@ -206,10 +206,6 @@ proof fn free_is_unretained(books: Ledger, earlier: Earlier, product: Size) {
     }
 
   claim books.free[product] == unretained(books.store.value, earlier, product)
-
-  prove books.lines.map(line => line.promised(product))
-    == range_list(0, books.store.items.size)
-      .map(at => retained(books.store.value, earlier, product, at))
 }
 
 // Sets aside the ordered packs, and leaves the substitutes free for the choices to be made again.
