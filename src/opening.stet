@@ -71,6 +71,25 @@ spec fn is_below(line: Line, target: Int) -> Bool {
   line.choice is none and line.reserved < min(target, line.item.quantity)
 }
 
+// The line gained packs only up to its target and without touching those that are kept back, and
+// it's below its target only if no others are left.
+spec fn has_had_turn(
+  line: Line,
+  was: Line,
+  target: Int,
+  was_free: [Count],
+  free: [Count],
+  kept_back: [Int],
+) -> Bool {
+  kept = kept_back.get(line.item.product) else 0
+  (identical(line, was)
+      or (line.choice is none
+        and was.choice is none
+        and was.reserved < line.reserved <= target
+        and (was_free.get(line.item.product) else 0) > kept))
+    and (not is_below(line, target) or (free.get(line.item.product) else 0) <= kept)
+}
+
 // Brings each line in turn up to its target, but leaves the packs in `kept_back` free.
 fn serve(edit books: Ledger, turns: [Size], targets: [Int], kept_back: [Int]) {
   proved require are_turns(books.store.value, turns)
@@ -126,25 +145,6 @@ fn serve(edit books: Ledger, turns: [Size], targets: [Int], kept_back: [Int]) {
     count = min(targets[at] - line.reserved, available)
     if line.choice is none and count > 0 { books.reserve(at, count) }
   }
-}
-
-// The line gained packs only up to its target and without touching those that are kept back, and
-// it's below its target only if no others are left.
-spec fn has_had_turn(
-  line: Line,
-  was: Line,
-  target: Int,
-  was_free: [Count],
-  free: [Count],
-  kept_back: [Int],
-) -> Bool {
-  kept = kept_back.get(line.item.product) else 0
-  (identical(line, was)
-      or (line.choice is none
-        and was.choice is none
-        and was.reserved < line.reserved <= target
-        and (was_free.get(line.item.product) else 0) > kept))
-    and (not is_below(line, target) or (free.get(line.item.product) else 0) <= kept)
 }
 
 // What a line had before a restart: the packs that were set aside for it, and how many missing ones
