@@ -56,6 +56,20 @@ test "making way for one order doesn't let a later one keep what would do for an
   expect suggestions(books).all(each => not each.is_empty())
 }
 
+test "a pack that's left behind by making way goes to an order that had only half" {
+  books = rice_shop(
+    [
+      gone,
+      "A,1 kg,1,2,vegan;halal;kosher",
+      "B,2 kg,3,1,vegan",
+      "C,500 g,1,1,halal;kosher",
+      "D,500 g,1,1,kosher",
+    ],
+    ["Ann,vegan,2", "Bo,halal,1", "Cy,kosher,1"],
+  )
+  expect suggestions(books) == [packs([(2, 1)]), packs([(1, 1)]), packs([(1, 1)])]
+}
+
 test "the suggestions can all be taken, and what's left is of no use to those refunded" (
   shelf: SmallShelf,
   orders: SmallOrders,
