@@ -1,3 +1,4 @@
+import random
 import ./fixtures { SmallOrders, SmallShelf, every_substitute, packs, rice_shop, small_shop }
 import ./shop { Packs }
 
@@ -95,7 +96,31 @@ fn usable_products(books: Ledger, line: Size, free: Stock) -> Int {
   count
 }
 
-test "taken in turn, each item has a suggestion if any substitute is left for it" (
+// The waiting lines that have a substitute, in turn. `start` is the stock before any choice.
+fn turns_by_hand(books: Ledger, start: Stock) -> List<Size> {
+  books.queue()
+    .filter(line => books.lines[line].is_waiting() and not every_substitute(books, line).is_empty())
+    .sorted_by(
+      line => (usable_products(books, line, books.free), usable_products(books, line, start), line)
+    )
+}
+
+// Takes the suggestions in turn. Each has to hold as much as the item would get, from the packs
+// that are left by then, if nobody else were waiting.
+fn take_in_turn(take books: Ledger, start: Stock) {
+  outlook = Outlook.new(books)
+  for line in turns_by_hand(books, start) {
+    shortage = outlook.waiting["rice"].first_where(each => each.line == line) else panic("it waits")
+    alone = shortage.best(books, books.free, 1).first()?.amount else 0
+    expect outlook.plan.covered(shortage) >= min(alone, shortage.wanted)
+
+    held = outlook.plan.held[line].packs
+    expect held.is_empty() == every_substitute(books, line).is_empty()
+    books.choose(line, held)
+  }
+}
+
+test "taken in turn, each item is suggested as much as it would get from what's left" (
   shelf: SmallShelf,
   orders: SmallOrders,
   pick: u8,
@@ -105,28 +130,27 @@ test "taken in turn, each item has a suggestion if any substitute is left for it
 
   // A choice first, so that the alternatives now differ from those at the start.
   if every_substitute(books, 0).get(pick % 4) is some(chosen) { books.choose(0, chosen) }
-  turns = books.queue()
-    .filter(line => books.lines[line].is_waiting() and not every_substitute(books, line).is_empty())
-    .sorted_by(
-      line => (
-        usable_products(books, line, books.free),
-        usable_products(books, line, start.free),
-        line,
-      )
-    )
+  take_in_turn(books, start.free)
+}
 
-  outlook = Outlook.new(books)
-  if turns.first() is some(first) {
-    // The first gets as much as if nobody else were waiting.
-    shortage =
-      outlook.waiting["rice"].first_where(each => each.line == first) else panic("it waits")
-    alone = shortage.best(books, books.free, 1)[0]
-    expect outlook.plan.covered(shortage) >= min(alone.amount, shortage.wanted)
+// Few packs, and diets that overlap, so that orders often get less and often make way.
+fn crowded_shop(edit rng: random.Rng) -> Ledger {
+  diets = ["vegan", "halal", "kosher"]
+  var products: List<Text> = [gone], orders = List<Text>()
+  for _ in 0..5 {
+    (grams, price, count) = (500 * rng.between(1, 4), rng.between(1, 3), rng.between(1, 2))
+    suits = rng.sample(diets, rng.between(1, 3)).join(";")
+    products.push("P,{grams} g,{price},{count},{suits}")
   }
 
-  for line in turns {
-    held = outlook.plan.held[line].packs
-    expect held.is_empty() == every_substitute(books, line).is_empty()
-    books.choose(line, held)
+  for _ in 0..5 { orders.push("C,{diets[rng.below(3)]},{rng.between(1, 2)}") }
+  rice_shop(products.map(row => row[..]), orders.map(row => row[..]))
+}
+
+test "making way leaves no item with less than it would get in its turn" (seed: u64) {
+  var rng = random.new(seed)
+  for _ in 0..20 {
+    books = crowded_shop(edit rng)
+    take_in_turn(books, books.free)
   }
 }
