@@ -26,7 +26,7 @@
 - Packs that an edit brings, by a higher count or because fewer are ordered, go by rule 7 to any item that's short of them, even one that has a choice. As many as a dropped choice names are first kept for that.
 - The charge for a substitute is its shelf price, up to what the missing packs cost. If it holds less, that limit shrinks in proportion, rounded down.
 - Substitutes are ranked by shortfall, which counts three times as much as surplus or the store's cost, and then by having few packs and few products. The cheaper one wins a tie.
-- Spare packs are held first for the items with the fewest alternatives now, then for those that began with the fewest, and then by departure. An order moves to its second choice if that gets another order more and itself no less. If that leaves an item with nothing while a later one holds packs that would do for it, the earlier one gets them.
+- Spare packs are held first for the items with the fewest alternatives now, then for those that began with the fewest, and then by departure. An order moves to its second choice if that gets another order more and itself no less. No item is then suggested less than its best substitute from the packs that the earlier turns leave.
 - There are three warnings, and each needs a y, even on the suggestion: the choice takes another item's only option, leaves it with nothing because the rest is held for others, or leaves it with less.
 - An order's slip says NOT READY, and it has no message, until all of its missing items have a choice. Undoing a choice withdraws the message from messages.txt, whether or not it has been sent.
 - The CSV files are read only at the start. A lower count, a changed price or diet, or a change in what the item itself is missing can drop a saved choice, and the picker is told. It stays in choices.json until the next choice or undo. Until then it comes back at a start if it fits again, ahead of any waiting item that ordered its packs, but it displaces no other choice.

@@ -183,14 +183,14 @@ pub fn Plan.share_out(edit self, books: Ledger, rivals: [Shortage], free: Stock)
   for shortage in turns {
     invariant @suits(books) and @differs_only_in(old self, books, rivals)
 
-    if @covered(shortage) == 0 { @hold_best(books, shortage) }
+    @hold_more(books, shortage)
   }
 
   @hold_again_in_turn(books, turns, proof_only(free))
 }
 
-// Making way can leave an item with nothing, while a later one holds packs that would now do for
-// it. So each item takes its turn once more, and keeps its basket if that's still there to be had.
+// Making way can leave an item short, while a later one holds packs that would now do for it. So
+// each item takes its turn once more, from its basket if that's still there to be had.
 fn Plan.hold_again_in_turn(edit self, books: Ledger, turns: [Shortage], free: ProofOnly<Stock>) {
   proved require @suits(books),
     are_in_turn(books, turns, free),
@@ -218,10 +218,9 @@ fn Plan.hold_again_in_turn(edit self, books: Ledger, turns: [Shortage], free: Pr
     if not basket.packs.is_empty()
         and basket.packs.all((product, count) => count <= @left[product]) {
       @hold(shortage.line, basket)
-    } else {
-      @hold_best(books, shortage)
     }
 
+    @hold_more(books, shortage)
     prove every earlier in 0..at + 1 { @has_had_its_turn(books, turns[earlier], turns, free) } by {
       turn_is_kept(books, before, self, turns, free, earlier, at)
     }
@@ -264,6 +263,27 @@ fn Plan.hold_best(edit self, books: Ledger, shortage: Shortage, at_least: Int = 
   }
 
   @hold(shortage.line, best)
+}
+
+// Swaps the item's basket for its best one, if that covers more of what's missing.
+fn Plan.hold_more(edit self, books: Ledger, shortage: Shortage) {
+  proved require @suits(books), is_waiting_item(books, shortage)
+
+  claim @suits(books) and @differs_only_in(old self, books, [shortage])
+  claim @has_served(old self, shortage.line)
+  claim if @holds_nothing_for(shortage.line) {
+    (old self).holds_nothing_for(shortage.line)
+      and not rules.has_option(books.store.value, books.lines[shortage.line], old @left)
+  }
+
+  had = @covered(shortage)
+  if had == shortage.wanted { return }
+  basket = @release(shortage.line)
+  @hold_best(books, shortage)
+  if @covered(shortage) > had { return }
+
+  _ = @release(shortage.line)
+  @hold(shortage.line, basket)
 }
 
 fn Plan.release(edit self, line: Size) -> Basket {
