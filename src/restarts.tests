@@ -282,3 +282,20 @@ test "a delivery takes the place of a choice, though a freed pack didn't" {
   next = day_with_freed_pack().restart().restart(:raise_count(1))
   expect next.set_aside("3", 1) == 1 and next.dropped == ["Order 3, B: what's missing has changed"]
 }
+
+// Bo and Cy keep kosher, and there's one pack of that. They and Ann ordered the Basmati.
+fn one_kosher(basmati: Count) -> Shop {
+  books = fixtures.rice_shop(
+    ["Basmati,1 kg,3,{basmati},", "Halal,1 kg,2,5,halal", "Kosher,1 kg,2,1,kosher"],
+    ["Ann,halal,1", "Bo,kosher,1", "Cy,kosher,1"],
+  )
+  books.store.value
+}
+
+test "a delivery goes first to an order whose only alternative was given to another" {
+  var day = Day.start(one_kosher(0), saved.blank_file)
+  if each(true, false) { day.choose(0, packs([(1, 1)])) }
+  day.choose(1, packs([(2, 1)]))
+  next = Day.start(one_kosher(1), day.file)
+  expect next.set_aside("3", 0) == 1 and next.promises() == day.promises()
+}
