@@ -299,3 +299,47 @@ test "a delivery goes first to an order whose only alternative was given to anot
   next = Day.start(one_kosher(1), day.file)
   expect next.set_aside("3", 0) == 1 and next.promises() == day.promises()
 }
+
+// How many products the line could really have: its own substitute, and the free packs that nobody
+// is short of. Every pack is 1 kg, so they have to come to half of its quantity.
+fn alternatives_by_hand(books: Ledger, at: Size) -> Int {
+  line = books.lines[at]
+  var products = 0, total = 0
+  for rice, free in books.free {
+    if not books.store.can_stand_in(rice, line.item) { continue }
+    short = books.lines.sum(each => if each.item.product == rice { each.missing() } else { 0 })
+    count = max(free - short, 0) + (line.choice?.packs.get(rice) else 0)
+    if count > 0 { products += 1 }
+    total += count
+  }
+
+  if 2 * total >= line.item.quantity { products } else { 0 }
+}
+
+test "a delivered pack never passes a waiting item that has fewer alternatives left" (
+  on_shelf: [Few; 3],
+  rounds: [Round; 8],
+) {
+  var day = Day.start(three_rices(on_shelf), saved.blank_file)
+  for round in rounds {
+    day.work(round)
+    before = day.restart()
+    turn = List.filled_by(day.books.lines.size, at => (alternatives_by_hand(before.books, at), at))
+    for rice in 0..3 {
+      lines = before.restart(:raise_count(rice)).books.lines
+      for served, line in lines {
+        if line.item.product != rice or line.reserved == before.books.lines[served].reserved {
+          continue
+        }
+
+        for passed, other in lines {
+          expect other.item.product != rice
+            or not other.is_waiting()
+            or turn[served] <= turn[passed]
+        }
+      }
+    }
+
+    day = day.restart(round.change)
+  }
+}
