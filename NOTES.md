@@ -1,7 +1,7 @@
 # Notes
 
 ## Open questions about the spec
-- **When the last packs are shared out at a later start, is a pack that's somebody's substitute still an alternative for others?** It's counted as one: alternatives are counted among the packs that nobody ordered, as at the first start. So an order whose alternatives have all been promised meanwhile doesn't move up.
+None.
 
 ## Rules that must always hold
 1. I never get a substitute that breaks a dietary restriction that I stated.
@@ -20,7 +20,7 @@
 - Diets are compared word for word, apart from case, and nothing is inferred: vegan doesn't imply vegetarian. So a misspelled diet, or one such as "no substitutes", leaves only a refund. What the customer ordered herself isn't checked against her diet.
 - A substitute holds from half of what's missing to double.
 - A substitute that costs more is still offered. The store covers the difference, with no ceiling, and the picker sees how much.
-- For rule 7, an alternative is a product with packs to spare that suits the order, and isn't over double what was ordered. If those come to under half of it together, the order has none.
+- For rule 7, an alternative is a product with packs to spare that suits the order, and isn't over double what was ordered. If those come to under half of it together, the order has none. A pack that was somebody's substitute before the start is an alternative for that item alone, and only if the shelf still has all that were promised.
 - Promised packs aren't shared out again after an edit, since they may be in a bag. A new order, a new item or a raised quantity gets only packs that nobody has been promised, whatever its departure or alternatives, and the rest is a missing item like any other. Removing choices.json shares everything out afresh, and forgets the choices.
 - Packs that an undo frees are offered like any spare ones, even as the substitute for an item that ordered that very product. At the next start they go first to the waiting items that ordered it, and never displace a choice. Nor do the packs of a dropped choice.
 - Packs that an edit brings, by a higher count or because fewer are ordered, go by rule 7 to any item that's short of them, even one that has a choice. As many as a dropped choice names are first kept for that.

@@ -4,25 +4,96 @@ import ./measures { Count }
 import ./plan
 import ./replacements { Shortage }
 import ./rules
-import ./shop { Shop }
+import ./shop { Packs, Shop }
 import ./stock { Stock }
 
-// The first item has fewer alternatives among the packs that nobody ordered, or as many and leaves
-// earlier.
-spec fn comes_before(store: Shop, first: Size, second: Size) -> Bool {
-  store.items.get(first) is some(a)
-    and store.items.get(second) is some(b)
-    and (rules.alternatives(store, ledger.as_ordered(a), rules.unordered(store)), first)
-      < (rules.alternatives(store, ledger.as_ordered(b), rules.unordered(store)), second)
+// What a line had before a restart: the packs that were set aside for it, how many missing ones a
+// choice had replaced, and with what.
+pub data Had { packs: Count = 0, replaced: Count = 0, substitute: Packs = Map() }
+
+// How things stood before a restart, by the positions of the lines and of the products.
+pub data Earlier {
+  lines: Map<Size, Had> = Map(),
+  // The packs that the choices give as substitutes, including choices that were dropped earlier.
+  substitutes: Map<Size, Size> = Map(),
+  // The packs that were free though a line with a choice was short of them, as after an undo.
+  spare: Map<Size, Count> = Map(),
+}
+
+fn Earlier.had(self, at: Size) -> Had { @lines.get(at) else Had {} }
+
+fn Earlier.substituted(self, product: Size) -> Size { @substitutes.get(product) else 0 }
+
+// Any more free packs than these were brought by an edit.
+fn Earlier.not_new(self, product: Size) -> Int {
+  @substituted(product) + (@spare.get(product) else 0)
+}
+
+// How many packs of the product the item had, and still asks for.
+spec fn retained(store: Shop, earlier: Earlier, product: Size, at: Int) -> Int {
+  if store.items.get(at) is some(item) and item.product == product {
+    min(earlier.had(at).packs, item.quantity)
+  } else {
+    0
+  }
+}
+
+// How many packs are on the shelf besides those that the items retain.
+spec fn unretained(store: Shop, earlier: Earlier, product: Size) -> Int {
+  (store.products.get(product)?.on_shelf else 0)
+    - range_list(0, store.items.size).sum(at => retained(store, earlier, product, at))
+}
+
+// How many packs of the product the items had as their substitutes.
+spec fn given_out(store: Shop, earlier: Earlier, product: Size) -> Int {
+  range_list(0, store.items.size).sum(at => given_to(earlier, product, at))
+}
+
+spec fn given_to(earlier: Earlier, product: Size, at: Int) -> Int {
+  if at >= 0 { earlier.had(at).substitute.get(product) else 0 } else { 0 }
+}
+
+// The packs that the item could have in place of those that it ordered: any that nobody ordered or
+// was given, and its own substitute, if the shelf still has all that were promised.
+spec fn open_to(store: Shop, earlier: Earlier, at: Size) -> [Count] {
+  claim result.size == store.products.size
+  claim every product, count in result { count == packs_open_to(store, earlier, at, product) }
+
+  range_list(0, store.products.size).map(product => packs_open_to(store, earlier, at, product))
+}
+
+spec fn packs_open_to(store: Shop, earlier: Earlier, at: Size, product: Int) -> Count {
+  if product < 0 { return 0 }
+  given = given_out(store, earlier, product)
+  own = if given <= unretained(store, earlier, product) {
+    given_to(earlier, product, at)
+  } else {
+    0
+  }
+
+  Count.of(max((rules.unordered(store).get(product) else 0) - given, 0) + own) else 0
+}
+
+spec fn alternatives(store: Shop, earlier: Earlier, at: Size) -> Int {
+  item = store.items.get(at) else return 0
+  rules.alternatives(store, ledger.as_ordered(item), open_to(store, earlier, at))
+}
+
+// The first item has fewer alternatives, or as many and leaves earlier.
+spec fn comes_before(store: Shop, earlier: Earlier, first: Size, second: Size) -> Bool {
+  first < store.items.size
+    and second < store.items.size
+    and (alternatives(store, earlier, first), first)
+      < (alternatives(store, earlier, second), second)
 }
 
 // These are the positions of all the items, in the order that they're served.
-spec fn are_turns(store: Shop, turns: [Size]) -> Bool {
+spec fn are_turns(store: Shop, earlier: Earlier, turns: [Size]) -> Bool {
   turns.all_distinct(at => at)
     and (every at in turns { at < store.items.size })
     and (every at, _ in store.items { turns.has(at) })
     and every j in 0..turns.size {
-      every i in 0..j { not comes_before(store, turns[j], turns[i]) }
+      every i in 0..j { not comes_before(store, earlier, turns[j], turns[i]) }
     }
 }
 
@@ -41,25 +112,73 @@ fn served_by_departure(take books: Ledger) -> Ledger {
   books
 }
 
-fn turns_for(store: Shop) -> List<Size> {
-  claim are_turns(store, result)
+fn count_unretained(store: Shop, earlier: Earlier) -> List<Int> {
+  claim result.size == store.products.size
+  claim every product, count in result { count == unretained(store, earlier, product) }
+
+  var counts: List<Int> = store.products.map(product => product.on_shelf)
+  for at, item in store.items {
+    invariant counts.size == store.products.size and every product, count in counts {
+      count
+        == store.products[product].on_shelf
+          - range_list(0, at).sum(each => retained(store, earlier, product, each))
+    }
+
+    counts[item.product] -= min(earlier.had(at).packs, item.quantity)
+  }
+
+  counts
+}
+
+fn count_given_out(store: Shop, earlier: Earlier) -> List<Int> {
+  claim result.size == store.products.size
+  claim every product, count in result { count == given_out(store, earlier, product) }
+
+  var counts: List<Int> = List.filled(store.products.size, 0)
+  for at in 0..store.items.size {
+    invariant counts.size == store.products.size and every product, count in counts {
+      count == range_list(0, at).sum(each => given_to(earlier, product, each))
+    }
+
+    spec before = counts
+    substitute = earlier.had(at).substitute
+    for product, count in substitute {
+      invariant counts.size == before.size and every each, total in counts {
+        total == before[each] + if _rest.has(each) { 0 } else { substitute.get(each) else 0 }
+      }
+
+      counts[product] += count
+    }
+  }
+
+  counts
+}
+
+fn turns_for(store: Shop, earlier: Earlier) -> List<Size> {
+  claim are_turns(store, earlier, result)
 
   books = Ledger.new(store)
   trial = served_by_departure(books)
   proof ledger.unordered_packs_are_spare(trial)
-  spare = trial.free
-  stocked = plan.stocked_by_kind(books, spare)
+  (given, room) = (count_given_out(store, earlier), count_unretained(store, earlier))
+  var spare: Stock = List.filled_by(given.size, at => max(trial.free[at] - given[at], 0))
+  spec open_to_all = spare
+  by_kind = plan.stocked_by_kind(books, List.filled(spare.size, 1))  // as if all were in stock
   var turns = List<(Size, Size)>()
   for at in 0..books.lines.size {
-    invariant turns.size == at and every i, turn in turns {
-      turn.1 == i
-        and turn.0
-          == rules.alternatives(store, ledger.as_ordered(store.items[i]), rules.unordered(store))
-    }
+    invariant spare == open_to_all
+    invariant turns.size == at
+      and every i, turn in turns { turn.1 == i and turn.0 == alternatives(store, earlier, i) }
 
-    shortage = Shortage.new(books, at, stocked.get(books.store.product_of(at).kind) else [])
+    // Its own substitute is spare for this item alone.
+    var own = earlier.had(at).substitute
+    own.retain((product, _) => given[product] <= room[product])
+    stock.put_back(edit spare, own)
+    prove spare == open_to(store, earlier, at)
+    shortage = Shortage.new(books, at, by_kind.get(books.store.product_of(at).kind) else [])
     proof replacements.alternatives_are_exact(shortage, books, spare)
     turns.push((shortage.alternatives(spare), at))
+    stock.take_out(edit spare, own)
   }
 
   turns.sort()
@@ -91,8 +210,14 @@ spec fn has_had_turn(
 }
 
 // Brings each line in turn up to its target, but leaves the packs in `kept_back` free.
-fn serve(edit books: Ledger, turns: [Size], targets: [Int], kept_back: [Int]) {
-  proved require are_turns(books.store.value, turns)
+fn serve(
+  edit books: Ledger,
+  earlier: ProofOnly<Earlier>,
+  turns: [Size],
+  targets: [Int],
+  kept_back: [Int],
+) {
+  proved require are_turns(books.store.value, earlier, turns)
   proved require targets.size == books.lines.size, kept_back.size == books.free.size
   proved require every count in kept_back { count >= 0 }
 
@@ -110,7 +235,7 @@ fn serve(edit books: Ledger, turns: [Size], targets: [Int], kept_back: [Int]) {
     every second, served in books.lines {
       if short.item.product == served.item.product
           and is_below(short, targets[first])
-          and comes_before(was.store.value, first, second) {
+          and comes_before(was.store.value, earlier, first, second) {
         served.reserved == was.lines[second].reserved
       }
     }
@@ -134,7 +259,7 @@ fn serve(edit books: Ledger, turns: [Size], targets: [Int], kept_back: [Int]) {
       every second, served in books.lines {
         if short.item.product == served.item.product
             and is_below(short, targets[first])
-            and comes_before(was.store.value, first, second) {
+            and comes_before(was.store.value, earlier, first, second) {
           served.reserved == was.lines[second].reserved
         }
       }
@@ -145,28 +270,6 @@ fn serve(edit books: Ledger, turns: [Size], targets: [Int], kept_back: [Int]) {
     count = min(targets[at] - line.reserved, available)
     if line.choice is none and count > 0 { books.reserve(at, count) }
   }
-}
-
-// What a line had before a restart: the packs that were set aside for it, and how many missing ones
-// a choice had replaced.
-pub data Had { packs: Count = 0, replaced: Count = 0 }
-
-// How things stood before a restart, by the positions of the lines and of the products.
-pub data Earlier {
-  lines: Map<Size, Had> = Map(),
-  // The packs that the choices give as substitutes.
-  substitutes: Map<Size, Size> = Map(),
-  // The packs that were free though a line with a choice was short of them, as after an undo.
-  spare: Map<Size, Count> = Map(),
-}
-
-fn Earlier.had(self, at: Size) -> Had { @lines.get(at) else Had {} }
-
-fn Earlier.substituted(self, product: Size) -> Size { @substitutes.get(product) else 0 }
-
-// Any more free packs than these were brought by an edit.
-fn Earlier.not_new(self, product: Size) -> Int {
-  @substituted(product) + (@spare.get(product) else 0)
 }
 
 // The line has lost a pack that it had, and still asks for.
@@ -182,21 +285,6 @@ spec fn has_gained(earlier: Earlier, at: Size, line: Line) -> Bool {
 spec fn is_in_the_running(earlier: Earlier, at: Size, line: Line) -> Bool {
   rules.missing_packs(line)
     > if (earlier.spare.get(line.item.product) else 0) == 0 { 0 } else { earlier.had(at).replaced }
-}
-
-// How many packs of the product the item had, and still asks for.
-spec fn retained(store: Shop, earlier: Earlier, product: Size, at: Int) -> Int {
-  if store.items.get(at) is some(item) and item.product == product {
-    min(earlier.had(at).packs, item.quantity)
-  } else {
-    0
-  }
-}
-
-// How many packs are on the shelf besides those that the items retain.
-spec fn unretained(store: Shop, earlier: Earlier, product: Size) -> Int {
-  (store.products.get(product)?.on_shelf else 0)
-    - range_list(0, store.items.size).sum(at => retained(store, earlier, product, at))
 }
 
 proof fn free_is_unretained(books: Ledger, earlier: Earlier, product: Size) {
@@ -254,7 +342,7 @@ pub fn open_ledger(take store: Shop, earlier: Earlier = Earlier {}) -> Ledger {
     every second, served in result.lines {
       if short.item.product == served.item.product
           and is_in_the_running(earlier, first, short)
-          and comes_before(store, first, second) {
+          and comes_before(store, earlier, first, second) {
         not has_gained(earlier, second, served)
       }
     }
@@ -266,20 +354,24 @@ pub fn open_ledger(take store: Shop, earlier: Earlier = Earlier {}) -> Ledger {
       if short.item.product == served.item.product
           and is_in_the_running(earlier, first, short)
           and has_gained(earlier, second, served)
-          and rules.has_option(store, ledger.as_ordered(served.item), rules.unordered(store)) {
-        rules.has_option(store, ledger.as_ordered(short.item), rules.unordered(store))
+          and rules.has_option(
+            store,
+            ledger.as_ordered(served.item),
+            open_to(store, earlier, second),
+          ) {
+        rules.has_option(store, ledger.as_ordered(short.item), open_to(store, earlier, first))
       }
     }
   }
 
-  turns = turns_for(store)
+  turns = turns_for(store, earlier)
   var books = Ledger.new(store)
   (line_count, product_count) = (books.lines.size, books.free.size)
 
   // A pack that was set aside may already be in its order's bag, so it stays there, even if an edit
   // has changed who has the fewest alternatives. If the shelf has fewer now, the last turns lose.
   had: List<Int> = List.filled_by(line_count, at => earlier.had(at).packs)
-  serve(edit books, turns, had, List.filled(product_count, 0))
+  serve(edit books, proof_only(earlier), turns, had, List.filled(product_count, 0))
   prove every product, free in books.free {
     free == 0 or free == unretained(books.store.value, earlier, product)
   } by {
@@ -289,18 +381,18 @@ pub fn open_ledger(take store: Shop, earlier: Earlier = Earlier {}) -> Ledger {
   // Packs that an edit has brought go to any line that's short, even in place of its choice.
   not_new: List<Int> = List.filled_by(product_count, at => earlier.not_new(at))
   ordered: List<Int> = books.lines.map(line => line.item.quantity)
-  serve(edit books, turns, ordered, not_new)
+  serve(edit books, proof_only(earlier), turns, ordered, not_new)
 
   // Those that were spare already only go where no choice has replaced them.
   unreplaced: List<Int> = List.filled_by(line_count, at => ordered[at] - earlier.had(at).replaced)
   substitutes: List<Int> = List.filled_by(product_count, at => earlier.substituted(at))
-  serve(edit books, turns, unreplaced, substitutes)
+  serve(edit books, proof_only(earlier), turns, unreplaced, substitutes)
   books
 }
 
 // A saved choice that's dropped leaves its packs free. They go to the waiting lines that ordered
 // them.
-pub fn serve_waiting(edit books: Ledger) {
+pub fn serve_waiting(edit books: Ledger, earlier: Earlier) {
   spec was = old books
   claim identical(books.store, was.store) and books.serves_the_waiting()
 
@@ -316,7 +408,7 @@ pub fn serve_waiting(edit books: Ledger) {
     every second, served in books.lines {
       if short.item.product == served.item.product
           and rules.is_waiting(short)
-          and comes_before(books.store.value, first, second) {
+          and comes_before(books.store.value, earlier, first, second) {
         served.reserved == was.lines[second].reserved
       }
     }
@@ -324,5 +416,6 @@ pub fn serve_waiting(edit books: Ledger) {
 
   if books.lines.all(line => not line.is_waiting() or books.free[line.item.product] == 0) { return }
   ordered: List<Int> = books.lines.map(line => line.item.quantity)
-  serve(edit books, turns_for(books.store.value), ordered, List.filled(books.free.size, 0))
+  turns = turns_for(books.store.value, earlier)
+  serve(edit books, proof_only(earlier), turns, ordered, List.filled(books.free.size, 0))
 }

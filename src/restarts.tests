@@ -300,6 +300,13 @@ test "a delivery goes first to an order whose only alternative was given to anot
   expect next.set_aside("3", 0) == 1 and next.promises() == day.promises()
 }
 
+test "a substitute that's no longer on the shelf isn't an alternative" {
+  var day = Day.start(one_kosher(0), saved.blank_file)
+  day.choose(1, packs([(2, 1)]))
+  next = Day.start(edited(one_kosher(1), :lower_count(2)), day.file)
+  expect next.set_aside("2", 0) == 1
+}
+
 // How many products the line could really have: its own substitute, and the free packs that nobody
 // is short of. Every pack is 1 kg, so they have to come to half of its quantity.
 fn alternatives_by_hand(books: Ledger, at: Size) -> Int {

@@ -97,6 +97,12 @@ pub data Restored { history: List<Size> = [], dropped: List<Text> = [] }
 
 type Stale { reason: Text }
 
+fn products_by_sku(store: Shop) -> Map<Text, Size> {
+  var positions = Map<Text, Size>()
+  for at, product in store.products { positions[product.sku] = at }
+  positions
+}
+
 fn make_again(edit books: Ledger, at: Size, choice: SavedChoice, product_by_sku: Map<Text, Size>) {
   claim books.lines.size == (old books).lines.size
   claim every other, line in books.lines {
@@ -169,9 +175,7 @@ fn restore(
   // Each saved choice is made again, or else the picker is told of it.
   claim result.0.history.size + result.0.dropped.size == choices.size
 
-  var product_by_sku = Map<Text, Size>()
-  for at, product in books.store.products { product_by_sku[product.sku] = at }
-
+  product_by_sku = products_by_sku(books.store.value)
   var restored = Restored {}, positions: Positions = Map()
   for attempt in attempts {
     invariant books.has_history(restored.history)
@@ -240,11 +244,15 @@ fn pass_on_surplus(edit matched: Map<Size, SavedItem>, store: Shop, lines: [Size
 }
 
 fn earlier_state(store: Shop, contents: SavedChoices, items: Map<Size, SavedItem>) -> Earlier {
+  product_by_sku = products_by_sku(store)
   var earlier = Earlier {}, chosen = Map<Text, Size>()
   for at, item in items {
     var had = Had { packs: item.packs }
     if item.choice is some(position) and contents.choices.get(position) is some(choice) {
       had.replaced = choice.item.missing
+      for sku, count in choice.packs {
+        if product_by_sku.get(sku) is some(product) { had.substitute[product] = count }
+      }
     }
 
     earlier.lines[at] = had
@@ -277,7 +285,7 @@ pub fn reopen(take store: Shop, file: [u8]) -> (Ledger, Restored, Text) {
   var books = opening.open_ledger(store, earlier)
   attempts = match_choices(books, contents.choices, items)
   (restored, positions) = restore(edit books, contents.choices, attempts)
-  opening.serve_waiting(edit books)
+  opening.serve_waiting(edit books, earlier)
   text = file_text(books, contents.choices, positions)
   (books, restored, text)
 }
