@@ -350,3 +350,10 @@ test "a delivered pack never passes a waiting item that has fewer alternatives l
     day = day.restart(round.change)
   }
 }
+
+test "swapping an order's two rows for a product drops no choice" {
+  var day = Day.start(anns_rows("1,A,2,3\n1,A,1,2"), saved.blank_file)
+  day.choose(1, packs([(1, 1)]))
+  next = Day.start(anns_rows("1,A,1,2\n1,A,2,3"), day.file)
+  expect next.dropped.is_empty() and next.books.lines == day.books.lines.reversed()
+}
