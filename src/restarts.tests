@@ -47,6 +47,7 @@ type Quantity = Int where 1 <= it <= 2
 type Edit =
   | new_order(rice: Rice, quantity: Quantity, is_vegan: Bool, leaves_first: Bool)
   | new_item(beside: u8, rice: Rice, quantity: Quantity, is_above: Bool)
+  | swap_rows(first: u8, second: u8)
   | raise_quantity(line: u8)
   | raise_count(Rice)
   | lower_count(Rice)
@@ -88,6 +89,7 @@ fn edited(store: Shop, change: Edit) -> Shop {
       item = Item { ..items[at], product, quantity }
       items.insert(if is_above { at } else { at + 1 }, item)
     }
+    :swap_rows(first, second) => items.swap(first % items.size, second % items.size)
     :raise_quantity(line) => items[line % items.size].quantity += 1
     :raise_count(rice) => products[rice].on_shelf += 1
     :lower_count(rice) => if products[rice].on_shelf > 0 { products[rice].on_shelf -= 1 }
@@ -124,7 +126,7 @@ fn can_drop(change: Edit, books: Ledger, at: Size) -> Bool {
   line = books.lines[at]
   given = line.choice?.packs else packs([])
   match change {
-    :new_order(..) | :new_item(..) => false
+    :new_order(..) | :new_item(..) | :swap_rows(..) => false
     :raise_quantity(raised) => at == raised % books.lines.size
     :raise_count(rice) => line.item.product == rice
     :lower_count(rice) => line.item.product == rice or given.has(rice)
