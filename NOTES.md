@@ -31,7 +31,7 @@ None.
 - An order's slip says NOT READY, and it has no message, until all of its missing items have a choice. Undoing a choice withdraws the message from messages.txt, whether or not it has been sent.
 - The CSV files are read only at the start. A lower count, a changed price or diet, or a change in what the item itself is missing can drop a saved choice, and the picker is told. It stays in choices.json until the next choice or undo. Until then it comes back at a start if it fits again, ahead of any waiting item that ordered its packs, but it displaces no other choice.
 - If an edit leaves fewer packs than were promised, the substitutes give way first, and the oldest choices that still fit stay. Of the packs that were set aside as ordered, the orders with the most alternatives lose theirs first, and then the latest departures.
-- If an order lists a product more than once, its rows are matched with the earlier ones in the order that they come. If rows were added or removed, those with an unchanged quantity and price are matched first. The order keeps its packs so long as any of those rows asks for them.
+- If an order lists a product more than once, its rows with an unchanged quantity and price are matched with the earlier ones first, wherever they are, and the rest in the order that they come. The order keeps its packs so long as any of those rows asks for them.
 - If a save fails, the screen says so, the picker can go on, and it's tried again each second. Quitting with it unsaved exits with 1.
 - After a crash, slips.txt and messages.txt may lag behind choices.json until the next start.
 - Only one copy of the program can have a folder open.

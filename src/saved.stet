@@ -211,16 +211,26 @@ fn match_items(store: Shop, items: [SavedItem]) -> Map<Size, SavedItem> {
   matched
 }
 
-// `lines` and `listed` are one order's rows for one product, now and before. They're matched in the
-// order that they come, but if rows were added or removed, the unchanged ones are matched first.
+fn SavedItem.is_unchanged_in(self, item: Item) -> Bool {
+  @quantity == item.quantity and @cents_each == item.price
+}
+
+// `lines` and `listed` are one order's rows for one product, now and before. The unchanged ones are
+// matched first, in their own place if they can be, and the rest in the order that they come.
 fn match_rows(edit matched: Map<Size, SavedItem>, store: Shop, lines: [Size], listed: [SavedItem]) {
-  var left = listed.reversed()
-  if lines.size != listed.size {
-    for at in lines {
-      Item { quantity, price, .. } = store.items[at]
-      same = left.find_last_where(item => item.quantity == quantity and item.cents_each == price)
-      matched[at] = left.remove(same else continue)
+  var left = List<SavedItem>()
+  for place, item in reverse listed {
+    if lines.size == listed.size and item.is_unchanged_in(store.items[lines[place]]) {
+      matched[lines[place]] = item
+    } else {
+      left.push(item)
     }
+  }
+
+  for at in lines {
+    if matched.has(at) { continue }
+    same = left.find_last_where(item => item.is_unchanged_in(store.items[at]))
+    matched[at] = left.remove(same else continue)
   }
 
   for at in lines {
