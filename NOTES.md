@@ -1,7 +1,15 @@
 # Notes
 
 ## Open questions about the spec
-None.
+- **Should mending a mistaken edit put every pack back?** It doesn't, since each start writes new slips, and their packs count as promised, even if the picker quits at "quit, to mend the files". In each of these, the pack stays with the second customer:
+  - A mistyped price drops Ann's substitute, and a late order that was waiting for that product gets it.
+  - A count is mistyped as 0, so Ann loses a pack that she ordered. Once it's mended, that goes by rule 7, perhaps to a late order.
+  - items.csv is cut short, so Bo's pack goes to Ann, in place of her substitute. Once it's whole, Bo counts as a late order.
+
+  The alternative is to move nothing until the picker accepts the change, which leaves slips that may break a new diet until she does.
+- **Should a customer who can have part of her order replaced share the last packs?** Alternatives are measured against an item's whole quantity. So if Ann ordered all four packs and could have one replaced, she counts as having none, and can get all four while Bo, who wants one and can have nothing else, is refunded. The alternative is to share them out a pack at a time.
+- **Should a corrected pack size drop a choice?** It doesn't, so long as the substitute is still from half to double and its charge is the same. A customer who was told 1 kg can then be sent 500 g. Her slip and message are rewritten, but the picker isn't told.
+- **Should a message say when it replaces an earlier one?** It doesn't, as the program can't tell which have been sent. After an undo and a new choice, a customer can get two that disagree.
 
 ## Rules that must always hold
 1. I never get a substitute that breaks a dietary restriction that I stated.
@@ -27,7 +35,9 @@ None.
 - The charge for a substitute is its shelf price, up to what the missing packs cost. If it holds less, that limit shrinks in proportion, rounded down.
 - Substitutes are ranked by shortfall, which counts three times as much as surplus or the store's cost, and then by having few packs and few products. The cheaper one wins a tie.
 - Spare packs are held first for the items with the fewest alternatives now, then for those that began with the fewest, and then by departure. An order moves to its second choice if that gets another order more and itself no less. No item is then suggested less than its best substitute from the packs that the earlier turns leave.
-- There are three warnings, and each needs a y, even on the suggestion: the choice takes another item's only option, leaves it with nothing because the rest is held for others, or leaves it with less.
+- There are three warnings, and each needs a y, even on the suggestion: the choice takes another item's only option, leaves it with nothing because the rest is held for others, or leaves it with less. The other item may be in the same order.
+- On a screen of 80 by 24, offers that mix many products are cut short with an ellipsis, and can squeeze out the queue. The slip has them in full.
+- An order with no rows in items.csv has no slip, and isn't reported.
 - An order's slip says NOT READY, and it has no message, until all of its missing items have a choice. Undoing a choice withdraws the message from messages.txt, whether or not it has been sent.
 - The CSV files are read only at the start. A lower count, a changed price or diet, or a change in what the item itself is missing can drop a saved choice, and the picker is told. It stays in choices.json until the next choice or undo. Until then it comes back at a start if it fits again, ahead of any waiting item that ordered its packs, but it displaces no other choice.
 - If an edit leaves fewer packs than were promised, the substitutes give way first, and the oldest choices that still fit stay. Of the packs that were set aside as ordered, the orders with the most alternatives lose theirs first, and then the latest departures.
@@ -35,4 +45,5 @@ None.
 - If a save fails, the screen says so, the picker can go on, and it's tried again each second. Quitting with it unsaved exits with 1.
 - After a crash, slips.txt and messages.txt may lag behind choices.json until the next start.
 - Only one copy of the program can have a folder open.
+- A cell that's read can't hold a line break, a tab or an invisible mark for the direction of text. The program names the line, and doesn't start.
 - A count is at most 100,000, a price 10,000,000.00, and a pack 1,000 kg, 1,000 l or a million pieces. Prices have two decimal places and no currency sign.
