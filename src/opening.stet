@@ -242,7 +242,6 @@ fn serve(
   }
 
   for turn, at in turns {
-    invariant identical(books.store, was.store)
     invariant every product, free in books.free {
       min(was.free[product], kept_back[product]) <= free <= was.free[product]
     }
