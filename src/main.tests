@@ -377,3 +377,93 @@ test "a delivery of what was ordered still drops a choice" with scenarios {
     expect not slip_of(1).contains("Plain")
   })
 }
+
+const notice_title = "no longer fit the files"
+
+fn saved_files() -> List<Text> {
+  ["choices.json", "slips.txt", "messages.txt"].map(name => day_file(name))
+}
+
+fn quit_at_notice(program: HostProcess) {
+  program.type_text("q")
+  expect program.wait_for_exit(5s) == 1
+}
+
+// Ann has the Plain as her substitute, and Bo is waiting for one. Then its price is mistyped.
+// Returns the files as they were saved before that.
+fn mistype_the_price() -> List<Text> {
+  _ = give_ann_the_plain()
+  add_order("2,Bo,19:00,", "2,P,1,2.00")
+  quit(carry_on("1 of 2 waiting"))
+  expect slip_of(2).contains("NOT READY")
+  edit_file("shelf.csv", "2.00,1,", "20.00,1,")
+  saved_files()
+}
+
+test "a mistyped price gives no pack away, if she quits to mend it" with scenarios {
+  scenarios.run(main, autostart: false, files: anns_day, () => {
+    before = mistype_the_price()
+    program = launch("price has changed")
+    expect saved_files() == before
+    expect screen(program).contains("Order 1, Ann: take out 1 × 1 kg Plain")
+    quit_at_notice(program)
+    expect saved_files() == before
+
+    edit_file("shelf.csv", "20.00,1,", "2.00,1,")
+    quit(carry_on("1 of 2 waiting"))
+    expect saved_files() == before
+    expect slip_of(1).contains("1 × 1 kg Plain") and slip_of(1).contains("Bill: 2.00")
+  })
+}
+
+test "Enter applies the edit at once, and its dropped choice is gone for good" with scenarios {
+  scenarios.run(main, autostart: false, files: anns_day, () => {
+    _ = mistype_the_price()
+    program = launch("price has changed")
+    press(program, "\r", "▶ r  Refund 3.00, as nothing suitable is on the shelf")
+    after = saved_files()
+    expect slip_of(2).contains("P  1 × 1 kg Plain") and slip_of(2).contains("Bill: 2.00")
+    expect slip_of(1).contains("NOT READY") and day_file("messages.txt").is_empty()
+    quit(program)
+
+    if each(false, true) { edit_file("shelf.csv", "20.00,1,", "2.00,1,") }
+    quit(carry_on("1 of 1 waiting"))
+    expect saved_files() == after
+  })
+}
+
+test "a count that's typed as 0 gives no pack away" with scenarios {
+  scenarios.run(main, autostart: false, files: anns_day, () => {
+    edit_file("items.csv", "1,B,1,3.00", "1,P,1,2.00")
+    quit(carry_on("All done"))
+    add_order("2,Bo,16:00,vegan", "2,P,1,2.00")
+    quit(carry_on("1 of 1 waiting"))
+
+    set_plain(0)
+    quit_at_notice(launch("Order 1, Ann: take out 1 × 1 kg Plain"))
+    edit_file("shelf.csv", "2.00,0,", "2.00,1,")
+    quit(carry_on("1 of 1 waiting"))
+    expect slip_of(1).contains("P  1 × 1 kg Plain") and slip_of(2).contains("NOT READY")
+  })
+}
+
+test "a lost row gives no pack away, even if the program is killed at the notice" with scenarios {
+  scenarios.run(main, autostart: false, files: anns_day, () => {
+    edit_file("shelf.csv", "3.00,0,", "3.00,1,")
+    edit_file("orders.csv", "vegan", "")
+    add_order("2,Bo,19:00,kosher", "2,B,1,3.00")
+    _ = give_ann_the_plain()
+    (before, items) = (saved_files(), day_file("items.csv"))
+
+    edit_file("items.csv", "2,B,1,3.00\n", "")
+    program = launch("Order 2, Bo: take out 1 × 1 kg Basmati")
+    expect screen(program).contains("Order 1, Ann: take out 1 × 1 kg Plain")
+    program.signal(each(:kill, :term))
+    _ = program.wait_for_exit(10s)
+
+    scenarios.write_file("day/items.csv", items)
+    quit(carry_on("All done"))
+    expect saved_files() == before and slip_of(2).contains("B  1 × 1 kg Basmati")
+    expect slip_of(1).contains("1 × 1 kg Plain") and slip_of(1).contains("Bill: 2.00")
+  })
+}
