@@ -1,7 +1,8 @@
 // These tests run the real main on a simulated machine, with a terminal and a disk.
 import extra/tui
 import server/scenarios { CommandResult, HostProcess, becomes_true, run_command, start_command }
-import ./fixtures { items_csv, orders_csv, shelf_csv }
+import ./edits { Edit, Files, Row }
+import ./fixtures { Few, items_csv, orders_csv, shelf_csv }
 
 const sample: [(Str, [u8])] = [
   ("day/shelf.csv", shelf_csv),
@@ -9,8 +10,8 @@ const sample: [(Str, [u8])] = [
   ("day/items.csv", items_csv),
 ]
 
-fn screen(program: HostProcess) -> Text {
-  var pane = tui.Pane.new(80, 24, 0)
+fn screen(program: HostProcess, columns: u8 = 80, rows: u8 = 24) -> Text {
+  var pane = tui.Pane.new(columns, rows, 0)
   _ = pane.push(program.terminal_output().bytes)
   pane.frame(0).text()
 }
@@ -465,5 +466,86 @@ test "a lost row gives no pack away, even if the program is killed at the notice
     quit(carry_on("All done"))
     expect saved_files() == before and slip_of(2).contains("B  1 × 1 kg Basmati")
     expect slip_of(1).contains("1 × 1 kg Plain") and slip_of(1).contains("Bill: 2.00")
+  })
+}
+
+fn write_files(files: Files) {
+  for (name, text) in files.texts() { scenarios.write_file("day/{name}", text) }
+}
+
+// Returns the program, and the text of its notice if it shows one.
+fn start_on_large_screen() -> (HostProcess, Text?) {
+  program = launch("Out of Stock Again")
+  if not screen(program).contains(notice_title) { return (program, none) }
+  program.resize(200, 60)
+  _ = program.wait_for_exit(1s)
+  (program, screen(program, 200, 60))
+}
+
+// Starts, makes up to this many choices, and quits. The last of them is a refund.
+fn choose_some(count: Few) {
+  program = carry_on("Missing items")
+  if count > 0 { program.type_text("\ry".repeat(count - 1) + "r") }
+  quit(program)
+}
+
+fn saved_choice_count() -> Int { day_file("choices.json").count("charge_cents") }
+
+type WayOut = by_quitting | by_ctrl_c | by_kill | by_hangup
+
+fn leave(program: HostProcess, way: WayOut) {
+  match way {
+    :by_quitting => quit_at_notice(program)
+    :by_ctrl_c => program.type_text("\x03")
+    :by_kill => program.signal(:kill)
+    :by_hangup => program.signal(:hup)
+  }
+
+  expect program.wait_for_exit(10s) is some(code) and code != 0
+}
+
+data Round { choices: Few, changes: [Edit; 2], way_out: WayOut }
+
+test "whatever is edited, a start takes away just what it showed, and only after Enter" (
+  on_shelf: [Few; 3],
+  items: [Row; 3],
+  rounds: [Round; 2],
+) with scenarios {
+  scenarios.run(main, autostart: false, files: anns_day, () => {
+    var files = Files.new(on_shelf, items)
+    write_files(files)
+    for round in rounds {
+      choose_some(round.choices)
+      (unedited, before) = (files, saved_files())
+      (slips, choices) = (day_file("slips.txt"), saved_choice_count())
+      for change in round.changes { files.apply(change) }
+
+      write_files(files)
+      (program, notice) = start_on_large_screen()
+      if notice is none {
+        quit(program)
+      } else {
+        leave(program, round.way_out)
+        expect saved_files() == before
+        write_files(unedited)
+        quit(carry_on("Missing items"))
+        expect saved_files() == before
+
+        write_files(files)
+        again = launch(notice_title)
+        press(again, "\r", "Missing items")
+        quit(again)
+      }
+
+      (lost, dropped) =
+        (edits.taken_off(slips, day_file("slips.txt")), choices - saved_choice_count())
+      expect (notice is none) == (lost.is_empty() and dropped == 0)
+      expect files.told_to_take_out(notice else "") == lost
+      expect (notice else "").count("is dropped") == dropped
+
+      after = saved_files()
+      quit(carry_on("Missing items"))
+      expect saved_files() == after
+    }
   })
 }
