@@ -1,6 +1,7 @@
 // The state of the interface, and what the picker can do to it.
 import ./advice { Offer }
 import ./ledger { Ledger }
+import ./losses { Loss }
 import ./plan { Outlook }
 import ./rules
 import ./saved { Restored }
@@ -26,9 +27,9 @@ pub type App {
   pub readonly notice: Text = "",
   // This goes up at each choice or undo.
   pub readonly revision: Int = 0,
+  // What this start takes away, until the picker accepts that.
+  pub readonly losses: Frozen<List<Loss>>,
   pub save_error: Text? = none,
-  // The saved choices that no longer fit, until the picker has read about them.
-  pub dropped: List<Text> = [],
   pub page: Page = :queue,
   pub shelf_row: Size = 0,
 }
@@ -98,9 +99,11 @@ pub fn App.new(take books: Ledger, take restored: Restored = Restored {}) -> App
     history: restored.history,
     selected,
     offers,
-    dropped: restored.dropped,
+    losses: Frozen.of(restored.losses),
   }
 }
+
+pub fn App.accept_losses(edit self) { @losses = Frozen.of([]) }
 
 // This is none only if nothing is missing.
 pub fn App.selected_line(self) -> Size? { @queue.get(@selected) }

@@ -119,7 +119,9 @@ test "the picker is told of a choice that an edit has spoiled" with scenarios {
     quit(first)
 
     scenarios.write_file("day/shelf.csv", shelf_csv.replace("1.90,3,", "1.90,0,"))
-    quit(launch("Order 1041, R100: those packs aren't free"))
+    second = launch("Order 1041, Tom Becker: take out 1 × 1 kg Everyday Long Grain")
+    expect screen(second).contains("is dropped, as those packs aren't")
+    quit(second)
     expect day_file("messages.txt").is_empty()
 
     scenarios.write_file("day/shelf.csv", shelf_csv)
@@ -154,12 +156,12 @@ test "packs that arrive stay where they're put, even if they made a choice needl
     // Tom gets the oat drinks that he was refunded, and three packs of rice are shared out.
     delivered = shelf_csv.replace("1.60,2,", "1.60,4,").replace("3.20,0,", "3.20,3,")
     scenarios.write_file("day/shelf.csv", delivered)
-    quit(launch("Order 1041, M200: what's missing has changed"))
+    quit(launch("The refund for Meadow Oat Drink is dropped"))
     slips = day_file("slips.txt")
 
     kosher = [1, 2, 3, 4].map(n => "K{n},Kosher,rice,1 kg,3,1,kosher,4A\n").join("")
     scenarios.write_file("day/shelf.csv", delivered + kosher)
-    quit(launch("Order 1041, M200: what's missing has changed"))
+    quit(launch("The refund for Meadow Oat Drink is dropped"))
     expect day_file("slips.txt") == slips
   })
 }
@@ -362,7 +364,7 @@ test "a lower count still drops a choice" with scenarios {
   scenarios.run(main, autostart: false, files: anns_day, () => {
     _ = give_ann_the_plain()
     set_plain(0)
-    program = launch("Order 1, B: those packs aren't free")
+    program = launch("Basmati is dropped, as those packs aren't free")
     press(program, "\r", "▶ r  Refund 3.00")
     expect not screen(program).contains("pays")
     quit(program)
@@ -373,7 +375,7 @@ test "a delivery of what was ordered still drops a choice" with scenarios {
   scenarios.run(main, autostart: false, files: anns_day, () => {
     _ = give_ann_the_plain()
     edit_file("shelf.csv", "3.00,0,", "3.00,1,")
-    quit(launch("Order 1, B: what's missing has changed"))
+    quit(launch("Basmati is dropped, as what's missing has changed"))
     expect slip_of(1).contains("B  1 × 1 kg Basmati") and slip_of(1).contains("Bill: 3.00")
     expect not slip_of(1).contains("Plain")
   })

@@ -6,12 +6,17 @@ import ./saved
 import ./sheets
 import ./shop { Item, Order, Shop }
 
-// `file` is what choices.json holds, and `dropped` what the picker was told at the last start.
-type Day { books: Ledger, history: List<Size>, dropped: List<Text>, file: Text }
+// `file` is what choices.json holds, and `notice` what the picker was told at the last start.
+type Day { books: Ledger, history: List<Size>, notice: List<Text>, file: Text }
 
 fn Day.start(take store: Shop, file: [u8]) -> Day {
   (books, restored, new_file) = saved.reopen(store, file)
-  Day { books, history: restored.history, dropped: restored.dropped, file: new_file }
+  Day {
+    books,
+    history: restored.history,
+    notice: fixtures.notice(books, restored.losses),
+    file: new_file,
+  }
 }
 
 fn Day.choose(edit self, line: Size, counts: shop.Packs) {
@@ -182,7 +187,10 @@ test "a dropped choice comes back only when it displaces no other" {
   expect day.history == [1]
 
   day = Day.start(three_rices([0, 2, 0]), day.file)
-  expect day.history == [1] and day.dropped == ["Order 1, A: those packs aren't free"]
+  expect day.history == [1]
+    and day.notice == [
+      "Order 1, Ann: take out 2 × 1 kg B. The substitute for A is dropped, as those packs aren't free.",
+    ]
   expect Day.start(three_rices([0, 3, 0]), day.file).history == [0, 1]
 }
 
@@ -206,7 +214,7 @@ test "a new item above one for the same product doesn't take its packs or its ch
   var day = Day.start(anns_rows("1,A,3,3"), saved.blank_file)
   day.choose(0, packs([(1, 1)]))
   next = Day.start(anns_rows("{each("1,A,1,3", "1,A,3,2")}\n1,A,3,3\n2,A,1,3"), day.file)
-  expect next.books.lines[1] == day.books.lines[0] and next.dropped.is_empty()
+  expect next.books.lines[1] == day.books.lines[0] and next.notice.is_empty()
 }
 
 test "an order keeps its packs of a product, however its rows for that are rewritten" {
@@ -229,7 +237,7 @@ test "a file from before the choices were tied to their items still carries on" 
   expect late.history == [0] and late.books.lines[2].is_waiting()
 
   delivered = Day.start(edited(store, :raise_count(0)), file)
-  expect delivered.set_aside("1", 0) == 1 and delivered.dropped.size == 1
+  expect delivered.set_aside("1", 0) == 1 and delivered.notice.size == 1
 }
 
 // Ann was given the only B, and then order 3 came for one.
@@ -277,12 +285,15 @@ test "a freed pack goes to the waiting item with the fewest alternatives" {
 
 test "a freed pack covers a raised quantity, and the choice stays" {
   next = day_with_freed_pack().restart(:raise_quantity(2))
-  expect next.set_aside("3", 1) == 1 and next.history == [2] and next.dropped.is_empty()
+  expect next.set_aside("3", 1) == 1 and next.history == [2] and next.notice.is_empty()
 }
 
 test "a delivery takes the place of a choice, though a freed pack didn't" {
   next = day_with_freed_pack().restart().restart(:raise_count(1))
-  expect next.set_aside("3", 1) == 1 and next.dropped == ["Order 3, B: what's missing has changed"]
+  expect next.set_aside("3", 1) == 1
+    and next.notice == [
+      "Order 3, Ann: take out 1 × 1 kg C. The substitute for B is dropped, as what's missing has changed.",
+    ]
 }
 
 // Bo and Cy keep kosher, and there's one pack of that. They and Ann ordered the Basmati.
@@ -357,5 +368,5 @@ test "swapping an order's two rows for a product drops no choice" {
   var day = Day.start(anns_rows("1,A,2,3\n1,A,1,2"), saved.blank_file)
   day.choose(1, packs([(1, 1)]))
   next = Day.start(anns_rows("1,A,1,2\n1,A,2,3"), day.file)
-  expect next.dropped.is_empty() and next.books.lines == day.books.lines.reversed()
+  expect next.notice.is_empty() and next.books.lines == day.books.lines.reversed()
 }

@@ -3,7 +3,8 @@
 // other files may have been edited meanwhile.
 import json { Json }
 import ./ledger { Ledger }
-import ./measures { Count, Price }
+import ./losses { Bags, Dropped, Loss }
+import ./measures { Count, Price, money }
 import ./opening { Earlier, Had }
 import ./shop { Item, Packs, Shop }
 
@@ -92,10 +93,10 @@ fn spare_of(books: Ledger) -> Map<Text, Count> {
 
 pub const blank_file: [u8] = `{"choices":[]}`
 
-// `dropped` says which choices no longer fit, and why.
-pub data Restored { history: List<Size> = [], dropped: List<Text> = [] }
+// `losses` has the choices that no longer fit, and the packs that come off the slips.
+pub data Restored { history: List<Size> = [], losses: List<Loss> = [] }
 
-type Stale { reason: Text }
+type Stale { reason: Text? }
 
 fn products_by_sku(store: Shop) -> Map<Text, Size> {
   var positions = Map<Text, Size>()
@@ -126,7 +127,8 @@ fn make_again(edit books: Ledger, at: Size, choice: SavedChoice, product_by_sku:
   // The customer may already have been told what it costs.
   if books.lines[at].choice?.charge != choice.charge_cents {
     books.undo(at)
-    fail Stale { reason: "its price has changed" }
+    (price, charge) = (money(books.store.price_of(packs)), money(choice.charge_cents))
+    fail Stale { reason: "its price has changed to {price}, and the slip charges {charge}" }
   }
 }
 
@@ -166,33 +168,38 @@ fn restore(
   edit books: Ledger,
   choices: [SavedChoice],
   attempts: [Attempt],
-) -> (Restored, Positions) {
+) -> (List<Size>, List<Dropped>, Positions) {
   proved require every line in books.lines { line.choice is none }
   proved require attempts.size == choices.size
 
-  claim books.has_history(result.0.history)
+  claim books.has_history(result.0)
 
   // Each saved choice is made again, or else the picker is told of it.
-  claim result.0.history.size + result.0.dropped.size == choices.size
+  claim result.0.size + result.1.size == choices.size
 
   product_by_sku = products_by_sku(books.store.value)
-  var restored = Restored {}, positions: Positions = Map()
+  var history = List<Size>(), dropped = List<Dropped>(), positions: Positions = Map()
   for attempt in attempts {
-    invariant books.has_history(restored.history)
+    invariant books.has_history(history)
 
     choice = choices[attempt.position]
     {
-      at = attempt.line else fail Stale { reason: "what's missing has changed" }
+      at = attempt.line else fail Stale { reason: none }
       make_again(edit books, at, choice, product_by_sku)
-      restored.history.push(at)
+      history.push(at)
       positions[at] = attempt.position
     } catch stale {
-      restored.dropped.push("Order {choice.item.order}, {choice.item.sku}: {stale.reason}")
+      dropped.push(Dropped {
+        slot: (choice.item.order, choice.item.sku),
+        price: choice.item.cents_each,
+        packs: choice.packs,
+        reason: stale.reason,
+      })
     }
   }
 
-  restored.history.sort_by(at => positions[at])
-  (restored, positions)
+  history.sort_by(at => positions[at])
+  (history, dropped, positions)
 }
 
 // Returns what was saved for each line.
@@ -281,6 +288,26 @@ fn earlier_state(store: Shop, contents: SavedChoices, items: Map<Size, SavedItem
   earlier
 }
 
+// The packs that the picker was told to put in each order's bag.
+fn SavedChoices.bags(self) -> Bags {
+  var bags: Bags = Map()
+  for item in @set_aside { bags.get_or_insert((item.order, item.sku), 0) += item.packs }
+
+  // The version that first saved quantities left a dropped choice in the file, with no item. Its
+  // packs may still be in the bag, or be the very ones that the order was then given as ordered.
+  can_have_dropped = @set_aside.any(item => item.quantity is not none)
+  with_item = Set.of(@set_aside.filter_map(item => item.choice))
+  for position, choice in @choices {
+    was_dropped = can_have_dropped and not with_item.has(position)
+    for sku, count in choice.packs {
+      edit in_bag = bags.get_or_insert((choice.item.order, sku), 0)
+      in_bag = if was_dropped { max(in_bag, count) } else { in_bag + count }
+    }
+  }
+
+  bags
+}
+
 // Also returns the file's new text. That records what's set aside now, and keeps all of the
 // choices, even those that were dropped.
 pub fn reopen(take store: Shop, file: [u8]) -> (Ledger, Restored, Text) {
@@ -294,8 +321,9 @@ pub fn reopen(take store: Shop, file: [u8]) -> (Ledger, Restored, Text) {
   earlier = earlier_state(store, contents, items)
   var books = opening.open_ledger(store, earlier)
   attempts = match_choices(books, contents.choices, items)
-  (restored, positions) = restore(edit books, contents.choices, attempts)
+  (history, dropped, positions) = restore(edit books, contents.choices, attempts)
   opening.serve_waiting(edit books, earlier)
   text = file_text(books, contents.choices, positions)
+  restored = Restored { history, losses: losses.find(books, contents.bags(), dropped) }
   (books, restored, text)
 }

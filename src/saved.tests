@@ -28,19 +28,19 @@ fn dropped_after_edit(products: [Str], ann: Str = "Ann,,1") -> List<Text> {
 
   (after, restored, _) =
     reopen(rice_shop(products, [ann, "Bo,,1"]).store.value, encode(before, [0, 1]))
-  expect restored.history.has(1) and after.lines[0].is_waiting() != restored.dropped.is_empty()
-  restored.dropped
+  expect restored.history.has(1) and after.lines[0].is_waiting() != restored.losses.is_empty()
+  restored.losses.map(loss => loss.reason.trim_prefix("The substitute for Gone is dropped, as "))
 }
 
 test "a choice that no longer fits the files is dropped, and the others stay" {
   expect dropped_after_edit([gone, "Small,500 g,1,9,"]).is_empty()
-  expect dropped_after_edit([gone, "Small,500 g,1,1,"]) == ["Order 1, R0: those packs aren't free"]
-  expect dropped_after_edit([gone, "Small,500 g,1.10,2,"]) == ["Order 1, R0: its price has changed"]
-  expect dropped_after_edit([gone]) == ["Order 1, R0: a product is no longer listed"]
-  expect dropped_after_edit([gone, "Small,500 g,1,2,"], "Ann,,2")
-    == ["Order 1, R0: what's missing has changed"]
+  expect dropped_after_edit([gone, "Small,500 g,1,1,"]) == ["those packs aren't free."]
+  expect dropped_after_edit([gone, "Small,500 g,1.10,2,"])
+    == ["its price has changed to 2.20, and the slip charges 2.00."]
+  expect dropped_after_edit([gone]) == ["a product is no longer listed."]
+  expect dropped_after_edit([gone, "Small,500 g,1,2,"], "Ann,,2") == ["what's missing has changed."]
   expect dropped_after_edit([gone, "Small,500 g,1,2,"], "Ann,vegan,1")
-    == ["Order 1, R0: a product is of another kind, or doesn't suit the diet"]
+    == ["a product is of another kind, or doesn't suit the diet."]
 }
 
 test "a choice that's in the file twice is made once" {

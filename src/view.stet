@@ -2,11 +2,12 @@
 import extra/term_ui as ui
 import extra/tui { Run, Style }
 import ./app { App }
-import ./detail { caution, danger, good }
+import ./detail { caution, danger, good, muted }
 import ./measures { money }
 import ./paperwork
 
 pub fn show(edit state: App) {
+  if not state.losses.is_empty() { return losses_page(edit state) }
   heading(state)
   match state.page {
     :queue => queue_page(edit state)
@@ -17,14 +18,15 @@ pub fn show(edit state: App) {
   if ui.is_pressed(:char('q'), help: "quit") { ui.quit() }
   if state.save_error is some(error) { ui.text("NOT SAVED, still trying: {error}", style: danger) }
   ui.key_help()
-  if not state.dropped.is_empty() { dropped_dialog(edit state) }
   if state.unconfirmed is some(offer) { detail.confirmation(edit state, copy offer) }
 }
+
+const title = Run { text: " Out of Stock Again  ", style: Style { bold: true } }
 
 fn heading(state: App) {
   waiting = state.waiting_count()
   runs: List<Run> = [
-    Run { text: " Out of Stock Again  ", style: Style { bold: true } },
+    title,
     if waiting == 0 {
       Run { text: "All done", style: good }
     } else {
@@ -35,14 +37,28 @@ fn heading(state: App) {
   ui.styled_text(runs, wraps: false)
 }
 
-fn dropped_dialog(edit state: App) {
-  ui.dialog("dropped", "Some earlier choices no longer fit the files", width: :at_most(76), () => {
-    if ui.is_pressed(:enter, help: "go on without them") { state.dropped.clear() }
-    if ui.is_pressed(:char('q'), help: "quit, to mend the files") { ui.quit() }
-    ui.key_help()
-    ui.label("")
-    for line in state.dropped { ui.text(line, style: caution) }
+// This takes the place of every other page, so that no choice can be made until it's answered.
+fn losses_page(edit state: App) {
+  count = state.losses.size
+  ui.styled_text(
+    [title, Run { text: "{count.with_noun("loss", "losses")} to accept", style: danger }],
+    wraps: false,
+  )
+  ui.panel("Some earlier choices or packs no longer fit the files", padding: (1, 0), () => {
+    ui.scroll_list("losses", count, at => {
+      loss = state.losses[at]
+      ui.text(loss.heading(state.books.store.value), style: caution)
+      ui.row(() => {
+        ui.label("", width: :fixed(2))
+        ui.text(loss.reason, width: :fill)
+      })
+    })
   })
+
+  ui.label("Up, Down, Page Up and Page Down scroll the list.", style: muted)
+  if ui.is_pressed(:enter, help: "apply the edit") { state.accept_losses() }
+  if ui.is_pressed(:char('q'), help: "quit, to mend the files") { ui.quit() }
+  ui.key_help()
 }
 
 const queue_columns = [

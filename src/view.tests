@@ -3,7 +3,9 @@ import extra/tui { Frame }
 import ./advice
 import ./fixtures { SmallOrders, SmallShelf, rice_shop, small_shop }
 import ./ledger { Ledger }
+import ./losses { Loss }
 import ./plan { Outlook }
+import ./saved { Restored }
 
 const up = "\x1b[A"
 const down = "\x1b[B"
@@ -157,4 +159,55 @@ test "whatever is pressed, the screen follows the ledger, and undoing it all res
 
   while not picker.state.history.is_empty() { picker.state.undo() }
   expect picker.state.books.value == opening
+}
+
+fn at_notice(take list: List<Loss>) -> Picker {
+  books = contested().state.books.value
+  Picker { state: App.new(books, Restored { losses: list }), session: ui.Session.new((80, 24)) }
+}
+
+// The first has so many products that it's taller than the screen.
+fn many_losses() -> List<Loss> {
+  List.filled_by(50, order => Loss {
+    order: "{order}",
+    take_out: Map.of_pairs(
+      List.filled_by(if order == 0 { 300 } else { 1 }, at => ("S{order}-{at}", Size(1)))
+    ),
+    reason: "{"It's a long story. ".repeat(5)}End{order}.",
+  })
+}
+
+test "all of a long notice can be read at 80 by 24" {
+  var picker = at_notice(many_losses()), seen = Set<Text>()
+  expect picker.press("").contains("50 losses to accept")
+  key = each(down, "\x1b[6~")
+  for step in 0..250 {
+    screen = picker.press(if step == 0 { "" } else { key })
+    expect screen.contains("enter apply the edit q quit, to mend the files")
+    for word in screen.replace("│", " ").words() { seen.add(word) }
+  }
+
+  for loss in many_losses() {
+    expect seen.has("End{loss.order}.") and loss.take_out.all((sku, _) => seen.has(sku))
+  }
+}
+
+test "only Enter goes on from the notice, on a screen of any size" (
+  columns: u8,
+  rows: u8,
+  keys: Keys,
+) {
+  var picker = at_notice(many_losses())
+  picker.session.resize((Int(columns), Int(rows)))
+  _ = picker.press("12ruvsy \t{escape}")
+  for key in keys {
+    events =
+      picker.session.active_events().filter(event => event is not :key(:enter | :char('q'), _))
+    if not events.is_empty() { picker.session.send_event(events[key % events.size]) }
+    _ = picker.render()
+  }
+
+  expect picker.state.losses.size == 50 and picker.state.history.is_empty()
+  _ = picker.press("\r")
+  expect picker.state.losses.is_empty() and picker.state.history.is_empty()
 }
