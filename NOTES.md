@@ -1,12 +1,7 @@
 # Notes
 
 ## Open questions about the spec
-- **Should mending a mistaken edit put every pack back?** It doesn't, since each start writes new slips, and their packs count as promised, even if the picker quits at "quit, to mend the files". In each of these, the pack stays with the second customer:
-  - A mistyped price drops Ann's substitute, and a late order that was waiting for that product gets it.
-  - A count is mistyped as 0, so Ann loses a pack that she ordered. Once it's mended, that goes by rule 7, perhaps to a late order.
-  - items.csv is cut short, so Bo's pack goes to Ann, in place of her substitute. Once it's whole, Bo counts as a late order.
-
-  The alternative is to move nothing until the picker accepts the change, which leaves slips that may break a new diet until she does.
+- **Should removing choices.json bring up the notice?** It doesn't. That file is the only record that the program reads, and removing it is the way to start afresh, so the slips are rewritten with no notice, even if their packs are in bags. The alternative is to ask whenever there's a slips.txt and no choices.json.
 - **Should a customer who can have part of her order replaced share the last packs?** Alternatives are measured against an item's whole quantity. So if Ann ordered all four packs and could have one replaced, she counts as having none, and can get all four while Bo, who wants one and can have nothing else, is refunded. The alternative is to share them out a pack at a time.
 - **Should a corrected pack size drop a choice?** It doesn't, so long as the substitute is still from half to double and its charge is the same. A customer who was told 1 kg can then be sent 500 g. Her slip and message are rewritten, but the picker isn't told.
 - **Should a message say when it replaces an earlier one?** It doesn't, as the program can't tell which have been sent. After an undo and a new choice, a customer can get two that disagree.
@@ -17,12 +12,14 @@
 3. No more packs are promised than are on the shelf.
 4. Undoing a choice puts exactly its packs back, and the waiting suggestions are refreshed.
 5. I'm warned before a choice takes another order's only option.
-6. The slips and messages say what I chose, and a restart loses none of my choices.
+6. The slips and messages say what I chose, and a restart loses none of my choices unless I accept that.
 7. The last packs of a product that I ordered, unless they're promised already, go to the orders with the fewest alternatives, and then to the earliest departures. After a start, I'm never waiting for a pack that's free.
 8. Spare packs are held for the orders with the fewest alternatives. A refund is suggested for my item only if no substitute can be made once those whose turn comes before mine have theirs.
 9. A restart never moves a pack that's set aside for my order to somebody else's.
 10. A pack that's promised to me, as ordered or as a substitute, never goes to somebody else because they ordered later or ordered more.
 11. Starting again with no file edited keeps every choice.
+12. A start never drops a choice, or takes a pack off a slip, unless I was shown it and pressed Enter.
+13. If I leave at that notice and put the files back, everything is as if I'd never made the edit.
 
 ## Other rules
 - Diets are compared word for word, apart from case, and nothing is inferred: vegan doesn't imply vegetarian. So a misspelled diet, or one such as "no substitutes", leaves only a refund. What the customer ordered herself isn't checked against her diet.
@@ -39,7 +36,11 @@
 - On a screen of 80 by 24, offers that mix many products are cut short with an ellipsis, and can squeeze out the queue. The slip has them in full.
 - An order with no rows in items.csv has no slip, and isn't reported.
 - An order's slip says NOT READY, and it has no message, until all of its missing items have a choice. Undoing a choice withdraws the message from messages.txt, whether or not it has been sent.
-- The CSV files are read only at the start. A lower count, a changed price or diet, or a change in what the item itself is missing can drop a saved choice, and the picker is told. It stays in choices.json until the next choice or undo. Until then it comes back at a start if it fits again, ahead of any waiting item that ordered its packs, but it displaces no other choice.
+- The CSV files are read only at the start. A lower count, a changed price or diet, or a change in what the item itself is missing can drop a saved choice.
+- The notice counts an order's packs of a product together, as ordered and as substitutes. So a dropped substitute stays in the bag if the order now gets that pack as ordered. A dropped refund is listed too, with nothing to take out.
+- The notice gives the names and sizes that the files have now, or else the order's number or the sku. Removed orders come first, and then the rest by departure.
+- An Enter that's pressed before the notice appears doesn't count. Ctrl-C at the notice gives the same warning as q, and exits with 130.
+- An earlier version left dropped choices in choices.json. Such a choice comes back if it fits, ahead of any waiting item that ordered its packs, but it displaces no other choice. Otherwise it's in the notice.
 - If an edit leaves fewer packs than were promised, the substitutes give way first, and the oldest choices that still fit stay. Of the packs that were set aside as ordered, the orders with the most alternatives lose theirs first, and then the latest departures.
 - If an order lists a product more than once, its rows with an unchanged quantity and price are matched with the earlier ones first, wherever they are, and the rest in the order that they come. The order keeps its packs so long as any of those rows asks for them.
 - If a save fails, the screen says so, the picker can go on, and it's tried again each second. Quitting with it unsaved exits with 1.

@@ -25,7 +25,7 @@ pub type App {
   pub readonly unconfirmed: Offer? = none,
   // What the last choice or undo did, until the selection is moved.
   pub readonly notice: Text = "",
-  // This goes up at each choice or undo.
+  // This goes up whenever there's something new to save.
   pub readonly revision: Int = 0,
   // What this start takes away, until the picker accepts that.
   pub readonly losses: Frozen<List<Loss>>,
@@ -57,6 +57,8 @@ pub type App {
   }
   // **Nobody loses their only option until the picker confirms it.**
   claim every method except [confirm, decide] { keeps_options(old @books.value, @books.value) }
+  // A loss stands until the picker accepts it.
+  claim every method except [accept_losses] { identical(@losses, old @losses) }
 
 // Each line that had a substitute still has one, unless it's no longer waiting.
 spec fn keeps_options(before: Ledger, after: Ledger) -> Bool {
@@ -89,6 +91,8 @@ fn next_waiting_row(books: Ledger, queue: [Size], from: Size) -> Size {
 pub fn App.new(take books: Ledger, take restored: Restored = Restored {}) -> App {
   proved require books.has_history(restored.history)
 
+  claim identical(result.losses.value, restored.losses)
+
   (outlook, queue) = (Outlook.new(books), books.queue())
   selected = next_waiting_row(books, queue, 0)
   offers = offers_at(books, outlook, queue.get(selected))
@@ -103,7 +107,10 @@ pub fn App.new(take books: Ledger, take restored: Restored = Restored {}) -> App
   }
 }
 
-pub fn App.accept_losses(edit self) { @losses = Frozen.of([]) }
+pub fn App.accept_losses(edit self) {
+  @losses = Frozen.of([])
+  @revision += 1
+}
 
 // This is none only if nothing is missing.
 pub fn App.selected_line(self) -> Size? { @queue.get(@selected) }

@@ -1,6 +1,7 @@
 // The day's folder: the three files that are read, and the three that are written.
 import io
 import json
+import ./app { App }
 import ./ledger { Ledger }
 import ./paperwork
 import ./saved { Restored }
@@ -17,9 +18,7 @@ pub fn lock(folder: Path) -> io.Lock {
   }
 }
 
-// The slips and messages are written afresh, as a crash or an edit may have left them out of date.
-// The packs on them are recorded first. A choice that was dropped stays in choices.json, so that it
-// comes back if the edit is taken back.
+// This only reads, since the picker may not accept what the files now lead to.
 pub fn open(folder: Path) -> (Ledger, Restored) {
   claim if succeeds { result.0.has_history(result.1.history) }
 
@@ -33,10 +32,7 @@ pub fn open(folder: Path) -> (Ledger, Restored) {
       copy saved.blank_file
     }
 
-    (books, restored, new_file) = saved.reopen(store, file)
-    io.save("{folder}/choices.json", new_file)
-    save_papers(folder, books)
-    return (books, restored)
+    return saved.reopen(store, file)
   } catch e {
     fail CantOpen {
       message: match e {
@@ -48,15 +44,13 @@ pub fn open(folder: Path) -> (Ledger, Restored) {
   }
 }
 
-fn save_papers(folder: Path, books: Ledger) {
+// The choices go first, so that no slip or message tells of one that a crash could lose.
+pub fn save(folder: Path, state: App) {
+  // **Nothing is saved while there's a loss that the picker hasn't accepted.**
+  proved require state.losses.is_empty()
+
+  books = state.books.value
+  io.save("{folder}/choices.json", saved.encode(books, state.history))
   io.save("{folder}/slips.txt", paperwork.all_slips(books))
   io.save("{folder}/messages.txt", paperwork.all_messages(books))
-}
-
-// The choices go first, so that no slip or message tells of one that a crash could lose.
-pub fn save(folder: Path, books: Ledger, history: [Size]) {
-  proved require books.has_history(history)
-
-  io.save("{folder}/choices.json", saved.encode(books, history))
-  save_papers(folder, books)
 }

@@ -25,18 +25,22 @@ const time_to_stop = 5s
 
 const retry_interval = 1s
 
+// Only `folder.save` writes to the folder.
+claim never uses files except [io.read, io.read_text, io.lock, folder.save]
+
 type Failure { message: Text }
 
 // `tried_revision` is the app's revision at the last attempt to save.
 type State { app: App, tried_revision: Int = 0 }
 
 fn save_changes(path: Path, edit state: State) {
+  if not state.app.losses.is_empty() { return }
   if state.tried_revision == state.app.revision and state.app.save_error is none { return }
   state.tried_revision = state.app.revision
   state.app.save_error = none
 
   // A panic that reached the view would take the choice back on the screen, but not in the files.
-  tasks.isolated(() => folder.save(path, state.app.books.value, state.app.history)) catch e {
+  tasks.isolated(() => folder.save(path, state.app)) catch e {
     state.app.save_error = match e {
       io.Error(error) => error.unquoted()
       tasks.StopReport(stop) => "{stop}"
@@ -54,8 +58,17 @@ fn run(path: Path) -> ui.Ending {
   _lock = folder.lock(path) catch e { fail Failure { message: e.message } }
   (books, restored) = folder.open(path) catch e { fail Failure { message: e.message } }
   var state = State { app: App.new(books, restored) }
+
+  // The slips and messages are written afresh, as a crash or an edit may have left them out of
+  // date.
+  if state.app.losses.is_empty() {
+    folder.save(path, state.app) catch e { fail Failure { message: e.unquoted() } }
+  }
+
+  // An Enter that was pressed before the notice appeared isn't an answer to it.
+  options = ui.Options { drops_stray_enter: not state.app.losses.is_empty() }
   (ending, received) = terminal.full_screen(time_to_stop, screen => with ScreenIo = screen.io() {
-    ui.run(edit state, (edit draft, edit provider) => with ui.View = edit provider {
+    ui.run(edit state, options, (edit draft, edit provider) => with ui.View = edit provider {
       view.show(edit draft.app)
       autosave(path, edit draft)
     })
@@ -69,6 +82,12 @@ fn run(path: Path) -> ui.Ending {
   save_changes(path, edit state)
   if state.app.save_error is some(error) {
     fail Failure { message: "the latest choices, slips or messages weren't saved: {error}" }
+  }
+
+  if not state.app.losses.is_empty() {
+    warning = "the slips and messages are from before the edit, and mustn't be picked from"
+    if ending is :quit { fail Failure { message: warning } }
+    io.print_error("out-of-stock: {warning}")
   }
 
   ending

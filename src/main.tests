@@ -62,6 +62,19 @@ fn quit(program: HostProcess) {
   expect program.wait_for_exit(5s) == 0
 }
 
+const warning = "the slips and messages are from before the edit, and mustn't be picked from"
+
+fn quit_at_notice(program: HostProcess) {
+  program.type_text("q")
+  expect program.wait_for_exit(5s) == 1 and program.terminal_output().contains(warning)
+}
+
+// Presses Enter at the notice, and then quits.
+fn accept(program: HostProcess) {
+  press(program, "\r", "Missing items")
+  quit(program)
+}
+
 const first_message = "we're sending 1 × 1 kg Everyday Long Grain (1.90)"
 
 test "a choice that has been shown survives a kill, and can still be undone" with scenarios {
@@ -121,8 +134,8 @@ test "the picker is told of a choice that an edit has spoiled" with scenarios {
     scenarios.write_file("day/shelf.csv", shelf_csv.replace("1.90,3,", "1.90,0,"))
     second = launch("Order 1041, Tom Becker: take out 1 × 1 kg Everyday Long Grain")
     expect screen(second).contains("is dropped, as those packs aren't")
-    quit(second)
-    expect day_file("messages.txt").is_empty()
+    quit_at_notice(second)
+    expect day_file("messages.txt").contains(first_message)
 
     scenarios.write_file("day/shelf.csv", shelf_csv)
     quit(launch("13 of 15 waiting"))
@@ -156,12 +169,12 @@ test "packs that arrive stay where they're put, even if they made a choice needl
     // Tom gets the oat drinks that he was refunded, and three packs of rice are shared out.
     delivered = shelf_csv.replace("1.60,2,", "1.60,4,").replace("3.20,0,", "3.20,3,")
     scenarios.write_file("day/shelf.csv", delivered)
-    quit(launch("The refund for Meadow Oat Drink is dropped"))
+    accept(launch("The refund for Meadow Oat Drink is dropped"))
     slips = day_file("slips.txt")
 
     kosher = [1, 2, 3, 4].map(n => "K{n},Kosher,rice,1 kg,3,1,kosher,4A\n").join("")
     scenarios.write_file("day/shelf.csv", delivered + kosher)
-    quit(launch("The refund for Meadow Oat Drink is dropped"))
+    quit(carry_on("Missing items"))
     expect day_file("slips.txt") == slips
   })
 }
@@ -375,7 +388,7 @@ test "a delivery of what was ordered still drops a choice" with scenarios {
   scenarios.run(main, autostart: false, files: anns_day, () => {
     _ = give_ann_the_plain()
     edit_file("shelf.csv", "3.00,0,", "3.00,1,")
-    quit(launch("Basmati is dropped, as what's missing has changed"))
+    accept(launch("Basmati is dropped, as what's missing has changed"))
     expect slip_of(1).contains("B  1 × 1 kg Basmati") and slip_of(1).contains("Bill: 3.00")
     expect not slip_of(1).contains("Plain")
   })
@@ -385,11 +398,6 @@ const notice_title = "no longer fit the files"
 
 fn saved_files() -> List<Text> {
   ["choices.json", "slips.txt", "messages.txt"].map(name => day_file(name))
-}
-
-fn quit_at_notice(program: HostProcess) {
-  program.type_text("q")
-  expect program.wait_for_exit(5s) == 1
 }
 
 // Ann has the Plain as her substitute, and Bo is waiting for one. Then its price is mistyped.
@@ -471,6 +479,55 @@ test "a lost row gives no pack away, even if the program is killed at the notice
   })
 }
 
+test "Ctrl-C at the notice warns of the slips too" with scenarios {
+  scenarios.run(main, autostart: false, files: anns_day, () => {
+    _ = mistype_the_price()
+    program = launch(notice_title)
+    program.type_text("\x03")
+    expect program.wait_for_exit(5s) == 130 and program.terminal_output().contains(warning)
+  })
+}
+
+test "neither an Enter that's typed ahead nor a start with no terminal applies an edit"
+    with scenarios {
+  scenarios.run(main, autostart: false, files: anns_day, () => {
+    before = mistype_the_price()
+    expect run_command("day").exit_code == 1
+
+    program = start_command("day", has_terminal: true)
+    program.type_text("\r")
+    expect program.wait_for_exit(5s) is none and screen(program).contains(notice_title)
+    quit_at_notice(program)
+    expect saved_files() == before
+  })
+}
+
+test "whatever fails, an edit is applied whole after Enter, or else is shown again" with scenarios {
+  scenarios.run(main, autostart: false, files: anns_day, () => {
+    before = mistype_the_price()
+    var exit_code: Int? = none, was_accepted = false
+    simulate(() => {
+      program = start_command("day", has_terminal: true)
+      expect becomes_true(
+        10m,
+        () => program.exit_code() is not none or screen(program).contains(notice_title),
+      )
+      was_accepted = program.exit_code() is none
+      if was_accepted { program.type_text("\rq") }
+      exit_code = program.wait_for_exit(10m)
+      expect exit_code is not none
+    })
+
+    program = launch("Out of Stock Again")
+    if screen(program).contains(notice_title) {
+      expect exit_code != 0 and saved_files() == before
+    } else {
+      expect was_accepted and slip_of(2).contains("Bill: 2.00") and slip_of(1).contains("NOT READY")
+      expect day_file("messages.txt").is_empty()
+    }
+  })
+}
+
 fn write_files(files: Files) {
   for (name, text) in files.texts() { scenarios.write_file("day/{name}", text) }
 }
@@ -534,9 +591,7 @@ test "whatever is edited, a start takes away just what it showed, and only after
         expect saved_files() == before
 
         write_files(files)
-        again = launch(notice_title)
-        press(again, "\r", "Missing items")
-        quit(again)
+        accept(launch(notice_title))
       }
 
       (lost, dropped) =

@@ -14,7 +14,7 @@ pub data Had { packs: Count = 0, replaced: Count = 0, substitute: Packs = Map() 
 // How things stood before a restart, by the positions of the lines and of the products.
 pub data Earlier {
   lines: Map<Size, Had> = Map(),
-  // The packs that the choices give as substitutes, including choices that were dropped earlier.
+  // The packs that the choices give as substitutes, including an older file's dropped choices.
   substitutes: Map<Size, Size> = Map(),
   // The packs that were free though a line with a choice was short of them, as after an undo.
   spare: Map<Size, Count> = Map(),

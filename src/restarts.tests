@@ -6,16 +6,16 @@ import ./saved
 import ./sheets
 import ./shop { Item, Order, Shop }
 
-// `file` is what choices.json holds, and `notice` what the picker was told at the last start.
+// `file` is what choices.json holds, and `notice` what the picker accepted at the last start.
 type Day { books: Ledger, history: List<Size>, notice: List<Text>, file: Text }
 
 fn Day.start(take store: Shop, file: [u8]) -> Day {
-  (books, restored, new_file) = saved.reopen(store, file)
+  (books, restored) = saved.reopen(store, file)
   Day {
     books,
     history: restored.history,
     notice: fixtures.notice(books, restored.losses),
-    file: new_file,
+    file: saved.encode(books, restored.history),
   }
 }
 
@@ -144,6 +144,8 @@ fn Day.restart(self, change: Edit? = none) -> Day {
   store = @books.store.value
   next = Day.start(change.map(each => edited(store, each)) else store, @file)
 
+  if change is none { expect next.notice.is_empty() }
+
   var kept = next.promises()
   for line in @history {
     if change is some(each) and can_drop(each, @books, line) { continue }
@@ -179,19 +181,32 @@ test "whatever is edited, and however often she starts again, every other promis
   }
 }
 
-test "a dropped choice comes back only when it displaces no other" {
-  var day = Day.start(three_rices([0, 3, 0]), saved.blank_file)
-  day.choose(0, packs([(1, 2)]))
-  day.choose(1, packs([(1, 1)]))
-  day = Day.start(three_rices([0, 1, 0]), day.file)
-  expect day.history == [1]
+// As the version that kept dropped choices wrote it. Ann's two B were dropped, and Bo has one.
+const file_with_dropped_choice = `{"choices":[`
+  + `{"item":{"order":"1","sku":"A","missing":1,"cents_each":300},"packs":{"B":2},"charge_cents":300},`
+  + `{"item":{"order":"2","sku":"A","missing":1,"cents_each":300},"packs":{"B":1},"charge_cents":200}`
+  + `],"set_aside":[{"order":"1","sku":"A","packs":0,"quantity":1,"cents_each":300},`
+  + `{"order":"2","sku":"A","packs":0,"choice":1,"quantity":1,"cents_each":300}],"spare":{}}`
 
-  day = Day.start(three_rices([0, 2, 0]), day.file)
+test "an older file's dropped choice comes back only when it displaces no other" {
+  mended = Day.start(three_rices([0, 3, 0]), file_with_dropped_choice)
+  expect mended.history == [0, 1] and mended.notice.is_empty()
+
+  day = Day.start(three_rices([0, each(1, 2), 0]), file_with_dropped_choice)
   expect day.history == [1]
     and day.notice == [
       "Order 1, Ann: take out 2 × 1 kg B. The substitute for A is dropped, as those packs aren't free.",
     ]
-  expect Day.start(three_rices([0, 3, 0]), day.file).history == [0, 1]
+
+  later = Day.start(three_rices([0, 3, 0]), day.file)
+  expect later.history == [1] and later.notice.is_empty()
+}
+
+test "an older file's dropped choice takes out no pack that the slip has as ordered" {
+  store = edited(three_rices([0, 3, 0]), :new_item(0, 1, 2, false))
+  row = `{"order":"1","sku":"B","packs":2,"quantity":2,"cents_each":300},`
+  day = Day.start(store, file_with_dropped_choice.replace(`"set_aside":[`, `"set_aside":[` + row))
+  expect day.notice.size == 1 and day.notice[0].starts_with("Order 1, Ann: nothing to take out.")
 }
 
 test "raising one of two like items drops its own choice, and not the other's" {
@@ -255,10 +270,12 @@ fn day_with_freed_pack() -> Day {
   day
 }
 
-test "a count that's lowered by mistake doesn't hand a substitute to a late order" {
+test "a count that's lowered by mistake hands a substitute to a late order only after Enter" {
   day = day_with_late_order()
   lowered = day.restart(:lower_count(1))
-  expect lowered.history.is_empty() and lowered.restart(:raise_count(1)).books == day.books
+  expect lowered.history.is_empty() and lowered.notice.size == 1
+  expect day.restart().books == day.books
+  expect lowered.restart(:raise_count(1)).set_aside("3", 1) == 1
 }
 
 test "a dropped choice's pack goes to a waiting item that ordered it, and displaces no choice" {

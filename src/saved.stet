@@ -18,7 +18,8 @@ data SavedItem {
   order: Text,
   sku: Text,
   packs: Count,
-  // The position of its choice among the saved ones. A dropped choice has no item.
+  // The position of its choice among the saved ones. An older file can have a dropped choice too,
+  // which has no item.
   choice: Size? = none,
   // These tell it from a new row for the same product. Older files don't have them.
   quantity: Count? = none,
@@ -58,15 +59,8 @@ pub fn encode(books: Ledger, history: [Size]) -> Text {
     }
   })
 
-  var positions: Positions = Map()
+  var positions = Map<Size, Size>()
   for position, at in history { positions[at] = position }
-  file_text(books, choices, positions)
-}
-
-// Where each line's choice is among the saved ones.
-type Positions = Map<Size, Size>
-
-fn file_text(books: Ledger, choices: [SavedChoice], positions: Positions) -> Text {
   set_aside = List.filled_by(books.lines.size, at => SavedItem {
     order: books.store.order_of(at).id,
     sku: books.store.product_of(at).sku,
@@ -135,8 +129,8 @@ fn make_again(edit books: Ledger, at: Size, choice: SavedChoice, product_by_sku:
 // A saved choice's position, and the line that's missing what it was made for, if there is one.
 type Attempt { position: Size, line: Size? }
 
-// The choices that still have their own line come first. Any other, such as one that was dropped
-// earlier, can only have a line and packs that those leave.
+// The choices that still have their own line come first. Any other, such as a dropped one in an
+// older file, can only have a line and packs that those leave.
 fn match_choices(
   books: Ledger,
   choices: [SavedChoice],
@@ -164,11 +158,12 @@ fn match_choices(
   attempts.sorted_by(attempt => not owners.has(attempt.position))
 }
 
+// Returns the history, and the choices that no longer fit.
 fn restore(
   edit books: Ledger,
   choices: [SavedChoice],
   attempts: [Attempt],
-) -> (List<Size>, List<Dropped>, Positions) {
+) -> (List<Size>, List<Dropped>) {
   proved require every line in books.lines { line.choice is none }
   proved require attempts.size == choices.size
 
@@ -178,7 +173,7 @@ fn restore(
   claim result.0.size + result.1.size == choices.size
 
   product_by_sku = products_by_sku(books.store.value)
-  var history = List<Size>(), dropped = List<Dropped>(), positions: Positions = Map()
+  var history = List<Size>(), dropped = List<Dropped>(), positions = Map<Size, Size>()
   for attempt in attempts {
     invariant books.has_history(history)
 
@@ -199,7 +194,7 @@ fn restore(
   }
 
   history.sort_by(at => positions[at])
-  (history, dropped, positions)
+  (history, dropped)
 }
 
 // Returns what was saved for each line.
@@ -275,7 +270,7 @@ fn earlier_state(store: Shop, contents: SavedChoices, items: Map<Size, SavedItem
     earlier.lines[at] = had
   }
 
-  // A dropped choice counts too, or a late order could stop it from coming back.
+  // An older file's dropped choice counts too, or a late order could stop it from coming back.
   for choice in contents.choices {
     for sku, count in choice.packs { chosen.get_or_insert(sku, 0) += count }
   }
@@ -308,9 +303,7 @@ fn SavedChoices.bags(self) -> Bags {
   bags
 }
 
-// Also returns the file's new text. That records what's set aside now, and keeps all of the
-// choices, even those that were dropped.
-pub fn reopen(take store: Shop, file: [u8]) -> (Ledger, Restored, Text) {
+pub fn reopen(take store: Shop, file: [u8]) -> (Ledger, Restored) {
   claim if succeeds { result.0.has_history(result.1.history) }
 
   // **No waiting item is short of a pack that's free.**
@@ -321,9 +314,8 @@ pub fn reopen(take store: Shop, file: [u8]) -> (Ledger, Restored, Text) {
   earlier = earlier_state(store, contents, items)
   var books = opening.open_ledger(store, earlier)
   attempts = match_choices(books, contents.choices, items)
-  (history, dropped, positions) = restore(edit books, contents.choices, attempts)
+  (history, dropped) = restore(edit books, contents.choices, attempts)
   opening.serve_waiting(edit books, earlier)
-  text = file_text(books, contents.choices, positions)
   restored = Restored { history, losses: losses.find(books, contents.bags(), dropped) }
-  (books, restored, text)
+  (books, restored)
 }

@@ -13,7 +13,7 @@ test "choices are the same after they're saved and restored" (
     history.push(line)
   }
 
-  (reopened, restored, _) = reopen(small_shop(shelf, orders).store.value, encode(books, history))
+  (reopened, restored) = reopen(small_shop(shelf, orders).store.value, encode(books, history))
   expect restored == Restored { history }
   expect reopened == books
 }
@@ -26,7 +26,7 @@ fn dropped_after_edit(products: [Str], ann: Str = "Ann,,1") -> List<Text> {
   before.choose(0, packs([(1, 2)]))
   before.choose(1, packs([]))
 
-  (after, restored, _) =
+  (after, restored) =
     reopen(rice_shop(products, [ann, "Bo,,1"]).store.value, encode(before, [0, 1]))
   expect restored.history.has(1) and after.lines[0].is_waiting() != restored.losses.is_empty()
   restored.losses.map(loss => loss.reason.trim_prefix("The substitute for Gone is dropped, as "))
@@ -46,7 +46,7 @@ test "a choice that no longer fits the files is dropped, and the others stay" {
 test "a choice that's in the file twice is made once" {
   var books = rice_shop([gone, "Small,500 g,1,4,"], ["Ann,,1"])
   books.choose(0, packs([(1, 2)]))
-  (reopened, restored, _) = reopen(books.store.value, encode(books, [0, 0]))
+  (reopened, restored) = reopen(books.store.value, encode(books, [0, 0]))
   expect restored.history == [0] and reopened.free == [0, 2]
 }
 
@@ -68,7 +68,7 @@ test "more stock of another product doesn't move the last pack, or spoil a choic
     history.push(0)
   }
 
-  (after, restored, _) = reopen(last_pack(1, 5).store.value, encode(before, history))
+  (after, restored) = reopen(last_pack(1, 5).store.value, encode(before, history))
   expect after.lines == before.lines and restored == Restored { history }
 }
 
@@ -85,7 +85,7 @@ test "if a pack that was set aside is gone, the order with more alternatives los
 test "a file from before the packs were recorded is still read" {
   item = `{"order":"1","sku":"R0","missing":1,"cents_each":300}`
   file = `{"choices":[{"item":` + item + `,"packs":{"R1":1},"charge_cents":200}]}`
-  (books, restored, _) = reopen(last_pack(1, 0).store.value, file)
+  (books, restored) = reopen(last_pack(1, 0).store.value, file)
   expect restored == Restored { history: [0] } and set_aside(books) == [0, 1]
 }
 
@@ -116,6 +116,6 @@ test "whatever stock of other products is added, every pack and choice stays" (
 
   var store = books.store.value
   for at in 0..shelf.size { store.products[at + 1].on_shelf += added[at] }
-  (reopened, restored, _) = reopen(store, encode(books, history))
+  (reopened, restored) = reopen(store, encode(books, history))
   expect reopened.lines == books.lines and restored == Restored { history }
 }
