@@ -142,6 +142,12 @@ fn take_share(edit lost: Bags, choice: Dropped) -> Map<Text, Size> {
 
   var share = Map<Text, Size>()
   for sku, count in choice.packs {
+    invariant every each: Text { not (_rest.has(each) and share.has(each)) }
+    invariant every slot: Slot {
+      (lost.get(slot) else 0) + (if slot.0 == choice.slot.0 { share.get(slot.1) else 0 } else { 0 })
+        == ((old lost).get(slot) else 0)
+    }
+
     taken = min(count, lost.get((choice.slot.0, sku)) else 0)
     if taken > 0 {
       lost[(choice.slot.0, sku)] -= taken
@@ -173,12 +179,24 @@ pub fn find(books: Ledger, before: Bags, dropped: [Dropped]) -> List<Loss> {
 
   listing = Listing.new(books)
   var lost = shortfall(books, before), found = List<Loss>()
-  for choice in dropped {
+  spec all = lost
+  for at, choice in dropped {
+    invariant found.size == at and (at > 0 or identical(lost, all))
+    invariant every each: Slot {
+      taken_out(found, each) + (lost.get(each) else 0) == (all.get(each) else 0)
+    }
+
     take_out = take_share(edit lost, choice)
     found.push(Loss { order: choice.slot.0, take_out, reason: listing.explain_drop(choice) })
   }
 
   for slot, count in lost {
+    invariant found.size == dropped.size or any _, left in lost { left > 0 }
+    invariant every each: Slot {
+      taken_out(found, each) + (if _rest.has(each) { lost.get(each) else 0 } else { 0 })
+        == (all.get(each) else 0)
+    }
+
     if count == 0 { continue }
     reason = "This comes off the slip, as {listing.why_fewer(slot, count)}."
     found.push(Loss { order: slot.0, take_out: Map.of_pairs([(slot.1, count)]), reason })

@@ -309,6 +309,13 @@ pub fn reopen(take store: Shop, file: [u8]) -> (Ledger, Restored) {
   // **No waiting item is short of a pack that's free.**
   claim if succeeds { result.0.serves_the_waiting() }
 
+  // **With no loss to show, every saved choice stands, and every order keeps its packs.**
+  claim if succeeds and result.1.losses.is_empty() {
+    spec was = json.decode_saved<SavedChoices>(file)
+    result.1.history.size == was.choices.size
+      and every slot, count in was.bags() { count <= losses.promised(result.0, slot) }
+  }
+
   contents = json.decode_saved<SavedChoices>(file)
   items = match_items(store, contents.set_aside)
   earlier = earlier_state(store, contents, items)
