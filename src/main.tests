@@ -606,3 +606,26 @@ test "whatever is edited, a start takes away just what it showed, and only after
     }
   })
 }
+
+test "a corrected size drops a substitute, but the same size written another way doesn't"
+    with scenarios {
+  scenarios.run(main, autostart: false, files: anns_day, () => {
+    edit_file("shelf.csv", "2.00,1,", "1.50,1,")
+    first = launch("1 of 1 waiting")
+    press(first, "\r", "All done")
+    quit(first)
+    before = saved_files()
+
+    edit_file("shelf.csv", "Plain,rice,1 kg", "Plain,rice,1000 g")
+    quit(carry_on("All done"))
+    expect saved_files() == before
+
+    edit_file("shelf.csv", "1000 g", "500 g")
+    program = launch("Order 1, Ann: take out 1 × 500 g Plain")
+    expect screen(program).contains("the size of Plain has changed") and saved_files() == before
+    press(program, "\r", "1 of 1 waiting")
+    expect screen(program).contains("▶ 1  1 × 500 g Plain")
+      and screen(program).contains("pays 1.50")
+    quit(program)
+  })
+}
