@@ -2,7 +2,16 @@
 import ./fixtures { Few }
 
 type Third = Int where 0 <= it <= 2
-type Rice { sku: Text, name: Text, on_shelf: Size, price: Few = 2, is_listed: Bool = true }
+
+type Rice {
+  sku: Text,
+  name: Text,
+  on_shelf: Size,
+  price: Few = 2,
+  size: Text = "1 kg",
+  is_listed: Bool = true,
+}
+
 type Customer { name: Text, is_vegan: Bool, is_listed: Bool = true }
 pub data Row { order: Third, rice: Third, quantity: Few, is_cheap: Bool }
 pub type Files { shelf: List<Rice>, orders: List<Customer>, items: List<Row> }
@@ -11,6 +20,7 @@ pub type Files { shelf: List<Rice>, orders: List<Customer>, items: List<Row> }
 pub type Edit =
   | count(Third, Few)
   | price(Third, Few)
+  | size(Third, Third)
   | remove_product(Third)
   | diet(Third)
   | remove_order(Third)
@@ -37,6 +47,7 @@ pub fn Files.apply(edit self, change: Edit) {
   match change {
     :count(rice, count) => @shelf[rice].on_shelf = count
     :price(rice, price) => @shelf[rice].price = price
+    :size(rice, size) => @shelf[rice].size = ["1000 g", "800 g", "1 l"][size]
     :remove_product(rice) => @shelf[rice].is_listed = false
     :diet(order) => @orders[order].is_vegan = not @orders[order].is_vegan
     :remove_order(order) => @orders[order].is_listed = false
@@ -53,7 +64,7 @@ pub fn Files.texts(self) -> List<(Text, Text)> {
   var shelf = "sku,name,kind,size,price,on_shelf,suits,aisle\n"
   for rice in @shelf.filter(each => each.is_listed) {
     suits = if rice.sku == "P" { "vegan" } else { "" }
-    shelf.add("{rice.sku},{rice.name},rice,1 kg,{rice.price},{rice.on_shelf},{suits},4A\n")
+    shelf.add("{rice.sku},{rice.name},rice,{rice.size},{rice.price},{rice.on_shelf},{suits},4A\n")
   }
 
   var orders = "order,customer,departs,diet\n", items = "order,sku,quantity,price\n"

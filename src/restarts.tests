@@ -57,6 +57,7 @@ type Edit =
   | raise_count(Rice)
   | lower_count(Rice)
   | change_price(Rice)
+  | change_size(Rice)
 
 // The picker decides some of the waiting lines, may undo a choice, and quits. Then comes the edit.
 data Round { picks: [u8?; 3], undone: u8?, change: Edit }
@@ -100,20 +101,27 @@ fn edited(store: Shop, change: Edit) -> Shop {
     :lower_count(rice) => if products[rice].on_shelf > 0 { products[rice].on_shelf -= 1 }
     // A second change takes the first one back.
     :change_price(rice) => products[rice].price = 500 - products[rice].price
+    :change_size(rice) => products[rice].size.amount = 1800 - products[rice].size.amount
   }
 
   Shop { products, orders, items: items.sorted_by(item => item.order) }
 }
 
 // What a customer was told that she'd get for some missing packs.
-data Promise { order: Text, product: Size, missing: Count, choice: Choice? }
+data Promise { order: Text, product: Size, missing: Count, choice: Choice?, words: Text }
 
 fn Day.promise(self, line: Size) -> Promise {
+  given = @books.lines[line].choice?.packs else packs([])
   Promise {
     order: @books.store.order_of(line).id,
     product: @books.lines[line].item.product,
     missing: @books.lines[line].missing(),
     choice: @books.lines[line].choice,
+    words: if given.is_empty() {
+      "a refund"
+    } else {
+      "{@books.store.describe_packs(given)} for {@books.describe_missing(line)}"
+    },
   }
 }
 
@@ -125,8 +133,8 @@ fn Day.set_aside(self, order: Str, product: Size) -> Int {
     .sum(line => if line.item.product == product { line.reserved } else { 0 })
 }
 
-// Only a lower count, a changed price, or a change in what the line itself is missing can drop its
-// choice.
+// Only a lower count, a changed price or size, or a change in what the line itself is missing can
+// drop its choice.
 fn can_drop(change: Edit, books: Ledger, at: Size) -> Bool {
   line = books.lines[at]
   given = line.choice?.packs else packs([])
@@ -136,6 +144,7 @@ fn can_drop(change: Edit, books: Ledger, at: Size) -> Bool {
     :raise_count(rice) => line.item.product == rice
     :lower_count(rice) => line.item.product == rice or given.has(rice)
     :change_price(rice) => given.has(rice)
+    :change_size(rice) => given.has(rice) or (line.item.product == rice and not given.is_empty())
   }
 }
 
@@ -146,7 +155,9 @@ fn Day.restart(self, change: Edit? = none) -> Day {
 
   if change is none { expect next.notice.is_empty() }
 
+  // A choice that stands says just what it did.
   var kept = next.promises()
+  for promise in kept { expect @promises().has(promise) }
   for line in @history {
     if change is some(each) and can_drop(each, @books, line) { continue }
     expect kept.has(@promise(line))
@@ -338,7 +349,7 @@ test "a substitute that's no longer on the shelf isn't an alternative" {
 }
 
 // How many products the line could really have: its own substitute, and the free packs that nobody
-// is short of. Every pack is 1 kg, so they have to come to half of its quantity.
+// is short of. No pack is over double another, so they only have to come to half of its amount.
 fn alternatives_by_hand(books: Ledger, at: Size) -> Int {
   line = books.lines[at]
   var products = 0, total = 0
@@ -347,10 +358,14 @@ fn alternatives_by_hand(books: Ledger, at: Size) -> Int {
     short = books.lines.sum(each => if each.item.product == rice { each.missing() } else { 0 })
     count = max(free - short, 0) + (line.choice?.packs.get(rice) else 0)
     if count > 0 { products += 1 }
-    total += count
+    total += count * books.store.products[rice].size.amount
   }
 
-  if 2 * total >= line.item.quantity { products } else { 0 }
+  if 2 * total >= line.item.quantity * books.store.product_of(at).size.amount {
+    products
+  } else {
+    0
+  }
 }
 
 test "a delivered pack never passes a waiting item that has fewer alternatives left" (
