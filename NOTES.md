@@ -3,7 +3,6 @@
 ## Open questions about the spec
 - **Should removing choices.json bring up the notice?** It doesn't. That file is the only record that the program reads, and removing it is the way to start afresh, so the slips are rewritten with no notice, even if their packs are in bags. The alternative is to ask whenever there's a slips.txt and no choices.json.
 - **Should a customer who can have part of her order replaced share the last packs?** Alternatives are measured against an item's whole quantity. So if Ann ordered all four packs and could have one replaced, she counts as having none, and can get all four while Bo, who wants one and can have nothing else, is refunded. The alternative is to share them out a pack at a time.
-- **Should a corrected pack size drop a choice?** It doesn't, so long as the substitute is still from half to double and its charge is the same. A customer who was told 1 kg can then be sent 500 g. Her slip and message are rewritten, but the picker isn't told.
 - **Should a message say when it replaces an earlier one?** It doesn't, as the program can't tell which have been sent. After an undo and a new choice, a customer can get two that disagree.
 
 ## Rules that must always hold
@@ -37,6 +36,7 @@
 - An order with no rows in items.csv has no slip, and isn't reported.
 - An order's slip says NOT READY, and it has no message, until all of its missing items have a choice. Undoing a choice withdraws the message from messages.txt, whether or not it has been sent.
 - The CSV files are read only at the start. A lower count, a changed price or diet, or a change in what the item itself is missing can drop a saved choice.
+- A substitute is dropped when the size of any of its products, or of the missing one, has changed, but 1000 g for 1 kg is no change. A size drops no refund, and no pack that was set aside as ordered. A size that an older choices.json didn't record counts as unchanged.
 - The notice counts an order's packs of a product together, as ordered and as substitutes. So a dropped substitute stays in the bag if the order now gets that pack as ordered. A dropped refund is listed too, with nothing to take out.
 - The notice gives the names and sizes that the files have now, or else the order's number or the sku. Removed orders come first, and then the rest by departure.
 - An Enter that's pressed before the notice appears doesn't count. Ctrl-C at the notice gives the same warning as q, and exits with 130.

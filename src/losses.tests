@@ -81,3 +81,13 @@ test "a dropped substitute stays in the bag if its order now has that pack as or
       + "in items.csv has changed.",
   ]
 }
+
+test "a changed size drops a substitute, but not a refund or a pack that was ordered" {
+  dropped = "Plain. The substitute for Basmati is dropped, as the size of"
+  expect notice_after([("Basmati,rice,1 kg", "Basmati,rice,900 g")])
+    == ["Order 1, Ann: take out 1 × 1 kg {dropped} Basmati has changed from 1 kg to 900 g."]
+  expect notice_after([("1 kg", "1 l")])
+    == ["Order 1, Ann: take out 1 × 1 l {dropped} Plain has changed from 1 kg to 1 l."]
+  expect notice_after([("1 kg", "1000g")]) == []
+  expect notice_after([("Pilau,rice,1 kg", "Pilau,rice,500 g")]) == []
+}

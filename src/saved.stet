@@ -4,14 +4,21 @@
 import json { Json }
 import ./ledger { Ledger }
 import ./losses { Bags, Dropped, Loss }
-import ./measures { Count, Price, money }
+import ./measures { Count, PackSize, Price, money }
 import ./opening { Earlier, Had }
 import ./shop { Item, Packs, Shop }
 
 // Tells one missing item from another. Two that agree in all of this are interchangeable.
 data ItemKey { order: Text, sku: Text, missing: Count, cents_each: Price }
 
-data SavedChoice { item: ItemKey, packs: Map<Text, Count>, charge_cents: Int }
+data SavedChoice {
+  item: ItemKey,
+  packs: Map<Text, Count>,
+  charge_cents: Int,
+  // The sizes of a substitute's products and of the missing one, by sku. A refund has none, and nor
+  // does a choice in an older file.
+  sizes: Map<Text, PackSize> = Map(),
+}
 
 // There's one for every item, even with no packs, since an order can list a product twice.
 data SavedItem {
@@ -49,6 +56,12 @@ fn key_of(books: Ledger, at: Size) -> ItemKey {
 pub fn encode(books: Ledger, history: [Size]) -> Text {
   choices = history.map(at => {
     made = books.lines[at].choice else panic("a line in the history has a choice")
+    sized = if made.packs.is_empty() {
+      []
+    } else {
+      made.packs.keys() + [books.lines[at].item.product]
+    }
+
     SavedChoice {
       item: key_of(books, at),
       packs: Map.of(
@@ -56,6 +69,10 @@ pub fn encode(books: Ledger, history: [Size]) -> Text {
         pack => (books.store.products[pack.key].sku, pack.value),
       ),
       charge_cents: made.charge,
+      sizes: Map.of(
+        sized,
+        each => (books.store.products[each].sku, books.store.products[each].size),
+      ),
     }
   })
 
@@ -116,9 +133,18 @@ fn make_again(edit books: Ledger, at: Size, choice: SavedChoice, product_by_sku:
       count
   }
 
+  // The customer may already have been told how much she gets, and in place of how much.
+  for position in packs.keys() + [books.lines[at].item.product] {
+    product = books.store.products[position]
+    if choice.sizes.get(product.sku) is some(was) and was != product.size {
+      change = "from {was.describe()} to {product.size.describe()}"
+      fail Stale { reason: "the size of {product.name} has changed {change}" }
+    }
+  }
+
   books.choose(at, packs) catch refusal { fail Stale { reason: refusal.reason } }
 
-  // The customer may already have been told what it costs.
+  // She may have been told what it costs, too.
   if books.lines[at].choice?.charge != choice.charge_cents {
     books.undo(at)
     (price, charge) = (money(books.store.price_of(packs)), money(choice.charge_cents))

@@ -119,3 +119,26 @@ test "whatever stock of other products is added, every pack and choice stays" (
   (reopened, restored) = reopen(store, encode(books, history))
   expect reopened.lines == books.lines and restored == Restored { history }
 }
+
+test "the size of any of a substitute's products can drop it" {
+  var books = rice_shop([gone, "A,500 g,1,1,", "B,500 g,1,1,"], ["Ann,,1"])
+  books.choose(0, packs([(1, 1), (2, 1)]))
+  var store = books.store.value
+  store.products[each(0..3)].size.amount += 1
+  expect reopen(store, encode(books, [0])).1.history.is_empty()
+}
+
+test "a size that an older file didn't record counts as unchanged, and is then recorded" {
+  item = `{"order":"1","sku":"R0","missing":1,"cents_each":300}`
+  row = `{"order":"1","sku":"R0","packs":0,"choice":0,"quantity":1,"cents_each":300}`
+  file = `{"choices":[{"item":`
+    + item
+    + `,"packs":{"R1":1},"charge_cents":150}],"set_aside":[`
+    + row
+    + `],"spare":{}}`
+  (books, restored) = reopen(rice_shop([gone, "Plain,500 g,1.50,1,"], ["Ann,,1"]).store.value, file)
+  expect restored == Restored { history: [0] }
+
+  corrected = rice_shop([gone, "Plain,1 kg,1.50,1,"], ["Ann,,1"]).store.value
+  expect reopen(corrected, encode(books, [0])).1.history.is_empty()
+}
