@@ -629,3 +629,33 @@ test "a corrected size drops a substitute, but the same size written another way
     quit(program)
   })
 }
+
+// Ann ordered all four Basmati, and Bo one. There's one Plain, and no Pilau.
+fn start_with_four_basmati(bos_diet: Str) -> HostProcess {
+  edit_file("shelf.csv", "3.00,0,", "3.00,4,")
+  edit_file("shelf.csv", "2.50,5,", "2.50,0,")
+  edit_file("orders.csv", "vegan", "")
+  edit_file("items.csv", "1,B,1,", "1,B,4,")
+  add_order("2,Bo,19:00,{bos_diet}", "2,B,1,3.00")
+  program = carry_on("1 of 1 waiting")
+  expect screen(program).contains("▶ 1  1 × 1 kg Plain")
+  program
+}
+
+test "a customer who can have nothing else comes before one who could have a pack replaced"
+    with scenarios {
+  scenarios.run(main, autostart: false, files: anns_day, () => {
+    program = start_with_four_basmati("kosher")
+    press(program, "\r", "All done")
+    quit(program)
+    expect slip_of(2).contains("B  1 × 1 kg Basmati") and slip_of(1).contains("B  3 × 1 kg Basmati")
+    expect slip_of(1).contains("1 × 1 kg Plain") and slip_of(1).contains("Bill: 11.00")
+  })
+}
+
+test "but one who could have all of his replaced still comes after her" with scenarios {
+  scenarios.run(main, autostart: false, files: anns_day, () => {
+    quit(start_with_four_basmati("vegan"))
+    expect slip_of(1).contains("B  4 × 1 kg Basmati") and slip_of(2).contains("NOT READY")
+  })
+}
