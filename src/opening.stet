@@ -4,7 +4,7 @@ import ./measures { Count }
 import ./plan
 import ./replacements { Shortage }
 import ./rules
-import ./shop { Packs, Shop }
+import ./shop { Item, Packs, Shop }
 import ./stock { Stock }
 
 // What a line had before a restart: the packs that were set aside for it, how many missing ones a
@@ -77,6 +77,17 @@ spec fn packs_open_to(store: Shop, earlier: Earlier, at: Size, product: Int) -> 
 spec fn alternatives(store: Shop, earlier: Earlier, at: Size) -> Int {
   item = store.items.get(at) else return 0
   rules.alternatives(store, ledger.as_ordered(item), open_to(store, earlier, at))
+}
+
+// If the item were short of just one pack, it could have a substitute.
+spec fn could_do_without_one(store: Shop, earlier: Earlier, at: Size) -> Bool {
+  store.items.get(at) is some(item)
+    and item.quantity > 0
+    and rules.has_option(
+      store,
+      ledger.as_ordered(Item { ..item, quantity: 1 }),
+      open_to(store, earlier, at),
+    )
 }
 
 // The first item has fewer alternatives, or as many and leaves earlier.
@@ -359,6 +370,19 @@ pub fn open_ledger(take store: Shop, earlier: Earlier = Earlier {}) -> Ledger {
             open_to(store, earlier, second),
           ) {
         rules.has_option(store, ledger.as_ordered(short.item), open_to(store, earlier, first))
+      }
+    }
+  }
+
+  // Nor while it's given to one who could have had a single pack replaced.
+  claim every first, short in result.lines {
+    every second, served in result.lines {
+      if short.item.product == served.item.product
+          and is_in_the_running(earlier, first, short)
+          and has_gained(earlier, second, served)
+          and could_do_without_one(store, earlier, second) {
+        could_do_without_one(store, earlier, first)
+          or rules.has_option(store, ledger.as_ordered(short.item), open_to(store, earlier, first))
       }
     }
   }
