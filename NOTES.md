@@ -2,7 +2,6 @@
 
 ## Open questions about the spec
 - **Should removing choices.json bring up the notice?** It doesn't. That file is the only record that the program reads, and removing it is the way to start afresh, so the slips are rewritten with no notice, even if their packs are in bags. The alternative is to ask whenever there's a slips.txt and no choices.json.
-- **Should a customer who can have part of her order replaced share the last packs?** Alternatives are measured against an item's whole quantity. So if Ann ordered all four packs and could have one replaced, she counts as having none, and can get all four while Bo, who wants one and can have nothing else, is refunded. The alternative is to share them out a pack at a time.
 - **Should a message say when it replaces an earlier one?** It doesn't, as the program can't tell which have been sent. After an undo and a new choice, a customer can get two that disagree.
 
 ## Rules that must always hold
@@ -12,7 +11,7 @@
 4. Undoing a choice puts exactly its packs back, and the waiting suggestions are refreshed.
 5. I'm warned before a choice takes another order's only option.
 6. The slips and messages say what I chose, and a restart loses none of my choices unless I accept that.
-7. The last packs of a product that I ordered, unless they're promised already, go to the orders with the fewest alternatives, and then to the earliest departures. After a start, I'm never waiting for a pack that's free.
+7. The last packs of a product that I ordered, unless they're promised already, go to the orders with the fewest alternatives, and then to the earliest departures. Among those with none, the ones that couldn't have even a single pack replaced come first. After a start, I'm never waiting for a pack that's free.
 8. Spare packs are held for the orders with the fewest alternatives. A refund is suggested for my item only if no substitute can be made once those whose turn comes before mine have theirs.
 9. A restart never moves a pack that's set aside for my order to somebody else's.
 10. A pack that's promised to me, as ordered or as a substitute, never goes to somebody else because they ordered later or ordered more.
@@ -25,6 +24,7 @@
 - A substitute holds from half of what's missing to double.
 - A substitute that costs more is still offered. The store covers the difference, with no ceiling, and the picker sees how much.
 - For rule 7, an alternative is a product with packs to spare that suits the order, and isn't over double what was ordered. If those come to under half of it together, the order has none. A pack that was somebody's substitute before the start is an alternative for that item alone, and only if the shelf still has all that were promised.
+- An item could have a single pack replaced if it would have an alternative had it ordered just one. So a product that's over double one pack doesn't count, even if it could replace two.
 - Promised packs aren't shared out again after an edit, since they may be in a bag. A new order, a new item or a raised quantity gets only packs that nobody has been promised, whatever its departure or alternatives, and the rest is a missing item like any other. Removing choices.json shares everything out afresh, and forgets the choices.
 - Packs that an undo frees are offered like any spare ones, even as the substitute for an item that ordered that very product. At the next start they go first to the waiting items that ordered it, and never displace a choice. Nor do the packs of a dropped choice.
 - Packs that an edit brings, by a higher count or because fewer are ordered, go by rule 7 to any item that's short of them, even one that has a choice. As many as a dropped choice names are first kept for that.
@@ -41,7 +41,7 @@
 - The notice gives the names and sizes that the files have now, or else the order's number or the sku. Removed orders come first, and then the rest by departure.
 - An Enter that's pressed before the notice appears doesn't count. Ctrl-C at the notice gives the same warning as q, and exits with 130.
 - An earlier version left dropped choices in choices.json. Such a choice comes back if it fits, ahead of any waiting item that ordered its packs, but it displaces no other choice. Otherwise it's in the notice.
-- If an edit leaves fewer packs than were promised, the substitutes give way first, and the oldest choices that still fit stay. Of the packs that were set aside as ordered, the orders with the most alternatives lose theirs first, and then the latest departures.
+- If an edit leaves fewer packs than were promised, the substitutes give way first, and the oldest choices that still fit stay. Of the packs that were set aside as ordered, the orders that come last by rule 7 lose theirs first.
 - If an order lists a product more than once, its rows with an unchanged quantity and price are matched with the earlier ones first, wherever they are, and the rest in the order that they come. The order keeps its packs so long as any of those rows asks for them.
 - If a save fails, the screen says so, the picker can go on, and it's tried again each second. Quitting with it unsaved exits with 1.
 - After a crash, slips.txt and messages.txt may lag behind choices.json until the next start.

@@ -24,6 +24,8 @@ pub fn Line.missing(self) -> Count { @item.quantity - @reserved }
 
 pub spec fn as_ordered(item: Item) -> Line { Line { item } }
 
+pub spec fn as_one_pack(item: Item) -> Line { as_ordered(Item { ..item, quantity: 1 }) }
+
 pub fn Line.is_waiting(self) -> Bool { @missing() > 0 and @choice is none }
 
 // What the customer agreed to pay for the packs that are missing.

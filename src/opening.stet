@@ -4,7 +4,7 @@ import ./measures { Count }
 import ./plan
 import ./replacements { Shortage }
 import ./rules
-import ./shop { Item, Packs, Shop }
+import ./shop { Packs, Shop }
 import ./stock { Stock }
 
 // What a line had before a restart: the packs that were set aside for it, how many missing ones a
@@ -83,19 +83,25 @@ spec fn alternatives(store: Shop, earlier: Earlier, at: Size) -> Int {
 spec fn could_do_without_one(store: Shop, earlier: Earlier, at: Size) -> Bool {
   store.items.get(at) is some(item)
     and item.quantity > 0
-    and rules.has_option(
-      store,
-      ledger.as_ordered(Item { ..item, quantity: 1 }),
-      open_to(store, earlier, at),
-    )
+    and rules.has_option(store, ledger.as_one_pack(item), open_to(store, earlier, at))
 }
 
-// The first item has fewer alternatives, or as many and leaves earlier.
+// It has no alternatives for its whole quantity, but could have a single pack replaced.
+spec fn is_partly_replaceable(store: Shop, earlier: Earlier, at: Size) -> Bool {
+  alternatives(store, earlier, at) == 0 and could_do_without_one(store, earlier, at)
+}
+
+// The first item has fewer alternatives. If neither has any, only the second could have a single
+// pack replaced. Or else they're alike in all that, and the first leaves earlier.
 spec fn comes_before(store: Shop, earlier: Earlier, first: Size, second: Size) -> Bool {
   first < store.items.size
     and second < store.items.size
-    and (alternatives(store, earlier, first), first)
-      < (alternatives(store, earlier, second), second)
+    and (alternatives(store, earlier, first), is_partly_replaceable(store, earlier, first), first)
+      < (
+        alternatives(store, earlier, second),
+        is_partly_replaceable(store, earlier, second),
+        second,
+      )
 }
 
 // These are the positions of all the items, in the order that they're served.
@@ -175,11 +181,14 @@ fn turns_for(store: Shop, earlier: Earlier) -> List<Size> {
   var spare: Stock = List.filled_by(given.size, at => max(trial.free[at] - given[at], 0))
   spec open_to_all = spare
   by_kind = plan.stocked_by_kind(books, List.filled(spare.size, 1))  // as if all were in stock
-  var turns = List<(Size, Size)>()
+  var turns = List<(Size, Bool, Size)>()
   for at in 0..books.lines.size {
     invariant spare == open_to_all
-    invariant turns.size == at
-      and every i, turn in turns { turn.1 == i and turn.0 == alternatives(store, earlier, i) }
+    invariant turns.size == at and every i, turn in turns {
+      turn.2 == i
+        and turn.0 == alternatives(store, earlier, i)
+        and turn.1 == is_partly_replaceable(store, earlier, i)
+    }
 
     // Its own substitute is spare for this item alone.
     var own = earlier.had(at).substitute
@@ -188,12 +197,14 @@ fn turns_for(store: Shop, earlier: Earlier) -> List<Size> {
     prove spare == open_to(store, earlier, at)
     shortage = Shortage.new(books, at, by_kind.get(books.store.product_of(at).kind) else [])
     proof replacements.alternatives_are_exact(shortage, books, spare)
-    turns.push((shortage.alternatives(spare), at))
+    proof replacements.option_for_one_is_exact(shortage, books, spare)
+    (count, one_pack) = (shortage.alternatives(spare), books.store.product_of(at).size.amount)
+    turns.push((count, count == 0 and shortage.has_option_for(one_pack, spare), at))
     stock.take_out(edit spare, own)
   }
 
   turns.sort()
-  turns.map(turn => turn.1)
+  turns.map(turn => turn.2)
 }
 
 // The line has no choice, and fewer packs than its target.

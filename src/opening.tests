@@ -24,3 +24,25 @@ test "packs that are too small to make a substitute aren't alternatives" {
   )
   expect books.queue() == [0]
 }
+
+fn set_aside(books: Ledger) -> List<Int> { books.lines.map(line => line.reserved) }
+
+test "with no alternatives, those who couldn't have one pack replaced come first, each by departure" {
+  orders: [Str] = ["Ann,,4", "Bo,kosher,2", "Cy,,3", "Di,kosher,1", "Ed,,1"]
+  (basmati, expected) = each((1, [0, 1, 0, 0, 0]), (5, [2, 2, 0, 1, 0]), (9, [4, 2, 2, 1, 0]))
+  expect set_aside(rice_shop(["Basmati,1 kg,3,{basmati},", "Plain,1 kg,2,1,"], orders)) == expected
+}
+
+test "a single pack's replacement holds from half of it to double" {
+  (size, bo) = each(("499 g", 0), ("500 g", 1), ("2 kg", 1), ("2001 g", 0))
+  books = rice_shop(["Basmati,1 kg,3,9,", "Plain,{size},2,1,"], ["Ann,,9", "Bo,kosher,1"])
+  expect set_aside(books) == [9 - bo, bo]
+}
+
+test "among those with alternatives, departure still breaks a tie" {
+  books = rice_shop(
+    ["Basmati,1 kg,3,2,", "Small,1 kg,2,1,vegan", "Large,3 kg,2,1,halal"],
+    ["Ann,vegan,2", "Bo,halal,2"],
+  )
+  expect set_aside(books) == [2, 0]
+}

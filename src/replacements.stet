@@ -117,6 +117,25 @@ pub spec fn Shortage.amount_free(self, free: [Count]) -> Int {
   @candidates.sum(each => (free.get(each.product) else 0) * each.size)
 }
 
+// Whether there would be a replacement if only this part of the amount were missing.
+pub fn Shortage.has_option_for(self, part: measures.Amount, free: Stock) -> Bool {
+  claim result == (2 * @amount_free_for(part, free) >= part)
+
+  2 * @candidates.sum(each => if each.size <= 2 * part {
+    free[each.product] * each.size
+  } else {
+    0
+  }) >= part
+}
+
+pub spec fn Shortage.amount_free_for(self, part: Int, free: [Count]) -> Int {
+  @candidates.sum(each => if each.size <= 2 * part {
+    (free.get(each.product) else 0) * each.size
+  } else {
+    0
+  })
+}
+
 // Some packs, and the amount that they hold.
 pub data Basket { packs: Packs = Map(), amount: Int = 0 }
 

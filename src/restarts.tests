@@ -349,8 +349,9 @@ test "a substitute that's no longer on the shelf isn't an alternative" {
 }
 
 // How many products the line could really have: its own substitute, and the free packs that nobody
-// is short of. No pack is over double another, so they only have to come to half of its amount.
-fn alternatives_by_hand(books: Ledger, at: Size) -> Int {
+// is short of. No pack is over double another, so they only have to come to half of its amount. If
+// they don't, the flag says whether there's one all the same, which could replace a single pack.
+fn alternatives_by_hand(books: Ledger, at: Size) -> (Int, Bool) {
   line = books.lines[at]
   var products = 0, total = 0
   for rice, free in books.free {
@@ -361,11 +362,8 @@ fn alternatives_by_hand(books: Ledger, at: Size) -> Int {
     total += count * books.store.products[rice].size.amount
   }
 
-  if 2 * total >= line.item.quantity * books.store.product_of(at).size.amount {
-    products
-  } else {
-    0
-  }
+  wanted = line.item.quantity * books.store.product_of(at).size.amount
+  if 2 * total >= wanted { (products, false) } else { (0, products > 0) }
 }
 
 test "a delivered pack never passes a waiting item that has fewer alternatives left" (

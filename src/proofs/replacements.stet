@@ -78,6 +78,34 @@ pub proof fn alternatives_are_exact(shortage: Shortage, books: Ledger, free: [Co
   )
 }
 
+pub proof fn option_for_one_is_exact(shortage: Shortage, books: Ledger, free: [Count]) {
+  require shortage.describes(books, free)
+
+  claim shortage.amount_free_for(
+    rules.pack_size(books.store.value, books.lines[shortage.line].item.product),
+    free,
+  )
+    == if shortage.wanted > 0 {
+      rules.supply(books.store.value, ledger.as_one_pack(books.lines[shortage.line].item), free)
+    } else {
+      0
+    }
+
+  (store, line) = (books.store.value, ledger.as_one_pack(books.lines[shortage.line].item))
+  size = rules.pack_size(store, line.item.product)
+  sum_same(
+    shortage.candidates,
+    each => if each.size <= 2 * size { (free.get(each.product) else 0) * each.size } else { 0 },
+    each => rules.usable_amount(store, line, free, each.product),
+  )
+  lemmas.sum_over_keys(
+    shortage.candidates,
+    each => each.product,
+    store.products.size,
+    product => rules.usable_amount(store, line, free, product),
+  )
+}
+
 pub proof fn replacement_is_substitute(shortage: Shortage, books: Ledger, basket: Basket) {
   require shortage.describes(books, books.free), shortage.is_replaced_by(basket)
 
