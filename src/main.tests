@@ -659,3 +659,17 @@ test "but one who could have all of his replaced still comes after her" with sce
     expect slip_of(1).contains("B  4 × 1 kg Basmati") and slip_of(2).contains("NOT READY")
   })
 }
+
+test "marks for the direction of text are left out of a name, but a tab is refused" with scenarios {
+  scenarios.run(main, autostart: false, files: anns_day, () => {
+    edit_file("orders.csv", "Ann", "\u{200f}Ann\u{200e}")
+    quit(carry_on("1 of 1 waiting"))
+    expect day_file("slips.txt").starts_with("ORDER 1, Ann, leaves at 17:00\n")
+
+    edit_file("orders.csv", "Ann", "A\tnn")
+    expect run_command("day") == CommandResult {
+      exit_code: 1,
+      stderr: "out-of-stock: orders.csv, line 2: customer has a line break or another control character\n",
+    }
+  })
+}
