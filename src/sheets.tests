@@ -1,3 +1,5 @@
+import ./fixtures { items_csv, orders_csv, shelf_csv }
+
 const shelf_heading = "sku,name,kind,size,price,on_shelf,suits,aisle\n"
 
 fn shelf_mistake(text: Str) -> Text {
@@ -67,4 +69,39 @@ test "a mistake in an order is reported with its line" {
 test "orders whose total would overflow are refused" {
   expect order_mistake("A,Ann,9:00,", "A,R1,100000,10000000\n".repeat(92_234))
     == "items.csv, line 92235: the total is too large"
+}
+
+// Every character that Unicode lists as Bidi_Control.
+const marks: Str =
+  "\u{61c}\u{200e}\u{200f}\u{202a}\u{202b}\u{202c}\u{202d}\u{202e}\u{2066}\u{2067}\u{2068}\u{2069}"
+
+data Marking { file: u8, place: u16, mark: u8 }
+
+test "marks for the direction of text change nothing, wherever they are" (markings: [Marking; 8]) {
+  plain: [Str] = [
+    shelf_csv,
+    orders_csv + "9999, \u{5d3}\u{5df} ,23:00,\"vegan, halal\"\n",
+    items_csv,
+  ]
+  var files = plain.map(text => text.char_list())
+  for each in markings {
+    edit chars = files[each.file % 3]
+    chars.insert(each.place % (chars.size + 1), marks.char_list()[each.mark % marks.char_count()])
+  }
+
+  marked = files.map(chars => chars.map(char => "{char}").join(""))
+  expect read_shop(marked[0], marked[1], marked[2]) == read_shop(plain[0], plain[1], plain[2])
+}
+
+test "a mark hides neither a space, a quote nor a blank cell" {
+  mark = each(marks.char_list())
+  expect shop_with("A,{mark} Ann {mark},9:00,{mark}", "") == shop_with("A,Ann,9:00,", "")
+  expect shop_with("A,{mark}\"Ann, B\"{mark},9:00,", "").orders[0].customer == "Ann, B"
+  expect order_mistake("A,{mark},9:00,") == "orders.csv, line 2: customer is blank"
+}
+
+test "line breaks, tabs and other control characters are refused" {
+  control = each("\n", "\r", "\t", "\x1b", "\x7f", "\u{85}", "\u{2028}", "\u{2029}")
+  expect order_mistake("A,\"A\u{200f}{control}nn\",9:00,")
+    == "orders.csv, line 2: customer has a line break or another control character"
 }
