@@ -46,5 +46,5 @@
 - If a save fails, the screen says so, the picker can go on, and it's tried again each second. Quitting with it unsaved exits with 1.
 - After a crash, slips.txt and messages.txt may lag behind choices.json until the next start.
 - Only one copy of the program can have a folder open.
-- A cell that's read can't hold a line break, a tab or an invisible mark for the direction of text. The program names the line, and doesn't start.
+- Invisible marks for the direction of text are left out of every cell, including the headings. A cell that's read can't hold a line break, a tab or another control character. The program names the line, and doesn't start.
 - A count is at most 100,000, a price 10,000,000.00, and a pack 1,000 kg, 1,000 l or a million pieces. Prices have two decimal places and no currency sign.

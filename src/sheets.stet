@@ -11,11 +11,25 @@ pub fn Mistake.describe(self) -> Text { "{@file}, line {@line}: {@problem}" }
 // One row of a file, with its cells trimmed and filed under their columns' names.
 type Row { file: Text, line: Int, cells: Map<Text, Text> }
 
+// They're taken out of a whole file, since one could also hide a heading or an opening quote.
+fn without_direction_marks(text: Str) -> Text {
+  var kept = ""
+  for char in text.chars {
+    if char is not '\u{61c}' | '\u{200e}' | '\u{200f}' | '\u{202a}'..='\u{202e}'
+        | '\u{2066}'..='\u{2069}' {
+      kept.push_char(char)
+    }
+  }
+
+  kept
+}
+
 // Every one of `columns` has to be there, so that a misspelled heading can't pass for blank cells.
 fn rows(file: Str, text: Str, columns: [Str]) -> List<Row> {
+  unmarked = without_direction_marks(text)
   var found = List<Row>()
   {
-    var reader = csv.named_reader(text, ',')
+    var reader = csv.named_reader(unmarked, ',')
     reader.rename_columns(name => unicode.name_key(name))
     if columns.first_where(column => not reader.names.has(column)) is some(absent) {
       fail Mistake { file, line: 1, problem: "there's no column called {absent}" }
