@@ -59,15 +59,16 @@ def write_orders(shelf, orders):
                 print(name, sku, quantity, shelf[sku].cents / 100, sep=",", file=items)
 
 
-def pick(keys):
-    """Starts the program, types the keys, and quits."""
+def pick(keys, first_page=b"Missing items", exit_code=0):
+    """Starts the program, types the keys, and quits. Returns all that it wrote to the terminal."""
     keyboard, terminal = pty.openpty()
     fcntl.ioctl(terminal, termios.TIOCSWINSZ, struct.pack("4H", 24, 80, 0, 0))
-    program = subprocess.Popen([os.environ["PROGRAM"], "."], stdin=terminal, stdout=terminal)
+    program = subprocess.Popen([os.environ["PROGRAM"], "."], stdin=terminal, stdout=terminal,
+                               stderr=terminal)
     os.close(terminal)
     try:
         screen = b""
-        while b"Missing items" not in screen:
+        while first_page not in screen:
             assert select.select([keyboard], [], [], 60)[0], "it didn't start"
             screen += os.read(keyboard, 65536)
 
@@ -77,7 +78,8 @@ def pick(keys):
                 screen += output
         except OSError:
             pass  # On Linux, this is how a read says that the program has closed the terminal.
-        assert program.wait(10) == 0 and b"panic" not in screen
+        assert program.wait(10) == exit_code and b"panic" not in screen
+        return screen
     finally:
         program.kill()
 
@@ -156,3 +158,23 @@ for _ in range(2):
     pick("")
     late, others = read("slips.txt").split("\n\n", 1)
     assert "NOT READY" in late and others == slips and read("messages.txt") == messages
+
+# With all the rows of items.csv lost, the notice has every pack and choice of the day. Leaving it
+# changes nothing, and after Enter it's never shown again.
+SAVED, NOTICE = ["choices.json", "slips.txt", "messages.txt"], b"no longer fit"
+before = [read(name) for name in SAVED]
+os.rename("items.csv", "whole.csv")
+with open("items.csv", "w") as items:
+    print("order,sku,quantity,price", file=items)
+assert b"mustn't be picked from" in pick("\x1b[6~" * 400, NOTICE, exit_code=1)
+assert [read(name) for name in SAVED] == before
+
+os.rename("items.csv", "empty.csv")
+os.rename("whole.csv", "items.csv")
+pick("")
+assert [read(name) for name in SAVED] == before
+
+os.rename("empty.csv", "items.csv")
+pick("\r", NOTICE)
+assert read("slips.txt") == "" and read("messages.txt") == ""
+pick("")
