@@ -177,8 +177,10 @@ pub fn find(books: Ledger, before: Bags, dropped: [Dropped]) -> List<Loss> {
     result.is_empty()
   }
 
-  listing = Listing.new(books)
   var lost = shortfall(books, before), found = List<Loss>()
+  if lost.is_empty() and dropped.is_empty() { return found }
+
+  listing = Listing.new(books)
   spec all = lost
   for at, choice in dropped {
     invariant found.size == at and (at > 0 or identical(lost, all))
