@@ -2,7 +2,6 @@
 
 ## Open questions about the spec
 - **Should removing choices.json bring up the notice?** It doesn't. That file is the only record that the program reads, and removing it is the way to start afresh, so the slips are rewritten with no notice, even if their packs are in bags. The alternative is to ask whenever there's a slips.txt and no choices.json.
-- **Should a message say when it replaces an earlier one?** It doesn't, as the program can't tell which have been sent. After an undo and a new choice, a customer can get two that disagree.
 
 ## Rules that must always hold
 1. I never get a substitute that breaks a dietary restriction that I stated.
@@ -33,8 +32,9 @@
 - Spare packs are held first for the items with the fewest alternatives now, then for those that began with the fewest, and then by departure. An order moves to its second choice if that gets another order more and itself no less. No item is then suggested less than its best substitute from the packs that the earlier turns leave.
 - There are three warnings, and each needs a y, even on the suggestion: the choice takes another item's only option, leaves it with nothing because the rest is held for others, or leaves it with less. The other item may be in the same order.
 - On a screen of 80 by 24, offers that mix many products are cut short with an ellipsis, and can squeeze out the queue. The slip has them in full.
-- An order with no rows in items.csv has no slip, and isn't reported.
+- An order with no rows in items.csv has no slip, and isn't reported unless it loses a pack or a choice by that.
 - An order's slip says NOT READY, and it has no message, until all of its missing items have a choice. Undoing a choice withdraws the message from messages.txt, whether or not it has been sent.
+- A message doesn't say that it replaces an earlier one, since the program can't tell which were sent.
 - The CSV files are read only at the start. A lower count, a changed price or diet, or a change in what the item itself is missing can drop a saved choice.
 - A substitute is dropped when the size of any of its products, or of the missing one, has changed, but 1000 g for 1 kg is no change. A size drops no refund, and no pack that was set aside as ordered. A size that an older choices.json didn't record counts as unchanged.
 - The notice counts an order's packs of a product together, as ordered and as substitutes. So a dropped substitute stays in the bag if the order now gets that pack as ordered. A dropped refund is listed too, with nothing to take out.
@@ -44,7 +44,7 @@
 - If an edit leaves fewer packs than were promised, the substitutes give way first, and the oldest choices that still fit stay. Of the packs that were set aside as ordered, the orders that come last by rule 7 lose theirs first.
 - If an order lists a product more than once, its rows with an unchanged quantity and price are matched with the earlier ones first, wherever they are, and the rest in the order that they come. The order keeps its packs so long as any of those rows asks for them.
 - If a save fails, the screen says so, the picker can go on, and it's tried again each second. Quitting with it unsaved exits with 1.
-- After a crash, slips.txt and messages.txt may lag behind choices.json until the next start.
+- After a crash, slips.txt and messages.txt may lag behind choices.json until the next start. That catches them up with no notice, since the picker made or accepted the change.
 - Only one copy of the program can have a folder open.
 - Invisible marks for the direction of text are left out of every cell, including the headings. A cell that's read can't hold a line break, a tab or another control character. The program names the line, and doesn't start.
 - A count is at most 100,000, a price 10,000,000.00, and a pack 1,000 kg, 1,000 l or a million pieces. Prices have two decimal places and no currency sign.
