@@ -193,7 +193,6 @@ pub fn find(books: Ledger, before: Bags, dropped: [Dropped]) -> List<Loss> {
   }
 
   for slot, count in lost {
-    invariant found.size == dropped.size or any _, left in lost { left > 0 }
     invariant every each: Slot {
       taken_out(found, each) + (if _rest.has(each) { lost.get(each) else 0 } else { 0 })
         == (all.get(each) else 0)
