@@ -1,12 +1,13 @@
 # Notes
 
 ## Open questions about the spec
-- **Should removing choices.json bring up the notice?** It doesn't. That file is the only record that the program reads, and removing it is the way to start afresh, so the slips are rewritten with no notice, even if their packs are in bags. The alternative is to ask whenever there's a slips.txt and no choices.json.
+- **Should a gone order's row in items.csv stop a start, if its order or product is no longer listed?** It doesn't, since edits aren't to reach a gone order "even if they remove the order or its products". Bringing that order back is refused, with the line to mend. The alternative is to refuse the start, as for any other order's row.
+- **Should packs that arrived while an order was gone replace its substitute when it's brought back?** They do if they're still free, with the notice, whether an edit or a recount brought them. That's what they'd have done had it stayed. The alternative is to leave its bag alone.
 
 ## Rules that must always hold
 1. I never get a substitute that breaks a dietary restriction that I stated.
 2. A substitute never raises my bill, and if I get less, I pay less.
-3. No more packs are promised than are on the shelf.
+3. No more packs are promised than are in the store.
 4. Undoing a choice puts exactly its packs back, and the waiting suggestions are refreshed.
 5. I'm warned before a choice takes another order's only option.
 6. The slips and messages say what I chose, and a restart loses none of my choices unless I accept that.
@@ -17,6 +18,8 @@
 11. Starting again with no file edited keeps every choice.
 12. A start never drops a choice, or takes a pack off a slip, unless I was shown it and pressed Enter.
 13. If I leave at that notice and put the files back, everything is as if I'd never made the edit.
+14. Once an order has gone, nothing changes its packs, bill or message unless I bring it back, and its packs are never promised to anybody else.
+15. Nothing that I do on the orders page or the shelf page drops a choice, or takes a pack off a slip, unless I was shown it and pressed Enter.
 
 ## Other rules
 - Diets are compared word for word, apart from case, and nothing is inferred: vegan doesn't imply vegetarian. So a misspelled diet, or one such as "no substitutes", leaves only a refund. What the customer ordered herself isn't checked against her diet.
@@ -24,8 +27,8 @@
 - A substitute that costs more is still offered. The store covers the difference, with no ceiling, and the picker sees how much.
 - For rule 7, an alternative is a product with packs to spare that suits the order, and isn't over double what was ordered. If those come to under half of it together, the order has none. A pack that was somebody's substitute before the start is an alternative for that item alone, and only if the shelf still has all that were promised.
 - An item could have a single pack replaced if it would have an alternative had it ordered just one. So a product that's over double one pack doesn't count, even if it could replace two.
-- Promised packs aren't shared out again after an edit, since they may be in a bag. A new order, a new item or a raised quantity gets only packs that nobody has been promised, whatever its departure or alternatives, and the rest is a missing item like any other. Removing choices.json shares everything out afresh, and forgets the choices.
-- Packs that an undo frees are offered like any spare ones, even as the substitute for an item that ordered that very product. At the next start they go first to the waiting items that ordered it, and never displace a choice. Nor do the packs of a dropped choice.
+- Promised packs aren't shared out again after an edit, since they may be in a bag. A new order, a new item or a raised quantity gets only packs that nobody has been promised, whatever its departure or alternatives, and the rest is a missing item like any other. Removing choices.json shares everything out afresh with no notice, and forgets the choices, the recounts and the gone orders.
+- Packs that an undo frees are offered like any spare ones, even as the substitute for an item that ordered that very product. At the next start, recount or bringing back, they go first to the waiting items that ordered it, and never displace a choice. Nor do the packs of a dropped choice.
 - Packs that an edit brings, by a higher count or because fewer are ordered, go by rule 7 to any item that's short of them, even one that has a choice. As many as a dropped choice names are first kept for that.
 - The charge for a substitute is its shelf price, up to what the missing packs cost. If it holds less, that limit shrinks in proportion, rounded down.
 - Substitutes are ranked by shortfall, which counts three times as much as surplus or the store's cost, and then by having few packs and few products. The cheaper one wins a tie.
@@ -39,10 +42,19 @@
 - A substitute is dropped when the size of any of its products, or of the missing one, has changed, but 1000 g for 1 kg is no change. A size drops no refund, and no pack that was set aside as ordered. A size that an older choices.json didn't record counts as unchanged.
 - The notice counts an order's packs of a product together, as ordered and as substitutes. So a dropped substitute stays in the bag if the order now gets that pack as ordered. A dropped refund is listed too, with nothing to take out.
 - The notice gives the names and sizes that the files have now, or else the order's number or the sku. Removed orders come first, and then the rest by departure.
-- An Enter that's pressed before the notice appears doesn't count. Ctrl-C at the notice gives the same warning as q, and exits with 130.
+- An Enter that's pressed before the notice appears doesn't count. Ctrl-C at a start's notice gives the same warning as q, and exits with 130.
 - An earlier version left dropped choices in choices.json. Such a choice comes back if it fits, ahead of any waiting item that ordered its packs, but it displaces no other choice. Otherwise it's in the notice.
 - If an edit leaves fewer packs than were promised, the substitutes give way first, and the oldest choices that still fit stay. Of the packs that were set aside as ordered, the orders that come last by rule 7 lose theirs first.
 - If an order lists a product more than once, its rows with an unchanged quantity and price are matched with the earlier ones first, wherever they are, and the rest in the order that they come. The order keeps its packs so long as any of those rows asks for them.
+- Only a ready order can be sent off. Its items leave the queue, u passes over its choices, and it's in no later share-out, warning or notice. No other order's slip changes.
+- A gone order's slip has GONE as its second line. It's listed by the departure that it left with, and keeps its place among the orders that leave at the same time.
+- An order is known by its number, so new rows under a gone order's number are edits to that order.
+- A gone order is "edited since it left" while its customer, departure, diet, or its items' skus, quantities or prices differ from those that it left with. The order of its rows or of its diet's words doesn't count, and nor does shelf.csv.
+- An order that's brought back has its choices in their old places, for u and for which is oldest. Edits made meanwhile apply as at a start, so one that the files no longer have is removed. A pack that an undo freed meanwhile displaces none of its choices.
+- `on_shelf` is the count before any order was picked. The store has that many less the packs that have gone, or none if it's less than those.
+- A recount is a whole number from 0 to 100,000 less the packs that have gone, in digits alone. One that's refused is cleared, to be typed again. It does what that change of count would do at a start, and u doesn't undo it.
+- A recount stands in for `on_shelf` until a start finds a different number there. It outlasts the product's row being removed and put back. The packs of an order that's brought back are added to it.
+- Escape, or quitting, at the notice of a recount or of bringing an order back leaves everything as it was, and the exit is the usual one.
 - If a save fails, the screen says so, the picker can go on, and it's tried again each second. Quitting with it unsaved exits with 1.
 - After a crash, slips.txt and messages.txt may lag behind choices.json until the next start. That catches them up with no notice, since the picker made or accepted the change.
 - Only one copy of the program can have a folder open.
