@@ -7,7 +7,8 @@ import ./rules
 import ./saved { Restored }
 import ./shop { Packs }
 
-pub type Page = queue | shelf | papers
+// `papers` are those of the selected item's order, and `order_papers` those of the selected order.
+pub type Page = queue | shelf | orders | papers | order_papers
 
 // The interface copies its state at every key, so the large parts are Frozen.
 pub type App {
@@ -15,6 +16,8 @@ pub type App {
   pub readonly outlook: Frozen<Outlook>,
   // The lines that are short, in order of departure.
   pub readonly queue: Frozen<List<Size>>,
+  // The orders that have items, by departure.
+  pub readonly orders: Frozen<List<Size>>,
   // The lines that have a choice, in the order that those were made.
   pub readonly history: List<Size> = [],
   // A position in `queue`.
@@ -32,6 +35,7 @@ pub type App {
   pub save_error: Text? = none,
   pub page: Page = :queue,
   pub shelf_row: Size = 0,
+  pub order_row: Size = 0,
 }
   claim @books.has_queue(@queue.value)
   // Only the choices in the history are saved, and only they can be undone.
@@ -97,6 +101,7 @@ pub fn App.new(take books: Ledger, take restored: Restored = Restored {}) -> App
   selected = next_waiting_row(books, queue, 0)
   offers = offers_at(books, outlook, queue.get(selected))
   App {
+    orders: Frozen.of(books.store.orders_with_items()),
     books: Frozen.of(books),
     outlook: Frozen.of(outlook),
     queue: Frozen.of(queue),

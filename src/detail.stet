@@ -1,10 +1,11 @@
-// The panel about the selected item, with its offers and their warnings.
+// The panels about the selected item, with its offers and their warnings, and about its order.
 import extra/term_ui as ui
 import extra/tui { Run, Style }
 import ./advice { Offer, Warning }
 import ./app { App }
 import ./ledger { Choice, Ledger }
 import ./measures { money }
+import ./paperwork
 
 pub const good = Style { color: :green }
 pub const caution = Style { color: :yellow }
@@ -147,4 +148,25 @@ pub fn confirmation(edit state: App, offer: Offer) {
     if ui.is_pressed(:char('n'), help: "go back") or ui.is_pressed(:escape) { state.cancel() }
     ui.key_help()
   })
+}
+
+pub fn papers_of(books: Ledger, order: Size) {
+  lines = books.lines_of(order)
+  papers(
+    paperwork.slip(books.store.value, lines),
+    paperwork.message(books.store.value, lines),
+    books.is_ready(order),
+  )
+}
+
+pub fn papers(slip: Str, message: Text?, is_ready: Bool) {
+  ui.panel("Picking slip and message", padding: (1, 0), () => ui.scroll("papers", () => {
+    ui.text(slip)
+    ui.separator()
+    match message {
+      some(text) => ui.text(text)
+      none if is_ready => ui.text("Nothing was missing, so there's no message.")
+      none => ui.text("The message is written once every missing item has a choice.")
+    }
+  }))
 }

@@ -174,6 +174,15 @@ pub spec fn Ledger.waits_for(self, at: Int, kind: Text) -> Bool {
     and @store.products.get(line.item.product)?.kind == kind
 }
 
+pub fn Ledger.lines_of(self, order: Size) -> [Line] {
+  (start, end) = @store.span_of(order)
+  @lines[start..end]
+}
+
+pub fn Ledger.is_ready(self, order: Size) -> Bool {
+  not @lines_of(order).any(line => line.is_waiting())
+}
+
 // The amount that the line is short of, in its product's unit.
 pub fn Ledger.wanted(self, at: Size) -> Int {
   claim at < @lines.size and result == rules.missing_amount(@store.value, @lines[at])

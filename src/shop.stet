@@ -68,6 +68,18 @@ pub fn Shop.order_of(self, item: Size) -> read Order { @orders[@items[item].orde
 
 pub fn Shop.product_of(self, item: Size) -> read Product { @products[@items[item].product] }
 
+// The order's items are those from the first position up to the second.
+pub fn Shop.span_of(self, order: Size) -> (Size, Size) {
+  (
+    @items.partition_point(item => item.order < order),
+    @items.partition_point(item => item.order <= order),
+  )
+}
+
+pub fn Shop.orders_with_items(self) -> List<Size> {
+  @items.chunks_by(item => item.order).map(items => items[0].order)
+}
+
 // How many packs to take, by the product's position in the Shop.
 pub type Packs = Map<Size, Count>
 

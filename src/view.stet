@@ -4,7 +4,7 @@ import extra/tui { Run, Style }
 import ./app { App }
 import ./detail { caution, danger, good, muted }
 import ./measures { money }
-import ./paperwork
+import ./orders_page
 
 pub fn show(edit state: App) {
   if not state.losses.is_empty() { return losses_page(edit state) }
@@ -12,7 +12,9 @@ pub fn show(edit state: App) {
   match state.page {
     :queue => queue_page(edit state)
     :shelf => shelf_page(edit state)
+    :orders => orders_page.show(edit state)
     :papers => papers_page(edit state)
+    :order_papers => orders_page.show_papers(edit state)
   }
 
   if ui.is_pressed(:char('q'), help: "quit") { ui.quit() }
@@ -96,6 +98,7 @@ fn queue_page(edit state: App) {
   }
 
   if ui.is_pressed(:char('s'), help: "shelf") { state.page = :shelf }
+  if ui.is_pressed(:char('o'), help: "orders") { state.page = :orders }
 }
 
 fn queue_cell(state: App, line: Size, column: Size) {
@@ -163,21 +166,12 @@ fn shelf_page(edit state: App) {
     )
   })
 
+  if ui.is_pressed(:char('o'), help: "orders") { state.page = :orders }
   if ui.is_pressed(:escape, help: "back") or ui.is_pressed(:char('s')) { state.page = :queue }
 }
 
 // The slip and the message for the selected item's order.
 fn papers_page(edit state: App) {
-  order = state.books.lines[state.queue[state.selected]].item.order
-  lines = state.books.lines.filter(line => line.item.order == order)
-  ui.panel("Picking slip and message", padding: (1, 0), () => ui.scroll("papers", () => {
-    ui.text(paperwork.slip(state.books.store.value, lines))
-    ui.separator()
-    ui.text(
-      paperwork.message(state.books.store.value, lines)
-        else "The message is written once every missing item has a choice."
-    )
-  }))
-
+  detail.papers_of(state.books.value, state.books.lines[state.queue[state.selected]].item.order)
   if ui.is_pressed(:escape, help: "back") or ui.is_pressed(:char('v')) { state.page = :queue }
 }

@@ -105,7 +105,7 @@ test "a day with nothing missing says so" {
 test "a screen of any size can be drawn" (columns: u8, rows: u8) {
   var picker = contested()
   picker.session.resize((Int(columns), Int(rows)))
-  for keys in ["", "2", "y", "s", "s", "v"] { _ = picker.press(keys) }
+  for keys in ["", "2", "y", "s", "s", "v", "v", "o", "v"] { _ = picker.press(keys) }
 }
 
 test "u returns the packs, and the waiting suggestions are refreshed" {
@@ -129,6 +129,20 @@ test "v shows the selected order's slip, and its message once it has one" {
   screen = picker.press("v\r{up}v")
   expect screen.contains("[ ] 4A R2 2 × 500 g Pilau") and screen.contains("Hello Ann")
   expect not screen.contains("Bo")
+}
+
+test "o lists the orders by departure, and v shows one that has nothing missing" {
+  var picker = Picker.new(fixtures.sample())
+  screen = picker.press("\r\ro")
+  expect screen.contains("17:10 1041 Tom Becker ready") and screen.contains("Priya Nair waiting")
+  expect screen.ends_with("v view slip s shelf escape back q quit")
+  expect picker.press("v").contains("Hello Tom Becker")
+
+  _ = picker.press(escape)
+  slip = picker.press("{down.repeat(12)}v")
+  expect slip.contains("ORDER 1053, Hana Sato") and slip.contains("Nothing was missing")
+  expect picker.press("v").contains("18:10 1053 Hana Sato ready")
+  expect picker.press(escape).ends_with("u undo last v view slip s shelf o orders q quit")
 }
 
 type Keys = List<u8> where it.size <= 40
