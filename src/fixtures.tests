@@ -3,8 +3,9 @@ import ./ledger { Ledger }
 import ./losses { Loss }
 import ./measures { Count }
 import ./opening
+import ./saved { Restored }
 import ./sheets
-import ./shop { Packs }
+import ./shop { Packs, Shop }
 
 pub const shelf_csv: Str = embed "../sample/shelf.csv"
 pub const orders_csv: Str = embed "../sample/orders.csv"
@@ -28,6 +29,13 @@ pub fn rice_shop(products: [Str], orders: [Str]) -> Ledger {
   }
 
   opening.open_ledger(sheets.read_shop(shelf, order_rows, item_rows))
+}
+
+// These go by the text of choices.json, as a restart does.
+pub fn encode(books: Ledger, history: [Size]) -> Text { saved.record(books, history).encode() }
+
+pub fn reopen(take store: Shop, file: [u8]) -> (Ledger, Restored) {
+  saved.resume(store, saved.decode(file))
 }
 
 // Takes pairs of a product's position and a count.

@@ -32,7 +32,7 @@ pub fn open(folder: Path) -> (Ledger, Restored) {
       copy saved.blank_file
     }
 
-    return saved.reopen(store, file)
+    return saved.resume(store, saved.decode(file))
   } catch e {
     fail CantOpen {
       message: match e {
@@ -50,7 +50,7 @@ pub fn save(folder: Path, state: App) {
   proved require state.losses.is_empty()
 
   books = state.books.value
-  io.save("{folder}/choices.json", saved.encode(books, state.history))
+  io.save("{folder}/choices.json", saved.record(books, state.history).encode())
   io.save("{folder}/slips.txt", paperwork.all_slips(books))
   io.save("{folder}/messages.txt", paperwork.all_messages(books))
 }

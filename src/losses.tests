@@ -27,7 +27,7 @@ fn read_day(text: Str) -> Shop {
 
 // Each edit replaces one piece of the files with another.
 fn notice_after(edits: [(Str, Str)]) -> List<Text> {
-  var books = saved.reopen(read_day(day), saved.blank_file).0, text: Text = day
+  var books = fixtures.reopen(read_day(day), saved.blank_file).0, text: Text = day
   books.choose(0, packs([(1, 1)]))
   books.choose(1, packs([]))
   for (from, to) in edits {
@@ -35,7 +35,7 @@ fn notice_after(edits: [(Str, Str)]) -> List<Text> {
     text = text.replace(from, to)
   }
 
-  reopened = saved.reopen(read_day(text), saved.encode(books, [0, 1]))
+  reopened = fixtures.reopen(read_day(text), fixtures.encode(books, [0, 1]))
   fixtures.notice(reopened.0, reopened.1.losses)
 }
 

@@ -10,25 +10,25 @@ import ./shop { Item, Order, Shop }
 type Day { books: Ledger, history: List<Size>, notice: List<Text>, file: Text }
 
 fn Day.start(take store: Shop, file: [u8]) -> Day {
-  (books, restored) = saved.reopen(store, file)
+  (books, restored) = fixtures.reopen(store, file)
   Day {
     books,
     history: restored.history,
     notice: fixtures.notice(books, restored.losses),
-    file: saved.encode(books, restored.history),
+    file: fixtures.encode(books, restored.history),
   }
 }
 
 fn Day.choose(edit self, line: Size, counts: shop.Packs) {
   @books.choose(line, counts)
   @history.push(line)
-  @file = saved.encode(@books, @history)
+  @file = fixtures.encode(@books, @history)
 }
 
 fn Day.undo(edit self, line: Size) {
   @books.undo(line)
   @history.retain(each => each != line)
-  @file = saved.encode(@books, @history)
+  @file = fixtures.encode(@books, @history)
 }
 
 // Ann, who is vegan, and Bo each ordered a pack of A.

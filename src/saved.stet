@@ -9,9 +9,9 @@ import ./opening { Earlier, Had }
 import ./shop { Item, Packs, Shop }
 
 // Tells one missing item from another. Two that agree in all of this are interchangeable.
-data ItemKey { order: Text, sku: Text, missing: Count, cents_each: Price }
+pub data ItemKey { order: Text, sku: Text, missing: Count, cents_each: Price }
 
-data SavedChoice {
+pub data SavedChoice {
   item: ItemKey,
   packs: Map<Text, Count>,
   charge_cents: Int,
@@ -21,7 +21,7 @@ data SavedChoice {
 }
 
 // There's one for every item, even with no packs, since an order can list a product twice.
-data SavedItem {
+pub data SavedItem {
   order: Text,
   sku: Text,
   packs: Count,
@@ -33,7 +33,7 @@ data SavedItem {
   cents_each: Price? = none,
 }
 
-data SavedChoices {
+pub data SavedChoices {
   choices: List<SavedChoice>,
   set_aside: List<SavedItem> = [],
   // The free packs of each product that a line with a choice is short of, by sku. Without this, the
@@ -42,6 +42,10 @@ data SavedChoices {
 }
 
 SavedChoices is Json { is_saved = true }
+
+pub fn decode(file: [u8]) -> SavedChoices { json.decode_saved<SavedChoices>(file) }
+
+pub fn SavedChoices.encode(self) -> Text { json.encode(self) }
 
 fn key_of(books: Ledger, at: Size) -> ItemKey {
   ItemKey {
@@ -53,7 +57,7 @@ fn key_of(books: Ledger, at: Size) -> ItemKey {
 }
 
 // `history` lists the lines that have a choice, oldest first.
-pub fn encode(books: Ledger, history: [Size]) -> Text {
+pub fn record(books: Ledger, history: [Size]) -> SavedChoices {
   choices = history.map(at => {
     made = books.lines[at].choice else panic("a line in the history has a choice")
     sized = if made.packs.is_empty() {
@@ -87,7 +91,7 @@ pub fn encode(books: Ledger, history: [Size]) -> Text {
     cents_each: books.lines[at].item.price,
   })
 
-  json.encode(SavedChoices { choices, set_aside, spare: spare_of(books) })
+  SavedChoices { choices, set_aside, spare: spare_of(books) }
 }
 
 fn spare_of(books: Ledger) -> Map<Text, Count> {
@@ -329,20 +333,18 @@ fn SavedChoices.bags(self) -> Bags {
   bags
 }
 
-pub fn reopen(take store: Shop, file: [u8]) -> (Ledger, Restored) {
-  claim if succeeds { result.0.has_history(result.1.history) }
+pub fn resume(take store: Shop, contents: SavedChoices) -> (Ledger, Restored) {
+  claim result.0.has_history(result.1.history)
 
   // **No waiting item is short of a pack that's free.**
-  claim if succeeds { result.0.serves_the_waiting() }
+  claim result.0.serves_the_waiting()
 
   // **With no loss to show, every saved choice stands, and every order keeps its packs.**
-  claim if succeeds and result.1.losses.is_empty() {
-    spec was = json.decode_saved<SavedChoices>(file)
-    result.1.history.size == was.choices.size
-      and every slot, count in was.bags() { count <= losses.promised(result.0, slot) }
+  claim if result.1.losses.is_empty() {
+    result.1.history.size == contents.choices.size
+      and every slot, count in contents.bags() { count <= losses.promised(result.0, slot) }
   }
 
-  contents = json.decode_saved<SavedChoices>(file)
   items = match_items(store, contents.set_aside)
   earlier = earlier_state(store, contents, items)
   var books = opening.open_ledger(store, earlier)

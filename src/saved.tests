@@ -1,5 +1,7 @@
 import ./sheets
-import ./fixtures { Few, SmallOrders, SmallShelf, every_substitute, packs, rice_shop, small_shop }
+import ./fixtures {
+  Few, SmallOrders, SmallShelf, encode, every_substitute, packs, reopen, rice_shop, small_shop,
+}
 
 test "choices are the same after they're saved and restored" (
   shelf: SmallShelf,
