@@ -2,7 +2,7 @@
 // whatever the rest of the program suggests.
 import ./measures { Count }
 import ./rules
-import ./shop { Item, Packs, Shop }
+import ./shop { Item, Packs, Product, Shop }
 import ./stock { Stock }
 
 // What the customer gets in place of the missing packs, and pays for that. A refund has no packs.
@@ -303,4 +303,38 @@ pub fn Ledger.undo(edit self, at: Size) {
 
   made = @lines[at].choice.take() else return
   stock.put_back(edit @free, made.packs)
+}
+
+// Takes a ready order's lines out of the ledger, and its packs out of the store.
+pub fn Ledger.send_off(edit self, order: Size) {
+  require @is_ready(order)
+
+  spec span = (old @store).span_of(order)
+
+  // **No other line changes, and none of the order's packs becomes free.**
+  claim identical(@lines, (old @lines)[..span.0] + (old @lines)[span.1..])
+  claim @free == old @free
+  claim every at, product in @store.products {
+    product.on_shelf
+      == (old @store).products[at].on_shelf
+        - (old @lines)[span.0..span.1].sum(line => line.promised(at))
+  }
+
+  (start, end) = @store.span_of(order)
+  var counts: Stock = @store.products.map(product => product.on_shelf)
+  for line in @lines[start..end] {
+    counts[line.item.product] -= line.reserved
+    if line.choice is some(made) { stock.take_out(edit counts, made.packs) }
+  }
+
+  @store = Frozen.of(Shop {
+    products: List.filled_by(counts.size, at => Product {
+      ..@store.products[at],
+      on_shelf: counts[at],
+    }),
+    orders: copy @store.orders,
+    items: @store.items[..start] + @store.items[end..],
+  })
+
+  @lines.remove_range(start, end)
 }

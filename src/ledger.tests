@@ -69,3 +69,14 @@ test "the largest price, count and size don't overflow" {
   books.choose(0, packs([(1, 100_000), (2, 100_000)]))
   expect books.lines[0].choice?.charge == 30_000_000
 }
+
+test "an order that's sent off takes its packs out of the store, and frees none" {
+  var books = rice_shop(["Basmati,1 kg,3,1,", "Plain,1 kg,2,4,"], ["Ann,,2", "Bo,,1"])
+  books.choose(0, packs([(1, 1)]))
+  books.choose(1, packs([(1, 2)]))
+  bos_line = books.lines[1]
+
+  books.send_off(0)
+  expect books.lines == [bos_line] and books.free == [0, 1]
+  expect books.store.products.map(product => product.on_shelf) == [0, 3]
+}

@@ -209,35 +209,55 @@ fn lines_by_order(books: Ledger) -> List<[Line]> {
   books.lines.chunks_by(line => line.item.order)
 }
 
-// Every order's slip, in order of departure, with a blank line after each.
-pub fn all_slips(books: Ledger) -> Text {
-  claim every lines in lines_by_order(books) { result.contains(slip(books.store.value, lines)) }
+// The slip as it was, with GONE below its heading.
+pub fn marked_gone(text: Str) -> Text {
+  (heading, rest) = text.cut('\n')
+  "{heading}\nGONE\n{rest else panic("a slip has a heading")}"
+}
 
+// A slip or a message, and the position in the Shop of the order that it's listed at.
+pub data Paper { place: Size, text: Text }
+
+// Lists the papers by place, with a blank line after each. The earlier one wins a tie.
+fn in_their_places(take papers: List<Paper>) -> Text {
+  claim every paper in old papers { result.contains(paper.text) }
+
+  papers.sort_by_int(paper => paper.place)
   var text = ""
-  orders = lines_by_order(books)
-  for at, lines in orders {
-    invariant every done in orders[..at] { text.contains(slip(books.store.value, done)) }
+  for at, paper in papers {
+    invariant every done in papers[..at] { text.contains(done.text) }
 
-    text.add("{slip(books.store.value, lines)}\n")
+    text.add("{paper.text}\n")
   }
 
   text
 }
 
-pub fn all_messages(books: Ledger) -> Text {
+// Every order's slip, in order of departure. `gone` has those of the orders that have left.
+pub fn all_slips(books: Ledger, gone: [Paper] = []) -> Text {
+  claim every lines in lines_by_order(books) { result.contains(slip(books.store.value, lines)) }
+  claim every paper in gone { result.contains(paper.text) }
+
+  var papers = copy gone
+  for lines in lines_by_order(books) {
+    papers.push(Paper { place: lines[0].item.order, text: slip(books.store.value, lines) })
+  }
+
+  in_their_places(papers)
+}
+
+pub fn all_messages(books: Ledger, gone: [Paper] = []) -> Text {
   claim every lines in lines_by_order(books) {
     if message(books.store.value, lines) is some(sent) { result.contains(sent) }
   }
 
-  var text = ""
-  orders = lines_by_order(books)
-  for at, lines in orders {
-    invariant every done in orders[..at] {
-      if message(books.store.value, done) is some(sent) { text.contains(sent) }
-    }
+  claim every paper in gone { result.contains(paper.text) }
 
-    if message(books.store.value, lines) is some(one) { text.add("{one}\n") }
+  var papers = copy gone
+  for lines in lines_by_order(books) {
+    text = message(books.store.value, lines) else continue
+    papers.push(Paper { place: lines[0].item.order, text })
   }
 
-  text
+  in_their_places(papers)
 }

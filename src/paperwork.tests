@@ -61,6 +61,20 @@ test "a dearer substitute leaves the bill as it was" {
   expect all_messages(books).ends_with("Wild (3.00).\nYour bill is still 3.00.\n\n")
 }
 
+test "a gone order's papers keep their words and their places" {
+  var books = fixtures.rice_shop(["Basmati,1 kg,3,0,"], ["Ann,,1", "Bo,,1", "Cy,,1"])
+  for line in 0..3 { books.choose(line, packs([])) }
+  (slips, messages) = (all_slips(books), all_messages(books))
+
+  place = each(0..3)
+  gone_slip = marked_gone(slip(books.store.value, books.lines_of(place)))
+  gone_message = message(books.store.value, books.lines_of(place)) else panic("it's refunded")
+  books.send_off(place)
+  expect all_slips(books, [Paper { place, text: gone_slip }])
+    == slips.replace("17:0{place}\n", "17:0{place}\nGONE\n")
+  expect all_messages(books, [Paper { place, text: gone_message }]) == messages
+}
+
 data SmallItem { order: Few, product: Few, quantity: Few }
 type SmallItems = List<SmallItem> where it.size <= 8
 

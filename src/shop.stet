@@ -70,6 +70,9 @@ pub fn Shop.product_of(self, item: Size) -> read Product { @products[@items[item
 
 // The order's items are those from the first position up to the second.
 pub fn Shop.span_of(self, order: Size) -> (Size, Size) {
+  claim result.0 <= result.1 <= @items.size
+  claim every at, item in @items { (result.0 <= at < result.1) == (item.order == order) }
+
   (
     @items.partition_point(item => item.order < order),
     @items.partition_point(item => item.order <= order),
