@@ -3,8 +3,8 @@ import ./advice { Offer }
 import ./ledger { Ledger }
 import ./losses { Loss }
 import ./plan { Outlook }
+import ./round { Day, Entry, Round }
 import ./rules
-import ./saved { Restored }
 import ./shop { Packs }
 
 // `papers` are those of the selected item's order, and `order_papers` those of the selected order.
@@ -12,12 +12,13 @@ pub type Page = queue | shelf | orders | papers | order_papers
 
 // The interface copies its state at every key, so the large parts are Frozen.
 pub type App {
+  pub readonly round: Frozen<Round>,
   pub readonly books: Frozen<Ledger>,
   pub readonly outlook: Frozen<Outlook>,
   // The lines that are short, in order of departure.
   pub readonly queue: Frozen<List<Size>>,
   // The orders that have items, by departure.
-  pub readonly orders: Frozen<List<Size>>,
+  pub readonly orders: Frozen<List<Entry>>,
   // The lines that have a choice, in the order that those were made.
   pub readonly history: List<Size> = [],
   // A position in `queue`.
@@ -92,23 +93,24 @@ fn next_waiting_row(books: Ledger, queue: [Size], from: Size) -> Size {
   from
 }
 
-pub fn App.new(take books: Ledger, take restored: Restored = Restored {}) -> App {
-  proved require books.has_history(restored.history)
+pub fn App.new(take day: Day) -> App {
+  proved require day.books.has_history(day.history)
 
-  claim identical(result.losses.value, restored.losses)
+  claim identical(result.losses.value, day.losses)
 
-  (outlook, queue) = (Outlook.new(books), books.queue())
-  selected = next_waiting_row(books, queue, 0)
-  offers = offers_at(books, outlook, queue.get(selected))
+  (outlook, queue) = (Outlook.new(day.books), day.books.queue())
+  selected = next_waiting_row(day.books, queue, 0)
+  offers = offers_at(day.books, outlook, queue.get(selected))
   App {
-    orders: Frozen.of(books.store.orders_with_items()),
-    books: Frozen.of(books),
+    orders: Frozen.of(day.round.entries(day.books.store.orders_with_items())),
+    round: Frozen.of(day.round),
+    books: Frozen.of(day.books),
     outlook: Frozen.of(outlook),
     queue: Frozen.of(queue),
-    history: restored.history,
+    history: day.history,
     selected,
     offers,
-    losses: Frozen.of(restored.losses),
+    losses: Frozen.of(day.losses),
   }
 }
 

@@ -2,9 +2,8 @@
 import io
 import json
 import ./app { App }
-import ./ledger { Ledger }
-import ./paperwork
-import ./saved { Restored }
+import ./round { Day }
+import ./saved
 import ./sheets
 
 pub data CantOpen { message: Text }
@@ -19,8 +18,8 @@ pub fn lock(folder: Path) -> io.Lock {
 }
 
 // This only reads, since the picker may not accept what the files now lead to.
-pub fn open(folder: Path) -> (Ledger, Restored) {
-  claim if succeeds { result.0.has_history(result.1.history) }
+pub fn open(folder: Path) -> Day {
+  claim if succeeds { result.books.has_history(result.history) }
 
   {
     store = sheets.read_shop(
@@ -32,7 +31,7 @@ pub fn open(folder: Path) -> (Ledger, Restored) {
       copy saved.blank_file
     }
 
-    return saved.resume(store, saved.decode(file))
+    return round.open(Frozen.of(store), saved.decode(file))
   } catch e {
     fail CantOpen {
       message: match e {
@@ -50,7 +49,7 @@ pub fn save(folder: Path, state: App) {
   proved require state.losses.is_empty()
 
   books = state.books.value
-  io.save("{folder}/choices.json", saved.record(books, state.history).encode())
-  io.save("{folder}/slips.txt", paperwork.all_slips(books))
-  io.save("{folder}/messages.txt", paperwork.all_messages(books))
+  io.save("{folder}/choices.json", state.round.record(books, state.history).encode())
+  io.save("{folder}/slips.txt", state.round.slips(books))
+  io.save("{folder}/messages.txt", state.round.messages(books))
 }

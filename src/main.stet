@@ -56,8 +56,8 @@ fn autosave(path: Path, edit state: State) {
 
 fn run(path: Path) -> ui.Ending {
   _lock = folder.lock(path) catch e { fail Failure { message: e.message } }
-  (books, restored) = folder.open(path) catch e { fail Failure { message: e.message } }
-  var state = State { app: App.new(books, restored) }
+  day = folder.open(path) catch e { fail Failure { message: e.message } }
+  var state = State { app: App.new(day) }
 
   // The slips and messages are written afresh, as a crash or an edit may have left them out of
   // date.

@@ -1,7 +1,8 @@
 // The page of every order that has items, by departure.
 import extra/term_ui as ui
 import ./app { App }
-import ./detail { caution, good }
+import ./detail { caution, good, muted }
+import ./round { Entry }
 
 const columns = [
   ui.TableColumn { title: "Time", width: :fixed(5) },
@@ -30,19 +31,30 @@ pub fn show(edit state: App) {
   if ui.is_pressed(:escape, help: "back") or ui.is_pressed(:char('o')) { state.page = :queue }
 }
 
-fn cell(state: App, at: Size, column: Size) {
-  order = state.books.store.orders[at]
+fn cell(state: App, entry: Entry, column: Size) {
+  order = state.round.order(entry)
   match column {
     0 => ui.label(order.departs.clock())
     1 => ui.label(order.id)
     2 => ui.label(order.customer)
-    3 if state.books.is_ready(at) => ui.label("ready", style: good)
-    else => ui.label("waiting", style: caution)
+    else => status(state, entry)
+  }
+}
+
+fn status(state: App, entry: Entry) {
+  match entry {
+    :here(order) if state.books.is_ready(order) => ui.label("ready", style: good)
+    :here(_) => ui.label("waiting", style: caution)
+    :gone(_) => ui.label("gone", style: muted)
   }
 }
 
 // The slip and the message for the selected order.
 pub fn show_papers(edit state: App) {
-  detail.papers_of(state.books.value, state.orders[state.order_row])
+  match state.orders[state.order_row] {
+    :here(order) => detail.papers_of(state.books.value, order)
+    :gone(at) => detail.papers(state.round.parcels[at].slip, state.round.parcels[at].message, true)
+  }
+
   if ui.is_pressed(:escape, help: "back") or ui.is_pressed(:char('v')) { state.page = :orders }
 }

@@ -2,6 +2,7 @@
 // They name orders and products by their ids, and are made again through the ledger, since the
 // other files may have been edited meanwhile.
 import json { Json }
+import ./gone { Listed, Parcel }
 import ./ledger { Ledger }
 import ./losses { Bags, Dropped, Loss }
 import ./measures { Count, PackSize, Price, money }
@@ -39,6 +40,10 @@ pub data SavedChoices {
   // The free packs of each product that a line with a choice is short of, by sku. Without this, the
   // next start would take a pack that an undo had freed for a delivery.
   spare: Map<Text, Count> = Map(),
+  // The fields above leave these orders out.
+  gone: List<Parcel> = [],
+  // Every order, in the order of the slips. It's empty if none has gone.
+  listing: List<Listed> = [],
 }
 
 SavedChoices is Json { is_saved = true }

@@ -20,11 +20,11 @@ test "choices are the same after they're saved and restored" (
   expect reopened == books
 }
 
-const gone = "Gone,1 kg,3,0,"
+const sold_out = "Gone,1 kg,3,0,"
 
 // Ann was given two small packs and Bo was refunded, and then the files were changed to these.
 fn dropped_after_edit(products: [Str], ann: Str = "Ann,,1") -> List<Text> {
-  var before = rice_shop([gone, "Small,500 g,1,2,"], ["Ann,,1", "Bo,,1"])
+  var before = rice_shop([sold_out, "Small,500 g,1,2,"], ["Ann,,1", "Bo,,1"])
   before.choose(0, packs([(1, 2)]))
   before.choose(1, packs([]))
 
@@ -35,18 +35,19 @@ fn dropped_after_edit(products: [Str], ann: Str = "Ann,,1") -> List<Text> {
 }
 
 test "a choice that no longer fits the files is dropped, and the others stay" {
-  expect dropped_after_edit([gone, "Small,500 g,1,9,"]).is_empty()
-  expect dropped_after_edit([gone, "Small,500 g,1,1,"]) == ["those packs aren't free."]
-  expect dropped_after_edit([gone, "Small,500 g,1.10,2,"])
+  expect dropped_after_edit([sold_out, "Small,500 g,1,9,"]).is_empty()
+  expect dropped_after_edit([sold_out, "Small,500 g,1,1,"]) == ["those packs aren't free."]
+  expect dropped_after_edit([sold_out, "Small,500 g,1.10,2,"])
     == ["its price has changed to 2.20, and the slip charges 2.00."]
-  expect dropped_after_edit([gone]) == ["a product is no longer listed."]
-  expect dropped_after_edit([gone, "Small,500 g,1,2,"], "Ann,,2") == ["what's missing has changed."]
-  expect dropped_after_edit([gone, "Small,500 g,1,2,"], "Ann,vegan,1")
+  expect dropped_after_edit([sold_out]) == ["a product is no longer listed."]
+  expect dropped_after_edit([sold_out, "Small,500 g,1,2,"], "Ann,,2")
+    == ["what's missing has changed."]
+  expect dropped_after_edit([sold_out, "Small,500 g,1,2,"], "Ann,vegan,1")
     == ["a product is of another kind, or doesn't suit the diet."]
 }
 
 test "a choice that's in the file twice is made once" {
-  var books = rice_shop([gone, "Small,500 g,1,4,"], ["Ann,,1"])
+  var books = rice_shop([sold_out, "Small,500 g,1,4,"], ["Ann,,1"])
   books.choose(0, packs([(1, 2)]))
   (reopened, restored) = reopen(books.store.value, encode(books, [0, 0]))
   expect restored.history == [0] and reopened.free == [0, 2]
@@ -123,7 +124,7 @@ test "whatever stock of other products is added, every pack and choice stays" (
 }
 
 test "the size of any of a substitute's products can drop it" {
-  var books = rice_shop([gone, "A,500 g,1,1,", "B,500 g,1,1,"], ["Ann,,1"])
+  var books = rice_shop([sold_out, "A,500 g,1,1,", "B,500 g,1,1,"], ["Ann,,1"])
   books.choose(0, packs([(1, 1), (2, 1)]))
   var store = books.store.value
   store.products[each(0..3)].size.amount += 1
@@ -138,9 +139,10 @@ test "a size that an older file didn't record counts as unchanged, and is then r
     + `,"packs":{"R1":1},"charge_cents":150}],"set_aside":[`
     + row
     + `],"spare":{}}`
-  (books, restored) = reopen(rice_shop([gone, "Plain,500 g,1.50,1,"], ["Ann,,1"]).store.value, file)
+  (books, restored) =
+    reopen(rice_shop([sold_out, "Plain,500 g,1.50,1,"], ["Ann,,1"]).store.value, file)
   expect restored == Restored { history: [0] }
 
-  corrected = rice_shop([gone, "Plain,1 kg,1.50,1,"], ["Ann,,1"]).store.value
+  corrected = rice_shop([sold_out, "Plain,1 kg,1.50,1,"], ["Ann,,1"]).store.value
   expect reopen(corrected, encode(books, [0])).1.history.is_empty()
 }

@@ -5,7 +5,8 @@ import ./fixtures { SmallOrders, SmallShelf, rice_shop, small_shop }
 import ./ledger { Ledger }
 import ./losses { Loss }
 import ./plan { Outlook }
-import ./saved { Restored }
+import ./round { Day }
+import ./saved
 
 const up = "\x1b[A"
 const down = "\x1b[B"
@@ -13,8 +14,10 @@ const escape = "\x1b"
 
 type Picker { state: App, session: ui.Session }
 
-fn Picker.new(take books: Ledger, size: (Int, Int) = (80, 24)) -> Picker {
-  Picker { state: App.new(books), session: ui.Session.new(size) }
+fn afresh(books: Ledger) -> Day { round.open(books.store, saved.decode(saved.blank_file)) }
+
+fn Picker.new(books: Ledger, size: (Int, Int) = (80, 24)) -> Picker {
+  Picker { state: App.new(afresh(books)), session: ui.Session.new(size) }
 }
 
 fn Picker.render(edit self) -> Frame {
@@ -176,8 +179,8 @@ test "whatever is pressed, the screen follows the ledger, and undoing it all res
 }
 
 fn at_notice(take list: List<Loss>) -> Picker {
-  books = contested().state.books.value
-  Picker { state: App.new(books, Restored { losses: list }), session: ui.Session.new((80, 24)) }
+  day = Day { ..afresh(contested().state.books.value), losses: list }
+  Picker { state: App.new(day), session: ui.Session.new((80, 24)) }
 }
 
 // The first has so many products that it's taller than the screen.

@@ -1,0 +1,87 @@
+import ./fixtures { packs }
+import ./sheets
+
+const shelf = """
+  sku,name,kind,size,price,on_shelf,suits,aisle
+  B,Basmati,rice,1 kg,3.00,0,,4A
+  U,Pilau,rice,1 kg,2.50,9,,4A
+  """
+
+// Each order is "id,departs", and is for one Basmati.
+fn start(orders: [Str], file: [u8] = saved.blank_file) -> Day {
+  var rows = "order,departs,customer,diet\n", items = "order,sku,quantity,price\n"
+  for order in orders {
+    rows.add("{order},Customer,\n")
+    items.add("{order.cut(',').0},B,1,3.00\n")
+  }
+
+  open(Frozen.of(sheets.read_shop(shelf, rows, items)), saved.decode(file))
+}
+
+fn Day.file(self) -> Text { @round.record(@books, @history).encode() }
+
+fn Day.give_pilau(edit self, id: Str) {
+  line = @books.lines.find_where(each => @books.store.orders[each.item.order].id == id)
+    else panic("the order is here")
+  @books.choose(line, packs([(1, 1)]))
+  @history.push(line)
+}
+
+fn Day.send(edit self, id: Str) {
+  order = @books.store.orders.find_where(each => each.id == id) else panic("the order is listed")
+  self = @round.send_off(@books, @history, order)
+}
+
+// The ids on the slips, with a star for each that has gone.
+fn Day.listed(self) -> Text {
+  slips = @round.slips(@books).split_text("\n\n").list().filter(slip => not slip.is_empty())
+  slips
+    .map(
+      slip => slip.trim_prefix("ORDER ").cut(',').0 + if slip.contains("GONE") { "*" } else { "" }
+    )
+    .join(" ")
+}
+
+const four_orders: [Str] = ["a,17:00", "b,18:00", "c,18:00", "d,18:00"]
+
+test "an order that has gone is the same after a restart, and its packs aren't in the store" {
+  var day = start(four_orders)
+  for id in ["d", "b", "c"] { day.give_pilau(id) }
+  messages = day.round.messages(day.books)
+  day.send("b")
+  expect day.listed() == "a b* c d" and day.round.messages(day.books) == messages
+  expect day.history == [2, 1] and day.round.gone_count("U") == 1
+  expect day.books.store.products[1].on_shelf == 8 and day.books.free == [0, 6]
+
+  again = start(four_orders, day.file())
+  expect again.books == day.books and again.history == day.history and again.losses.is_empty()
+  expect again.file() == day.file() and again.round.slips(again.books) == day.round.slips(day.books)
+}
+
+test "a gone order keeps its place, whatever becomes of its row or of the others" {
+  var day = start(four_orders)
+  day.give_pilau("c")
+  day.send("c")
+  file = day.file()
+  expect start(["a,17:00", "b,18:00", "d,18:00"], file).listed() == "a b c* d"
+  expect start(["c,9:00", "a,17:00", "b,18:00", "d,18:00"], file).listed() == "a b c* d"
+  expect start(["a,20:00", "b,18:00", "d,18:00"], file).listed() == "b c* d a"
+  expect start(["x,16:00", "d,18:00", "y,18:00", "z,19:00"], file).listed() == "x c* d y z"
+  expect start([], file).listed() == "c*"
+
+  // An order for after midnight has to give every departure a date.
+  dated = ["x,2027-01-07 9:00", "b,2027-01-07 18:00", "d,2027-01-07 18:00", "z,2027-01-08 0:30"]
+  expect start(dated, file).listed() == "x b c* d z"
+}
+
+test "orders that leave together keep their places, in whichever order they're sent" {
+  var day = start(four_orders)
+  ids = each(["b", "c", "d"], ["d", "c", "b"], ["c", "d", "b"])
+  for id in ids {
+    day.give_pilau(id)
+    day.send(id)
+    day = start(four_orders, day.file())
+  }
+
+  expect day.listed() == "a b* c* d*"
+}
