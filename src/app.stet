@@ -37,6 +37,8 @@ pub type App {
   pub page: Page = :queue,
   pub shelf_row: Size = 0,
   pub order_row: Size = 0,
+  // Why the picker can't do what she last asked for.
+  pub refusal: Text = "",
 }
   claim @books.has_queue(@queue.value)
   // Only the choices in the history are saved, and only they can be undone.
@@ -61,7 +63,9 @@ pub type App {
         != rules.has_option(@books.store.value, @books.lines[line], @books.free)
   }
   // **Nobody loses their only option until the picker confirms it.**
-  claim every method except [confirm, decide] { keeps_options(old @books.value, @books.value) }
+  claim every method except [confirm, decide, adopt, send_off] {
+    keeps_options(old @books.value, @books.value)
+  }
   // A loss stands until the picker accepts it.
   claim every method except [accept_losses] { identical(@losses, old @losses) }
 
@@ -259,4 +263,53 @@ pub fn App.undo(edit self) {
   @outlook = Frozen.of(Outlook.new(@books.value))
   @selected = @queue.find(line) else panic("a line that had a choice is short")
   @offers = offers_at(@books.value, @outlook.value, @queue.get(@selected))
+}
+
+// The row of the queue in `day` that has the selected item, or else the next one that's waiting.
+fn App.same_row_in(self, day: Day, queue: [Size]) -> Size {
+  line = @selected_line() else return next_waiting_row(day.books, queue, 0)
+  order = @books.lines[line].item.order
+  (start, end) = day.books.store.span_of(order)
+  moved = min(start + (line - @books.store.span_of(order).0), end)
+  row = queue.partition_point(each => each < moved)
+  if moved < end and queue.get(row) == moved { return row }
+  next_waiting_row(day.books, queue, if row < queue.size { row } else { 0 })
+}
+
+// Carries on with this day, and keeps the picker's place on each page.
+fn App.adopt(edit self, take day: Day, take notice: Text) {
+  proved require day.books.has_history(day.history)
+
+  claim identical(@books.value, day.books) and identical(@round.value, day.round)
+  claim @history == day.history
+
+  queue = day.books.queue()
+  @selected = @same_row_in(day, queue)
+  id = @orders.get(@order_row).map(entry => copy @round.order(entry).id)
+  @orders = Frozen.of(day.round.entries(day.books.store.orders_with_items()))
+  @order_row = @orders.find_where(entry => day.round.order(entry).id == id) else @order_row
+
+  @round = Frozen.of(day.round)
+  @books = Frozen.of(day.books)
+  @queue = Frozen.of(queue)
+  @history = day.history
+  @notice = notice
+  @revision += 1
+  @unconfirmed = none
+  @outlook = Frozen.of(Outlook.new(@books.value))
+  @offers = offers_at(@books.value, @outlook.value, @queue.get(@selected))
+}
+
+pub fn App.send_off(edit self, order: Size) {
+  require @books.is_ready(order)
+
+  // **Every other item keeps its packs and its choice,** and the same packs are free.
+  spec span = (old @books).store.span_of(order)
+  claim identical(@books.lines, (old @books).lines[..span.0] + (old @books).lines[span.1..])
+  claim @books.free == (old @books).free
+
+  @adopt(
+    @round.value.send_off(@books.value, @history, order),
+    "{@books.store.orders[order].customer}'s order has gone.",
+  )
 }

@@ -1,7 +1,8 @@
 // The page of every order that has items, by departure.
 import extra/term_ui as ui
 import ./app { App }
-import ./detail { caution, good, muted }
+import ./detail { caution, danger, good, muted }
+import ./ledger { Ledger }
 import ./round { Entry }
 
 const columns = [
@@ -12,6 +13,7 @@ const columns = [
 ]
 
 pub fn show(edit state: App) {
+  row_before = state.order_row
   ui.panel("Orders, by departure", height: :fill, () => {
     if state.orders.is_empty() { return ui.text("No order has any items.") }
     state.order_row = ui.table_list(
@@ -23,12 +25,34 @@ pub fn show(edit state: App) {
     )
   })
 
-  if not state.orders.is_empty() and ui.is_pressed(:char('v'), help: "view slip") {
-    state.page = :order_papers
-  }
+  if not state.refusal.is_empty() { ui.text(state.refusal, style: danger) }
 
+  if state.orders.get(state.order_row) is some(entry) { order_keys(edit state, entry) }
   if ui.is_pressed(:char('s'), help: "shelf") { state.page = :shelf }
   if ui.is_pressed(:escape, help: "back") or ui.is_pressed(:char('o')) { state.page = :queue }
+  if state.order_row != row_before or state.page is not :orders { state.refusal.clear() }
+}
+
+fn order_keys(edit state: App, entry: Entry) {
+  if entry is :here(order) and ui.is_pressed(:char('g'), help: "mark as gone") {
+    if state.books.is_ready(order) {
+      state.send_off(order)
+    } else {
+      state.refusal = not_ready(state.books.value, order)
+    }
+  }
+
+  if ui.is_pressed(:char('v'), help: "view slip") { state.page = :order_papers }
+}
+
+// With more than this, the refusal could squeeze the orders off a small screen.
+const max_items_named = 12
+
+fn not_ready(books: Ledger, order: Size) -> Text {
+  waiting = books.lines_of(order).filter(line => line.is_waiting())
+  named = waiting.first_items(max_items_named).map(line => line.describe_missing(books.store.value))
+  more = if waiting.size > named.size { ", and {waiting.size - named.size} more" } else { "" }
+  "{books.store.orders[order].customer}'s order still needs a choice for {named.join(", ")}{more}."
 }
 
 fn cell(state: App, entry: Entry, column: Size) {

@@ -121,6 +121,10 @@ pub fn Round.send_off(take self, take books: Ledger, history: [Size], order: Siz
 
   claim result.books.has_history(result.history)
 
+  spec span = (old books).store.span_of(order)
+  claim identical(result.books.lines, (old books).lines[..span.0] + (old books).lines[span.1..])
+  claim result.books.free == (old books).free
+
   (start, end) = books.store.span_of(order)
   at = @places.partition_point(place => place <= order)
   @parcels.insert(at, pack_up(books, order, history.filter(line => start <= line < end)))

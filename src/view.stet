@@ -137,9 +137,10 @@ const shelf_columns = [
   ui.TableColumn { title: "Aisle", width: :fixed(5) },
   ui.TableColumn { title: "Product" },
   ui.TableColumn { title: "Price", width: :fixed(8), align: :right },
-  ui.TableColumn { title: "On shelf", width: :fixed(8), align: :right },
+  ui.TableColumn { title: "In store", width: :fixed(8), align: :right },
   ui.TableColumn { title: "Promised", width: :fixed(8), align: :right },
   ui.TableColumn { title: "Free", width: :fixed(6), align: :right },
+  ui.TableColumn { title: "Gone", width: :fixed(6), align: :right },
 ]
 
 fn shelf_page(edit state: App) {
@@ -160,6 +161,7 @@ fn shelf_page(edit state: App) {
           "{product.on_shelf}",
           "{product.on_shelf - free}",
           "{free}",
+          "{state.round.gone_count(product.sku)}",
         ]
         ui.label(cells[column], align: shelf_columns[column].align)
       },

@@ -46,7 +46,7 @@ test "the queue lists the missing items by departure, and no others" {
 
 test "s shows what's promised and free on the shelf" {
   var picker = Picker.new(fixtures.sample())
-  expect picker.press("s").contains("Sunny Chopped Tomatoes 400 g 0.65 40 9 31")
+  expect picker.press("s").contains("Sunny Chopped Tomatoes 400 g 0.65 40 9 31 0")
   expect picker.press(escape).contains("Tom Becker")
 }
 
@@ -108,7 +108,9 @@ test "a day with nothing missing says so" {
 test "a screen of any size can be drawn" (columns: u8, rows: u8) {
   var picker = contested()
   picker.session.resize((Int(columns), Int(rows)))
-  for keys in ["", "2", "y", "s", "s", "v", "v", "o", "v"] { _ = picker.press(keys) }
+  for keys in ["", "2", "y", "s", "s", "v", "v", "o", "v", "v", "g", "{down}g"] {
+    _ = picker.press(keys)
+  }
 }
 
 test "u returns the packs, and the waiting suggestions are refreshed" {
@@ -148,6 +150,30 @@ test "o lists the orders by departure, and v shows one that has nothing missing"
   expect picker.press(escape).ends_with("u undo last v view slip s shelf o orders q quit")
 }
 
+test "g is refused on a waiting order, until the selection moves" {
+  var picker = contested()
+  expect picker.press("og").contains("Ann's order still needs a choice for 1 × 1 kg Basmati.")
+  expect picker.state.round.parcels.is_empty()
+  expect not picker.press(each(down, "vv", "oo")).contains("needs a choice")
+}
+
+test "g sends a ready order off, and its item leaves the queue" {
+  var picker = contested()
+  var screen = picker.press("\rog")
+  expect screen.contains("17:00 1 Ann gone") and screen.contains("Ann's order has gone.")
+  screen = picker.press("v")
+  expect screen.contains("│ GONE │") and screen.contains("Hello Ann")
+  expect picker.press("vs").contains("Pilau 500 g 2.00 0 0 0 2")
+  screen = picker.press("su")
+  expect screen.contains("1 of 1 waiting") and not screen.contains("17:00")
+}
+
+test "the selection stays on its item when another order goes" {
+  var picker = Picker.new(rice_shop(["Basmati,1 kg,3,0,"], ["Ann,,1", "Bo,,1", "Cy,,1"]))
+  expect picker.press("r{down}ogo").contains("Order 3, Cy")
+  expect picker.press("r{down}o{down}{down}go").contains("Order 2, Bo")
+}
+
 type Keys = List<u8> where it.size <= 40
 
 test "whatever is pressed, the screen follows the ledger, and undoing it all restores the shelf" (
@@ -164,10 +190,10 @@ test "whatever is pressed, the screen follows the ledger, and undoing it all res
     _ = picker.render()
 
     books = picker.state.books.value
-    line = picker.state.queue[picker.state.selected]
+    expect picker.state.queue.is_empty() or picker.state.selected < picker.state.queue.size
     expect picker.state.outlook.value == Outlook.new(books)
     expect picker.state.offers
-      == if books.lines[line].is_waiting() {
+      == if picker.state.selected_line() is some(line) and books.lines[line].is_waiting() {
         advice.offers_for(books, Outlook.new(books), line)
       } else {
         []
@@ -175,7 +201,11 @@ test "whatever is pressed, the screen follows the ledger, and undoing it all res
   }
 
   while not picker.state.history.is_empty() { picker.state.undo() }
-  expect picker.state.books.value == opening
+  books = picker.state.books.value
+  if picker.state.round.parcels.is_empty() { expect books == opening }
+  for at, product in opening.store.products {
+    expect books.free[at] + picker.state.round.gone_count(product.sku) == opening.free[at]
+  }
 }
 
 fn at_notice(take list: List<Loss>) -> Picker {
