@@ -11,8 +11,13 @@ pub const shelf_csv: Str = embed "../sample/shelf.csv"
 pub const orders_csv: Str = embed "../sample/orders.csv"
 pub const items_csv: Str = embed "../sample/items.csv"
 
+// Reads the files of a round in which no order has gone.
+pub fn read_shop(shelf: Str, orders: Str, items: Str) -> Shop {
+  sheets.read(shelf, orders, items, Set()).store
+}
+
 pub fn sample() -> Ledger {
-  opening.open_ledger(sheets.read_shop(shelf_csv, orders_csv, items_csv))
+  opening.open_ledger(read_shop(shelf_csv, orders_csv, items_csv))
 }
 
 // A shop that sells only rice. Each product is "name,size,price,on_shelf,suits", and the first is
@@ -28,7 +33,7 @@ pub fn rice_shop(products: [Str], orders: [Str]) -> Ledger {
     item_rows.add("{at + 1},R0,3.00,{quantity}\n")
   }
 
-  opening.open_ledger(sheets.read_shop(shelf, order_rows, item_rows))
+  opening.open_ledger(read_shop(shelf, order_rows, item_rows))
 }
 
 // These go by the text of choices.json, as a restart does.

@@ -2,6 +2,7 @@
 import io
 import json
 import ./app { App }
+import ./gone
 import ./round { Day }
 import ./saved
 import ./sheets
@@ -22,16 +23,16 @@ pub fn open(folder: Path) -> Day {
   claim if succeeds { result.books.has_history(result.history) }
 
   {
-    store = sheets.read_shop(
-      io.read_text("{folder}/shelf.csv"),
-      io.read_text("{folder}/orders.csv"),
-      io.read_text("{folder}/items.csv"),
-    )
+    shelf = io.read_text("{folder}/shelf.csv")
+    orders = io.read_text("{folder}/orders.csv")
+    items = io.read_text("{folder}/items.csv")
     file = io.read("{folder}/choices.json") catch io.Error { reason: :missing, .. } {
       copy saved.blank_file
     }
 
-    return round.open(Frozen.of(store), saved.decode(file))
+    contents = saved.decode(file)
+    files = sheets.read(shelf, orders, items, gone.ids_of(contents.gone))
+    return round.open(Frozen.of(files), contents)
   } catch e {
     fail CantOpen {
       message: match e {

@@ -1,5 +1,7 @@
 // An order that has left. All that's known of it is kept here, so no edit to the files reaches it.
+import ./measures { Count, Price }
 import ./saved { SavedChoice, SavedItem }
+import ./sheets { Sheets }
 import ./shop { Departure, Order }
 
 // Each item's `choice` is a position in the parcel's own `choices`.
@@ -28,6 +30,38 @@ pub fn packs_in(parcels: [Parcel]) -> Tally {
 }
 
 pub fn ids_of(parcels: [Parcel]) -> Set<Text> { Set.of(parcels.map(parcel => parcel.order.id)) }
+
+// A sku, a quantity and a price.
+type Row = (Text, Count?, Price?)
+
+fn Parcel.agrees_with(self, order: Order, rows: [Row]) -> Bool {
+  Order { ..order, diet: order.diet.sorted() } == Order { ..@order, diet: @order.diet.sorted() }
+    and rows.group_by(row => row)
+      == @items.map(item => (item.sku, item.quantity, item.cents_each)).group_by(row => row)
+}
+
+// The ids of the parcels whose own rows are missing, or now say something else.
+pub fn edited(parcels: [Parcel], files: Sheets) -> Set<Text> {
+  var ids = ids_of(parcels)
+  by_id = Map.of_pairs(List.filled_by(parcels.size, at => (parcels[at].order.id, at)))
+  strays = files.strays.group_by(stray => stray.order)
+  for position, order in files.store.orders {
+    at = by_id.get(order.id) else continue
+    (start, end) = files.store.span_of(position)
+    var rows = List<Row>()
+    for item in files.store.items[start..end] {
+      rows.push((files.store.products[item.product].sku, item.quantity, item.price))
+    }
+
+    for stray in strays.get(order.id) else [] {
+      rows.push((stray.sku, stray.quantity, stray.price))
+    }
+
+    if parcels[at].agrees_with(order, rows) { _ = ids.swap_remove(order.id) }
+  }
+
+  ids
+}
 
 // An order as it was last listed.
 pub data Listed { order: Text, departs: Departure }

@@ -1,6 +1,5 @@
 import ./fixtures { packs }
 import ./saved
-import ./sheets
 
 // Ann has two Basmati, and a Plain for her third. Bo has two Pilau, and a refund for his Basmati.
 const day = """
@@ -22,7 +21,7 @@ const day = """
 
 fn read_day(text: Str) -> Shop {
   [shelf, orders, items] = text.split_text("---\n").list() else panic("there are three files")
-  sheets.read_shop(shelf, orders, items)
+  fixtures.read_shop(shelf, orders, items)
 }
 
 // Each edit replaces one piece of the files with another.

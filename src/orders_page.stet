@@ -69,6 +69,9 @@ fn status(state: App, entry: Entry) {
   match entry {
     :here(order) if state.books.is_ready(order) => ui.label("ready", style: good)
     :here(_) => ui.label("waiting", style: caution)
+    :gone(_) if state.round.edited.has(state.round.order(entry).id) => {
+      ui.label("gone, edited since it left", style: caution)
+    }
     :gone(_) => ui.label("gone", style: muted)
   }
 }

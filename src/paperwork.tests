@@ -1,6 +1,5 @@
 import ./fixtures { Few, every_substitute, packs }
 import ./opening
-import ./sheets
 
 fn morning() -> Ledger {
   shelf = """
@@ -13,7 +12,7 @@ fn morning() -> Ledger {
     """
   orders = "order,customer,departs,diet\n7,Bo,9:30,\n8,Ann,9:00,vegan"
   items = "order,sku,quantity,price\n8,R1,2,3.00\n7,T1,2,0.50\n8,M1,1,1.60"
-  opening.open_ledger(sheets.read_shop(shelf, orders, items))
+  opening.open_ledger(fixtures.read_shop(shelf, orders, items))
 }
 
 test "the slips and messages follow the choices" {
@@ -90,7 +89,7 @@ fn mixed_day(on_shelf: [Few; 4], items: SmallItems) -> Ledger {
   }
 
   orders = "order,customer,departs,diet\n0,A,9:30,\n1,B,9:00,\n2,C,9:30,\n3,D,8:00,"
-  opening.open_ledger(sheets.read_shop(shelf, orders, rows))
+  opening.open_ledger(fixtures.read_shop(shelf, orders, rows))
 }
 
 // Adds up the rows that have a box to tick, by product.

@@ -3,7 +3,6 @@ import ./fixtures { Few, every_substitute, packs }
 import ./ledger { Choice, Ledger }
 import ./measures { Count }
 import ./saved
-import ./sheets
 import ./shop { Item, Order, Shop }
 
 // `file` is what choices.json holds, and `notice` what the picker accepted at the last start.
@@ -33,7 +32,7 @@ fn Day.undo(edit self, line: Size) {
 
 // Ann, who is vegan, and Bo each ordered a pack of A.
 fn three_rices(on_shelf: [Few; 3]) -> Shop {
-  sheets.read_shop(
+  fixtures.read_shop(
     """
       sku,name,kind,size,price,on_shelf,suits,aisle
       A,A,rice,1 kg,3,{on_shelf[0] / 3},,
@@ -229,7 +228,7 @@ test "raising one of two like items drops its own choice, and not the other's" {
 
 // Ann, who has no diet, ordered the rows of A. Bo is vegan, so he's first for any pack that's free.
 fn anns_rows(rows: Str) -> Shop {
-  sheets.read_shop(
+  fixtures.read_shop(
     "sku,name,kind,size,price,on_shelf,suits,aisle\nA,A,rice,1 kg,3,2,,\nB,B,rice,1 kg,2,1,,",
     "order,customer,departs,diet\n1,Ann,9:00,\n2,Bo,9:00,vegan",
     "order,sku,quantity,price\n{rows}",

@@ -6,16 +6,19 @@ import ./losses { Loss }
 import ./measures { Count }
 import ./paperwork { Paper }
 import ./saved { SavedChoices, SavedItem }
+import ./sheets { Sheets }
 import ./shop { Product, Shop }
 
 pub type Round {
-  // The files, as they were read at the start.
-  listed: Frozen<Shop>,
+  // These are read only at the start.
+  files: Frozen<Sheets>,
   // These are in the order of their slips.
   pub readonly parcels: List<Parcel>,
   // For each parcel, the position of the order that it's listed before.
   places: List<Size>,
   gone_packs: Tally,
+  // The ids of the gone orders whose rows have changed.
+  pub readonly edited: Set<Text>,
 }
 
 // `history` has the lines with a choice, oldest first. `losses` has what it took to get here.
@@ -31,21 +34,25 @@ fn Round.in_store(self, product: Product) -> Count {
 fn Round.store(self) -> Shop {
   ids = gone.ids_of(@parcels)
   Shop {
-    products: @listed.products.map(product => Product { ..product, on_shelf: @in_store(product) }),
-    orders: copy @listed.orders,
-    items: @listed.items.filter(item => not ids.has(@listed.orders[item.order].id)),
+    products: @files.store.products.map(product => Product {
+      ..product,
+      on_shelf: @in_store(product),
+    }),
+    orders: copy @files.store.orders,
+    items: @files.store.items.filter(item => not ids.has(@files.store.orders[item.order].id)),
   }
 }
 
 // Carries on from what was saved, as far as that fits the files.
-pub fn open(take listed: Frozen<Shop>, contents: SavedChoices) -> Day {
+pub fn open(take files: Frozen<Sheets>, contents: SavedChoices) -> Day {
   claim result.books.has_history(result.history)
 
   round = Round {
     parcels: contents.gone,
-    places: gone.find_places(contents.gone, listed.orders, contents.listing),
+    places: gone.find_places(contents.gone, files.store.orders, contents.listing),
     gone_packs: gone.packs_in(contents.gone),
-    listed,
+    edited: gone.edited(contents.gone, files.value),
+    files,
   }
 
   (books, restored) = saved.resume(round.store(), contents)
@@ -65,7 +72,7 @@ pub fn Round.entries(self, orders: [Size]) -> List<Entry> {
 
 pub fn Round.order(self, entry: Entry) -> read shop.Order {
   match entry {
-    :here(at) => @listed.orders[at]
+    :here(at) => @files.store.orders[at]
     :gone(at) => @parcels[at].order
   }
 }
@@ -74,7 +81,7 @@ fn Round.listing(self) -> List<Listed> {
   if @parcels.is_empty() { return [] }
   ids = gone.ids_of(@parcels)
   var here = List<Size>()
-  for at, order in @listed.orders {
+  for at, order in @files.store.orders {
     if not ids.has(order.id) { here.push(at) }
   }
 

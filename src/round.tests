@@ -1,11 +1,15 @@
 import ./fixtures { packs }
-import ./sheets
 
 const shelf = """
   sku,name,kind,size,price,on_shelf,suits,aisle
   B,Basmati,rice,1 kg,3.00,0,,4A
   U,Pilau,rice,1 kg,2.50,9,,4A
   """
+
+fn start_on(products: Str, orders: Str, items: Str, file: [u8]) -> Day {
+  contents = saved.decode(file)
+  open(Frozen.of(sheets.read(products, orders, items, gone.ids_of(contents.gone))), contents)
+}
 
 // Each order is "id,departs", and is for one Basmati.
 fn start(orders: [Str], file: [u8] = saved.blank_file) -> Day {
@@ -15,7 +19,7 @@ fn start(orders: [Str], file: [u8] = saved.blank_file) -> Day {
     items.add("{order.cut(',').0},B,1,3.00\n")
   }
 
-  open(Frozen.of(sheets.read_shop(shelf, rows, items)), saved.decode(file))
+  start_on(shelf, rows, items, file)
 }
 
 fn Day.file(self) -> Text { @round.record(@books, @history).encode() }
@@ -84,4 +88,48 @@ test "orders that leave together keep their places, in whichever order they're s
   }
 
   expect day.listed() == "a b* c* d*"
+}
+
+const anns_order = "order,customer,departs,diet\n1,Ann,17:00,halal; vegan\n"
+const anns_items = "order,sku,quantity,price\n1,U,1,2.50\n1,U,2,2.00\n"
+
+// Ann's order leaves, and then this is replaced wherever it is in the files.
+fn after_edit(from: Str, to: Str) -> Day {
+  var day = start_on(shelf, anns_order, anns_items, saved.blank_file)
+  day.send("1")
+  after = start_on(
+    shelf.replace(from, to),
+    anns_order.replace(from, to),
+    anns_items.replace(from, to),
+    day.file(),
+  )
+  expect after.losses.is_empty() and after.round.parcels == day.round.parcels
+  expect after.books.lines.is_empty()
+  after
+}
+
+test "a gone order is marked as edited if its own rows change or are lost" {
+  (from, to) = each(
+    ("Ann", "Anne"),
+    ("17:00", "17:01"),
+    ("halal; ", ""),
+    ("1,Ann,17:00,halal; vegan\n", ""),
+    ("1,U,1,", "1,U,3,"),
+    ("1,U,1,", "1,B,1,"),
+    ("1,U,1,", "1,X,1,"),
+    ("2,2.00", "2,2.10"),
+    ("1,U,2,2.00\n", ""),
+    ("1,U,2,2.00\n", "1,U,2,2.00\n1,U,2,2.00\n"),
+  )
+  expect after_edit(from, to).round.edited.has("1")
+}
+
+test "but not if they're only written another way, or if the shelf changes" {
+  (from, to) = each(
+    ("halal; vegan", "Vegan;halal"),
+    ("1,U,1,2.50\n1,U,2,2.00", "1,U,2,2\n1,U,1,2.5"),
+    ("Pilau,rice,1 kg,2.50,9", "Pulao,rice,2 kg,25.00,0"),
+    ("U,Pilau", "V,Pilau"),
+  )
+  expect after_edit(from, to).round.edited.is_empty()
 }

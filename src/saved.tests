@@ -1,4 +1,3 @@
-import ./sheets
 import ./fixtures {
   Few, SmallOrders, SmallShelf, encode, every_substitute, packs, reopen, rice_shop, small_shop,
 }
@@ -94,7 +93,7 @@ test "a file from before the packs were recorded is still read" {
 
 test "each line of an order that lists a product twice keeps its own packs" {
   // The smaller line has no alternative, since the other pack is over double, so it's served first.
-  store = sheets.read_shop(
+  store = fixtures.read_shop(
     "sku,name,kind,size,price,on_shelf,suits,aisle\nA,A,rice,1 kg,3,1,,\nB,B,rice,3 kg,3,1,,",
     "order,customer,departs,diet\n1,Ann,9:00,",
     "order,sku,quantity,price\n1,A,2,3\n1,A,1,3",

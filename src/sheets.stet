@@ -132,20 +132,35 @@ fn read_orders(text: Str) -> List<Order> {
   orders
 }
 
-fn read_items(text: Str, products: [Product], orders: [Order]) -> List<Item> {
+// A gone order's row in items.csv, whose order or product is no longer listed.
+pub data Stray { order: Text, sku: Text, quantity: Count, price: Price, mistake: Mistake }
+
+fn read_items(
+  text: Str,
+  products: [Product],
+  orders: [Order],
+  gone: Set<Text>,
+) -> (List<Item>, List<Stray>) {
   var product_by_sku = Map<Text, Size>(), order_by_id = Map<Text, Size>(), items = List<Item>()
   for at, product in products { product_by_sku[product.sku] = at }
   for at, order in orders { order_by_id[order.id] = at }
 
-  var takings = 0
+  var takings = 0, strays = List<Stray>()
   for row in rows("items.csv", text, ["order", "sku", "quantity", "price"]) {
     (id, sku) = (row.text("order"), row.text("sku"))
-    item = Item {
-      order: order_by_id.get(id) else fail row.mistake("order {id} isn't in orders.csv"),
-      product: product_by_sku.get(sku) else fail row.mistake("{sku} isn't in shelf.csv"),
-      quantity: row.count("quantity"),
-      price: row.price("price"),
+    (order, product) = {
+      (
+        order_by_id.get(id) else fail row.mistake("order {id} isn't in orders.csv"),
+        product_by_sku.get(sku) else fail row.mistake("{sku} isn't in shelf.csv"),
+      )
+    } catch mistake {
+      if not gone.has(id) { fail mistake }
+      (quantity, price) = (row.count("quantity"), row.price("price"))
+      strays.push(Stray { order: id, sku, quantity, price, mistake })
+      continue
     }
+
+    item = Item { order, product, quantity: row.count("quantity"), price: row.price("price") }
 
     // If they all add up without overflowing, so does each bill.
     takings = takings.checked_add(item.quantity * item.price)
@@ -154,12 +169,15 @@ fn read_items(text: Str, products: [Product], orders: [Order]) -> List<Item> {
   }
 
   items.sort_by(item => item.order)
-  items
+  (items, strays)
 }
 
-pub fn read_shop(shelf_csv: Str, orders_csv: Str, items_csv: Str) -> Shop {
+pub data Sheets { store: Shop, strays: List<Stray> = [] }
+
+// `gone` has the ids of the orders that have left.
+pub fn read(shelf_csv: Str, orders_csv: Str, items_csv: Str, gone: Set<Text>) -> Sheets {
   products = read_products(shelf_csv)
   orders = read_orders(orders_csv)
-  items = read_items(items_csv, products, orders)
-  Shop { products, orders, items }
+  (items, strays) = read_items(items_csv, products, orders, gone)
+  Sheets { store: Shop { products, orders, items }, strays }
 }

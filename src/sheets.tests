@@ -1,4 +1,4 @@
-import ./fixtures { items_csv, orders_csv, shelf_csv }
+import ./fixtures { items_csv, orders_csv, read_shop, shelf_csv }
 
 const shelf_heading = "sku,name,kind,size,price,on_shelf,suits,aisle\n"
 

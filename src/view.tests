@@ -7,6 +7,7 @@ import ./losses { Loss }
 import ./plan { Outlook }
 import ./round { Day }
 import ./saved
+import ./sheets { Sheets }
 
 const up = "\x1b[A"
 const down = "\x1b[B"
@@ -14,7 +15,9 @@ const escape = "\x1b"
 
 type Picker { state: App, session: ui.Session }
 
-fn afresh(books: Ledger) -> Day { round.open(books.store, saved.decode(saved.blank_file)) }
+fn afresh(books: Ledger) -> Day {
+  round.open(Frozen.of(Sheets { store: books.store.value }), saved.decode(saved.blank_file))
+}
 
 fn Picker.new(books: Ledger, size: (Int, Int) = (80, 24)) -> Picker {
   Picker { state: App.new(afresh(books)), session: ui.Session.new(size) }
