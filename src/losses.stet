@@ -1,5 +1,5 @@
-// What a start would take away: the choices that it drops, and the packs that come off the slips.
-// Orders and products go by their ids here, since they may no longer be in the files.
+// What a start or a recount would take away: the choices that it drops, and the packs that come off
+// the slips. Orders and products go by their ids here, since they may no longer be in the files.
 import ./ledger { Ledger, Line }
 import ./measures { Count, Price }
 import ./shop { Product, Shop }
@@ -40,17 +40,31 @@ fn slot_of(store: Shop, line: Line, product: Size) -> Slot {
   (store.orders[line.item.order].id, store.products[product].sku)
 }
 
-// What the files have now. Each order has its position in the order of departure.
-type Listing { orders: Map<Text, Size>, products: Map<Text, Product>, lines: Map<Slot, List<Line>> }
+// `counts` says, by sku, where a count comes from if it isn't just the one in shelf.csv.
+// `recounted` is the sku whose recount is all that has changed.
+pub data Causes { counts: Map<Text, Text> = Map(), recounted: Text? = none }
 
-fn Listing.new(books: Ledger) -> Listing {
+// What the files have now. Each order has its position in the order of departure.
+type Listing {
+  orders: Map<Text, Size>,
+  products: Map<Text, Product>,
+  lines: Map<Slot, List<Line>>,
+  causes: Causes,
+}
+
+fn Listing.new(books: Ledger, take causes: Causes) -> Listing {
   var orders = Map<Text, Size>()
   for at, order in books.store.orders { orders[order.id] = at }
   Listing {
     orders,
     products: Map.of(books.store.products, product => (product.sku, product)),
     lines: books.lines.group_by(line => slot_of(books.store.value, line, line.item.product)),
+    causes,
   }
+}
+
+fn Listing.describe_count(self, sku: Text) -> Text {
+  @causes.counts.get(sku) else "the count in shelf.csv is now {@products[sku].on_shelf}"
 }
 
 // This is none if the order still has a row for the product.
@@ -73,14 +87,15 @@ fn Listing.why_unmatched(self, choice: Dropped) -> Text {
 fn Listing.explain_drop(self, choice: Dropped) -> Text {
   kind = if choice.packs.is_empty() { "refund" } else { "substitute" }
   name = @products.get(choice.slot.1)?.name else choice.slot.1
-  "The {kind} for {name} is dropped, as {choice.reason else @why_unmatched(choice)}."
+  cause = if @causes.recounted is some(sku) { "{@describe_count(sku)}, so " } else { "" }
+  "The {kind} for {name} is dropped, as {cause}{choice.reason else @why_unmatched(choice)}."
 }
 
 // Why an order has lost this many of the packs that were set aside for it as ordered.
 fn Listing.why_fewer(self, slot: Slot, lost: Size) -> Text {
   if @why_unlisted(slot) is some(reason) { return reason }
   quantity = "the quantity in items.csv is now {@lines[slot].sum(line => Int(line.item.quantity))}"
-  count = "the count in shelf.csv is now {@products[slot.1].on_shelf}"
+  count = @describe_count(slot.1)
   missing = @lines[slot].sum(line => Int(line.missing()))
   if missing == 0 { quantity } else if missing >= lost { count } else { "{quantity} and {count}" }
 }
@@ -164,7 +179,7 @@ pub spec fn taken_out(list: [Loss], slot: Slot) -> Int {
 
 // `before` is what the slips have. An order's losses are listed together, by departure, with those
 // of removed orders first.
-pub fn find(books: Ledger, before: Bags, dropped: [Dropped]) -> List<Loss> {
+pub fn find(books: Ledger, before: Bags, dropped: [Dropped], causes: Causes) -> List<Loss> {
   // **The packs to take out of a bag are exactly those that its order no longer has.**
   claim every slot: Slot {
     taken_out(result, slot) == max((before.get(slot) else 0) - promised(books, slot), 0)
@@ -180,7 +195,7 @@ pub fn find(books: Ledger, before: Bags, dropped: [Dropped]) -> List<Loss> {
   var lost = shortfall(books, before), found = List<Loss>()
   if lost.is_empty() and dropped.is_empty() { return found }
 
-  listing = Listing.new(books)
+  listing = Listing.new(books, causes)
   spec all = lost
   for at, choice in dropped {
     invariant found.size == at and (at > 0 or identical(lost, all))

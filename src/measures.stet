@@ -1,7 +1,9 @@
 // Money, counts and pack sizes. Their ranges are far beyond any grocer's, and keep the products of
 // these numbers from overflowing.
 
-pub type Count = Int where 0 <= it <= 100_000
+pub const max_count = 100_000
+
+pub type Count = Int where 0 <= it <= max_count
 pub type Price = Int where 0 <= it <= 1_000_000_000  // in cents
 pub type Amount = Int where 1 <= it <= 1_000_000     // of a `Unit`
 

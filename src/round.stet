@@ -1,11 +1,11 @@
-// What has happened to the round besides the choices: the orders that have gone. The ledger has
-// only the orders and the packs that are still in the store.
+// What has happened to the round besides the choices: the orders that have gone, and the recounts.
+// The ledger has only the orders and the packs that are still in the store.
 import ./gone { Listed, Parcel, Tally }
 import ./ledger { Ledger }
-import ./losses { Loss }
+import ./losses { Causes, Loss }
 import ./measures { Count }
 import ./paperwork { Paper }
-import ./saved { SavedChoices, SavedItem }
+import ./saved { Recount, SavedChoices, SavedItem }
 import ./sheets { Sheets }
 import ./shop { Product, Shop }
 
@@ -19,6 +19,7 @@ pub type Round {
   gone_packs: Tally,
   // The ids of the gone orders whose rows have changed.
   pub readonly edited: Set<Text>,
+  recounts: Map<Text, Recount>,
 }
 
 // `history` has the lines with a choice, oldest first. `losses` has what it took to get here.
@@ -27,10 +28,10 @@ pub data Day { round: Round, books: Ledger, history: List<Size>, losses: List<Lo
 pub fn Round.gone_count(self, sku: Text) -> Size { @gone_packs.get(sku) else 0 }
 
 fn Round.in_store(self, product: Product) -> Count {
-  max(product.on_shelf - @gone_count(product.sku), 0)
+  max((@recounts.get(product.sku)?.counted else product.on_shelf) - @gone_count(product.sku), 0)
 }
 
-// The files, less the gone orders' items and packs.
+// The files as recounted, less the gone orders' items and packs.
 fn Round.store(self) -> Shop {
   ids = gone.ids_of(@parcels)
   Shop {
@@ -43,8 +44,36 @@ fn Round.store(self) -> Shop {
   }
 }
 
-// Carries on from what was saved, as far as that fits the files.
-pub fn open(take files: Frozen<Sheets>, contents: SavedChoices) -> Day {
+fn Round.causes(self, recounted: Text?) -> Causes {
+  var counts = Map<Text, Text>()
+  for product in @files.store.products {
+    left = @gone_count(product.sku)
+    if @recounts.has(product.sku) {
+      counts[product.sku] = "{product.name} is recounted as {@in_store(product)}"
+    } else if left > 0 {
+      counts[product.sku] = "the count in shelf.csv is now {product.on_shelf}, less {left} gone"
+    }
+  }
+
+  Causes { counts, recounted }
+}
+
+// A recount is forgotten once its product's `on_shelf` has been edited.
+fn standing(take recounts: Map<Text, Recount>, products: [Product]) -> Map<Text, Recount> {
+  edited = Set.of(
+    products
+      .filter(
+        product => recounts.get(product.sku) is some(made) and made.listed != product.on_shelf
+      )
+      .map(product => product.sku)
+  )
+  recounts.retain((sku, _) => not edited.has(sku))
+  recounts
+}
+
+// Carries on from what was saved, as far as that fits the files. `recounted` is the sku to give as
+// the reason for any loss.
+pub fn open(take files: Frozen<Sheets>, contents: SavedChoices, recounted: Text? = none) -> Day {
   claim result.books.has_history(result.history)
 
   round = Round {
@@ -52,10 +81,11 @@ pub fn open(take files: Frozen<Sheets>, contents: SavedChoices) -> Day {
     places: gone.find_places(contents.gone, files.store.orders, contents.listing),
     gone_packs: gone.packs_in(contents.gone),
     edited: gone.edited(contents.gone, files.value),
+    recounts: standing(contents.recounts, files.store.products),
     files,
   }
 
-  (books, restored) = saved.resume(round.store(), contents)
+  (books, restored) = saved.resume(round.store(), contents, round.causes(recounted))
   Day { round, books, history: restored.history, losses: restored.losses }
 }
 
@@ -89,7 +119,12 @@ fn Round.listing(self) -> List<Listed> {
 }
 
 pub fn Round.record(self, books: Ledger, history: [Size]) -> SavedChoices {
-  SavedChoices { ..saved.record(books, history), gone: @parcels, listing: @listing() }
+  SavedChoices {
+    ..saved.record(books, history),
+    gone: @parcels,
+    listing: @listing(),
+    recounts: @recounts,
+  }
 }
 
 pub fn Round.slips(self, books: Ledger) -> Text {
@@ -145,4 +180,27 @@ pub fn Round.send_off(take self, take books: Ledger, history: [Size], order: Siz
     books,
     history: others.map(line => if line < start { line } else { line - (end - start) }),
   }
+}
+
+pub data BadCount { reason: Text }
+
+// Reads how many packs of the product are in the store.
+pub fn Round.read_count(self, product: Size, typed: Str) -> Count {
+  left = @gone_count(@files.store.products[product].sku)
+  if measures.parse_count(typed.trim()) is some(count) and count <= measures.max_count - left {
+    return count
+  }
+
+  limit = "The count must be a whole number from 0 to {measures.max_count - left}"
+  fail BadCount { reason: if left == 0 { "{limit}." } else { "{limit}, with {left} gone." } }
+}
+
+// Returns the day that a start would give, with this many packs of the product in the store.
+pub fn Round.recount(self, books: Ledger, history: [Size], product: Size, count: Count) -> Day {
+  claim result.books.has_history(result.history)
+
+  (sku, listed) = (@files.store.products[product].sku, @files.store.products[product].on_shelf)
+  var contents = @record(books, history)
+  contents.recounts[sku] = Recount { listed, counted: count + @gone_count(sku) }
+  open(@files, contents, sku)
 }

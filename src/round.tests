@@ -133,3 +133,66 @@ test "but not if they're only written another way, or if the shelf changes" {
   )
   expect after_edit(from, to).round.edited.is_empty()
 }
+
+// Both orders have a Pilau, and the first has gone.
+fn one_pilau_gone() -> Day {
+  var day = start(["a,17:00", "b,18:00"])
+  for id in ["a", "b"] { day.give_pilau(id) }
+  day.send("a")
+  day
+}
+
+fn Day.recounted(self, product: Size, count: Count) -> Day {
+  @round.recount(@books, @history, product, count)
+}
+
+fn Day.reasons(self) -> List<Text> { @losses.map(loss => loss.reason) }
+
+test "a recount is the reason for what it takes away" {
+  day = one_pilau_gone()
+  expect day.recounted(1, 1).losses.is_empty() and day.recounted(1, 1).books.free == [0, 0]
+  expect day.recounted(1, 0).reasons() == [
+    "The substitute for Basmati is dropped, as Pilau is recounted as 0, so those packs aren't free.",
+  ]
+  expect day.recounted(0, 1).reasons() == [
+    "The substitute for Basmati is dropped, as Basmati is recounted as 1, so what's missing has changed.",
+  ]
+  expect day.recounted(0, 1).recounted(0, 0).reasons()
+    == ["This comes off the slip, as Basmati is recounted as 0."]
+}
+
+fn Day.with_shelf(self, products: Str) -> Day {
+  start_on(products, "order,customer,departs,diet\n", "order,sku,quantity,price\n", @file())
+}
+
+fn Day.pilau_in_store(self) -> Count { @books.store.products[1].on_shelf }
+
+test "a recount lasts until on_shelf is edited, even if the product's row is lost for a while" {
+  day = one_pilau_gone().recounted(1, 20)
+  expect day.with_shelf(shelf.replace("2.50", "2.60")).pilau_in_store() == 20
+  expect day.with_shelf(shelf.replace("U,", "V,")).with_shelf(shelf).pilau_in_store() == 20
+
+  edited = day.with_shelf(shelf.replace(",9,", ",0,"))
+  expect edited.pilau_in_store() == 0 and edited.with_shelf(shelf).pilau_in_store() == 8
+  expect edited.recounted(1, 2).pilau_in_store() == 2
+}
+
+test "a count is a whole number that leaves room for the packs that have gone" {
+  day = one_pilau_gone()
+  expect day.round.read_count(0, "100000") == 100_000 and day.round.read_count(1, " 007 ") == 7
+  expect day.recounted(1, day.round.read_count(1, "99999")).pilau_in_store() == 99_999
+  expect day.round.read_count(
+    1,
+    each("", "-1", "+1", "1.5", "1 2", "x", "100000", "9".repeat(30)),
+  ) fails BadCount { reason: "The count must be a whole number from 0 to 99999, with 1 gone." }
+}
+
+test "a start gives the count in shelf.csv as its reason, beside the packs that have gone" {
+  stocked = shelf.replace("3.00,0,", "3.00,2,")
+  orders = "order,customer,departs,diet\n1,Ann,17:00,\n2,Bo,18:00,\n"
+  items = "order,sku,quantity,price\n1,B,1,3\n2,B,1,3\n"
+  var day = start_on(stocked, orders, items, saved.blank_file)
+  day.send("1")
+  expect start_on(shelf, orders, items, day.file()).reasons()
+    == ["This comes off the slip, as the count in shelf.csv is now 0, less 1 gone."]
+}

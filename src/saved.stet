@@ -4,7 +4,7 @@
 import json { Json }
 import ./gone { Listed, Parcel }
 import ./ledger { Ledger }
-import ./losses { Bags, Dropped, Loss }
+import ./losses { Bags, Causes, Dropped, Loss }
 import ./measures { Count, PackSize, Price, money }
 import ./opening { Earlier, Had }
 import ./shop { Item, Packs, Shop }
@@ -34,6 +34,10 @@ pub data SavedItem {
   cents_each: Price? = none,
 }
 
+// `counted` stands in for the `on_shelf` that was `listed`, so it includes the packs that have
+// gone.
+pub data Recount { listed: Count, counted: Count }
+
 pub data SavedChoices {
   choices: List<SavedChoice>,
   set_aside: List<SavedItem> = [],
@@ -44,6 +48,8 @@ pub data SavedChoices {
   gone: List<Parcel> = [],
   // Every order, in the order of the slips. It's empty if none has gone.
   listing: List<Listed> = [],
+  // These are by sku.
+  recounts: Map<Text, Recount> = Map(),
 }
 
 SavedChoices is Json { is_saved = true }
@@ -338,7 +344,11 @@ fn SavedChoices.bags(self) -> Bags {
   bags
 }
 
-pub fn resume(take store: Shop, contents: SavedChoices) -> (Ledger, Restored) {
+pub fn resume(
+  take store: Shop,
+  contents: SavedChoices,
+  causes: Causes = Causes {},
+) -> (Ledger, Restored) {
   claim result.0.has_history(result.1.history)
 
   // **No waiting item is short of a pack that's free.**
@@ -356,6 +366,6 @@ pub fn resume(take store: Shop, contents: SavedChoices) -> (Ledger, Restored) {
   attempts = match_choices(books, contents.choices, items)
   (history, dropped) = restore(edit books, contents.choices, attempts)
   opening.serve_waiting(edit books, earlier)
-  restored = Restored { history, losses: losses.find(books, contents.bags(), dropped) }
+  restored = Restored { history, losses: losses.find(books, contents.bags(), dropped, causes) }
   (books, restored)
 }
