@@ -2,6 +2,7 @@
 import ./advice { Offer }
 import ./ledger { Ledger }
 import ./losses { Loss }
+import ./measures { Count }
 import ./plan { Outlook }
 import ./round { Day, Entry, Round }
 import ./rules
@@ -9,6 +10,9 @@ import ./shop { Packs }
 
 // `papers` are those of the selected item's order, and `order_papers` those of the selected order.
 pub type Page = queue | shelf | orders | papers | order_papers
+
+// A change that has losses. `title` heads their notice, and `done` is said once it's applied.
+pub data Proposal { day: Day, title: Text, done: Text }
 
 // The interface copies its state at every key, so the large parts are Frozen.
 pub type App {
@@ -33,16 +37,22 @@ pub type App {
   pub readonly revision: Int = 0,
   // What this start takes away, until the picker accepts that.
   pub readonly losses: Frozen<List<Loss>>,
+  // Nothing of this is used or saved until the picker applies it.
+  pub readonly proposal: Frozen<Proposal>? = none,
+  pub is_proposal_shown: Bool = false,
   pub save_error: Text? = none,
   pub page: Page = :queue,
   pub shelf_row: Size = 0,
   pub order_row: Size = 0,
+  // What she has typed so far, if she's recounting the selected product.
+  pub typed_count: Text? = none,
   // Why the picker can't do what she last asked for.
   pub refusal: Text = "",
 }
   claim @books.has_queue(@queue.value)
   // Only the choices in the history are saved, and only they can be undone.
   claim @books.has_history(@history)
+  claim if @proposal is some(asked) { asked.day.books.has_history(asked.day.history) }
   claim @outlook.describes(@books.value)
   // **The suggestions and offers are always those of the ledger as it now stands.**
   claim identical(@outlook.value, Outlook.new(@books.value))
@@ -63,7 +73,7 @@ pub type App {
         != rules.has_option(@books.store.value, @books.lines[line], @books.free)
   }
   // **Nobody loses their only option until the picker confirms it.**
-  claim every method except [confirm, decide, adopt, send_off] {
+  claim every method except [confirm, decide, adopt, send_off, propose, apply_proposal, recount] {
     keeps_options(old @books.value, @books.value)
   }
   // A loss stands until the picker accepts it.
@@ -312,4 +322,50 @@ pub fn App.send_off(edit self, order: Size) {
     @round.value.send_off(@books.value, @history, order),
     "{@books.store.orders[order].customer}'s order has gone.",
   )
+}
+
+// Nothing that's saved has changed.
+spec fn App.is_as_saved(self, before: App) -> Bool {
+  identical(@books, before.books) and identical(@round, before.round) and @history == before.history
+}
+
+fn App.propose(edit self, take change: Proposal) {
+  proved require change.day.books.has_history(change.day.history)
+
+  // **A change that has a loss is only shown,** and any other is made at once.
+  claim if change.day.losses.is_empty() {
+    identical(@books.value, change.day.books)
+      and identical(@round.value, change.day.round)
+      and @history == change.day.history
+  } else {
+    @is_as_saved(old self) and @proposal is some(asked) and identical(asked.value, change)
+  }
+
+  if change.day.losses.is_empty() { return @adopt(change.day, change.done) }
+  @proposal = Frozen.of(change)
+  @is_proposal_shown = false
+}
+
+pub fn App.apply_proposal(edit self) {
+  claim match old @proposal {
+    some(asked) => identical(@books.value, asked.day.books)
+    none => @is_as_saved(old self)
+  }
+
+  if @proposal.take() is some(asked) { @adopt(asked.day, asked.done) }
+}
+
+pub fn App.cancel_proposal(edit self) {
+  claim @is_as_saved(old self) and @proposal is none
+
+  @proposal = none
+}
+
+pub fn App.recount(edit self, product: Size, count: Count) {
+  name = @books.store.products[product].name
+  @propose(Proposal {
+    day: @round.recount(@books.value, @history, product, count),
+    title: "Some choices or packs don't fit this recount",
+    done: "Recounted {name} as {count}.",
+  })
 }

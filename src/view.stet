@@ -1,13 +1,16 @@
 // What the screen shows, and what each key does.
 import extra/term_ui as ui
 import extra/tui { Run, Style }
-import ./app { App }
+import ./app { App, Proposal }
 import ./detail { caution, danger, good, muted }
+import ./losses { Loss }
 import ./measures { money }
 import ./orders_page
+import ./shop { Shop }
 
 pub fn show(edit state: App) {
   if not state.losses.is_empty() { return losses_page(edit state) }
+  if state.proposal is some(asked) { return proposal_page(edit state, copy asked) }
   heading(state)
   match state.page {
     :queue => queue_page(edit state)
@@ -17,10 +20,15 @@ pub fn show(edit state: App) {
     :order_papers => orders_page.show_papers(edit state)
   }
 
+  footer(state)
+  if state.unconfirmed is some(offer) { detail.confirmation(edit state, copy offer) }
+  if state.typed_count is not none { recount_dialog(edit state) }
+}
+
+fn footer(state: App) {
   if ui.is_pressed(:char('q'), help: "quit") { ui.quit() }
   if state.save_error is some(error) { ui.text("NOT SAVED, still trying: {error}", style: danger) }
   ui.key_help()
-  if state.unconfirmed is some(offer) { detail.confirmation(edit state, copy offer) }
 }
 
 const title = Run { text: " Out of Stock Again  ", style: Style { bold: true } }
@@ -39,17 +47,16 @@ fn heading(state: App) {
   ui.styled_text(runs, wraps: false)
 }
 
-// This takes the place of every other page, so that no choice can be made until it's answered.
-fn losses_page(edit state: App) {
-  count = state.losses.size
+fn notice(subject: Str, list: [Loss], store: Shop) {
+  count = list.size
   ui.styled_text(
     [title, Run { text: "{count.with_noun("loss", "losses")} to accept", style: danger }],
     wraps: false,
   )
-  ui.panel("Some earlier choices or packs no longer fit the files", padding: (1, 0), () => {
+  ui.panel(subject, padding: (1, 0), () => {
     ui.scroll_list("losses", count, at => {
-      loss = state.losses[at]
-      ui.text(loss.heading(state.books.store.value), style: caution)
+      loss = list[at]
+      ui.text(loss.heading(store), style: caution)
       ui.row(() => {
         ui.label("", width: :fixed(2))
         ui.text(loss.reason, width: :fill)
@@ -58,9 +65,33 @@ fn losses_page(edit state: App) {
   })
 
   ui.label("Up, Down, Page Up and Page Down scroll the list.", style: muted)
+}
+
+// This takes the place of every other page, so that no choice can be made until it's answered.
+fn losses_page(edit state: App) {
+  subject = "Some earlier choices or packs no longer fit the files"
+  notice(subject, state.losses.value, state.books.store.value)
   if ui.is_pressed(:enter, help: "apply the edit") { state.accept_losses() }
   if ui.is_pressed(:char('q'), help: "quit, to mend the files") { ui.quit() }
   ui.key_help()
+}
+
+// The keys that were typed ahead are read in this time, before the notice is drawn.
+const pause_before_notice = 20ms
+
+// So does this. An Enter counts only once the notice is on the screen.
+fn proposal_page(edit state: App, asked: Frozen<Proposal>) {
+  if state.is_proposal_shown {
+    notice(asked.title, asked.day.losses, asked.day.books.store.value)
+    if ui.is_pressed(:enter, help: "apply it") { state.apply_proposal() }
+  } else {
+    heading(state)
+    ui.spacer()
+    if ui.after("notice", pause_before_notice) { state.is_proposal_shown = true }
+  }
+
+  if ui.is_pressed(:escape, help: "cancel") { state.cancel_proposal() }
+  footer(state)
 }
 
 const queue_columns = [
@@ -168,8 +199,36 @@ fn shelf_page(edit state: App) {
     )
   })
 
+  if not state.books.free.is_empty() and ui.is_pressed(:char('c'), help: "recount") {
+    state.typed_count = ""
+  }
+
   if ui.is_pressed(:char('o'), help: "orders") { state.page = :orders }
   if ui.is_pressed(:escape, help: "back") or ui.is_pressed(:char('s')) { state.page = :queue }
+}
+
+fn recount_dialog(edit state: App) {
+  ui.dialog("recount", "Recount", width: :at_most(72), () => {
+    label = state.books.store.products[state.shelf_row].label()
+    ui.text("How many packs of {label} are in the store? Include those in bags that haven't left.")
+    var typed: Text = state.typed_count else ""
+    is_entered = ui.text_input("count", edit typed)
+    state.typed_count = typed
+    ui.text(state.refusal, style: danger)
+    ui.label("Enter takes the count, and Escape cancels.", style: muted)
+    if is_entered { take_count(edit state, typed) }
+    if ui.is_pressed(:escape, help: "cancel") { (state.typed_count, state.refusal) = (none, "") }
+  })
+}
+
+fn take_count(edit state: App, typed: Str) {
+  count = state.round.read_count(state.shelf_row, typed) catch bad {
+    (state.typed_count, state.refusal) = ("", bad.reason)
+    return
+  }
+
+  (state.typed_count, state.refusal) = (none, "")
+  state.recount(state.shelf_row, count)
 }
 
 // The slip and the message for the selected item's order.

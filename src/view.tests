@@ -111,7 +111,25 @@ test "a day with nothing missing says so" {
 test "a screen of any size can be drawn" (columns: u8, rows: u8) {
   var picker = contested()
   picker.session.resize((Int(columns), Int(rows)))
-  for keys in ["", "2", "y", "s", "s", "v", "v", "o", "v", "v", "g", "{down}g"] {
+  for keys in [
+    "",
+    "2",
+    "y",
+    "s",
+    "c",
+    "x\r",
+    "9\r",
+    escape,
+    "s",
+    "s",
+    "v",
+    "v",
+    "o",
+    "v",
+    "v",
+    "g",
+    "{down}g",
+  ] {
     _ = picker.press(keys)
   }
 }
@@ -175,6 +193,48 @@ test "the selection stays on its item when another order goes" {
   var picker = Picker.new(rice_shop(["Basmati,1 kg,3,0,"], ["Ann,,1", "Bo,,1", "Cy,,1"]))
   expect picker.press("r{down}ogo").contains("Order 3, Cy")
   expect picker.press("r{down}o{down}{down}go").contains("Order 2, Bo")
+}
+
+test "c takes a count, and refreshes the suggestions" {
+  var picker = contested()
+  expect picker.press("s").ends_with("c recount o orders escape back q quit")
+  screen = picker.press("{down}c")
+  expect screen.contains("How many packs of Jasmine 1 kg")
+    and screen.contains("Enter takes the count")
+  expect picker.press("2x\r").contains("The count must be a whole number from 0 to 100000.")
+  expect picker.press("2\r").contains("Jasmine 1 kg 2.00 2 0 2 0")
+  expect picker.press("s").contains("▶ 1 1 × 1 kg Jasmine")
+}
+
+test "Escape cancels a count, and the next one starts empty" {
+  var picker = contested()
+  before = picker.press("s")
+  _ = picker.press("cx\r7")
+  expect picker.press(escape) == before and picker.state.revision == 0
+  expect not picker.press("c").contains("must be")
+  expect picker.press("1\r").contains("Basmati 1 kg 3.00 1 1 0 0")
+}
+
+// Lets the notice appear, if there's one to show.
+fn Picker.wait(edit self) -> Text {
+  @session.advance(1s)
+  @press("")
+}
+
+test "a recount's notice is answered only by an Enter that comes after it" {
+  var picker = contested()
+  _ = picker.press("\rs{down}{down}c0\r\r\r")
+  screen = picker.wait()
+  expect screen.contains("Order 1, Ann: take out 2 × 500 g Pilau")
+  expect screen.ends_with("enter apply it escape cancel q quit")
+  _ = picker.press("12ruvsogcy \t")
+  expect picker.state.history == [0] and picker.state.revision == 1
+
+  if each(true, false) {
+    expect picker.press("\r").contains("Pilau 500 g 2.00 0 0 0 0") and picker.state.history == []
+  } else {
+    expect picker.press(escape).contains("Pilau 500 g 2.00 2 2 0 0") and picker.state.history == [0]
+  }
 }
 
 type Keys = List<u8> where it.size <= 40
