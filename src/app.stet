@@ -268,6 +268,7 @@ pub fn App.undo(edit self) {
   }
 
   @history.remove(position)
+  @round.edit_value(each => each.forget_choice(position))
   @revision += 1
   @unconfirmed = none
   @outlook = Frozen.of(Outlook.new(@books.value))

@@ -11,6 +11,8 @@ pub data Parcel {
   message: Text?,
   items: List<SavedItem>,
   choices: List<SavedChoice>,
+  // For each product that it was short of, the packs that nobody had as ordered when it left.
+  unreserved: Tally,
 }
 
 // Counts of packs, by sku.

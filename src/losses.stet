@@ -10,9 +10,16 @@ pub type Slot = (Text, Text)
 // How many packs of each product an order has, as ordered and as substitutes together.
 pub type Bags = Map<Slot, Size>
 
-// A choice that no longer fits. `slot` and `price` are those of its item, and a refund has no
-// packs. There's no `reason` if no item is missing what it was made for.
-pub data Dropped { slot: Slot, price: Price, packs: Map<Text, Count>, reason: Text? }
+// A choice that no longer fits, and its position among the saved ones. `slot` and `price` are those
+// of its item, and a refund has no packs. There's no `reason` if no item is missing what it was
+// made for.
+pub data Dropped {
+  position: Size,
+  slot: Slot,
+  price: Price,
+  packs: Map<Text, Count>,
+  reason: Text?,
+}
 
 // `take_out` has the packs that come out of the order's bag, by sku.
 pub data Loss { order: Text, take_out: Map<Text, Size>, reason: Text }

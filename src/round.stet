@@ -4,6 +4,7 @@ import ./gone { Listed, Parcel, Tally }
 import ./ledger { Ledger }
 import ./losses { Causes, Loss }
 import ./measures { Count }
+import ./owners { Owners }
 import ./paperwork { Paper }
 import ./saved { Recount, SavedChoices, SavedItem }
 import ./sheets { Sheets }
@@ -20,6 +21,7 @@ pub type Round {
   // The ids of the gone orders whose rows have changed.
   pub readonly edited: Set<Text>,
   recounts: Map<Text, Recount>,
+  whose: Owners,
 }
 
 // `history` has the lines with a choice, oldest first. `losses` has what it took to get here.
@@ -76,16 +78,18 @@ fn standing(take recounts: Map<Text, Recount>, products: [Product]) -> Map<Text,
 pub fn open(take files: Frozen<Sheets>, contents: SavedChoices, recounted: Text? = none) -> Day {
   claim result.books.has_history(result.history)
 
-  round = Round {
+  var round = Round {
     parcels: contents.gone,
     places: gone.find_places(contents.gone, files.store.orders, contents.listing),
     gone_packs: gone.packs_in(contents.gone),
     edited: gone.edited(contents.gone, files.value),
     recounts: standing(contents.recounts, files.store.products),
+    whose: contents.owners,
     files,
   }
 
   (books, restored) = saved.resume(round.store(), contents, round.causes(recounted))
+  owners.forget(edit round.whose, restored.dropped)
   Day { round, books, history: restored.history, losses: restored.losses }
 }
 
@@ -123,6 +127,7 @@ pub fn Round.record(self, books: Ledger, history: [Size]) -> SavedChoices {
     ..saved.record(books, history),
     gone: @parcels,
     listing: @listing(),
+    owners: @whose,
     recounts: @recounts,
   }
 }
@@ -143,15 +148,41 @@ pub fn Round.messages(self, books: Ledger) -> Text {
   paperwork.all_messages(books, papers)
 }
 
+// The choice at this position in the history was undone.
+pub fn Round.forget_choice(edit self, position: Size) {
+  claim identical(@parcels, old @parcels)
+
+  owners.forget(edit @whose, [position])
+}
+
+// The packs that no order has as ordered, whether it has gone or not. An edit or a recount can add
+// to them, but an undo can't.
+fn Round.unreserved(self, books: Ledger) -> Tally {
+  var counts: Tally = Map()
+  for product in books.store.products { counts[product.sku] = product.on_shelf }
+  for line in books.lines {
+    counts[books.store.products[line.item.product].sku] -= line.reserved
+  }
+
+  for parcel in @parcels {
+    for choice in parcel.choices {
+      for sku, count in choice.packs { counts.get_or_insert(sku, 0) += count }
+    }
+  }
+
+  counts
+}
+
 // `chosen` has the order's lines that have a choice, oldest first.
-fn pack_up(books: Ledger, order: Size, chosen: [Size]) -> Parcel {
+fn Round.pack_up(self, books: Ledger, order: Size, chosen: [Size]) -> Parcel {
   (lines, (start, end)) = (books.lines_of(order), books.store.span_of(order))
-  contents = saved.record(books, chosen)
+  (contents, unreserved) = (saved.record(books, chosen), @unreserved(books))
   Parcel {
     order: books.store.orders[order],
     slip: paperwork.marked_gone(paperwork.slip(books.store.value, lines)),
     message: paperwork.message(books.store.value, lines),
     items: copy contents.set_aside[start..end],
+    unreserved: Map.of(contents.choices, choice => (choice.item.sku, unreserved[choice.item.sku])),
     choices: contents.choices,
   }
 }
@@ -169,7 +200,13 @@ pub fn Round.send_off(take self, take books: Ledger, history: [Size], order: Siz
 
   (start, end) = books.store.span_of(order)
   at = @places.partition_point(place => place <= order)
-  @parcels.insert(at, pack_up(books, order, history.filter(line => start <= line < end)))
+  var positions = List<Size>()
+  for position, line in history {
+    if start <= line < end { positions.push(position) }
+  }
+
+  @parcels.insert(at, @pack_up(books, order, positions.map(position => history[position])))
+  owners.mark_gone(edit @whose, positions, books.store.orders[order].id)
   @places.insert(at, order)
   @gone_packs = gone.packs_in(@parcels)
 
@@ -180,6 +217,54 @@ pub fn Round.send_off(take self, take books: Ledger, history: [Size], order: Siz
     books,
     history: others.map(line => if line < start { line } else { line - (end - start) }),
   }
+}
+
+// Puts the parcel's items and choices among those of the orders that are still here.
+fn unpack(edit contents: SavedChoices, parcel: Parcel) {
+  (id, here) = (parcel.order.id, contents.choices.size)
+  choices = contents.choices + parcel.choices
+  places = owners.places_of(contents.owners, none, here)
+    + owners.places_of(contents.owners, id, parcel.choices.size)
+  oldest_first = List.filled_by(choices.size, at => at).sorted_by(at => places[at])
+  var moved = Map<Size, Size>()
+  for position, at in oldest_first { moved[at] = position }
+
+  contents.choices = oldest_first.map(at => choices[at])
+  for edit item in contents.set_aside {
+    if item.choice is some(at) { item.choice = moved.get(at) }
+  }
+
+  for item in parcel.items {
+    choice = if item.choice is some(at) { moved.get(here + at) } else { none }
+    contents.set_aside.push(SavedItem { ..item, choice })
+  }
+
+  owners.mark_here(edit contents.owners, id)
+}
+
+// Returns the day that a start would give, if the parcel at this position had never left. It fails
+// with the Mistake that would stop that start.
+pub fn Round.bring_back(self, books: Ledger, history: [Size], at: Size) -> Day {
+  claim if succeeds { result.books.has_history(result.history) }
+
+  parcel = @parcels[at]
+  if @files.strays.first_where(each => each.order == parcel.order.id) is some(stray) {
+    fail copy stray.mistake
+  }
+
+  var contents = @record(books, history)
+  _ = contents.gone.remove(at)
+  unpack(edit contents, parcel)
+
+  // Of the free packs, only those that have arrived since it left can displace its choices.
+  unreserved = @unreserved(books)
+  for position, product in books.store.products {
+    before = parcel.unreserved.get(product.sku) else continue
+    spare = books.free[position] - max(unreserved[product.sku] - before, 0)
+    if spare > 0 and not contents.spare.has(product.sku) { contents.spare[product.sku] = spare }
+  }
+
+  open(@files, contents)
 }
 
 pub data BadCount { reason: Text }

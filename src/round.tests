@@ -31,6 +31,11 @@ fn Day.give_pilau(edit self, id: Str) {
   @history.push(line)
 }
 
+fn Day.undo(edit self, position: Size) {
+  @books.undo(@history.remove(position))
+  @round.forget_choice(position)
+}
+
 fn Day.send(edit self, id: Str) {
   order = @books.store.orders.find_where(each => each.id == id) else panic("the order is listed")
   self = @round.send_off(@books, @history, order)
@@ -195,4 +200,58 @@ test "a start gives the count in shelf.csv as its reason, beside the packs that 
   day.send("1")
   expect start_on(shelf, orders, items, day.file()).reasons()
     == ["This comes off the slip, as the count in shelf.csv is now 0, less 1 gone."]
+}
+
+fn Day.brought_back(self, at: Size) -> Day { @round.bring_back(@books, @history, at) }
+
+test "an order that's brought back has its choices in their old places" {
+  var day = start(four_orders)
+  for id in ["d", "a", "b", "c"] { day.give_pilau(id) }
+  before = day.file()
+  day.send("b")
+  expect day.brought_back(0).file() == before
+
+  // This drops c's choice, which is the latest. Then d's is undone, and c's is made again.
+  day = day.recounted(1, 2)
+  day.undo(0)
+  day.give_pilau("c")
+  back = day.brought_back(0)
+  expect back.history == [0, 1, 2] and back.losses.is_empty()
+}
+
+test "packs that arrived meanwhile displace its choice, but one that an undo freed doesn't" {
+  stocked = shelf.replace("2.50,9,", "2.50,1,") + "\nP,Plain,rice,1 kg,2.00,1,,4A"
+  (orders, items) =
+    ("order,customer,departs,diet\n1,Ann,17:00,\n", "order,sku,quantity,price\n1,B,1,3\n")
+  var day = start_on(stocked, orders, items, saved.blank_file)
+  day.give_pilau("1")
+
+  // Bo ordered the Pilau that Ann has, and leaves with the Plain.
+  day = start_on(stocked, orders + "2,Bo,18:00,\n", items + "2,U,1,3\n", day.file())
+  day.books.choose(1, packs([(2, 1)]))
+  day.history.push(1)
+  day.send("2")
+  day.undo(0)
+  expect day.brought_back(0).losses.is_empty() and day.brought_back(0).history == [1]
+  expect day.recounted(1, 2).brought_back(0).reasons()
+    == ["The substitute for Pilau is dropped, as what's missing has changed."]
+}
+
+test "an order can't come back to a row that a start would refuse" {
+  expect after_edit("U,Pilau", "V,Pilau").brought_back(0) fails sheets.Mistake {
+    file: "items.csv",
+    line: 2,
+    problem: "U isn't in shelf.csv",
+  }
+}
+
+test "an order whose rows were removed comes back only to lose its packs" {
+  var day = start(four_orders)
+  day.give_pilau("a")
+  day.send("a")
+  back = start(["b,18:00"], day.file()).brought_back(0)
+  expect fixtures.notice(back.books, back.losses) == [
+    "Order a: take out 1 × 1 kg Pilau. The substitute for Basmati is dropped, as the order is no longer in orders.csv.",
+  ]
+  expect back.listed() == "b" and back.books.free == [0, 9]
 }

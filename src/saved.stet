@@ -7,6 +7,7 @@ import ./ledger { Ledger }
 import ./losses { Bags, Causes, Dropped, Loss }
 import ./measures { Count, PackSize, Price, money }
 import ./opening { Earlier, Had }
+import ./owners { Owners }
 import ./shop { Item, Packs, Shop }
 
 // Tells one missing item from another. Two that agree in all of this are interchangeable.
@@ -48,6 +49,7 @@ pub data SavedChoices {
   gone: List<Parcel> = [],
   // Every order, in the order of the slips. It's empty if none has gone.
   listing: List<Listed> = [],
+  owners: Owners = [],
   // These are by sku.
   recounts: Map<Text, Recount> = Map(),
 }
@@ -119,8 +121,9 @@ fn spare_of(books: Ledger) -> Map<Text, Count> {
 
 pub const blank_file: [u8] = `{"choices":[]}`
 
-// `losses` has the choices that no longer fit, and the packs that come off the slips.
-pub data Restored { history: List<Size> = [], losses: List<Loss> = [] }
+// `losses` has the choices that no longer fit, and the packs that come off the slips. `dropped`
+// has the positions that those choices were saved at.
+pub data Restored { history: List<Size> = [], losses: List<Loss> = [], dropped: List<Size> = [] }
 
 type Stale { reason: Text? }
 
@@ -226,6 +229,7 @@ fn restore(
       positions[at] = attempt.position
     } catch stale {
       dropped.push(Dropped {
+        position: attempt.position,
         slot: (choice.item.order, choice.item.sku),
         price: choice.item.cents_each,
         packs: choice.packs,
@@ -366,6 +370,11 @@ pub fn resume(
   attempts = match_choices(books, contents.choices, items)
   (history, dropped) = restore(edit books, contents.choices, attempts)
   opening.serve_waiting(edit books, earlier)
-  restored = Restored { history, losses: losses.find(books, contents.bags(), dropped, causes) }
+  restored = Restored {
+    history,
+    losses: losses.find(books, contents.bags(), dropped, causes),
+    dropped: dropped.map(choice => choice.position),
+  }
+
   (books, restored)
 }
