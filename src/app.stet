@@ -46,6 +46,8 @@ pub type App {
   pub order_row: Size = 0,
   // What she has typed so far, if she's recounting the selected product.
   pub typed_count: Text? = none,
+  // The position of a parcel that she has to confirm is to come back.
+  pub returning: Size? = none,
   // Why the picker can't do what she last asked for.
   pub refusal: Text = "",
 }
@@ -73,9 +75,16 @@ pub type App {
         != rules.has_option(@books.store.value, @books.lines[line], @books.free)
   }
   // **Nobody loses their only option until the picker confirms it.**
-  claim every method except [confirm, decide, adopt, send_off, propose, apply_proposal, recount] {
-    keeps_options(old @books.value, @books.value)
-  }
+  claim every method except [
+    confirm,
+    decide,
+    adopt,
+    send_off,
+    propose,
+    apply_proposal,
+    recount,
+    bring_back,
+  ] { keeps_options(old @books.value, @books.value) }
   // A loss stands until the picker accepts it.
   claim every method except [accept_losses] { identical(@losses, old @losses) }
 
@@ -368,5 +377,14 @@ pub fn App.recount(edit self, product: Size, count: Count) {
     day: @round.recount(@books.value, @history, product, count),
     title: "Some choices or packs don't fit this recount",
     done: "Recounted {name} as {count}.",
+  })
+}
+
+pub fn App.bring_back(edit self, parcel: Size) {
+  customer = @round.parcels[parcel].order.customer
+  @propose(Proposal {
+    day: @round.bring_back(@books.value, @history, parcel),
+    title: "Bringing this order back would lose some choices or packs",
+    done: "{customer}'s order is back.",
   })
 }

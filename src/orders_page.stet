@@ -42,6 +42,10 @@ fn order_keys(edit state: App, entry: Entry) {
     }
   }
 
+  if entry is :gone(parcel) and ui.is_pressed(:char('g'), help: "bring back") {
+    state.returning = parcel
+  }
+
   if ui.is_pressed(:char('v'), help: "view slip") { state.page = :order_papers }
 }
 
@@ -53,6 +57,27 @@ fn not_ready(books: Ledger, order: Size) -> Text {
   named = waiting.first_items(max_items_named).map(line => line.describe_missing(books.store.value))
   more = if waiting.size > named.size { ", and {waiting.size - named.size} more" } else { "" }
   "{books.store.orders[order].customer}'s order still needs a choice for {named.join(", ")}{more}."
+}
+
+pub fn confirm_return(edit state: App, parcel: Size) {
+  ui.dialog("return", "Bring this order back?", width: :at_most(72), () => {
+    order = state.round.parcels[parcel].order
+    ui.text("Order {order.id}, {order.customer}, {order.departs.clock()}")
+    ui.text("Its packs will be in the store again, and any edits made since it left will apply.")
+    ui.label("")
+    if ui.is_pressed(:char('y'), help: "bring it back") {
+      state.returning = none
+      state.bring_back(parcel) catch mistake {
+        state.refusal = "It can't come back until you mend {mistake.describe()}, and start again."
+      }
+    }
+
+    if ui.is_pressed(:char('n'), help: "leave it gone") or ui.is_pressed(:escape) {
+      state.returning = none
+    }
+
+    ui.key_help()
+  })
 }
 
 fn cell(state: App, entry: Entry, column: Size) {

@@ -111,26 +111,9 @@ test "a day with nothing missing says so" {
 test "a screen of any size can be drawn" (columns: u8, rows: u8) {
   var picker = contested()
   picker.session.resize((Int(columns), Int(rows)))
-  for keys in [
-    "",
-    "2",
-    "y",
-    "s",
-    "c",
-    "x\r",
-    "9\r",
-    escape,
-    "s",
-    "s",
-    "v",
-    "v",
-    "o",
-    "v",
-    "v",
-    "g",
-    "{down}g",
-  ] {
+  for keys in "|2|y|s|c|x\r|9\r|{escape}|s|s|v|v|o|v|v|g|g|y|{down}g".split('|') {
     _ = picker.press(keys)
+    _ = picker.wait()
   }
 }
 
@@ -187,6 +170,18 @@ test "g sends a ready order off, and its item leaves the queue" {
   expect picker.press("vs").contains("Pilau 500 g 2.00 0 0 0 2")
   screen = picker.press("su")
   expect screen.contains("1 of 1 waiting") and not screen.contains("17:00")
+}
+
+test "a gone order comes back only after y, and then its choice can be undone" {
+  var picker = contested()
+  gone_screen = picker.press("\rog")
+  expect gone_screen.ends_with("g bring back v view slip s shelf escape back q quit")
+  expect picker.press("g").contains("Bring this order back?")
+  _ = picker.press("\rgu{down}")
+  expect picker.press(each("n", escape)) == gone_screen
+
+  expect picker.press("gy").contains("17:00 1 Ann ready")
+  expect picker.press("ou").contains("2 of 2 waiting Undid Ann's Basmati.")
 }
 
 test "the selection stays on its item when another order goes" {
