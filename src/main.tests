@@ -673,3 +673,230 @@ test "marks for the direction of text are left out of a name, but a tab is refus
     }
   })
 }
+
+const three_orders: [(Str, [u8])] = [
+  ("day/shelf.csv", rice_shelf),
+  ("day/orders.csv", "order,customer,departs,diet\n1,Ann,17:00,vegan\n2,Bo,19:00,\n3,Cy,18:00,\n"),
+  ("day/items.csv", "order,sku,quantity,price\n1,B,1,3.00\n2,B,1,3.00\n3,U,2,2.50\n"),
+]
+
+const down = "\x1b[B"
+const home = "\x1b[H"
+const escape = "\x1b"
+
+// The screen, with each run of spaces and borders made into one space.
+fn words(program: HostProcess) -> Text {
+  screen(program).replace("│", " ").words().list().join(" ")
+}
+
+// Types the keys, and waits for these words, which may run from one row to the next.
+fn see(program: HostProcess, keys: Str, expected: Str) {
+  program.type_text(keys)
+  expect becomes_true(5s, () => words(program).contains(expected))
+}
+
+// Gives Ann the Plain and Bo a Pilau, sends Ann and Cy off, and goes back to the queue.
+fn send_ann_and_cy() -> HostProcess {
+  program = launch("2 of 2 waiting")
+  see(program, "\r\rog{down}g", "Ann gone 18:00 3 Cy gone")
+  see(program, "o", "Missing items")
+  program
+}
+
+// From the shelf page, types a count for the product in this row.
+fn recount(program: HostProcess, row: Size, typed: Str, expected: Str) {
+  see(program, "{home}{down.repeat(row)}c{typed}\r", expected)
+}
+
+test "orders are sent off, and are still gone after a restart" with scenarios {
+  scenarios.run(main, autostart: false, files: three_orders, () => {
+    first = launch("2 of 2 waiting")
+    see(first, "o", "17:00 1 Ann waiting 18:00 3 Cy ready 19:00 2 Bo waiting")
+    see(first, "g", "Ann's order still needs a choice for 1 × 1 kg Basmati.")
+    see(first, "o\r\r", "All done")
+    (slips, messages) = (day_file("slips.txt"), day_file("messages.txt"))
+    see(first, "og{down}g", "Cy gone")
+    see(first, "o", "Missing items")
+    expect day_file("slips.txt")
+      == slips.replace("17:00\n", "17:00\nGONE\n").replace("18:00\n", "18:00\nGONE\n")
+    expect slip_of(1).contains("Bill: 2.00") and slip_of(3).contains("Bill: 5.00")
+    expect day_file("messages.txt") == messages
+
+    before = saved_files()
+    program = if each(false, true) {
+      first.signal(:kill)
+      _ = first.wait_for_exit(10s)
+      carry_on("All done")
+    } else {
+      first
+    }
+
+    expect words(program).contains("19:00 Bo 1 × 1 kg Basmati ✓ 1 × 1 kg Pilau")
+    expect not words(program).contains("17:00 Ann")
+    see(program, "s", "Plain 1 kg 2.00 0 0 0 1 4A Pilau 1 kg 2.50 3 1 2 2")
+    see(program, "o", "17:00 1 Ann gone 18:00 3 Cy gone 19:00 2 Bo ready")
+    quit(program)
+    expect saved_files() == before
+  })
+}
+
+test "u passes over a gone order's choice" with scenarios {
+  scenarios.run(main, autostart: false, files: three_orders, () => {
+    program = launch("2 of 2 waiting")
+    see(program, "{down}\r\rog", "Ann gone")
+    see(program, "ou", "Undid Bo's Basmati.")
+    expect words(program).contains("▶ 1 1 × 1 kg Pilau") and not words(program).contains("Plain")
+    before = saved_files()
+    see(program, "us", "Plain 1 kg 2.00 0 0 0 1")
+    expect saved_files() == before
+  })
+}
+
+test "a recount gives no pack to a gone order, and Escape takes it back" with scenarios {
+  scenarios.run(main, autostart: false, files: three_orders, () => {
+    program = send_ann_and_cy()
+    (before, anns_slip) = (saved_files(), slip_of(1))
+    see(program, "sc1\r", "Order 2, Bo: take out 1 × 1 kg Pilau")
+    expect words(program).contains("1 loss")
+      and words(program).contains("Basmati is recounted as 1")
+    see(program, escape, "Basmati 1 kg 3.00 0 0 0 0")
+    expect saved_files() == before
+
+    recount(program, 0, "1", "1 loss to accept")
+    see(program, "\r", "Basmati 1 kg 3.00 1 1 0 0")
+    expect slip_of(2).contains("B  1 × 1 kg Basmati") and slip_of(2).contains("Bill: 3.00")
+    expect not day_file("messages.txt").contains("Bo") and slip_of(1) == anns_slip
+    see(program, "s", "Nothing is missing.")
+  })
+}
+
+test "a recount lasts until on_shelf is edited, and the gone packs come off that" with scenarios {
+  scenarios.run(main, autostart: false, files: three_orders, () => {
+    first = send_ann_and_cy()
+    cys_slip = slip_of(3)
+    see(first, "s", "Shelf")
+    recount(first, 2, "0", "Order 2, Bo: take out 1 × 1 kg Pilau")
+    expect words(first).contains("1 loss to accept")
+    see(first, "\rs", "▶ r Refund 3.00, as nothing suitable is on the shelf")
+    see(first, "sc1\rs", "▶ 1 1 × 1 kg Pilau")
+    quit(first)
+
+    for (on_shelf, in_store) in [(5, 1), (6, 4), (1, 0), (5, 3)] {
+      if in_store == 1 { expect day_file("shelf.csv") == rice_shelf }
+      scenarios.write_file("day/shelf.csv", rice_shelf.replace("2.50,5,", "2.50,{on_shelf},"))
+      program = carry_on("1 of 1 waiting")
+      see(program, "s", "Pilau 1 kg 2.50 {in_store} 0 {in_store} 2")
+      quit(program)
+      expect slip_of(3) == cys_slip
+    }
+  })
+}
+
+test "edits don't reach a gone order, and its packs go to nobody else" with scenarios {
+  scenarios.run(main, autostart: false, files: three_orders, () => {
+    quit(send_ann_and_cy())
+    (slips, messages) = (day_file("slips.txt"), day_file("messages.txt"))
+    edit_file("shelf.csv", "2.00,1,", "20.00,1,")
+    edit_file("items.csv", "1,B,1,", "1,B,2,")
+    edit_file("items.csv", "3,U,2,2.50\n", "")
+    edit_file("orders.csv", "3,Cy,18:00,\n", "")
+    add_order("4,Di,16:00,vegan", "4,P,1,2.00")
+
+    program = carry_on("1 of 2 waiting")
+    expect day_file("slips.txt") == "{slip_of(4)}\n\n{slips}"
+      and day_file("messages.txt") == messages
+    expect words(program).contains("Order 4, Di")
+    expect words(program).contains("▶ r Refund 2.00, as nothing suitable is on the shelf")
+    edited = "gone, edited since it left"
+    see(program, "o", "Di waiting 17:00 1 Ann {edited} 18:00 3 Cy {edited} 19:00 2 Bo ready")
+    see(program, "s", "Pilau 1 kg 2.50 3 1 2 2")
+  })
+}
+
+test "an edit applies to an order once it's brought back, with the notice" with scenarios {
+  scenarios.run(main, autostart: false, files: three_orders, () => {
+    quit(send_ann_and_cy())
+    edit_file("shelf.csv", "2.00,1,", "20.00,1,")
+    program = carry_on("All done")
+    before = saved_files()
+    see(program, "o", "17:00 1 Ann gone 18:00")
+    see(program, "gy", "Order 1, Ann: take out 1 × 1 kg Plain")
+    expect words(program).contains("its price has changed to 20.00")
+    see(program, escape, "17:00 1 Ann gone 18:00")
+    expect saved_files() == before
+
+    see(program, "gy", "1 loss to accept")
+    see(program, "\r", "17:00 1 Ann waiting")
+    expect not day_file("messages.txt").contains("Ann")
+    see(program, "o{home}", "▶ 1 1 × 1 kg Plain same amount · pays 3.00")
+  })
+}
+
+test "with no edit, an order comes back as it was, and its choice can be undone" with scenarios {
+  scenarios.run(main, autostart: false, files: three_orders, () => {
+    program = send_ann_and_cy()
+    gone_slip = slip_of(1)
+    see(program, "o{home}gy", "17:00 1 Ann ready")
+    expect slip_of(1) == gone_slip.replace("GONE\n", "")
+    see(program, "o{home}us", "Plain 1 kg 2.00 1 0 1 0")
+  })
+}
+
+test "a count that's out of range, or isn't a whole number, changes nothing" with scenarios {
+  scenarios.run(main, autostart: false, files: three_orders, () => {
+    program = send_ann_and_cy()
+    before = saved_files()
+    see(program, "s", "Shelf")
+    for typed in ["", "-1", "1.5", "99999"] {
+      recount(program, 2, typed, "must be a whole number from 0 to 99998, with 2 gone.")
+      see(program, escape, "c recount")
+      expect saved_files() == before
+    }
+
+    recount(program, 2, "99998", "Pilau 1 kg 2.50 99998 1 99997 2")
+  })
+}
+
+test "a recount is forgotten if the program ends at its notice" with scenarios {
+  scenarios.run(main, autostart: false, files: three_orders, () => {
+    first = launch("2 of 2 waiting")
+    before = saved_files()
+    see(first, "s{down}{down}c1\r\r", "Order 3, Cy: take out 1 × 1 kg Pilau")
+    expect words(first).contains("1 loss to accept")
+    if each(true, false) { first.signal(:kill) } else { quit(first) }
+    _ = first.wait_for_exit(10s)
+    expect saved_files() == before and not first.terminal_output().contains(warning)
+
+    program = carry_on("2 of 2 waiting")
+    see(program, "s", "Pilau 1 kg 2.50 5 2 3 0")
+    recount(program, 2, "1", "1 loss to accept")
+    see(program, "\rs", "3 of 3 waiting")
+    expect words(program).contains("Plain 18:00 Cy 1 × 1 kg Pilau refund 19:00 Bo")
+    see(program, "o{down}g", "Cy's order still needs a choice for 1 × 1 kg Pilau.")
+  })
+}
+
+test "removing choices.json forgets the recounts and the gone orders" with scenarios {
+  scenarios.run(main, autostart: false, files: three_orders, () => {
+    quit(launch("2 of 2 waiting"))
+    before = saved_files()
+    program = send_ann_and_cy()
+    see(program, "s", "Shelf")
+    recount(program, 2, "9", "Recounted Pilau as 9.")
+    quit(program)
+
+    scenarios.remove_file("day/choices.json")
+    quit(carry_on("2 of 2 waiting"))
+    expect saved_files() == before
+  })
+}
+
+test "an order can't be brought back while its row names no product" with scenarios {
+  scenarios.run(main, autostart: false, files: three_orders, () => {
+    quit(send_ann_and_cy())
+    edit_file("items.csv", "3,U,", "3,X,")
+    program = carry_on("All done")
+    see(program, "o{down}gy", "until you mend items.csv, line 4: X isn't in shelf.csv")
+    expect slip_of(3).contains("GONE")
+  })
+}
