@@ -59,6 +59,16 @@ pub fn Files.apply(edit self, change: Edit) {
   }
 }
 
+fn Files.position(self, sku: Str) -> Size {
+  @shelf.find_where(rice => rice.sku == sku) else panic("{sku} isn't a product")
+}
+
+pub fn Files.lists(self, sku: Str) -> Bool { @shelf[@position(sku)].is_listed }
+
+pub fn Files.count(self, sku: Str) -> Size { @shelf[@position(sku)].on_shelf }
+
+pub fn Files.set_count(edit self, sku: Str, count: Size) { @shelf[@position(sku)].on_shelf = count }
+
 // Returns each file's name and text. A removed order or product takes its items with it.
 pub fn Files.texts(self) -> List<(Text, Text)> {
   var shelf = "sku,name,kind,size,price,on_shelf,suits,aisle\n"

@@ -900,3 +900,30 @@ test "an order can't be brought back while its row names no product" with scenar
     expect slip_of(3).contains("GONE")
   })
 }
+
+test "whatever fails, an order whose slip says GONE, or a recount that was applied, is kept"
+    with scenarios {
+  scenarios.run(main, autostart: false, files: three_orders, () => {
+    var exit_code: Int? = none
+    simulate(() => {
+      program = start_command("day", has_terminal: true)
+      expect becomes_true(
+        10m,
+        () => program.exit_code() is not none or screen(program).contains("2 of 2 waiting"),
+      )
+      if program.exit_code() is none { program.type_text("o{down}gsc2\rq") }
+      exit_code = program.wait_for_exit(10m)
+      expect exit_code is not none
+    })
+
+    slips = day_file("slips.txt")
+    program = carry_on("Missing items")
+    see(program, "s", "Shelf")
+    has_gone = words(program).contains("Pilau 1 kg 2.50 3 0 3 2")
+    is_recounted = words(program).contains("Basmati 1 kg 3.00 2 2 0 0")
+    expect has_gone or not (exit_code == 0 or slips.contains("GONE"))
+    expect is_recounted or not (exit_code == 0 or slips.contains("B  1 × 1 kg Basmati"))
+    expect slip_of(3).contains("GONE") == has_gone
+    quit(program)
+  })
+}
