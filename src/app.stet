@@ -39,7 +39,8 @@ pub type App {
   pub readonly losses: Frozen<List<Loss>>,
   // Nothing of this is used or saved until the picker applies it.
   pub readonly proposal: Frozen<Proposal>? = none,
-  pub is_proposal_shown: Bool = false,
+  // How many pauses have passed since it was made.
+  pub pauses: Size = 0,
   pub save_error: Text? = none,
   pub page: Page = :queue,
   pub shelf_row: Size = 0,
@@ -353,7 +354,7 @@ fn App.propose(edit self, take change: Proposal) {
 
   if change.day.losses.is_empty() { return @adopt(change.day, change.done) }
   @proposal = Frozen.of(change)
-  @is_proposal_shown = false
+  @pauses = 0
 }
 
 pub fn App.apply_proposal(edit self) {

@@ -77,18 +77,21 @@ fn losses_page(edit state: App) {
   ui.key_help()
 }
 
-// The keys that were typed ahead are read in this time, before the notice is drawn.
-const pause_before_notice = 20ms
+// The keys that were typed ahead are read in these pauses, before the notice is drawn. The first is
+// timed from the key that began the change, so on a large day it's over before the change is ready.
+const pauses_before_notice = 2
+const pause = 10ms
 
-// So does this. An Enter counts only once the notice is on the screen.
+// This takes the place of every other page too. An Enter counts only once the notice is on the
+// screen.
 fn proposal_page(edit state: App, asked: Frozen<Proposal>) {
-  if state.is_proposal_shown {
+  if state.pauses >= pauses_before_notice {
     notice(asked.title, asked.day.losses, asked.day.books.store.value)
     if ui.is_pressed(:enter, help: "apply it") { state.apply_proposal() }
   } else {
     heading(state)
     ui.spacer()
-    if ui.after("notice", pause_before_notice) { state.is_proposal_shown = true }
+    if ui.after("pause {state.pauses}", pause) { state.pauses += 1 }
   }
 
   if ui.is_pressed(:escape, help: "cancel") { state.cancel_proposal() }

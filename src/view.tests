@@ -212,7 +212,11 @@ test "Escape cancels a count, and the next one starts empty" {
 
 // Lets the notice appear, if there's one to show.
 fn Picker.wait(edit self) -> Text {
-  @session.advance(1s)
+  for _ in 0..pauses_before_notice {
+    @session.advance(pause)
+    _ = @render()
+  }
+
   @press("")
 }
 
