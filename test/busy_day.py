@@ -59,8 +59,9 @@ def write_orders(shelf, orders):
                 print(name, sku, quantity, shelf[sku].cents / 100, sep=",", file=items)
 
 
-def pick(keys, first_page=b"Missing items", exit_code=0):
-    """Starts the program, types the keys, and quits. Returns all that it wrote to the terminal."""
+def pick(keys, first_page=b"Missing items", exit_code=0, then=None):
+    """Starts the program, types the keys, and quits. Returns all that it wrote to the terminal.
+    `then` is another page to wait for, and the keys to type there."""
     keyboard, terminal = pty.openpty()
     fcntl.ioctl(terminal, termios.TIOCSWINSZ, struct.pack("4H", 24, 80, 0, 0))
     program = subprocess.Popen([os.environ["PROGRAM"], "."], stdin=terminal, stdout=terminal,
@@ -68,11 +69,13 @@ def pick(keys, first_page=b"Missing items", exit_code=0):
     os.close(terminal)
     try:
         screen = b""
-        while first_page not in screen:
-            assert select.select([keyboard], [], [], 60)[0], "it didn't start"
-            screen += os.read(keyboard, 65536)
+        for page, typed in [(first_page, keys)] + ([then] if then else []):
+            while page not in screen:
+                assert select.select([keyboard], [], [], 60)[0], f"{page} didn't appear"
+                screen += os.read(keyboard, 65536)
+            os.write(keyboard, typed.encode())
 
-        os.write(keyboard, keys.encode() + b"q")
+        os.write(keyboard, b"q")
         try:
             while select.select([keyboard], [], [], 60)[0] and (output := os.read(keyboard, 65536)):
                 screen += output
@@ -147,6 +150,30 @@ assert afresh != untouched
 pick("".join(rng.choice(["\ry", "2y\ry"]) for _ in range(afresh.count("NOT READY"))))
 audit(shelf, orders)
 
+# Half of the orders leave, which only puts GONE on their slips.
+SAVED = ["choices.json", "slips.txt", "messages.txt"]
+finished = [read(name) for name in SAVED]
+pick("o" + "g\x1b[B\x1b[B" * (ORDERS // 2))
+left = [slip for slip in read("slips.txt").split("\n\n") if "GONE" in slip]
+assert len(left) == ORDERS // 2
+assert [read("slips.txt").replace("GONE\n", ""), read("messages.txt")] == finished[1:]
+
+# Plenty of R turns up. That waits for an Enter at the notice, and then reaches only the other half.
+half_gone = [read(name) for name in SAVED]
+pick("sc1000\r\r\r", then=(b"to accept", ""))
+assert [read(name) for name in SAVED] == half_gone
+pick("sc1000\r", then=(b"to accept", "\r"))
+for slip in read("slips.txt").strip().split("\n\n"):
+    name = re.match(r"ORDER (\d+)", slip)[1]
+    assert slip in left or re.search(rf"4A +R +{orders[name].items['R']} ×", slip), slip
+assert read("slips.txt").count("GONE") == len(left)
+
+# Without that recount, bringing them all back is as if they'd never left.
+with open("choices.json", "w", encoding="utf-8") as file:
+    file.write(half_gone[0])
+pick("o" + "gy\x1b[B\x1b[B" * (ORDERS // 2))
+assert [read(name) for name in SAVED] == finished
+
 # A late order for every product that's on a slip, which leaves before all the others, must change
 # none of their slips or messages. Nor must starting again.
 slips, messages = read("slips.txt"), read("messages.txt")
@@ -161,7 +188,7 @@ for _ in range(2):
 
 # With all the rows of items.csv lost, the notice has every pack and choice of the day. Leaving it
 # changes nothing, and after Enter it's never shown again.
-SAVED, NOTICE = ["choices.json", "slips.txt", "messages.txt"], b"no longer fit"
+NOTICE = b"no longer fit"
 before = [read(name) for name in SAVED]
 os.rename("items.csv", "whole.csv")
 with open("items.csv", "w") as items:
