@@ -86,6 +86,10 @@ pub type App {
     recount,
     bring_back,
   ] { keeps_options(old @books.value, @books.value) }
+  // **Nothing changes a gone order but bringing it back.**
+  claim every method except [adopt, send_off, propose, apply_proposal, bring_back] {
+    identical(@round.parcels, (old @round).parcels)
+  }
   // A loss stands until the picker accepts it.
   claim every method except [accept_losses] { identical(@losses, old @losses) }
 
@@ -302,7 +306,7 @@ fn App.adopt(edit self, take day: Day, take notice: Text) {
   proved require day.books.has_history(day.history)
 
   claim identical(@books.value, day.books) and identical(@round.value, day.round)
-  claim @history == day.history
+  claim @history == day.history and identical(@proposal, old @proposal)
 
   queue = day.books.queue()
   @selected = @same_row_in(day, queue)
@@ -328,6 +332,7 @@ pub fn App.send_off(edit self, order: Size) {
   spec span = (old @books).store.span_of(order)
   claim identical(@books.lines, (old @books).lines[..span.0] + (old @books).lines[span.1..])
   claim @books.free == (old @books).free
+  claim every parcel in (old @round).parcels { @round.parcels.any(each => identical(each, parcel)) }
 
   @adopt(
     @round.value.send_off(@books.value, @history, order),
@@ -348,6 +353,7 @@ fn App.propose(edit self, take change: Proposal) {
     identical(@books.value, change.day.books)
       and identical(@round.value, change.day.round)
       and @history == change.day.history
+      and identical(@proposal, old @proposal)
   } else {
     @is_as_saved(old self) and @proposal is some(asked) and identical(asked.value, change)
   }
@@ -359,7 +365,8 @@ fn App.propose(edit self, take change: Proposal) {
 
 pub fn App.apply_proposal(edit self) {
   claim match old @proposal {
-    some(asked) => identical(@books.value, asked.day.books)
+    some(asked) =>
+      identical(@books.value, asked.day.books) and identical(@round.value, asked.day.round)
     none => @is_as_saved(old self)
   }
 
@@ -373,6 +380,12 @@ pub fn App.cancel_proposal(edit self) {
 }
 
 pub fn App.recount(edit self, product: Size, count: Count) {
+  // **It drops no choice,** though it may propose to, and nor would that change a gone order.
+  claim @history.size == (old @history).size
+  claim if (old @proposal) is none and @proposal is some(asked) {
+    identical(asked.day.round.parcels, (old @round).parcels)
+  }
+
   name = @books.store.products[product].name
   @propose(Proposal {
     day: @round.recount(@books.value, @history, product, count),
@@ -382,6 +395,16 @@ pub fn App.recount(edit self, product: Size, count: Count) {
 }
 
 pub fn App.bring_back(edit self, parcel: Size) {
+  // **Either the order is back with no choice dropped, or nothing has changed yet.**
+  claim @is_as_saved(old self)
+    or (parcel < (old @round).parcels.size
+      and identical(@round.parcels, (old @round).parcels.without(parcel))
+      and @history.size == (old @history).size + (old @round).parcels[parcel].choices.size)
+  claim if (old @proposal) is none and @proposal is some(asked) {
+    parcel < (old @round).parcels.size
+      and identical(asked.day.round.parcels, (old @round).parcels.without(parcel))
+  }
+
   customer = @round.parcels[parcel].order.customer
   @propose(Proposal {
     day: @round.bring_back(@books.value, @history, parcel),

@@ -31,7 +31,11 @@ pub fn packs_in(parcels: [Parcel]) -> Tally {
   packs
 }
 
-pub fn ids_of(parcels: [Parcel]) -> Set<Text> { Set.of(parcels.map(parcel => parcel.order.id)) }
+pub fn ids_of(parcels: [Parcel]) -> Set<Text> {
+  claim every parcel in parcels { result.has(parcel.order.id) }
+
+  Set.of(parcels.map(parcel => parcel.order.id))
+}
 
 // A sku, a quantity and a price.
 type Row = (Text, Count?, Price?)

@@ -322,7 +322,12 @@ pub fn Ledger.send_off(edit self, order: Size) {
 
   (start, end) = @store.span_of(order)
   var counts: Stock = @store.products.map(product => product.on_shelf)
-  for line in @lines[start..end] {
+  leaving = @lines[start..end]
+  for done, line in leaving {
+    invariant counts.size == @free.size and every at, count in counts {
+      count == @store.products[at].on_shelf - leaving[..done].sum(each => each.promised(at))
+    }
+
     counts[line.item.product] -= line.reserved
     if line.choice is some(made) { stock.take_out(edit counts, made.packs) }
   }
@@ -337,4 +342,15 @@ pub fn Ledger.send_off(edit self, order: Size) {
   })
 
   @lines.remove_range(start, end)
+  prove rules.differ_in_counts((old @store).value, @store.value)
+  prove every line in @lines {
+    if line.choice is some(made) {
+      (made.packs.is_empty() or rules.is_substitute(@store.value, line, made.packs))
+        and made.charge == rules.fair_charge(@store.value, line, made.packs)
+    }
+  } by {
+    if line.choice is some(made) {
+      rules.counts_change_no_terms((old @store).value, @store.value, line, made.packs)
+    }
+  }
 }

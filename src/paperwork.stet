@@ -254,7 +254,13 @@ pub fn all_messages(books: Ledger, gone: [Paper] = []) -> Text {
   claim every paper in gone { result.contains(paper.text) }
 
   var papers = copy gone
-  for lines in lines_by_order(books) {
+  orders = lines_by_order(books)
+  for at, lines in orders {
+    invariant every paper in gone { papers.any(each => each.text == paper.text) }
+    invariant every done in orders[..at] {
+      if message(books.store.value, done) is some(sent) { papers.any(each => each.text == sent) }
+    }
+
     text = message(books.store.value, lines) else continue
     papers.push(Paper { place: lines[0].item.order, text })
   }

@@ -33,8 +33,24 @@ fn Round.in_store(self, product: Product) -> Count {
   max((@recounts.get(product.sku)?.counted else product.on_shelf) - @gone_count(product.sku), 0)
 }
 
+// No item in the shop is a gone order's, and its packs and the gone ones come to just the count.
+// If the count is less than those, it has none.
+spec fn Round.is_left_with(self, store: Shop) -> Bool {
+  (every item in store.items {
+    every parcel in @parcels { store.orders[item.order].id != parcel.order.id }
+  })
+    and store.products.size == @files.store.products.size
+    and every at, listed in @files.store.products {
+      spec count = @recounts.get(listed.sku)?.counted else listed.on_shelf
+      spec left = @gone_packs.get(listed.sku) else 0
+      store.products[at].on_shelf + left == max(count, left)
+    }
+}
+
 // The files as recounted, less the gone orders' items and packs.
 fn Round.store(self) -> Shop {
+  claim @is_left_with(result)
+
   ids = gone.ids_of(@parcels)
   Shop {
     products: @files.store.products.map(product => Product {
@@ -77,6 +93,12 @@ fn standing(take recounts: Map<Text, Recount>, products: [Product]) -> Map<Text,
 // the reason for any loss.
 pub fn open(take files: Frozen<Sheets>, contents: SavedChoices, recounted: Text? = none) -> Day {
   claim result.books.has_history(result.history)
+
+  // **The files don't reach a gone order, and its packs aren't there to be promised.**
+  claim identical(result.round.parcels, contents.gone)
+  claim result.round.is_left_with(result.books.store.value)
+
+  claim if result.losses.is_empty() { result.history.size == contents.choices.size }
 
   var round = Round {
     parcels: contents.gone,
@@ -123,6 +145,8 @@ fn Round.listing(self) -> List<Listed> {
 }
 
 pub fn Round.record(self, books: Ledger, history: [Size]) -> SavedChoices {
+  claim identical(result.gone, @parcels) and result.choices.size == history.size
+
   SavedChoices {
     ..saved.record(books, history),
     gone: @parcels,
@@ -133,6 +157,8 @@ pub fn Round.record(self, books: Ledger, history: [Size]) -> SavedChoices {
 }
 
 pub fn Round.slips(self, books: Ledger) -> Text {
+  claim every parcel in @parcels { result.contains(parcel.slip) }
+
   paperwork.all_slips(books, List.filled_by(@parcels.size, at => Paper {
     place: @places[at],
     text: @parcels[at].slip,
@@ -140,8 +166,16 @@ pub fn Round.slips(self, books: Ledger) -> Text {
 }
 
 pub fn Round.messages(self, books: Ledger) -> Text {
+  claim every parcel in @parcels {
+    if parcel.message is some(sent) { result.contains(sent) }
+  }
+
   var papers = List<Paper>()
   for at, parcel in @parcels {
+    invariant every done in @parcels[..at] {
+      if done.message is some(sent) { papers.any(paper => paper.text == sent) }
+    }
+
     if parcel.message is some(text) { papers.push(Paper { place: @places[at], text }) }
   }
 
@@ -187,6 +221,19 @@ fn Round.pack_up(self, books: Ledger, order: Size, chosen: [Size]) -> Parcel {
   }
 }
 
+// The history as it is once the lines from `start` up to `end` have been removed.
+fn close_gap(history: [Size], start: Size, end: Size) -> List<Size> {
+  proved require start <= end, history.all_distinct(at => at)
+
+  claim result.all_distinct(at => at)
+  claim every at: Size {
+    result.has(at) == history.any(line => line == if at < start { at } else { at + end - start })
+  }
+
+  others = history.filter(line => not (start <= line < end))
+  others.map(line => if line < start { line } else { line - (end - start) })
+}
+
 // Nothing is shared out again, so no other order's slip changes.
 pub fn Round.send_off(take self, take books: Ledger, history: [Size], order: Size) -> Day {
   require books.is_ready(order)
@@ -197,6 +244,7 @@ pub fn Round.send_off(take self, take books: Ledger, history: [Size], order: Siz
   spec span = (old books).store.span_of(order)
   claim identical(result.books.lines, (old books).lines[..span.0] + (old books).lines[span.1..])
   claim result.books.free == (old books).free
+  claim every parcel in old @parcels { result.round.parcels.any(each => identical(each, parcel)) }
 
   (start, end) = books.store.span_of(order)
   at = @places.partition_point(place => place <= order)
@@ -211,16 +259,14 @@ pub fn Round.send_off(take self, take books: Ledger, history: [Size], order: Siz
   @gone_packs = gone.packs_in(@parcels)
 
   books.send_off(order)
-  others = history.filter(line => not (start <= line < end))
-  Day {
-    round: self,
-    books,
-    history: others.map(line => if line < start { line } else { line - (end - start) }),
-  }
+  Day { round: self, books, history: close_gap(history, start, end) }
 }
 
 // Puts the parcel's items and choices among those of the orders that are still here.
 fn unpack(edit contents: SavedChoices, parcel: Parcel) {
+  claim identical(contents.gone, (old contents).gone)
+  claim contents.choices.size == (old contents).choices.size + parcel.choices.size
+
   (id, here) = (parcel.order.id, contents.choices.size)
   choices = contents.choices + parcel.choices
   places = owners.places_of(contents.owners, none, here)
@@ -246,6 +292,13 @@ fn unpack(edit contents: SavedChoices, parcel: Parcel) {
 // with the Mistake that would stop that start.
 pub fn Round.bring_back(self, books: Ledger, history: [Size], at: Size) -> Day {
   claim if succeeds { result.books.has_history(result.history) }
+  claim if succeeds {
+    at < @parcels.size and identical(result.round.parcels, @parcels.without(at))
+  }
+
+  claim if succeeds and result.losses.is_empty() {
+    result.history.size == history.size + @parcels[at].choices.size
+  }
 
   parcel = @parcels[at]
   if @files.strays.first_where(each => each.order == parcel.order.id) is some(stray) {
@@ -282,7 +335,8 @@ pub fn Round.read_count(self, product: Size, typed: Str) -> Count {
 
 // Returns the day that a start would give, with this many packs of the product in the store.
 pub fn Round.recount(self, books: Ledger, history: [Size], product: Size, count: Count) -> Day {
-  claim result.books.has_history(result.history)
+  claim result.books.has_history(result.history) and identical(result.round.parcels, @parcels)
+  claim if result.losses.is_empty() { result.history.size == history.size }
 
   (sku, listed) = (@files.store.products[product].sku, @files.store.products[product].on_shelf)
   var contents = @record(books, history)

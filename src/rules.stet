@@ -3,7 +3,7 @@
 import ./ledger { Line }
 import ./lemmas
 import ./measures { Count }
-import ./shop { Packs, Shop }
+import ./shop { Packs, Product, Shop }
 
 pub spec fn pack_size(store: Shop, product: Int) -> Int {
   claim result >= 1
@@ -55,6 +55,26 @@ pub spec fn fair_charge(store: Shop, line: Line, packs: Packs) -> Int {
   if wanted <= 0 { return 0 }
   limit = missing_packs(line) * line.item.price * min(amount_in(store, packs), wanted) / wanted
   min(shelf_price(store, packs), limit)
+}
+
+// The shops have the same orders, and their products differ only in their counts.
+pub spec fn differ_in_counts(first: Shop, second: Shop) -> Bool {
+  identical(first.orders, second.orders)
+    and first.products.size == second.products.size
+    and every at, product in first.products {
+      identical(second.products[at], Product { ..product, on_shelf: second.products[at].on_shelf })
+    }
+}
+
+pub proof fn counts_change_no_terms(first: Shop, second: Shop, line: Line, packs: Packs) {
+  require differ_in_counts(first, second)
+
+  claim is_substitute(first, line, packs) == is_substitute(second, line, packs)
+  claim fair_charge(first, line, packs) == fair_charge(second, line, packs)
+
+  prove every product: Int { pack_size(first, product) == pack_size(second, product) }
+  prove amount_in(first, packs) == amount_in(second, packs)
+  prove shelf_price(first, packs) == shelf_price(second, packs)
 }
 
 // The packs that are set aside cost what was agreed, and so do the rest until there's a choice.

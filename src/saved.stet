@@ -71,6 +71,8 @@ fn key_of(books: Ledger, at: Size) -> ItemKey {
 
 // `history` lists the lines that have a choice, oldest first.
 pub fn record(books: Ledger, history: [Size]) -> SavedChoices {
+  claim result.choices.size == history.size
+
   choices = history.map(at => {
     made = books.lines[at].choice else panic("a line in the history has a choice")
     sized = if made.packs.is_empty() {
@@ -134,7 +136,7 @@ fn products_by_sku(store: Shop) -> Map<Text, Size> {
 }
 
 fn make_again(edit books: Ledger, at: Size, choice: SavedChoice, product_by_sku: Map<Text, Size>) {
-  claim books.lines.size == (old books).lines.size
+  claim identical(books.store, (old books).store) and books.lines.size == (old books).lines.size
   claim every other, line in books.lines {
     if succeeds and other == at {
       (old books).lines[at].choice is none and line.choice?.charge == choice.charge_cents
@@ -211,7 +213,7 @@ fn restore(
   proved require every line in books.lines { line.choice is none }
   proved require attempts.size == choices.size
 
-  claim books.has_history(result.0)
+  claim identical(books.store, (old books).store) and books.has_history(result.0)
 
   // Each saved choice is made again, or else the picker is told of it.
   claim result.0.size + result.1.size == choices.size
@@ -353,7 +355,7 @@ pub fn resume(
   contents: SavedChoices,
   causes: Causes = Causes {},
 ) -> (Ledger, Restored) {
-  claim result.0.has_history(result.1.history)
+  claim identical(result.0.store.value, store) and result.0.has_history(result.1.history)
 
   // **No waiting item is short of a pack that's free.**
   claim result.0.serves_the_waiting()
