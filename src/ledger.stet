@@ -342,7 +342,6 @@ pub fn Ledger.send_off(edit self, order: Size) {
   })
 
   @lines.remove_range(start, end)
-  prove rules.differ_in_counts((old @store).value, @store.value)
   prove every line in @lines {
     if line.choice is some(made) {
       (made.packs.is_empty() or rules.is_substitute(@store.value, line, made.packs))

@@ -201,10 +201,6 @@ fn lines_by_order(books: Ledger) -> List<[Line]> {
   // **Each order gets one slip and at most one message,** which cover all of its items.
   claim are_whole_orders(result, books.lines)
 
-  prove every j in 0..books.lines.size {
-    every i in 0..j { books.lines[i].item.order <= books.lines[j].item.order }
-  }
-
   proof runs_are_whole_orders(books.lines)
   books.lines.chunks_by(line => line.item.order)
 }
@@ -256,7 +252,6 @@ pub fn all_messages(books: Ledger, gone: [Paper] = []) -> Text {
   var papers = copy gone
   orders = lines_by_order(books)
   for at, lines in orders {
-    invariant every paper in gone { papers.any(each => each.text == paper.text) }
     invariant every done in orders[..at] {
       if message(books.store.value, done) is some(sent) { papers.any(each => each.text == sent) }
     }

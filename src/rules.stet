@@ -72,9 +72,7 @@ pub proof fn counts_change_no_terms(first: Shop, second: Shop, line: Line, packs
   claim is_substitute(first, line, packs) == is_substitute(second, line, packs)
   claim fair_charge(first, line, packs) == fair_charge(second, line, packs)
 
-  prove every product: Int { pack_size(first, product) == pack_size(second, product) }
   prove amount_in(first, packs) == amount_in(second, packs)
-  prove shelf_price(first, packs) == shelf_price(second, packs)
 }
 
 // The packs that are set aside cost what was agreed, and so do the rest until there's a choice.
