@@ -332,6 +332,7 @@ pub fn App.send_off(edit self, order: Size) {
   spec span = (old @books).store.span_of(order)
   claim identical(@books.lines, (old @books).lines[..span.0] + (old @books).lines[span.1..])
   claim @books.free == (old @books).free
+  claim rules.differ_in_counts((old @books).store.value, @books.store.value)
   claim every parcel in (old @round).parcels { @round.parcels.any(each => identical(each, parcel)) }
 
   @adopt(

@@ -313,7 +313,7 @@ pub fn Ledger.send_off(edit self, order: Size) {
 
   // **No other line changes, and none of the order's packs becomes free.**
   claim identical(@lines, (old @lines)[..span.0] + (old @lines)[span.1..])
-  claim @free == old @free
+  claim @free == old @free and rules.differ_in_counts((old @store).value, @store.value)
   claim every at, product in @store.products {
     product.on_shelf
       == (old @store).products[at].on_shelf

@@ -6,6 +6,7 @@ import ./losses { Causes, Loss }
 import ./measures { Count }
 import ./owners { Owners }
 import ./paperwork { Paper }
+import ./rules
 import ./saved { Recount, SavedChoices, SavedItem }
 import ./sheets { Sheets }
 import ./shop { Product, Shop }
@@ -244,6 +245,7 @@ pub fn Round.send_off(take self, take books: Ledger, history: [Size], order: Siz
   spec span = (old books).store.span_of(order)
   claim identical(result.books.lines, (old books).lines[..span.0] + (old books).lines[span.1..])
   claim result.books.free == (old books).free
+  claim rules.differ_in_counts((old books).store.value, result.books.store.value)
   claim every parcel in old @parcels { result.round.parcels.any(each => identical(each, parcel)) }
 
   (start, end) = books.store.span_of(order)
