@@ -1,8 +1,8 @@
 # Notes
 
 ## Open questions about the spec
-- **Should a gone order's row in items.csv stop a start, if its order or product is no longer listed?** It doesn't, since edits aren't to reach a gone order "even if they remove the order or its products". Bringing that order back is refused, with the line to mend. The alternative is to refuse the start, as for any other order's row.
-- **Should packs that arrived while an order was gone replace its substitute when it's brought back?** They do if they're still free, with the notice, whether an edit or a recount brought them. That's what they'd have done had it stayed. The alternative is to leave its bag alone.
+- **Should a ask first if a suggestion would take another order's only option?** It does, since rule 5 has to hold and the ticket doesn't lift it. One y then takes all of the order's suggestions, and n or Escape takes none. The alternative is to take them unasked, and to make that an exception to rule 5.
+- **Should a also ask about the lesser warnings that Enter asks about?** It doesn't, since it's meant to be one key. So it goes ahead if it takes the only option of an item in the same order, or if another order still has an option but is then suggested less, or a refund. The alternative is to ask about those too.
 
 ## Rules that must always hold
 1. I never get a substitute that breaks a dietary restriction that I stated.
@@ -20,6 +20,8 @@
 13. If I leave at that notice and put the files back, everything is as if I'd never made the edit.
 14. Once an order has gone, nothing changes its packs, bill or message unless I bring it back, and its packs are never promised to anybody else.
 15. Nothing that I do on the orders page or the shelf page drops a choice, or takes a pack off a slip, unless I was shown it and pressed Enter.
+16. Taking an order's suggestions with a never changes a choice that I'd already made, or any other order's slip or message.
+17. An item that a chooses for gets just what was suggested for it at that point.
 
 ## Other rules
 - Diets are compared word for word, apart from case, and nothing is inferred: vegan doesn't imply vegetarian. So a misspelled diet, or one such as "no substitutes", leaves only a refund. What the customer ordered herself isn't checked against her diet.
@@ -33,7 +35,8 @@
 - The charge for a substitute is its shelf price, up to what the missing packs cost. If it holds less, that limit shrinks in proportion, rounded down.
 - Substitutes are ranked by shortfall, which counts three times as much as surplus or the store's cost, and then by having few packs and few products. The cheaper one wins a tie.
 - Spare packs are held first for the items with the fewest alternatives now, then for those that began with the fewest, and then by departure. An order moves to its second choice if that gets another order more and itself no less. No item is then suggested less than its best substitute from the packs that the earlier turns leave.
-- There are three warnings, and each needs a y, even on the suggestion: the choice takes another item's only option, leaves it with nothing because the rest is held for others, or leaves it with less. The other item may be in the same order.
+- In the queue there are three warnings, and each needs a y, even on the suggestion: the choice takes another item's only option, leaves it with nothing because the rest is held for others, or leaves it with less. The other item may be in the same order.
+- What a did is said below the list of orders, until the selection moves, the page is left or the order is sent off. If a chooses for the item that's selected in the queue, that selection moves on to the next waiting item, as after Enter.
 - On a screen of 80 by 24, offers that mix many products are cut short with an ellipsis, and can squeeze out the queue. The slip has them in full.
 - An order with no rows in items.csv has no slip, and isn't reported unless it loses a pack or a choice by that.
 - An order's slip says NOT READY, and it has no message, until all of its missing items have a choice. Undoing a choice withdraws the message from messages.txt, whether or not it has been sent.
@@ -49,8 +52,10 @@
 - Only a ready order can be sent off. Its items leave the queue, u passes over its choices, and it's in no later share-out, warning or notice. No other order's slip changes.
 - A gone order's slip has GONE as its second line. It's listed by the departure that it left with, and keeps its place among the orders that leave at the same time.
 - An order is known by its number, so new rows under a gone order's number are edits to that order.
+- A gone order's row in items.csv doesn't stop a start when its order or product is no longer listed. Bringing that order back is refused, with the line to mend.
 - A gone order is "edited since it left" while its customer, departure, diet, or its items' skus, quantities or prices differ from those that it left with. The order of its rows or of its diet's words doesn't count, and nor does shelf.csv.
 - An order that's brought back has its choices in their old places, for u and for which is oldest. Edits made meanwhile apply as at a start, so one that the files no longer have is removed. A pack that an undo freed meanwhile displaces none of its choices.
+- Packs that an edit or a recount brought while an order was gone can replace its substitute when it's brought back, with the notice, if they're still free.
 - `on_shelf` is the count before any order was picked. The store has that many less the packs that have gone, or none if it's less than those.
 - A recount is a whole number from 0 to 100,000 less the packs that have gone, in digits alone. One that's refused is cleared, to be typed again. It does what that change of count would do at a start, and u doesn't undo it.
 - A recount stands in for `on_shelf` until a start finds a different number there. It outlasts the product's row being removed and put back. The packs of an order that's brought back are added to it.
