@@ -21,16 +21,17 @@ pub fn sample() -> Ledger {
 }
 
 // A shop that sells only rice. Each product is "name,size,price,on_shelf,suits", and the first is
-// the one that everybody ordered, at 3.00 a pack. Each order is "customer,diet,quantity".
+// the one that everybody ordered, at 3.00 a pack. Each order is "customer,diet,quantity", and a
+// quantity such as "1+2" gives it several items.
 pub fn rice_shop(products: [Str], orders: [Str]) -> Ledger {
   var shelf = "sku,kind,aisle,name,size,price,on_shelf,suits\n"
   for at, product in products { shelf.add("R{at},rice,4A,{product}\n") }
 
   var order_rows = "order,departs,customer,diet\n", item_rows = "order,sku,price,quantity\n"
   for at, order in orders {
-    (customer, some(quantity)) = order.cut_last(',') else panic("an order has a quantity")
+    (customer, some(quantities)) = order.cut_last(',') else panic("an order has a quantity")
     order_rows.add("{at + 1},17:{at.zero_pad(2)},{customer}\n")
-    item_rows.add("{at + 1},R0,3.00,{quantity}\n")
+    for quantity in quantities.split('+') { item_rows.add("{at + 1},R0,3.00,{quantity}\n") }
   }
 
   opening.open_ledger(read_shop(shelf, order_rows, item_rows))

@@ -1,0 +1,34 @@
+import ./fixtures { packs, rice_shop }
+import ./shop { Packs }
+
+const gone = "Gone,1 kg,3,0,"
+
+fn Batch.packs(self) -> List<Packs> {
+  @chosen.map(line => copy (@books.lines[line].choice else panic("it was chosen for")).packs)
+}
+
+test "two items of an order that need the same pack get it and a refund, with no warning" {
+  taken = Batch.new(rice_shop([gone, "A,1 kg,2,1,"], ["Ann,,1+1"]), 0)
+  expect taken.packs() == [packs([(1, 1)]), packs([])] and taken.warnings.is_empty()
+  expect taken.summary() == "Ann's order: 1 substituted, 1 refunded."
+}
+
+test "an earlier choice is neither changed nor counted" {
+  var books = rice_shop([gone, "A,1 kg,2,9,"], ["Ann,,1", "Bo,,1+1+2", "Cy,,1"])
+  books.choose(2, packs([]))
+  taken = Batch.new(books, 1)
+  expect taken.chosen == [1, 3] and taken.packs() == [packs([(1, 1)]), packs([(1, 2)])]
+  expect [0, 2, 4].all(line => taken.books.lines[line] == books.lines[line])
+  expect taken.summary() == "Bo's order: 2 substituted, 0 refunded."
+}
+
+test "a pack that's held for another order is left for it" {
+  taken = Batch.new(rice_shop([gone, "A,1 kg,2,1,"], ["Ann,,1", "Bo,,1"]), 1)
+  expect taken.packs() == [packs([])] and taken.warnings.is_empty()
+}
+
+test "there's a warning if the items together take all that other orders could have" {
+  books = rice_shop([gone, "A,1 kg,2,2,"], ["Ann,,1+1", "Bo,,1", "Cy,vegan,1", "Di,,1"])
+  expect Batch.new(books, 0).warnings
+    == [Warning { line: 2, loss: :only_option }, Warning { line: 4, loss: :only_option }]
+}
