@@ -1,5 +1,6 @@
 // The state of the interface, and what the picker can do to it.
 import ./advice { Offer }
+import ./batch { Batch }
 import ./ledger { Ledger }
 import ./losses { Loss }
 import ./measures { Count }
@@ -13,6 +14,9 @@ pub type Page = queue | shelf | orders | papers | order_papers
 
 // A change that has losses. `title` heads their notice, and `done` is said once it's applied.
 pub data Proposal { day: Day, title: Text, done: Text }
+
+// A substitute for the selected item, or all of an order's suggestions.
+pub type Unconfirmed = offer(Offer) | batch(Frozen<Batch>)
 
 // The interface copies its state at every key, so the large parts are Frozen.
 pub type App {
@@ -29,8 +33,8 @@ pub type App {
   pub readonly selected: Size = 0,
   // The substitutes for the selected line, if it's waiting.
   pub readonly offers: List<Offer> = [],
-  // An offer that has warnings, which the picker has to confirm.
-  pub readonly unconfirmed: Offer? = none,
+  // This has warnings, so the picker has to confirm it.
+  pub readonly unconfirmed: Unconfirmed? = none,
   // What the last choice or undo did, until the selection is moved.
   pub readonly notice: Text = "",
   // This goes up whenever there's something new to save.
@@ -51,6 +55,8 @@ pub type App {
   pub returning: Size? = none,
   // Why the picker can't do what she last asked for.
   pub refusal: Text = "",
+  // What taking the selected order's suggestions did. The heading would cut its numbers off.
+  pub summary: Text = "",
 }
   claim @books.has_queue(@queue.value)
   // Only the choices in the history are saved, and only they can be undone.
@@ -64,7 +70,7 @@ pub type App {
   claim every offer in @offers {
     @queue.get(@selected) is some(line) and offer.is_good_for(@books.value, line)
   }
-  claim if @unconfirmed is some(offer) { @offers.any(each => identical(each, offer)) }
+  claim if @unconfirmed is some(:offer(offer)) { @offers.any(each => identical(each, offer)) }
   // **An offer that would take another order's only option says so,** and no other does.
   claim every offer in @offers {
     @queue.get(@selected) is some(line) and offer.warns_exactly(@books.value, line)
@@ -213,11 +219,13 @@ pub fn App.substitute(edit self, position: Size) {
     and if picked.warnings.is_empty() {
       @has_chosen(old self, picked.basket.packs)
     } else {
-      identical(@books, old @books) and @unconfirmed is some(asked) and identical(asked, picked)
+      identical(@books, old @books)
+        and @unconfirmed is some(:offer(asked))
+        and identical(asked, picked)
     }
 
   offer = @offers[position]
-  if offer.warnings.is_empty() { @decide(offer.basket.packs) } else { @unconfirmed = offer }
+  if offer.warnings.is_empty() { @decide(offer.basket.packs) } else { @unconfirmed = :offer(offer) }
 }
 
 pub fn App.refund(edit self) {
@@ -237,18 +245,51 @@ pub fn App.take_suggestion(edit self) {
   claim (old @queue).get(old @selected) is some(line)
     and (old @outlook).plan.held.get(line) is some(held)
     and (@has_chosen(old self, if held.packs.is_empty() { Map() } else { held.packs })
-      or (@unconfirmed is some(asked) and identical(asked.basket, held)))
+      or (@unconfirmed is some(:offer(asked)) and identical(asked.basket, held)))
 
   if @has_suggested_substitute() { @substitute(0) } else { @refund() }
 }
 
+fn App.decide_all(edit self, taken: Batch) {
+  was_waiting = @is_on_waiting_line()
+  @books = Frozen.of(taken.books)
+  @history.extend(taken.chosen)
+  @notice.clear()
+  @summary = taken.summary()
+  @revision += 1
+  @unconfirmed = none
+  @outlook = Frozen.of(Outlook.new(@books.value))
+  if was_waiting {
+    @selected = next_waiting_row(@books.value, @queue.value, @selected)
+  }
+
+  @offers = offers_at(@books.value, @outlook.value, @queue.get(@selected))
+}
+
+// Takes them all, or asks first if another order would lose its only option.
+pub fn App.take_suggestions_for(edit self, order: Size) {
+  require not @books.is_ready(order)
+
+  taken = Batch.new(@books.value, order)
+  if taken.warnings.is_empty() {
+    @decide_all(taken)
+  } else {
+    @unconfirmed = :batch(Frozen.of(taken))
+  }
+}
+
 pub fn App.confirm(edit self) {
   claim match old @unconfirmed {
-    some(asked) => @has_chosen(old self, asked.basket.packs)
+    some(:offer(asked)) => @has_chosen(old self, asked.basket.packs)
+    some(:batch(asked)) => identical(@books.value, asked.books)
     none => identical(@books, old @books)
   }
 
-  if @unconfirmed.take() is some(offer) { @decide(offer.basket.packs) }
+  match @unconfirmed.take() {
+    some(:offer(offer)) => @decide(offer.basket.packs)
+    some(:batch(taken)) => @decide_all(taken.value)
+    none => {}
+  }
 }
 
 pub fn App.cancel(edit self) { @unconfirmed = none }

@@ -2,7 +2,7 @@
 import extra/term_ui as ui
 import extra/tui { Run, Style }
 import ./advice { Offer, Warning }
-import ./app { App }
+import ./app { App, Unconfirmed }
 import ./ledger { Choice, Ledger }
 import ./measures { money }
 import ./paperwork
@@ -129,10 +129,18 @@ fn warning_style(warning: Warning) -> Style {
 // With more than this, the question would scroll off a small screen.
 const max_warnings_listed = 8
 
-pub fn confirmation(edit state: App, offer: Offer) {
+pub fn confirmation(edit state: App, asked: Unconfirmed) {
+  (subject, warnings) = match asked {
+    :offer(offer) => (state.books.store.describe_packs(offer.basket.packs), offer.warnings)
+    :batch(taken) => (
+      "The suggestions for {state.books.store.orders[taken.order].customer}'s order",
+      taken.warnings,
+    )
+  }
+
   ui.dialog("confirm", "Another order would lose", width: :at_most(72), () => {
-    ui.text(state.books.store.describe_packs(offer.basket.packs), style: Style { bold: true })
-    for warning in offer.warnings.first_items(max_warnings_listed) {
+    ui.text(subject, style: Style { bold: true })
+    for warning in warnings.first_items(max_warnings_listed) {
       order = state.books.store.order_of(warning.line)
       ui.text(
         "! {describe(state.books.value, warning)} (order {order.id}, {order.departs.clock()})",
@@ -140,7 +148,7 @@ pub fn confirmation(edit state: App, offer: Offer) {
       )
     }
 
-    unlisted = offer.warnings.size - max_warnings_listed
+    unlisted = warnings.size - max_warnings_listed
     if unlisted > 0 { ui.text("  and {unlisted} more", style: danger) }
 
     ui.label("")

@@ -26,16 +26,27 @@ pub fn show(edit state: App) {
   })
 
   if not state.refusal.is_empty() { ui.text(state.refusal, style: danger) }
+  if not state.summary.is_empty() { ui.text(state.summary) }
 
   if state.orders.get(state.order_row) is some(entry) { order_keys(edit state, entry) }
   if ui.is_pressed(:char('s'), help: "shelf") { state.page = :shelf }
   if ui.is_pressed(:escape, help: "back") or ui.is_pressed(:char('o')) { state.page = :queue }
-  if state.order_row != row_before or state.page is not :orders { state.refusal.clear() }
+  if state.order_row != row_before or state.page is not :orders {
+    (state.refusal, state.summary) = ("", "")
+  }
 }
 
 fn order_keys(edit state: App, entry: Entry) {
+  if entry is :here(order)
+      and not state.books.is_ready(order)
+      and ui.is_pressed(:char('a'), help: "take suggestions") {
+    state.refusal.clear()
+    state.take_suggestions_for(order)
+  }
+
   if entry is :here(order) and ui.is_pressed(:char('g'), help: "mark as gone") {
     if state.books.is_ready(order) {
+      state.summary.clear()
       state.send_off(order)
     } else {
       state.refusal = not_ready(state.books.value, order)

@@ -21,7 +21,7 @@ pub fn show(edit state: App) {
   }
 
   footer(state)
-  if state.unconfirmed is some(offer) { detail.confirmation(edit state, copy offer) }
+  if state.unconfirmed is some(asked) { detail.confirmation(edit state, copy asked) }
   if state.returning is some(parcel) { orders_page.confirm_return(edit state, parcel) }
   if state.typed_count is not none { recount_dialog(edit state) }
 }

@@ -111,7 +111,7 @@ test "a day with nothing missing says so" {
 test "a screen of any size can be drawn" (columns: u8, rows: u8) {
   var picker = contested()
   picker.session.resize((Int(columns), Int(rows)))
-  for keys in "|2|y|s|c|x\r|9\r|{escape}|s|s|v|v|o|v|v|g|g|y|{down}g".split('|') {
+  for keys in "|2|y|s|c|x\r|9\r|{escape}|s|s|v|v|o|v|v|g|g|y|{down}g|a|y".split('|') {
     _ = picker.press(keys)
     _ = picker.wait()
   }
@@ -188,6 +188,41 @@ test "the selection stays on its item when another order goes" {
   var picker = Picker.new(rice_shop(["Basmati,1 kg,3,0,"], ["Ann,,1", "Bo,,1", "Cy,,1"]))
   expect picker.press("r{down}ogo").contains("Order 3, Cy")
   expect picker.press("r{down}o{down}{down}go").contains("Order 2, Bo")
+}
+
+test "a is listed only on a waiting order, and says in full what it did" {
+  var picker = Picker.new(fixtures.sample())
+  other_keys = "g mark as gone v view slip s shelf escape back q quit"
+  expect picker.press("og").ends_with("\na take suggestions {other_keys}")
+
+  screen = picker.press("a")
+  expect screen.ends_with("╯\nTom Becker's order: 2 substituted, 0 refunded.\n{other_keys}")
+  expect ui.highlighted_text(picker.render()).contains("Tom Becker")
+  expect screen.contains("Tom Becker ready") and picker.press("a") == screen
+  expect not picker.press(each(down, "vv", "oo", "g")).contains("substituted")
+}
+
+test "a moves the queue's selection only if it chose for that item" {
+  var picker = Picker.new(rice_shop(["Basmati,1 kg,3,0,"], ["Ann,,1+1", "Bo,,1", "Cy,,1"]))
+  (keys, selected) = each(("oa", 2), ("o{down}a", 0), ("r{up}oa", 0))
+  _ = picker.press(keys)
+  expect picker.state.selected == selected
+}
+
+test "a takes another order's only option only after y, and takes nothing until then" {
+  shelf: [Str] = ["Basmati,1 kg,3,0,", "Jasmine,1 kg,2,2,"]
+  var picker = Picker.new(rice_shop(shelf, ["Ann,,1+1", "Bo,,1"]))
+  before = picker.press("o")
+  screen = picker.press("a")
+  expect screen.contains("The suggestions for Ann's order")
+    and screen.contains("! takes Bo's only option (order 2, 17:01)")
+  expect picker.press("a\rg{down}") == screen
+  expect picker.press(each("n", escape)) == before and picker.press("y") == before
+  expect picker.state.revision == 0
+
+  expect picker.press("ay").contains("Ann's order: 2 substituted, 0 refunded.")
+  expect picker.state.history == [0, 1] and picker.state.books.free == [0, 0]
+  expect picker.press("{down}a").contains("Bo's order: 0 substituted, 1 refunded.")
 }
 
 test "c takes a count, and refreshes the suggestions" {
