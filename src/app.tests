@@ -1,7 +1,7 @@
 // Generated rounds, in which orders leave and come back, and the files are edited between starts.
 // They're judged by the text of the slips and the messages.
 import ./edits { Edit, Files, Row, Tally }
-import ./fixtures { Few }
+import ./fixtures { Few, every_substitute }
 import ./gone
 import ./saved
 import ./sheets
@@ -36,6 +36,7 @@ fn packs_on(slips: Str, sku: Str) -> Int {
 type Step =
   | choose(u8)
   | undo(u8)
+  | press_a(u8, is_confirmed: Bool)
   | press_g(u8, is_accepted: Bool)
   | recount(u8, Few, is_accepted: Bool)
   | restart(Edit)
@@ -55,6 +56,46 @@ fn Trial.choose(edit self, number: u8) {
   pick = number / @state.queue.size % (@state.offers.size + 1)
   if pick < @state.offers.size { @state.substitute(pick) } else { @state.refund() }
   @state.confirm()
+}
+
+// The slips and messages of every order but this one.
+fn App.papers_besides(self, id: Str) -> List<Text> {
+  "{@slips()}\n{@messages()}".split_text("\n\n")
+    .filter(paper => not paper.is_blank() and not paper.lower_ascii().contains("order {id}"))
+    .map(paper => copy paper.trim())
+}
+
+// It has to do what Enter would on each of the order's waiting items, from the top of the queue.
+fn Trial.take_all(edit self, order: Size, is_confirmed: Bool) {
+  if @state.books.is_ready(order) { return }
+  (before, id) = (@state, @state.books.store.orders[order].id)
+  var by_hand = copy before
+  for row, line in before.queue.value {
+    by_hand.select(row)
+    if before.books.lines[line].item.order == order and by_hand.is_on_waiting_line() {
+      by_hand.take_suggestion()
+      by_hand.confirm()
+    }
+  }
+
+  stranded = before.queue.value.filter(
+    line => before.books.lines[line].item.order != order
+      and not every_substitute(before.books.value, line).is_empty()
+      and every_substitute(by_hand.books.value, line).is_empty()
+  )
+
+  @state.take_suggestions_for(order)
+  if not stranded.is_empty() {
+    some(:batch(asked)) = @state.unconfirmed else panic("it has to ask first")
+    expect asked.warnings.map(warning => warning.line) == stranded
+    expect @state.file() == before.file()
+    if not is_confirmed { return @state.cancel() }
+    @state.confirm()
+  }
+
+  expect @state.file() == by_hand.file() and @state.books.is_ready(order)
+  expect @state.papers_besides(id) == before.papers_besides(id)
+  expect before.history.all(line => @state.books.lines[line] == before.books.lines[line])
 }
 
 fn Trial.send_off(edit self, order: Size) {
@@ -127,6 +168,12 @@ fn Trial.take(edit self, step: Step) {
     :undo(number) => if not @state.history.is_empty() {
       @state.select(number % @state.queue.size)
       @state.undo()
+    }
+    :press_a(number, is_confirmed) => if not before.queue.is_empty() {
+      @take_all(
+        before.books.lines[before.queue[number % before.queue.size]].item.order,
+        is_confirmed,
+      )
     }
     :press_g(number, is_accepted) => if not before.orders.is_empty() {
       entry = before.orders[number % before.orders.size]

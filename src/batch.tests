@@ -13,6 +13,18 @@ test "two items of an order that need the same pack get it and a refund, with no
   expect taken.summary() == "Ann's order: 1 substituted, 1 refunded."
 }
 
+test "an item gets what's suggested once the one before it has its packs" {
+  books = rice_shop(
+    [gone, "A,1 kg,2,1,vegan", "B,1 kg,2,1,vegan;halal", "C,1 kg,2,1,halal"],
+    ["Ann,halal,1", "Bo,halal,1", "Cy,vegan,1+1"],
+  )
+  expect Outlook.new(books).plan.held[3].packs.is_empty()
+
+  // Once A is taken, Cy's second item has the fewest alternatives. C would do for Ann or for Bo.
+  taken = Batch.new(books, 2)
+  expect taken.packs() == [packs([(1, 1)]), packs([(2, 1)])] and taken.warnings.is_empty()
+}
+
 test "an earlier choice is neither changed nor counted" {
   var books = rice_shop([gone, "A,1 kg,2,9,"], ["Ann,,1", "Bo,,1+1+2", "Cy,,1"])
   books.choose(2, packs([]))

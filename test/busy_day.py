@@ -147,11 +147,20 @@ pick("")
 afresh = read("slips.txt")
 assert afresh != untouched
 
+# Taking each order's suggestions with a saves just what Enter would on every item.
+SAVED = ["choices.json", "slips.txt", "messages.txt"]
+pick("\ry" * afresh.count("NOT READY"))
+one_by_one = [read(name) for name in SAVED]
+os.remove("choices.json")
+pick("o" + "ay\x1b[B" * ORDERS)
+assert [read(name) for name in SAVED] == one_by_one
+audit(shelf, orders)
+os.remove("choices.json")
+
 pick("".join(rng.choice(["\ry", "2y\ry"]) for _ in range(afresh.count("NOT READY"))))
 audit(shelf, orders)
 
 # Half of the orders leave, which only puts GONE on their slips.
-SAVED = ["choices.json", "slips.txt", "messages.txt"]
 finished = [read(name) for name in SAVED]
 pick("o" + "g\x1b[B\x1b[B" * (ORDERS // 2))
 left = [slip for slip in read("slips.txt").split("\n\n") if "GONE" in slip]
