@@ -75,6 +75,10 @@ pub type App {
   claim every offer in @offers {
     @queue.get(@selected) is some(line) and offer.warns_exactly(@books.value, line)
   }
+  // An order's suggestions that await a y are those of this ledger, and so are their warnings.
+  claim if @unconfirmed is some(:batch(asked)) {
+    asked.follows(@books.value) and asked.warns_exactly(@books.value)
+  }
   // A waiting item has an offer just when there's a substitute, and the suggestion comes first.
   claim if @queue.get(@selected) is some(line) and rules.is_waiting(@books.lines[line]) {
     advice.starts_with_suggestion(@offers, @outlook.plan, line)
@@ -85,6 +89,7 @@ pub type App {
   claim every method except [
     confirm,
     decide,
+    decide_all,
     adopt,
     send_off,
     propose,
@@ -250,7 +255,18 @@ pub fn App.take_suggestion(edit self) {
   if @has_suggested_substitute() { @substitute(0) } else { @refund() }
 }
 
+// The batch's choices have been made, and are the latest in the history.
+spec fn App.has_taken(self, before: App, taken: Batch) -> Bool {
+  identical(@books.value, taken.books) and @history == before.history + taken.chosen
+}
+
 fn App.decide_all(edit self, taken: Batch) {
+  proved require taken.follows(@books.value) and taken.warns_exactly(@books.value)
+
+  claim @has_taken(old self, taken)
+  claim if taken.warnings.is_empty() { keeps_options(old @books.value, @books.value) }
+
+  proof batch.extends_history(taken, @books.value, @history)
   was_waiting = @is_on_waiting_line()
   @books = Frozen.of(taken.books)
   @history.extend(taken.chosen)
@@ -270,6 +286,19 @@ fn App.decide_all(edit self, taken: Batch) {
 pub fn App.take_suggestions_for(edit self, order: Size) {
   require not @books.is_ready(order)
 
+  // **No earlier choice changes, and nor does any line of another order.**
+  claim identical(@books.store, (old @books).store)
+  claim every at, line in (old @books).lines {
+    if line.item.order != order or line.choice is not none { identical(@books.lines[at], line) }
+  }
+
+  spec all = Batch.new(old @books.value, order)
+  claim if all.warnings.is_empty() {
+    @has_taken(old self, all)
+  } else {
+    @is_as_saved(old self) and @unconfirmed is some(:batch(asked)) and identical(asked.value, all)
+  }
+
   taken = Batch.new(@books.value, order)
   if taken.warnings.is_empty() {
     @decide_all(taken)
@@ -281,7 +310,7 @@ pub fn App.take_suggestions_for(edit self, order: Size) {
 pub fn App.confirm(edit self) {
   claim match old @unconfirmed {
     some(:offer(asked)) => @has_chosen(old self, asked.basket.packs)
-    some(:batch(asked)) => identical(@books.value, asked.books)
+    some(:batch(asked)) => @has_taken(old self, asked.value)
     none => identical(@books, old @books)
   }
 
