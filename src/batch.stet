@@ -38,8 +38,6 @@ pub proof fn extends_history(taken: Batch, before: Ledger, history: [Size]) {
   claim taken.books.has_history(history + taken.chosen)
 
   prove every at in taken.chosen { not history.has(at) }
-  prove taken.chosen.all_distinct(at => at)
-  prove (history + taken.chosen).all_distinct(at => at)
 }
 
 // The line is still waiting, and had a substitute before but has none after.
