@@ -1033,3 +1033,39 @@ test "a saves nothing until its warning is confirmed" with scenarios {
     expect slip_of(1).contains("Bill: 3.60") and slip_of(2) == bos_slip
   })
 }
+
+// Basmati has run out, and these rices are beside it, each as "name,size,price,on_shelf,suits".
+// Each order is "order,customer,departs,diet,quantity", and is for Basmati.
+fn write_rice_day(rices: [Str], orders: [Str]) {
+  var shelf =
+    "sku,kind,aisle,name,size,price,on_shelf,suits\nBasmati,rice,4A,Basmati,1 kg,3.00,0,\n"
+  for rice in rices { shelf.add("{rice.cut(',').0},rice,4A,{rice}\n") }
+  scenarios.write_file("day/shelf.csv", shelf)
+  scenarios.write_file("day/orders.csv", "order,customer,departs,diet\n")
+  scenarios.write_file("day/items.csv", "order,sku,quantity,price\n")
+  for order in orders {
+    (row, some(quantity)) = order.cut_last(',') else panic("an order has a quantity")
+    add_order(row, "{row.cut(',').0},Basmati,{quantity},3.00")
+  }
+}
+
+test "four cheap packs of two brands are suggested, and not half or a dear one" with scenarios {
+  scenarios.run(main, autostart: false, files: anns_day, () => {
+    wild = "Wild,1 kg,{each("14.00", "9.00")},5,"
+    write_rice_day(["Plain,500 g,1.00,2,", "Brown,500 g,1.00,2,", wild], ["1,Ann,17:00,,2"])
+    program = launch("▶ 1  2 × 500 g Plain + 2 × 500 g Brown")
+    press(program, "\r", "All done")
+    expect slip_of(1).contains("Bill: 4.00")
+  })
+}
+
+test "a mix of three sizes is suggested if it costs the store least" with scenarios {
+  scenarios.run(main, autostart: false, files: anns_day, () => {
+    write_rice_day(
+      ["Brown,750 g,2.22,4,", "Small,400 g,0.66,2,", "Plain,500 g,2.54,2,", "Jasmine,1 kg,5.14,2,"],
+      ["1,Ann,17:00,,2"],
+    )
+    program = launch("▶ 1  1 × 750 g Brown + 1 × 500 g Plain + 2 × 400 g Small")
+    expect screen(program).contains("50 g more · pays 6.00 · store 0.08")
+  })
+}
