@@ -154,3 +154,79 @@ test "making way leaves no item with less than it would get in its turn" (seed: 
     take_in_turn(books, books.free)
   }
 }
+
+// Every mix of these packs that holds the line's whole amount. No pack is added to one that does
+// already, since that could only rank it lower.
+fn whole_mixes(books: Ledger, line: Size, counts: Stock) -> List<Basket> {
+  var short: List<Basket> = [Basket {}], whole = List<Basket>()
+  for product, most in counts {
+    for earlier in 0..short.size {
+      var mix = short[earlier]
+      for count in 1..=most {
+        mix.packs[product] = count
+        mix.amount += books.store.products[product].size.amount
+        if mix.amount >= books.wanted(line) {
+          whole.push(mix)
+          break
+        }
+
+        short.push(mix)
+      }
+    }
+  }
+
+  whole.filter(mix => books.refusal(line, mix.packs) is none)
+}
+
+// No item could have a better whole mix from its own packs and those that are held for nobody.
+fn expect_best_mixes(books: Ledger) {
+  outlook = Outlook.new(books)
+  for shortage in outlook.waiting["rice"] {
+    held = outlook.plan.held[shortage.line]
+    var unwanted = copy outlook.plan.left
+    stock.put_back(edit unwanted, held.packs)
+    best = whole_mixes(books, shortage.line, unwanted).map(mix => shortage.rank(books, mix)).min()
+      else continue
+    expect not held.packs.is_empty() and shortage.rank(books, held) <= best
+  }
+}
+
+// Rices at 1.50 to 6.00 a kilo with up to `most` packs each, and orders for up to 3 kg.
+fn priced_shop(
+  edit rng: random.Rng,
+  sizes: [Int],
+  rices: Int,
+  most: Int,
+  customers: Int,
+) -> Ledger {
+  diets = ["vegan", "halal", "kosher"].first_items(customers)
+  var products: List<Text> = [gone], orders = List<Text>()
+  for _ in 0..rices {
+    grams = sizes[rng.below(sizes.size)]
+    price = measures.money(grams * rng.between(150, 600) / 1000)
+    suits = rng.sample(diets, rng.between(1, diets.size)).join(";")
+    products.push("P,{grams} g,{price},{rng.between(1, most)},{suits}")
+  }
+
+  for _ in 0..customers {
+    orders.push("C,{diets[rng.below(diets.size)]},{rng.between(1, 3)}")
+  }
+
+  rice_shop(products.map(row => row[..]), orders.map(row => row[..]))
+}
+
+const usual_sizes = [250, 300, 400, 454, 500, 750, 1000, 2000]
+
+test "no whole mix of packs that nobody else wants outranks a suggestion" (seed: u64) {
+  var rng = random.new(seed)
+  for round in 0..20 {
+    rices = rng.between(3, 8)
+    expect_best_mixes(priced_shop(edit rng, usual_sizes, rices, most: 4, customers: 1 + round % 5))
+  }
+}
+
+test "eight products in packs of 250 g or more aren't too many to weigh" {
+  var rng = random.new(each(1..=12))
+  sizes = [250, 250, 255, 270, 271, 290, 333]
+  expect_best_mixes(priced_shop(edit rng, sizes, rices: 8, most: each(3, 6, 14), customers: 1))
+}
