@@ -186,7 +186,42 @@ pub fn Plan.share_out(edit self, books: Ledger, rivals: [Shortage], free: Stock)
     @hold_more(books, shortage)
   }
 
-  @hold_again_in_turn(books, turns, proof_only(free))
+  // This ends, since the first turn to change in each pass gets more, or else a better rank.
+  loop {
+    invariant @suits(books) and @differs_only_in(old self, books, rivals)
+
+    @hold_again_in_turn(books, turns, proof_only(free))
+    if not @improve_mixes(books, turns) { return }
+  }
+}
+
+// Gives each item any better whole mix of its own packs and those that are held for nobody. Returns
+// whether that changed anything.
+fn Plan.improve_mixes(edit self, books: Ledger, turns: [Shortage]) -> Bool {
+  proved require @suits(books), every each in turns { is_waiting_item(books, each) }
+
+  claim @suits(books) and @differs_only_in(old self, books, turns)
+  claim result or identical(self, old self)
+
+  var has_changed = false, within_reach = copy @left
+  for shortage in turns {
+    invariant @suits(books) and @differs_only_in(old self, books, turns)
+    invariant within_reach == @left and (has_changed or identical(self, old self))
+
+    basket = @held[shortage.line]
+    if basket.packs.is_empty() { continue }
+    stock.put_back(edit within_reach, basket.packs)
+    if shortage.better_mix(books, within_reach, shortage.rank(books, basket)) is some(mix) {
+      proof replacements.replacement_is_substitute(shortage, books, mix)
+      _ = @release(shortage.line)
+      @hold(shortage.line, mix)
+      has_changed = true
+    }
+
+    stock.take_out(edit within_reach, @held[shortage.line].packs)
+  }
+
+  has_changed
 }
 
 // Making way can leave an item short, while a later one holds packs that would now do for it. So
@@ -252,10 +287,15 @@ fn Plan.hold_best(edit self, books: Ledger, shortage: Shortage, at_least: Int = 
 
   prove every product, free in books.free { @left[product] <= free }
   proof replacements.supply_is_exact(shortage, books, @left)
-  best = shortage.baskets(@left)
+  var best = shortage.baskets(@left)
       .filter(basket => basket.amount >= at_least)
       .min_by(basket => shortage.rank(books, basket))
     else Basket {}
+  if best.amount > 0
+      and shortage.better_mix(books, @left, shortage.rank(books, best)) is some(mix) {
+    best = mix
+  }
+
   prove is_suggestion(books, shortage.line, best) by {
     if shortage.is_replaced_by(best) {
       replacements.replacement_is_substitute(shortage, books, best)

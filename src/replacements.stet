@@ -4,6 +4,7 @@ part proofs/replacements
 import ./ledger { Ledger, is_fair_amount }
 import ./lemmas
 import ./measures { Count }
+import ./mixes { Need, Pile, Rank, Totals }
 import ./rules
 import ./shop { Packs }
 import ./stock { Stock }
@@ -307,31 +308,51 @@ pub fn Shortage.baskets(self, free: Stock) -> List<Basket> {
   found
 }
 
-// What each flaw in a replacement costs, for each 100% of the missing amount, value or pack count.
-const shortfall_weight = 3.0
-const surplus_weight = 1.0
-const store_cost_weight = 1.0
-const extra_packs_weight = 0.04
-const extra_product_weight = 0.05
-
-fn excess(amount: Int, over: Int, whole: Int) -> F64 { F64(max(amount - over, 0)) / F64(whole) }
-
-// Lower is better. Of two replacements that are equally close, the cheaper one wins.
-pub fn Shortage.rank(self, books: Ledger, basket: Basket) -> (F64, Int) {
+fn Shortage.need(self, books: Ledger) -> Need {
   line = books.lines[@line]
-  price = books.store.price_of(basket.packs)
-  charge = books.charge_for(@line, basket.packs)
-  pack_count = basket.packs.values().sum(count => Int(count))
-  penalty = shortfall_weight * excess(@wanted, basket.amount, @wanted)
-    + surplus_weight * excess(basket.amount, @wanted, @wanted)
-    // A free gift has no value to compare with, so there each cent counts in full.
-    + store_cost_weight * excess(price, charge, max(line.missing_value(), 1))
-    + extra_packs_weight * excess(pack_count, line.missing(), line.missing())
-    + extra_product_weight * F64(basket.packs.size - 1)
-  (penalty, price)
+  Need { amount: @wanted, packs: line.missing(), value: line.missing_value() }
 }
 
-// Returns up to `limit` different replacements, best first.
+pub fn Shortage.rank(self, books: Ledger, basket: Basket) -> Rank {
+  totals = Totals {
+    amount: basket.amount,
+    price: books.store.price_of(basket.packs),
+    packs: basket.packs.values().sum(count => Int(count)),
+    products: basket.packs.size,
+  }
+
+  @need(books).rank(totals, books.charge_for(@line, basket.packs))
+}
+
+// The best mix that holds the whole amount, if it ranks above `to_beat`.
+pub fn Shortage.better_mix(self, books: Ledger, free: Stock, to_beat: Rank) -> Basket? {
+  claim if result is some(mix) { @is_replaced_by(mix) and rules.is_within(mix.packs, free) }
+
+  stocked = @candidates.filter(each => free[each.product] > 0)
+  piles = stocked.map(each => Pile {
+    size: each.size,
+    price: books.store.products[each.product].price,
+    count: free[each.product],
+  })
+
+  counts = try @need(books).best_mix(piles, to_beat)
+  var basket = Basket {}
+  for at, candidate in stocked {
+    invariant @is_source_of(basket)
+
+    basket.add(candidate, counts[at])
+  }
+
+  is_free = basket.packs.all((product, count) => count <= free[product])
+  if not (is_free and is_fair_amount(basket.amount, @wanted)) {
+    panic("the search found a mix that isn't a substitute")
+  }
+
+  basket
+}
+
+// Returns up to `limit` different replacements, best first, out of the baskets and the best whole
+// mix.
 pub fn Shortage.best(self, books: Ledger, free: Stock, limit: Size) -> List<Basket> {
   claim every basket in result {
     @is_replaced_by(basket) and rules.is_within(basket.packs, free)
@@ -339,7 +360,11 @@ pub fn Shortage.best(self, books: Ledger, free: Stock, limit: Size) -> List<Bask
 
   claim if limit > 0 and @wanted > 0 and 2 * @amount_free(free) >= @wanted { not result.is_empty() }
 
-  var ranked = @baskets(free).map(basket => (@rank(books, basket), basket)), best = List<Basket>()
+  var found = @baskets(free)
+  whole = found.filter(basket => basket.amount >= @wanted).map(basket => @rank(books, basket))
+  if whole.min() is some(rank) and @better_mix(books, free, rank) is some(mix) { found.push(mix) }
+
+  var ranked = found.map(basket => (@rank(books, basket), basket)), best = List<Basket>()
   ranked.sort_by(((rank, _)) => rank)
   for (_, basket) in take ranked {
     if best.size == limit { break }

@@ -52,3 +52,15 @@ test "the search agrees with trying every combination" (shelf: SmallShelf, order
   most_possible = possible.map(each => min(books.store.amount_of(each), shortage.wanted)).max()
   expect found.map(basket => min(basket.amount, shortage.wanted)).max() == most_possible
 }
+
+test "the best whole mix is offered, even if a smaller one ranks higher" {
+  rices: [Str] = ["A,750 g,2.22,4,", "B,400 g,0.66,2,", "C,500 g,2.54,2,", "D,1990 g,5,1,"]
+  expect best_from(rices, "Ann,,2")[..2] == [packs([(4, 1)]), packs([(1, 1), (2, 2), (3, 1)])]
+}
+
+test "with far too many mixes to weigh, there's still a whole one" {
+  rices = List.filled_by(60, at => "P,{100 + 2 * at} g,{50 + at},9,")
+  books = rice_shop(["Gone,1001 g,3,0,"] + rices.map(row => row[..]), ["Ann,,25"])
+  mix = first_shortage(books).better_mix(books, books.free, (F64.infinity(), 0))
+  expect mix is some(found) and found.amount >= 25_025
+}

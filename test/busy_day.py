@@ -214,3 +214,14 @@ os.rename("empty.csv", "items.csv")
 pick("\r", NOTICE)
 assert read("slips.txt") == "" and read("messages.txt") == ""
 pick("")
+
+# Every order is short of 3 kg, and has about as many mixes to weigh as are promised to be.
+os.remove("choices.json")
+shelf = {"R": Product("rice", 1000, 320, 0, DIETS)}
+for n in range(8):
+    shelf[f"R{n}"] = Product("rice", 250 + n, 100 + n, 12 * ORDERS, DIETS)
+orders = {str(n): Order([], {"R": 3}) for n in range(ORDERS)}
+write_shelf(shelf)
+write_orders(shelf, orders)
+pick("\r" * ORDERS)
+audit(shelf, orders)
