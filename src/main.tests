@@ -1069,3 +1069,36 @@ test "a mix of three sizes is suggested if it costs the store least" with scenar
     expect screen(program).contains("50 g more · pays 6.00 · store 0.08")
   })
 }
+
+fn write_vegan_cys_day(plain: Int, pilau: Int, quantity: Int) {
+  write_rice_day(
+    ["Plain,1 kg,2.00,{plain},vegan", "Pilau,1 kg,2.50,{pilau},"],
+    ["1,Ann,17:00,,{quantity}", "2,Bo,18:00,,{quantity}", "3,Cy,19:00,vegan,{quantity}"],
+  )
+}
+
+test "a vegan's packs stay held as the orders before his are sent off" with scenarios {
+  scenarios.run(main, autostart: false, files: anns_day, () => {
+    write_vegan_cys_day(plain: 3, pilau: 2, quantity: 2)
+    see(launch("3 of 3 waiting"), "oag{down}ag{down}ag", "Cy gone")
+    expect slip_of(1).contains("2 × 1 kg Pilau") and slip_of(1).contains("Bill: 5.00")
+    expect slip_of(2).contains("1 × 1 kg Plain") and slip_of(2).contains("Bill: 2.00")
+    expect slip_of(3).contains("2 × 1 kg Plain") and slip_of(3).contains("Bill: 4.00")
+  })
+}
+
+test "the suggestions outlast an order's leaving, a restart and its coming back" with scenarios {
+  scenarios.run(main, autostart: false, files: anns_day, () => {
+    write_vegan_cys_day(plain: 1, pilau: 1, quantity: 1)
+    suggestions = "Bo 1 × 1 kg Basmati refund 19:00 Cy 1 × 1 kg Basmati 1 × 1 kg Plain"
+    first = launch("▶ 1  1 × 1 kg Pilau")
+    see(first, "\rog", "Ann gone")
+    see(first, "o", suggestions)
+    quit(first)
+
+    second = carry_on("2 of 2 waiting")
+    see(second, "", suggestions)
+    see(second, "o{home}gy", "Ann ready")
+    see(second, "o", suggestions)
+  })
+}
