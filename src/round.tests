@@ -1,4 +1,6 @@
-import ./fixtures { packs }
+import random
+import ./fixtures { every_substitute, packs }
+import ./plan { Outlook }
 
 const shelf = """
   sku,name,kind,size,price,on_shelf,suits,aisle
@@ -24,12 +26,18 @@ fn start(orders: [Str], file: [u8] = saved.blank_file) -> Day {
 
 fn Day.file(self) -> Text { @round.record(@books, @history).encode() }
 
-fn Day.give_pilau(edit self, id: Str) {
-  line = @books.lines.find_where(each => @books.store.orders[each.item.order].id == id)
+fn Day.line_of(self, id: Str) -> Size {
+  @books.lines.find_where(each => @books.store.orders[each.item.order].id == id)
     else panic("the order is here")
-  @books.choose(line, packs([(1, 1)]))
+}
+
+fn Day.choose(edit self, id: Str, counts: shop.Packs) {
+  line = @line_of(id)
+  @books.choose(line, counts)
   @history.push(line)
 }
+
+fn Day.give_pilau(edit self, id: Str) { @choose(id, packs([(1, 1)])) }
 
 fn Day.undo(edit self, position: Size) {
   @books.undo(@history.remove(position))
@@ -254,4 +262,92 @@ test "an order whose rows were removed comes back only to lose its packs" {
     "Order a: take out 1 × 1 kg Pilau. The substitute for Basmati is dropped, as the order is no longer in orders.csv.",
   ]
   expect back.listed() == "b" and back.books.free == [0, 9]
+}
+
+// The same round twice over, except that no order is ever sent off in `kept`. Each has one item.
+type Twins { products: Text, orders: Text, items: Text, kept: Day, sent: Day }
+
+fn Day.suggestions(self) -> Map<Text, shop.Packs> {
+  Map.of(
+    Outlook.new(@books).plan.held.entry_list(),
+    held => (@books.store.order_of(held.key).id, held.value.packs),
+  )
+}
+
+fn Day.undo_for(edit self, id: Str) {
+  @undo(@history.find(@line_of(id)) else panic("the order has a choice"))
+}
+
+const diets: [Str] = ["", "", "vegan", "halal", "vegan;halal"]
+
+fn Twins.new(edit rng: random.Rng) -> Twins {
+  var products = "sku,name,kind,size,price,on_shelf,suits,aisle\nR0,Basmati,rice,1 kg,3,0,,\n"
+  for at in 1..4 {
+    products.add("R{at},Rice,rice,1 kg,{at},{rng.between(1, 2)},{diets[rng.below(5)]},\n")
+  }
+
+  (orders, items) = ("order,customer,departs,diet\n", "order,sku,quantity,price\n")
+  day = start_on(products, orders, items, saved.blank_file)
+  var twins = Twins { products, orders, items, kept: day, sent: day }
+  for _ in 0..6 { twins.add_order(edit rng, 0) }
+  twins
+}
+
+fn Twins.restart(edit self) {
+  @kept = start_on(@products, @orders, @items, @kept.file())
+  @sent = start_on(@products, @orders, @items, @sent.file())
+}
+
+fn Twins.add_order(edit self, edit rng: random.Rng, rice: Size) {
+  id = @kept.books.lines.size
+  @orders.add("{id},Customer,{rng.between(17, 19)}:00,{diets[rng.below(5)]}\n")
+  @items.add("{id},R{rice},{rng.between(1, 2)},3\n")
+  @restart()
+}
+
+// Chooses for an order that's waiting. One that's ready is sent off, or has its choice undone.
+fn Twins.work(edit self, edit rng: random.Rng) {
+  if @sent.books.lines.is_empty() { return }
+  line = rng.below(@sent.books.lines.size)
+  id = @sent.books.store.order_of(line).id
+  if @sent.books.lines[line].is_waiting() {
+    possible = every_substitute(@sent.books, line) + [packs([])]
+    chosen = possible[rng.below(possible.size)]
+    @kept.choose(id, chosen)
+    @sent.choose(id, chosen)
+  } else if @sent.history.has(line) and rng.below(3) == 0 {
+    @kept.undo_for(id)
+    @sent.undo_for(id)
+  } else {
+    @sent.send(id)
+  }
+}
+
+// One that has a loss is left out, since it may reach an order that has gone in the other twin.
+fn Twins.recount(edit self, product: Size, count: Count) {
+  kept = @kept.recounted(product, count + @sent.round.gone_count("R{product}"))
+  if not kept.losses.is_empty() { return }
+  @kept = kept
+  @sent = @sent.recounted(product, count)
+}
+
+fn Twins.step(edit self, edit rng: random.Rng) {
+  rice = rng.below(4)
+  match rng.below(10) {
+    0 => @restart()
+    1 => @add_order(edit rng, rice)
+    2 => @recount(rice, rng.below(4))
+    else => @work(edit rng)
+  }
+}
+
+test "whatever follows, each item is suggested what it would be if no order had gone" (seed: u64) {
+  var rng = random.new(seed)
+  for _ in 0..8 {
+    var twins = Twins.new(edit rng)
+    for _ in 0..24 {
+      twins.step(edit rng)
+      expect twins.sent.suggestions() == twins.kept.suggestions()
+    }
+  }
 }
