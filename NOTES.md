@@ -22,6 +22,7 @@
 15. Nothing that I do on the orders page or the shelf page drops a choice, or takes a pack off a slip, unless I was shown it and pressed Enter.
 16. Taking an order's suggestions with a never changes a choice that I'd already made, or any other order's slip or message.
 17. An item that a chooses for gets just what was suggested for it at that point.
+18. Sending an order off never changes what another order is suggested.
 
 ## Other rules
 - Diets are compared word for word, apart from case, and nothing is inferred: vegan doesn't imply vegetarian. So a misspelled diet, or one such as "no substitutes", leaves only a refund. What the customer ordered herself isn't checked against her diet.
@@ -34,7 +35,7 @@
 - Packs that an edit brings, by a higher count or because fewer are ordered, go by rule 7 to any item that's short of them, even one that has a choice. As many as a dropped choice names are first kept for that.
 - The charge for a substitute is its shelf price, up to what the missing packs cost. If it holds less, that limit shrinks in proportion, rounded down.
 - Substitutes are ranked by shortfall, which counts three times as much as surplus or the store's cost, and then by having few packs and few products. The cheaper one wins a tie.
-- Spare packs are held first for the items with the fewest alternatives now, then for those that began with the fewest, and then by departure. An order moves to its second choice if that gets another order more and itself no less. No item is then suggested less than its best substitute from the packs that the earlier turns leave. Nor does a whole mix of its own packs and those held for nobody outrank its suggestion, within the limit in README.md.
+- Spare packs are held first for the items with the fewest alternatives now, then for those that began with the fewest, before any order had a substitute, and then by departure. An order moves to its second choice if that gets another order more and itself no less. No item is then suggested less than its best substitute from the packs that the earlier turns leave. Nor does a whole mix of its own packs and those held for nobody outrank its suggestion, within the limit in README.md.
 - In the queue there are three warnings, and each needs a y, even on the suggestion: the choice takes another item's only option, leaves it with nothing because the rest is held for others, or leaves it with less. The other item may be in the same order.
 - What a did is said below the list of orders, until the selection moves, the page is left or the order is sent off. If a chooses for the item that's selected in the queue, that selection moves on to the next waiting item, as after Enter.
 - On a screen of 80 by 24, offers that mix many products are cut short with an ellipsis, and can squeeze out the queue. The slip has them in full.

@@ -96,7 +96,7 @@ fn options_lost(before: Ledger, after: Ledger) -> List<Warning> {
     advice.names_as_only_option(result, at) == is_stranded(before, after, at)
   }
 
-  stocked = plan.stocked_by_kind(before, before.free)
+  stocked = plan.stocked_by_kind(before, before.free.map(count => count > 0))
   var warnings = List<Warning>()
   for line, now in after.lines {
     invariant every at: Size {

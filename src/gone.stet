@@ -2,7 +2,7 @@
 import ./measures { Count, Price }
 import ./saved { SavedChoice, SavedItem }
 import ./sheets { Sheets }
-import ./shop { Departure, Order }
+import ./shop { Departure, Order, Product }
 
 // Each item's `choice` is a position in the parcel's own `choices`.
 pub data Parcel {
@@ -29,6 +29,20 @@ pub fn packs_in(parcels: [Parcel]) -> Tally {
   }
 
   packs
+}
+
+// The positions of the products that left in a substitute.
+pub fn substitutes_in(parcels: [Parcel], products: [Product]) -> Set<Size> {
+  var skus = Set<Text>(), positions = Set<Size>()
+  for parcel in parcels {
+    for choice in parcel.choices { skus.extend(choice.packs.keys()) }
+  }
+
+  for at, product in products {
+    if skus.has(product.sku) { positions.add(at) }
+  }
+
+  positions
 }
 
 pub fn ids_of(parcels: [Parcel]) -> Set<Text> {

@@ -61,6 +61,8 @@ pub type Ledger {
   pub readonly store: Frozen<Shop>,
   pub readonly lines: List<Line>,
   pub readonly free: Stock,
+  // The products that have left the store in a substitute.
+  gone_substitutes: Set<Size> = Set(),
 }
   claim @lines.size == @store.items.size and @free.size == @store.products.size
   claim every at in 0..@lines.size { @lines[at].item == @store.items[at] }
@@ -305,6 +307,36 @@ pub fn Ledger.undo(edit self, at: Size) {
   stock.put_back(edit @free, made.packs)
 }
 
+// The product had a pack to spare before any choice was made, including those of the gone orders.
+pub spec fn Ledger.was_spare(self, product: Size) -> Bool {
+  (@free.get(product) else 0) > 0
+    or @gone_substitutes.has(product)
+    or @lines.any(line => line.choice is some(made) and made.packs.has(product))
+}
+
+pub fn Ledger.spare_before_choices(self) -> List<Bool> {
+  claim result.size == @free.size and every at, is_spare in result { is_spare == @was_spare(at) }
+
+  chosen = substitutes_of(@lines)
+  List.filled_by(@free.size, at => @free[at] > 0 or @gone_substitutes.has(at) or chosen.has(at))
+}
+
+fn substitutes_of(lines: [Line]) -> Set<Size> {
+  claim every product: Size {
+    result.has(product) == lines.any(line => line.choice is some(made) and made.packs.has(product))
+  }
+
+  var products = Set<Size>()
+  for line in lines {
+    if line.choice is some(made) { products.extend(made.packs.keys()) }
+  }
+
+  products
+}
+
+// These products left in the substitutes of orders that went before this ledger was opened.
+pub fn Ledger.recall_gone(edit self, take products: Set<Size>) { @gone_substitutes = products }
+
 // Takes a ready order's lines out of the ledger, and its packs out of the store.
 pub fn Ledger.send_off(edit self, order: Size) {
   require @is_ready(order)
@@ -320,6 +352,9 @@ pub fn Ledger.send_off(edit self, order: Size) {
         - (old @lines)[span.0..span.1].sum(line => line.promised(at))
   }
 
+  // **Every item began with the same alternatives as before,** which decide a tie between turns.
+  claim every product: Size { @was_spare(product) == (old self).was_spare(product) }
+
   (start, end) = @store.span_of(order)
   var counts: Stock = @store.products.map(product => product.on_shelf)
   leaving = @lines[start..end]
@@ -332,6 +367,7 @@ pub fn Ledger.send_off(edit self, order: Size) {
     if line.choice is some(made) { stock.take_out(edit counts, made.packs) }
   }
 
+  @gone_substitutes.add_all(substitutes_of(leaving))
   @store = Frozen.of(Shop {
     products: List.filled_by(counts.size, at => Product {
       ..@store.products[at],

@@ -180,7 +180,7 @@ fn turns_for(store: Shop, earlier: Earlier) -> List<Size> {
   (given, room) = (count_given_out(store, earlier), count_unretained(store, earlier))
   var spare: Stock = List.filled_by(given.size, at => max(trial.free[at] - given[at], 0))
   spec open_to_all = spare
-  by_kind = plan.stocked_by_kind(books, List.filled(spare.size, 1))  // as if all were in stock
+  by_kind = plan.stocked_by_kind(books, List.filled(spare.size, true))  // as if all were in stock
   var turns = List<(Size, Bool, Size)>()
   for at in 0..books.lines.size {
     invariant spare == open_to_all

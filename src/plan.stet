@@ -9,33 +9,22 @@ import ./rules
 import ./shop { Product }
 import ./stock { Stock }
 
-// The positions of the products that have a pack in `free`, by kind.
-pub fn stocked_by_kind(books: Ledger, free: Stock) -> Map<Text, List<Size>> {
+// The positions of the products that are marked in `is_stocked`, by kind.
+pub fn stocked_by_kind(books: Ledger, is_stocked: [Bool]) -> Map<Text, List<Size>> {
   claim every kind: Text {
-    lists_stock(result.get(kind) else [], books.store.products, free, kind)
+    lists_stock(result.get(kind) else [], books.store.products, is_stocked, kind)
   }
 
   var kinds = Map<Text, List<Size>>()
   for at, product in books.store.products {
     invariant every kind: Text {
-      lists_stock(kinds.get(kind) else [], books.store.products[..at], free, kind)
+      lists_stock(kinds.get(kind) else [], books.store.products[..at], is_stocked, kind)
     }
 
-    if free[at] > 0 { kinds.get_or_insert(product.kind, []).push(at) }
+    if is_stocked[at] { kinds.get_or_insert(product.kind, []).push(at) }
   }
 
   kinds
-}
-
-fn stock_before_choices(books: Ledger) -> Stock {
-  claim result.size == books.free.size and every at, free in books.free { result[at] >= free }
-
-  var spare = books.free
-  for line in books.lines {
-    if line.choice is some(made) { stock.put_back(edit spare, made.packs) }
-  }
-
-  spare
 }
 
 pub spec fn are_by_departure(rivals: [Shortage]) -> Bool {
@@ -61,7 +50,7 @@ pub fn waiting_by_kind(books: Ledger) -> Map<Text, List<Shortage>> {
     are_rivals(books, result.get(kind) else [], kind, books.lines.size)
   }
 
-  stocked = stocked_by_kind(books, stock_before_choices(books))
+  stocked = stocked_by_kind(books, books.spare_before_choices())
   var waiting = Map<Text, List<Shortage>>()
   for at, line in books.lines {
     invariant every each: Text { are_rivals(books, waiting.get(each) else [], each, at) }

@@ -111,7 +111,8 @@ pub fn open(take files: Frozen<Sheets>, contents: SavedChoices, recounted: Text?
     files,
   }
 
-  (books, restored) = saved.resume(round.store(), contents, round.causes(recounted))
+  var (books, restored) = saved.resume(round.store(), contents, round.causes(recounted))
+  books.recall_gone(gone.substitutes_in(round.parcels, books.store.products))
   owners.forget(edit round.whose, restored.dropped)
   Day { round, books, history: restored.history, losses: restored.losses }
 }

@@ -1,11 +1,11 @@
 // Why a plan keeps every item's turn.
 part of plan
 
-spec fn lists_stock(listed: [Size], products: [Product], free: [Count], kind: Text) -> Bool {
+spec fn lists_stock(listed: [Size], products: [Product], is_stocked: [Bool], kind: Text) -> Bool {
   listed.all_distinct(product => product)
     and (every product in listed { product < products.size })
     and every at, product in products {
-      if product.kind == kind and (free.get(at) else 0) > 0 { listed.has(at) }
+      if product.kind == kind and is_stocked.get(at) == true { listed.has(at) }
     }
 }
 
