@@ -1102,3 +1102,35 @@ test "the suggestions outlast an order's leaving, a restart and its coming back"
     see(second, "o", suggestions)
   })
 }
+
+fn rename_day() {
+  scenarios.main_host().run_function(() => io.rename("day", "earlier"))
+}
+
+fn write_zeds_day() {
+  write_rice_day(["Plain,1 kg,2.00,3,vegan", "Pilau,1 kg,2.50,2,"], ["9,Zed,20:00,,1"])
+}
+
+// Works through a new round in a second copy, and returns the files that it saved.
+fn send_zed_off() -> List<Text> {
+  write_zeds_day()
+  program = carry_on("1 of 1 waiting")
+  see(program, "\rog", "Zed gone")
+  quit(program)
+  expect slip_of(9).contains("1 × 1 kg Plain")
+  saved_files()
+}
+
+test "a copy whose folder was renamed saves there, and not over the next round" with scenarios {
+  scenarios.run(main, autostart: false, files: anns_day, () => {
+    write_vegan_cys_day(plain: 3, pilau: 2, quantity: 2)
+    first = launch("3 of 3 waiting")
+    rename_day()
+    before = send_zed_off()
+    press(first, "\r", "2 of 3 waiting")
+    quit(first)
+    expect saved_files() == before
+    expect (scenarios.read_file("earlier/slips.txt") else "").contains("2 × 1 kg Pilau")
+    see(carry_on("Nothing is missing"), "o", "Zed gone")
+  })
+}
