@@ -1,4 +1,5 @@
 // These tests run the real main on a simulated machine, with a terminal and a disk.
+import sim
 import extra/tui
 import server/scenarios { CommandResult, HostProcess, becomes_true, run_command, start_command }
 import ./edits { Edit, Files, Row }
@@ -1132,5 +1133,43 @@ test "a copy whose folder was renamed saves there, and not over the next round" 
     expect saved_files() == before
     expect (scenarios.read_file("earlier/slips.txt") else "").contains("2 × 1 kg Pilau")
     see(carry_on("Nothing is missing"), "o", "Zed gone")
+  })
+}
+
+// Makes a choice and quits, unless it can't start.
+fn choose_once() {
+  program = start_command("day", has_terminal: true)
+  expect becomes_true(
+    1m,
+    () => program.exit_code() is not none or screen(program).contains("Missing items"),
+  )
+  if program.exit_code() is none { program.type_text("\rq") }
+  expect program.wait_for_exit(1m) is not none
+}
+
+test "whenever another round takes the folder's name, neither is written over the other"
+    with scenarios {
+  scenarios.run(main, autostart: false, files: anns_day, () => {
+    before = send_zed_off()
+    scenarios.main_host().run_function(() => io.rename("day", "next"))
+    write_vegan_cys_day(plain: 3, pilau: 2, quantity: 2)
+
+    (operation, is_removed) = (each(1..=100), each(false, true))
+    (_, swapped) = sim.pause_at_file_operation(
+      operation,
+      1m,
+      () => choose_once(),
+      _ => {
+        scenarios.main_host().run_function(() => {
+          if is_removed { io.remove_tree("day") } else { io.rename("day", "earlier") }
+          io.rename("next", "day")
+        })
+      },
+    )
+
+    if operation == 100 { expect swapped is none }  // So no operation was left out.
+    if swapped is none { return }
+    expect saved_files() == before
+    expect not (scenarios.read_file("earlier/choices.json") else "").contains("Zed")
   })
 }
