@@ -23,6 +23,7 @@
 16. Taking an order's suggestions with a never changes a choice that I'd already made, or any other order's slip or message.
 17. An item that a chooses for gets just what was suggested for it at that point.
 18. Sending an order off never changes what another order is suggested.
+19. A copy never overwrites the saved work of a round in another folder, even one that has taken its folder's name.
 
 ## Other rules
 - Diets are compared word for word, apart from case, and nothing is inferred: vegan doesn't imply vegetarian. So a misspelled diet, or one such as "no substitutes", leaves only a refund. What the customer ordered herself isn't checked against her diet.

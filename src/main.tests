@@ -1,4 +1,5 @@
 // These tests run the real main on a simulated machine, with a terminal and a disk.
+import file_details
 import sim
 import extra/tui
 import server/scenarios { CommandResult, HostProcess, becomes_true, run_command, start_command }
@@ -1171,5 +1172,45 @@ test "whenever another round takes the folder's name, neither is written over th
     if swapped is none { return }
     expect saved_files() == before
     expect not (scenarios.read_file("earlier/choices.json") else "").contains("Zed")
+  })
+}
+
+test "a copy whose folder was removed says why it can't save" with scenarios {
+  scenarios.run(main, autostart: false, files: anns_day, () => {
+    first = launch("1 of 1 waiting")
+    scenarios.main_host().run_function(() => io.remove_tree("day"))
+    before = send_zed_off()
+    see(first, "\r", "the folder was moved or removed")
+    expect screen(first).contains("NOT SAVED")
+    first.type_text("q")
+    expect first.wait_for_exit(5s) == 1 and saved_files() == before
+  })
+}
+
+test "a saved file's link is followed, but not into the next round's folder" with scenarios {
+  scenarios.run(main, autostart: false, files: anns_day, () => {
+    scenarios.main_host()
+      .run_function(() => file_details.make_symlink("print.txt", "day/slips.txt"))
+    first = launch("1 of 1 waiting")
+    press(first, "\r", "All done")
+    expect day_file("print.txt").contains("1 × 1 kg Plain")
+
+    rename_day()
+    before = send_zed_off()
+    see(first, "u", "the folder was moved or removed")
+    expect saved_files() == before
+  })
+}
+
+test "replacing the CSV files while it's open doesn't stop it saving" with scenarios {
+  scenarios.run(main, autostart: false, files: anns_day, () => {
+    program = launch("1 of 1 waiting")
+    for (path, text) in anns_day {
+      scenarios.main_host().run_function(() => io.save(system.any_path(path), concat([text, "\n"])))
+    }
+
+    press(program, "\r", "All done")
+    quit(program)
+    quit(carry_on("All done"))
   })
 }
