@@ -1214,3 +1214,31 @@ test "replacing the CSV files while it's open doesn't stop it saving" with scena
     quit(carry_on("All done"))
   })
 }
+
+// Ann has the only Plain as her substitute when Bo orders it, so he's waiting at the next start.
+fn start_with_bos_late_order(items: Str) -> HostProcess {
+  first = launch("▶ 1  1 × 1 kg Plain")
+  press(first, "\r", "Substituted Ann's")
+  quit(first)
+  add_order("2,Bo,18:00,", items)
+  carry_on("Order 2, Bo")
+}
+
+test "a free pack is an alternative, though somebody was refunded for it" with scenarios {
+  scenarios.run(main, autostart: false, files: anns_day, () => {
+    write_rice_day(["Plain,1 kg,2.00,1,vegan"], ["1,Ann,17:00,vegan,1", "3,Cy,19:00,kosher,1"])
+    var program = start_with_bos_late_order("2,Plain,1,2.00")
+    see(program, "r{home}u", "Undid Ann's Basmati.")
+    if each(true, false) {
+      see(program, "sc1\r", "Recounted Basmati as 1.")
+      see(program, "s", "Missing items")
+    } else {
+      quit(program)
+      edit_file("shelf.csv", "3.00,0,", "3.00,1,")
+      program = carry_on("Missing items")
+    }
+
+    expect slip_of(3).contains("Basmati  1 × 1 kg Basmati") and slip_of(2).contains("Refunded")
+    expect words(program).contains("17:00 Ann 1 × 1 kg Basmati 1 × 1 kg Plain")
+  })
+}
