@@ -1,4 +1,5 @@
 // Days on which the picker chooses and undoes, and the files are edited between her starts.
+import random
 import ./fixtures { Few, every_substitute, packs }
 import ./ledger { Choice, Ledger }
 import ./measures { Count }
@@ -347,16 +348,15 @@ test "a substitute that's no longer on the shelf isn't an alternative" {
   expect next.set_aside("2", 0) == 1
 }
 
-// How many products the line could really have: its own substitute, and the free packs that nobody
-// is short of. No pack is over double another, so they only have to come to half of its amount. If
+// How many products the line could really have: its own substitute, and the free packs.
+// No pack is over double another, so they only have to come to half of its amount. If
 // they don't, the flag says whether there's one all the same, which could replace a single pack.
 fn alternatives_by_hand(books: Ledger, at: Size) -> (Int, Bool) {
   line = books.lines[at]
   var products = 0, total = 0
   for rice, free in books.free {
     if not books.store.can_stand_in(rice, line.item) { continue }
-    short = books.lines.sum(each => if each.item.product == rice { each.missing() } else { 0 })
-    count = max(free - short, 0) + (line.choice?.packs.get(rice) else 0)
+    count = free + (line.choice?.packs.get(rice) else 0)
     if count > 0 { products += 1 }
     total += count * books.store.products[rice].size.amount
   }
@@ -398,4 +398,65 @@ test "swapping an order's two rows for a product drops no choice" {
   day.choose(1, packs([(1, 1)]))
   next = Day.start(anns_rows("1,A,1,2\n1,A,2,3"), day.file)
   expect next.notice.is_empty() and next.books.lines == day.books.lines.reversed()
+}
+
+// It adds no second item to an order, so each order's id tells its line.
+fn some_edit(edit rng: random.Rng) -> Edit {
+  rice = rng.below(3)
+  match rng.below(10) {
+    0..=3 => :new_order(rice, rng.between(1, 2), rng.below(2) == 0, rng.below(2) == 0)
+    4..=6 => :raise_count(rice)
+    7 => :raise_quantity(u8(rng.below(256)))
+    8 => :lower_count(rice)
+    else => :change_price(rice)
+  }
+}
+
+// How many packs the line, which is one of `next`'s, had set aside on this day.
+fn Day.had(self, next: Day, at: Size) -> Int {
+  @set_aside(next.books.store.order_of(at).id, next.books.lines[at].item.product)
+}
+
+// The line has a substitute, or the ledger would accept one, out of the packs that are now free,
+// for all but `had` of its packs.
+fn Day.could_have_substitute(self, at: Size, had: Int) -> Bool {
+  line = @books.lines[at]
+  if line.choice?.packs.is_empty() == false { return true }
+  var products = @books.store.products
+  for rice, free in @books.free { products[rice].on_shelf = free }
+  item = Item { ..line.item, quantity: line.item.quantity - had }
+  alone = Ledger.new(Shop { products, orders: @books.store.orders, items: [item] })
+  not every_substitute(alone, 0).is_empty()
+}
+
+fn Day.expect_nobody_passed_over(self, next: Day) {
+  for served, line in next.books.lines {
+    had = @had(next, served)
+    if line.reserved <= had or not next.could_have_substitute(served, had) { continue }
+    for passed, other in next.books.lines {
+      if other.item.product == line.item.product and other.is_waiting() {
+        expect next.could_have_substitute(passed, @had(next, passed))
+      }
+    }
+  }
+}
+
+test "by what's free afterward, no pack goes to an item with a substitute ahead of one with none" (
+  seed: u64,
+) {
+  var rng = random.new(seed)
+  for _ in 0..10 {
+    var day = Day.start(three_rices([0, rng.below(4), rng.below(4)]), saved.blank_file)
+    for _ in 0..8 {
+      picks: [u8?; 3] = [u8(rng.below(256)), u8(rng.below(256)), none]
+      round = Round { picks, undone: u8(rng.below(256)), change: some_edit(edit rng) }
+      day.work(round)
+
+      var store = edited(day.books.store.value, round.change)
+      for _ in 0..rng.below(3) { store = edited(store, some_edit(edit rng)) }
+      next = Day.start(store, day.file)
+      day.expect_nobody_passed_over(next)
+      day = next
+    }
+  }
 }
