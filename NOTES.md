@@ -29,7 +29,7 @@
 - Diets are compared word for word, apart from case, and nothing is inferred: vegan doesn't imply vegetarian. So a misspelled diet, or one such as "no substitutes", leaves only a refund. What the customer ordered herself isn't checked against her diet.
 - A substitute holds from half of what's missing to double.
 - A substitute that costs more is still offered. The store covers the difference, with no ceiling, and the picker sees how much.
-- For rule 7, an alternative is a product with packs to spare that suits the order, and isn't over double what was ordered. If those come to under half of it together, the order has none. A pack that was somebody's substitute before the start is an alternative for that item alone, and only if the shelf still has all that were promised.
+- For rule 7, an alternative is a product with packs to spare that suits the order, and isn't over double what was ordered. If those come to under half of it together, the order has none. A free pack counts even if somebody who ordered that product was refunded or given a substitute. A pack that was somebody's substitute before the start is an alternative for that item alone, and only if the shelf still has all that were promised.
 - An item could have a single pack replaced if it would have an alternative had it ordered just one. So a product that's over double one pack doesn't count, even if it could replace two.
 - Promised packs aren't shared out again after an edit, since they may be in a bag. A new order, a new item or a raised quantity gets only packs that nobody has been promised, whatever its departure or alternatives, and the rest is a missing item like any other. Removing choices.json shares everything out afresh with no notice, and forgets the choices, the recounts and the gone orders.
 - Packs that an undo frees are offered like any spare ones, even as the substitute for an item that ordered that very product. At the next start, recount or bringing back, they go first to the waiting items that ordered it, and never displace a choice. Nor do the packs of a dropped choice.

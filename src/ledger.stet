@@ -122,25 +122,11 @@ pub fn Ledger.reserve(edit self, at: Size, most: Count) {
   line.reserved += taken
 }
 
-// No line is short of a product that still has a free pack, and none has a choice yet.
-pub spec fn Ledger.is_shared_out(self) -> Bool {
-  every line in @lines {
-    line.choice is none and (rules.missing_packs(line) == 0 or @free.get(line.item.product) == 0)
-  }
-}
-
 // No waiting line is short of a product that still has a free pack.
 pub spec fn Ledger.serves_the_waiting(self) -> Bool {
   every line in @lines {
     not rules.is_waiting(line) or @free.get(line.item.product) == 0
   }
-}
-
-// What's left for substitutes doesn't depend on who is served first.
-pub proof fn unordered_packs_are_spare(books: Ledger) {
-  require books.is_shared_out()
-
-  claim books.free == rules.unordered(books.store.value)
 }
 
 // It has the positions of just the lines that are short, in order of departure.

@@ -53,8 +53,27 @@ spec fn given_to(earlier: Earlier, product: Size, at: Int) -> Int {
   if at >= 0 { earlier.had(at).substitute.get(product) else 0 } else { 0 }
 }
 
-// The packs that the item could have in place of those that it ordered: any that nobody ordered or
-// was given, and its own substitute, if the shelf still has all that were promised.
+// How many packs of the product the item's choice replaced, unless it's now missing fewer.
+spec fn replaced_for(store: Shop, earlier: Earlier, product: Size, at: Int) -> Int {
+  if store.items.get(at) is some(item)
+      and item.product == product
+      and earlier.had(at).packs + earlier.had(at).replaced <= item.quantity {
+    earlier.had(at).replaced
+  } else {
+    0
+  }
+}
+
+// How many packs of the product go to the items that ordered it, if there are enough. Those that a
+// choice has replaced count only as far as an edit has brought new ones.
+spec fn spoken_for(store: Shop, earlier: Earlier, product: Size) -> Int {
+  replaced = range_list(0, store.items.size).sum(at => replaced_for(store, earlier, product, at))
+  brought = max(unretained(store, earlier, product) - earlier.not_new(product), 0)
+  rules.packs_ordered(store, product) - max(replaced - brought, 0)
+}
+
+// The packs that the item could have in place of those that it ordered: any that aren't spoken for
+// or given out, and its own substitute, if the shelf still has all that were promised.
 spec fn open_to(store: Shop, earlier: Earlier, at: Size) -> [Count] {
   claim result.size == store.products.size
   claim every product, count in result { count == packs_open_to(store, earlier, at, product) }
@@ -71,7 +90,8 @@ spec fn packs_open_to(store: Shop, earlier: Earlier, at: Size, product: Int) -> 
     0
   }
 
-  Count.of(max((rules.unordered(store).get(product) else 0) - given, 0) + own) else 0
+  on_shelf = store.products.get(product)?.on_shelf else 0
+  Count.of(max(on_shelf - spoken_for(store, earlier, product) - given, 0) + own) else 0
 }
 
 spec fn alternatives(store: Shop, earlier: Earlier, at: Size) -> Int {
@@ -114,21 +134,6 @@ spec fn are_turns(store: Shop, earlier: Earlier, turns: [Size]) -> Bool {
     }
 }
 
-// Returns the ledger as it would be if the lines were served in order of departure.
-fn served_by_departure(take books: Ledger) -> Ledger {
-  proved require every line in books.lines { line.choice is none }
-
-  claim result.is_shared_out() and identical(result.store, (old books).store)
-
-  for at in 0..books.lines.size {
-    invariant identical(books.store, (old books).store)
-
-    books.reserve(at, books.lines[at].missing())
-  }
-
-  books
-}
-
 fn count_unretained(store: Shop, earlier: Earlier) -> List<Int> {
   claim result.size == store.products.size
   claim every product, count in result { count == unretained(store, earlier, product) }
@@ -145,6 +150,33 @@ fn count_unretained(store: Shop, earlier: Earlier) -> List<Int> {
   }
 
   counts
+}
+
+fn count_spoken_for(store: Shop, earlier: Earlier) -> List<Int> {
+  claim result.size == store.products.size
+  claim every product, count in result { count == spoken_for(store, earlier, product) }
+
+  var ordered: List<Int> = List.filled(store.products.size, 0), replaced = copy ordered
+  for at, item in store.items {
+    invariant ordered.size == store.products.size and every product, count in ordered {
+      count
+        == store.items[..at].sum(each => if each.product == product { each.quantity } else { 0 })
+    }
+
+    invariant replaced.size == store.products.size and every product, count in replaced {
+      count == range_list(0, at).sum(each => replaced_for(store, earlier, product, each))
+    }
+
+    had = earlier.had(at)
+    ordered[item.product] += item.quantity
+    if had.packs + had.replaced <= item.quantity { replaced[item.product] += had.replaced }
+  }
+
+  room = count_unretained(store, earlier)
+  List.filled_by(
+    room.size,
+    at => ordered[at] - max(replaced[at] - max(room[at] - earlier.not_new(at), 0), 0),
+  )
 }
 
 fn count_given_out(store: Shop, earlier: Earlier) -> List<Int> {
@@ -175,10 +207,10 @@ fn turns_for(store: Shop, earlier: Earlier) -> List<Size> {
   claim are_turns(store, earlier, result)
 
   books = Ledger.new(store)
-  trial = served_by_departure(books)
-  proof ledger.unordered_packs_are_spare(trial)
+  taken = count_spoken_for(store, earlier)
   (given, room) = (count_given_out(store, earlier), count_unretained(store, earlier))
-  var spare: Stock = List.filled_by(given.size, at => max(trial.free[at] - given[at], 0))
+  var spare: Stock =
+    List.filled_by(given.size, at => max(store.products[at].on_shelf - taken[at] - given[at], 0))
   spec open_to_all = spare
   by_kind = plan.stocked_by_kind(books, List.filled(spare.size, true))  // as if all were in stock
   var turns = List<(Size, Bool, Size)>()

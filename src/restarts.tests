@@ -324,6 +324,17 @@ test "a delivery takes the place of a choice, though a freed pack didn't" {
     ]
 }
 
+test "a lower count takes the pack from an order that could have a freed one instead" {
+  one_left = fixtures.rice_shop(["A,1 kg,3,1,", "B,1 kg,2,1,vegan"], ["Ann,vegan,1", "Cy,kosher,1"])
+  store = edited(one_left.store.value, late_order_for_b)
+  var day = Day.start(edited(edited(store, :raise_count(0)), :lower_count(1)), saved.blank_file)
+  day.choose(2, packs([]))
+
+  // As if the B had been the substitute of an order that was then canceled.
+  next = Day.start(store, day.file.replace(`"spare":{}`, `"spare":{"R1":1}`))
+  expect next.set_aside("2", 0) == 1 and next.books.free == [0, 1]
+}
+
 // Bo and Cy keep kosher, and there's one pack of that. They and Ann ordered the Basmati.
 fn one_kosher(basmati: Count) -> Shop {
   books = fixtures.rice_shop(

@@ -148,18 +148,6 @@ pub spec fn packs_ordered(store: Shop, product: Int) -> Int {
   store.items.sum(item => if item.product == product { item.quantity } else { 0 })
 }
 
-// The packs on the shelf that nobody ordered, whether or not they've become substitutes.
-pub spec fn unordered(store: Shop) -> [Count] {
-  claim result.size == store.products.size
-  claim every at, product in store.products {
-    result[at] == max(product.on_shelf - packs_ordered(store, at), 0)
-  }
-
-  range_list(0, store.products.size).map(
-    at => Count.of((store.products.get(at)?.on_shelf else 0) - packs_ordered(store, at)) else 0
-  )
-}
-
 pub spec fn left_after(free: [Count], packs: Packs) -> [Count] {
   claim result.size == free.size
   claim every product, count in free {
