@@ -1,8 +1,7 @@
 # Notes
 
 ## Open questions about the spec
-- **Should a ask first if a suggestion would take another order's only option?** It does, since rule 5 has to hold and the ticket doesn't lift it. One y then takes all of the order's suggestions, and n or Escape takes none. The alternative is to take them unasked, and to make that an exception to rule 5.
-- **Should a also ask about the lesser warnings that Enter asks about?** It doesn't, since it's meant to be one key. So it goes ahead if it takes the only option of an item in the same order, or if another order still has an option but is then suggested less, or a refund. The alternative is to ask about those too.
+- **For rule 20, should an item that already has some of its packs be judged by just those that it's missing?** It's judged by its whole quantity, since rule 7 has to hold and the ticket doesn't change that part of it. Say Ann has 3 of her 4 Basmati, Bo has none of his 3, and one Plain is free. A fourth Basmati goes to Ann if she leaves first, though the Plain could replace her last pack and is too little for Bo. The alternative is to give it to Bo, and to change rule 7.
 
 ## Rules that must always hold
 1. I never get a substitute that breaks a dietary restriction that I stated.
@@ -24,12 +23,14 @@
 17. An item that a chooses for gets just what was suggested for it at that point.
 18. Sending an order off never changes what another order is suggested.
 19. A copy never overwrites the saved work of a round in another folder, even one that has taken its folder's name.
+20. The last unpromised pack never goes to an item that could have a substitute, ahead of a waiting one that couldn't. As in rule 7, that's a substitute for its whole quantity.
 
 ## Other rules
 - Diets are compared word for word, apart from case, and nothing is inferred: vegan doesn't imply vegetarian. So a misspelled diet, or one such as "no substitutes", leaves only a refund. What the customer ordered herself isn't checked against her diet.
 - A substitute holds from half of what's missing to double.
 - A substitute that costs more is still offered. The store covers the difference, with no ceiling, and the picker sees how much.
 - For rule 7, an alternative is a product with packs to spare that suits the order, and isn't over double what was ordered. If those come to under half of it together, the order has none. A free pack counts even if somebody who ordered that product was refunded or given a substitute. A pack that was somebody's substitute before the start is an alternative for that item alone, and only if the shelf still has all that were promised.
+- Rule 20 goes by the packs that are free once a start is over, including those of the choices that it drops. If the first share-out breaks it, the start is worked out again. Where each item would be left with no substitute if the other got the pack, both count as having none.
 - An item could have a single pack replaced if it would have an alternative had it ordered just one. So a product that's over double one pack doesn't count, even if it could replace two.
 - Promised packs aren't shared out again after an edit, since they may be in a bag. A new order, a new item or a raised quantity gets only packs that nobody has been promised, whatever its departure or alternatives, and the rest is a missing item like any other. Removing choices.json shares everything out afresh with no notice, and forgets the choices, the recounts and the gone orders.
 - Packs that an undo frees are offered like any spare ones, even as the substitute for an item that ordered that very product. At the next start, recount or bringing back, they go first to the waiting items that ordered it, and never displace a choice. Nor do the packs of a dropped choice.
@@ -38,6 +39,7 @@
 - Substitutes are ranked by shortfall, which counts three times as much as surplus or the store's cost, and then by having few packs and few products. The cheaper one wins a tie.
 - Spare packs are held first for the items with the fewest alternatives now, then for those that began with the fewest, before any order had a substitute, and then by departure. An order moves to its second choice if that gets another order more and itself no less. No item is then suggested less than its best substitute from the packs that the earlier turns leave. Nor does a whole mix of its own packs and those held for nobody outrank its suggestion, within the limit in README.md.
 - In the queue there are three warnings, and each needs a y, even on the suggestion: the choice takes another item's only option, leaves it with nothing because the rest is held for others, or leaves it with less. The other item may be in the same order.
+- a asks before it takes another order's only option, and not about the lesser warnings. So it goes ahead if it takes the only option of an item in the same order, or if another order still has an option but is then suggested less, or a refund.
 - What a did is said below the list of orders, until the selection moves, the page is left or the order is sent off. If a chooses for the item that's selected in the queue, that selection moves on to the next waiting item, as after Enter.
 - On a screen of 80 by 24, offers that mix many products are cut short with an ellipsis, and can squeeze out the queue. The slip has them in full.
 - An order with no rows in items.csv has no slip, and isn't reported unless it loses a pack or a choice by that.

@@ -18,9 +18,11 @@ pub data Earlier {
   substitutes: Map<Size, Size> = Map(),
   // The packs that were free though a line with a choice was short of them, as after an undo.
   spare: Map<Size, Count> = Map(),
+  // Whether a line could really have a substitute, where a first try at this start misjudged that.
+  could_be_replaced: Map<Size, Bool> = Map(),
 }
 
-fn Earlier.had(self, at: Size) -> Had { @lines.get(at) else Had {} }
+pub fn Earlier.had(self, at: Size) -> Had { @lines.get(at) else Had {} }
 
 fn Earlier.substituted(self, product: Size) -> Size { @substitutes.get(product) else 0 }
 
@@ -94,9 +96,18 @@ spec fn packs_open_to(store: Shop, earlier: Earlier, at: Size, product: Int) -> 
   Count.of(max(on_shelf - spoken_for(store, earlier, product) - given, 0) + own) else 0
 }
 
+// The item could have a substitute.
+spec fn could_do_without(store: Shop, earlier: Earlier, at: Size) -> Bool {
+  item = store.items.get(at) else return false
+  earlier.could_be_replaced.get(at)
+    else rules.has_option(store, ledger.as_ordered(item), open_to(store, earlier, at))
+}
+
 spec fn alternatives(store: Shop, earlier: Earlier, at: Size) -> Int {
   item = store.items.get(at) else return 0
-  rules.alternatives(store, ledger.as_ordered(item), open_to(store, earlier, at))
+  counted = rules.alternatives(store, ledger.as_ordered(item), open_to(store, earlier, at))
+  found = earlier.could_be_replaced.get(at) else return counted
+  if found { max(counted, 1) } else { 0 }
 }
 
 // If the item were short of just one pack, it could have a substitute.
@@ -230,7 +241,13 @@ fn turns_for(store: Shop, earlier: Earlier) -> List<Size> {
     shortage = Shortage.new(books, at, by_kind.get(books.store.product_of(at).kind) else [])
     proof replacements.alternatives_are_exact(shortage, books, spare)
     proof replacements.option_for_one_is_exact(shortage, books, spare)
-    (count, one_pack) = (shortage.alternatives(spare), books.store.product_of(at).size.amount)
+    count: Size = match earlier.could_be_replaced.get(at) {
+      none => shortage.alternatives(spare)
+      some(true) => max(shortage.alternatives(spare), 1)
+      some(false) => 0
+    }
+
+    one_pack = books.store.product_of(at).size.amount
     turns.push((count, count == 0 and shortage.has_option_for(one_pack, spare), at))
     stock.take_out(edit spare, own)
   }
@@ -407,12 +424,8 @@ pub fn open_ledger(take store: Shop, earlier: Earlier = Earlier {}) -> Ledger {
       if short.item.product == served.item.product
           and is_in_the_running(earlier, first, short)
           and has_gained(earlier, second, served)
-          and rules.has_option(
-            store,
-            ledger.as_ordered(served.item),
-            open_to(store, earlier, second),
-          ) {
-        rules.has_option(store, ledger.as_ordered(short.item), open_to(store, earlier, first))
+          and could_do_without(store, earlier, second) {
+        could_do_without(store, earlier, first)
       }
     }
   }
@@ -424,8 +437,7 @@ pub fn open_ledger(take store: Shop, earlier: Earlier = Earlier {}) -> Ledger {
           and is_in_the_running(earlier, first, short)
           and has_gained(earlier, second, served)
           and could_do_without_one(store, earlier, second) {
-        could_do_without_one(store, earlier, first)
-          or rules.has_option(store, ledger.as_ordered(short.item), open_to(store, earlier, first))
+        could_do_without_one(store, earlier, first) or could_do_without(store, earlier, first)
       }
     }
   }

@@ -324,15 +324,45 @@ test "a delivery takes the place of a choice, though a freed pack didn't" {
     ]
 }
 
+// As if a pack of this product had been the substitute of an order that was then canceled.
+fn Day.file_with_freed(self, sku: Str) -> Text {
+  var contents = saved.decode(@file)
+  contents.spare[sku] = 1
+  contents.encode()
+}
+
 test "a lower count takes the pack from an order that could have a freed one instead" {
   one_left = fixtures.rice_shop(["A,1 kg,3,1,", "B,1 kg,2,1,vegan"], ["Ann,vegan,1", "Cy,kosher,1"])
   store = edited(one_left.store.value, late_order_for_b)
   var day = Day.start(edited(edited(store, :raise_count(0)), :lower_count(1)), saved.blank_file)
   day.choose(2, packs([]))
-
-  // As if the B had been the substitute of an order that was then canceled.
-  next = Day.start(store, day.file.replace(`"spare":{}`, `"spare":{"R1":1}`))
+  next = Day.start(store, day.file_with_freed("R1"))
   expect next.set_aside("2", 0) == 1 and next.books.free == [0, 1]
+}
+
+test "a substitute that this very start drops is an alternative for the others" {
+  books = fixtures.rice_shop(
+    ["A,1 kg,3,0,", "B,1 kg,2,1,vegan"],
+    ["Ann,vegan,1", "Bo,vegan,1", "Cy,kosher,1"],
+  )
+  var day = Day.start(books.store.value, saved.blank_file)
+  day.choose(1, packs([(1, 1)]))
+  next = Day.start(edited(edited(books.store.value, :change_price(1)), :raise_count(0)), day.file)
+  expect next.set_aside("3", 0) == 1 and next.books.free == [0, 1]
+}
+
+test "an item whose refund is dropped isn't then passed over for a freed pack" {
+  one_free = fixtures.rice_shop(["A,1 kg,3,1,", "B,1 kg,2,1,"], ["Ann,vegan,3"]).store.value
+  var day = Day.start(edited(one_free, :lower_count(0)), saved.blank_file)
+  day.choose(0, packs([]))
+  store = edited(edited(one_free, :raise_count(0)), :new_order(0, 1, false, false))
+  expect Day.start(store, day.file_with_freed("R0")).set_aside("1", 0) == 2
+}
+
+test "an item that has some of its packs is still judged by its whole quantity" {
+  books = fixtures.rice_shop(["A,1 kg,3,3,", "B,1 kg,2,1,"], ["Ann,,4", "Bo,,3"])
+  next = Day.start(books.store.value, saved.blank_file).restart(:raise_count(0))
+  expect next.set_aside("1", 0) == 4
 }
 
 // Bo and Cy keep kosher, and there's one pack of that. They and Ann ordered the Basmati.
@@ -423,30 +453,41 @@ fn some_edit(edit rng: random.Rng) -> Edit {
   }
 }
 
-// How many packs the line, which is one of `next`'s, had set aside on this day.
-fn Day.had(self, next: Day, at: Size) -> Int {
-  @set_aside(next.books.store.order_of(at).id, next.books.lines[at].item.product)
+// The ledger would accept a substitute for the line's whole quantity, out of the free packs and
+// those of its own choice.
+fn Day.could_have_substitute(self, at: Size) -> Bool {
+  line = @books.lines[at]
+  var products = @books.store.products
+  for rice, free in @books.free {
+    products[rice].on_shelf = free + (line.choice?.packs.get(rice) else 0)
+  }
+
+  alone = Ledger.new(Shop { products, orders: @books.store.orders, items: [line.item] })
+  not every_substitute(alone, 0).is_empty()
 }
 
-// The line has a substitute, or the ledger would accept one, out of the packs that are now free,
-// for all but `had` of its packs.
-fn Day.could_have_substitute(self, at: Size, had: Int) -> Bool {
-  line = @books.lines[at]
-  if line.choice?.packs.is_empty() == false { return true }
-  var products = @books.store.products
-  for rice, free in @books.free { products[rice].on_shelf = free }
-  item = Item { ..line.item, quantity: line.item.quantity - had }
-  alone = Ledger.new(Shop { products, orders: @books.store.orders, items: [item] })
-  not every_substitute(alone, 0).is_empty()
+// An item with a substitute now asks for more of this rice. If it gets that, it keeps its
+// substitute, and otherwise those packs are freed, so who has an alternative depends on who is
+// served.
+fn Day.hangs_on_the_outcome(self, next: Day, rice: Size) -> Bool {
+  @books.lines.any(
+    was => was.item.product == rice
+      and was.choice?.packs.is_empty() == false
+      and next.books.store.items.any(
+        item => item.quantity > was.item.quantity
+          and next.books.store.orders[item.order].id == @books.store.orders[was.item.order].id
+      )
+  )
 }
 
 fn Day.expect_nobody_passed_over(self, next: Day) {
   for served, line in next.books.lines {
-    had = @had(next, served)
-    if line.reserved <= had or not next.could_have_substitute(served, had) { continue }
+    had = @set_aside(next.books.store.order_of(served).id, line.item.product)
+    if line.reserved <= had or not next.could_have_substitute(served) { continue }
+    if @hangs_on_the_outcome(next, line.item.product) { continue }
     for passed, other in next.books.lines {
       if other.item.product == line.item.product and other.is_waiting() {
-        expect next.could_have_substitute(passed, @had(next, passed))
+        expect next.could_have_substitute(passed)
       }
     }
   }

@@ -3,6 +3,7 @@
 // other files may have been edited meanwhile.
 import json { Json }
 import ./gone { Listed, Parcel }
+import ./hindsight
 import ./ledger { Ledger }
 import ./losses { Bags, Causes, Dropped, Loss }
 import ./measures { Count, PackSize, Price, money }
@@ -351,7 +352,7 @@ fn SavedChoices.bags(self) -> Bags {
 }
 
 pub fn resume(
-  take store: Shop,
+  store: Shop,
   contents: SavedChoices,
   causes: Causes = Causes {},
 ) -> (Ledger, Restored) {
@@ -367,16 +368,20 @@ pub fn resume(
   }
 
   items = match_items(store, contents.set_aside)
-  earlier = earlier_state(store, contents, items)
-  var books = opening.open_ledger(store, earlier)
-  attempts = match_choices(books, contents.choices, items)
-  (history, dropped) = restore(edit books, contents.choices, attempts)
-  opening.serve_waiting(edit books, earlier)
-  restored = Restored {
-    history,
-    losses: losses.find(books, contents.bags(), dropped, causes),
-    dropped: dropped.map(choice => choice.position),
-  }
+  var earlier = earlier_state(store, contents, items)
+  loop {
+    var books = opening.open_ledger(store, earlier)
+    attempts = match_choices(books, contents.choices, items)
+    (history, dropped) = restore(edit books, contents.choices, attempts)
+    opening.serve_waiting(edit books, earlier)
+    if hindsight.learn(edit earlier, books) { continue }
 
-  (books, restored)
+    restored = Restored {
+      history,
+      losses: losses.find(books, contents.bags(), dropped, causes),
+      dropped: dropped.map(choice => choice.position),
+    }
+
+    return (books, restored)
+  }
 }
