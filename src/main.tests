@@ -1242,3 +1242,39 @@ test "a free pack is an alternative, though somebody was refunded for it" with s
     expect words(program).contains("17:00 Ann 1 × 1 kg Basmati 1 × 1 kg Plain")
   })
 }
+
+// Ann's choice is undone and she's refunded, so that Bo can be given the Plain that he ordered.
+fn give_bo_the_plain(items: Str) -> HostProcess {
+  write_rice_day(["Plain,1 kg,2.00,1,vegan", "Pilau,1 kg,2.50,5,"], ["1,Ann,17:00,vegan,1"])
+  scenarios.write_file("day/shelf.csv", "{day_file("shelf.csv")}Eggs,eggs,4A,Eggs,6,2.00,0,\n")
+  program = start_with_bos_late_order(items)
+  see(program, "ur\r", "Substituted Bo's Plain.")
+  expect slip_of(2).contains("Plain  1 × 1 kg Plain")
+  expect not slip_of(2).contains("in place of")
+  program
+}
+
+test "a customer who is given just what he ordered is told that it's all there" with scenarios {
+  scenarios.run(main, autostart: false, files: anns_day, () => {
+    quit(give_bo_the_plain("2,Plain,1,2.00"))
+    if each(false, true) { quit(carry_on("All done")) }
+    expect slip_of(2).contains("Bill: 2.00")
+    expect day_file("messages.txt").split_text("\n\n").has("""
+      Hello Bo, we have everything in order 2.
+      - We're sending 1 × 1 kg Plain (2.00), as you ordered.
+      Your bill is still 2.00.
+      """)
+  })
+}
+
+test "beside a refund, he's told of both, and of the charge" with scenarios {
+  scenarios.run(main, autostart: false, files: anns_day, () => {
+    see(give_bo_the_plain("2,Plain,1,2.40\n2,Eggs,1,2.00"), "r", "All done")
+    expect day_file("messages.txt").split_text("\n\n").has("""
+      Hello Bo, we're sorry that part of order 2 is out of stock.
+      - We're sending 1 × 1 kg Plain (2.00), as you ordered.
+      - We couldn't send 1 × 6 pcs Eggs, and have taken 2.00 off your bill.
+      Your bill is now 2.00, down from 4.40.
+      """)
+  })
+}
