@@ -143,3 +143,41 @@ test "read back, each order has one slip, with just the packs and the bill that 
 
   expect printed.is_empty()
 }
+
+test "the papers tell of a substitute, and apologize, only where the packs aren't those ordered" (
+  on_shelf: [Few; 4],
+  items: SmallItems,
+  choices: [(u8?, Few); 8],
+) {
+  // Ordered packs are left free, as they can be after an undo.
+  var books = Ledger.new(mixed_day(on_shelf, items).store.value)
+  var as_ordered = [0; 4], substitutes = [0; 4], substitute_rows = [0; 4], refunds = [0; 4]
+  for at, item in copy books.store.items {
+    (pick, reserved) = choices[at]
+    books.reserve(at, reserved / 2)
+    if not books.lines[at].is_waiting() { continue }
+
+    missing = packs([(item.product, books.lines[at].missing())])
+    possible = every_substitute(books, at) + [packs([])]
+    chosen = possible[pick.map(number => number % possible.size) else possible.find(missing) else 0]
+    books.choose(at, chosen)
+    if chosen == missing {
+      as_ordered[item.order] += 1
+    } else if chosen.is_empty() {
+      refunds[item.order] += 1
+    } else {
+      substitutes[item.order] += 1
+      substitute_rows[item.order] += chosen.size
+    }
+  }
+
+  for order in books.store.orders_with_items() {
+    (store, lines) = (books.store.value, books.lines_of(order))
+    expect slip(store, lines).count("in place of") == substitute_rows[order]
+    sent = message(store, lines) else continue
+    expect sent.count("In place of") == substitutes[order]
+    expect sent.count("as you ordered") == as_ordered[order]
+    expect sent.contains("sorry") == (substitutes[order] + refunds[order] > 0)
+    expect sent.contains("we have everything") != sent.contains("sorry")
+  }
+}
