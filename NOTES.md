@@ -44,6 +44,7 @@
 - On a screen of 80 by 24, offers that mix many products are cut short with an ellipsis, and can squeeze out the queue. The slip has them in full.
 - An order with no rows in items.csv has no slip, and isn't reported unless it loses a pack or a choice by that.
 - An order's slip says NOT READY, and it has no message, until all of its missing items have a choice. Undoing a choice withdraws the message from messages.txt, whether or not it has been sent.
+- A choice that's exactly the missing packs of the ordered product has no "in place of" line on the slip, and the message says that it's sent "as you ordered", with its charge. If all of an order's choices are like that, the message says "we have everything" and doesn't apologize. It says that every substitute suits the diet only if there's some other substitute.
 - A message doesn't say that it replaces an earlier one, since the program can't tell which were sent.
 - The CSV files are read only at the start. A lower count, a changed price or diet, or a change in what the item itself is missing can drop a saved choice.
 - A substitute is dropped when the size of any of its products, or of the missing one, has changed, but 1000 g for 1 kg is no change. A size drops no refund, and no pack that was set aside as ordered. A size that an older choices.json didn't record counts as unchanged.

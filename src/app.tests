@@ -107,7 +107,7 @@ fn Trial.send_off(edit self, order: Size) {
   expect @state.messages() == before.messages()
 
   slip = @state.slips().split_text("\n\n").first_where(each => each.starts_with(heading)) else ""
-  message = @state.messages().split_text("\n\n").first_where(each => each.contains("order {id} "))
+  message = @state.messages().split_text("\n\n").first_where(each => each.contains("order {id}"))
   @left[id] = (slip, message else "")
 
   // Bringing it straight back is as if it had never left.

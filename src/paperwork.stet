@@ -10,6 +10,13 @@ import ./shop { Shop }
 // `lines` are all the lines of one order, here and below.
 fn ordered_total(lines: [Line]) -> Int { lines.sum(line => line.item.quantity * line.item.price) }
 
+// Its choice is just the packs that it was missing, as it can be once an undo has freed them.
+fn is_as_ordered(line: Line) -> Bool {
+  line.choice is some(made)
+    and made.packs.size == 1
+    and made.packs.get(line.item.product) == line.missing()
+}
+
 type Pick { product: Size, count: Count, note: Text = "" }
 
 const digit_characters = ascii_set("0123456789")
@@ -40,6 +47,7 @@ fn picks(store: Shop, lines: [Line]) -> List<Pick> {
     }
 
     made = line.choice else continue
+    note = if is_as_ordered(line) { "" } else { "in place of {line.describe_missing(store)}" }
     spec before = found
     for product, count in made.packs {
       invariant every each: Size {
@@ -47,7 +55,7 @@ fn picks(store: Shop, lines: [Line]) -> List<Pick> {
           == picked(before, each) + if _rest.has(each) { 0 } else { made.packs.get(each) else 0 }
       }
 
-      found.push(Pick { product, count, note: "in place of {line.describe_missing(store)}" })
+      found.push(Pick { product, count, note })
     }
   }
 
@@ -121,7 +129,7 @@ pub fn slip(store: Shop, lines: [Line]) -> Text {
 }
 
 fn sending(store: Shop, made: Choice) -> Text {
-  "we're sending {store.describe_packs(made.packs)} ({money(made.charge)})"
+  "sending {store.describe_packs(made.packs)} ({money(made.charge)})"
 }
 
 // There's no message if nothing was missing, or until every missing item has a choice.
@@ -150,7 +158,12 @@ pub fn message(store: Shop, lines: [Line]) -> Text? {
   if lines.any(line => line.is_waiting()) or lines.all(line => line.choice is none) { return none }
 
   order = store.orders[lines[0].item.order]
-  var text = "Hello {order.customer}, we're sorry that part of order {order.id} is out of stock.\n"
+  var text = if lines.all(line => line.choice is none or is_as_ordered(line)) {
+    "Hello {order.customer}, we have everything in order {order.id}.\n"
+  } else {
+    "Hello {order.customer}, we're sorry that part of order {order.id} is out of stock.\n"
+  }
+
   for at, line in lines {
     invariant every done in lines[..at] {
       if done.choice is some(told) and not told.packs.is_empty() {
@@ -163,13 +176,17 @@ pub fn message(store: Shop, lines: [Line]) -> Text? {
     text.add(
       if made.packs.is_empty() {
         "- We couldn't send {missing}, and have taken {value} off your bill.\n"
+      } else if is_as_ordered(line) {
+        "- We're {sending(store, made)}, as you ordered.\n"
       } else {
-        "- In place of {missing} ({value}), {sending(store, made)}.\n"
+        "- In place of {missing} ({value}), we're {sending(store, made)}.\n"
       }
     )
   }
 
-  has_substitute = lines.any(line => line.choice is some(made) and not made.packs.is_empty())
+  has_substitute = lines.any(
+    line => line.choice is some(made) and not made.packs.is_empty() and not is_as_ordered(line)
+  )
   if has_substitute and not order.diet.is_empty() {
     text.add("Every substitute is listed as {order.diet.join(" and ")}.\n")
   }

@@ -60,6 +60,19 @@ test "a dearer substitute leaves the bill as it was" {
   expect all_messages(books).ends_with("Wild (3.00).\nYour bill is still 3.00.\n\n")
 }
 
+test "a message vouches for the diet only if there's a substitute" {
+  var books = Ledger.new(fixtures.rice_shop(["Plain,1 kg,3,2,vegan"], ["Ann,vegan,2"]).store.value)
+  books.reserve(0, 1)
+  books.choose(0, packs([(0, 1)]))
+  expect all_messages(books) == """
+    Hello Ann, we have everything in order 1.
+    - We're sending 1 × 1 kg Plain (3.00), as you ordered.
+    Your bill is still 6.00.
+
+
+    """
+}
+
 test "a gone order's papers keep their words and their places" {
   var books = fixtures.rice_shop(["Basmati,1 kg,3,0,"], ["Ann,,1", "Bo,,1", "Cy,,1"])
   for line in 0..3 { books.choose(line, packs([])) }
