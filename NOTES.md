@@ -15,7 +15,7 @@
 9. A restart never moves a pack that's set aside for my order to somebody else's.
 10. A pack that's promised to me, as ordered or as a substitute, never goes to somebody else because they ordered later or ordered more.
 11. Starting again with no file edited keeps every choice.
-12. A start never drops a choice, or takes a pack off a slip, unless I was shown it and pressed Enter.
+12. A start never drops a choice, or takes a pack off a slip, unless that's in its notice and I pressed Enter. An Enter that's typed just before the notice appears can count, as said below.
 13. If I leave at that notice and put the files back, everything is as if I'd never made the edit.
 14. Once an order has gone, nothing changes its packs, bill or message unless I bring it back, and its packs are never promised to anybody else.
 15. Nothing that I do on the orders page or the shelf page drops a choice, or takes a pack off a slip, unless I was shown it and pressed Enter.
@@ -37,7 +37,7 @@
 - Packs that an edit brings, by a higher count or because fewer are ordered, go by rule 7 to any item that's short of them, even one that has a choice. As many as a dropped choice names are first kept for that.
 - The charge for a substitute is its shelf price, up to what the missing packs cost. If it holds less, that limit shrinks in proportion, rounded down.
 - Substitutes are ranked by shortfall, which counts three times as much as surplus or the store's cost, and then by having few packs and few products. The cheaper one wins a tie.
-- Spare packs are held first for the items with the fewest alternatives now, then for those that began with the fewest, before any order had a substitute, and then by departure. An order moves to its second choice if that gets another order more and itself no less. No item is then suggested less than its best substitute from the packs that the earlier turns leave. Nor does a whole mix of its own packs and those held for nobody outrank its suggestion, within the limit in README.md.
+- Spare packs are held first for the items with the fewest alternatives now, then for those that began with the fewest, before any order had a substitute, and then by departure. An order may move to its second choice if that gets another order more and itself no less. It doesn't always, even when that would serve another. No item is then suggested less than its best substitute from the packs that the earlier turns leave. Nor does a whole mix of its own packs and those held for nobody outrank its suggestion, within the limit in README.md.
 - In the queue there are three warnings, and each needs a y, even on the suggestion: the choice takes another item's only option, leaves it with nothing because the rest is held for others, or leaves it with less. The other item may be in the same order.
 - a asks before it takes another order's only option, and not about the lesser warnings. So it goes ahead if it takes the only option of an item in the same order, or if another order still has an option but is then suggested less, or a refund.
 - What a did is said below the list of orders, until the selection moves, the page is left or the order is sent off. If a chooses for the item that's selected in the queue, that selection moves on to the next waiting item, as after Enter.
@@ -50,12 +50,13 @@
 - A substitute is dropped when the size of any of its products, or of the missing one, has changed, but 1000 g for 1 kg is no change. A size drops no refund, and no pack that was set aside as ordered. A size that an older choices.json didn't record counts as unchanged.
 - The notice counts an order's packs of a product together, as ordered and as substitutes. So a dropped substitute stays in the bag if the order now gets that pack as ordered. A dropped refund is listed too, with nothing to take out.
 - The notice gives the names and sizes that the files have now, or else the order's number or the sku. Removed orders come first, and then the rest by departure.
-- An Enter that's pressed before the notice appears doesn't count. Ctrl-C at a start's notice gives the same warning as q, and exits with 130.
+- An Enter by itself that's pressed before the notice appears doesn't count. But Enter, typed after another key just before a start's notice appears, can accept it. Ctrl-C at a start's notice gives the same warning as q, and exits with 130.
 - An earlier version left dropped choices in choices.json. Such a choice comes back if it fits, ahead of any waiting item that ordered its packs, but it displaces no other choice. Otherwise it's in the notice.
 - If an edit leaves fewer packs than were promised, the substitutes give way first, and the oldest choices that still fit stay. Of the packs that were set aside as ordered, the orders that come last by rule 7 lose theirs first.
 - If an order lists a product more than once, its rows with an unchanged quantity and price are matched with the earlier ones first, wherever they are, and the rest in the order that they come. The order keeps its packs so long as any of those rows asks for them.
 - Only a ready order can be sent off. Its items leave the queue, u passes over its choices, and it's in no later share-out, warning or notice. No other order's slip changes.
 - A gone order's slip has GONE as its second line. It's listed by the departure that it left with, and keeps its place among the orders that leave at the same time.
+- Every round needs a new folder. A reused one carries over choices and gone orders, and can hide a new order that has an old number.
 - An order is known by its number, so new rows under a gone order's number are edits to that order.
 - A gone order's row in items.csv doesn't stop a start when its order or product is no longer listed. Bringing that order back is refused, with the line to mend.
 - A gone order is "edited since it left" while its customer, departure, diet, or its items' skus, quantities or prices differ from those that it left with. The order of its rows or of its diet's words doesn't count, and nor does shelf.csv.

@@ -1,4 +1,5 @@
 # Reviews
+Bugs 1, 2, 4 and 5 have since been fixed, and so has the message that had Plain in place of Plain. Bugs 3 and 6, and the reuse of a folder, stay as limits in README.md.
 
 ## 2027-01-08, of 78e4a78
 Three bugs, each seen in the built program on a pseudo-terminal.
