@@ -195,6 +195,8 @@ fn Plan.improve_mixes(edit self, books: Ledger, turns: [Shortage]) -> Bool {
   var has_changed = false, within_reach = copy @left
   for shortage in turns {
     invariant @suits(books) and @differs_only_in(old self, books, turns)
+
+    // The search works on a copy, so a pass that finds nothing leaves every turn as it was.
     invariant within_reach == @left and (has_changed or identical(self, old self))
 
     basket = @held[shortage.line]
