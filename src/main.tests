@@ -1150,6 +1150,7 @@ fn choose_once() {
 
 test "whenever another round takes the folder's name, neither is written over the other"
     with scenarios {
+  run_as_written()
   scenarios.run(main, autostart: false, files: anns_day, () => {
     before = send_zed_off()
     scenarios.main_host().run_function(() => io.rename("day", "next"))
