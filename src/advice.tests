@@ -1,11 +1,11 @@
-import ./fixtures { SmallOrders, SmallShelf, every_substitute, packs, rice_shop, small_shop }
-
-const gone = "Gone,1 kg,3,0,"
+import ./fixtures {
+  SmallOrders, SmallShelf, every_substitute, packs, rice_shop, small_shop, sold_out,
+}
 
 fn offers(books: Ledger, line: Size) -> List<Offer> { offers_for(books, Outlook.new(books), line) }
 
 test "the better pack is offered second, with a warning, if it's another order's only option" {
-  books = rice_shop([gone, "A,1 kg,2,1,vegan", "B,2 kg,5,1,"], ["Ann,,1", "Bo,vegan,1"])
+  books = rice_shop([sold_out, "A,1 kg,2,1,vegan", "B,2 kg,5,1,"], ["Ann,,1", "Bo,vegan,1"])
   [safe, tempting] = offers(books, 0) else panic("there are two offers")
   expect safe.is_suggested and safe.basket.packs == packs([(2, 1)]) and safe.warnings.is_empty()
   expect safe.charge == 300 and safe.store_pays == 200
@@ -14,24 +14,24 @@ test "the better pack is offered second, with a warning, if it's another order's
 }
 
 test "even the suggestion has a warning if two orders share their only option" {
-  books = rice_shop([gone, "A,1 kg,2,1,"], ["Ann,,1", "Bo,,1"])
+  books = rice_shop([sold_out, "A,1 kg,2,1,"], ["Ann,,1", "Bo,,1"])
   [offer] = offers(books, 0) else panic("there's one offer")
   expect offer.is_suggested and offer.warnings == [Warning { line: 1, loss: :only_option }]
 }
 
 test "taking one of two packs that two orders need leaves the later one out" {
   books =
-    rice_shop([gone, "A,1 kg,2,2,vegan", "B,2 kg,5,1,"], ["Ann,,1", "Bo,vegan,1", "Cy,vegan,1"])
+    rice_shop([sold_out, "A,1 kg,2,2,vegan", "B,2 kg,5,1,"], ["Ann,,1", "Bo,vegan,1", "Cy,vegan,1"])
   expect offers(books, 0)[1].warnings == [Warning { line: 2, loss: :its_turn }]
 }
 
 test "there's a warning if another order would get less" {
-  books = rice_shop([gone, "A,1 kg,2,2,vegan", "B,2 kg,5,1,"], ["Ann,,1", "Bo,vegan,2"])
+  books = rice_shop([sold_out, "A,1 kg,2,2,vegan", "B,2 kg,5,1,"], ["Ann,,1", "Bo,vegan,2"])
   expect offers(books, 0)[1].warnings == [Warning { line: 1, loss: :some_amount }]
 }
 
 test "a smaller substitute is offered if it leaves enough for the others" {
-  books = rice_shop([gone, "A,1 kg,2,2,"], ["Ann,,2", "Bo,,1"])
+  books = rice_shop([sold_out, "A,1 kg,2,2,"], ["Ann,,2", "Bo,,1"])
   [all, half] = offers(books, 0) else panic("there are two offers")
   expect all.warnings == [Warning { line: 1, loss: :only_option }]
   expect half.basket.amount == 1000 and half.warnings.is_empty()

@@ -1,21 +1,19 @@
-import ./fixtures { packs, rice_shop }
+import ./fixtures { packs, rice_shop, sold_out }
 import ./shop { Packs }
-
-const gone = "Gone,1 kg,3,0,"
 
 fn Batch.packs(self) -> List<Packs> {
   @chosen.map(line => copy (@books.lines[line].choice else panic("it was chosen for")).packs)
 }
 
 test "two items of an order that need the same pack get it and a refund, with no warning" {
-  taken = Batch.new(rice_shop([gone, "A,1 kg,2,1,"], ["Ann,,1+1"]), 0)
+  taken = Batch.new(rice_shop([sold_out, "A,1 kg,2,1,"], ["Ann,,1+1"]), 0)
   expect taken.packs() == [packs([(1, 1)]), packs([])] and taken.warnings.is_empty()
   expect taken.summary() == "Ann's order: 1 substituted, 1 refunded."
 }
 
 test "an item gets what's suggested once the one before it has its packs" {
   books = rice_shop(
-    [gone, "A,1 kg,2,1,vegan", "B,1 kg,2,1,vegan;halal", "C,1 kg,2,1,halal"],
+    [sold_out, "A,1 kg,2,1,vegan", "B,1 kg,2,1,vegan;halal", "C,1 kg,2,1,halal"],
     ["Ann,halal,1", "Bo,halal,1", "Cy,vegan,1+1"],
   )
   expect Outlook.new(books).plan.held[3].packs.is_empty()
@@ -26,7 +24,7 @@ test "an item gets what's suggested once the one before it has its packs" {
 }
 
 test "an earlier choice is neither changed nor counted" {
-  var books = rice_shop([gone, "A,1 kg,2,9,"], ["Ann,,1", "Bo,,1+1+2", "Cy,,1"])
+  var books = rice_shop([sold_out, "A,1 kg,2,9,"], ["Ann,,1", "Bo,,1+1+2", "Cy,,1"])
   books.choose(2, packs([]))
   taken = Batch.new(books, 1)
   expect taken.chosen == [1, 3] and taken.packs() == [packs([(1, 1)]), packs([(1, 2)])]
@@ -35,12 +33,12 @@ test "an earlier choice is neither changed nor counted" {
 }
 
 test "a pack that's held for another order is left for it" {
-  taken = Batch.new(rice_shop([gone, "A,1 kg,2,1,"], ["Ann,,1", "Bo,,1"]), 1)
+  taken = Batch.new(rice_shop([sold_out, "A,1 kg,2,1,"], ["Ann,,1", "Bo,,1"]), 1)
   expect taken.packs() == [packs([])] and taken.warnings.is_empty()
 }
 
 test "there's a warning if the items together take all that other orders could have" {
-  books = rice_shop([gone, "A,1 kg,2,2,"], ["Ann,,1+1", "Bo,,1", "Cy,vegan,1", "Di,,1"])
+  books = rice_shop([sold_out, "A,1 kg,2,2,"], ["Ann,,1+1", "Bo,,1", "Cy,vegan,1", "Di,,1"])
   expect Batch.new(books, 0).warnings
     == [Warning { line: 2, loss: :only_option }, Warning { line: 4, loss: :only_option }]
 }

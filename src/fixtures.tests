@@ -20,6 +20,9 @@ pub fn sample() -> Ledger {
   opening.open_ledger(read_shop(shelf_csv, orders_csv, items_csv))
 }
 
+// The first product of most rice shops: everybody ordered it, and none is left.
+pub const sold_out = "Basmati,1 kg,3,0,"
+
 // A shop that sells only rice. Each product is "name,size,price,on_shelf,suits", and the first is
 // the one that everybody ordered, at 3.00 a pack. Each order is "customer,diet,quantity", and a
 // quantity such as "1+2" gives it several items.
@@ -66,7 +69,7 @@ fn labels(is_vegan: Bool, is_halal: Bool) -> Text {
 
 // Everybody ordered one or two packs of a 1 kg rice, of which only `last_packs` are left.
 pub fn small_shop(shelf: SmallShelf, orders: SmallOrders, last_packs: Few = 0) -> Ledger {
-  var products: List<Text> = ["Gone,1 kg,3,{last_packs},"]
+  var products: List<Text> = ["Basmati,1 kg,3,{last_packs},"]
   for at, each in shelf {
     products.push(
       "P{at},{each.size}00 g,{each.price},{each.on_shelf},{labels(each.is_vegan, each.is_halal)}"

@@ -1,4 +1,4 @@
-import ./fixtures { packs, rice_shop }
+import ./fixtures { packs, rice_shop, sold_out }
 
 fn two_orders() -> Ledger {
   rice_shop(
@@ -36,7 +36,7 @@ test "every product in a substitute has to suit every restriction" {
 }
 
 test "a restriction that no label mentions rules out every substitute" {
-  var books = rice_shop(["Basmati,1 kg,3,0,", "Plain,1 kg,2,4,gluten-free"], ["Ann,glutenfree,1"])
+  var books = rice_shop([sold_out, "Plain,1 kg,2,4,gluten-free"], ["Ann,glutenfree,1"])
   expect books.choose(0, packs([(1, 1)])) fails :unsuitable
 }
 

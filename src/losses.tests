@@ -53,10 +53,10 @@ test "a lower quantity and a lower count are told apart" {
 }
 
 test "a removed order goes by its number, and a removed product by its sku" {
-  gone = "as the order is no longer in orders.csv."
+  why = "as the order is no longer in orders.csv."
   expect notice_after([("2,Bo,9:30,\n", ""), ("2,B,1,3\n2,U,2,2\n", "")]) == [
-    "Order 2: nothing to take out. The refund for Basmati is dropped, {gone}",
-    "Order 2: take out 2 × 1 kg Pilau. This comes off the slip, {gone}",
+    "Order 2: nothing to take out. The refund for Basmati is dropped, {why}",
+    "Order 2: take out 2 × 1 kg Pilau. This comes off the slip, {why}",
   ]
 
   expect notice_after([("U,Pilau,rice,1 kg,2,5,,\n", ""), ("2,U,2,2\n", "")]) == [
@@ -65,12 +65,12 @@ test "a removed order goes by its number, and a removed product by its sku" {
 }
 
 test "an order's losses are listed together, by departure" {
-  gone = "as the item is no longer in items.csv."
+  why = "as the item is no longer in items.csv."
   expect notice_after([("1,B,3,3\n2,B,1,3\n2,U,2,2\n", "")]) == [
-    "Order 1, Ann: take out 1 × 1 kg Plain. The substitute for Basmati is dropped, {gone}",
-    "Order 1, Ann: take out 2 × 1 kg Basmati. This comes off the slip, {gone}",
-    "Order 2, Bo: nothing to take out. The refund for Basmati is dropped, {gone}",
-    "Order 2, Bo: take out 2 × 1 kg Pilau. This comes off the slip, {gone}",
+    "Order 1, Ann: take out 1 × 1 kg Plain. The substitute for Basmati is dropped, {why}",
+    "Order 1, Ann: take out 2 × 1 kg Basmati. This comes off the slip, {why}",
+    "Order 2, Bo: nothing to take out. The refund for Basmati is dropped, {why}",
+    "Order 2, Bo: take out 2 × 1 kg Pilau. This comes off the slip, {why}",
   ]
 }
 

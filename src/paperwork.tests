@@ -1,4 +1,4 @@
-import ./fixtures { Few, every_substitute, packs }
+import ./fixtures { Few, every_substitute, packs, sold_out }
 import ./opening
 
 fn morning() -> Ledger {
@@ -55,7 +55,7 @@ test "an order with an item waiting isn't ready, and has no message yet" {
 }
 
 test "a dearer substitute leaves the bill as it was" {
-  var books = fixtures.rice_shop(["Basmati,1 kg,3,0,", "Wild,1 kg,9,1,"], ["Ann,,1"])
+  var books = fixtures.rice_shop([sold_out, "Wild,1 kg,9,1,"], ["Ann,,1"])
   books.choose(0, packs([(1, 1)]))
   expect all_messages(books).ends_with("Wild (3.00).\nYour bill is still 3.00.\n\n")
 }
@@ -74,7 +74,7 @@ test "a message vouches for the diet only if there's a substitute" {
 }
 
 test "a gone order's papers keep their words and their places" {
-  var books = fixtures.rice_shop(["Basmati,1 kg,3,0,"], ["Ann,,1", "Bo,,1", "Cy,,1"])
+  var books = fixtures.rice_shop([sold_out], ["Ann,,1", "Bo,,1", "Cy,,1"])
   for line in 0..3 { books.choose(line, packs([])) }
   (slips, messages) = (all_slips(books), all_messages(books))
 

@@ -1,8 +1,8 @@
 import random
-import ./fixtures { SmallOrders, SmallShelf, every_substitute, packs, rice_shop, small_shop }
+import ./fixtures {
+  SmallOrders, SmallShelf, every_substitute, packs, rice_shop, small_shop, sold_out,
+}
 import ./shop { Packs }
-
-const gone = "Gone,1 kg,3,0,"
 
 fn suggestions(books: Ledger) -> List<Packs> {
   plan = Outlook.new(books).plan
@@ -10,18 +10,18 @@ fn suggestions(books: Ledger) -> List<Packs> {
 }
 
 test "a scarce pack is held for a later order that can have nothing else" {
-  books = rice_shop([gone, "A,1 kg,2,1,vegan", "B,2 kg,5,1,"], ["Ann,,1", "Bo,vegan,1"])
+  books = rice_shop([sold_out, "A,1 kg,2,1,vegan", "B,2 kg,5,1,"], ["Ann,,1", "Bo,vegan,1"])
   expect suggestions(books) == [packs([(2, 1)]), packs([(1, 1)])]
 }
 
 test "between orders with as many alternatives, the earlier departure wins" {
-  books = rice_shop([gone, "A,1 kg,2,1,vegan"], ["Ann,vegan,1", "Bo,vegan,1"])
+  books = rice_shop([sold_out, "A,1 kg,2,1,vegan"], ["Ann,vegan,1", "Bo,vegan,1"])
   expect suggestions(books) == [packs([(1, 1)]), packs([])]
 }
 
 test "a pack stays held once the other orders have no wider choice left" {
   var books =
-    rice_shop([gone, "A,1 kg,2,1,vegan", "B,1 kg,1,1,"], ["Ann,,1", "Bo,,1", "Cy,vegan,1"])
+    rice_shop([sold_out, "A,1 kg,2,1,vegan", "B,1 kg,1,1,"], ["Ann,,1", "Bo,,1", "Cy,vegan,1"])
   books.choose(0, packs([(2, 1)]))
   held = Outlook.new(books).plan.held
   expect held[1].packs.is_empty() and held[2].packs == packs([(1, 1)])
@@ -29,7 +29,7 @@ test "a pack stays held once the other orders have no wider choice left" {
 
 test "an order takes its second choice if that lets another be served" {
   books = rice_shop(
-    [gone, "A,1 kg,1,1,vegan;halal", "B,1 kg,2,1,vegan", "C,1 kg,2,1,halal"],
+    [sold_out, "A,1 kg,1,1,vegan;halal", "B,1 kg,2,1,vegan", "C,1 kg,2,1,halal"],
     ["Ann,vegan,1", "Bo,halal,1", "Cy,halal,1"],
   )
   expect suggestions(books) == [packs([(2, 1)]), packs([(3, 1)]), packs([(1, 1)])]
@@ -37,7 +37,7 @@ test "an order takes its second choice if that lets another be served" {
 
 test "an order doesn't make way if it would get less" {
   books = rice_shop(
-    [gone, "A,1 kg,1,1,vegan;halal", "B,500 g,1,1,vegan", "C,1 kg,2,1,halal"],
+    [sold_out, "A,1 kg,1,1,vegan;halal", "B,500 g,1,1,vegan", "C,1 kg,2,1,halal"],
     ["Ann,vegan,1", "Bo,halal,1", "Cy,halal,1"],
   )
   expect suggestions(books) == [packs([(1, 1)]), packs([(3, 1)]), packs([])]
@@ -46,7 +46,7 @@ test "an order doesn't make way if it would get less" {
 test "making way for one order doesn't let a later one keep what would do for an earlier" {
   books = rice_shop(
     [
-      gone,
+      sold_out,
       "A,200 g,0,1,vegan;halal",
       "B,1300 g,2,1,halal",
       "C,1500 g,3,3,vegan;halal",
@@ -60,7 +60,7 @@ test "making way for one order doesn't let a later one keep what would do for an
 test "a pack that's left behind by making way goes to an order that had only half" {
   books = rice_shop(
     [
-      gone,
+      sold_out,
       "A,1 kg,1,2,vegan;halal;kosher",
       "B,2 kg,3,1,vegan",
       "C,500 g,1,1,halal;kosher",
@@ -136,7 +136,7 @@ test "taken in turn, each item is suggested as much as it would get from what's 
 // Few packs, and diets that overlap, so that orders often get less and often make way.
 fn crowded_shop(edit rng: random.Rng) -> Ledger {
   diets = ["vegan", "halal", "kosher"]
-  var products: List<Text> = [gone], orders = List<Text>()
+  var products: List<Text> = [sold_out], orders = List<Text>()
   for _ in 0..5 {
     (grams, price, count) = (500 * rng.between(1, 4), rng.between(1, 3), rng.between(1, 2))
     suits = rng.sample(diets, rng.between(1, 3)).join(";")
@@ -200,7 +200,7 @@ fn priced_shop(
   customers: Int,
 ) -> Ledger {
   diets = ["vegan", "halal", "kosher"].first_items(customers)
-  var products: List<Text> = [gone], orders = List<Text>()
+  var products: List<Text> = [sold_out], orders = List<Text>()
   for _ in 0..rices {
     grams = sizes[rng.below(sizes.size)]
     price = measures.money(grams * rng.between(150, 600) / 1000)

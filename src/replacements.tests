@@ -1,4 +1,6 @@
-import ./fixtures { SmallOrders, SmallShelf, every_substitute, packs, rice_shop, small_shop }
+import ./fixtures {
+  SmallOrders, SmallShelf, every_substitute, packs, rice_shop, small_shop, sold_out,
+}
 
 fn first_shortage(books: Ledger) -> Shortage {
   Shortage.new(books, 0, List.filled_by(books.free.size, product => product))
@@ -6,7 +8,7 @@ fn first_shortage(books: Ledger) -> Shortage {
 
 // The replacements for 1 kg at 3.00, from these products, which are numbered from 1.
 fn best_from(products: [Str], order: Str = "Ann,,1") -> List<Packs> {
-  var shelf: List<Str> = ["Gone,1 kg,3,0,"]
+  var shelf: List<Str> = [sold_out]
   shelf.extend(products)
   books = rice_shop(shelf, [order])
   first_shortage(books).best(books, books.free, 4).map(basket => basket.packs)
@@ -60,7 +62,7 @@ test "the best whole mix is offered, even if a smaller one ranks higher" {
 
 test "with far too many mixes to weigh, there's still a whole one" {
   rices = List.filled_by(60, at => "P,{100 + 2 * at} g,{50 + at},9,")
-  books = rice_shop(["Gone,1001 g,3,0,"] + rices.map(row => row[..]), ["Ann,,25"])
+  books = rice_shop(["Basmati,1001 g,3,0,"] + rices.map(row => row[..]), ["Ann,,25"])
   mix = first_shortage(books).better_mix(books, books.free, (F64.infinity(), 0))
   expect mix is some(found) and found.amount >= 25_025
 }

@@ -1,5 +1,6 @@
 import ./fixtures {
   Few, SmallOrders, SmallShelf, encode, every_substitute, packs, reopen, rice_shop, small_shop,
+  sold_out,
 }
 
 test "choices are the same after they're saved and restored" (
@@ -19,8 +20,6 @@ test "choices are the same after they're saved and restored" (
   expect reopened == books
 }
 
-const sold_out = "Gone,1 kg,3,0,"
-
 // Ann was given two small packs and Bo was refunded, and then the files were changed to these.
 fn dropped_after_edit(products: [Str], ann: Str = "Ann,,1") -> List<Text> {
   var before = rice_shop([sold_out, "Small,500 g,1,2,"], ["Ann,,1", "Bo,,1"])
@@ -30,7 +29,7 @@ fn dropped_after_edit(products: [Str], ann: Str = "Ann,,1") -> List<Text> {
   (after, restored) =
     reopen(rice_shop(products, [ann, "Bo,,1"]).store.value, encode(before, [0, 1]))
   expect restored.history.has(1) and after.lines[0].is_waiting() != restored.losses.is_empty()
-  restored.losses.map(loss => loss.reason.trim_prefix("The substitute for Gone is dropped, as "))
+  restored.losses.map(loss => loss.reason.trim_prefix("The substitute for Basmati is dropped, as "))
 }
 
 test "a choice that no longer fits the files is dropped, and the others stay" {

@@ -1,7 +1,7 @@
 // A Session runs the view with no terminal.
 import extra/tui { Frame }
 import ./advice
-import ./fixtures { SmallOrders, SmallShelf, rice_shop, small_shop }
+import ./fixtures { SmallOrders, SmallShelf, rice_shop, small_shop, sold_out }
 import ./ledger { Ledger }
 import ./losses { Loss }
 import ./plan { Outlook }
@@ -55,7 +55,7 @@ test "s shows what's promised and free on the shelf" {
 
 // Ann would like the 1 kg pack, but it's all that Bo can have.
 fn contested() -> Picker {
-  shelf: [Str] = ["Basmati,1 kg,3,0,", "Jasmine,1 kg,2,1,vegan", "Pilau,500 g,2,2,"]
+  shelf: [Str] = [sold_out, "Jasmine,1 kg,2,1,vegan", "Pilau,500 g,2,2,"]
   Picker.new(rice_shop(shelf, ["Ann,,1", "Bo,vegan,1"]))
 }
 
@@ -98,8 +98,7 @@ test "another order's only option is taken only after y" {
 }
 
 test "a refund is suggested if the packs are held for another order" {
-  var picker =
-    Picker.new(rice_shop(["Basmati,1 kg,3,0,", "Jasmine,1 kg,2,1,"], ["Ann,,1", "Bo,,1"]))
+  var picker = Picker.new(rice_shop([sold_out, "Jasmine,1 kg,2,1,"], ["Ann,,1", "Bo,,1"]))
   expect picker.press(down).contains("▶ r Refund 3.00, as what's suitable is held for other orders")
 }
 
@@ -185,7 +184,7 @@ test "a gone order comes back only after y, and then its choice can be undone" {
 }
 
 test "the selection stays on its item when another order goes" {
-  var picker = Picker.new(rice_shop(["Basmati,1 kg,3,0,"], ["Ann,,1", "Bo,,1", "Cy,,1"]))
+  var picker = Picker.new(rice_shop([sold_out], ["Ann,,1", "Bo,,1", "Cy,,1"]))
   expect picker.press("r{down}ogo").contains("Order 3, Cy")
   expect picker.press("r{down}o{down}{down}go").contains("Order 2, Bo")
 }
@@ -203,14 +202,14 @@ test "a is listed only on a waiting order, and says in full what it did" {
 }
 
 test "a moves the queue's selection only if it chose for that item" {
-  var picker = Picker.new(rice_shop(["Basmati,1 kg,3,0,"], ["Ann,,1+1", "Bo,,1", "Cy,,1"]))
+  var picker = Picker.new(rice_shop([sold_out], ["Ann,,1+1", "Bo,,1", "Cy,,1"]))
   (keys, selected) = each(("oa", 2), ("o{down}a", 0), ("r{up}oa", 0))
   _ = picker.press(keys)
   expect picker.state.selected == selected
 }
 
 test "a takes another order's only option only after y, and takes nothing until then" {
-  shelf: [Str] = ["Basmati,1 kg,3,0,", "Jasmine,1 kg,2,2,"]
+  shelf: [Str] = [sold_out, "Jasmine,1 kg,2,2,"]
   var picker = Picker.new(rice_shop(shelf, ["Ann,,1+1", "Bo,,1"]))
   before = picker.press("o")
   screen = picker.press("a")
