@@ -1,16 +1,14 @@
 // Generated rounds, in which orders leave and come back, and the files are edited between starts.
 // They're judged by the text of the slips and the messages.
-import ./edits { Edit, Files, Row, Tally }
+import ./days
+import ./edits { Edit, Files, Row }
 import ./fixtures { Few, every_substitute }
-import ./gone
 import ./saved
-import ./sheets
+import ./slips { Picks, packs_on, taken_off }
 
 fn start(files: Files, file: [u8]) -> App {
   [(_, shelf), (_, orders), (_, items)] = files.texts() else panic("there are three files")
-  contents = saved.decode(file)
-  read_in = sheets.read(shelf, orders, items, gone.ids_of(contents.gone))
-  App.new(round.open(Frozen.of(read_in), contents))
+  App.new(days.start_on(shelf, orders, items, file))
 }
 
 fn App.file(self) -> Text { @round.record(@books.value, @history).encode() }
@@ -24,12 +22,6 @@ fn App.choice_count(self) -> Int { @file().count("charge_cents") }
 // The slips that say GONE, or those that don't.
 fn App.slips_of(self, has_gone: Bool) -> Text {
   @slips().split_text("\n\n").list().filter(slip => slip.contains("GONE") == has_gone).join("\n\n")
-}
-
-fn packs_on(slips: Str, sku: Str) -> Int {
-  edits.taken_off(slips, "")
-    .entry_list()
-    .sum(each => if each.key.1 == sku { each.value } else { 0 })
 }
 
 // Each u8 selects one of the rows that its page has by then.
@@ -118,7 +110,7 @@ fn Trial.send_off(edit self, order: Size) {
 
 // Answers any notice, and returns whether the change was made.
 fn Trial.answer(edit self, before: App, is_accepted: Bool) -> Bool {
-  var shown: Tally = Map(), dropped = 0
+  var shown: Picks = Map(), dropped = 0
   if @state.proposal is some(asked) {
     expect @state.file() == before.file() and @state.slips() == before.slips()
     for loss in asked.day.losses {
@@ -134,7 +126,7 @@ fn Trial.answer(edit self, before: App, is_accepted: Bool) -> Bool {
   }
 
   @state.apply_proposal()
-  expect edits.taken_off(before.slips(), @state.slips()) == shown
+  expect taken_off(before.slips(), @state.slips()) == shown
   expect before.choice_count() - @state.choice_count() == dropped
   true
 }

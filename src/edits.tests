@@ -1,5 +1,6 @@
 // The CSV files of a small day, and the edits that a picker might make to them, rightly or not.
 import ./fixtures { Few }
+import ./slips { Picks }
 
 type Third = Int where 0 <= it <= 2
 
@@ -91,35 +92,9 @@ pub fn Files.texts(self) -> List<(Text, Text)> {
   [("shelf.csv", shelf), ("orders.csv", orders), ("items.csv", items)]
 }
 
-// Counts of packs, by order and sku.
-pub type Tally = Map<(Text, Text), Int>
-
-fn number(word: Str) -> Int { word.to_int() else panic("{word} isn't a count") }
-
-fn on_slips(slips: Str) -> Tally {
-  var tally: Tally = Map(), order = ""
-  for line in slips.lines() {
-    match line.words().list() {
-      ["ORDER", id, ..] => order = id.trim_suffix(",")
-      ["[", "]", _, sku, count, ..] => tally.get_or_insert((order, sku), 0) += number(count)
-      else => {}
-    }
-  }
-
-  tally
-}
-
-// The packs that are on the first text of slips.txt and not on the second.
-pub fn taken_off(before: Str, after: Str) -> Tally {
-  var tally = on_slips(before)
-  for key, count in on_slips(after) { tally.get_or_insert(key, 0) -= count }
-  tally.retain((_, count) => count > 0)
-  tally
-}
-
 // The packs that the screen says to take out. It has to be wide enough that no line wraps.
-pub fn Files.told_to_take_out(self, screen: Str) -> Tally {
-  var tally: Tally = Map()
+pub fn Files.told_to_take_out(self, screen: Str) -> Picks {
+  var picks: Picks = Map()
   for line in screen.replace("│", "").lines() {
     (whose, some(list)) = line.cut_text(": take out ") else continue
     id = whose.trim().trim_prefix("Order ").cut(',').0
@@ -127,9 +102,9 @@ pub fn Files.told_to_take_out(self, screen: Str) -> Tally {
       [count, .., name] = packs.words().list() else panic("{packs} has no count or no name")
       rice = @shelf.first_where(each => name == if each.is_listed { each.name } else { each.sku })
         else panic("{name} isn't a product")
-      tally.get_or_insert((id, rice.sku), 0) += number(count)
+      picks.get_or_insert((id, rice.sku), 0) += count.to_int() else panic("{count} isn't a count")
     }
   }
 
-  tally
+  picks
 }

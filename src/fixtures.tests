@@ -1,6 +1,5 @@
 // Shops for the other tests.
 import ./ledger { Ledger }
-import ./losses { Loss }
 import ./measures { Count }
 import ./opening
 import ./saved { Restored }
@@ -49,11 +48,6 @@ pub fn reopen(take store: Shop, file: [u8]) -> (Ledger, Restored) {
 
 // Takes pairs of a product's position and a count.
 pub fn packs(counts: [(Size, Count)]) -> Packs { Map.of_pairs(copy counts) }
-
-// Each loss as the notice gives it, on one line.
-pub fn notice(books: Ledger, list: [Loss]) -> List<Text> {
-  list.map(loss => "{loss.heading(books.store.value)}. {loss.reason}")
-}
 
 // Small ranges make generated orders compete for the same packs.
 pub type Few = Int where 0 <= it <= 3

@@ -1,5 +1,5 @@
+import ./days { choose, file_of, notice_of, start_in }
 import ./fixtures { packs }
-import ./saved
 
 // Ann has two Basmati, and a Plain for her third. Bo has two Pilau, and a refund for his Basmati.
 const day = """
@@ -26,16 +26,15 @@ fn read_day(text: Str) -> Shop {
 
 // Each edit replaces one piece of the files with another.
 fn notice_after(edits: [(Str, Str)]) -> List<Text> {
-  var books = fixtures.reopen(read_day(day), saved.blank_file).0, text: Text = day
-  books.choose(0, packs([(1, 1)]))
-  books.choose(1, packs([]))
+  var before = start_in(read_day(day)), text: Text = day
+  choose(edit before, 0, packs([(1, 1)]))
+  choose(edit before, 1, packs([]))
   for (from, to) in edits {
     expect text.contains(from)
     text = text.replace(from, to)
   }
 
-  reopened = fixtures.reopen(read_day(text), fixtures.encode(books, [0, 1]))
-  fixtures.notice(reopened.0, reopened.1.losses)
+  notice_of(start_in(read_day(text), file_of(before)))
 }
 
 test "an edit that takes nothing away has no loss" {

@@ -5,6 +5,7 @@ import extra/tui
 import server/scenarios { CommandResult, HostProcess, becomes_true, run_command, start_command }
 import ./edits { Edit, Files, Row }
 import ./fixtures { Few, items_csv, orders_csv, shelf_csv }
+import ./slips { taken_off }
 
 const sample: [(Str, [u8])] = [
   ("day/shelf.csv", shelf_csv),
@@ -565,28 +566,28 @@ fn leave(program: HostProcess, way: WayOut) {
   expect program.wait_for_exit(10s) is some(code) and code != 0
 }
 
-data Round { choices: Few, changes: [Edit; 2], way_out: WayOut }
+data Cycle { choices: Few, changes: [Edit; 2], way_out: WayOut }
 
 test "whatever is edited, a start takes away just what it showed, and only after Enter" (
   on_shelf: [Few; 3],
   items: [Row; 3],
-  rounds: [Round; 2],
+  cycles: [Cycle; 2],
 ) with scenarios {
   scenarios.run(main, autostart: false, files: anns_day, () => {
     var files = Files.new(on_shelf, items)
     write_files(files)
-    for round in rounds {
-      choose_some(round.choices)
+    for cycle in cycles {
+      choose_some(cycle.choices)
       (unedited, before) = (files, saved_files())
       (slips, choices) = (day_file("slips.txt"), saved_choice_count())
-      for change in round.changes { files.apply(change) }
+      for change in cycle.changes { files.apply(change) }
 
       write_files(files)
       (program, notice) = start_on_large_screen()
       if notice is none {
         quit(program)
       } else {
-        leave(program, round.way_out)
+        leave(program, cycle.way_out)
         expect saved_files() == before
         write_files(unedited)
         quit(carry_on("Missing items"))
@@ -596,8 +597,7 @@ test "whatever is edited, a start takes away just what it showed, and only after
         accept(launch(notice_title))
       }
 
-      (lost, dropped) =
-        (edits.taken_off(slips, day_file("slips.txt")), choices - saved_choice_count())
+      (lost, dropped) = (taken_off(slips, day_file("slips.txt")), choices - saved_choice_count())
       expect (notice is none) == (lost.is_empty() and dropped == 0)
       expect files.told_to_take_out(notice else "") == lost
       expect (notice else "").count("is dropped") == dropped

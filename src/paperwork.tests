@@ -1,5 +1,6 @@
 import ./fixtures { Few, every_substitute, packs, sold_out }
 import ./opening
+import ./slips { packs_on }
 
 fn morning() -> Ledger {
   shelf = """
@@ -105,17 +106,6 @@ fn mixed_day(on_shelf: [Few; 4], items: SmallItems) -> Ledger {
   opening.open_ledger(fixtures.read_shop(shelf, orders, rows))
 }
 
-// Adds up the rows that have a box to tick, by product.
-fn packs_on(printed: Str) -> List<Int> {
-  var counts = List.filled(4, 0)
-  for row in printed.lines() {
-    ["[", "]", _, sku, count, ..] = row.words().list() else continue
-    counts[sku.to_int() else panic("{row}")] += count.to_int() else panic("{row}")
-  }
-
-  counts
-}
-
 test "read back, each order has one slip, with just the packs and the bill that were chosen" (
   on_shelf: [Few; 4],
   items: SmallItems,
@@ -143,7 +133,8 @@ test "read back, each order has one slip, with just the packs and the bill that 
 
     one = printed.remove(0)
     is_ready = not lines.any(line => line.is_waiting())
-    expect one.starts_with("ORDER {order.id},") and packs_on(one) == counts
+    expect one.starts_with("ORDER {order.id},")
+    expect List.filled_by(4, sku => packs_on(one, "{sku}")) == counts
     expect one.contains("\nBill: {money(cents)}") and one.contains("NOT READY") != is_ready
     expect one.count("Refunded") == lines.count(line => line.choice?.packs.is_empty() == true)
 

@@ -1,35 +1,12 @@
 // Days on which the picker chooses and undoes, and the files are edited between her starts.
 import random
+import ./days { choose, file_of, notice_of, start_in, undo }
 import ./fixtures { Few, every_substitute, packs }
 import ./ledger { Choice, Ledger }
 import ./measures { Count }
+import ./round { Day }
 import ./saved
 import ./shop { Item, Order, Shop }
-
-// `file` is what choices.json holds, and `notice` what the picker accepted at the last start.
-type Day { books: Ledger, history: List<Size>, notice: List<Text>, file: Text }
-
-fn Day.start(take store: Shop, file: [u8]) -> Day {
-  (books, restored) = fixtures.reopen(store, file)
-  Day {
-    books,
-    history: restored.history,
-    notice: fixtures.notice(books, restored.losses),
-    file: fixtures.encode(books, restored.history),
-  }
-}
-
-fn Day.choose(edit self, line: Size, counts: shop.Packs) {
-  @books.choose(line, counts)
-  @history.push(line)
-  @file = fixtures.encode(@books, @history)
-}
-
-fn Day.undo(edit self, line: Size) {
-  @books.undo(line)
-  @history.retain(each => each != line)
-  @file = fixtures.encode(@books, @history)
-}
 
 // Ann, who is vegan, and Bo each ordered a pack of A.
 fn three_rices(on_shelf: [Few; 3]) -> Shop {
@@ -49,7 +26,7 @@ type Rice = Int where 0 <= it <= 2
 type Quantity = Int where 1 <= it <= 2
 
 // Each u8 selects one of the lines, orders or substitutes that there are by then.
-type Edit =
+type ShopChange =
   | new_order(rice: Rice, quantity: Quantity, is_vegan: Bool, leaves_first: Bool)
   | new_item(beside: u8, rice: Rice, quantity: Quantity, is_above: Bool)
   | swap_rows(first: u8, second: u8)
@@ -60,24 +37,24 @@ type Edit =
   | change_size(Rice)
 
 // The picker decides some of the waiting lines, may undo a choice, and quits. Then comes the edit.
-data Round { picks: [u8?; 3], undone: u8?, change: Edit }
+data Session { picks: [u8?; 3], undone: u8?, change: ShopChange }
 
-fn Day.work(edit self, round: Round) {
-  for pick in round.picks {
+fn Day.work(edit self, session: Session) {
+  for pick in session.picks {
     number = pick else continue
     waiting = @books.queue().filter(line => @books.lines[line].is_waiting())
     if waiting.is_empty() { break }
     line = waiting[number % waiting.size]
     possible = every_substitute(@books, line) + [packs([])]
-    @choose(line, possible[number / waiting.size % possible.size])
+    choose(edit self, line, possible[number / waiting.size % possible.size])
   }
 
-  if round.undone is some(number) and not @history.is_empty() {
-    @undo(@history[number % @history.size])
+  if session.undone is some(number) and not @history.is_empty() {
+    undo(edit self, @history[number % @history.size])
   }
 }
 
-fn edited(store: Shop, change: Edit) -> Shop {
+fn edited(store: Shop, change: ShopChange) -> Shop {
   var products = store.products, orders = store.orders, items = store.items
   match change {
     :new_order(product, quantity, is_vegan, leaves_first) => {
@@ -135,7 +112,7 @@ fn Day.set_aside(self, order: Str, product: Size) -> Int {
 
 // Only a lower count, a changed price or size, or a change in what the line itself is missing can
 // drop its choice.
-fn can_drop(change: Edit, books: Ledger, at: Size) -> Bool {
+fn can_drop(change: ShopChange, books: Ledger, at: Size) -> Bool {
   line = books.lines[at]
   given = line.choice?.packs else packs([])
   match change {
@@ -149,11 +126,11 @@ fn can_drop(change: Edit, books: Ledger, at: Size) -> Bool {
 }
 
 // Starts again after the edit, if there is one, and checks that the promises are kept.
-fn Day.restart(self, change: Edit? = none) -> Day {
+fn Day.restart(self, change: ShopChange? = none) -> Day {
   store = @books.store.value
-  next = Day.start(change.map(each => edited(store, each)) else store, @file)
+  next = start_in(change.map(each => edited(store, each)) else store, file_of(self))
 
-  if change is none { expect next.notice.is_empty() }
+  if change is none { expect notice_of(next).is_empty() }
 
   // A choice that stands says just what it did.
   var kept = next.promises()
@@ -181,13 +158,13 @@ fn Day.restart(self, change: Edit? = none) -> Day {
 
 test "whatever is edited, and however often she starts again, every other promise is kept" (
   on_shelf: [Few; 3],
-  rounds: [Round; 8],
+  sessions: [Session; 8],
 ) {
-  var day = Day.start(three_rices(on_shelf), saved.blank_file)
-  for round in rounds {
-    day.work(round)
+  var day = start_in(three_rices(on_shelf))
+  for session in sessions {
+    day.work(session)
     _ = day.restart()
-    day = day.restart(round.change)
+    day = day.restart(session.change)
     _ = day.restart()
   }
 }
@@ -200,30 +177,31 @@ const file_with_dropped_choice = `{"choices":[`
   + `{"order":"2","sku":"A","packs":0,"choice":1,"quantity":1,"cents_each":300}],"spare":{}}`
 
 test "an older file's dropped choice comes back only when it displaces no other" {
-  mended = Day.start(three_rices([0, 3, 0]), file_with_dropped_choice)
-  expect mended.history == [0, 1] and mended.notice.is_empty()
+  mended = start_in(three_rices([0, 3, 0]), file_with_dropped_choice)
+  expect mended.history == [0, 1] and notice_of(mended).is_empty()
 
-  day = Day.start(three_rices([0, each(1, 2), 0]), file_with_dropped_choice)
+  day = start_in(three_rices([0, each(1, 2), 0]), file_with_dropped_choice)
   expect day.history == [1]
-    and day.notice == [
+    and notice_of(day) == [
       "Order 1, Ann: take out 2 × 1 kg B. The substitute for A is dropped, as those packs aren't free.",
     ]
 
-  later = Day.start(three_rices([0, 3, 0]), day.file)
-  expect later.history == [1] and later.notice.is_empty()
+  later = start_in(three_rices([0, 3, 0]), file_of(day))
+  expect later.history == [1] and notice_of(later).is_empty()
 }
 
 test "an older file's dropped choice takes out no pack that the slip has as ordered" {
   store = edited(three_rices([0, 3, 0]), :new_item(0, 1, 2, false))
   row = `{"order":"1","sku":"B","packs":2,"quantity":2,"cents_each":300},`
-  day = Day.start(store, file_with_dropped_choice.replace(`"set_aside":[`, `"set_aside":[` + row))
-  expect day.notice.size == 1 and day.notice[0].starts_with("Order 1, Ann: nothing to take out.")
+  day = start_in(store, file_with_dropped_choice.replace(`"set_aside":[`, `"set_aside":[` + row))
+  expect notice_of(day).size == 1
+    and notice_of(day)[0].starts_with("Order 1, Ann: nothing to take out.")
 }
 
 test "raising one of two like items drops its own choice, and not the other's" {
-  var day = Day.start(edited(three_rices([0, 1, 0]), :new_item(0, 0, 1, false)), saved.blank_file)
-  day.choose(0, packs([]))
-  day.choose(1, packs([(1, 1)]))
+  var day = start_in(edited(three_rices([0, 1, 0]), :new_item(0, 0, 1, false)))
+  choose(edit day, 0, packs([]))
+  choose(edit day, 1, packs([(1, 1)]))
   expect day.restart(:raise_quantity(0)).books.lines[1] == day.books.lines[1]
 }
 
@@ -237,19 +215,20 @@ fn anns_rows(rows: Str) -> Shop {
 }
 
 test "a new item above one for the same product doesn't take its packs or its choice" {
-  var day = Day.start(anns_rows("1,A,3,3"), saved.blank_file)
-  day.choose(0, packs([(1, 1)]))
-  next = Day.start(anns_rows("{each("1,A,1,3", "1,A,3,2")}\n1,A,3,3\n2,A,1,3"), day.file)
-  expect next.books.lines[1] == day.books.lines[0] and next.notice.is_empty()
+  var day = start_in(anns_rows("1,A,3,3"))
+  choose(edit day, 0, packs([(1, 1)]))
+  next = start_in(anns_rows("{each("1,A,1,3", "1,A,3,2")}\n1,A,3,3\n2,A,1,3"), file_of(day))
+  expect next.books.lines[1] == day.books.lines[0] and notice_of(next).is_empty()
 }
 
 test "an order keeps its packs of a product, however its rows for that are rewritten" {
-  day = Day.start(anns_rows("1,A,2,3"), saved.blank_file)
-  next = Day.start(anns_rows("{each("1,A,1,3\n1,A,3,3", "1,A,1,3\n1,A,1,3")}\n2,A,1,3"), day.file)
+  day = start_in(anns_rows("1,A,2,3"))
+  next =
+    start_in(anns_rows("{each("1,A,1,3\n1,A,3,3", "1,A,1,3\n1,A,1,3")}\n2,A,1,3"), file_of(day))
   expect next.set_aside("1", 0) == 2 and next.set_aside("2", 0) == 0
 }
 
-const late_order_for_b = Edit.new_order(1, 1, false, false)
+const late_order_for_b = ShopChange.new_order(1, 1, false, false)
 
 test "a file from before the choices were tied to their items still carries on" {
   item = `{"order":"1","sku":"A","missing":1,"cents_each":300}`
@@ -257,34 +236,34 @@ test "a file from before the choices were tied to their items still carries on" 
   set_aside = `[{"order":"1","sku":"A","packs":0},{"order":"2","sku":"A","packs":0}]`
   file = `{"choices":[` + choice + `],"set_aside":` + set_aside + `}`
   store = three_rices([0, 1, 1])
-  expect Day.start(store, file).history == [0]
+  expect start_in(store, file).history == [0]
 
-  late = Day.start(edited(store, late_order_for_b), file)
+  late = start_in(edited(store, late_order_for_b), file)
   expect late.history == [0] and late.books.lines[2].is_waiting()
 
-  delivered = Day.start(edited(store, :raise_count(0)), file)
-  expect delivered.set_aside("1", 0) == 1 and delivered.notice.size == 1
+  delivered = start_in(edited(store, :raise_count(0)), file)
+  expect delivered.set_aside("1", 0) == 1 and notice_of(delivered).size == 1
 }
 
 // Ann was given the only B, and then order 3 came for one.
 fn day_with_late_order() -> Day {
-  var day = Day.start(three_rices([0, 1, 3]), saved.blank_file)
-  day.choose(0, packs([(1, 1)]))
+  var day = start_in(three_rices([0, 1, 3]))
+  choose(edit day, 0, packs([(1, 1)]))
   day.restart(late_order_for_b)
 }
 
 // Order 3 was given a C, and then Ann's choice was undone.
 fn day_with_freed_pack() -> Day {
   var day = day_with_late_order()
-  day.choose(2, packs([(2, 1)]))
-  day.undo(0)
+  choose(edit day, 2, packs([(2, 1)]))
+  undo(edit day, 0)
   day
 }
 
 test "a count that's lowered by mistake hands a substitute to a late order only after Enter" {
   day = day_with_late_order()
   lowered = day.restart(:lower_count(1))
-  expect lowered.history.is_empty() and lowered.notice.size == 1
+  expect lowered.history.is_empty() and notice_of(lowered).size == 1
   expect day.restart().books == day.books
   expect lowered.restart(:raise_count(1)).set_aside("3", 1) == 1
 }
@@ -293,40 +272,40 @@ test "a dropped choice's pack goes to a waiting item that ordered it, and displa
   var day = day_with_late_order()
   expect day.restart(:change_price(1)).set_aside("3", 1) == 1
 
-  day.choose(2, packs([(2, 1)]))
+  choose(edit day, 2, packs([(2, 1)]))
   expect day.restart(:change_price(1)).restart().history == [2]
 }
 
 test "a freed pack can be the substitute of an item that ordered it" {
   var day = day_with_late_order()
-  day.undo(0)
-  day.choose(2, packs([(1, 1)]))
+  undo(edit day, 0)
+  choose(edit day, 2, packs([(1, 1)]))
   expect day.restart().books == day.books
 }
 
 test "a freed pack goes to the waiting item with the fewest alternatives" {
   var day = day_with_late_order().restart(:new_order(1, 1, true, false))
-  day.undo(0)
+  undo(edit day, 0)
   next = day.restart()
   expect next.set_aside("3", 1) == 0 and next.set_aside("4", 1) == 1
 }
 
 test "a freed pack covers a raised quantity, and the choice stays" {
   next = day_with_freed_pack().restart(:raise_quantity(2))
-  expect next.set_aside("3", 1) == 1 and next.history == [2] and next.notice.is_empty()
+  expect next.set_aside("3", 1) == 1 and next.history == [2] and notice_of(next).is_empty()
 }
 
 test "a delivery takes the place of a choice, though a freed pack didn't" {
   next = day_with_freed_pack().restart().restart(:raise_count(1))
   expect next.set_aside("3", 1) == 1
-    and next.notice == [
+    and notice_of(next) == [
       "Order 3, Ann: take out 1 × 1 kg C. The substitute for B is dropped, as what's missing has changed.",
     ]
 }
 
 // As if a pack of this product had been the substitute of an order that was then canceled.
 fn Day.file_with_freed(self, sku: Str) -> Text {
-  var contents = saved.decode(@file)
+  var contents = saved.decode(file_of(self))
   contents.spare[sku] = 1
   contents.encode()
 }
@@ -334,9 +313,9 @@ fn Day.file_with_freed(self, sku: Str) -> Text {
 test "a lower count takes the pack from an order that could have a freed one instead" {
   one_left = fixtures.rice_shop(["A,1 kg,3,1,", "B,1 kg,2,1,vegan"], ["Ann,vegan,1", "Cy,kosher,1"])
   store = edited(one_left.store.value, late_order_for_b)
-  var day = Day.start(edited(edited(store, :raise_count(0)), :lower_count(1)), saved.blank_file)
-  day.choose(2, packs([]))
-  next = Day.start(store, day.file_with_freed("R1"))
+  var day = start_in(edited(edited(store, :raise_count(0)), :lower_count(1)))
+  choose(edit day, 2, packs([]))
+  next = start_in(store, day.file_with_freed("R1"))
   expect next.set_aside("2", 0) == 1 and next.books.free == [0, 1]
 }
 
@@ -345,23 +324,24 @@ test "a substitute that this very start drops is an alternative for the others" 
     ["A,1 kg,3,0,", "B,1 kg,2,1,vegan"],
     ["Ann,vegan,1", "Bo,vegan,1", "Cy,kosher,1"],
   )
-  var day = Day.start(books.store.value, saved.blank_file)
-  day.choose(1, packs([(1, 1)]))
-  next = Day.start(edited(edited(books.store.value, :change_price(1)), :raise_count(0)), day.file)
+  var day = start_in(books.store.value)
+  choose(edit day, 1, packs([(1, 1)]))
+  next =
+    start_in(edited(edited(books.store.value, :change_price(1)), :raise_count(0)), file_of(day))
   expect next.set_aside("3", 0) == 1 and next.books.free == [0, 1]
 }
 
 test "an item whose refund is dropped isn't then passed over for a freed pack" {
   one_free = fixtures.rice_shop(["A,1 kg,3,1,", "B,1 kg,2,1,"], ["Ann,vegan,3"]).store.value
-  var day = Day.start(edited(one_free, :lower_count(0)), saved.blank_file)
-  day.choose(0, packs([]))
+  var day = start_in(edited(one_free, :lower_count(0)))
+  choose(edit day, 0, packs([]))
   store = edited(edited(one_free, :raise_count(0)), :new_order(0, 1, false, false))
-  expect Day.start(store, day.file_with_freed("R0")).set_aside("1", 0) == 2
+  expect start_in(store, day.file_with_freed("R0")).set_aside("1", 0) == 2
 }
 
 test "an item that has some of its packs is still judged by its whole quantity" {
   books = fixtures.rice_shop(["A,1 kg,3,3,", "B,1 kg,2,1,"], ["Ann,,4", "Bo,,3"])
-  next = Day.start(books.store.value, saved.blank_file).restart(:raise_count(0))
+  next = start_in(books.store.value).restart(:raise_count(0))
   expect next.set_aside("1", 0) == 4
 }
 
@@ -375,17 +355,17 @@ fn one_kosher(basmati: Count) -> Shop {
 }
 
 test "a delivery goes first to an order whose only alternative was given to another" {
-  var day = Day.start(one_kosher(0), saved.blank_file)
-  if each(true, false) { day.choose(0, packs([(1, 1)])) }
-  day.choose(1, packs([(2, 1)]))
-  next = Day.start(one_kosher(1), day.file)
+  var day = start_in(one_kosher(0))
+  if each(true, false) { choose(edit day, 0, packs([(1, 1)])) }
+  choose(edit day, 1, packs([(2, 1)]))
+  next = start_in(one_kosher(1), file_of(day))
   expect next.set_aside("3", 0) == 1 and next.promises() == day.promises()
 }
 
 test "a substitute that's no longer on the shelf isn't an alternative" {
-  var day = Day.start(one_kosher(0), saved.blank_file)
-  day.choose(1, packs([(2, 1)]))
-  next = Day.start(edited(one_kosher(1), :lower_count(2)), day.file)
+  var day = start_in(one_kosher(0))
+  choose(edit day, 1, packs([(2, 1)]))
+  next = start_in(edited(one_kosher(1), :lower_count(2)), file_of(day))
   expect next.set_aside("2", 0) == 1
 }
 
@@ -408,11 +388,11 @@ fn alternatives_by_hand(books: Ledger, at: Size) -> (Int, Bool) {
 
 test "a delivered pack never passes a waiting item that has fewer alternatives left" (
   on_shelf: [Few; 3],
-  rounds: [Round; 8],
+  sessions: [Session; 8],
 ) {
-  var day = Day.start(three_rices(on_shelf), saved.blank_file)
-  for round in rounds {
-    day.work(round)
+  var day = start_in(three_rices(on_shelf))
+  for session in sessions {
+    day.work(session)
     before = day.restart()
     turn = List.filled_by(day.books.lines.size, at => (alternatives_by_hand(before.books, at), at))
     for rice in 0..3 {
@@ -430,19 +410,19 @@ test "a delivered pack never passes a waiting item that has fewer alternatives l
       }
     }
 
-    day = day.restart(round.change)
+    day = day.restart(session.change)
   }
 }
 
 test "swapping an order's two rows for a product drops no choice" {
-  var day = Day.start(anns_rows("1,A,2,3\n1,A,1,2"), saved.blank_file)
-  day.choose(1, packs([(1, 1)]))
-  next = Day.start(anns_rows("1,A,1,2\n1,A,2,3"), day.file)
-  expect next.notice.is_empty() and next.books.lines == day.books.lines.reversed()
+  var day = start_in(anns_rows("1,A,2,3\n1,A,1,2"))
+  choose(edit day, 1, packs([(1, 1)]))
+  next = start_in(anns_rows("1,A,1,2\n1,A,2,3"), file_of(day))
+  expect notice_of(next).is_empty() and next.books.lines == day.books.lines.reversed()
 }
 
 // It adds no second item to an order, so each order's id tells its line.
-fn some_edit(edit rng: random.Rng) -> Edit {
+fn some_change(edit rng: random.Rng) -> ShopChange {
   rice = rng.below(3)
   match rng.below(10) {
     0..=3 => :new_order(rice, rng.between(1, 2), rng.below(2) == 0, rng.below(2) == 0)
@@ -498,15 +478,15 @@ test "by what's free afterward, no pack goes to an item with a substitute ahead 
 ) {
   var rng = random.new(seed)
   for _ in 0..10 {
-    var day = Day.start(three_rices([0, rng.below(4), rng.below(4)]), saved.blank_file)
+    var day = start_in(three_rices([0, rng.below(4), rng.below(4)]))
     for _ in 0..8 {
       picks: [u8?; 3] = [u8(rng.below(256)), u8(rng.below(256)), none]
-      round = Round { picks, undone: u8(rng.below(256)), change: some_edit(edit rng) }
-      day.work(round)
+      session = Session { picks, undone: u8(rng.below(256)), change: some_change(edit rng) }
+      day.work(session)
 
-      var store = edited(day.books.store.value, round.change)
-      for _ in 0..rng.below(3) { store = edited(store, some_edit(edit rng)) }
-      next = Day.start(store, day.file)
+      var store = edited(day.books.store.value, session.change)
+      for _ in 0..rng.below(3) { store = edited(store, some_change(edit rng)) }
+      next = start_in(store, file_of(day))
       day.expect_nobody_passed_over(next)
       day = next
     }

@@ -1,4 +1,5 @@
 import random
+import ./days { choose, file_of, notice_of, start_on, undo }
 import ./fixtures { every_substitute, packs }
 import ./plan { Outlook }
 
@@ -7,11 +8,6 @@ const shelf = """
   B,Basmati,rice,1 kg,3.00,0,,4A
   U,Pilau,rice,1 kg,2.50,9,,4A
   """
-
-fn start_on(products: Str, orders: Str, items: Str, file: [u8]) -> Day {
-  contents = saved.decode(file)
-  open(Frozen.of(sheets.read(products, orders, items, gone.ids_of(contents.gone))), contents)
-}
 
 // Each order is "id,departs", and is for one Basmati.
 fn start(orders: [Str], file: [u8] = saved.blank_file) -> Day {
@@ -24,25 +20,12 @@ fn start(orders: [Str], file: [u8] = saved.blank_file) -> Day {
   start_on(shelf, rows, items, file)
 }
 
-fn Day.file(self) -> Text { @round.record(@books, @history).encode() }
-
 fn Day.line_of(self, id: Str) -> Size {
   @books.lines.find_where(each => @books.store.orders[each.item.order].id == id)
     else panic("the order is here")
 }
 
-fn Day.choose(edit self, id: Str, counts: shop.Packs) {
-  line = @line_of(id)
-  @books.choose(line, counts)
-  @history.push(line)
-}
-
-fn Day.give_pilau(edit self, id: Str) { @choose(id, packs([(1, 1)])) }
-
-fn Day.undo(edit self, position: Size) {
-  @books.undo(@history.remove(position))
-  @round.forget_choice(position)
-}
+fn Day.give_pilau(edit self, id: Str) { choose(edit self, @line_of(id), packs([(1, 1)])) }
 
 fn Day.send(edit self, id: Str) {
   order = @books.store.orders.find_where(each => each.id == id) else panic("the order is listed")
@@ -70,16 +53,17 @@ test "an order that has gone is the same after a restart, and its packs aren't i
   expect day.history == [2, 1] and day.round.gone_count("U") == 1
   expect day.books.store.products[1].on_shelf == 8 and day.books.free == [0, 6]
 
-  again = start(four_orders, day.file())
+  again = start(four_orders, file_of(day))
   expect again.books == day.books and again.history == day.history and again.losses.is_empty()
-  expect again.file() == day.file() and again.round.slips(again.books) == day.round.slips(day.books)
+  expect file_of(again) == file_of(day)
+    and again.round.slips(again.books) == day.round.slips(day.books)
 }
 
 test "a gone order keeps its place, whatever becomes of its row or of the others" {
   var day = start(four_orders)
   day.give_pilau("c")
   day.send("c")
-  file = day.file()
+  file = file_of(day)
   expect start(["a,17:00", "b,18:00", "d,18:00"], file).listed() == "a b c* d"
   expect start(["c,9:00", "a,17:00", "b,18:00", "d,18:00"], file).listed() == "a b c* d"
   expect start(["a,20:00", "b,18:00", "d,18:00"], file).listed() == "b c* d a"
@@ -97,7 +81,7 @@ test "orders that leave together keep their places, in whichever order they're s
   for id in ids {
     day.give_pilau(id)
     day.send(id)
-    day = start(four_orders, day.file())
+    day = start(four_orders, file_of(day))
   }
 
   expect day.listed() == "a b* c* d*"
@@ -108,13 +92,13 @@ const anns_items = "order,sku,quantity,price\n1,U,1,2.50\n1,U,2,2.00\n"
 
 // Ann's order leaves, and then this is replaced wherever it is in the files.
 fn after_edit(from: Str, to: Str) -> Day {
-  var day = start_on(shelf, anns_order, anns_items, saved.blank_file)
+  var day = start_on(shelf, anns_order, anns_items)
   day.send("1")
   after = start_on(
     shelf.replace(from, to),
     anns_order.replace(from, to),
     anns_items.replace(from, to),
-    day.file(),
+    file_of(day),
   )
   expect after.losses.is_empty() and after.round.parcels == day.round.parcels
   expect after.books.lines.is_empty()
@@ -175,7 +159,7 @@ test "a recount is the reason for what it takes away" {
 }
 
 fn Day.with_shelf(self, products: Str) -> Day {
-  start_on(products, "order,customer,departs,diet\n", "order,sku,quantity,price\n", @file())
+  start_on(products, "order,customer,departs,diet\n", "order,sku,quantity,price\n", file_of(self))
 }
 
 fn Day.pilau_in_store(self) -> Count { @books.store.products[1].on_shelf }
@@ -204,9 +188,9 @@ test "a start gives the count in shelf.csv as its reason, beside the packs that 
   stocked = shelf.replace("3.00,0,", "3.00,2,")
   orders = "order,customer,departs,diet\n1,Ann,17:00,\n2,Bo,18:00,\n"
   items = "order,sku,quantity,price\n1,B,1,3\n2,B,1,3\n"
-  var day = start_on(stocked, orders, items, saved.blank_file)
+  var day = start_on(stocked, orders, items)
   day.send("1")
-  expect start_on(shelf, orders, items, day.file()).reasons()
+  expect start_on(shelf, orders, items, file_of(day)).reasons()
     == ["This comes off the slip, as the count in shelf.csv is now 0, less 1 gone."]
 }
 
@@ -215,13 +199,13 @@ fn Day.brought_back(self, at: Size) -> Day { @round.bring_back(@books, @history,
 test "an order that's brought back has its choices in their old places" {
   var day = start(four_orders)
   for id in ["d", "a", "b", "c"] { day.give_pilau(id) }
-  before = day.file()
+  before = file_of(day)
   day.send("b")
-  expect day.brought_back(0).file() == before
+  expect file_of(day.brought_back(0)) == before
 
   // This drops c's choice, which is the latest. Then d's is undone, and c's is made again.
   day = day.recounted(1, 2)
-  day.undo(0)
+  undo(edit day, day.line_of("d"))
   day.give_pilau("c")
   back = day.brought_back(0)
   expect back.history == [0, 1, 2] and back.losses.is_empty()
@@ -231,15 +215,14 @@ test "packs that arrived meanwhile displace its choice, but one that an undo fre
   stocked = shelf.replace("2.50,9,", "2.50,1,") + "\nP,Plain,rice,1 kg,2.00,1,,4A"
   (orders, items) =
     ("order,customer,departs,diet\n1,Ann,17:00,\n", "order,sku,quantity,price\n1,B,1,3\n")
-  var day = start_on(stocked, orders, items, saved.blank_file)
+  var day = start_on(stocked, orders, items)
   day.give_pilau("1")
 
   // Bo ordered the Pilau that Ann has, and leaves with the Plain.
-  day = start_on(stocked, orders + "2,Bo,18:00,\n", items + "2,U,1,3\n", day.file())
-  day.books.choose(1, packs([(2, 1)]))
-  day.history.push(1)
+  day = start_on(stocked, orders + "2,Bo,18:00,\n", items + "2,U,1,3\n", file_of(day))
+  choose(edit day, 1, packs([(2, 1)]))
   day.send("2")
-  day.undo(0)
+  undo(edit day, 0)
   expect day.brought_back(0).losses.is_empty() and day.brought_back(0).history == [1]
   expect day.recounted(1, 2).brought_back(0).reasons()
     == ["The substitute for Pilau is dropped, as what's missing has changed."]
@@ -257,8 +240,8 @@ test "an order whose rows were removed comes back only to lose its packs" {
   var day = start(four_orders)
   day.give_pilau("a")
   day.send("a")
-  back = start(["b,18:00"], day.file()).brought_back(0)
-  expect fixtures.notice(back.books, back.losses) == [
+  back = start(["b,18:00"], file_of(day)).brought_back(0)
+  expect notice_of(back) == [
     "Order a: take out 1 × 1 kg Pilau. The substitute for Basmati is dropped, as the order is no longer in orders.csv.",
   ]
   expect back.listed() == "b" and back.books.free == [0, 9]
@@ -274,10 +257,6 @@ fn Day.suggestions(self) -> Map<Text, shop.Packs> {
   )
 }
 
-fn Day.undo_for(edit self, id: Str) {
-  @undo(@history.find(@line_of(id)) else panic("the order has a choice"))
-}
-
 const diets: [Str] = ["", "", "vegan", "halal", "vegan;halal"]
 
 fn Twins.new(edit rng: random.Rng) -> Twins {
@@ -287,15 +266,15 @@ fn Twins.new(edit rng: random.Rng) -> Twins {
   }
 
   (orders, items) = ("order,customer,departs,diet\n", "order,sku,quantity,price\n")
-  day = start_on(products, orders, items, saved.blank_file)
+  day = start_on(products, orders, items)
   var twins = Twins { products, orders, items, kept: day, sent: day }
   for _ in 0..6 { twins.add_order(edit rng, 0) }
   twins
 }
 
 fn Twins.restart(edit self) {
-  @kept = start_on(@products, @orders, @items, @kept.file())
-  @sent = start_on(@products, @orders, @items, @sent.file())
+  @kept = start_on(@products, @orders, @items, file_of(@kept))
+  @sent = start_on(@products, @orders, @items, file_of(@sent))
 }
 
 fn Twins.add_order(edit self, edit rng: random.Rng, rice: Size) {
@@ -313,11 +292,11 @@ fn Twins.work(edit self, edit rng: random.Rng) {
   if @sent.books.lines[line].is_waiting() {
     possible = every_substitute(@sent.books, line) + [packs([])]
     chosen = possible[rng.below(possible.size)]
-    @kept.choose(id, chosen)
-    @sent.choose(id, chosen)
+    choose(edit @kept, @kept.line_of(id), chosen)
+    choose(edit @sent, line, chosen)
   } else if @sent.history.has(line) and rng.below(3) == 0 {
-    @kept.undo_for(id)
-    @sent.undo_for(id)
+    undo(edit @kept, @kept.line_of(id))
+    undo(edit @sent, line)
   } else {
     @sent.send(id)
   }

@@ -1,13 +1,12 @@
 // A Session runs the view with no terminal.
 import extra/tui { Frame }
 import ./advice
+import ./days { start_in }
 import ./fixtures { SmallOrders, SmallShelf, rice_shop, small_shop, sold_out }
 import ./ledger { Ledger }
 import ./losses { Loss }
 import ./plan { Outlook }
 import ./round { Day }
-import ./saved
-import ./sheets { Sheets }
 
 const up = "\x1b[A"
 const down = "\x1b[B"
@@ -15,12 +14,8 @@ const escape = "\x1b"
 
 type Picker { state: App, session: ui.Session }
 
-fn afresh(books: Ledger) -> Day {
-  round.open(Frozen.of(Sheets { store: books.store.value }), saved.decode(saved.blank_file))
-}
-
 fn Picker.new(books: Ledger, size: (Int, Int) = (80, 24)) -> Picker {
-  Picker { state: App.new(afresh(books)), session: ui.Session.new(size) }
+  Picker { state: App.new(start_in(books.store.value)), session: ui.Session.new(size) }
 }
 
 fn Picker.render(edit self) -> Frame {
@@ -305,7 +300,7 @@ test "whatever is pressed, the screen follows the ledger, and undoing it all res
 }
 
 fn at_notice(take list: List<Loss>) -> Picker {
-  day = Day { ..afresh(contested().state.books.value), losses: list }
+  day = Day { ..start_in(contested().state.books.store.value), losses: list }
   Picker { state: App.new(day), session: ui.Session.new((80, 24)) }
 }
 
