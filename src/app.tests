@@ -2,12 +2,12 @@
 // They're judged by the text of the slips and the messages.
 import ./days
 import ./edits { Edit, Files, Row }
-import ./fixtures { Few, every_substitute }
+import ./fixtures { Csv, Few, every_substitute }
 import ./saved
 import ./slips { Picks, packs_on, taken_off }
 
 fn start(files: Files, file: [u8]) -> App {
-  [(_, shelf), (_, orders), (_, items)] = files.texts() else panic("there are three files")
+  Csv { shelf, orders, items } = files.csv()
   App.new(days.start_on(shelf, orders, items, file))
 }
 

@@ -1,5 +1,5 @@
 // The CSV files of a small day, and the edits that a picker might make to them, rightly or not.
-import ./fixtures { Few }
+import ./fixtures { Csv, Few }
 import ./slips { Picks }
 
 type Third = Int where 0 <= it <= 2
@@ -70,8 +70,8 @@ pub fn Files.count(self, sku: Str) -> Size { @shelf[@position(sku)].on_shelf }
 
 pub fn Files.set_count(edit self, sku: Str, count: Size) { @shelf[@position(sku)].on_shelf = count }
 
-// Returns each file's name and text. A removed order or product takes its items with it.
-pub fn Files.texts(self) -> List<(Text, Text)> {
+// A removed order or product takes its items with it.
+pub fn Files.csv(self) -> Csv {
   var shelf = "sku,name,kind,size,price,on_shelf,suits,aisle\n"
   for rice in @shelf.filter(each => each.is_listed) {
     suits = if rice.sku == "P" { "vegan" } else { "" }
@@ -89,7 +89,7 @@ pub fn Files.texts(self) -> List<(Text, Text)> {
     items.add("{row.order + 1},{@shelf[row.rice].sku},{row.quantity},{price}\n")
   }
 
-  [("shelf.csv", shelf), ("orders.csv", orders), ("items.csv", items)]
+  Csv { shelf, orders, items }
 }
 
 // The packs that the screen says to take out. It has to be wide enough that no line wraps.

@@ -1,4 +1,4 @@
-// Shops for the other tests.
+// Shops and keys for the other tests.
 import ./ledger { Ledger }
 import ./measures { Count }
 import ./opening
@@ -9,6 +9,14 @@ import ./shop { Packs, Shop }
 pub const shelf_csv: Str = embed "../sample/shelf.csv"
 pub const orders_csv: Str = embed "../sample/orders.csv"
 pub const items_csv: Str = embed "../sample/items.csv"
+
+// The texts of a round's three files.
+pub data Csv { shelf: Text, orders: Text, items: Text }
+
+pub const up = "\x1b[A"
+pub const down = "\x1b[B"
+pub const home = "\x1b[H"
+pub const escape = "\x1b"
 
 // Reads the files of a round in which no order has gone.
 pub fn read_shop(shelf: Str, orders: Str, items: Str) -> Shop {

@@ -1,38 +1,213 @@
-// These tests run the real main on a simulated machine, with a terminal and a disk.
+// The helpers for the tests that run the real main on a simulated machine, with a terminal and a
+// disk.
 import file_details
 import sim
 import extra/tui
 import server/scenarios { CommandResult, HostProcess, becomes_true, run_command, start_command }
 import ./edits { Edit, Files, Row }
-import ./fixtures { Few, items_csv, orders_csv, shelf_csv }
+import ./fixtures { Csv, Few, down, escape, home, items_csv, orders_csv, shelf_csv, up }
 import ./slips { taken_off }
 
-const sample: [(Str, [u8])] = [
-  ("day/shelf.csv", shelf_csv),
-  ("day/orders.csv", orders_csv),
-  ("day/items.csv", items_csv),
-]
+with scenarios
 
-fn screen(program: HostProcess, columns: u8 = 80, rows: u8 = 24) -> Text {
+// The days that tests begin with.
+
+pub const sample = Csv { shelf: shelf_csv, orders: orders_csv, items: items_csv }
+
+pub const rice_shelf = """
+  sku,name,kind,size,price,on_shelf,suits,aisle
+  B,Basmati,rice,1 kg,3.00,0,,4A
+  P,Plain,rice,1 kg,2.00,1,vegan,4A
+  U,Pilau,rice,1 kg,2.50,5,,4A
+  """
+
+pub const anns_day = Csv {
+  shelf: rice_shelf,
+  orders: "order,customer,departs,diet\n1,Ann,17:00,vegan\n",
+  items: "order,sku,quantity,price\n1,B,1,3.00\n",
+}
+
+pub const three_orders = Csv {
+  shelf: rice_shelf,
+  orders: "order,customer,departs,diet\n1,Ann,17:00,vegan\n2,Bo,19:00,\n3,Cy,18:00,\n",
+  items: "order,sku,quantity,price\n1,B,1,3.00\n2,B,1,3.00\n3,U,2,2.50\n",
+}
+
+// Basmati has run out, and these rices are beside it, each as "name,size,price,on_shelf,suits".
+// Each order is "order,customer,departs,diet,quantity", and is for Basmati.
+pub fn rice_day(rices: [Str], orders: [Str]) -> Csv {
+  var day = Csv {
+    shelf: "sku,kind,aisle,name,size,price,on_shelf,suits\nBasmati,rice,4A,Basmati,1 kg,3.00,0,\n",
+    orders: "order,customer,departs,diet\n",
+    items: "order,sku,quantity,price\n",
+  }
+
+  for rice in rices { day.shelf.add("{rice.cut(',').0},rice,4A,{rice}\n") }
+  for order in orders {
+    (row, some(quantity)) = order.cut_last(',') else panic("an order has a quantity")
+    day.orders.add("{row}\n")
+    day.items.add("{row.cut(',').0},Basmati,{quantity},3.00\n")
+  }
+
+  day
+}
+
+pub fn vegan_cys_day(plain: Int, pilau: Int, quantity: Int) -> Csv {
+  rice_day(
+    ["Plain,1 kg,2.00,{plain},vegan", "Pilau,1 kg,2.50,{pilau},"],
+    ["1,Ann,17:00,,{quantity}", "2,Bo,18:00,,{quantity}", "3,Cy,19:00,vegan,{quantity}"],
+  )
+}
+
+// The folder, which is called day.
+
+pub fn paths_and_texts(day: Csv) -> [(Str, [u8]); 3] {
+  [
+    ("day/shelf.csv", day.shelf.bytes),
+    ("day/orders.csv", day.orders.bytes),
+    ("day/items.csv", day.items.bytes),
+  ]
+}
+
+// Runs the scene on a new machine that has these files. The program isn't started yet.
+pub fn on_day(day: Csv, scene: fn()) {
+  scenarios.run(main, autostart: false, files: paths_and_texts(day), scene: scene)
+}
+
+pub fn write_day(day: Csv) {
+  for (path, text) in paths_and_texts(day) { scenarios.write_file(path, text) }
+}
+
+pub fn day_file(name: Str) -> Text { scenarios.read_file("day/{name}") else "" }
+
+pub fn saved_files() -> List<Text> {
+  ["choices.json", "slips.txt", "messages.txt"].map(name => day_file(name))
+}
+
+pub fn slip_of(order: Int) -> Text {
+  day_file("slips.txt").split_text("\n\n").first_where(slip => slip.starts_with("ORDER {order},"))
+    else panic("every order has a slip")
+}
+
+pub fn edit_file(name: Str, from: Str, to: Str) {
+  expect day_file(name).contains(from)
+  scenarios.write_file("day/{name}", day_file(name).replace(from, to))
+}
+
+// For a day that has `rice_shelf`.
+pub fn set_plain(count: Int) { edit_file("shelf.csv", "2.00,1,", "2.00,{count},") }
+
+pub fn add_order(order: Str, item: Str) {
+  scenarios.write_file("day/orders.csv", "{day_file("orders.csv")}{order}\n")
+  scenarios.write_file("day/items.csv", "{day_file("items.csv")}{item}\n")
+}
+
+// The screen and the keys.
+
+pub fn screen(program: HostProcess, columns: u8 = 80, rows: u8 = 24) -> Text {
   var pane = tui.Pane.new(columns, rows, 0)
   _ = pane.push(program.terminal_output().bytes)
   pane.frame(0).text()
 }
 
-// Types the keys, and waits for the screen to show the text.
-fn press(program: HostProcess, keys: Str, expected: Str) {
-  program.type_text(keys)
-  expect becomes_true(5s, () => screen(program).contains(expected))
+// The screen, with each run of spaces and borders made into one space.
+pub fn words(program: HostProcess) -> Text {
+  screen(program).replace("│", " ").words().list().join(" ")
 }
 
-fn launch(expected: Str) -> HostProcess {
+// `words` is for a text that runs across a table's columns, or from one row to the next.
+pub type Reading = exact | words
+
+// Types the keys, and waits for the screen to show the text.
+pub fn press(program: HostProcess, keys: Str, expected: Str, reading: Reading = :exact) {
+  program.type_text(keys)
+  expect becomes_true(5s, () => match reading {
+    :exact => screen(program).contains(expected)
+    :words => words(program).contains(expected)
+  })
+}
+
+// From the shelf page, types a count for the product in this row.
+pub fn recount(program: HostProcess, row: Size, typed: Str, expected: Str) {
+  press(program, "{home}{down.repeat(row)}c{typed}\r", expected, :words)
+}
+
+// Starting and quitting.
+
+pub const notice_title = "no longer fit the files"
+pub const warning = "the slips and messages are from before the edit, and mustn't be picked from"
+
+pub fn launch(expected: Str) -> HostProcess {
   program = start_command("day", has_terminal: true)
   press(program, "", expected)
   program
 }
 
-test "q quits, and Ctrl-C isn't a success" with scenarios {
-  scenarios.run(main, autostart: false, files: sample, () => {
+// Starts the program, and checks that it has no notice.
+pub fn carry_on(expected: Str) -> HostProcess {
+  program = launch(expected)
+  expect not screen(program).contains("no longer fit")
+  program
+}
+
+pub fn quit(program: HostProcess) {
+  program.type_text("q")
+  expect program.wait_for_exit(5s) == 0
+}
+
+pub fn quit_at_notice(program: HostProcess) {
+  program.type_text("q")
+  expect program.wait_for_exit(5s) == 1 and program.terminal_output().contains(warning)
+}
+
+// Presses Enter at the notice, and then quits.
+pub fn accept(program: HostProcess) {
+  press(program, "\r", "Missing items")
+  quit(program)
+}
+
+pub data Outcome { was_typed: Bool = false, exit_code: Int? = none }
+
+// Starts the program, types the keys if it gets as far as showing the text, and waits for it to
+// end. A slow disk can hold up the start for many seconds.
+pub fn run_under_faults(expected: Str, keys: Str, limit: Duration = 10m) -> Outcome {
+  program = start_command("day", has_terminal: true)
+  expect becomes_true(
+    limit,
+    () => program.exit_code() is not none or screen(program).contains(expected),
+  )
+  was_typed = program.exit_code() is none
+  if was_typed { program.type_text(keys) }
+  exit_code = program.wait_for_exit(limit)
+  expect exit_code is not none
+  Outcome { was_typed, exit_code }
+}
+
+// Openings that several subjects share.
+
+// Starts, takes the suggestion for Ann, who is first, and quits. Returns her slip and her message.
+pub fn give_ann_the_plain(others_waiting: Size = 0) -> (Text, Text) {
+  total = others_waiting + 1
+  program = launch("{total} of {total} waiting")
+  expect screen(program).contains("▶ 1  1 × 1 kg Plain")
+  left = if others_waiting == 0 { "All done" } else { "{others_waiting} of {total} waiting" }
+  press(program, "\r", "{left}  Substituted Ann's")
+  quit(program)
+  expect slip_of(1).contains("1 × 1 kg Plain") and slip_of(1).contains("Bill: 2.00")
+  (slip_of(1), day_file("messages.txt"))
+}
+
+// On `three_orders`, gives Ann the Plain and Bo a Pilau, sends Ann and Cy off, and goes back to the
+// queue.
+pub fn send_ann_and_cy() -> HostProcess {
+  program = launch("2 of 2 waiting")
+  press(program, "\r\rog{down}g", "Ann gone 18:00 3 Cy gone", :words)
+  press(program, "o", "Missing items")
+  program
+}
+
+test "q quits, and Ctrl-C isn't a success" {
+  on_day(sample, () => {
     (key, exit_code) = each(("q", 0), ("\x03", 130))
     program = launch("Tom Becker")
     program.type_text(key)
@@ -40,8 +215,8 @@ test "q quits, and Ctrl-C isn't a success" with scenarios {
   })
 }
 
-test "it says why it can't start" with scenarios {
-  scenarios.run(main, autostart: false, files: sample, () => {
+test "it says why it can't start" {
+  on_day(sample, () => {
     expect run_command("day").stderr.contains("can't use the terminal")
 
     scenarios.write_file("day/shelf.csv", "sku\n")
@@ -58,30 +233,10 @@ test "it says why it can't start" with scenarios {
   })
 }
 
-fn day_file(name: Str) -> Text { scenarios.read_file("day/{name}") else "" }
-
-fn quit(program: HostProcess) {
-  program.type_text("q")
-  expect program.wait_for_exit(5s) == 0
-}
-
-const warning = "the slips and messages are from before the edit, and mustn't be picked from"
-
-fn quit_at_notice(program: HostProcess) {
-  program.type_text("q")
-  expect program.wait_for_exit(5s) == 1 and program.terminal_output().contains(warning)
-}
-
-// Presses Enter at the notice, and then quits.
-fn accept(program: HostProcess) {
-  press(program, "\r", "Missing items")
-  quit(program)
-}
-
 const first_message = "we're sending 1 × 1 kg Everyday Long Grain (1.90)"
 
-test "a choice that has been shown survives a kill, and can still be undone" with scenarios {
-  scenarios.run(main, autostart: false, files: sample, () => {
+test "a choice that has been shown survives a kill, and can still be undone" {
+  on_day(sample, () => {
     first = launch("15 of 15 waiting")
     opening_slips = day_file("slips.txt")
     press(first, "\rr", "13 of 15 waiting")
@@ -98,8 +253,8 @@ test "a choice that has been shown survives a kill, and can still be undone" wit
   })
 }
 
-test "a second picker is kept out until the first has quit" with scenarios {
-  scenarios.run(main, autostart: false, files: sample, () => {
+test "a second picker is kept out until the first has quit" {
+  on_day(sample, () => {
     first = launch("15 of 15 waiting")
     expect run_command("day") == CommandResult {
       exit_code: 1,
@@ -112,8 +267,8 @@ test "a second picker is kept out until the first has quit" with scenarios {
   })
 }
 
-test "a save that fails is shown, and tried again" with scenarios {
-  scenarios.run(main, autostart: false, files: sample, () => {
+test "a save that fails is shown, and tried again" {
+  on_day(sample, () => {
     program = launch("15 of 15 waiting")
     scenarios.set_disk_fault(:full)
     press(program, "\rr", "NOT SAVED")
@@ -128,8 +283,8 @@ test "a save that fails is shown, and tried again" with scenarios {
   })
 }
 
-test "the picker is told of a choice that an edit has spoiled" with scenarios {
-  scenarios.run(main, autostart: false, files: sample, () => {
+test "the picker is told of a choice that an edit has spoiled" {
+  on_day(sample, () => {
     first = launch("15 of 15 waiting")
     press(first, "\rr", "13 of 15 waiting")
     quit(first)
@@ -146,8 +301,8 @@ test "the picker is told of a choice that an edit has spoiled" with scenarios {
   })
 }
 
-test "the last packs stay on the slip that they're on, whatever else is edited" with scenarios {
-  scenarios.run(main, autostart: false, files: sample, () => {
+test "the last packs stay on the slip that they're on, whatever else is edited" {
+  on_day(sample, () => {
     quit(launch("15 of 15 waiting"))
     slips = day_file("slips.txt")
 
@@ -162,11 +317,10 @@ test "the last packs stay on the slip that they're on, whatever else is edited" 
   })
 }
 
-test "packs that arrive stay where they're put, even if they made a choice needless"
-    with scenarios {
-  scenarios.run(main, autostart: false, files: sample, () => {
+test "packs that arrive stay where they're put, even if they made a choice needless" {
+  on_day(sample, () => {
     first = launch("15 of 15 waiting")
-    press(first, "\x1b[Br", "14 of 15 waiting")
+    press(first, "{down}r", "14 of 15 waiting")
     quit(first)
 
     // Tom gets the oat drinks that he was refunded, and three packs of rice are shared out.
@@ -182,8 +336,8 @@ test "packs that arrive stay where they're put, even if they made a choice needl
   })
 }
 
-test "a damaged choices.json is left alone" with scenarios {
-  scenarios.run(main, autostart: false, files: sample, () => {
+test "a damaged choices.json is left alone" {
+  on_day(sample, () => {
     scenarios.write_file("day/choices.json", "\{")
     result = run_command("day")
     expect result.exit_code == 1 and result.stderr.contains("choices.json is damaged")
@@ -191,20 +345,11 @@ test "a damaged choices.json is left alone" with scenarios {
   })
 }
 
-test "whatever fails, a choice that a slip or a clean exit told of is kept" with scenarios {
-  scenarios.run(main, autostart: false, files: sample, () => {
+test "whatever fails, a choice that a slip or a clean exit told of is kept" {
+  on_day(sample, () => {
     var exit_code: Int? = none
     simulate(() => {
-      program = start_command("day", has_terminal: true)
-
-      // A slow disk can hold up the start for many seconds.
-      expect becomes_true(
-        10m,
-        () => program.exit_code() is not none or screen(program).contains("15 of 15 waiting"),
-      )
-      if program.exit_code() is none { program.type_text("\rq") }
-      exit_code = program.wait_for_exit(10m)
-      expect exit_code is not none
+      exit_code = run_under_faults("15 of 15 waiting", "\rq").exit_code
     })
 
     was_told = exit_code == 0 or day_file("slips.txt").contains("R120")
@@ -216,8 +361,8 @@ test "whatever fails, a choice that a slip or a clean exit told of is kept" with
   })
 }
 
-test "a panic in the middle of a save doesn't take the choice back" with scenarios {
-  scenarios.run(main, autostart: false, files: sample, () => {
+test "a panic in the middle of a save doesn't take the choice back" {
+  on_day(sample, () => {
     simulate(replay: "task_panic(Disk.publish, 4)", () => {
       program = launch("15 of 15 waiting")
       press(program, "\r", "NOT SAVED")
@@ -228,30 +373,8 @@ test "a panic in the middle of a save doesn't take the choice back" with scenari
   })
 }
 
-// Starts the program, and checks that it reports no choice as dropped.
-fn carry_on(expected: Str) -> HostProcess {
-  program = launch(expected)
-  expect not screen(program).contains("no longer fit")
-  program
-}
-
-fn edit_file(name: Str, from: Str, to: Str) {
-  expect day_file(name).contains(from)
-  scenarios.write_file("day/{name}", day_file(name).replace(from, to))
-}
-
-fn add_order(order: Str, item: Str) {
-  scenarios.write_file("day/orders.csv", "{day_file("orders.csv")}{order}\n")
-  scenarios.write_file("day/items.csv", "{day_file("items.csv")}{item}\n")
-}
-
-fn slip_of(order: Int) -> Text {
-  day_file("slips.txt").split_text("\n\n").first_where(slip => slip.starts_with("ORDER {order},"))
-    else panic("every order has a slip")
-}
-
-test "a late order doesn't take a substitute off a finished slip" with scenarios {
-  scenarios.run(main, autostart: false, files: sample, () => {
+test "a late order doesn't take a substitute off a finished slip" {
+  on_day(sample, () => {
     first = launch("15 of 15 waiting")
     press(first, "\ry".repeat(15), "All done")
     quit(first)
@@ -265,32 +388,8 @@ test "a late order doesn't take a substitute off a finished slip" with scenarios
   })
 }
 
-const rice_shelf = """
-  sku,name,kind,size,price,on_shelf,suits,aisle
-  B,Basmati,rice,1 kg,3.00,0,,4A
-  P,Plain,rice,1 kg,2.00,1,vegan,4A
-  U,Pilau,rice,1 kg,2.50,5,,4A
-  """
-
-const anns_day: [(Str, [u8])] = [
-  ("day/shelf.csv", rice_shelf),
-  ("day/orders.csv", "order,customer,departs,diet\n1,Ann,17:00,vegan\n"),
-  ("day/items.csv", "order,sku,quantity,price\n1,B,1,3.00\n"),
-]
-
-// Returns her slip and her message.
-fn give_ann_the_plain() -> (Text, Text) {
-  program = launch("1 of 1 waiting")
-  press(program, "\r", "All done")
-  quit(program)
-  expect slip_of(1).contains("1 × 1 kg Plain") and slip_of(1).contains("Bill: 2.00")
-  (slip_of(1), day_file("messages.txt"))
-}
-
-fn set_plain(count: Int) { edit_file("shelf.csv", "2.00,1,", "2.00,{count},") }
-
-test "what a late order can't have is missing, like any other item" with scenarios {
-  scenarios.run(main, autostart: false, files: anns_day, () => {
+test "what a late order can't have is missing, like any other item" {
+  on_day(anns_day, () => {
     papers = give_ann_the_plain()
     add_order("2,Bo,19:00,", "2,P,1,2.00")
     program = carry_on("1 of 2 waiting")
@@ -301,9 +400,8 @@ test "what a late order can't have is missing, like any other item" with scenari
   })
 }
 
-test "a late order takes no substitute, even if it leaves first and has no alternative"
-    with scenarios {
-  scenarios.run(main, autostart: false, files: anns_day, () => {
+test "a late order takes no substitute, even if it leaves first and has no alternative" {
+  on_day(anns_day, () => {
     papers = give_ann_the_plain()
     add_order("2,Bo,16:00,vegan", "2,P,1,2.00")
     program = carry_on("1 of 2 waiting")
@@ -313,8 +411,8 @@ test "a late order takes no substitute, even if it leaves first and has no alter
   })
 }
 
-test "a late order gets the packs that nobody was promised" with scenarios {
-  scenarios.run(main, autostart: false, files: anns_day, () => {
+test "a late order gets the packs that nobody was promised" {
+  on_day(anns_day, () => {
     papers = give_ann_the_plain()
     add_order("2,Bo,19:00,", "2,P,2,2.00")
     set_plain(2)
@@ -325,8 +423,8 @@ test "a late order gets the packs that nobody was promised" with scenarios {
   })
 }
 
-test "a raised quantity takes no substitute" with scenarios {
-  scenarios.run(main, autostart: false, files: anns_day, () => {
+test "a raised quantity takes no substitute" {
+  on_day(anns_day, () => {
     set_plain(2)
     add_order("2,Bo,19:00,", "2,P,1,2.00")
     papers = give_ann_the_plain()
@@ -342,14 +440,13 @@ test "a raised quantity takes no substitute" with scenarios {
   })
 }
 
-test "a pack that an undo frees doesn't displace a choice, however many starts follow"
-    with scenarios {
-  scenarios.run(main, autostart: false, files: anns_day, () => {
+test "a pack that an undo frees doesn't displace a choice, however many starts follow" {
+  on_day(anns_day, () => {
     _ = give_ann_the_plain()
     add_order("2,Bo,19:00,", "2,P,1,2.00")
     second = carry_on("1 of 2 waiting")
     press(second, "\r", "All done")
-    press(second, "\x1b[Au", "Undid Ann's Basmati.")
+    press(second, "{up}u", "Undid Ann's Basmati.")
     quit(second)
 
     for _ in 0..2 {
@@ -362,9 +459,8 @@ test "a pack that an undo frees doesn't displace a choice, however many starts f
   })
 }
 
-test "a pack that an undo frees goes to a waiting item that ordered it, at the next start"
-    with scenarios {
-  scenarios.run(main, autostart: false, files: anns_day, () => {
+test "a pack that an undo frees goes to a waiting item that ordered it, at the next start" {
+  on_day(anns_day, () => {
     _ = give_ann_the_plain()
     add_order("2,Bo,19:00,", "2,P,1,2.00")
     second = carry_on("1 of 2 waiting")
@@ -376,8 +472,8 @@ test "a pack that an undo frees goes to a waiting item that ordered it, at the n
   })
 }
 
-test "a lower count still drops a choice" with scenarios {
-  scenarios.run(main, autostart: false, files: anns_day, () => {
+test "a lower count still drops a choice" {
+  on_day(anns_day, () => {
     _ = give_ann_the_plain()
     set_plain(0)
     program = launch("Basmati is dropped, as those packs aren't free")
@@ -387,20 +483,14 @@ test "a lower count still drops a choice" with scenarios {
   })
 }
 
-test "a delivery of what was ordered still drops a choice" with scenarios {
-  scenarios.run(main, autostart: false, files: anns_day, () => {
+test "a delivery of what was ordered still drops a choice" {
+  on_day(anns_day, () => {
     _ = give_ann_the_plain()
     edit_file("shelf.csv", "3.00,0,", "3.00,1,")
     accept(launch("Basmati is dropped, as what's missing has changed"))
     expect slip_of(1).contains("B  1 × 1 kg Basmati") and slip_of(1).contains("Bill: 3.00")
     expect not slip_of(1).contains("Plain")
   })
-}
-
-const notice_title = "no longer fit the files"
-
-fn saved_files() -> List<Text> {
-  ["choices.json", "slips.txt", "messages.txt"].map(name => day_file(name))
 }
 
 // Ann has the Plain as her substitute, and Bo is waiting for one. Then its price is mistyped.
@@ -414,8 +504,8 @@ fn mistype_the_price() -> List<Text> {
   saved_files()
 }
 
-test "a mistyped price gives no pack away, if she quits to mend it" with scenarios {
-  scenarios.run(main, autostart: false, files: anns_day, () => {
+test "a mistyped price gives no pack away, if she quits to mend it" {
+  on_day(anns_day, () => {
     before = mistype_the_price()
     program = launch("price has changed")
     expect saved_files() == before
@@ -430,8 +520,8 @@ test "a mistyped price gives no pack away, if she quits to mend it" with scenari
   })
 }
 
-test "Enter applies the edit at once, and its dropped choice is gone for good" with scenarios {
-  scenarios.run(main, autostart: false, files: anns_day, () => {
+test "Enter applies the edit at once, and its dropped choice is gone for good" {
+  on_day(anns_day, () => {
     _ = mistype_the_price()
     program = launch("price has changed")
     press(program, "\r", "▶ r  Refund 3.00, as nothing suitable is on the shelf")
@@ -446,8 +536,8 @@ test "Enter applies the edit at once, and its dropped choice is gone for good" w
   })
 }
 
-test "a count that's typed as 0 gives no pack away" with scenarios {
-  scenarios.run(main, autostart: false, files: anns_day, () => {
+test "a count that's typed as 0 gives no pack away" {
+  on_day(anns_day, () => {
     edit_file("items.csv", "1,B,1,3.00", "1,P,1,2.00")
     quit(carry_on("All done"))
     add_order("2,Bo,16:00,vegan", "2,P,1,2.00")
@@ -461,8 +551,8 @@ test "a count that's typed as 0 gives no pack away" with scenarios {
   })
 }
 
-test "a lost row gives no pack away, even if the program is killed at the notice" with scenarios {
-  scenarios.run(main, autostart: false, files: anns_day, () => {
+test "a lost row gives no pack away, even if the program is killed at the notice" {
+  on_day(anns_day, () => {
     edit_file("shelf.csv", "3.00,0,", "3.00,1,")
     edit_file("orders.csv", "vegan", "")
     add_order("2,Bo,19:00,kosher", "2,B,1,3.00")
@@ -482,8 +572,8 @@ test "a lost row gives no pack away, even if the program is killed at the notice
   })
 }
 
-test "Ctrl-C at the notice warns of the slips too" with scenarios {
-  scenarios.run(main, autostart: false, files: anns_day, () => {
+test "Ctrl-C at the notice warns of the slips too" {
+  on_day(anns_day, () => {
     _ = mistype_the_price()
     program = launch(notice_title)
     program.type_text("\x03")
@@ -491,9 +581,8 @@ test "Ctrl-C at the notice warns of the slips too" with scenarios {
   })
 }
 
-test "neither an Enter that's typed ahead nor a start with no terminal applies an edit"
-    with scenarios {
-  scenarios.run(main, autostart: false, files: anns_day, () => {
+test "neither an Enter that's typed ahead nor a start with no terminal applies an edit" {
+  on_day(anns_day, () => {
     before = mistype_the_price()
     expect run_command("day").exit_code == 1
 
@@ -505,34 +594,22 @@ test "neither an Enter that's typed ahead nor a start with no terminal applies a
   })
 }
 
-test "whatever fails, an edit is applied whole after Enter, or else is shown again" with scenarios {
-  scenarios.run(main, autostart: false, files: anns_day, () => {
+test "whatever fails, an edit is applied whole after Enter, or else is shown again" {
+  on_day(anns_day, () => {
     before = mistype_the_price()
-    var exit_code: Int? = none, was_accepted = false
-    simulate(() => {
-      program = start_command("day", has_terminal: true)
-      expect becomes_true(
-        10m,
-        () => program.exit_code() is not none or screen(program).contains(notice_title),
-      )
-      was_accepted = program.exit_code() is none
-      if was_accepted { program.type_text("\rq") }
-      exit_code = program.wait_for_exit(10m)
-      expect exit_code is not none
-    })
+    var outcome = Outcome {}
+    simulate(() => { outcome = run_under_faults(notice_title, "\rq") })
 
     program = launch("Out of Stock Again")
     if screen(program).contains(notice_title) {
-      expect exit_code != 0 and saved_files() == before
+      expect outcome.exit_code != 0 and saved_files() == before
     } else {
-      expect was_accepted and slip_of(2).contains("Bill: 2.00") and slip_of(1).contains("NOT READY")
+      expect outcome.was_typed
+        and slip_of(2).contains("Bill: 2.00")
+        and slip_of(1).contains("NOT READY")
       expect day_file("messages.txt").is_empty()
     }
   })
-}
-
-fn write_files(files: Files) {
-  for (name, text) in files.texts() { scenarios.write_file("day/{name}", text) }
 }
 
 // Returns the program, and the text of its notice if it shows one.
@@ -572,28 +649,27 @@ test "whatever is edited, a start takes away just what it showed, and only after
   on_shelf: [Few; 3],
   items: [Row; 3],
   cycles: [Cycle; 2],
-) with scenarios {
-  scenarios.run(main, autostart: false, files: anns_day, () => {
-    var files = Files.new(on_shelf, items)
-    write_files(files)
+) {
+  var files = Files.new(on_shelf, items)
+  on_day(files.csv(), () => {
     for cycle in cycles {
       choose_some(cycle.choices)
       (unedited, before) = (files, saved_files())
       (slips, choices) = (day_file("slips.txt"), saved_choice_count())
       for change in cycle.changes { files.apply(change) }
 
-      write_files(files)
+      write_day(files.csv())
       (program, notice) = start_on_large_screen()
       if notice is none {
         quit(program)
       } else {
         leave(program, cycle.way_out)
         expect saved_files() == before
-        write_files(unedited)
+        write_day(unedited.csv())
         quit(carry_on("Missing items"))
         expect saved_files() == before
 
-        write_files(files)
+        write_day(files.csv())
         accept(launch(notice_title))
       }
 
@@ -609,9 +685,8 @@ test "whatever is edited, a start takes away just what it showed, and only after
   })
 }
 
-test "a corrected size drops a substitute, but the same size written another way doesn't"
-    with scenarios {
-  scenarios.run(main, autostart: false, files: anns_day, () => {
+test "a corrected size drops a substitute, but the same size written another way doesn't" {
+  on_day(anns_day, () => {
     edit_file("shelf.csv", "2.00,1,", "1.50,1,")
     first = launch("1 of 1 waiting")
     press(first, "\r", "All done")
@@ -644,9 +719,8 @@ fn start_with_four_basmati(bos_diet: Str) -> HostProcess {
   program
 }
 
-test "a customer who can have nothing else comes before one who could have a pack replaced"
-    with scenarios {
-  scenarios.run(main, autostart: false, files: anns_day, () => {
+test "a customer who can have nothing else comes before one who could have a pack replaced" {
+  on_day(anns_day, () => {
     program = start_with_four_basmati("kosher")
     press(program, "\r", "All done")
     quit(program)
@@ -655,15 +729,15 @@ test "a customer who can have nothing else comes before one who could have a pac
   })
 }
 
-test "but one who could have all of his replaced still comes after her" with scenarios {
-  scenarios.run(main, autostart: false, files: anns_day, () => {
+test "but one who could have all of his replaced still comes after her" {
+  on_day(anns_day, () => {
     quit(start_with_four_basmati("vegan"))
     expect slip_of(1).contains("B  4 × 1 kg Basmati") and slip_of(2).contains("NOT READY")
   })
 }
 
-test "marks for the direction of text are left out of a name, but a tab is refused" with scenarios {
-  scenarios.run(main, autostart: false, files: anns_day, () => {
+test "marks for the direction of text are left out of a name, but a tab is refused" {
+  on_day(anns_day, () => {
     edit_file("orders.csv", "Ann", "\u{200f}Ann\u{200e}")
     quit(carry_on("1 of 1 waiting"))
     expect day_file("slips.txt").starts_with("ORDER 1, Ann, leaves at 17:00\n")
@@ -676,49 +750,15 @@ test "marks for the direction of text are left out of a name, but a tab is refus
   })
 }
 
-const three_orders: [(Str, [u8])] = [
-  ("day/shelf.csv", rice_shelf),
-  ("day/orders.csv", "order,customer,departs,diet\n1,Ann,17:00,vegan\n2,Bo,19:00,\n3,Cy,18:00,\n"),
-  ("day/items.csv", "order,sku,quantity,price\n1,B,1,3.00\n2,B,1,3.00\n3,U,2,2.50\n"),
-]
-
-const down = "\x1b[B"
-const home = "\x1b[H"
-const escape = "\x1b"
-
-// The screen, with each run of spaces and borders made into one space.
-fn words(program: HostProcess) -> Text {
-  screen(program).replace("│", " ").words().list().join(" ")
-}
-
-// Types the keys, and waits for these words, which may run from one row to the next.
-fn see(program: HostProcess, keys: Str, expected: Str) {
-  program.type_text(keys)
-  expect becomes_true(5s, () => words(program).contains(expected))
-}
-
-// Gives Ann the Plain and Bo a Pilau, sends Ann and Cy off, and goes back to the queue.
-fn send_ann_and_cy() -> HostProcess {
-  program = launch("2 of 2 waiting")
-  see(program, "\r\rog{down}g", "Ann gone 18:00 3 Cy gone")
-  see(program, "o", "Missing items")
-  program
-}
-
-// From the shelf page, types a count for the product in this row.
-fn recount(program: HostProcess, row: Size, typed: Str, expected: Str) {
-  see(program, "{home}{down.repeat(row)}c{typed}\r", expected)
-}
-
-test "orders are sent off, and are still gone after a restart" with scenarios {
-  scenarios.run(main, autostart: false, files: three_orders, () => {
+test "orders are sent off, and are still gone after a restart" {
+  on_day(three_orders, () => {
     first = launch("2 of 2 waiting")
-    see(first, "o", "17:00 1 Ann waiting 18:00 3 Cy ready 19:00 2 Bo waiting")
-    see(first, "g", "Ann's order still needs a choice for 1 × 1 kg Basmati.")
-    see(first, "o\r\r", "All done")
+    press(first, "o", "17:00 1 Ann waiting 18:00 3 Cy ready 19:00 2 Bo waiting", :words)
+    press(first, "g", "Ann's order still needs a choice for 1 × 1 kg Basmati.")
+    press(first, "o\r\r", "All done")
     (slips, messages) = (day_file("slips.txt"), day_file("messages.txt"))
-    see(first, "og{down}g", "Cy gone")
-    see(first, "o", "Missing items")
+    press(first, "og{down}g", "Cy gone", :words)
+    press(first, "o", "Missing items")
     expect day_file("slips.txt")
       == slips.replace("17:00\n", "17:00\nGONE\n").replace("18:00\n", "18:00\nGONE\n")
     expect slip_of(1).contains("Bill: 2.00") and slip_of(3).contains("Bill: 5.00")
@@ -735,67 +775,67 @@ test "orders are sent off, and are still gone after a restart" with scenarios {
 
     expect words(program).contains("19:00 Bo 1 × 1 kg Basmati ✓ 1 × 1 kg Pilau")
     expect not words(program).contains("17:00 Ann")
-    see(program, "s", "Plain 1 kg 2.00 0 0 0 1 4A Pilau 1 kg 2.50 3 1 2 2")
-    see(program, "o", "17:00 1 Ann gone 18:00 3 Cy gone 19:00 2 Bo ready")
+    press(program, "s", "Plain 1 kg 2.00 0 0 0 1 4A Pilau 1 kg 2.50 3 1 2 2", :words)
+    press(program, "o", "17:00 1 Ann gone 18:00 3 Cy gone 19:00 2 Bo ready", :words)
     quit(program)
     expect saved_files() == before
   })
 }
 
-test "u passes over a gone order's choice" with scenarios {
-  scenarios.run(main, autostart: false, files: three_orders, () => {
+test "u passes over a gone order's choice" {
+  on_day(three_orders, () => {
     program = launch("2 of 2 waiting")
-    see(program, "{down}\r\rog", "Ann gone")
-    see(program, "ou", "Undid Bo's Basmati.")
+    press(program, "{down}\r\rog", "Ann gone", :words)
+    press(program, "ou", "Undid Bo's Basmati.")
     expect words(program).contains("▶ 1 1 × 1 kg Pilau") and not words(program).contains("Plain")
     before = saved_files()
-    see(program, "us", "Plain 1 kg 2.00 0 0 0 1")
+    press(program, "us", "Plain 1 kg 2.00 0 0 0 1", :words)
     expect saved_files() == before
   })
 }
 
-test "a recount gives no pack to a gone order, and Escape takes it back" with scenarios {
-  scenarios.run(main, autostart: false, files: three_orders, () => {
+test "a recount gives no pack to a gone order, and Escape takes it back" {
+  on_day(three_orders, () => {
     program = send_ann_and_cy()
     (before, anns_slip) = (saved_files(), slip_of(1))
-    see(program, "sc1\r", "Order 2, Bo: take out 1 × 1 kg Pilau")
+    press(program, "sc1\r", "Order 2, Bo: take out 1 × 1 kg Pilau")
     expect words(program).contains("1 loss")
       and words(program).contains("Basmati is recounted as 1")
-    see(program, escape, "Basmati 1 kg 3.00 0 0 0 0")
+    press(program, escape, "Basmati 1 kg 3.00 0 0 0 0", :words)
     expect saved_files() == before
 
     recount(program, 0, "1", "1 loss to accept")
-    see(program, "\r", "Basmati 1 kg 3.00 1 1 0 0")
+    press(program, "\r", "Basmati 1 kg 3.00 1 1 0 0", :words)
     expect slip_of(2).contains("B  1 × 1 kg Basmati") and slip_of(2).contains("Bill: 3.00")
     expect not day_file("messages.txt").contains("Bo") and slip_of(1) == anns_slip
-    see(program, "s", "Nothing is missing.")
+    press(program, "s", "Nothing is missing.")
   })
 }
 
-test "a recount lasts until on_shelf is edited, and the gone packs come off that" with scenarios {
-  scenarios.run(main, autostart: false, files: three_orders, () => {
+test "a recount lasts until on_shelf is edited, and the gone packs come off that" {
+  on_day(three_orders, () => {
     first = send_ann_and_cy()
     cys_slip = slip_of(3)
-    see(first, "s", "Shelf")
+    press(first, "s", "Shelf")
     recount(first, 2, "0", "Order 2, Bo: take out 1 × 1 kg Pilau")
     expect words(first).contains("1 loss to accept")
-    see(first, "\rs", "▶ r Refund 3.00, as nothing suitable is on the shelf")
-    see(first, "sc1\rs", "▶ 1 1 × 1 kg Pilau")
+    press(first, "\rs", "▶ r Refund 3.00, as nothing suitable is on the shelf", :words)
+    press(first, "sc1\rs", "▶ 1 1 × 1 kg Pilau", :words)
     quit(first)
 
     for (on_shelf, in_store) in [(5, 1), (6, 4), (1, 0), (5, 3)] {
       if in_store == 1 { expect day_file("shelf.csv") == rice_shelf }
       scenarios.write_file("day/shelf.csv", rice_shelf.replace("2.50,5,", "2.50,{on_shelf},"))
       program = carry_on("1 of 1 waiting")
-      see(program, "s", "Pilau 1 kg 2.50 {in_store} 0 {in_store} 2")
+      press(program, "s", "Pilau 1 kg 2.50 {in_store} 0 {in_store} 2", :words)
       quit(program)
       expect slip_of(3) == cys_slip
     }
   })
 }
 
-test "edits don't reach a gone order, and its packs go to nobody else" with scenarios {
-  scenarios.run(main, autostart: false, files: three_orders, () => {
+test "edits don't reach a gone order, and its packs go to nobody else" {
+  on_day(three_orders, () => {
     quit(send_ann_and_cy())
     (slips, messages) = (day_file("slips.txt"), day_file("messages.txt"))
     edit_file("shelf.csv", "2.00,1,", "20.00,1,")
@@ -810,48 +850,53 @@ test "edits don't reach a gone order, and its packs go to nobody else" with scen
     expect words(program).contains("Order 4, Di")
     expect words(program).contains("▶ r Refund 2.00, as nothing suitable is on the shelf")
     edited = "gone, edited since it left"
-    see(program, "o", "Di waiting 17:00 1 Ann {edited} 18:00 3 Cy {edited} 19:00 2 Bo ready")
-    see(program, "s", "Pilau 1 kg 2.50 3 1 2 2")
+    press(
+      program,
+      "o",
+      "Di waiting 17:00 1 Ann {edited} 18:00 3 Cy {edited} 19:00 2 Bo ready",
+      :words,
+    )
+    press(program, "s", "Pilau 1 kg 2.50 3 1 2 2", :words)
   })
 }
 
-test "an edit applies to an order once it's brought back, with the notice" with scenarios {
-  scenarios.run(main, autostart: false, files: three_orders, () => {
+test "an edit applies to an order once it's brought back, with the notice" {
+  on_day(three_orders, () => {
     quit(send_ann_and_cy())
     edit_file("shelf.csv", "2.00,1,", "20.00,1,")
     program = carry_on("All done")
     before = saved_files()
-    see(program, "o", "17:00 1 Ann gone 18:00")
-    see(program, "gy", "Order 1, Ann: take out 1 × 1 kg Plain")
+    press(program, "o", "17:00 1 Ann gone 18:00", :words)
+    press(program, "gy", "Order 1, Ann: take out 1 × 1 kg Plain")
     expect words(program).contains("its price has changed to 20.00")
-    see(program, escape, "17:00 1 Ann gone 18:00")
+    press(program, escape, "17:00 1 Ann gone 18:00", :words)
     expect saved_files() == before
 
-    see(program, "gy", "1 loss to accept")
-    see(program, "\r", "17:00 1 Ann waiting")
+    press(program, "gy", "1 loss to accept")
+    press(program, "\r", "17:00 1 Ann waiting", :words)
     expect not day_file("messages.txt").contains("Ann")
-    see(program, "o{home}", "▶ 1 1 × 1 kg Plain same amount · pays 3.00")
+    press(program, "o{home}", "▶ 1 1 × 1 kg Plain same amount · pays 3.00", :words)
   })
 }
 
-test "with no edit, an order comes back as it was, and its choice can be undone" with scenarios {
-  scenarios.run(main, autostart: false, files: three_orders, () => {
+test "with no edit, an order comes back as it was, and its choice can be undone" {
+  on_day(three_orders, () => {
     program = send_ann_and_cy()
     gone_slip = slip_of(1)
-    see(program, "o{home}gy", "17:00 1 Ann ready")
+    press(program, "o{home}gy", "17:00 1 Ann ready", :words)
     expect slip_of(1) == gone_slip.replace("GONE\n", "")
-    see(program, "o{home}us", "Plain 1 kg 2.00 1 0 1 0")
+    press(program, "o{home}us", "Plain 1 kg 2.00 1 0 1 0", :words)
   })
 }
 
-test "a count that's out of range, or isn't a whole number, changes nothing" with scenarios {
-  scenarios.run(main, autostart: false, files: three_orders, () => {
+test "a count that's out of range, or isn't a whole number, changes nothing" {
+  on_day(three_orders, () => {
     program = send_ann_and_cy()
     before = saved_files()
-    see(program, "s", "Shelf")
+    press(program, "s", "Shelf")
     for typed in ["", "-1", "1.5", "99999"] {
       recount(program, 2, typed, "must be a whole number from 0 to 99998, with 2 gone.")
-      see(program, escape, "c recount")
+      press(program, escape, "c recount")
       expect saved_files() == before
     }
 
@@ -859,31 +904,31 @@ test "a count that's out of range, or isn't a whole number, changes nothing" wit
   })
 }
 
-test "a recount is forgotten if the program ends at its notice" with scenarios {
-  scenarios.run(main, autostart: false, files: three_orders, () => {
+test "a recount is forgotten if the program ends at its notice" {
+  on_day(three_orders, () => {
     first = launch("2 of 2 waiting")
     before = saved_files()
-    see(first, "s{down}{down}c1\r\r", "Order 3, Cy: take out 1 × 1 kg Pilau")
+    press(first, "s{down}{down}c1\r\r", "Order 3, Cy: take out 1 × 1 kg Pilau")
     expect words(first).contains("1 loss to accept")
     if each(true, false) { first.signal(:kill) } else { quit(first) }
     _ = first.wait_for_exit(10s)
     expect saved_files() == before and not first.terminal_output().contains(warning)
 
     program = carry_on("2 of 2 waiting")
-    see(program, "s", "Pilau 1 kg 2.50 5 2 3 0")
+    press(program, "s", "Pilau 1 kg 2.50 5 2 3 0", :words)
     recount(program, 2, "1", "1 loss to accept")
-    see(program, "\rs", "3 of 3 waiting")
+    press(program, "\rs", "3 of 3 waiting")
     expect words(program).contains("Plain 18:00 Cy 1 × 1 kg Pilau refund 19:00 Bo")
-    see(program, "o{down}g", "Cy's order still needs a choice for 1 × 1 kg Pilau.")
+    press(program, "o{down}g", "Cy's order still needs a choice for 1 × 1 kg Pilau.")
   })
 }
 
-test "removing choices.json forgets the recounts and the gone orders" with scenarios {
-  scenarios.run(main, autostart: false, files: three_orders, () => {
+test "removing choices.json forgets the recounts and the gone orders" {
+  on_day(three_orders, () => {
     quit(launch("2 of 2 waiting"))
     before = saved_files()
     program = send_ann_and_cy()
-    see(program, "s", "Shelf")
+    press(program, "s", "Shelf")
     recount(program, 2, "9", "Recounted Pilau as 9.")
     quit(program)
 
@@ -893,34 +938,26 @@ test "removing choices.json forgets the recounts and the gone orders" with scena
   })
 }
 
-test "an order can't be brought back while its row names no product" with scenarios {
-  scenarios.run(main, autostart: false, files: three_orders, () => {
+test "an order can't be brought back while its row names no product" {
+  on_day(three_orders, () => {
     quit(send_ann_and_cy())
     edit_file("items.csv", "3,U,", "3,X,")
     program = carry_on("All done")
-    see(program, "o{down}gy", "until you mend items.csv, line 4: X isn't in shelf.csv")
+    press(program, "o{down}gy", "until you mend items.csv, line 4: X isn't in shelf.csv", :words)
     expect slip_of(3).contains("GONE")
   })
 }
 
-test "whatever fails, an order whose slip says GONE, or a recount that was applied, is kept"
-    with scenarios {
-  scenarios.run(main, autostart: false, files: three_orders, () => {
+test "whatever fails, an order whose slip says GONE, or a recount that was applied, is kept" {
+  on_day(three_orders, () => {
     var exit_code: Int? = none
     simulate(() => {
-      program = start_command("day", has_terminal: true)
-      expect becomes_true(
-        10m,
-        () => program.exit_code() is not none or screen(program).contains("2 of 2 waiting"),
-      )
-      if program.exit_code() is none { program.type_text("o{down}gsc2\rq") }
-      exit_code = program.wait_for_exit(10m)
-      expect exit_code is not none
+      exit_code = run_under_faults("2 of 2 waiting", "o{down}gsc2\rq").exit_code
     })
 
     slips = day_file("slips.txt")
     program = carry_on("Missing items")
-    see(program, "s", "Shelf")
+    press(program, "s", "Shelf")
     has_gone = words(program).contains("Pilau 1 kg 2.50 3 0 3 2")
     is_recounted = words(program).contains("Basmati 1 kg 3.00 2 2 0 0")
     expect has_gone or not (exit_code == 0 or slips.contains("GONE"))
@@ -940,26 +977,23 @@ const grocery_shelf = """
   E,Eggs,eggs,6,2.00,0,,4A
   """
 
-const four_missing: [(Str, [u8])] = [
-  ("day/shelf.csv", grocery_shelf),
-  ("day/orders.csv", "order,customer,departs,diet\n1,Ann,17:00,vegan\n2,Bo,19:00,\n3,Cy,18:00,\n"),
-  (
-    "day/items.csv",
-    "order,sku,quantity,price\n1,B,1,3.00\n1,O,1,1.60\n2,B,1,3.00\n2,E,1,2.00\n3,U,2,2.50\n",
-  ),
-]
+const four_missing = Csv {
+  shelf: grocery_shelf,
+  orders: three_orders.orders,
+  items: "order,sku,quantity,price\n1,B,1,3.00\n1,O,1,1.60\n2,B,1,3.00\n2,E,1,2.00\n3,U,2,2.50\n",
+}
 
-test "a makes an order ready, and that survives a kill" with scenarios {
-  scenarios.run(main, autostart: false, files: four_missing, () => {
+test "a makes an order ready, and that survives a kill" {
+  on_day(four_missing, () => {
     first = launch("4 of 4 waiting")
     others = [slip_of(2), slip_of(3)]
-    see(first, "oa", "Ann's order: 2 substituted, 0 refunded.")
+    press(first, "oa", "Ann's order: 2 substituted, 0 refunded.")
     expect words(first).contains("17:00 1 Ann ready")
     expect slip_of(1).contains("1 × 1 kg Plain") and slip_of(1).contains("1 × 1 l Soya")
     expect slip_of(1).contains("Bill: 3.60") and day_file("messages.txt").contains("Hello Ann")
     expect [slip_of(2), slip_of(3)] == others
-    see(first, "v", "ORDER 1, Ann")
-    see(first, "vs", "Plain 1 kg 2.00 4 1 3 0")
+    press(first, "v", "ORDER 1, Ann")
+    press(first, "vs", "Plain 1 kg 2.00 4 1 3 0", :words)
     expect words(first).contains("Soya 1 l 1.80 3 1 2 0")
 
     before = saved_files()
@@ -967,141 +1001,117 @@ test "a makes an order ready, and that survives a kill" with scenarios {
     _ = first.wait_for_exit(10s)
     second = carry_on("2 of 4 waiting")
     expect saved_files() == before
-    see(second, "og", "17:00 1 Ann gone")
+    press(second, "og", "17:00 1 Ann gone", :words)
   })
 }
 
-test "a may refund, and u undoes its choices one at a time" with scenarios {
-  scenarios.run(main, autostart: false, files: four_missing, () => {
+test "a may refund, and u undoes its choices one at a time" {
+  on_day(four_missing, () => {
     program = launch("4 of 4 waiting")
     anns_slip = slip_of(1)
-    see(program, "o{down}{down}a", "Bo's order: 1 substituted, 1 refunded.")
+    press(program, "o{down}{down}a", "Bo's order: 1 substituted, 1 refunded.")
     expect slip_of(2).contains("1 × 1 kg Plain") and slip_of(2).contains("Bill: 2.00")
     expect slip_of(2).contains("Refunded, don't pick") and day_file("messages.txt").contains("Bo")
     expect words(program).contains("2 of 4 waiting") and slip_of(1) == anns_slip
 
-    see(program, "o{home}u", "3 of 4 waiting Undid Bo's Eggs.")
+    press(program, "o{home}u", "3 of 4 waiting Undid Bo's Eggs.", :words)
     expect slip_of(2).contains("1 × 1 kg Plain") and day_file("messages.txt").is_empty()
-    see(program, "u", "4 of 4 waiting Undid Bo's Basmati.")
-    see(program, "s", "Plain 1 kg 2.00 4 0 4 0")
+    press(program, "u", "4 of 4 waiting Undid Bo's Basmati.", :words)
+    press(program, "s", "Plain 1 kg 2.00 4 0 4 0", :words)
   })
 }
 
-test "a keeps a choice that was made in the queue" with scenarios {
-  scenarios.run(main, autostart: false, files: four_missing, () => {
+test "a keeps a choice that was made in the queue" {
+  on_day(four_missing, () => {
     program = launch("4 of 4 waiting")
-    see(program, "{down}{down}2", "✓ 1 × 1 kg Pilau")
-    see(program, "o{down}{down}a", "Bo's order: 0 substituted, 1 refunded.")
+    press(program, "{down}{down}2", "✓ 1 × 1 kg Pilau")
+    press(program, "o{down}{down}a", "Bo's order: 0 substituted, 1 refunded.")
     expect slip_of(2).contains("1 × 1 kg Pilau") and slip_of(2).contains("Bill: 2.50")
   })
 }
 
-test "a goes by a recount" with scenarios {
-  scenarios.run(main, autostart: false, files: four_missing, () => {
+test "a goes by a recount" {
+  on_day(four_missing, () => {
     program = launch("4 of 4 waiting")
-    see(program, "s", "Shelf")
+    press(program, "s", "Shelf")
     recount(program, 4, "0", "Recounted Soya as 0.")
-    see(program, "oa", "Ann's order: 1 substituted, 1 refunded.")
+    press(program, "oa", "Ann's order: 1 substituted, 1 refunded.")
     expect slip_of(1).contains("1 × 1 kg Plain") and slip_of(1).contains("Bill: 2.00")
   })
 }
 
-test "a does nothing on a ready or a gone order, or on another page" with scenarios {
-  scenarios.run(main, autostart: false, files: four_missing, () => {
+test "a does nothing on a ready or a gone order, or on another page" {
+  on_day(four_missing, () => {
     program = launch("4 of 4 waiting")
     opening = saved_files()
-    see(program, "o{down}av", "ORDER 3, Cy")
+    press(program, "o{down}av", "ORDER 3, Cy")
     expect saved_files() == opening
 
-    see(program, "vg", "18:00 3 Cy gone")
+    press(program, "vg", "18:00 3 Cy gone", :words)
     before = saved_files()
-    see(program, "a{home}vavoavavsas", "Missing items")
+    press(program, "a{home}vavoavavsas", "Missing items")
     expect words(program).contains("4 of 4 waiting")
     quit(program)
     expect saved_files() == before
   })
 }
 
-test "a saves nothing until its warning is confirmed" with scenarios {
-  scenarios.run(main, autostart: false, files: four_missing, () => {
+test "a saves nothing until its warning is confirmed" {
+  on_day(four_missing, () => {
     edit_file("shelf.csv", "1.80,3,", "1.80,1,")
     edit_file("items.csv", "2,E,1,2.00", "2,O,1,1.60")
     program = launch("4 of 4 waiting")
     (before, bos_slip) = (saved_files(), slip_of(2))
-    see(program, "oa", "! takes Bo's only option (order 2, 19:00)")
+    press(program, "oa", "! takes Bo's only option (order 2, 19:00)")
     expect saved_files() == before
 
-    see(program, "y", "Ann's order: 2 substituted, 0 refunded.")
+    press(program, "y", "Ann's order: 2 substituted, 0 refunded.")
     expect slip_of(1).contains("Bill: 3.60") and slip_of(2) == bos_slip
   })
 }
 
-// Basmati has run out, and these rices are beside it, each as "name,size,price,on_shelf,suits".
-// Each order is "order,customer,departs,diet,quantity", and is for Basmati.
-fn write_rice_day(rices: [Str], orders: [Str]) {
-  var shelf =
-    "sku,kind,aisle,name,size,price,on_shelf,suits\nBasmati,rice,4A,Basmati,1 kg,3.00,0,\n"
-  for rice in rices { shelf.add("{rice.cut(',').0},rice,4A,{rice}\n") }
-  scenarios.write_file("day/shelf.csv", shelf)
-  scenarios.write_file("day/orders.csv", "order,customer,departs,diet\n")
-  scenarios.write_file("day/items.csv", "order,sku,quantity,price\n")
-  for order in orders {
-    (row, some(quantity)) = order.cut_last(',') else panic("an order has a quantity")
-    add_order(row, "{row.cut(',').0},Basmati,{quantity},3.00")
-  }
-}
-
-test "four cheap packs of two brands are suggested, and not half or a dear one" with scenarios {
-  scenarios.run(main, autostart: false, files: anns_day, () => {
-    wild = "Wild,1 kg,{each("14.00", "9.00")},5,"
-    write_rice_day(["Plain,500 g,1.00,2,", "Brown,500 g,1.00,2,", wild], ["1,Ann,17:00,,2"])
+test "four cheap packs of two brands are suggested, and not half or a dear one" {
+  wild = "Wild,1 kg,{each("14.00", "9.00")},5,"
+  day = rice_day(["Plain,500 g,1.00,2,", "Brown,500 g,1.00,2,", wild], ["1,Ann,17:00,,2"])
+  on_day(day, () => {
     program = launch("▶ 1  2 × 500 g Plain + 2 × 500 g Brown")
     press(program, "\r", "All done")
     expect slip_of(1).contains("Bill: 4.00")
   })
 }
 
-test "a mix of three sizes is suggested if it costs the store least" with scenarios {
-  scenarios.run(main, autostart: false, files: anns_day, () => {
-    write_rice_day(
-      ["Brown,750 g,2.22,4,", "Small,400 g,0.66,2,", "Plain,500 g,2.54,2,", "Jasmine,1 kg,5.14,2,"],
-      ["1,Ann,17:00,,2"],
-    )
+test "a mix of three sizes is suggested if it costs the store least" {
+  day = rice_day(
+    ["Brown,750 g,2.22,4,", "Small,400 g,0.66,2,", "Plain,500 g,2.54,2,", "Jasmine,1 kg,5.14,2,"],
+    ["1,Ann,17:00,,2"],
+  )
+  on_day(day, () => {
     program = launch("▶ 1  1 × 750 g Brown + 1 × 500 g Plain + 2 × 400 g Small")
     expect screen(program).contains("50 g more · pays 6.00 · store 0.08")
   })
 }
 
-fn write_vegan_cys_day(plain: Int, pilau: Int, quantity: Int) {
-  write_rice_day(
-    ["Plain,1 kg,2.00,{plain},vegan", "Pilau,1 kg,2.50,{pilau},"],
-    ["1,Ann,17:00,,{quantity}", "2,Bo,18:00,,{quantity}", "3,Cy,19:00,vegan,{quantity}"],
-  )
-}
-
-test "a vegan's packs stay held as the orders before his are sent off" with scenarios {
-  scenarios.run(main, autostart: false, files: anns_day, () => {
-    write_vegan_cys_day(plain: 3, pilau: 2, quantity: 2)
-    see(launch("3 of 3 waiting"), "oag{down}ag{down}ag", "Cy gone")
+test "a vegan's packs stay held as the orders before his are sent off" {
+  on_day(vegan_cys_day(plain: 3, pilau: 2, quantity: 2), () => {
+    press(launch("3 of 3 waiting"), "oag{down}ag{down}ag", "Cy gone", :words)
     expect slip_of(1).contains("2 × 1 kg Pilau") and slip_of(1).contains("Bill: 5.00")
     expect slip_of(2).contains("1 × 1 kg Plain") and slip_of(2).contains("Bill: 2.00")
     expect slip_of(3).contains("2 × 1 kg Plain") and slip_of(3).contains("Bill: 4.00")
   })
 }
 
-test "the suggestions outlast an order's leaving, a restart and its coming back" with scenarios {
-  scenarios.run(main, autostart: false, files: anns_day, () => {
-    write_vegan_cys_day(plain: 1, pilau: 1, quantity: 1)
+test "the suggestions outlast an order's leaving, a restart and its coming back" {
+  on_day(vegan_cys_day(plain: 1, pilau: 1, quantity: 1), () => {
     suggestions = "Bo 1 × 1 kg Basmati refund 19:00 Cy 1 × 1 kg Basmati 1 × 1 kg Plain"
     first = launch("▶ 1  1 × 1 kg Pilau")
-    see(first, "\rog", "Ann gone")
-    see(first, "o", suggestions)
+    press(first, "\rog", "Ann gone", :words)
+    press(first, "o", suggestions, :words)
     quit(first)
 
     second = carry_on("2 of 2 waiting")
-    see(second, "", suggestions)
-    see(second, "o{home}gy", "Ann ready")
-    see(second, "o", suggestions)
+    press(second, "", suggestions, :words)
+    press(second, "o{home}gy", "Ann ready", :words)
+    press(second, "o", suggestions, :words)
   })
 }
 
@@ -1109,58 +1119,43 @@ fn rename_day() {
   scenarios.main_host().run_function(() => io.rename("day", "earlier"))
 }
 
-fn write_zeds_day() {
-  write_rice_day(["Plain,1 kg,2.00,3,vegan", "Pilau,1 kg,2.50,2,"], ["9,Zed,20:00,,1"])
-}
+const zeds_day = rice_day(["Plain,1 kg,2.00,3,vegan", "Pilau,1 kg,2.50,2,"], ["9,Zed,20:00,,1"])
 
-// Works through a new round in a second copy, and returns the files that it saved.
+// Works through Zed's day, and returns the files that were saved.
 fn send_zed_off() -> List<Text> {
-  write_zeds_day()
   program = carry_on("1 of 1 waiting")
-  see(program, "\rog", "Zed gone")
+  press(program, "\rog", "Zed gone", :words)
   quit(program)
   expect slip_of(9).contains("1 × 1 kg Plain")
   saved_files()
 }
 
-test "a copy whose folder was renamed saves there, and not over the next round" with scenarios {
-  scenarios.run(main, autostart: false, files: anns_day, () => {
-    write_vegan_cys_day(plain: 3, pilau: 2, quantity: 2)
+test "a copy whose folder was renamed saves there, and not over the next round" {
+  on_day(vegan_cys_day(plain: 3, pilau: 2, quantity: 2), () => {
     first = launch("3 of 3 waiting")
     rename_day()
+    write_day(zeds_day)
     before = send_zed_off()
     press(first, "\r", "2 of 3 waiting")
     quit(first)
     expect saved_files() == before
     expect (scenarios.read_file("earlier/slips.txt") else "").contains("2 × 1 kg Pilau")
-    see(carry_on("Nothing is missing"), "o", "Zed gone")
+    press(carry_on("Nothing is missing"), "o", "Zed gone", :words)
   })
 }
 
-// Makes a choice and quits, unless it can't start.
-fn choose_once() {
-  program = start_command("day", has_terminal: true)
-  expect becomes_true(
-    1m,
-    () => program.exit_code() is not none or screen(program).contains("Missing items"),
-  )
-  if program.exit_code() is none { program.type_text("\rq") }
-  expect program.wait_for_exit(1m) is not none
-}
-
-test "whenever another round takes the folder's name, neither is written over the other"
-    with scenarios {
+test "whenever another round takes the folder's name, neither is written over the other" {
   run_as_written()
-  scenarios.run(main, autostart: false, files: anns_day, () => {
+  on_day(zeds_day, () => {
     before = send_zed_off()
     scenarios.main_host().run_function(() => io.rename("day", "next"))
-    write_vegan_cys_day(plain: 3, pilau: 2, quantity: 2)
+    write_day(vegan_cys_day(plain: 3, pilau: 2, quantity: 2))
 
     (operation, is_removed) = (each(1..=100), each(false, true))
     (_, swapped) = sim.pause_at_file_operation(
       operation,
       1m,
-      () => choose_once(),
+      () => run_under_faults("Missing items", "\rq", limit: 1m),
       _ => {
         scenarios.main_host().run_function(() => {
           if is_removed { io.remove_tree("day") } else { io.rename("day", "earlier") }
@@ -1176,20 +1171,21 @@ test "whenever another round takes the folder's name, neither is written over th
   })
 }
 
-test "a copy whose folder was removed says why it can't save" with scenarios {
-  scenarios.run(main, autostart: false, files: anns_day, () => {
+test "a copy whose folder was removed says why it can't save" {
+  on_day(anns_day, () => {
     first = launch("1 of 1 waiting")
     scenarios.main_host().run_function(() => io.remove_tree("day"))
+    write_day(zeds_day)
     before = send_zed_off()
-    see(first, "\r", "the folder was moved or removed")
+    press(first, "\r", "the folder was moved or removed", :words)
     expect screen(first).contains("NOT SAVED")
     first.type_text("q")
     expect first.wait_for_exit(5s) == 1 and saved_files() == before
   })
 }
 
-test "a saved file's link is followed, but not into the next round's folder" with scenarios {
-  scenarios.run(main, autostart: false, files: anns_day, () => {
+test "a saved file's link is followed, but not into the next round's folder" {
+  on_day(anns_day, () => {
     scenarios.main_host()
       .run_function(() => file_details.make_symlink("print.txt", "day/slips.txt"))
     first = launch("1 of 1 waiting")
@@ -1197,16 +1193,17 @@ test "a saved file's link is followed, but not into the next round's folder" wit
     expect day_file("print.txt").contains("1 × 1 kg Plain")
 
     rename_day()
+    write_day(zeds_day)
     before = send_zed_off()
-    see(first, "u", "the folder was moved or removed")
+    press(first, "u", "the folder was moved or removed", :words)
     expect saved_files() == before
   })
 }
 
-test "replacing the CSV files while it's open doesn't stop it saving" with scenarios {
-  scenarios.run(main, autostart: false, files: anns_day, () => {
+test "replacing the CSV files while it's open doesn't stop it saving" {
+  on_day(anns_day, () => {
     program = launch("1 of 1 waiting")
-    for (path, text) in anns_day {
+    for (path, text) in paths_and_texts(anns_day) {
       scenarios.main_host().run_function(() => io.save(system.any_path(path), concat([text, "\n"])))
     }
 
@@ -1216,23 +1213,16 @@ test "replacing the CSV files while it's open doesn't stop it saving" with scena
   })
 }
 
-// Ann has the only Plain as her substitute when Bo orders it, so he's waiting at the next start.
-fn start_with_bos_late_order(items: Str) -> HostProcess {
-  first = launch("▶ 1  1 × 1 kg Plain")
-  press(first, "\r", "Substituted Ann's")
-  quit(first)
-  add_order("2,Bo,18:00,", items)
-  carry_on("Order 2, Bo")
-}
-
-test "a free pack is an alternative, though somebody was refunded for it" with scenarios {
-  scenarios.run(main, autostart: false, files: anns_day, () => {
-    write_rice_day(["Plain,1 kg,2.00,1,vegan"], ["1,Ann,17:00,vegan,1", "3,Cy,19:00,kosher,1"])
-    var program = start_with_bos_late_order("2,Plain,1,2.00")
-    see(program, "r{home}u", "Undid Ann's Basmati.")
+test "a free pack is an alternative, though somebody was refunded for it" {
+  day = rice_day(["Plain,1 kg,2.00,1,vegan"], ["1,Ann,17:00,vegan,1", "3,Cy,19:00,kosher,1"])
+  on_day(day, () => {
+    _ = give_ann_the_plain(others_waiting: 1)
+    add_order("2,Bo,18:00,", "2,Plain,1,2.00")
+    var program = carry_on("Order 2, Bo")
+    press(program, "r{home}u", "Undid Ann's Basmati.")
     if each(true, false) {
-      see(program, "sc1\r", "Recounted Basmati as 1.")
-      see(program, "s", "Missing items")
+      press(program, "sc1\r", "Recounted Basmati as 1.")
+      press(program, "s", "Missing items")
     } else {
       quit(program)
       edit_file("shelf.csv", "3.00,0,", "3.00,1,")
@@ -1246,18 +1236,18 @@ test "a free pack is an alternative, though somebody was refunded for it" with s
 
 // Ann's choice is undone and she's refunded, so that Bo can be given the Plain that he ordered.
 fn give_bo_the_plain(items: Str) -> HostProcess {
-  write_rice_day(["Plain,1 kg,2.00,1,vegan", "Pilau,1 kg,2.50,5,"], ["1,Ann,17:00,vegan,1"])
-  scenarios.write_file("day/shelf.csv", "{day_file("shelf.csv")}Eggs,eggs,4A,Eggs,6,2.00,0,\n")
-  program = start_with_bos_late_order(items)
-  see(program, "ur\r", "Substituted Bo's Plain.")
-  expect slip_of(2).contains("Plain  1 × 1 kg Plain")
+  _ = give_ann_the_plain()
+  add_order("2,Bo,18:00,", items)
+  program = carry_on("Order 2, Bo")
+  press(program, "ur\r", "Substituted Bo's Plain.")
+  expect slip_of(2).contains("P  1 × 1 kg Plain")
   expect not slip_of(2).contains("in place of")
   program
 }
 
-test "a customer who is given just what he ordered is told that it's all there" with scenarios {
-  scenarios.run(main, autostart: false, files: anns_day, () => {
-    quit(give_bo_the_plain("2,Plain,1,2.00"))
+test "a customer who is given just what he ordered is told that it's all there" {
+  on_day(anns_day, () => {
+    quit(give_bo_the_plain("2,P,1,2.00"))
     if each(false, true) { quit(carry_on("All done")) }
     expect slip_of(2).contains("Bill: 2.00")
     expect day_file("messages.txt").split_text("\n\n").has("""
@@ -1268,9 +1258,9 @@ test "a customer who is given just what he ordered is told that it's all there" 
   })
 }
 
-test "beside a refund, he's told of both, and of the charge" with scenarios {
-  scenarios.run(main, autostart: false, files: anns_day, () => {
-    see(give_bo_the_plain("2,Plain,1,2.40\n2,Eggs,1,2.00"), "r", "All done")
+test "beside a refund, he's told of both, and of the charge" {
+  on_day(Csv { ..anns_day, shelf: "{rice_shelf}\nE,Eggs,eggs,6,2.00,0,,4A" }, () => {
+    press(give_bo_the_plain("2,P,1,2.40\n2,E,1,2.00"), "r", "All done")
     expect day_file("messages.txt").split_text("\n\n").has("""
       Hello Bo, we're sorry that part of order 2 is out of stock.
       - We're sending 1 × 1 kg Plain (2.00), as you ordered.

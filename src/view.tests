@@ -2,15 +2,11 @@
 import extra/tui { Frame }
 import ./advice
 import ./days { start_in }
-import ./fixtures { SmallOrders, SmallShelf, rice_shop, small_shop, sold_out }
+import ./fixtures { SmallOrders, SmallShelf, down, escape, rice_shop, small_shop, sold_out, up }
 import ./ledger { Ledger }
 import ./losses { Loss }
 import ./plan { Outlook }
 import ./round { Day }
-
-const up = "\x1b[A"
-const down = "\x1b[B"
-const escape = "\x1b"
 
 type Picker { state: App, session: ui.Session }
 
