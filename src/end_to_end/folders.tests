@@ -3,9 +3,9 @@ import file_details
 import io
 import sim
 import system
-import server/scenarios
+import server/scenarios { start_command }
 import ../main {
-  anns_day, carry_on, day_file, launch, on_day, paths_and_texts, press, quit, rice_day,
+  anns_day, carry_on, day_file, launch, on_day, paths_and_texts, press, quit, recount, rice_day,
   run_under_faults, saved_files, screen, slip_of, vegan_cys_day, write_day,
 }
 
@@ -106,5 +106,20 @@ test "replacing the CSV files while it's open doesn't stop it saving" {
     press(program, "\r", "All done")
     quit(program)
     quit(carry_on("All done"))
+  })
+}
+
+test "a round that's renamed while it's open carries on under its new name" {
+  on_day(anns_day, () => {
+    first = launch("1 of 1 waiting")
+    rename_day()
+    press(first, "\rogs", "Shelf")
+    recount(first, 2, "2", "Recounted Pilau as 2.")
+    quit(first)
+
+    second = start_command("earlier", has_terminal: true)
+    press(second, "", "Nothing is missing.")
+    press(second, "o", "17:00 1 Ann gone", :words)
+    press(second, "s", "Plain 1 kg 2.00 0 0 0 1 4A Pilau 1 kg 2.50 2 0 2 0", :words)
   })
 }

@@ -1,6 +1,6 @@
 // Orders that are added or raised once choices have been made.
 import server/scenarios
-import ../fixtures { up }
+import ../fixtures { down, up }
 import ../main {
   add_order, anns_day, carry_on, day_file, edit_file, give_ann_the_plain, launch, on_day, press,
   quit, sample, screen, set_plain, slip_of,
@@ -104,5 +104,22 @@ test "a pack that an undo frees goes to a waiting item that ordered it, at the n
 
     quit(carry_on("1 of 1 waiting"))
     expect slip_of(1).contains("NOT READY") and slip_of(2).contains("P  1 × 1 kg Plain")
+  })
+}
+
+test "a freed pack is no substitute for a diet that it doesn't list, but is his at the next start" {
+  on_day(anns_day, () => {
+    _ = give_ann_the_plain()
+    add_order("2,Bo,18:00,kosher", "2,P,1,2.00")
+    second = carry_on("1 of 2 waiting")
+    press(second, "u", "Undid Ann's Basmati.")
+    expect screen(second).contains("Order 1, Ann")
+      and screen(second).contains("▶ 1  1 × 1 kg Plain")
+    press(second, down, "▶ r  Refund 2.00, as nothing suitable is on the shelf")
+    quit(second)
+
+    third = carry_on("▶ r  Refund 3.00")
+    expect screen(third).contains("Order 1, Ann")
+    expect slip_of(2).contains("P  1 × 1 kg Plain") and slip_of(2).contains("Bill: 2.00")
   })
 }

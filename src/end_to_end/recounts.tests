@@ -2,7 +2,7 @@
 import server/scenarios
 import ../fixtures { down, escape }
 import ../main {
-  carry_on, day_file, launch, on_day, press, quit, recount, rice_shelf, saved_files,
+  carry_on, day_file, launch, on_day, press, quit, recount, rice_day, rice_shelf, saved_files,
   send_ann_and_cy, slip_of, three_orders, warning, words,
 }
 
@@ -79,5 +79,17 @@ test "a recount is forgotten if the program ends at its notice" {
     press(program, "\rs", "3 of 3 waiting")
     expect words(program).contains("Plain 18:00 Cy 1 × 1 kg Pilau refund 19:00 Bo")
     press(program, "o{down}g", "Cy's order still needs a choice for 1 × 1 kg Pilau.")
+  })
+}
+
+test "a recount that spoils a mix takes all of it out, and what's left is offered afresh" {
+  rices: [Str] = ["Plain,500 g,1.00,2,", "Brown,500 g,1.00,2,", "Wild,1 kg,14.00,5,"]
+  on_day(rice_day(rices, ["1,Ann,17:00,,2"]), () => {
+    program = launch("1 of 1 waiting")
+    press(program, "oas", "Shelf")
+    recount(program, 2, "1", "Order 1, Ann: take out 2 × 500 g Plain + 2 × 500 g Brown")
+    offers = "▶ 1 2 × 500 g Plain 1 kg less · pays 2.00 "
+      + "2 1 × 1 kg Wild + 2 × 500 g Plain same amount · pays 6.00 · store 10.00"
+    press(program, "\rs", offers, :words)
   })
 }

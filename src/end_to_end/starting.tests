@@ -1,6 +1,10 @@
 // Starting and quitting, and the files that stop a start.
-import server/scenarios { CommandResult, run_command }
-import ../main { anns_day, carry_on, day_file, edit_file, launch, on_day, press, quit, sample }
+import io
+import server/scenarios { CommandResult, run_command, start_command }
+import ../main {
+  anns_day, carry_on, day_file, edit_file, launch, on_day, press, quit, rice_day, sample, screen,
+  slip_of,
+}
 
 with scenarios
 
@@ -65,5 +69,24 @@ test "a second picker is kept out until the first has quit" {
     press(first, "\r", "14 of 15 waiting")
     quit(first)
     quit(launch("14 of 15 waiting"))
+  })
+}
+
+test "a save that fails at the start stops it" {
+  on_day(anns_day, () => {
+    scenarios.main_host().run_function(() => io.make_folders("day/messages.txt"))
+    program = start_command("day", has_terminal: true)
+    expect program.wait_for_exit(5s) == 1
+    expect program.terminal_output().trim_end().ends_with("messages.txt: it's a folder")
+  })
+}
+
+test "an order with no items isn't listed, and has no slip" {
+  on_day(rice_day(["Plain,1 kg,2.00,1,"], ["1,Ann,17:00,,1"]), () => {
+    edit_file("orders.csv", "17:00,\n", "17:00,\n2,Bo,18:00,\n")
+    program = carry_on("1 of 1 waiting")
+    press(program, "o", "17:00 1 Ann waiting", :words)
+    expect not screen(program).contains("Bo")
+    expect day_file("slips.txt") == "{slip_of(1)}\n\n"
   })
 }

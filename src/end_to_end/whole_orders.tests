@@ -2,8 +2,8 @@
 import server/scenarios
 import ../fixtures { Csv, down, home }
 import ../main {
-  carry_on, day_file, edit_file, launch, on_day, press, quit, recount, saved_files, slip_of,
-  three_orders, words,
+  carry_on, day_file, edit_file, launch, on_day, press, quit, recount, rice_day, saved_files,
+  slip_of, three_orders, words,
 }
 
 with scenarios
@@ -108,5 +108,15 @@ test "a saves nothing until its warning is confirmed" {
 
     press(program, "y", "Ann's order: 2 substituted, 0 refunded.")
     expect slip_of(1).contains("Bill: 3.60") and slip_of(2) == bos_slip
+  })
+}
+
+test "Enter asks before it takes the only option of an item in the same order, but a doesn't" {
+  on_day(rice_day(["Big,2 kg,4.00,1,"], ["1,Ann,17:00,,1"]), () => {
+    edit_file("items.csv", "1,Basmati,1,3.00\n", "1,Basmati,1,3.00\n".repeat(2))
+    program = launch("2 of 2 waiting")
+    press(program, "\r", "! takes Ann's only option (order 1, 17:00)")
+    press(program, "noa", "Ann's order: 1 substituted, 1 refunded.")
+    expect slip_of(1).ends_with("Bill: 3.00 (was 6.00)")
   })
 }
