@@ -10,14 +10,13 @@ import ./stock
 
 pub const max_offers = 4
 
-// The worst comes first.
-pub type Loss =
+// What taking an offer would do to another waiting line. The worst comes first.
+pub type Harm =
   | only_option  // Nothing else on the shelf would do for it.
   | its_turn     // The packs that would do are all held for other orders.
   | some_amount  // It would get less of what it's missing.
 
-// What another waiting line would lose.
-pub data Warning { line: Size, loss: Loss }
+pub data Warning { line: Size, harm: Harm }
 
 pub data Offer {
   basket: Basket,
@@ -29,7 +28,7 @@ pub data Offer {
 }
 
 pub spec fn names_as_only_option(warnings: [Warning], line: Size) -> Bool {
-  any warning in warnings { warning.line == line and warning.loss is :only_option }
+  any warning in warnings { warning.line == line and warning.harm is :only_option }
 }
 
 pub spec fn strands(books: Ledger, packs: Packs, other: Size) -> Bool {
@@ -82,14 +81,14 @@ fn warnings_for(books: Ledger, present: Plan, others: [Shortage], basket: Basket
     proof replacements.supply_is_exact(other, books, books.free)
     proof replacements.supply_is_exact(other, books, free_after)
     if other.has_option(books.free) and not other.has_option(free_after) {
-      warnings.push(Warning { line: other.line, loss: :only_option })
+      warnings.push(Warning { line: other.line, harm: :only_option })
     } else if next.covered(other) < present.covered(other) {
-      loss: Loss = if next.covered(other) == 0 { :its_turn } else { :some_amount }
-      warnings.push(Warning { line: other.line, loss })
+      harm: Harm = if next.covered(other) == 0 { :its_turn } else { :some_amount }
+      warnings.push(Warning { line: other.line, harm })
     }
   }
 
-  warnings.sort_by(warning => Int(warning.loss))
+  warnings.sort_by(warning => Int(warning.harm))
   warnings
 }
 

@@ -10,30 +10,30 @@ test "the better pack is offered second, with a warning, if it's another order's
   expect safe.is_suggested and safe.basket.packs == packs([(2, 1)]) and safe.warnings.is_empty()
   expect safe.charge == 300 and safe.store_pays == 200
   expect not tempting.is_suggested
-    and tempting.warnings == [Warning { line: 1, loss: :only_option }]
+    and tempting.warnings == [Warning { line: 1, harm: :only_option }]
 }
 
 test "even the suggestion has a warning if two orders share their only option" {
   books = rice_shop([sold_out, "A,1 kg,2,1,"], ["Ann,,1", "Bo,,1"])
   [offer] = offers(books, 0) else panic("there's one offer")
-  expect offer.is_suggested and offer.warnings == [Warning { line: 1, loss: :only_option }]
+  expect offer.is_suggested and offer.warnings == [Warning { line: 1, harm: :only_option }]
 }
 
 test "taking one of two packs that two orders need leaves the later one out" {
   books =
     rice_shop([sold_out, "A,1 kg,2,2,vegan", "B,2 kg,5,1,"], ["Ann,,1", "Bo,vegan,1", "Cy,vegan,1"])
-  expect offers(books, 0)[1].warnings == [Warning { line: 2, loss: :its_turn }]
+  expect offers(books, 0)[1].warnings == [Warning { line: 2, harm: :its_turn }]
 }
 
 test "there's a warning if another order would get less" {
   books = rice_shop([sold_out, "A,1 kg,2,2,vegan", "B,2 kg,5,1,"], ["Ann,,1", "Bo,vegan,2"])
-  expect offers(books, 0)[1].warnings == [Warning { line: 1, loss: :some_amount }]
+  expect offers(books, 0)[1].warnings == [Warning { line: 1, harm: :some_amount }]
 }
 
 test "a smaller substitute is offered if it leaves enough for the others" {
   books = rice_shop([sold_out, "A,1 kg,2,2,"], ["Ann,,2", "Bo,,1"])
   [all, half] = offers(books, 0) else panic("there are two offers")
-  expect all.warnings == [Warning { line: 1, loss: :only_option }]
+  expect all.warnings == [Warning { line: 1, harm: :only_option }]
   expect half.basket.amount == 1000 and half.warnings.is_empty()
 }
 
@@ -60,11 +60,11 @@ test "the warnings say just what taking an offer does to the others" (
 
     next = Outlook.new(after).plan
     for other in books.queue().filter(each => each != line) {
-      loss = offer.warnings.first_where(warning => warning.line == other)?.loss
+      harm = offer.warnings.first_where(warning => warning.line == other)?.harm
       is_stranded = had_option[other] and every_substitute(after, other).is_empty()
       gets_less = next.held[other].amount < min(before.held[other].amount, books.wanted(other))
-      expect (loss == :only_option) == is_stranded
-      expect (loss is not none) == (is_stranded or gets_less)
+      expect (harm == :only_option) == is_stranded
+      expect (harm is not none) == (is_stranded or gets_less)
     }
   }
 }

@@ -35,8 +35,8 @@ pub type App {
   pub readonly offers: List<Offer> = [],
   // This has warnings, so the picker has to confirm it.
   pub readonly unconfirmed: Unconfirmed? = none,
-  // What the last choice or undo did, until the selection is moved.
-  pub readonly notice: Text = "",
+  // The heading says what the last change did, until the queue's selection is moved.
+  pub readonly status_line: Text = "",
   // This goes up whenever there's something new to save.
   pub readonly revision: Int = 0,
   // What this start takes away, until the picker accepts that.
@@ -169,7 +169,7 @@ pub fn App.waiting_count(self) -> Size { @outlook.plan.held.size }
 
 pub fn App.select(edit self, row: Size) {
   if row == @selected { return }
-  @notice.clear()
+  @status_line.clear()
   @unconfirmed = none
   @selected = row
   @offers = offers_at(@books.value, @outlook.value, @queue.get(@selected))
@@ -200,7 +200,7 @@ fn App.decide(edit self, packs: Packs) {
   }
 
   line = @queue[@selected]
-  @notice = "{if packs.is_empty() { "Refunded" } else { "Substituted" }} {@describe(line)}."
+  @status_line = "{if packs.is_empty() { "Refunded" } else { "Substituted" }} {@describe(line)}."
   @books.edit_value(books => books.choose(line, packs)) catch refusal {
     panic("an offer was refused, since {refusal.reason}")
   }
@@ -270,7 +270,7 @@ fn App.decide_all(edit self, taken: Batch) {
   was_waiting = @is_on_waiting_line()
   @books = Frozen.of(taken.books)
   @history.extend(taken.chosen)
-  @notice.clear()
+  @status_line.clear()
   @summary = taken.summary()
   @revision += 1
   @unconfirmed = none
@@ -342,7 +342,7 @@ pub fn App.undo(edit self) {
 
   position = @history.find(@queue[@selected]) else @history.size - 1
   line = @history[position]
-  @notice = "Undid {@describe(line)}."
+  @status_line = "Undid {@describe(line)}."
   @books.edit_value(books => books.undo(line))
   prove every each in (old @books).lines {
     rules.supply(@books.store.value, each, (old @books).free)
@@ -372,7 +372,7 @@ fn App.same_row_in(self, day: Day, queue: [Size]) -> Size {
 }
 
 // Carries on with this day, and keeps the picker's place on each page.
-fn App.adopt(edit self, take day: Day, take notice: Text) {
+fn App.adopt(edit self, take day: Day, take status_line: Text) {
   proved require day.books.has_history(day.history)
 
   claim identical(@books.value, day.books) and identical(@round.value, day.round)
@@ -388,7 +388,7 @@ fn App.adopt(edit self, take day: Day, take notice: Text) {
   @books = Frozen.of(day.books)
   @queue = Frozen.of(queue)
   @history = day.history
-  @notice = notice
+  @status_line = status_line
   @revision += 1
   @unconfirmed = none
   @outlook = Frozen.of(Outlook.new(@books.value))

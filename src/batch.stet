@@ -108,7 +108,7 @@ fn options_lost(before: Ledger, after: Ledger) -> List<Warning> {
     proof replacements.supply_is_exact(other, before, before.free)
     proof replacements.supply_is_exact(other, before, after.free)
     if other.has_option(before.free) and not other.has_option(after.free) {
-      warnings.push(Warning { line, loss: :only_option })
+      warnings.push(Warning { line, harm: :only_option })
     }
   }
 

@@ -40,5 +40,5 @@ test "a pack that's held for another order is left for it" {
 test "there's a warning if the items together take all that other orders could have" {
   books = rice_shop([sold_out, "A,1 kg,2,2,"], ["Ann,,1+1", "Bo,,1", "Cy,vegan,1", "Di,,1"])
   expect Batch.new(books, 0).warnings
-    == [Warning { line: 2, loss: :only_option }, Warning { line: 4, loss: :only_option }]
+    == [Warning { line: 2, harm: :only_option }, Warning { line: 4, harm: :only_option }]
 }

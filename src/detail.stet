@@ -115,7 +115,7 @@ fn terms(books: Ledger, line: Size, offer: Offer) -> List<Run> {
 
 fn describe(books: Ledger, warning: Warning) -> Text {
   customer = books.store.order_of(warning.line).customer
-  match warning.loss {
+  match warning.harm {
     :only_option => "takes {customer}'s only option"
     :its_turn => "leaves {customer} with nothing"
     :some_amount => "leaves {customer} with less"
@@ -123,7 +123,7 @@ fn describe(books: Ledger, warning: Warning) -> Text {
 }
 
 fn warning_style(warning: Warning) -> Style {
-  if warning.loss is :some_amount { caution } else { danger }
+  if warning.harm is :some_amount { caution } else { danger }
 }
 
 // With more than this, the question would scroll off a small screen.

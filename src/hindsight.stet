@@ -2,7 +2,6 @@
 // packs will be free. Its share-out is therefore checked against what really came of it.
 import ./ledger { Ledger }
 import ./opening { Earlier }
-import ./plan
 
 // Whether the line could have a substitute for its whole quantity, out of the free packs and those
 // of its own choice. `products` are those of its kind.
@@ -60,7 +59,7 @@ pub fn learn(edit earlier: Earlier, books: Ledger) -> Bool {
     }
   }
 
-  by_kind = plan.stocked_by_kind(books, List.filled(books.free.size, true))
+  by_kind = books.store.products_by_kind()
   for product, lines in rivals {
     products = by_kind[books.store.products[product].kind]
     if learn_about(edit earlier, books, products, lines) { has_learned = true }

@@ -1,7 +1,6 @@
 // Shares out the packs that were ordered, at each start.
 import ./ledger { Ledger, Line }
 import ./measures { Count }
-import ./plan
 import ./replacements { Shortage }
 import ./rules
 import ./shop { Packs, Shop }
@@ -223,7 +222,7 @@ fn turns_for(store: Shop, earlier: Earlier) -> List<Size> {
   var spare: Stock =
     List.filled_by(given.size, at => max(store.products[at].on_shelf - taken[at] - given[at], 0))
   spec open_to_all = spare
-  by_kind = plan.stocked_by_kind(books, List.filled(spare.size, true))  // as if all were in stock
+  by_kind = books.store.products_by_kind()
   var turns = List<(Size, Bool, Size)>()
   for at in 0..books.lines.size {
     invariant spare == open_to_all

@@ -33,7 +33,8 @@ pub spec fn Shortage.describes(self, books: Ledger, free: [Count]) -> Bool {
     }
 }
 
-// `products` are those of the missing product's kind that had packs to spare before any choice.
+// The candidates are picked from `products`. Its answers about a stock are right so long as those
+// include every suitable product that has a pack in that stock.
 pub fn Shortage.new(books: Ledger, line: Size, products: [Size]) -> Shortage {
   proved require products.all_distinct(product => product)
 
@@ -87,7 +88,8 @@ pub spec fn Shortage.products_free(self, free: [Count]) -> Int {
   @candidates.sum(each => if (free.get(each.product) else 0) > 0 { 1 } else { 0 })
 }
 
-// How many products could be used, including those that have all been promised since.
+// How many products could be used, whether or not they have a free pack. A plan passes `new` those
+// that were spare before any choice, so there it's the alternatives that the item began with.
 pub fn Shortage.candidate_count(self) -> Size { @candidates.size }
 
 pub spec fn Shortage.first_alternatives(self) -> Int { @candidates.size }

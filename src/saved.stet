@@ -130,12 +130,6 @@ pub data Restored { history: List<Size> = [], losses: List<Loss> = [], dropped: 
 
 type Stale { reason: Text? }
 
-fn products_by_sku(store: Shop) -> Map<Text, Size> {
-  var positions = Map<Text, Size>()
-  for at, product in store.products { positions[product.sku] = at }
-  positions
-}
-
 fn make_again(edit books: Ledger, at: Size, choice: SavedChoice, product_by_sku: Map<Text, Size>) {
   claim identical(books.store, (old books).store) and books.lines.size == (old books).lines.size
   claim every other, line in books.lines {
@@ -219,7 +213,7 @@ fn restore(
   // Each saved choice is made again, or else the picker is told of it.
   claim result.0.size + result.1.size == choices.size
 
-  product_by_sku = products_by_sku(books.store.value)
+  product_by_sku = shop.positions_by_sku(books.store.products)
   var history = List<Size>(), dropped = List<Dropped>(), positions = Map<Size, Size>()
   for attempt in attempts {
     invariant books.has_history(history)
@@ -304,7 +298,7 @@ fn pass_on_surplus(edit matched: Map<Size, SavedItem>, store: Shop, lines: [Size
 }
 
 fn earlier_state(store: Shop, contents: SavedChoices, items: Map<Size, SavedItem>) -> Earlier {
-  product_by_sku = products_by_sku(store)
+  product_by_sku = shop.positions_by_sku(store.products)
   var earlier = Earlier {}, chosen = Map<Text, Size>()
   for at, item in items {
     var had = Had { packs: item.packs }

@@ -141,8 +141,8 @@ fn read_items(
   orders: [Order],
   gone: Set<Text>,
 ) -> (List<Item>, List<Stray>) {
-  var product_by_sku = Map<Text, Size>(), order_by_id = Map<Text, Size>(), items = List<Item>()
-  for at, product in products { product_by_sku[product.sku] = at }
+  product_by_sku = shop.positions_by_sku(products)
+  var order_by_id = Map<Text, Size>(), items = List<Item>()
   for at, order in orders { order_by_id[order.id] = at }
 
   var takings = 0, strays = List<Stray>()

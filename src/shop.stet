@@ -27,6 +27,12 @@ pub fn Product.is_like(self, other: Product) -> Bool {
 
 pub fn Product.suits_all(self, diet: [Text]) -> Bool { diet.all(need => @suits.has(need)) }
 
+pub fn positions_by_sku(products: [Product]) -> Map<Text, Size> {
+  var positions = Map<Text, Size>()
+  for at, product in products { positions[product.sku] = at }
+  positions
+}
+
 // The date is needed only by a shift that runs past midnight.
 pub data Departure { date: time.Date?, hour: time.Hour, minute: time.MinuteOrSecond }
 
@@ -81,6 +87,19 @@ pub fn Shop.span_of(self, order: Size) -> (Size, Size) {
 
 pub fn Shop.orders_with_items(self) -> List<Size> {
   @items.chunks_by(item => item.order).map(items => items[0].order)
+}
+
+// The list has the positions of just the products of this kind, once each.
+pub spec fn Shop.lists_kind(self, listed: [Size], kind: Text) -> Bool {
+  listed.all_distinct(product => product)
+    and (every product in listed { product < @products.size })
+    and every at, product in @products { listed.has(at) == (product.kind == kind) }
+}
+
+pub fn Shop.products_by_kind(self) -> Map<Text, List<Size>> {
+  claim every kind: Text { @lists_kind(result.get(kind) else [], kind) }
+
+  List.filled_by(@products.size, at => Size(at)).group_by(at => @products[at].kind)
 }
 
 // How many packs to take, by the product's position in the Shop.

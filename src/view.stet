@@ -43,7 +43,7 @@ fn heading(state: App) {
     } else {
       Run { text: "{waiting} of {state.queue.size} waiting", style: caution }
     },
-    Run { text: "  {state.notice}" },
+    Run { text: "  {state.status_line}" },
   ]
   ui.styled_text(runs, wraps: false)
 }
