@@ -1,8 +1,9 @@
 // Shops and keys for the other tests.
 import ./ledger { Ledger }
 import ./measures { Count }
-import ./opening
-import ./saved { Restored }
+import ./start/opening
+import ./start/resume { Restored }
+import ./saved
 import ./sheets
 import ./shop { Packs, Shop }
 
@@ -51,7 +52,7 @@ pub fn rice_shop(products: [Str], orders: [Str]) -> Ledger {
 pub fn encode(books: Ledger, history: [Size]) -> Text { saved.record(books, history).encode() }
 
 pub fn reopen(take store: Shop, file: [u8]) -> (Ledger, Restored) {
-  saved.resume(store, saved.decode(file))
+  resume.from_saved(store, saved.decode(file))
 }
 
 // Takes pairs of a product's position and a count.

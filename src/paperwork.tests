@@ -1,5 +1,5 @@
 import ./fixtures { Few, every_substitute, packs, sold_out }
-import ./opening
+import ./start/opening
 import ./slips { packs_on }
 
 fn morning() -> Ledger {

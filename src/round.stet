@@ -10,6 +10,7 @@ import ./rules
 import ./saved { Recount, SavedChoices, SavedItem }
 import ./sheets { Sheets }
 import ./shop { Product, Shop }
+import ./start/resume
 
 pub type Round {
   // These are read only at the start.
@@ -111,7 +112,7 @@ pub fn open(take files: Frozen<Sheets>, contents: SavedChoices, recounted: Text?
     files,
   }
 
-  var (books, restored) = saved.resume(round.store(), contents, round.causes(recounted))
+  var (books, restored) = resume.from_saved(round.store(), contents, round.causes(recounted))
   books.recall_gone(gone.substitutes_in(round.parcels, books.store.products))
   owners.forget(edit round.whose, restored.dropped)
   Day { round, books, history: restored.history, losses: restored.losses }

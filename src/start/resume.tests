@@ -1,7 +1,8 @@
-import ./fixtures {
+import ../fixtures {
   Few, SmallOrders, SmallShelf, encode, every_substitute, packs, reopen, rice_shop, small_shop,
   sold_out,
 }
+import ../measures { Count }
 
 test "choices are the same after they're saved and restored" (
   shelf: SmallShelf,

@@ -1,7 +1,7 @@
 // A start has to count the alternatives before it knows which choices it will drop, and so which
 // packs will be free. Its share-out is therefore checked against what really came of it.
-import ./ledger { Ledger }
-import ./opening { Earlier }
+import ../ledger { Ledger }
+import ./earlier { Earlier }
 
 // Whether the line could have a substitute for its whole quantity, out of the free packs and those
 // of its own choice. `products` are those of its kind.

@@ -1,4 +1,4 @@
-import ./fixtures { rice_shop }
+import ../fixtures { rice_shop }
 
 test "the last packs go to the earliest departures" {
   books = rice_shop(["Basmati,1 kg,3,3,"], ["Ann,,2", "Bo,,2", "Cy,,1"])
