@@ -107,6 +107,26 @@ pub spec fn has_option(store: Shop, line: Line, free: [Count]) -> Bool {
   2 * supply(store, line, free) >= missing_amount(store, line)
 }
 
+// The packs that would be free if the line's choice were undone.
+pub spec fn free_if_undone(free: [Count], line: Line) -> [Count] {
+  claim result.size == free.size
+  claim every product, count in free {
+    result[product] == (Count.of(count + line.substituted(product)) else 0)
+  }
+
+  range_list(0, free.size).map(product => if product < 0 {
+    0
+  } else {
+    Count.of((free.get(product) else 0) + line.substituted(product)) else 0
+  })
+}
+
+// The line could have a substitute for its whole quantity, out of the free packs and those of its
+// own choice.
+pub spec fn could_be_replaced(store: Shop, line: Line, free: [Count]) -> Bool {
+  has_option(store, ledger.as_ordered(line.item), free_if_undone(free, line))
+}
+
 // How many products the line could have in its place. If no substitute can be made, it has none.
 pub spec fn alternatives(store: Shop, line: Line, free: [Count]) -> Int {
   claim result >= 0
@@ -163,6 +183,21 @@ pub spec fn takes_only_option(store: Shop, line: Line, free: [Count], packs: Pac
   is_waiting(line)
     and has_option(store, line, free)
     and not has_option(store, line, left_after(free, packs))
+}
+
+// Only the products of the line's own kind add to its supply.
+pub proof fn supply_is_of_one_kind(store: Shop, line: Line, free: [Count], products: [Size]) {
+  require store.products.get(line.item.product) is some(ordered)
+    and store.lists_kind(products, ordered.kind)
+
+  claim supply(store, line, free) == products.sum(each => usable_amount(store, line, free, each))
+
+  lemmas.sum_over_keys(
+    products,
+    product => product,
+    store.products.size,
+    product => usable_amount(store, line, free, product),
+  )
 }
 
 // Having no fewer of the packs that a line could use leaves it no less supply.

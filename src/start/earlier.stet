@@ -9,30 +9,40 @@ import ./older_files
 // choice had replaced, and with what.
 pub data Had { packs: Count = 0, replaced: Count = 0, substitute: Packs = Map() }
 
-// How things stood before a restart, by the positions of the lines and of the products.
-pub data Earlier {
-  lines: Map<Size, Had> = Map(),
-  // The packs that the choices give as substitutes, including an older file's dropped choices.
-  substitutes: Map<Size, Size> = Map(),
-  // The packs that were free though a line with a choice was short of them, as after an undo.
-  spare: Map<Size, Count> = Map(),
-  // Whether a line could really have a substitute, where a first try at this start misjudged that.
-  could_be_replaced: Map<Size, Bool> = Map(),
+// A product's packs that were in the store, but weren't set aside as ordered.
+pub data Unreserved {
+  // Those that any saved choice names, even one whose item is no longer listed or that an earlier
+  // version dropped. They're kept back, or a late order could stop it from being made again.
+  kept_for_choices: Size = 0,
+  // Those that were free though a line with a choice was short of them, as after an undo.
+  spare: Count = 0,
+}
+
+// How things stood when they were saved, by the positions of the lines and of the products. Nothing
+// changes this once it's made.
+pub type Earlier {
+  pub readonly lines: Map<Size, Had> = Map(),
+  products: Map<Size, Unreserved> = Map(),
 }
 
 pub fn Earlier.had(self, at: Size) -> Had { @lines.get(at) else Had {} }
 
-pub fn Earlier.substituted(self, product: Size) -> Size { @substitutes.get(product) else 0 }
+pub fn Earlier.kept_for_choices(self, product: Size) -> Size {
+  @products.get(product)?.kept_for_choices else 0
+}
+
+pub fn Earlier.spare(self, product: Size) -> Count { @products.get(product)?.spare else 0 }
 
 // Any more free packs than these were brought by an edit.
-pub fn Earlier.not_new(self, product: Size) -> Int {
-  @substituted(product) + (@spare.get(product) else 0)
-}
+pub fn Earlier.not_new(self, product: Size) -> Int { @kept_for_choices(product) + @spare(product) }
+
+// As at a round's first start.
+pub fn Earlier.blank() -> Earlier { Earlier {} }
 
 // `items` has the saved row of each line that has one.
 pub fn Earlier.new(store: Shop, contents: SavedChoices, items: Map<Size, SavedItem>) -> Earlier {
   product_by_sku = shop.positions_by_sku(store.products)
-  var earlier = Earlier {}, chosen = Map<Text, Size>()
+  var earlier = Earlier {}
   for at, item in items {
     var had = Had { packs: item.packs }
     if item.choice is some(position) and contents.choices.get(position) is some(choice) {
@@ -45,14 +55,16 @@ pub fn Earlier.new(store: Shop, contents: SavedChoices, items: Map<Size, SavedIt
     earlier.lines[at] = had
   }
 
-  // An older file's dropped choice counts too, or a late order could stop it from coming back.
   for choice in contents.choices {
-    for sku, count in choice.packs { chosen.get_or_insert(sku, 0) += count }
+    for sku, count in choice.packs {
+      product = product_by_sku.get(sku) else continue
+      earlier.products.get_or_insert(product, Unreserved {}).kept_for_choices += count
+    }
   }
 
-  for at, product in store.products {
-    if chosen.get(product.sku) is some(count) { earlier.substitutes[at] = count }
-    if contents.spare.get(product.sku) is some(count) { earlier.spare[at] = count }
+  for sku, count in contents.spare {
+    product = product_by_sku.get(sku) else continue
+    earlier.products.get_or_insert(product, Unreserved {}).spare = count
   }
 
   earlier

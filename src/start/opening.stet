@@ -4,6 +4,7 @@ import ../measures { Count }
 import ../rules
 import ../shop { Shop }
 import ./earlier { Earlier }
+import ./hindsight { Premises }
 import ./precedence {
   are_turns, comes_before, could_do_without, could_do_without_one, retained, turns_for, unretained,
 }
@@ -35,12 +36,12 @@ spec fn has_had_turn(
 // Brings each line in turn up to its target, but leaves the packs in `kept_back` free.
 fn serve(
   edit books: Ledger,
-  earlier: ProofOnly<Earlier>,
+  premises: ProofOnly<Premises>,
   turns: [Size],
   targets: [Int],
   kept_back: [Int],
 ) {
-  proved require are_turns(books.store.value, earlier, turns)
+  proved require are_turns(books.store.value, premises, turns)
   proved require targets.size == books.lines.size, kept_back.size == books.free.size
   proved require every count in kept_back { count >= 0 }
 
@@ -58,7 +59,7 @@ fn serve(
     every second, served in books.lines {
       if short.item.product == served.item.product
           and is_below(short, targets[first])
-          and comes_before(was.store.value, earlier, first, second) {
+          and comes_before(was.store.value, premises, first, second) {
         served.reserved == was.lines[second].reserved
       }
     }
@@ -81,7 +82,7 @@ fn serve(
       every second, served in books.lines {
         if short.item.product == served.item.product
             and is_below(short, targets[first])
-            and comes_before(was.store.value, earlier, first, second) {
+            and comes_before(was.store.value, premises, first, second) {
           served.reserved == was.lines[second].reserved
         }
       }
@@ -104,9 +105,9 @@ spec fn has_gained(earlier: Earlier, at: Size, line: Line) -> Bool {
 }
 
 // The line is short, and isn't to be passed over for spare packs because of its choice.
-spec fn is_in_the_running(earlier: Earlier, at: Size, line: Line) -> Bool {
+spec fn is_in_the_running(premises: Premises, at: Size, line: Line) -> Bool {
   rules.missing_packs(line)
-    > if (earlier.spare.get(line.item.product) else 0) == 0 { 0 } else { earlier.had(at).replaced }
+    > if premises.earlier.spare(line.item.product) == 0 { 0 } else { premises.replaced(at) }
 }
 
 proof fn free_is_unretained(books: Ledger, earlier: Earlier, product: Size) {
@@ -119,7 +120,7 @@ proof fn free_is_unretained(books: Ledger, earlier: Earlier, product: Size) {
 }
 
 // Sets aside the ordered packs, and leaves the substitutes free for the choices to be made again.
-pub fn open_ledger(take store: Shop, earlier: Earlier = Earlier {}) -> Ledger {
+pub fn open_ledger(take store: Shop, premises: Premises = Premises.new(Earlier.blank())) -> Ledger {
   claim identical(result.store.value, store)
   claim every line in result.lines { line.choice is none }
 
@@ -128,33 +129,35 @@ pub fn open_ledger(take store: Shop, earlier: Earlier = Earlier {}) -> Ledger {
   claim every at, line in result.lines {
     spec product = line.item.product
     rules.missing_packs(line) == 0
-      or result.free[product] <= earlier.substituted(product)
-      or (rules.missing_packs(line) <= earlier.had(at).replaced
-        and result.free[product] <= earlier.not_new(product))
+      or result.free[product] <= premises.earlier.kept_for_choices(product)
+      or (rules.missing_packs(line) <= premises.replaced(at)
+        and result.free[product] <= premises.earlier.not_new(product))
   }
 
   // **A restart never moves a pack from one order to another.** If a line has lost one, no line has
   // gained one, so it's no longer on the shelf.
   claim every first, short in result.lines {
     every second, served in result.lines {
-      if short.item.product == served.item.product and has_lost(earlier, first, short) {
-        not has_gained(earlier, second, served)
+      if short.item.product == served.item.product and has_lost(premises.earlier, first, short) {
+        not has_gained(premises.earlier, second, served)
       }
     }
   }
 
   // **No line gains a pack that's somebody's substitute,** whatever its turn.
   claim every at, line in result.lines {
-    if has_gained(earlier, at, line) {
-      result.free[line.item.product] >= earlier.substituted(line.item.product)
+    if has_gained(premises.earlier, at, line) {
+      result.free[line.item.product] >= premises.earlier.kept_for_choices(line.item.product)
     }
   }
 
   // **A pack that an undo freed never displaces a choice.** A line gains packs that its choice had
   // replaced only if the shelf has more than were promised or spare.
   claim every at, line in result.lines {
-    if has_gained(earlier, at, line) and rules.missing_packs(line) < earlier.had(at).replaced {
-      unretained(store, earlier, line.item.product) > earlier.not_new(line.item.product)
+    if has_gained(premises.earlier, at, line)
+        and rules.missing_packs(line) < premises.replaced(at) {
+      unretained(store, premises.earlier, line.item.product)
+        > premises.earlier.not_new(line.item.product)
     }
   }
 
@@ -163,9 +166,9 @@ pub fn open_ledger(take store: Shop, earlier: Earlier = Earlier {}) -> Ledger {
   claim every first, short in result.lines {
     every second, served in result.lines {
       if short.item.product == served.item.product
-          and is_in_the_running(earlier, first, short)
-          and comes_before(store, earlier, first, second) {
-        not has_gained(earlier, second, served)
+          and is_in_the_running(premises, first, short)
+          and comes_before(store, premises, first, second) {
+        not has_gained(premises.earlier, second, served)
       }
     }
   }
@@ -174,10 +177,10 @@ pub fn open_ledger(take store: Shop, earlier: Earlier = Earlier {}) -> Ledger {
   claim every first, short in result.lines {
     every second, served in result.lines {
       if short.item.product == served.item.product
-          and is_in_the_running(earlier, first, short)
-          and has_gained(earlier, second, served)
-          and could_do_without(store, earlier, second) {
-        could_do_without(store, earlier, first)
+          and is_in_the_running(premises, first, short)
+          and has_gained(premises.earlier, second, served)
+          and could_do_without(store, premises, second) {
+        could_do_without(store, premises, first)
       }
     }
   }
@@ -186,43 +189,43 @@ pub fn open_ledger(take store: Shop, earlier: Earlier = Earlier {}) -> Ledger {
   claim every first, short in result.lines {
     every second, served in result.lines {
       if short.item.product == served.item.product
-          and is_in_the_running(earlier, first, short)
-          and has_gained(earlier, second, served)
-          and could_do_without_one(store, earlier, second) {
-        could_do_without_one(store, earlier, first) or could_do_without(store, earlier, first)
+          and is_in_the_running(premises, first, short)
+          and has_gained(premises.earlier, second, served)
+          and could_do_without_one(store, premises, second) {
+        could_do_without_one(store, premises, first) or could_do_without(store, premises, first)
       }
     }
   }
 
-  turns = turns_for(store, earlier)
+  turns = turns_for(store, premises)
   var books = Ledger.new(store)
   (line_count, product_count) = (books.lines.size, books.free.size)
 
   // A pack that was set aside may already be in its order's bag, so it stays there, even if an edit
   // has changed who has the fewest alternatives. If the shelf has fewer now, the last turns lose.
-  had: List<Int> = List.filled_by(line_count, at => earlier.had(at).packs)
-  serve(edit books, proof_only(earlier), turns, had, List.filled(product_count, 0))
+  had: List<Int> = List.filled_by(line_count, at => premises.earlier.had(at).packs)
+  serve(edit books, proof_only(premises), turns, had, List.filled(product_count, 0))
   prove every product, free in books.free {
-    free == 0 or free == unretained(books.store.value, earlier, product)
+    free == 0 or free == unretained(books.store.value, premises.earlier, product)
   } by {
-    if free > 0 { free_is_unretained(books, earlier, product) }
+    if free > 0 { free_is_unretained(books, premises.earlier, product) }
   }
 
   // Packs that an edit has brought go to any line that's short, even in place of its choice.
-  not_new: List<Int> = List.filled_by(product_count, at => earlier.not_new(at))
+  not_new: List<Int> = List.filled_by(product_count, at => premises.earlier.not_new(at))
   ordered: List<Int> = books.lines.map(line => line.item.quantity)
-  serve(edit books, proof_only(earlier), turns, ordered, not_new)
+  serve(edit books, proof_only(premises), turns, ordered, not_new)
 
   // Those that were spare already only go where no choice has replaced them.
-  unreplaced: List<Int> = List.filled_by(line_count, at => ordered[at] - earlier.had(at).replaced)
-  substitutes: List<Int> = List.filled_by(product_count, at => earlier.substituted(at))
-  serve(edit books, proof_only(earlier), turns, unreplaced, substitutes)
+  unreplaced: List<Int> = List.filled_by(line_count, at => ordered[at] - premises.replaced(at))
+  kept: List<Int> = List.filled_by(product_count, at => premises.earlier.kept_for_choices(at))
+  serve(edit books, proof_only(premises), turns, unreplaced, kept)
   books
 }
 
 // A saved choice that's dropped leaves its packs free. They go to the waiting lines that ordered
 // them.
-pub fn serve_waiting(edit books: Ledger, earlier: Earlier) {
+pub fn serve_waiting(edit books: Ledger, premises: Premises) {
   spec was = old books
   claim identical(books.store, was.store) and books.serves_the_waiting()
 
@@ -238,7 +241,7 @@ pub fn serve_waiting(edit books: Ledger, earlier: Earlier) {
     every second, served in books.lines {
       if short.item.product == served.item.product
           and rules.is_waiting(short)
-          and comes_before(books.store.value, earlier, first, second) {
+          and comes_before(books.store.value, premises, first, second) {
         served.reserved == was.lines[second].reserved
       }
     }
@@ -246,6 +249,6 @@ pub fn serve_waiting(edit books: Ledger, earlier: Earlier) {
 
   if books.lines.all(line => not line.is_waiting() or books.free[line.item.product] == 0) { return }
   ordered: List<Int> = books.lines.map(line => line.item.quantity)
-  turns = turns_for(books.store.value, earlier)
-  serve(edit books, proof_only(earlier), turns, ordered, List.filled(books.free.size, 0))
+  turns = turns_for(books.store.value, premises)
+  serve(edit books, proof_only(premises), turns, ordered, List.filled(books.free.size, 0))
 }

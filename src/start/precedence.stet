@@ -6,6 +6,7 @@ import ../rules
 import ../shop { Shop }
 import ../stock { Stock }
 import ./earlier { Earlier }
+import ./hindsight { Premises }
 
 // How many packs of the product the item had, and still asks for.
 pub spec fn retained(store: Shop, earlier: Earlier, product: Size, at: Int) -> Int {
@@ -22,8 +23,9 @@ pub spec fn unretained(store: Shop, earlier: Earlier, product: Size) -> Int {
     - range_list(0, store.items.size).sum(at => retained(store, earlier, product, at))
 }
 
-// How many packs of the product the items had as their substitutes.
-spec fn given_out(store: Shop, earlier: Earlier, product: Size) -> Int {
+// How many packs of the product are in the substitutes of the choices that were matched with a row.
+// Unlike `kept_for_choices`, it leaves out a choice that has none.
+spec fn matched_substitutes(store: Shop, earlier: Earlier, product: Size) -> Int {
   range_list(0, store.items.size).sum(at => given_to(earlier, product, at))
 }
 
@@ -32,11 +34,11 @@ spec fn given_to(earlier: Earlier, product: Size, at: Int) -> Int {
 }
 
 // How many packs of the product the item's choice replaced, unless it's now missing fewer.
-spec fn replaced_for(store: Shop, earlier: Earlier, product: Size, at: Int) -> Int {
+spec fn replaced_for(store: Shop, premises: Premises, product: Size, at: Int) -> Int {
   if store.items.get(at) is some(item)
       and item.product == product
-      and earlier.had(at).packs + earlier.had(at).replaced <= item.quantity {
-    earlier.had(at).replaced
+      and premises.earlier.had(at).packs + premises.replaced(at) <= item.quantity {
+    premises.replaced(at)
   } else {
     0
   }
@@ -44,80 +46,81 @@ spec fn replaced_for(store: Shop, earlier: Earlier, product: Size, at: Int) -> I
 
 // How many packs of the product go to the items that ordered it, if there are enough. Those that a
 // choice has replaced count only as far as an edit has brought new ones.
-spec fn spoken_for(store: Shop, earlier: Earlier, product: Size) -> Int {
-  replaced = range_list(0, store.items.size).sum(at => replaced_for(store, earlier, product, at))
-  brought = max(unretained(store, earlier, product) - earlier.not_new(product), 0)
+spec fn spoken_for(store: Shop, premises: Premises, product: Size) -> Int {
+  replaced = range_list(0, store.items.size).sum(at => replaced_for(store, premises, product, at))
+  brought = max(unretained(store, premises.earlier, product) - premises.earlier.not_new(product), 0)
   rules.packs_ordered(store, product) - max(replaced - brought, 0)
 }
 
 // The packs that the item could have in place of those that it ordered: any that aren't spoken for
-// or given out, and its own substitute, if the shelf still has all that were promised.
-spec fn open_to(store: Shop, earlier: Earlier, at: Size) -> [Count] {
+// or another's substitute, and its own substitute, if the shelf still has all that were promised.
+spec fn open_to(store: Shop, premises: Premises, at: Size) -> [Count] {
   claim result.size == store.products.size
-  claim every product, count in result { count == packs_open_to(store, earlier, at, product) }
+  claim every product, count in result { count == packs_open_to(store, premises, at, product) }
 
-  range_list(0, store.products.size).map(product => packs_open_to(store, earlier, at, product))
+  range_list(0, store.products.size).map(product => packs_open_to(store, premises, at, product))
 }
 
-spec fn packs_open_to(store: Shop, earlier: Earlier, at: Size, product: Int) -> Count {
+spec fn packs_open_to(store: Shop, premises: Premises, at: Size, product: Int) -> Count {
   if product < 0 { return 0 }
-  given = given_out(store, earlier, product)
-  own = if given <= unretained(store, earlier, product) {
-    given_to(earlier, product, at)
+  given = matched_substitutes(store, premises.earlier, product)
+  own = if given <= unretained(store, premises.earlier, product) {
+    given_to(premises.earlier, product, at)
   } else {
     0
   }
 
   on_shelf = store.products.get(product)?.on_shelf else 0
-  Count.of(max(on_shelf - spoken_for(store, earlier, product) - given, 0) + own) else 0
+  Count.of(max(on_shelf - spoken_for(store, premises, product) - given, 0) + own) else 0
 }
 
-// The item could have a substitute.
-pub spec fn could_do_without(store: Shop, earlier: Earlier, at: Size) -> Bool {
+// The item could have a substitute. A correction is used in place of the count, and
+// `Premises.correct` proves that it's what the rules said of an earlier try.
+pub spec fn could_do_without(store: Shop, premises: Premises, at: Size) -> Bool {
   item = store.items.get(at) else return false
-  earlier.could_be_replaced.get(at)
-    else rules.has_option(store, ledger.as_ordered(item), open_to(store, earlier, at))
+  premises.corrections.could_be_replaced.get(at)
+    else rules.has_option(store, ledger.as_ordered(item), open_to(store, premises, at))
 }
 
-spec fn alternatives(store: Shop, earlier: Earlier, at: Size) -> Int {
+spec fn alternatives(store: Shop, premises: Premises, at: Size) -> Int {
   item = store.items.get(at) else return 0
-  counted = rules.alternatives(store, ledger.as_ordered(item), open_to(store, earlier, at))
-  found = earlier.could_be_replaced.get(at) else return counted
+  counted = rules.alternatives(store, ledger.as_ordered(item), open_to(store, premises, at))
+  found = premises.corrections.could_be_replaced.get(at) else return counted
   if found { max(counted, 1) } else { 0 }
 }
 
 // If the item were short of just one pack, it could have a substitute.
-pub spec fn could_do_without_one(store: Shop, earlier: Earlier, at: Size) -> Bool {
+pub spec fn could_do_without_one(store: Shop, premises: Premises, at: Size) -> Bool {
   store.items.get(at) is some(item)
     and item.quantity > 0
-    and rules.has_option(store, ledger.as_one_pack(item), open_to(store, earlier, at))
+    and rules.has_option(store, ledger.as_one_pack(item), open_to(store, premises, at))
 }
 
 // It has no alternatives for its whole quantity, but could have a single pack replaced.
-spec fn is_partly_replaceable(store: Shop, earlier: Earlier, at: Size) -> Bool {
-  alternatives(store, earlier, at) == 0 and could_do_without_one(store, earlier, at)
+spec fn is_partly_replaceable(store: Shop, premises: Premises, at: Size) -> Bool {
+  alternatives(store, premises, at) == 0 and could_do_without_one(store, premises, at)
 }
 
 // The first item has fewer alternatives. If neither has any, only the second could have a single
 // pack replaced. Or else they're alike in all that, and the first leaves earlier.
-pub spec fn comes_before(store: Shop, earlier: Earlier, first: Size, second: Size) -> Bool {
+pub spec fn comes_before(store: Shop, premises: Premises, first: Size, second: Size) -> Bool {
   first < store.items.size
     and second < store.items.size
-    and (alternatives(store, earlier, first), is_partly_replaceable(store, earlier, first), first)
+    and (alternatives(store, premises, first), is_partly_replaceable(store, premises, first), first)
       < (
-        alternatives(store, earlier, second),
-        is_partly_replaceable(store, earlier, second),
+        alternatives(store, premises, second),
+        is_partly_replaceable(store, premises, second),
         second,
       )
 }
 
 // These are the positions of all the items, in the order that they're served.
-pub spec fn are_turns(store: Shop, earlier: Earlier, turns: [Size]) -> Bool {
+pub spec fn are_turns(store: Shop, premises: Premises, turns: [Size]) -> Bool {
   turns.all_distinct(at => at)
     and (every at in turns { at < store.items.size })
     and (every at, _ in store.items { turns.has(at) })
     and every j in 0..turns.size {
-      every i in 0..j { not comes_before(store, earlier, turns[j], turns[i]) }
+      every i in 0..j { not comes_before(store, premises, turns[j], turns[i]) }
     }
 }
 
@@ -139,9 +142,9 @@ fn count_unretained(store: Shop, earlier: Earlier) -> List<Int> {
   counts
 }
 
-fn count_spoken_for(store: Shop, earlier: Earlier) -> List<Int> {
+fn count_spoken_for(store: Shop, premises: Premises) -> List<Int> {
   claim result.size == store.products.size
-  claim every product, count in result { count == spoken_for(store, earlier, product) }
+  claim every product, count in result { count == spoken_for(store, premises, product) }
 
   var ordered: List<Int> = List.filled(store.products.size, 0), replaced = copy ordered
   for at, item in store.items {
@@ -151,24 +154,24 @@ fn count_spoken_for(store: Shop, earlier: Earlier) -> List<Int> {
     }
 
     invariant replaced.size == store.products.size and every product, count in replaced {
-      count == range_list(0, at).sum(each => replaced_for(store, earlier, product, each))
+      count == range_list(0, at).sum(each => replaced_for(store, premises, product, each))
     }
 
-    had = earlier.had(at)
+    (had, covered) = (premises.earlier.had(at).packs, premises.replaced(at))
     ordered[item.product] += item.quantity
-    if had.packs + had.replaced <= item.quantity { replaced[item.product] += had.replaced }
+    if had + covered <= item.quantity { replaced[item.product] += covered }
   }
 
-  room = count_unretained(store, earlier)
+  room = count_unretained(store, premises.earlier)
   List.filled_by(
     room.size,
-    at => ordered[at] - max(replaced[at] - max(room[at] - earlier.not_new(at), 0), 0),
+    at => ordered[at] - max(replaced[at] - max(room[at] - premises.earlier.not_new(at), 0), 0),
   )
 }
 
-fn count_given_out(store: Shop, earlier: Earlier) -> List<Int> {
+fn count_matched_substitutes(store: Shop, earlier: Earlier) -> List<Int> {
   claim result.size == store.products.size
-  claim every product, count in result { count == given_out(store, earlier, product) }
+  claim every product, count in result { count == matched_substitutes(store, earlier, product) }
 
   var counts: List<Int> = List.filled(store.products.size, 0)
   for at in 0..store.items.size {
@@ -190,12 +193,13 @@ fn count_given_out(store: Shop, earlier: Earlier) -> List<Int> {
   counts
 }
 
-pub fn turns_for(store: Shop, earlier: Earlier) -> List<Size> {
-  claim are_turns(store, earlier, result)
+pub fn turns_for(store: Shop, premises: Premises) -> List<Size> {
+  claim are_turns(store, premises, result)
 
   books = Ledger.new(store)
-  taken = count_spoken_for(store, earlier)
-  (given, room) = (count_given_out(store, earlier), count_unretained(store, earlier))
+  taken = count_spoken_for(store, premises)
+  (given, room) =
+    (count_matched_substitutes(store, premises.earlier), count_unretained(store, premises.earlier))
   var spare: Stock =
     List.filled_by(given.size, at => max(store.products[at].on_shelf - taken[at] - given[at], 0))
   spec open_to_all = spare
@@ -205,19 +209,19 @@ pub fn turns_for(store: Shop, earlier: Earlier) -> List<Size> {
     invariant spare == open_to_all
     invariant turns.size == at and every i, turn in turns {
       turn.2 == i
-        and turn.0 == alternatives(store, earlier, i)
-        and turn.1 == is_partly_replaceable(store, earlier, i)
+        and turn.0 == alternatives(store, premises, i)
+        and turn.1 == is_partly_replaceable(store, premises, i)
     }
 
     // Its own substitute is spare for this item alone.
-    var own = earlier.had(at).substitute
+    var own = premises.earlier.had(at).substitute
     own.retain((product, _) => given[product] <= room[product])
     stock.put_back(edit spare, own)
-    prove spare == open_to(store, earlier, at)
+    prove spare == open_to(store, premises, at)
     shortage = Shortage.new(books, at, by_kind.get(books.store.product_of(at).kind) else [])
     proof replacements.alternatives_are_exact(shortage, books, spare)
     proof replacements.option_for_one_is_exact(shortage, books, spare)
-    count: Size = match earlier.could_be_replaced.get(at) {
+    count: Size = match premises.corrections.could_be_replaced.get(at) {
       none => shortage.alternatives(spare)
       some(true) => max(shortage.alternatives(spare), 1)
       some(false) => 0

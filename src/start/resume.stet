@@ -1,10 +1,14 @@
 // Works out a start: the ledger that today's files and the saved record come to.
+//
+// `matching` pairs what was saved with today's lines, and `earlier` sums that up. `opening` sets
+// the ordered packs aside, in the order that `precedence` gives. `restore` makes the choices again,
+// and `hindsight` checks the outcome.
 import ../ledger { Ledger }
 import ../losses { Causes, Loss }
 import ../saved { SavedChoices }
 import ../shop { Shop }
 import ./earlier { Earlier, bags_in }
-import ./hindsight
+import ./hindsight { Premises }
 import ./matching
 import ./opening
 import ./restore { restore_choices }
@@ -30,20 +34,21 @@ pub fn from_saved(
   }
 
   items = matching.match_items(store, contents.set_aside)
-  var earlier = Earlier.new(store, contents, items)
+  var premises = Premises.new(Earlier.new(store, contents, items))
+
+  // Who gets the ordered packs depends on which choices stand, and that depends on who gets the
+  // packs. So the first try supposes that they all stand, and each is checked in hindsight.
   loop {
-    var books = opening.open_ledger(store, earlier)
+    var books = opening.open_ledger(store, premises)
     attempts = matching.match_choices(books, contents.choices, items)
     (history, dropped) = restore_choices(edit books, contents.choices, attempts)
-    opening.serve_waiting(edit books, earlier)
-    if hindsight.learn(edit earlier, books) { continue }
+    opening.serve_waiting(edit books, premises)
 
-    restored = Restored {
-      history,
-      losses: losses.find(books, bags_in(contents), dropped, causes),
-      dropped: dropped.map(choice => choice.position),
+    needs_another_try = premises.correct(books)
+    if not needs_another_try {
+      found = losses.find(books, bags_in(contents), dropped, causes)
+      positions = dropped.map(choice => choice.position)
+      return (books, Restored { history, losses: found, dropped: positions })
     }
-
-    return (books, restored)
   }
 }
