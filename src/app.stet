@@ -87,6 +87,7 @@ pub type App {
   }
   // **Nobody loses their only option until the picker confirms it.**
   claim every method except [
+    refresh,
     confirm,
     decide,
     decide_all,
@@ -175,6 +176,30 @@ pub fn App.select(edit self, row: Size) {
   @offers = offers_at(@books.value, @outlook.value, @queue.get(@selected))
 }
 
+// Every change to the ledger ends here, which works out again all that follows from it.
+fn App.refresh(
+  edit self,
+  take books: Frozen<Ledger>,
+  take queue: Frozen<List<Size>>,
+  take history: List<Size>,
+  selected: Size,
+  take status_line: Text,
+) {
+  proved require books.has_queue(queue.value) and books.has_history(history)
+
+  claim identical(@books, books) and @history == history and identical(@proposal, old @proposal)
+
+  @books = books
+  @queue = queue
+  @history = history
+  @selected = selected
+  @status_line = status_line
+  @revision += 1
+  @unconfirmed = none
+  @outlook = Frozen.of(Outlook.new(@books.value))
+  @offers = offers_at(@books.value, @outlook.value, @queue.get(@selected))
+}
+
 // The line that was selected now has these packs, and no other line has changed.
 spec fn App.has_chosen(self, before: App, packs: Packs) -> Bool {
   before.queue.get(before.selected) is some(chosen)
@@ -200,18 +225,15 @@ fn App.decide(edit self, packs: Packs) {
   }
 
   line = @queue[@selected]
-  @status_line = "{if packs.is_empty() { "Refunded" } else { "Substituted" }} {@describe(line)}."
-  @books.edit_value(books => books.choose(line, packs)) catch refusal {
+  var books = @books
+  books.edit_value(each => each.choose(line, packs)) catch refusal {
     panic("an offer was refused, since {refusal.reason}")
   }
 
-  prove @books.free == rules.left_after((old @books).free, packs)
-  @history.push(line)
-  @revision += 1
-  @unconfirmed = none
-  @outlook = Frozen.of(Outlook.new(@books.value))
-  @selected = next_waiting_row(@books.value, @queue.value, @selected)
-  @offers = offers_at(@books.value, @outlook.value, @queue.get(@selected))
+  prove books.free == rules.left_after(@books.free, packs)
+  done = "{if packs.is_empty() { "Refunded" } else { "Substituted" }} {@describe(line)}."
+  row = next_waiting_row(books.value, @queue.value, @selected)
+  @refresh(books, @queue, @history + [line], row, done)
 }
 
 fn App.describe(self, line: Size) -> Text {
@@ -267,19 +289,14 @@ fn App.decide_all(edit self, taken: Batch) {
   claim if taken.warnings.is_empty() { keeps_options(old @books.value, @books.value) }
 
   proof batch.extends_history(taken, @books.value, @history)
-  was_waiting = @is_on_waiting_line()
-  @books = Frozen.of(taken.books)
-  @history.extend(taken.chosen)
-  @status_line.clear()
-  @summary = taken.summary()
-  @revision += 1
-  @unconfirmed = none
-  @outlook = Frozen.of(Outlook.new(@books.value))
-  if was_waiting {
-    @selected = next_waiting_row(@books.value, @queue.value, @selected)
+  row = if @is_on_waiting_line() {
+    next_waiting_row(taken.books, @queue.value, @selected)
+  } else {
+    @selected
   }
 
-  @offers = offers_at(@books.value, @outlook.value, @queue.get(@selected))
+  @refresh(Frozen.of(taken.books), @queue, @history + taken.chosen, row, "")
+  @summary = taken.summary()
 }
 
 // Takes them all, or asks first if another order would lose its only option.
@@ -341,23 +358,19 @@ pub fn App.undo(edit self) {
   }
 
   position = @history.find(@queue[@selected]) else @history.size - 1
-  line = @history[position]
-  @status_line = "Undid {@describe(line)}."
-  @books.edit_value(books => books.undo(line))
-  prove every each in (old @books).lines {
-    rules.supply(@books.store.value, each, (old @books).free)
-      <= rules.supply(@books.store.value, each, @books.free)
+  var books = @books, history = @history
+  line = history.remove(position)
+  books.edit_value(each => each.undo(line))
+  prove every each in @books.lines {
+    rules.supply(@books.store.value, each, @books.free)
+      <= rules.supply(@books.store.value, each, books.free)
   } by {
-    rules.supply_grows(@books.store.value, each, (old @books).free, @books.free)
+    rules.supply_grows(@books.store.value, each, @books.free, books.free)
   }
 
-  @history.remove(position)
   @round.edit_value(each => each.forget_choice(position))
-  @revision += 1
-  @unconfirmed = none
-  @outlook = Frozen.of(Outlook.new(@books.value))
-  @selected = @queue.find(line) else panic("a line that had a choice is short")
-  @offers = offers_at(@books.value, @outlook.value, @queue.get(@selected))
+  row = @queue.find(line) else panic("a line that had a choice is short")
+  @refresh(books, @queue, history, row, "Undid {@describe(line)}.")
 }
 
 // The row of the queue in `day` that has the selected item, or else the next one that's waiting.
@@ -379,20 +392,13 @@ fn App.adopt(edit self, take day: Day, take status_line: Text) {
   claim @history == day.history and identical(@proposal, old @proposal)
 
   queue = day.books.queue()
-  @selected = @same_row_in(day, queue)
+  row = @same_row_in(day, queue)
   id = @orders.get(@order_row).map(entry => copy @round.order(entry).id)
   @orders = Frozen.of(day.round.entries(day.books.store.orders_with_items()))
   @order_row = @orders.find_where(entry => day.round.order(entry).id == id) else @order_row
 
   @round = Frozen.of(day.round)
-  @books = Frozen.of(day.books)
-  @queue = Frozen.of(queue)
-  @history = day.history
-  @status_line = status_line
-  @revision += 1
-  @unconfirmed = none
-  @outlook = Frozen.of(Outlook.new(@books.value))
-  @offers = offers_at(@books.value, @outlook.value, @queue.get(@selected))
+  @refresh(Frozen.of(day.books), Frozen.of(queue), day.history, row, status_line)
 }
 
 pub fn App.send_off(edit self, order: Size) {
