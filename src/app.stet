@@ -15,8 +15,23 @@ pub type Page = queue | shelf | orders | papers | order_papers
 // A change that has losses. `title` heads their notice, and `done` is said once it's applied.
 pub data Proposal { day: Day, title: Text, done: Text }
 
-// A substitute for the selected item, or all of an order's suggestions.
-pub type Unconfirmed = offer(Offer) | batch(Frozen<Batch>)
+// A question that takes all the keys until it's answered.
+pub type Dialog =
+  // A substitute for the selected item, which has warnings.
+  | offer(Offer)
+  // All of an order's suggestions, which have warnings.
+  | batch(Frozen<Batch>)
+  // Whether to bring back the parcel at this position.
+  | bring_back(parcel: Size)
+  // What she has typed for the selected product, and why her last count was refused, if it was.
+  | recount(typed: Text, refusal: Text)
+  // Nothing of this is used or saved until she applies it. It counts the pauses since it was made.
+  | proposal(Frozen<Proposal>, pauses: Size)
+
+// What the orders page says of the selected order, where the heading would cut it off.
+pub type Remark =
+  | refusal(Text)  // Why she can't do what she last asked for.
+  | summary(Text)  // What taking its suggestions did.
 
 // The interface copies its state at every key, so the large parts are Frozen.
 pub type App {
@@ -33,35 +48,24 @@ pub type App {
   pub readonly selected: Size = 0,
   // The substitutes for the selected line, if it's waiting.
   pub readonly offers: List<Offer> = [],
-  // This has warnings, so the picker has to confirm it.
-  pub readonly unconfirmed: Unconfirmed? = none,
+  pub readonly dialog: Dialog? = none,
   // The heading says what the last change did, until the queue's selection is moved.
   pub readonly status_line: Text = "",
   // This goes up whenever there's something new to save.
   pub readonly revision: Int = 0,
   // What this start takes away, until the picker accepts that.
   pub readonly losses: Frozen<List<Loss>>,
-  // Nothing of this is used or saved until the picker applies it.
-  pub readonly proposal: Frozen<Proposal>? = none,
-  // How many pauses have passed since it was made.
-  pub pauses: Size = 0,
-  pub save_error: Text? = none,
-  pub page: Page = :queue,
+  // It lasts until the next change, or until she moves to another order or page.
+  pub readonly remark: Remark? = none,
+  pub readonly page: Page = :queue,
+  pub readonly order_row: Size = 0,
   pub shelf_row: Size = 0,
-  pub order_row: Size = 0,
-  // What she has typed so far, if she's recounting the selected product.
-  pub typed_count: Text? = none,
-  // The position of a parcel that she has to confirm is to come back.
-  pub returning: Size? = none,
-  // Why the picker can't do what she last asked for.
-  pub refusal: Text = "",
-  // What taking the selected order's suggestions did. The heading would cut its numbers off.
-  pub summary: Text = "",
+  pub save_error: Text? = none,
 }
   claim @books.has_queue(@queue.value)
   // Only the choices in the history are saved, and only they can be undone.
   claim @books.has_history(@history)
-  claim if @proposal is some(asked) { asked.day.books.has_history(asked.day.history) }
+  claim if @dialog is some(:proposal(asked, _)) { asked.day.books.has_history(asked.day.history) }
   claim @outlook.describes(@books.value)
   // **The suggestions and offers are always those of the ledger as it now stands.**
   claim identical(@outlook.value, Outlook.new(@books.value))
@@ -70,13 +74,13 @@ pub type App {
   claim every offer in @offers {
     @queue.get(@selected) is some(line) and offer.is_good_for(@books.value, line)
   }
-  claim if @unconfirmed is some(:offer(offer)) { @offers.any(each => identical(each, offer)) }
+  claim if @dialog is some(:offer(offer)) { @offers.any(each => identical(each, offer)) }
   // **An offer that would take another order's only option says so,** and no other does.
   claim every offer in @offers {
     @queue.get(@selected) is some(line) and offer.warns_exactly(@books.value, line)
   }
   // An order's suggestions that await a y are those of this ledger, and so are their warnings.
-  claim if @unconfirmed is some(:batch(asked)) {
+  claim if @dialog is some(:batch(asked)) {
     asked.follows(@books.value) and asked.warns_exactly(@books.value)
   }
   // A waiting item has an offer just when there's a substitute, and the suggestion comes first.
@@ -171,10 +175,23 @@ pub fn App.waiting_count(self) -> Size { @outlook.plan.held.size }
 pub fn App.select(edit self, row: Size) {
   if row == @selected { return }
   @status_line.clear()
-  @unconfirmed = none
+  @dialog = none
   @selected = row
   @offers = offers_at(@books.value, @outlook.value, @queue.get(@selected))
 }
+
+pub fn App.select_order(edit self, row: Size) {
+  if row == @order_row { return }
+  @remark = none
+  @order_row = row
+}
+
+pub fn App.turn_to(edit self, page: Page) {
+  @remark = none
+  @page = page
+}
+
+pub fn App.refuse(edit self, take reason: Text) { @remark = :refusal(reason) }
 
 // Every change to the ledger ends here, which works out again all that follows from it.
 fn App.refresh(
@@ -187,7 +204,7 @@ fn App.refresh(
 ) {
   proved require books.has_queue(queue.value) and books.has_history(history)
 
-  claim identical(@books, books) and @history == history and identical(@proposal, old @proposal)
+  claim identical(@books, books) and @history == history and @dialog is none
 
   @books = books
   @queue = queue
@@ -195,7 +212,8 @@ fn App.refresh(
   @selected = selected
   @status_line = status_line
   @revision += 1
-  @unconfirmed = none
+  @dialog = none
+  @remark = none
   @outlook = Frozen.of(Outlook.new(@books.value))
   @offers = offers_at(@books.value, @outlook.value, @queue.get(@selected))
 }
@@ -246,13 +264,11 @@ pub fn App.substitute(edit self, position: Size) {
     and if picked.warnings.is_empty() {
       @has_chosen(old self, picked.basket.packs)
     } else {
-      identical(@books, old @books)
-        and @unconfirmed is some(:offer(asked))
-        and identical(asked, picked)
+      identical(@books, old @books) and @dialog is some(:offer(asked)) and identical(asked, picked)
     }
 
   offer = @offers[position]
-  if offer.warnings.is_empty() { @decide(offer.basket.packs) } else { @unconfirmed = :offer(offer) }
+  if offer.warnings.is_empty() { @decide(offer.basket.packs) } else { @dialog = :offer(offer) }
 }
 
 pub fn App.refund(edit self) {
@@ -272,7 +288,7 @@ pub fn App.take_suggestion(edit self) {
   claim (old @queue).get(old @selected) is some(line)
     and (old @outlook).plan.held.get(line) is some(held)
     and (@has_chosen(old self, if held.packs.is_empty() { Map() } else { held.packs })
-      or (@unconfirmed is some(:offer(asked)) and identical(asked.basket, held)))
+      or (@dialog is some(:offer(asked)) and identical(asked.basket, held)))
 
   if @has_suggested_substitute() { @substitute(0) } else { @refund() }
 }
@@ -296,7 +312,7 @@ fn App.decide_all(edit self, taken: Batch) {
   }
 
   @refresh(Frozen.of(taken.books), @queue, @history + taken.chosen, row, "")
-  @summary = taken.summary()
+  @remark = :summary(taken.summary())
 }
 
 // Takes them all, or asks first if another order would lose its only option.
@@ -313,32 +329,39 @@ pub fn App.take_suggestions_for(edit self, order: Size) {
   claim if all.warnings.is_empty() {
     @has_taken(old self, all)
   } else {
-    @is_as_saved(old self) and @unconfirmed is some(:batch(asked)) and identical(asked.value, all)
+    @is_as_saved(old self) and @dialog is some(:batch(asked)) and identical(asked.value, all)
   }
 
   taken = Batch.new(@books.value, order)
   if taken.warnings.is_empty() {
     @decide_all(taken)
   } else {
-    @unconfirmed = :batch(Frozen.of(taken))
+    @remark = none
+    @dialog = :batch(Frozen.of(taken))
   }
 }
 
+// Takes the substitute or the suggestions that she was warned about.
 pub fn App.confirm(edit self) {
-  claim match old @unconfirmed {
+  claim match old @dialog {
     some(:offer(asked)) => @has_chosen(old self, asked.basket.packs)
     some(:batch(asked)) => @has_taken(old self, asked.value)
-    none => identical(@books, old @books)
+    else => identical(@books, old @books)
   }
 
-  match @unconfirmed.take() {
+  match @dialog.take() {
     some(:offer(offer)) => @decide(offer.basket.packs)
     some(:batch(taken)) => @decide_all(taken.value)
-    none => {}
+    else => {}
   }
 }
 
-pub fn App.cancel(edit self) { @unconfirmed = none }
+// Closes any dialog.
+pub fn App.cancel(edit self) {
+  claim @is_as_saved(old self) and @dialog is none
+
+  @dialog = none
+}
 
 // Undoes the selected line's choice. If that line is still waiting, it undoes the latest choice,
 // since making one moves the selection on.
@@ -389,7 +412,7 @@ fn App.adopt(edit self, take day: Day, take status_line: Text) {
   proved require day.books.has_history(day.history)
 
   claim identical(@books.value, day.books) and identical(@round.value, day.round)
-  claim @history == day.history and identical(@proposal, old @proposal)
+  claim @history == day.history and @dialog is none
 
   queue = day.books.queue()
   row = @same_row_in(day, queue)
@@ -430,36 +453,40 @@ fn App.propose(edit self, take change: Proposal) {
     identical(@books.value, change.day.books)
       and identical(@round.value, change.day.round)
       and @history == change.day.history
-      and identical(@proposal, old @proposal)
+      and @dialog is none
   } else {
-    @is_as_saved(old self) and @proposal is some(asked) and identical(asked.value, change)
+    @is_as_saved(old self)
+      and @dialog is some(:proposal(asked, _))
+      and identical(asked.value, change)
   }
 
   if change.day.losses.is_empty() { return @adopt(change.day, change.done) }
-  @proposal = Frozen.of(change)
-  @pauses = 0
+  @dialog = :proposal(Frozen.of(change), 0)
+}
+
+pub fn App.count_pause(edit self) {
+  if @dialog is some(:proposal(asked, pauses)) { @dialog = :proposal(asked, pauses + 1) }
 }
 
 pub fn App.apply_proposal(edit self) {
-  claim match old @proposal {
-    some(asked) =>
+  claim match old @dialog {
+    some(:proposal(asked, _)) =>
       identical(@books.value, asked.day.books) and identical(@round.value, asked.day.round)
-    none => @is_as_saved(old self)
+    else => @is_as_saved(old self)
   }
 
-  if @proposal.take() is some(asked) { @adopt(asked.day, asked.done) }
+  if @dialog.take() is some(:proposal(asked, _)) { @adopt(asked.day, asked.done) }
 }
 
-pub fn App.cancel_proposal(edit self) {
-  claim @is_as_saved(old self) and @proposal is none
-
-  @proposal = none
+// Opens the recount dialog, or changes what's in it.
+pub fn App.ask_for_count(edit self, take typed: Text = "", take refusal: Text = "") {
+  @dialog = :recount(typed, refusal)
 }
 
 pub fn App.recount(edit self, product: Size, count: Count) {
   // **It drops no choice,** though it may propose to, and nor would that change a gone order.
   claim @history.size == (old @history).size
-  claim if (old @proposal) is none and @proposal is some(asked) {
+  claim if @dialog is some(:proposal(asked, _)) {
     identical(asked.day.round.parcels, (old @round).parcels)
   }
 
@@ -471,17 +498,21 @@ pub fn App.recount(edit self, product: Size, count: Count) {
   })
 }
 
+pub fn App.ask_to_bring_back(edit self, parcel: Size) { @dialog = :bring_back(parcel) }
+
+// It fails with the Mistake that a start would find in the order's rows.
 pub fn App.bring_back(edit self, parcel: Size) {
   // **Either the order is back with no choice dropped, or nothing has changed yet.**
   claim @is_as_saved(old self)
     or (parcel < (old @round).parcels.size
       and identical(@round.parcels, (old @round).parcels.without(parcel))
       and @history.size == (old @history).size + (old @round).parcels[parcel].choices.size)
-  claim if (old @proposal) is none and @proposal is some(asked) {
+  claim if @dialog is some(:proposal(asked, _)) {
     parcel < (old @round).parcels.size
       and identical(asked.day.round.parcels, (old @round).parcels.without(parcel))
   }
 
+  @dialog = none
   customer = @round.parcels[parcel].order.customer
   @propose(Proposal {
     day: @round.bring_back(@books.value, @history, parcel),

@@ -78,7 +78,7 @@ fn Trial.take_all(edit self, order: Size, is_confirmed: Bool) {
 
   @state.take_suggestions_for(order)
   if not stranded.is_empty() {
-    some(:batch(asked)) = @state.unconfirmed else panic("it has to ask first")
+    some(:batch(asked)) = @state.dialog else panic("it has to ask first")
     expect asked.warnings.map(warning => warning.line) == stranded
     expect @state.file() == before.file()
     if not is_confirmed { return @state.cancel() }
@@ -105,13 +105,13 @@ fn Trial.send_off(edit self, order: Size) {
   // Bringing it straight back is as if it had never left.
   var back = copy @state
   back.bring_back(back.round.parcels.find_where(parcel => parcel.order.id == id) else 0)
-  expect back.proposal is none and back.file() == start(@files, before.file()).file()
+  expect back.dialog is none and back.file() == start(@files, before.file()).file()
 }
 
 // Answers any notice, and returns whether the change was made.
 fn Trial.answer(edit self, before: App, is_accepted: Bool) -> Bool {
   var shown: Picks = Map(), dropped = 0
-  if @state.proposal is some(asked) {
+  if @state.dialog is some(:proposal(asked, _)) {
     expect @state.file() == before.file() and @state.slips() == before.slips()
     for loss in asked.day.losses {
       for sku, count in loss.take_out { shown.get_or_insert((loss.order, sku), 0) += count }
@@ -119,7 +119,7 @@ fn Trial.answer(edit self, before: App, is_accepted: Bool) -> Bool {
     }
 
     if not is_accepted {
-      @state.cancel_proposal()
+      @state.cancel()
       expect @state.file() == before.file() and @state.revision == before.revision
       return false
     }

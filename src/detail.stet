@@ -2,7 +2,8 @@
 import extra/term_ui as ui
 import extra/tui { Run, Style }
 import ./advice { Offer, Warning }
-import ./app { App, Unconfirmed }
+import ./app { App }
+import ./batch { Batch }
 import ./ledger { Choice, Ledger }
 import ./measures { money }
 import ./paperwork
@@ -129,15 +130,16 @@ fn warning_style(warning: Warning) -> Style {
 // With more than this, the question would scroll off a small screen.
 const max_warnings_listed = 8
 
-pub fn confirmation(edit state: App, asked: Unconfirmed) {
-  (subject, warnings) = match asked {
-    :offer(offer) => (state.books.store.describe_packs(offer.basket.packs), offer.warnings)
-    :batch(taken) => (
-      "The suggestions for {state.books.store.orders[taken.order].customer}'s order",
-      taken.warnings,
-    )
-  }
+pub fn confirm_offer(edit state: App, offer: Offer) {
+  confirmation(edit state, state.books.store.describe_packs(offer.basket.packs), offer.warnings)
+}
 
+pub fn confirm_batch(edit state: App, taken: Batch) {
+  customer = state.books.store.orders[taken.order].customer
+  confirmation(edit state, "The suggestions for {customer}'s order", taken.warnings)
+}
+
+fn confirmation(edit state: App, subject: Str, warnings: [Warning]) {
   ui.dialog("confirm", "Another order would lose", width: :at_most(72), () => {
     ui.text(subject, style: Style { bold: true })
     for warning in warnings.first_items(max_warnings_listed) {

@@ -13,51 +13,46 @@ const columns = [
 ]
 
 pub fn show(edit state: App) {
-  row_before = state.order_row
   ui.panel("Orders, by departure", height: :fill, () => {
     if state.orders.is_empty() { return ui.text("No order has any items.") }
-    state.order_row = ui.table_list(
-      "orders",
-      columns,
-      state.orders.size,
-      state.order_row,
-      (row, column) => { cell(state, state.orders[row], column) },
+    state.select_order(
+      ui.table_list("orders", columns, state.orders.size, state.order_row, (row, column) => {
+        cell(state, state.orders[row], column)
+      })
     )
   })
 
-  if not state.refusal.is_empty() { ui.text(state.refusal, style: danger) }
-  if not state.summary.is_empty() { ui.text(state.summary) }
+  match state.remark {
+    some(:refusal(reason)) => ui.text(reason, style: danger)
+    some(:summary(text)) => ui.text(text)
+    none => {}
+  }
 
   if state.orders.get(state.order_row) is some(entry) { order_keys(edit state, entry) }
-  if ui.is_pressed(:char('s'), help: "shelf") { state.page = :shelf }
-  if ui.is_pressed(:escape, help: "back") or ui.is_pressed(:char('o')) { state.page = :queue }
-  if state.order_row != row_before or state.page is not :orders {
-    (state.refusal, state.summary) = ("", "")
-  }
+  if ui.is_pressed(:char('s'), help: "shelf") { state.turn_to(:shelf) }
+  if ui.is_pressed(:escape, help: "back") or ui.is_pressed(:char('o')) { state.turn_to(:queue) }
 }
 
 fn order_keys(edit state: App, entry: Entry) {
   if entry is :here(order)
       and not state.books.is_ready(order)
       and ui.is_pressed(:char('a'), help: "take suggestions") {
-    state.refusal.clear()
     state.take_suggestions_for(order)
   }
 
   if entry is :here(order) and ui.is_pressed(:char('g'), help: "mark as gone") {
     if state.books.is_ready(order) {
-      state.summary.clear()
       state.send_off(order)
     } else {
-      state.refusal = not_ready(state.books.value, order)
+      state.refuse(not_ready(state.books.value, order))
     }
   }
 
   if entry is :gone(parcel) and ui.is_pressed(:char('g'), help: "bring back") {
-    state.returning = parcel
+    state.ask_to_bring_back(parcel)
   }
 
-  if ui.is_pressed(:char('v'), help: "view slip") { state.page = :order_papers }
+  if ui.is_pressed(:char('v'), help: "view slip") { state.turn_to(:order_papers) }
 }
 
 // With more than this, the refusal could squeeze the orders off a small screen.
@@ -77,15 +72,12 @@ pub fn confirm_return(edit state: App, parcel: Size) {
     ui.text("Its packs will be in the store again, and any edits made since it left will apply.")
     ui.label("")
     if ui.is_pressed(:char('y'), help: "bring it back") {
-      state.returning = none
       state.bring_back(parcel) catch mistake {
-        state.refusal = "It can't come back until you mend {mistake.describe()}, and start again."
+        state.refuse("It can't come back until you mend {mistake.describe()}, and start again.")
       }
     }
 
-    if ui.is_pressed(:char('n'), help: "leave it gone") or ui.is_pressed(:escape) {
-      state.returning = none
-    }
+    if ui.is_pressed(:char('n'), help: "leave it gone") or ui.is_pressed(:escape) { state.cancel() }
 
     ui.key_help()
   })
@@ -119,5 +111,5 @@ pub fn show_papers(edit state: App) {
     :gone(at) => detail.papers(state.round.parcels[at].slip, state.round.parcels[at].message, true)
   }
 
-  if ui.is_pressed(:escape, help: "back") or ui.is_pressed(:char('v')) { state.page = :orders }
+  if ui.is_pressed(:escape, help: "back") or ui.is_pressed(:char('v')) { state.turn_to(:orders) }
 }

@@ -10,7 +10,10 @@ import ./shop { Shop }
 
 pub fn show(edit state: App) {
   if not state.losses.is_empty() { return losses_page(edit state) }
-  if state.proposal is some(asked) { return proposal_page(edit state, copy asked) }
+  if state.dialog is some(:proposal(asked, pauses)) {
+    return proposal_page(edit state, copy asked, pauses)
+  }
+
   heading(state)
   match state.page {
     :queue => queue_page(edit state)
@@ -21,9 +24,13 @@ pub fn show(edit state: App) {
   }
 
   footer(state)
-  if state.unconfirmed is some(asked) { detail.confirmation(edit state, copy asked) }
-  if state.returning is some(parcel) { orders_page.confirm_return(edit state, parcel) }
-  if state.typed_count is not none { recount_dialog(edit state) }
+  match copy state.dialog {
+    some(:offer(offer)) => detail.confirm_offer(edit state, offer)
+    some(:batch(taken)) => detail.confirm_batch(edit state, taken.value)
+    some(:bring_back(parcel)) => orders_page.confirm_return(edit state, parcel)
+    some(:recount(typed, refusal)) => recount_dialog(edit state, typed, refusal)
+    some(:proposal(..)) | none => {}
+  }
 }
 
 fn footer(state: App) {
@@ -84,17 +91,17 @@ const pause = 10ms
 
 // This takes the place of every other page too. An Enter counts only once the notice is on the
 // screen.
-fn proposal_page(edit state: App, asked: Frozen<Proposal>) {
-  if state.pauses >= pauses_before_notice {
+fn proposal_page(edit state: App, asked: Frozen<Proposal>, pauses: Size) {
+  if pauses >= pauses_before_notice {
     notice(asked.title, asked.day.losses, asked.day.books.store.value)
     if ui.is_pressed(:enter, help: "apply it") { state.apply_proposal() }
   } else {
     heading(state)
     ui.spacer()
-    if ui.after("pause {state.pauses}", pause) { state.pauses += 1 }
+    if ui.after("pause {pauses}", pause) { state.count_pause() }
   }
 
-  if ui.is_pressed(:escape, help: "cancel") { state.cancel_proposal() }
+  if ui.is_pressed(:escape, help: "cancel") { state.cancel() }
   footer(state)
 }
 
@@ -129,11 +136,11 @@ fn queue_page(edit state: App) {
   undo_help = if state.is_on_waiting_line() { "undo last" } else { "undo this" }
   if not state.history.is_empty() and ui.is_pressed(:char('u'), help: undo_help) { state.undo() }
   if not state.queue.is_empty() and ui.is_pressed(:char('v'), help: "view slip") {
-    state.page = :papers
+    state.turn_to(:papers)
   }
 
-  if ui.is_pressed(:char('s'), help: "shelf") { state.page = :shelf }
-  if ui.is_pressed(:char('o'), help: "orders") { state.page = :orders }
+  if ui.is_pressed(:char('s'), help: "shelf") { state.turn_to(:shelf) }
+  if ui.is_pressed(:char('o'), help: "orders") { state.turn_to(:orders) }
 }
 
 fn queue_cell(state: App, line: Size, column: Size) {
@@ -204,39 +211,37 @@ fn shelf_page(edit state: App) {
   })
 
   if not state.books.free.is_empty() and ui.is_pressed(:char('c'), help: "recount") {
-    state.typed_count = ""
+    state.ask_for_count()
   }
 
-  if ui.is_pressed(:char('o'), help: "orders") { state.page = :orders }
-  if ui.is_pressed(:escape, help: "back") or ui.is_pressed(:char('s')) { state.page = :queue }
+  if ui.is_pressed(:char('o'), help: "orders") { state.turn_to(:orders) }
+  if ui.is_pressed(:escape, help: "back") or ui.is_pressed(:char('s')) { state.turn_to(:queue) }
 }
 
-fn recount_dialog(edit state: App) {
+fn recount_dialog(edit state: App, typed_before: Str, refusal: Str) {
   ui.dialog("recount", "Recount", width: :at_most(72), () => {
     label = state.books.store.products[state.shelf_row].label()
     ui.text("How many packs of {label} are in the store? Include those in bags that haven't left.")
-    var typed: Text = state.typed_count else ""
+    var typed: Text = typed_before
     is_entered = ui.text_input("count", edit typed)
-    state.typed_count = typed
-    ui.text(state.refusal, style: danger)
+    state.ask_for_count(typed, refusal)
+    ui.text(refusal, style: danger)
     ui.label("Enter takes the count, and Escape cancels.", style: muted)
     if is_entered { take_count(edit state, typed) }
-    if ui.is_pressed(:escape, help: "cancel") { (state.typed_count, state.refusal) = (none, "") }
+    if ui.is_pressed(:escape, help: "cancel") { state.cancel() }
   })
 }
 
 fn take_count(edit state: App, typed: Str) {
   count = state.round.read_count(state.shelf_row, typed) catch bad {
-    (state.typed_count, state.refusal) = ("", bad.reason)
-    return
+    return state.ask_for_count("", bad.reason)
   }
 
-  (state.typed_count, state.refusal) = (none, "")
   state.recount(state.shelf_row, count)
 }
 
 // The slip and the message for the selected item's order.
 fn papers_page(edit state: App) {
   detail.papers_of(state.books.value, state.books.lines[state.queue[state.selected]].item.order)
-  if ui.is_pressed(:escape, help: "back") or ui.is_pressed(:char('v')) { state.page = :queue }
+  if ui.is_pressed(:escape, help: "back") or ui.is_pressed(:char('v')) { state.turn_to(:queue) }
 }

@@ -151,6 +151,12 @@ test "g is refused on a waiting order, until the selection moves" {
   expect not picker.press(each(down, "vv", "oo")).contains("needs a choice")
 }
 
+test "a takes the refusal away, even if it has to ask first" {
+  var picker = Picker.new(rice_shop([sold_out, "Jasmine,1 kg,2,1,"], ["Ann,,1", "Bo,,1"]))
+  before = picker.press("o")
+  expect picker.press("g").contains("needs a choice") and picker.press("an") == before
+}
+
 test "g sends a ready order off, and its item leaves the queue" {
   var picker = contested()
   var screen = picker.press("\rog")
