@@ -1,10 +1,12 @@
 // A Session runs the view with no terminal.
+import extra/term_ui as ui
 import extra/tui { Frame }
 import ./advice
 import ./days { start_in }
 import ./fixtures { SmallOrders, SmallShelf, down, escape, rice_shop, small_shop, sold_out, up }
 import ./ledger { Ledger }
 import ./losses { Loss }
+import ./pages/notice_page { pause, pauses_before_notice }
 import ./plan { Outlook }
 import ./round { Day }
 

@@ -1,9 +1,9 @@
 // The page of every order that has items, by departure.
 import extra/term_ui as ui
-import ./app { App }
-import ./detail { caution, danger, good, muted }
-import ./ledger { Ledger }
-import ./round { Entry }
+import ../app { App }
+import ../ledger { Ledger }
+import ../round { Entry }
+import ./styles { caution, danger, good, muted }
 
 const columns = [
   ui.TableColumn { title: "Time", width: :fixed(5) },
@@ -102,14 +102,4 @@ fn status(state: App, entry: Entry) {
     }
     :gone(_) => ui.label("gone", style: muted)
   }
-}
-
-// The slip and the message for the selected order.
-pub fn show_papers(edit state: App) {
-  match state.orders[state.order_row] {
-    :here(order) => detail.papers_of(state.books.value, order)
-    :gone(at) => detail.papers(state.round.parcels[at].slip, state.round.parcels[at].message, true)
-  }
-
-  if ui.is_pressed(:escape, help: "back") or ui.is_pressed(:char('v')) { state.turn_to(:orders) }
 }

@@ -1,17 +1,13 @@
-// The panels about the selected item, with its offers and their warnings, and about its order.
+// The panel below the queue, with the selected item and its offers or its choice.
 import extra/term_ui as ui
 import extra/tui { Run, Style }
-import ./advice { Offer, Warning }
-import ./app { App }
-import ./batch { Batch }
-import ./ledger { Choice, Ledger }
-import ./measures { money }
-import ./paperwork
+import ../advice { Offer }
+import ../app { App }
+import ../ledger { Choice, Ledger }
+import ../measures { money }
+import ./styles { caution, good, muted }
+import ./warnings
 
-pub const good = Style { color: :green }
-pub const caution = Style { color: :yellow }
-pub const danger = Style { color: :red, bold: true }
-pub const muted = Style { dim: true }
 const key_style = Style { color: :cyan, bold: true }
 
 // The summary, two rows for each offer, and the refund.
@@ -108,75 +104,11 @@ fn terms(books: Ledger, line: Size, offer: Offer) -> List<Run> {
 
   if offer.warnings.first() is some(worst) {
     more = if offer.warnings.size > 1 { " (+{offer.warnings.size - 1})" } else { "" }
-    runs.push(Run { text: "  ! {describe(books, worst)}{more}", style: warning_style(worst) })
+    runs.push(Run {
+      text: "  ! {warnings.describe(books, worst)}{more}",
+      style: warnings.style_of(worst),
+    })
   }
 
   runs
-}
-
-fn describe(books: Ledger, warning: Warning) -> Text {
-  customer = books.store.order_of(warning.line).customer
-  match warning.harm {
-    :only_option => "takes {customer}'s only option"
-    :its_turn => "leaves {customer} with nothing"
-    :some_amount => "leaves {customer} with less"
-  }
-}
-
-fn warning_style(warning: Warning) -> Style {
-  if warning.harm is :some_amount { caution } else { danger }
-}
-
-// With more than this, the question would scroll off a small screen.
-const max_warnings_listed = 8
-
-pub fn confirm_offer(edit state: App, offer: Offer) {
-  confirmation(edit state, state.books.store.describe_packs(offer.basket.packs), offer.warnings)
-}
-
-pub fn confirm_batch(edit state: App, taken: Batch) {
-  customer = state.books.store.orders[taken.order].customer
-  confirmation(edit state, "The suggestions for {customer}'s order", taken.warnings)
-}
-
-fn confirmation(edit state: App, subject: Str, warnings: [Warning]) {
-  ui.dialog("confirm", "Another order would lose", width: :at_most(72), () => {
-    ui.text(subject, style: Style { bold: true })
-    for warning in warnings.first_items(max_warnings_listed) {
-      order = state.books.store.order_of(warning.line)
-      ui.text(
-        "! {describe(state.books.value, warning)} (order {order.id}, {order.departs.clock()})",
-        style: warning_style(warning),
-      )
-    }
-
-    unlisted = warnings.size - max_warnings_listed
-    if unlisted > 0 { ui.text("  and {unlisted} more", style: danger) }
-
-    ui.label("")
-    if ui.is_pressed(:char('y'), help: "take it anyway") { state.confirm() }
-    if ui.is_pressed(:char('n'), help: "go back") or ui.is_pressed(:escape) { state.cancel() }
-    ui.key_help()
-  })
-}
-
-pub fn papers_of(books: Ledger, order: Size) {
-  lines = books.lines_of(order)
-  papers(
-    paperwork.slip(books.store.value, lines),
-    paperwork.message(books.store.value, lines),
-    books.is_ready(order),
-  )
-}
-
-pub fn papers(slip: Str, message: Text?, is_ready: Bool) {
-  ui.panel("Picking slip and message", padding: (1, 0), () => ui.scroll("papers", () => {
-    ui.text(slip)
-    ui.separator()
-    match message {
-      some(text) => ui.text(text)
-      none if is_ready => ui.text("Nothing was missing, so there's no message.")
-      none => ui.text("The message is written once every missing item has a choice.")
-    }
-  }))
 }
