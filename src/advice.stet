@@ -174,7 +174,7 @@ pub fn offers_for(books: Ledger, outlook: Outlook, line: Size) -> List<Offer> {
 
   var baskets = List<Basket>()
   if outlook.plan.covered(shortage) > 0 { baskets.push(outlook.plan.held[line]) }
-  for at, basket in shortage.best(books, books.free, max_offers) {
+  for at, basket in shortage.shortlist(books, books.free, max_offers) {
     invariant every each in baskets { books.allows(line, each.packs) and not each.packs.is_empty() }
     invariant at == 0 or not baskets.is_empty()
     invariant outlook.plan.held[line].packs.is_empty()
@@ -189,7 +189,7 @@ pub fn offers_for(books: Ledger, outlook: Outlook, line: Size) -> List<Offer> {
   // If each of those hurts somebody, the last offer is made from packs that nobody else needs.
   if not offers.is_empty() and offers.all(offer => not offer.warnings.is_empty()) {
     unneeded = plan_for(books, others, books.free).left
-    if shortage.best(books, unneeded, 1) is [basket]
+    if shortage.shortlist(books, unneeded, 1) is [basket]
         and not offers.any(offer => offer.basket == basket) {
       offers.truncate(max_offers - 1)
       offers.push(offer_of(books, outlook.plan, line, others, basket))

@@ -159,22 +159,16 @@ pub fn Plan.share_out(edit self, books: Ledger, rivals: [Shortage], free: Stock)
   claim every needy in rivals { @has_had_its_turn(books, needy, rivals, free) }
 
   turns = in_turn(proof_only(books), rivals, free)
-  for shortage in turns { @hold_best(books, shortage) }
 
-  for needy in turns {
-    for _, holder in reverse turns {
-      if @covered(needy) == needy.wanted { break }
-      if @could_make_way(holder, needy) { @try_to_make_way(books, holder, needy) }
-    }
-  }
+  // Taking turns gives a fair plan, but one order's first choice may be all that another can use.
+  @hold_in_turn(books, turns)
+  @make_way(books, turns)
 
-  // An order that made way may have left packs behind.
-  for shortage in turns {
-    invariant @suits(books) and @differs_only_in(old self, books, rivals)
+  // The other passes repair what making way leaves: packs that nobody holds, items that have less
+  // than their turn would give them, and mixes that a freed pack would improve.
+  @hand_out_leftovers(books, turns)
 
-    @hold_more(books, shortage)
-  }
-
+  // A better mix frees packs too, so the turns are checked again after it, and have the last word.
   // This ends, since the first turn to change in each pass gets more, or else a better rank.
   loop {
     invariant @suits(books) and @differs_only_in(old self, books, rivals)
@@ -184,35 +178,40 @@ pub fn Plan.share_out(edit self, books: Ledger, rivals: [Shortage], free: Stock)
   }
 }
 
-// Gives each item any better whole mix of its own packs and those that are held for nobody. Returns
-// whether that changed anything.
-fn Plan.improve_mixes(edit self, books: Ledger, turns: [Shortage]) -> Bool {
+// Each item gets its best replacement from the packs that the earlier turns leave.
+fn Plan.hold_in_turn(edit self, books: Ledger, turns: [Shortage]) {
   proved require @suits(books), every each in turns { is_waiting_item(books, each) }
 
   claim @suits(books) and @differs_only_in(old self, books, turns)
-  claim result or identical(self, old self)
 
-  var has_changed = false, within_reach = copy @left
+  for shortage in turns { @hold_best(books, shortage) }
+}
+
+// For each item that's short, asks the others to move to their second choice, last turn first.
+fn Plan.make_way(edit self, books: Ledger, turns: [Shortage]) {
+  proved require @suits(books), every each in turns { is_waiting_item(books, each) }
+
+  claim @suits(books) and @differs_only_in(old self, books, turns)
+
+  for needy in turns {
+    for _, holder in reverse turns {
+      if @covered(needy) == needy.wanted { break }
+      if @could_make_way(holder, needy) { @try_to_make_way(books, holder, needy) }
+    }
+  }
+}
+
+// An order that made way may have left packs behind, which go to the items that are still short.
+fn Plan.hand_out_leftovers(edit self, books: Ledger, turns: [Shortage]) {
+  proved require @suits(books), every each in turns { is_waiting_item(books, each) }
+
+  claim @suits(books) and @differs_only_in(old self, books, turns)
+
   for shortage in turns {
     invariant @suits(books) and @differs_only_in(old self, books, turns)
 
-    // The search works on a copy, so a pass that finds nothing leaves every turn as it was.
-    invariant within_reach == @left and (has_changed or identical(self, old self))
-
-    basket = @held[shortage.line]
-    if basket.packs.is_empty() { continue }
-    stock.put_back(edit within_reach, basket.packs)
-    if shortage.better_mix(books, within_reach, shortage.rank(books, basket)) is some(mix) {
-      proof replacements.replacement_is_substitute(shortage, books, mix)
-      _ = @release(shortage.line)
-      @hold(shortage.line, mix)
-      has_changed = true
-    }
-
-    stock.take_out(edit within_reach, @held[shortage.line].packs)
+    @hold_more(books, shortage)
   }
-
-  has_changed
 }
 
 // Making way can leave an item short, while a later one holds packs that would now do for it. So
@@ -253,6 +252,37 @@ fn Plan.hold_again_in_turn(edit self, books: Ledger, turns: [Shortage], free: Pr
   }
 }
 
+// Gives each item any better whole mix of its own packs and those that are held for nobody. Returns
+// whether that changed anything.
+fn Plan.improve_mixes(edit self, books: Ledger, turns: [Shortage]) -> Bool {
+  proved require @suits(books), every each in turns { is_waiting_item(books, each) }
+
+  claim @suits(books) and @differs_only_in(old self, books, turns)
+  claim result or identical(self, old self)
+
+  var has_changed = false, within_reach = copy @left
+  for shortage in turns {
+    invariant @suits(books) and @differs_only_in(old self, books, turns)
+
+    // The search works on a copy, so a pass that finds nothing leaves every turn as it was.
+    invariant within_reach == @left and (has_changed or identical(self, old self))
+
+    basket = @held[shortage.line]
+    if basket.packs.is_empty() { continue }
+    stock.put_back(edit within_reach, basket.packs)
+    if shortage.better_whole_mix(books, within_reach, shortage.rank(books, basket)) is some(mix) {
+      proof replacements.replacement_is_substitute(shortage, books, mix)
+      _ = @release(shortage.line)
+      @hold(shortage.line, mix)
+      has_changed = true
+    }
+
+    stock.take_out(edit within_reach, @held[shortage.line].packs)
+  }
+
+  has_changed
+}
+
 // How much of the missing amount is held for the item.
 pub fn Plan.covered(self, shortage: Shortage) -> Int {
   min(@held[shortage.line].amount, shortage.wanted)
@@ -278,15 +308,7 @@ fn Plan.hold_best(edit self, books: Ledger, shortage: Shortage, at_least: Int = 
 
   prove every product, free in books.free { @left[product] <= free }
   proof replacements.supply_is_exact(shortage, books, @left)
-  var best = shortage.baskets(@left)
-      .filter(basket => basket.amount >= at_least)
-      .min_by(basket => shortage.rank(books, basket))
-    else Basket {}
-  if best.amount > 0
-      and shortage.better_mix(books, @left, shortage.rank(books, best)) is some(mix) {
-    best = mix
-  }
-
+  best = shortage.best(books, @left, at_least)
   prove is_suggestion(books, shortage.line, best) by {
     if shortage.is_replaced_by(best) {
       replacements.replacement_is_substitute(shortage, books, best)

@@ -111,7 +111,7 @@ fn take_in_turn(take books: Ledger, start: Stock) {
   outlook = Outlook.new(books)
   for line in turns_by_hand(books, start) {
     shortage = outlook.waiting["rice"].first_where(each => each.line == line) else panic("it waits")
-    alone = shortage.best(books, books.free, 1).first()?.amount else 0
+    alone = shortage.shortlist(books, books.free, 1).first()?.amount else 0
     expect outlook.plan.covered(shortage) >= min(alone, shortage.wanted)
 
     held = outlook.plan.held[line].packs

@@ -1,4 +1,11 @@
 // Builds replacements for one missing item out of the pack sizes in stock, and weighs them.
+//
+// The search has two halves. `quick_baskets` builds a few replacements by rule of thumb. It's
+// proved to find one if any exists, and it's the only source of those that hold less than is
+// missing, but it can miss the best mix. `better_whole_mix` searches all the mixes that hold the
+// whole amount, and is quick only because it's given a rank to beat. So the first half always runs
+// first, and sets that rank. `best` and `shortlist` each put the two together, for different
+// questions.
 part proofs/replacements
 
 import ./ledger { Ledger, is_fair_amount }
@@ -258,7 +265,7 @@ const counts_tried = 3
 
 // Starts from each product in turn, and makes up the rest from the others. That isn't every
 // combination, but it has a full one if any exists, and otherwise the largest. It may have repeats.
-pub fn Shortage.baskets(self, free: Stock) -> List<Basket> {
+pub fn Shortage.quick_baskets(self, free: Stock) -> List<Basket> {
   claim every basket in result {
     @is_replaced_by(basket) and rules.is_within(basket.packs, free)
   }
@@ -327,7 +334,7 @@ pub fn Shortage.rank(self, books: Ledger, basket: Basket) -> Rank {
 }
 
 // The best mix that holds the whole amount, if it ranks above `to_beat`.
-pub fn Shortage.better_mix(self, books: Ledger, free: Stock, to_beat: Rank) -> Basket? {
+pub fn Shortage.better_whole_mix(self, books: Ledger, free: Stock, to_beat: Rank) -> Basket? {
   claim if result is some(mix) { @is_replaced_by(mix) and rules.is_within(mix.packs, free) }
 
   stocked = @candidates.filter(each => free[each.product] > 0)
@@ -353,18 +360,38 @@ pub fn Shortage.better_mix(self, books: Ledger, free: Stock, to_beat: Rank) -> B
   basket
 }
 
-// Returns up to `limit` different replacements, best first, out of the baskets and the best whole
-// mix.
-pub fn Shortage.best(self, books: Ledger, free: Stock, limit: Size) -> List<Basket> {
+// The one replacement to suggest, of those that hold `at_least` this amount, or an empty basket if
+// there's none. A whole mix matters here only if it beats every quick basket, even a short one, so
+// that's the rank to beat. It lets the search stop soonest, and a plan asks this for every item.
+pub fn Shortage.best(self, books: Ledger, free: Stock, at_least: Int) -> Basket {
+  claim identical(result, Basket {})
+    or (@is_replaced_by(result) and rules.is_within(result.packs, free))
+  claim if at_least == 0 and @wanted > 0 and 2 * @amount_free(free) >= @wanted {
+    @is_replaced_by(result)
+  }
+
+  quick = @quick_baskets(free)
+      .filter(basket => basket.amount >= at_least)
+      .min_by(basket => @rank(books, basket))
+    else return Basket {}
+  @better_whole_mix(books, free, @rank(books, quick)) else quick
+}
+
+// Up to `limit` different replacements for the picker to choose from, best first. She may want the
+// whole amount even where a short basket ranks higher, so here a mix has only to beat the whole
+// baskets.
+pub fn Shortage.shortlist(self, books: Ledger, free: Stock, limit: Size) -> List<Basket> {
   claim every basket in result {
     @is_replaced_by(basket) and rules.is_within(basket.packs, free)
   }
 
   claim if limit > 0 and @wanted > 0 and 2 * @amount_free(free) >= @wanted { not result.is_empty() }
 
-  var found = @baskets(free)
+  var found = @quick_baskets(free)
   whole = found.filter(basket => basket.amount >= @wanted).map(basket => @rank(books, basket))
-  if whole.min() is some(rank) and @better_mix(books, free, rank) is some(mix) { found.push(mix) }
+  if whole.min() is some(rank) and @better_whole_mix(books, free, rank) is some(mix) {
+    found.push(mix)
+  }
 
   var ranked = found.map(basket => (@rank(books, basket), basket)), best = List<Basket>()
   ranked.sort_by(((rank, _)) => rank)

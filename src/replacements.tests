@@ -11,7 +11,7 @@ fn best_from(products: [Str], order: Str = "Ann,,1") -> List<Packs> {
   var shelf: List<Str> = [sold_out]
   shelf.extend(products)
   books = rice_shop(shelf, [order])
-  first_shortage(books).best(books, books.free, 4).map(basket => basket.packs)
+  first_shortage(books).shortlist(books, books.free, 4).map(basket => basket.packs)
 }
 
 test "smaller packs are combined to the exact amount" {
@@ -45,7 +45,7 @@ test "the search agrees with trying every combination" (shelf: SmallShelf, order
   books = small_shop(shelf, orders)
   shortage = first_shortage(books)
   possible = every_substitute(books, 0)
-  found = shortage.baskets(books.free)
+  found = shortage.quick_baskets(books.free)
   expect found.all(
     basket => possible.has(basket.packs) and basket.amount == books.store.amount_of(basket.packs)
   )
@@ -63,6 +63,6 @@ test "the best whole mix is offered, even if a smaller one ranks higher" {
 test "with far too many mixes to weigh, there's still a whole one" {
   rices = List.filled_by(60, at => "P,{100 + 2 * at} g,{50 + at},9,")
   books = rice_shop(["Basmati,1001 g,3,0,"] + rices.map(row => row[..]), ["Ann,,25"])
-  mix = first_shortage(books).better_mix(books, books.free, (F64.infinity(), 0))
+  mix = first_shortage(books).better_whole_mix(books, books.free, (F64.infinity(), 0))
   expect mix is some(found) and found.amount >= 25_025
 }

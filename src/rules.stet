@@ -102,7 +102,8 @@ pub spec fn supply(store: Shop, line: Line, free: [Count]) -> Int {
 }
 
 // Some substitute can be made from the free packs. That this is so exactly when the supply comes to
-// half of what's missing is proved by `no_substitute_without_option`, and by `Shortage.baskets`.
+// half of what's missing is proved by `no_substitute_without_option`, and by
+// `Shortage.quick_baskets`.
 pub spec fn has_option(store: Shop, line: Line, free: [Count]) -> Bool {
   2 * supply(store, line, free) >= missing_amount(store, line)
 }
