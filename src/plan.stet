@@ -207,11 +207,7 @@ fn Plan.hand_out_leftovers(edit self, books: Ledger, turns: [Shortage]) {
 
   claim @suits(books) and @differs_only_in(old self, books, turns)
 
-  for shortage in turns {
-    invariant @suits(books) and @differs_only_in(old self, books, turns)
-
-    @hold_more(books, shortage)
-  }
+  for shortage in turns { @hold_more(books, shortage) }
 }
 
 // Making way can leave an item short, while a later one holds packs that would now do for it. So
